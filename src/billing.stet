@@ -1,0 +1,36 @@
+// What machines cost. A machine is billed for every period that it begins, in full.
+
+pub type Money = Decimal(4)
+pub type Price = Money where 0 < it <= 1_000_000
+pub type Cap = Money where 0 <= it <= 1_000_000_000
+pub type Period = Duration where 1s <= it <= 8784h  // up to a leap year
+
+pub data Terms { period: Period, price: Price, cap: Cap }
+
+// The periods begun by a machine that's held from `from` until just before `to`. Renting a machine
+// begins its first period, however soon it's given back.
+pub fn Terms.periods(self, from: Moment, to: Moment) -> Int {
+  // They cover all of the time, and none of them could be left out.
+  claim result >= 1 and result * @period.micros() >= (to - from).micros()
+  claim result == 1 or (result - 1) * @period.micros() < (to - from).micros()
+
+  max((to - from).micros().ceil_div(@period.micros()), 1)
+}
+
+// The end of the last period that a machine rented at `from` has begun by `now`.
+pub fn Terms.paid_until(self, from: Moment, now: Moment) -> Moment {
+  from + @period * @periods(from, now)
+}
+
+pub fn Terms.cost(self, periods: Int) -> Money {
+  claim result.units == periods * @price.units
+
+  Money.units(periods * @price.units)
+}
+
+// The most periods that the cap pays for.
+pub fn Terms.max_periods(self) -> Int {
+  claim result * @price.units <= @cap.units < (result + 1) * @price.units
+
+  @cap.units / @price.units
+}
