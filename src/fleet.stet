@@ -1,0 +1,129 @@
+// The machines that are rented, and the bill for them. The rules about money and about busy
+// machines are kept here, so they hold whatever the planner proposes.
+import ./billing { Terms }
+import ./requests { Build, Request }
+
+pub data Limits { max_machines: Count, projects_per_machine: Count }
+pub type Count = Int where it >= 1
+
+pub type State =
+  | starting
+  | idle
+  | busy(Build)
+  | releasing  // It's billed until the provider confirms the release.
+
+pub data Machine {
+  state: State,
+  rented_at: Moment,
+  // The cap keeps money aside to hold the machine until then, for the work that it was given.
+  reserved_until: Moment,
+  // The projects whose assets it holds, with the one that it built last at the end.
+  projects: List<Text> = [],
+}
+
+// The time that a released machine was held.
+pub data Lease { from: Moment, to: Moment }
+
+pub type Fleet {
+  pub readonly terms: Terms,
+  pub readonly limits: Limits,
+  pub readonly machines: Map<Text, Machine> = Map(),
+  pub readonly leases: List<Lease> = [],
+  // The periods of those leases.
+  pub readonly settled: Int = 0,
+}
+
+pub fn Fleet.new(terms: Terms, limits: Limits) -> Fleet { Fleet { terms, limits } }
+
+// The periods that have been begun so far, by every machine that was ever rented.
+pub fn Fleet.periods_begun(self, now: Moment) -> Int {
+  @settled + @machines.values().sum(machine => @terms.periods(machine.rented_at, now))
+}
+
+// The periods that a machine has begun, or will begin for the work that it was given.
+pub fn Machine.periods_committed(self, terms: Terms, now: Moment) -> Int {
+  terms.periods(@rented_at, if @reserved_until > now { @reserved_until } else { now })
+}
+
+pub fn Fleet.periods_committed(self, now: Moment) -> Int {
+  @settled + @machines.values().sum(machine => machine.periods_committed(@terms, now))
+}
+
+// Whether the cap has room for more periods. Time that's already committed is free to use, even
+// after an overrun has taken the bill past the cap.
+pub fn Fleet.can_afford(self, more_periods: Int, now: Moment) -> Bool {
+  more_periods <= 0 or @periods_committed(now) + more_periods <= @terms.max_periods()
+}
+
+// Adds a machine that's starting, and that's needed until `until`. Returns false if the cap or the
+// limit on machines has no room for it.
+pub fn Fleet.rent(edit self, name: Str, now: Moment, until: Moment) -> Bool {
+  require not @machines.has(name)
+
+  if @machines.size >= @limits.max_machines { return false }
+  machine = Machine { state: :starting, rented_at: now, reserved_until: until }
+  if not @can_afford(machine.periods_committed(@terms, now), now) { return false }
+  @machines[name] = machine
+  true
+}
+
+pub fn Fleet.mark_ready(edit self, name: Str, now: Moment) {
+  require @machines.get(name)?.state is some(:starting)
+
+  edit machine = @machines[name]
+  machine.state = :idle
+  machine.reserved_until = now
+}
+
+// Begins a build that needs the machine until `until`. Returns none if the cap has no room for the
+// periods that this would begin.
+pub fn Fleet.assign(edit self, name: Str, request: Request, now: Moment, until: Moment) -> Build? {
+  require @machines.get(name)?.state is some(:idle)
+
+  idle = @machines[name]
+  build = Build { request, began_at: now, is_warm: idle.projects.has(request.kind.project) }
+  busy = Machine { ..idle, state: :busy(build), reserved_until: until }
+  more_periods = busy.periods_committed(@terms, now) - idle.periods_committed(@terms, now)
+  if not @can_afford(more_periods, now) { return none }
+  @machines[name] = busy
+  build
+}
+
+// Makes a busy machine idle. A build that failed may not have fetched its assets, so they're only
+// counted on after a success.
+pub fn Fleet.end_build(edit self, name: Str, has_succeeded: Bool, now: Moment) -> Build {
+  edit machine = @machines[name]
+  :busy(build) = replace(edit machine.state, :idle) else panic("only a busy machine ends a build")
+  machine.reserved_until = now
+  if has_succeeded {
+    load(edit machine.projects, build.request.kind.project, @limits.projects_per_machine)
+  }
+
+  build
+}
+
+// Adds a project to those that a machine holds. If it's full, the one unused for longest goes.
+pub fn load(edit projects: List<Text>, project: Str, room: Count) {
+  projects.retain(held => held != project)
+  projects.push(project)
+  if projects.size > room { projects.remove_range(0, projects.size - room) }
+}
+
+pub fn Fleet.retire(edit self, name: Str, now: Moment) {
+  require @machines.get(name)?.state is some(:idle)
+
+  edit machine = @machines[name]
+  machine.state = :releasing
+  machine.reserved_until = now
+}
+
+// Ends a machine's billing, and returns the periods that it began.
+pub fn Fleet.mark_released(edit self, name: Str, now: Moment) -> Int {
+  require @machines.get(name)?.state is some(:releasing)
+
+  machine = @machines.swap_remove(name) else panic("the machine is held")
+  periods = @terms.periods(machine.rented_at, now)
+  @leases.push(Lease { from: machine.rented_at, to: now })
+  @settled += periods
+  periods
+}
