@@ -1,0 +1,180 @@
+// Decides whether each waiting request takes a machine now, waits for one or justifies a rental.
+//
+// It plays the queue forward, oldest request first, and gives each one the place where it would
+// finish soonest, with a penalty for each period that this would add to the bill. Only what has to
+// happen now is returned. The rest is planned again when more is known.
+import ./estimates { BuildTimes, Estimates, expected_end }
+import ./fleet { Fleet, Machine }
+import ./requests { Request }
+
+pub data Policy {
+  // How much later a build may finish to save the price of one period.
+  patience: Duration,
+  // The time to leave for a machine's release at the end of a period.
+  release_time: Duration,
+}
+
+// A position is a request's place in the queue. `until` is how long the machine is needed.
+pub type Step =
+  | assign(position: Int, machine: Text, until: Moment)
+  | rent(until: Moment)
+  | refuse(position: Int)
+
+// A machine, as it will be after the work that's been planned for it so far.
+type Slot {
+  idle_machine: Text?,  // Its name, if it can begin a build now.
+  rented_at: Moment,
+  free_at: Moment,
+  periods: Int,
+  projects: List<Text>,
+}
+
+// What would come of putting a request in a slot.
+type Offer { build_time: Duration, ends_at: Moment, until: Moment, more_periods: Int }
+
+type Planner {
+  fleet: read Fleet,
+  estimates: read Estimates,
+  policy: Policy,
+  now: Moment,
+  slots: List<Slot> = [],
+  // What the cap has left after the plan so far. It's negative after an overrun.
+  spare_periods: Int,
+  rentals_left: Int,
+}
+
+pub fn plan(
+  waiting: [Request],
+  machines: Fleet,
+  times: Estimates,
+  policy: Policy,
+  max_rentals: Int,
+  now: Moment,
+) -> List<Step> {
+  var planner = Planner {
+    fleet: machines,
+    estimates: times,
+    policy,
+    now,
+    spare_periods: machines.terms.max_periods() - machines.periods_committed(now),
+    rentals_left: min(max_rentals, machines.limits.max_machines - machines.machines.size),
+  }
+
+  for name, machine in machines.machines { planner.add_machine(name, machine) }
+  has_work_in_hand = planner.slots.any(slot => slot.idle_machine is none)
+
+  var steps = List<Step>()
+  for position, request in waiting {
+    if not planner.can_act_now() { break }
+    if planner.place(position, request) is some(step) { steps.push(step) }
+  }
+
+  // Work in hand may end early and leave room, so nothing is refused until there's none.
+  if has_work_in_hand or not steps.is_empty() { return steps }
+  for position, request in waiting {
+    if not planner.could_rent_for(request) { steps.push(:refuse(position)) }
+  }
+
+  steps
+}
+
+fn Planner.add_machine(edit self, name: Str, machine: Machine) {
+  var slot = Slot {
+    idle_machine: none,
+    rented_at: machine.rented_at,
+    free_at: @now,
+    periods: machine.periods_committed(@fleet.terms, @now),
+    projects: machine.projects,
+  }
+
+  match machine.state {
+    :idle => slot.idle_machine = name
+    :starting => slot.free_at = expected_end(machine.rented_at + @estimates.startup(), @now)
+    :busy(build) => {
+      build_time = @estimates.build(build.request.kind).of(build.is_warm)
+      slot.free_at = expected_end(build.began_at + build_time, @now)
+      fleet.load(edit slot.projects, build.request.kind.project, @fleet.limits.projects_per_machine)
+
+      // A build that's running late will get its periods whatever else is planned.
+      needed = @fleet.terms.periods(slot.rented_at, slot.free_at + @policy.release_time)
+      @spare_periods -= max(needed - slot.periods, 0)
+      slot.periods = max(needed, slot.periods)
+    }
+    :releasing => return
+  }
+
+  @slots.push(slot)
+}
+
+// Once this is false, the rest of the queue can only wait, and needn't be looked at.
+fn Planner.can_act_now(self) -> Bool {
+  (@rentals_left > 0 and @spare_periods > 0) or @slots.any(slot => slot.idle_machine is not none)
+}
+
+fn Planner.new_rental(self) -> Slot {
+  free_at = @now + @estimates.startup()
+  Slot { idle_machine: none, rented_at: @now, free_at, periods: 0, projects: [] }
+}
+
+fn Planner.offer(self, slot: Slot, project: Text, times: BuildTimes) -> Offer {
+  build_time = times.of(slot.projects.has(project))
+  ends_at = slot.free_at + build_time
+  until = ends_at + @policy.release_time
+  more_periods = max(@fleet.terms.periods(slot.rented_at, until) - slot.periods, 0)
+  Offer { build_time, ends_at, until, more_periods }
+}
+
+fn Planner.can_afford(self, offer: Offer) -> Bool {
+  offer.more_periods == 0 or offer.more_periods <= @spare_periods
+}
+
+fn Planner.score(self, offer: Offer) -> Moment {
+  offer.ends_at + @policy.patience * offer.more_periods
+}
+
+fn Planner.could_rent_for(self, request: Request) -> Bool {
+  @can_afford(@offer(@new_rental(), request.kind.project, @estimates.build(request.kind)))
+}
+
+// Returns the best slot that the cap allows. A tie goes to the shorter build, and then to the
+// machine with the fewest assets to lose.
+fn Planner.best_slot(self, project: Text, times: BuildTimes) -> (Int, Offer)? {
+  var best: (Int, Offer)? = none, best_rank: (Moment, Duration, Int)? = none
+  for index, slot in @slots {
+    offer = @offer(slot, project, times)
+    rank = (@score(offer), offer.build_time, slot.projects.size)
+    if not @can_afford(offer) or (best_rank is some(to_beat) and to_beat <= rank) { continue }
+    best = (index, offer)
+    best_rank = rank
+  }
+
+  best
+}
+
+// Gives a request its place in the plan, and returns what has to be done about that now.
+fn Planner.place(edit self, position: Int, request: Request) -> Step? {
+  project = request.kind.project
+  times = @estimates.build(request.kind)
+  best = @best_slot(project, times)
+  rental = @offer(@new_rental(), project, times)
+  is_rental_better = best is not some((_, offer)) or @score(rental) < @score(offer)
+  if is_rental_better and @rentals_left > 0 and @can_afford(rental) {
+    @rentals_left -= 1
+    @slots.push(@new_rental())
+    @book(@slots.size - 1, project, rental)
+    return :rent(rental.until)
+  }
+
+  (index, chosen) = try best
+  idle_machine = @slots[index].idle_machine.take()
+  @book(index, project, chosen)
+  :assign(position, try idle_machine, chosen.until)
+}
+
+fn Planner.book(edit self, index: Int, project: Str, offer: Offer) {
+  edit slot = @slots[index]
+  slot.free_at = offer.ends_at
+  slot.periods += offer.more_periods
+  fleet.load(edit slot.projects, project, @fleet.limits.projects_per_machine)
+  @spare_periods -= offer.more_periods
+}
