@@ -1,0 +1,88 @@
+const usual = Settings {
+  terms: Terms { period: 1h, price: 2, cap: 100 },
+  limits: Limits { max_machines: 10, projects_per_machine: 2 },
+  guesses: Guesses { startup: 3m, warm: 5m, cold: 15m },
+  policy: Policy { patience: 10m, release_time: 1m },
+}
+
+fn at(time: Duration) -> Moment { Moment.epoch() + time }
+
+fn Pool.ask(edit self, id: Str, time: Duration, project: Str = "moon") {
+  expect @submit(id, Kind { project, target: "pc" }, at(time))
+}
+
+fn Pool.orders(edit self, time: Duration) -> Text {
+  orders = @decide(at(time))
+  orders
+    .map(order => match order.action {
+      :build(request) => "build {request.id} on {order.machine}"
+      else => "{order.action} {order.machine}"
+    })
+    .join(", ")
+}
+
+fn Pool.answers(self) -> Text {
+  @events
+    .filter_map(event => {
+      :finished(answer) = event else return none
+      "{answer.request} {answer.outcome}"
+    })
+    .join(", ")
+}
+
+// A pool whose machine m-1 was rented at 0, and began to build request a at 3 minutes.
+fn building(settings: Settings = usual) -> Pool {
+  var pool = Pool.new("m", settings)
+  pool.ask("a", 0s)
+  expect pool.orders(0s) == "start m-1"
+  pool.start_ended("m-1", at(3m))
+  expect pool.orders(3m) == "build a on m-1"
+  pool
+}
+
+test "an idle machine is kept until its period is nearly over" {
+  var pool = building()
+  pool.build_ended("m-1", 0, at(18m))
+  expect pool.answers() == "a succeeded"
+  expect pool.orders(18m) == "" and pool.next_decision(at(18m)) == at(59m)
+  expect pool.orders(59m) == "release m-1"
+
+  pool.release_ended("m-1", at(59m + 10s))
+  expect pool.take_events().last() == :released(Released { machine: "m-1", periods: 1, cost: 2 })
+}
+
+test "a busy machine is kept past its period, and past the cap" {
+  var pool = building(Settings { ..usual, terms: Terms { ..usual.terms, cap: 2 } })
+  for time in [59m, 60m, 5h] { expect pool.orders(time) == "" }
+
+  pool.ask("b", 5h + 57m)
+  pool.build_ended("m-1", 0, at(5h + 59m))
+  expect pool.orders(5h + 59m) == "release m-1"
+  expect pool.answers() == "a succeeded, b over_cap"
+}
+
+test "what was learned from a build changes the next decision" {
+  var quick = building(), slow = building(), failed = building()
+  quick.build_ended("m-1", 0, at(6m))
+  slow.build_ended("m-1", 0, at(48m))
+  failed.build_ended("m-1", 1, at(4m))
+  for id in ["b", "c", "d", "e", "f", "g"] {
+    quick.ask(id, 6m)
+    slow.ask(id, 48m)
+    failed.ask(id, 6m)
+  }
+
+  expect quick.orders(6m) == "build b on m-1"
+
+  // Each of the last three would end at 108 minutes on m-1, or at 96 on a machine of its own.
+  expect slow.orders(48m) == "build b on m-1, start m-2, start m-3, start m-4"
+  expect failed.orders(6m) == "build b on m-1, start m-2"
+  expect failed.answers() == "a failed"
+}
+
+test "an id can only be used again once it has been answered" {
+  var pool = building()
+  expect not pool.submit("a", Kind { project: "kart", target: "pc" }, at(4m))
+  pool.build_ended("m-1", 0, at(5m))
+  pool.ask("a", 6m)
+}
