@@ -7,10 +7,14 @@ import ./billing { Money }
 pub type Event =
   | queued(Queued)
   | building(Building)
+  | requeued(Queued)
   | finished(Finished)
   | renting(About)
   | ready(Ready)
+  | start_failed(About)
+  | machine_lost(About)
   | releasing(About)
+  | release_failed(About)
   | released(Released)
 
 pub Event is Json { tag = :member("event") }
@@ -20,7 +24,7 @@ pub data Building { request: Text, machine: Text, warm: Bool, waited: Seconds }
 
 // The one answer that a request gets. `took` is there if its build ran to the end.
 pub data Finished { request: Text, outcome: Outcome, exit_code: Int? = none, took: Seconds? = none }
-pub type Outcome = succeeded | failed | over_cap
+pub type Outcome = succeeded | failed | lost | over_cap
 
 pub data About { machine: Text }
 pub data Ready { machine: Text, took: Seconds }

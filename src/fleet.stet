@@ -10,6 +10,7 @@ pub type State =
   | starting
   | idle
   | busy(Build)
+  | retired(release_at: Moment)
   | releasing  // It's billed until the provider confirms the release.
 
 pub data Machine {
@@ -109,12 +110,33 @@ pub fn load(edit projects: List<Text>, project: Str, room: Count) {
   if projects.size > room { projects.remove_range(0, projects.size - room) }
 }
 
+// Takes a machine out of service. One that's starting can only be retired once its start has ended,
+// or it might come up after its release.
 pub fn Fleet.retire(edit self, name: Str, now: Moment) {
-  require @machines.get(name)?.state is some(:idle)
+  require @machines.get(name)?.state is some(:idle | :starting)
 
   edit machine = @machines[name]
-  machine.state = :releasing
+  machine.state = :retired(now)
   machine.reserved_until = now
+}
+
+// Drops a machine that the provider never made, and so doesn't bill.
+pub fn Fleet.cancel_rental(edit self, name: Str) {
+  require @machines.get(name)?.state is some(:starting)
+
+  _ = @machines.swap_remove(name)
+}
+
+pub fn Fleet.mark_releasing(edit self, name: Str) {
+  require @machines.get(name)?.state is some(:retired(_))
+
+  @machines[name].state = :releasing
+}
+
+pub fn Fleet.retry_release(edit self, name: Str, release_at: Moment) {
+  require @machines.get(name)?.state is some(:releasing)
+
+  @machines[name].state = :retired(release_at)
 }
 
 // Ends a machine's billing, and returns the periods that it began.

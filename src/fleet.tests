@@ -60,6 +60,7 @@ test "a build can use time that's paid for, but can't begin a period beyond the 
 test "a machine is billed until its release is confirmed" {
   var fleet = one_idle_machine(10)
   fleet.retire("a", at(59m))
+  fleet.mark_releasing("a")
   expect fleet.mark_released("a", at(61m)) == 2
   expect fleet.periods_begun(at(9h)) == 2 and fleet.machines.is_empty()
 }

@@ -100,7 +100,7 @@ fn Planner.add_machine(edit self, name: Str, machine: Machine) {
       @spare_periods -= max(needed - slot.periods, 0)
       slot.periods = max(needed, slot.periods)
     }
-    :releasing => return
+    :retired(_) | :releasing => return
   }
 
   @slots.push(slot)

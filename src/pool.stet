@@ -1,5 +1,6 @@
 // The worker's whole state, with no input or output. It's told what has happened, and `decide`
 // says what to do next.
+import ./backoff { Backoff }
 import ./billing { Terms }
 import ./estimates { Estimates, Guesses }
 import ./events { About, Building, Event, Finished, Queued, Ready, Released }
@@ -7,11 +8,22 @@ import ./fleet { Fleet, Limits }
 import ./planner { Policy }
 import ./requests { Kind, Request }
 
+// A request that has lost this many machines may be what's killing them.
+const max_machines_lost = 3
+
+const release_retry_delay = 5s
+
 pub data Settings { terms: Terms, limits: Limits, guesses: Guesses, policy: Policy }
 
 // Something for the provider to do to a machine.
 pub data Order { machine: Text, action: Action }
 pub type Action = start | build(Request) | release
+
+// After `failed`, the machine may exist. After `no_machine`, it doesn't and isn't billed.
+pub type StartResult = ready | failed | no_machine
+
+// `interrupted` means that the build has no result, because the machine was lost or it was stopped.
+pub type BuildResult = exited(Int) | interrupted
 
 pub type Pool {
   // Machines are named by this and a number.
@@ -23,6 +35,7 @@ pub type Pool {
   // The ids of the requests that are waiting or building.
   unanswered: Set<Text> = Set(),
   rentals: Int = 0,
+  backoff: Backoff = Backoff {},
   events: List<Event> = [],
 }
 
@@ -52,18 +65,33 @@ fn Pool.answer(edit self, take answer: Finished) {
   @events.push(:finished(answer))
 }
 
-pub fn Pool.start_ended(edit self, machine: Str, now: Moment) {
+pub fn Pool.start_ended(edit self, machine: Str, result: StartResult, now: Moment) {
   took = now - @fleet.machines[machine].rented_at
-  @fleet.mark_ready(machine, now)
-  @estimates.add_startup(took)
-  @events.push(:ready(Ready { machine, took }))
+  match result {
+    :ready => @fleet.mark_ready(machine, now)
+    :failed => @fleet.retire(machine, now)
+    :no_machine => @fleet.cancel_rental(machine)
+  }
+
+  if result is :ready {
+    @estimates.add_startup(took)
+    @backoff = Backoff {}
+    @events.push(:ready(Ready { machine, took }))
+  } else {
+    @backoff.add_failure(now)
+    @events.push(:start_failed(About { machine }))
+  }
 }
 
-pub fn Pool.build_ended(edit self, machine: Str, exit_code: Int, now: Moment) {
-  build = @fleet.end_build(machine, exit_code == 0, now)
-  took = now - build.began_at
+pub fn Pool.build_ended(edit self, machine: Str, result: BuildResult, now: Moment) {
+  build = @fleet.end_build(machine, result is :exited(0), now)
+  :exited(exit_code) = result else {
+    @machine_lost(machine, now)
+    return @requeue(build.request, now)
+  }
 
   // A build that fails usually stops early, so it says little about the next one.
+  took = now - build.began_at
   if exit_code == 0 {
     @estimates.add_build(build.request.kind, build.is_warm, took)
   }
@@ -72,9 +100,31 @@ pub fn Pool.build_ended(edit self, machine: Str, exit_code: Int, now: Moment) {
   @answer(Finished { request: build.request.id, outcome, exit_code, took })
 }
 
-pub fn Pool.release_ended(edit self, machine: Str, now: Moment) {
-  periods = @fleet.mark_released(machine, now)
-  @events.push(:released(Released { machine, periods, cost: @fleet.terms.cost(periods) }))
+// The machine has to be idle. It's still released, in case the provider is billing for it.
+pub fn Pool.machine_lost(edit self, machine: Str, now: Moment) {
+  @fleet.retire(machine, now)
+  @events.push(:machine_lost(About { machine }))
+}
+
+// A request that lost its machine has had its turn already, so it goes to the front.
+fn Pool.requeue(edit self, request: Request, now: Moment) {
+  machines_lost = request.machines_lost + 1
+  if machines_lost >= max_machines_lost {
+    return @answer(Finished { request: request.id, outcome: :lost })
+  }
+
+  @waiting.insert(0, Request { ..request, queued_at: now, machines_lost })
+  @events.push(:requeued(Queued { request: request.id }))
+}
+
+pub fn Pool.release_ended(edit self, machine: Str, is_released: Bool, now: Moment) {
+  if is_released {
+    periods = @fleet.mark_released(machine, now)
+    @events.push(:released(Released { machine, periods, cost: @fleet.terms.cost(periods) }))
+  } else {
+    @fleet.retry_release(machine, now + release_retry_delay)
+    @events.push(:release_failed(About { machine }))
+  }
 }
 
 // Returns what to do now. Call it after anything has happened, and again by `next_decision`.
@@ -82,9 +132,7 @@ pub fn Pool.decide(edit self, now: Moment) -> List<Order> {
   var orders = @serve_waiting(now)
   for machine in @fleet.machines.keys() {
     if @release_due(@fleet.machines[machine], now) is some(due) and due <= now {
-      @fleet.retire(machine, now)
-      @events.push(:releasing(About { machine }))
-      orders.push(Order { machine, action: :release })
+      orders.push(@release(machine, now))
     }
   }
 
@@ -93,18 +141,31 @@ pub fn Pool.decide(edit self, now: Moment) -> List<Order> {
 
 // When `decide` may have more to do, even if nothing happens.
 pub fn Pool.next_decision(self, now: Moment) -> Moment? {
-  @fleet.machines.filter_map((_, machine) => @release_due(machine, now)).min()
+  var times = @fleet.machines.filter_map((_, machine) => @release_due(machine, now))
+  if @backoff.pause_end(now) is some(end) { times.push(end) }
+  times.min()
 }
 
-// An idle machine costs nothing more until its period ends, so it's kept for the next surge.
 fn Pool.release_due(self, machine: fleet.Machine, now: Moment) -> Moment? {
-  if machine.state is not :idle { return none }
-  @fleet.terms.paid_until(machine.rented_at, now) - @policy.release_time
+  match machine.state {
+    // An idle machine costs nothing more until its period ends, so it's kept for the next surge.
+    :idle => @fleet.terms.paid_until(machine.rented_at, now) - @policy.release_time
+    :retired(release_at) => release_at
+    :starting | :busy(_) | :releasing => none
+  }
+}
+
+fn Pool.release(edit self, machine: Str, now: Moment) -> Order {
+  if @fleet.machines[machine].state is :idle { @fleet.retire(machine, now) }
+  @fleet.mark_releasing(machine)
+  @events.push(:releasing(About { machine }))
+  Order { machine, action: :release }
 }
 
 fn Pool.serve_waiting(edit self, now: Moment) -> List<Order> {
   var orders = List<Order>(), served = List<Int>()
-  max_rentals = @fleet.limits.max_machines
+  starting = @fleet.machines.count((_, machine) => machine.state is :starting)
+  max_rentals = @backoff.max_rentals(starting, now) else @fleet.limits.max_machines
   for step in planner.plan(@waiting, @fleet, @estimates, @policy, max_rentals, now) {
     match step {
       :rent(until) => orders.push(@rent(now, until))

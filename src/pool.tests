@@ -35,19 +35,19 @@ fn building(settings: Settings = usual) -> Pool {
   var pool = Pool.new("m", settings)
   pool.ask("a", 0s)
   expect pool.orders(0s) == "start m-1"
-  pool.start_ended("m-1", at(3m))
+  pool.start_ended("m-1", :ready, at(3m))
   expect pool.orders(3m) == "build a on m-1"
   pool
 }
 
 test "an idle machine is kept until its period is nearly over" {
   var pool = building()
-  pool.build_ended("m-1", 0, at(18m))
+  pool.build_ended("m-1", :exited(0), at(18m))
   expect pool.answers() == "a succeeded"
   expect pool.orders(18m) == "" and pool.next_decision(at(18m)) == at(59m)
   expect pool.orders(59m) == "release m-1"
 
-  pool.release_ended("m-1", at(59m + 10s))
+  pool.release_ended("m-1", true, at(59m + 10s))
   expect pool.take_events().last() == :released(Released { machine: "m-1", periods: 1, cost: 2 })
 }
 
@@ -56,16 +56,16 @@ test "a busy machine is kept past its period, and past the cap" {
   for time in [59m, 60m, 5h] { expect pool.orders(time) == "" }
 
   pool.ask("b", 5h + 57m)
-  pool.build_ended("m-1", 0, at(5h + 59m))
+  pool.build_ended("m-1", :exited(0), at(5h + 59m))
   expect pool.orders(5h + 59m) == "release m-1"
   expect pool.answers() == "a succeeded, b over_cap"
 }
 
 test "what was learned from a build changes the next decision" {
   var quick = building(), slow = building(), failed = building()
-  quick.build_ended("m-1", 0, at(6m))
-  slow.build_ended("m-1", 0, at(48m))
-  failed.build_ended("m-1", 1, at(4m))
+  quick.build_ended("m-1", :exited(0), at(6m))
+  slow.build_ended("m-1", :exited(0), at(48m))
+  failed.build_ended("m-1", :exited(1), at(4m))
   for id in ["b", "c", "d", "e", "f", "g"] {
     quick.ask(id, 6m)
     slow.ask(id, 48m)
@@ -83,6 +83,48 @@ test "what was learned from a build changes the next decision" {
 test "an id can only be used again once it has been answered" {
   var pool = building()
   expect not pool.submit("a", Kind { project: "kart", target: "pc" }, at(4m))
-  pool.build_ended("m-1", 0, at(5m))
+  pool.build_ended("m-1", :exited(0), at(5m))
   pool.ask("a", 6m)
+}
+
+test "a failed start is released and billed, and replaced after a pause" {
+  var pool = Pool.new("m", usual)
+  pool.ask("a", 0s)
+  expect pool.orders(0s) == "start m-1"
+  pool.start_ended("m-1", :failed, at(1m))
+  expect pool.orders(1m) == "release m-1" and pool.next_decision(at(1m)) == at(61s)
+  expect pool.orders(61s) == "start m-2"
+  expect pool.fleet.periods_begun(at(61s)) == 2
+
+  // The provider made no machine this time, so there's nothing to release or pay for.
+  pool.start_ended("m-2", :no_machine, at(62s))
+  expect pool.orders(62s) == "" and pool.fleet.periods_begun(at(62s)) == 1
+}
+
+test "a request whose machine is lost goes first, until it has lost three" {
+  var pool = building(Settings { ..usual, limits: Limits { ..usual.limits, max_machines: 1 } })
+  pool.ask("b", 4m)
+  for number in 1..=3 {
+    time = 5m * number
+    pool.build_ended("m-{number}", :interrupted, at(time))
+    expect pool.orders(time) == "release m-{number}"
+    pool.release_ended("m-{number}", true, at(time))
+    next = "m-{number + 1}"
+    expect pool.orders(time) == "start {next}"
+    pool.start_ended(next, :ready, at(time + 3m))
+    expect pool.orders(time + 3m) == "build {if number < 3 { "a" } else { "b" }} on {next}"
+  }
+
+  expect pool.answers() == "a lost"
+}
+
+test "a release that fails is tried again, and the machine is billed meanwhile" {
+  var pool = building()
+  pool.build_ended("m-1", :exited(0), at(18m))
+  pool.machine_lost("m-1", at(20m))
+  expect pool.orders(20m) == "release m-1"
+  pool.release_ended("m-1", false, at(61m))
+  expect pool.orders(61m) == "" and pool.next_decision(at(61m)) == at(61m + 5s)
+  expect pool.orders(61m + 5s) == "release m-1"
+  expect pool.fleet.periods_begun(at(62m)) == 2
 }
