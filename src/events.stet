@@ -16,6 +16,7 @@ pub type Event =
   | releasing(About)
   | release_failed(About)
   | released(Released)
+  | draining
 
 pub Event is Json { tag = :member("event") }
 
@@ -24,7 +25,7 @@ pub data Building { request: Text, machine: Text, warm: Bool, waited: Seconds }
 
 // The one answer that a request gets. `took` is there if its build ran to the end.
 pub data Finished { request: Text, outcome: Outcome, exit_code: Int? = none, took: Seconds? = none }
-pub type Outcome = succeeded | failed | lost | over_cap
+pub type Outcome = succeeded | failed | lost | over_cap | canceled
 
 pub data About { machine: Text }
 pub data Ready { machine: Text, took: Seconds }

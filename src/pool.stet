@@ -25,10 +25,16 @@ pub type StartResult = ready | failed | no_machine
 // `interrupted` means that the build has no result, because the machine was lost or it was stopped.
 pub type BuildResult = exited(Int) | interrupted
 
+pub type Stage =
+  | open
+  | closed  // No more requests are coming, so it drains once all have been answered.
+  | draining
+
 pub type Pool {
   // Machines are named by this and a number.
   name: Text,
   policy: Policy,
+  pub readonly stage: Stage = :open,
   pub readonly fleet: Fleet,
   estimates: Estimates,
   pub readonly waiting: List<Request> = [],
@@ -55,10 +61,33 @@ pub fn Pool.take_events(edit self) -> List<Event> { replace(edit @events, []) }
 // confused.
 pub fn Pool.submit(edit self, id: Str, kind: Kind, now: Moment) -> Bool {
   if not @unanswered.add(id) { return false }
-  @waiting.push(Request { id, kind, queued_at: now })
-  @events.push(:queued(Queued { request: id }))
+  if @stage is :draining {
+    @answer(Finished { request: id, outcome: :canceled })
+  } else {
+    @waiting.push(Request { id, kind, queued_at: now })
+    @events.push(:queued(Queued { request: id }))
+  }
+
   true
 }
+
+pub fn Pool.close(edit self) {
+  if @stage is :open { @stage = :closed }
+}
+
+// Cancels the requests that are waiting. From now on nothing is rented, and each machine is
+// released as soon as it's idle: a busy one after its build, and a starting one after its start.
+pub fn Pool.drain(edit self) {
+  if @stage is :draining { return }
+  @events.push(:draining)
+  for request in take replace(edit @waiting, []) {
+    @answer(Finished { request: request.id, outcome: :canceled })
+  }
+
+  @stage = :draining
+}
+
+pub fn Pool.is_drained(self) -> Bool { @stage is :draining and @fleet.machines.is_empty() }
 
 fn Pool.answer(edit self, take answer: Finished) {
   @unanswered.swap_remove(answer.request)
@@ -108,6 +137,10 @@ pub fn Pool.machine_lost(edit self, machine: Str, now: Moment) {
 
 // A request that lost its machine has had its turn already, so it goes to the front.
 fn Pool.requeue(edit self, request: Request, now: Moment) {
+  if @stage is :draining {
+    return @answer(Finished { request: request.id, outcome: :canceled })
+  }
+
   machines_lost = request.machines_lost + 1
   if machines_lost >= max_machines_lost {
     return @answer(Finished { request: request.id, outcome: :lost })
@@ -130,6 +163,7 @@ pub fn Pool.release_ended(edit self, machine: Str, is_released: Bool, now: Momen
 // Returns what to do now. Call it after anything has happened, and again by `next_decision`.
 pub fn Pool.decide(edit self, now: Moment) -> List<Order> {
   var orders = @serve_waiting(now)
+  if @stage is :closed and @unanswered.is_empty() { @drain() }
   for machine in @fleet.machines.keys() {
     if @release_due(@fleet.machines[machine], now) is some(due) and due <= now {
       orders.push(@release(machine, now))
@@ -148,6 +182,7 @@ pub fn Pool.next_decision(self, now: Moment) -> Moment? {
 
 fn Pool.release_due(self, machine: fleet.Machine, now: Moment) -> Moment? {
   match machine.state {
+    :idle if @stage is :draining => now
     // An idle machine costs nothing more until its period ends, so it's kept for the next surge.
     :idle => @fleet.terms.paid_until(machine.rented_at, now) - @policy.release_time
     :retired(release_at) => release_at

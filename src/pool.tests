@@ -128,3 +128,44 @@ test "a release that fails is tried again, and the machine is billed meanwhile" 
   expect pool.orders(61m + 5s) == "release m-1"
   expect pool.fleet.periods_begun(at(62m)) == 2
 }
+
+test "a drain lets builds finish, and releases every machine, including a late starter" {
+  var pool = building()
+  for id in ["b", "c"] { pool.ask(id, 3m, project: id) }
+  expect pool.orders(3m) == "start m-2, start m-3"
+  pool.start_ended("m-2", :ready, at(6m))
+
+  pool.drain()
+  pool.ask("d", 6m)
+  expect pool.answers() == "b canceled, c canceled, d canceled"
+  expect pool.orders(6m) == "release m-2"
+  pool.release_ended("m-2", true, at(7m))
+
+  pool.build_ended("m-1", :exited(0), at(18m))
+  expect pool.orders(18m) == "release m-1"
+  pool.release_ended("m-1", true, at(19m))
+  expect pool.orders(19m) == "" and not pool.is_drained()
+
+  pool.start_ended("m-3", :ready, at(70m))
+  expect pool.orders(70m) == "release m-3" and not pool.is_drained()
+  pool.release_ended("m-3", true, at(71m))
+  expect pool.is_drained() and pool.fleet.periods_begun(at(71m)) == 4
+}
+
+test "a build that's interrupted in a drain isn't tried again" {
+  var pool = building()
+  pool.drain()
+  pool.build_ended("m-1", :interrupted, at(5m))
+  expect pool.orders(5m) == "release m-1" and pool.answers() == "a canceled"
+}
+
+test "a closed pool serves every request before it drains" {
+  var pool = building()
+  pool.ask("b", 17m)
+  pool.close()
+  expect pool.orders(17m) == ""
+  pool.build_ended("m-1", :exited(0), at(18m))
+  expect pool.orders(18m) == "build b on m-1"
+  pool.build_ended("m-1", :exited(0), at(23m))
+  expect pool.orders(23m) == "release m-1" and pool.answers() == "a succeeded, b succeeded"
+}
