@@ -17,6 +17,7 @@ pub type Event =
   | release_failed(About)
   | released(Released)
   | draining
+  | report(Report)
 
 pub Event is Json { tag = :member("event") }
 
@@ -30,6 +31,31 @@ pub type Outcome = succeeded | failed | lost | over_cap | canceled
 pub data About { machine: Text }
 pub data Ready { machine: Text, took: Seconds }
 pub data Released { machine: Text, periods: Int, cost: Money }
+
+pub data Report {
+  waiting: Int,
+  building: Int,
+  outcomes: Outcomes,
+  builds: Builds,
+  waits: Waits?,
+  machines_held: Int,
+  machines: Machines,
+  periods: Int,
+  cost: Money,
+  cap: Money,
+}
+
+pub data Outcomes {
+  succeeded: Int = 0,
+  failed: Int = 0,
+  lost: Int = 0,
+  over_cap: Int = 0,
+  canceled: Int = 0,
+}
+
+pub data Builds { warm: Int = 0, cold: Int = 0 }
+pub data Waits { mean: Seconds, median: Seconds, p95: Seconds, longest: Seconds }
+pub data Machines { starts: Int = 0, failed_starts: Int = 0, lost: Int = 0, released: Int = 0 }
 
 data Line is Json { at: Moment, event: format.Flat<Event> }
 

@@ -3,10 +3,11 @@
 import ./backoff { Backoff }
 import ./billing { Terms }
 import ./estimates { Estimates, Guesses }
-import ./events { About, Building, Event, Finished, Queued, Ready, Released }
+import ./events { About, Building, Event, Finished, Queued, Ready, Released, Report }
 import ./fleet { Fleet, Limits }
 import ./planner { Policy }
 import ./requests { Kind, Request }
+import ./tally { Tally }
 
 // A request that has lost this many machines may be what's killing them.
 const max_machines_lost = 3
@@ -43,6 +44,7 @@ pub type Pool {
   rentals: Int = 0,
   backoff: Backoff = Backoff {},
   events: List<Event> = [],
+  tally: Tally = Tally.new(),
 }
 
 pub fn Pool.new(name: Str, settings: Settings) -> Pool {
@@ -51,6 +53,27 @@ pub fn Pool.new(name: Str, settings: Settings) -> Pool {
     policy: settings.policy,
     fleet: Fleet.new(settings.terms, settings.limits),
     estimates: Estimates.new(settings.guesses),
+  }
+}
+
+fn Pool.announce(edit self, take event: Event) {
+  @tally.add(event)
+  @events.push(event)
+}
+
+pub fn Pool.report(self, now: Moment) -> Report {
+  periods = @fleet.periods_begun(now)
+  Report {
+    waiting: @waiting.size,
+    building: @fleet.machines.count((_, machine) => machine.state is :busy(_)),
+    outcomes: @tally.outcomes,
+    builds: @tally.builds,
+    waits: @tally.wait_times(),
+    machines_held: @fleet.machines.size,
+    machines: @tally.machines,
+    periods,
+    cost: @fleet.terms.cost(periods),
+    cap: @fleet.terms.cap,
   }
 }
 
@@ -65,7 +88,7 @@ pub fn Pool.submit(edit self, id: Str, kind: Kind, now: Moment) -> Bool {
     @answer(Finished { request: id, outcome: :canceled })
   } else {
     @waiting.push(Request { id, kind, queued_at: now })
-    @events.push(:queued(Queued { request: id }))
+    @announce(:queued(Queued { request: id }))
   }
 
   true
@@ -79,7 +102,7 @@ pub fn Pool.close(edit self) {
 // released as soon as it's idle: a busy one after its build, and a starting one after its start.
 pub fn Pool.drain(edit self) {
   if @stage is :draining { return }
-  @events.push(:draining)
+  @announce(:draining)
   for request in take replace(edit @waiting, []) {
     @answer(Finished { request: request.id, outcome: :canceled })
   }
@@ -91,7 +114,7 @@ pub fn Pool.is_drained(self) -> Bool { @stage is :draining and @fleet.machines.i
 
 fn Pool.answer(edit self, take answer: Finished) {
   @unanswered.swap_remove(answer.request)
-  @events.push(:finished(answer))
+  @announce(:finished(answer))
 }
 
 pub fn Pool.start_ended(edit self, machine: Str, result: StartResult, now: Moment) {
@@ -105,10 +128,10 @@ pub fn Pool.start_ended(edit self, machine: Str, result: StartResult, now: Momen
   if result is :ready {
     @estimates.add_startup(took)
     @backoff = Backoff {}
-    @events.push(:ready(Ready { machine, took }))
+    @announce(:ready(Ready { machine, took }))
   } else {
     @backoff.add_failure(now)
-    @events.push(:start_failed(About { machine }))
+    @announce(:start_failed(About { machine }))
   }
 }
 
@@ -132,7 +155,7 @@ pub fn Pool.build_ended(edit self, machine: Str, result: BuildResult, now: Momen
 // The machine has to be idle. It's still released, in case the provider is billing for it.
 pub fn Pool.machine_lost(edit self, machine: Str, now: Moment) {
   @fleet.retire(machine, now)
-  @events.push(:machine_lost(About { machine }))
+  @announce(:machine_lost(About { machine }))
 }
 
 // A request that lost its machine has had its turn already, so it goes to the front.
@@ -147,16 +170,16 @@ fn Pool.requeue(edit self, request: Request, now: Moment) {
   }
 
   @waiting.insert(0, Request { ..request, queued_at: now, machines_lost })
-  @events.push(:requeued(Queued { request: request.id }))
+  @announce(:requeued(Queued { request: request.id }))
 }
 
 pub fn Pool.release_ended(edit self, machine: Str, is_released: Bool, now: Moment) {
   if is_released {
     periods = @fleet.mark_released(machine, now)
-    @events.push(:released(Released { machine, periods, cost: @fleet.terms.cost(periods) }))
+    @announce(:released(Released { machine, periods, cost: @fleet.terms.cost(periods) }))
   } else {
     @fleet.retry_release(machine, now + release_retry_delay)
-    @events.push(:release_failed(About { machine }))
+    @announce(:release_failed(About { machine }))
   }
 }
 
@@ -193,7 +216,7 @@ fn Pool.release_due(self, machine: fleet.Machine, now: Moment) -> Moment? {
 fn Pool.release(edit self, machine: Str, now: Moment) -> Order {
   if @fleet.machines[machine].state is :idle { @fleet.retire(machine, now) }
   @fleet.mark_releasing(machine)
-  @events.push(:releasing(About { machine }))
+  @announce(:releasing(About { machine }))
   Order { machine, action: :release }
 }
 
@@ -224,7 +247,7 @@ fn Pool.rent(edit self, now: Moment, until: Moment) -> Order {
   @rentals += 1
   machine = "{@name}-{@rentals}"
   if not @fleet.rent(machine, now, until) { panic("the plan keeps to the cap and the limits") }
-  @events.push(:renting(About { machine }))
+  @announce(:renting(About { machine }))
   Order { machine, action: :start }
 }
 
@@ -237,6 +260,6 @@ fn Pool.begin_build(
 ) -> Order {
   build = @fleet.assign(machine, request, now, until) else panic("the plan keeps to the cap")
   waited = now - request.queued_at
-  @events.push(:building(Building { request: request.id, machine, warm: build.is_warm, waited }))
+  @announce(:building(Building { request: request.id, machine, warm: build.is_warm, waited }))
   Order { machine, action: :build(request) }
 }

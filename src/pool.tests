@@ -169,3 +169,24 @@ test "a closed pool serves every request before it drains" {
   pool.build_ended("m-1", :exited(0), at(23m))
   expect pool.orders(23m) == "release m-1" and pool.answers() == "a succeeded, b succeeded"
 }
+
+test "a report has the waits so far, and the cost of machines that are still held" {
+  var pool = building()
+  pool.ask("b", 17m)
+  pool.build_ended("m-1", :exited(0), at(18m))
+  expect pool.orders(18m) == "build b on m-1"
+  pool.ask("c", 61m)
+  expect pool.orders(61m) == "start m-2"
+  expect pool.report(at(62m)) == Report {
+    waiting: 1,
+    building: 1,
+    outcomes: events.Outcomes { succeeded: 1 },
+    builds: events.Builds { warm: 1, cold: 1 },
+    waits: events.Waits { mean: 2m, median: 1m, p95: 3m, longest: 3m },
+    machines_held: 2,
+    machines: events.Machines { starts: 2 },
+    periods: 3,
+    cost: 6,
+    cap: 100,
+  }
+}
