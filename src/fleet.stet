@@ -68,12 +68,17 @@ pub fn Fleet.rent(edit self, name: Str, now: Moment, until: Moment) -> Bool {
   true
 }
 
-pub fn Fleet.mark_ready(edit self, name: Str, now: Moment) {
+// A machine that has run out of work gives its reserved time back, apart from what it would need to
+// be released by `released_by`.
+fn Machine.become_idle(edit self, released_by: Moment) {
+  @state = :idle
+  @reserved_until = min(@reserved_until, released_by)
+}
+
+pub fn Fleet.mark_ready(edit self, name: Str, released_by: Moment) {
   require @machines.get(name)?.state is some(:starting)
 
-  edit machine = @machines[name]
-  machine.state = :idle
-  machine.reserved_until = now
+  @machines[name].become_idle(released_by)
 }
 
 // Begins a build that needs the machine until `until`. Returns none if the cap has no room for the
@@ -92,10 +97,10 @@ pub fn Fleet.assign(edit self, name: Str, request: Request, now: Moment, until: 
 
 // Makes a busy machine idle. A build that failed may not have fetched its assets, so they're only
 // counted on after a success.
-pub fn Fleet.end_build(edit self, name: Str, has_succeeded: Bool, now: Moment) -> Build {
+pub fn Fleet.end_build(edit self, name: Str, has_succeeded: Bool, released_by: Moment) -> Build {
   edit machine = @machines[name]
-  :busy(build) = replace(edit machine.state, :idle) else panic("only a busy machine ends a build")
-  machine.reserved_until = now
+  :busy(build) = copy machine.state else panic("only a busy machine ends a build")
+  machine.become_idle(released_by)
   if has_succeeded {
     load(edit machine.projects, build.request.kind.project, @limits.projects_per_machine)
   }
@@ -115,9 +120,7 @@ pub fn load(edit projects: List<Text>, project: Str, room: Count) {
 pub fn Fleet.retire(edit self, name: Str, now: Moment) {
   require @machines.get(name)?.state is some(:idle | :starting)
 
-  edit machine = @machines[name]
-  machine.state = :retired(now)
-  machine.reserved_until = now
+  @machines[name].state = :retired(now)
 }
 
 // Drops a machine that the provider never made, and so doesn't bill.

@@ -62,6 +62,7 @@ pub fn plan(
 
   for name, machine in machines.machines { planner.add_machine(name, machine) }
   has_work_in_hand = planner.slots.any(slot => slot.idle_machine is none)
+    or machines.periods_committed(now) > machines.periods_begun(now)
 
   var steps = List<Step>()
   for position, request in waiting {
@@ -69,7 +70,8 @@ pub fn plan(
     if planner.place(position, request) is some(step) { steps.push(step) }
   }
 
-  // Work in hand may end early and leave room, so nothing is refused until there's none.
+  // Work in hand, even a release, may end early and leave room, so nothing is refused until there's
+  // none.
   if has_work_in_hand or not steps.is_empty() { return steps }
   for position, request in waiting {
     if not planner.could_rent_for(request) { steps.push(:refuse(position)) }

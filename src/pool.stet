@@ -120,7 +120,7 @@ fn Pool.answer(edit self, take answer: Finished) {
 pub fn Pool.start_ended(edit self, machine: Str, result: StartResult, now: Moment) {
   took = now - @fleet.machines[machine].rented_at
   match result {
-    :ready => @fleet.mark_ready(machine, now)
+    :ready => @fleet.mark_ready(machine, now + @policy.release_time)
     :failed => @fleet.retire(machine, now)
     :no_machine => @fleet.cancel_rental(machine)
   }
@@ -136,7 +136,7 @@ pub fn Pool.start_ended(edit self, machine: Str, result: StartResult, now: Momen
 }
 
 pub fn Pool.build_ended(edit self, machine: Str, result: BuildResult, now: Moment) {
-  build = @fleet.end_build(machine, result is :exited(0), now)
+  build = @fleet.end_build(machine, result is :exited(0), now + @policy.release_time)
   :exited(exit_code) = result else {
     @machine_lost(machine, now)
     return @requeue(build.request, now)

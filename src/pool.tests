@@ -1,3 +1,5 @@
+import ./cloud { Arrival, Cloud, Fate }
+
 const usual = Settings {
   terms: Terms { period: 1h, price: 2, cap: 100 },
   limits: Limits { max_machines: 10, projects_per_machine: 2 },
@@ -189,4 +191,79 @@ test "a report has the waits so far, and the cost of machines that are still hel
     cost: 6,
     cap: 100,
   }
+}
+
+type Day = List<Arrival> where it.size <= 12
+type SmallCap = Int where 0 <= it <= 60
+type FewMachines = Int where 1 <= it <= 6
+
+// A machine has room for all of the model's projects.
+fn small_pool(cap: SmallCap, max_machines: FewMachines, is_hourly: Bool) -> Settings {
+  Settings {
+    ..usual,
+    terms: Terms {
+      period: if is_hourly { 1h } else { 7m },
+      price: 2,
+      cap: billing.Money.units(cap * 10_000),
+    },
+    limits: Limits { max_machines, projects_per_machine: 3 },
+  }
+}
+
+fn run_day(settings: Settings, day: [Arrival], fates: [Fate], ends_by_drain: Bool) -> Cloud {
+  var world = Cloud.new(settings, fates)
+  for arrival in day { world.arrive(arrival) }
+  world.run_until(world.now + 1m)
+  if ends_by_drain { world.pool.drain() } else { world.pool.close() }
+  world.run_until(world.now + 1000h)
+  expect world.pool.is_drained() and world.machines_held() == 0
+  expect world.answers.size == world.requests
+  world
+}
+
+test "whatever happens, each request is answered once, the bill is right and nothing is left" (
+  day: Day,
+  fates: List<Fate>,
+  cap: SmallCap,
+  max_machines: FewMachines,
+  is_hourly: Bool,
+  ends_by_drain: Bool,
+) {
+  _ = run_day(small_pool(cap, max_machines, is_hourly), day, fates, ends_by_drain)
+}
+
+test "if nothing overruns, the bill stays within the cap" (
+  day: Day,
+  cap: SmallCap,
+  max_machines: FewMachines,
+  is_hourly: Bool,
+  ends_by_drain: Bool,
+) {
+  expect run_day(small_pool(cap, max_machines, is_hourly), day, [], ends_by_drain).is_within_cap()
+}
+
+test "a build that ends with its period keeps the money that its release will need" {
+  day = [
+    Arrival { gap: 0, project: :moon, count: 7 },
+    Arrival { gap: 34, project: :moon, count: 1 },
+    Arrival { gap: 0, project: :moon, count: 2 },
+    Arrival { gap: 0, project: :farm, count: 5 },
+  ]
+  expect run_day(small_pool(46, 3, false), day, [], false).is_within_cap()
+}
+
+test "with money to spare, no request is refused" (day: Day, fates: List<Fate>) {
+  settings = Settings { ..usual, terms: Terms { ..usual.terms, cap: 1_000_000 } }
+  world = run_day(settings, day, fates, false)
+  expect world.answers.all((_, outcome) => outcome is :succeeded | :failed | :lost)
+}
+
+test "a milestone's surge is built sooner than on one machine, for less than a machine each" {
+  surge = cloud.Project.all.map(project => Arrival { gap: 1, project, count: 8 })
+  report = run_day(usual, surge + surge + surge, [], false).pool.report(at(24h))
+  expect report.outcomes.succeeded == 72
+
+  // One machine would take over 6 hours, and a machine for each request would cost 144.
+  expect report.waits is some(waits) and waits.longest < 50m
+  expect report.cost == 20 and report.builds.warm == 54
 }
