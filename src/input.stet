@@ -1,0 +1,42 @@
+// The lines that the worker reads.
+import ./requests { Kind }
+
+// Names become the provider's arguments, which the system limits.
+const max_name_bytes = 255
+pub const max_line_bytes = 4096
+
+pub type Line = blank | build(id: Text, kind: Kind) | report | drain
+
+pub table Problem | message: Str {
+  unknown         | "expected build ID PROJECT [TARGET], report or drain"
+  bad_name        | "a name has up to 255 letters, digits, dots, dashes and underscores, and begins with a letter or a digit"
+  too_long        | "the line is too long"
+  id_in_use       | "a request with this id hasn't finished"
+}
+
+// A provider is likely to put names in a shell command or a path, so they hold nothing that's
+// special there.
+pub fn is_name(word: Str) -> Bool {
+  first = word.get(0) else return false
+  word.size <= max_name_bytes
+    and (first.is_letter() or first.is_digit())
+    and word.bytes.all(c => c.is_letter() or c.is_digit() or c is '.' | '-' | '_')
+}
+
+pub fn parse(line: [u8]) -> Line {
+  text = line.utf8() else fail Problem.unknown
+  if text.trim_start().starts_with("#") { return :blank }
+  match text.words().list() {
+    [] => :blank
+    ["report"] => :report
+    ["drain"] => :drain
+    ["build", id, project] => request(id, project, "default")
+    ["build", id, project, target] => request(id, project, target)
+    else => fail Problem.unknown
+  }
+}
+
+fn request(id: Str, project: Str, target: Str) -> Line {
+  if not (is_name(id) and is_name(project) and is_name(target)) { fail Problem.bad_name }
+  :build(id, Kind { project, target })
+}
