@@ -16,6 +16,8 @@ pub type Event =
   | releasing(About)
   | release_failed(About)
   | released(Released)
+  | invalid_line(InvalidLine)
+  | warning(Warning)
   | draining
   | report(Report)
 
@@ -31,6 +33,9 @@ pub type Outcome = succeeded | failed | lost | over_cap | canceled
 pub data About { machine: Text }
 pub data Ready { machine: Text, took: Seconds }
 pub data Released { machine: Text, periods: Int, cost: Money }
+
+pub data InvalidLine { line: Int, reason: Text }
+pub data Warning { message: Text }
 
 pub data Report {
   waiting: Int,

@@ -88,7 +88,7 @@ pub fn Fleet.assign(edit self, name: Str, request: Request, now: Moment, until: 
 
   idle = @machines[name]
   build = Build { request, began_at: now, is_warm: idle.projects.has(request.kind.project) }
-  busy = Machine { ..idle, state: :busy(build), reserved_until: until }
+  busy = Machine { ..copy idle, state: :busy(build), reserved_until: until }
   more_periods = busy.periods_committed(@terms, now) - idle.periods_committed(@terms, now)
   if not @can_afford(more_periods, now) { return none }
   @machines[name] = busy

@@ -56,7 +56,7 @@ pub fn Pool.new(name: Str, settings: Settings) -> Pool {
   }
 }
 
-fn Pool.announce(edit self, take event: Event) {
+pub fn Pool.announce(edit self, take event: Event) {
   @tally.add(event)
   @events.push(event)
 }

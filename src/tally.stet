@@ -28,7 +28,7 @@ pub fn Tally.add(edit self, event: Event) {
     :machine_lost(_) => @machines.lost += 1
     :released(_) => @machines.released += 1
     :queued(_) | :requeued(_) | :ready(_) | :releasing(_) | :release_failed(_) => {}
-    :draining | :report(_) => {}
+    :invalid_line(_) | :warning(_) | :draining | :report(_) => {}
   }
 }
 

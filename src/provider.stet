@@ -1,0 +1,113 @@
+// Runs the operator's provider program, which is the only way that the worker reaches a machine.
+import children
+import cli
+import exec { any_argument }
+import ./pool { BuildResult, Order, StartResult }
+
+// The exit code by which any command says that its machine doesn't exist.
+const no_such_machine = 75
+
+// How long a command has to clean up, between SIGTERM and SIGKILL.
+const grace = 10s
+
+pub data Settings { program: cli.Setting, start_timeout: Duration, call_timeout: Duration }
+
+type Verb = start | build | release
+data Call { machine: Text, verb: Verb }
+
+// How a command for a machine ended.
+pub type Answer = started(StartResult) | built(BuildResult) | released(Bool)
+
+// `trouble` says what went wrong with a command that gave no exit code.
+pub data Reply { machine: Text, answer: Answer, trouble: Text? }
+
+pub type Provider { settings: Settings, calls: children.Children<Call> }
+
+pub fn Provider.new(settings: Settings) -> Provider {
+  // The commands aren't sent any input, so they need no room to queue it.
+  Provider { settings, calls: children.Children<Call>.new(0) }
+}
+
+// Begins to carry out an order. Its answer comes from `next`.
+pub fn Provider.begin(edit self, order: Order) {
+  machine = order.machine
+  match order.action {
+    :start => @call(Call { machine, verb: :start }, [], @settings.start_timeout)
+    :build(request) => {
+      details = [request.id, request.kind.project, request.kind.target]
+      @call(Call { machine, verb: :build }, details, forever)
+    }
+    :release => @call(Call { machine, verb: :release }, [], @settings.call_timeout)
+  }
+}
+
+fn Provider.call(edit self, call: Call, details: [Text], timeout: Duration) {
+  started = exec.start(@command(call, details), start_options())
+  if not @calls.add(call, started, timeout, exec.StopOptions { grace }) {
+    panic("a machine never has two calls of one kind")
+  }
+}
+
+fn Provider.command(self, call: Call, details: [Text]) -> Command {
+  program = @settings.program.setting()
+  var arguments: List<Text> = [call.verb.name, call.machine]
+  arguments.extend(details)
+  "{program} {any_argument(arguments)}"
+}
+
+fn start_options() -> exec.Start {
+  exec.Start {
+    // Standard output is kept for the events.
+    output: :discard,
+    error: :inherit,
+    // A command doesn't get the terminal's Ctrl-C, and nothing that it starts outlives it.
+    group: :tree(0s),
+    // The operator chose the program, and it may find its credentials in any variable.
+    overrides: exec.any_environment(),
+  }
+}
+
+// Waits until `next` has an answer. Canceling it loses nothing.
+pub fn Provider.wait(edit self) { @calls.wait() }
+
+pub fn Provider.next(edit self) -> Reply? {
+  loop {
+    :exited(call, result) = try @calls.next() else continue
+    return Reply {
+      machine: call.machine,
+      answer: answer(call.verb, result.status),
+      trouble: trouble(result.status).map(what => "{call.verb} {call.machine} {what}"),
+    }
+  }
+}
+
+fn trouble(status: exec.ExitStatus) -> Text? {
+  match status {
+    :exited(_) => none
+    :killed(signal) => "was killed by signal {signal}"
+    :timed_out => "took too long"
+    :needs_terminal => "needed the terminal"
+    :too_large | :canceled => "was stopped"
+    :not_runnable => "couldn't be run: it isn't a program"
+    :failed(reason) => "couldn't be run: {reason}"
+  }
+}
+
+fn answer(verb: Verb, status: exec.ExitStatus) -> Answer {
+  is_gone = status == :exited(no_such_machine)
+  match verb {
+    :start if status is :exited(0) => :started(:ready)
+    :start => :started(if is_gone or never_ran(status) { :no_machine } else { :failed })
+    :build if status is :exited(code) and not is_gone => :built(:exited(code))
+    :build => :built(:interrupted)
+    :release => :released(status is :exited(0) or is_gone)
+  }
+}
+
+fn never_ran(status: exec.ExitStatus) -> Bool {
+  match status {
+    :not_runnable => true
+    :failed(reason) => reason is not :busy | :canceled | :other
+    :exited(_) | :killed(_) | :timed_out | :needs_terminal | :too_large | :canceled => false
+  }
+}
