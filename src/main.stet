@@ -5,6 +5,7 @@
 import cli
 import codec
 import io
+import system
 import tasks
 import ./billing { Terms }
 import ./estimates { Guess, Guesses }
@@ -30,6 +31,7 @@ data Options {
   startup: Guess = 3m,           // how long a start takes, until one has finished
   warm_build: Guess = 5m,        // the same for a build on a machine that holds its assets
   cold_build: Guess = 15m,       // the same on a machine that doesn't
+  check_every: Timeout = 30s,    // how often to ask whether each machine still exists
   start_timeout: Timeout = 30m,  // when to give up on a start
   call_timeout: Timeout = 2m,    // when to give up on one try at a release or a check
 }
@@ -55,20 +57,28 @@ fn Options.pool_settings(self) -> pool.Settings {
   }
 }
 
-fn Options.provider_settings(self) -> provider.Settings {
-  provider.Settings {
-    program: @provider,
-    start_timeout: @start_timeout,
-    call_timeout: @call_timeout,
+fn Options.worker_settings(self) -> worker.Settings {
+  worker.Settings {
+    provider: provider.Settings {
+      program: @provider,
+      start_timeout: @start_timeout,
+      call_timeout: @call_timeout,
+    },
+    check_every: @check_every,
   }
 }
 
 fn serve(options: Options) -> u8 {
   // No run uses another's names, so a provider can't mistake a new machine for an old one.
-  machines = Pool.new("pool-{codec.hex(Random.bytes(5))}", options.pool_settings())
+  name = "pool-{codec.hex(Random.bytes(5))}"
+  settings = options.worker_settings()
+  if provider.try_out(settings.provider, "{name}-0") is some(trouble) {
+    return io.report(2, "buildpool: the provider's check {system.unquoted_line(trouble)}")
+  }
 
+  machines = Pool.new(name, options.pool_settings())
   (has_read_all, output_error) = with Output = output.Outbox {} {
-    tasks.all(() => worker.run(machines, options.provider_settings()), () => output.write_all())
+    tasks.all(() => worker.run(machines, settings), () => output.write_all())
   }
 
   if output_error is some(e) { return io.report(1, "buildpool: output was lost: {e}") }

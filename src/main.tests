@@ -15,13 +15,19 @@ fn with_cloud(scene: fn()) {
     Exec.register("cloud", taking(3m), ["start"])
     Exec.register("cloud", taking(10m), ["build"])
     Exec.register("cloud", taking(10s), ["release"])
+    Exec.register("cloud", taking(1s), ["check"])
+
+    // for the one that was never started
+    Exec.register_once("cloud", taking(0s, code: 75), ["check"])
     scene()
   })
 }
 
-// The provider's commands so far, with each machine's name shortened to its number.
+// The provider's commands so far, apart from checks, with each machine's name shortened to its
+// number.
 fn calls() -> Text {
   Exec.calls
+    .filter(call => call[1] != "check")
     .map(call => {
       (_, number) = call[2].cut_last('-')
       ([call[1], "{number else "?"}"] + copy call[3..]).join(" ")
@@ -96,6 +102,49 @@ test "each exit code of the provider's has its meaning" {
       == "start 1, start 2, build 2 a moon default, start 3, release 2, release 2, build 3 a moon default, release 3"
     expect fields(result.stdout, "finished", "exit_code") == "3"
     expect fields(result.stdout, "report", "periods") == "2"
+  })
+}
+
+test "a check finds a lost machine, whose build is stopped and tried on another" {
+  with_cloud(() => {
+    Exec.register_once("cloud", taking(99h), ["build"])
+    process = start_worker()
+    process.type_text("build a moon\n")
+    wait(5m)
+    Exec.register_once("cloud", taking(1s, code: 75), ["check"])
+    process.close_input()
+    expect process.wait_for_exit(15m) == 0
+    expect calls()
+      == "start 1, build 1 a moon default, start 2, release 1, build 2 a moon default, release 2"
+    expect fields(process.stdout(), "finished", "outcome") == "succeeded"
+  })
+}
+
+test "an idle machine is given up when it's lost, but not when a check fails" {
+  with_cloud(() => {
+    process = start_worker()
+    process.type_text("build a moon\n")
+    Exec.register_once("cloud", taking(0s), ["build"])
+    wait(4m)
+    Exec.register("cloud", each(taking(1s, code: 1), taking(99h)), ["check"])
+    wait(10m)
+    expect not calls().contains("release")
+
+    Exec.register("cloud", taking(1s, code: 75), ["check"])
+    wait(3m)
+    expect calls() == "start 1, build 1 a moon default, release 1"
+  })
+}
+
+test "nothing is rented through a provider that doesn't work" {
+  scenarios.run(main, autostart: false, () => {
+    Exec.register(
+      "cloud",
+      each(Script { runnable: false }, taking(1s), taking(1s, code: 1), taking(1h)),
+    )
+    result = run_command(usual, input: "build a moon\n")
+    expect result.exit_code == 2 and result.stderr.starts_with("buildpool: the provider's check ")
+    expect calls() == ""
   })
 }
 

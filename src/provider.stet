@@ -12,11 +12,15 @@ const grace = 10s
 
 pub data Settings { program: cli.Setting, start_timeout: Duration, call_timeout: Duration }
 
-type Verb = start | build | release
+type Verb = start | build | check | release
 data Call { machine: Text, verb: Verb }
 
 // How a command for a machine ended.
-pub type Answer = started(StartResult) | built(BuildResult) | released(Bool)
+pub type Answer =
+  | started(StartResult)
+  | built(BuildResult)
+  | checked(is_gone: Bool)
+  | released(Bool)
 
 // `trouble` says what went wrong with a command that gave no exit code.
 pub data Reply { machine: Text, answer: Answer, trouble: Text? }
@@ -41,15 +45,50 @@ pub fn Provider.begin(edit self, order: Order) {
   }
 }
 
+// Asks whether a machine still exists, unless the last such question hasn't been answered.
+pub fn Provider.check(edit self, machine: Str) {
+  call = Call { machine, verb: :check }
+  if not @calls.has(call) { @call(call, [], @settings.call_timeout) }
+}
+
+// Stops a machine's start or build, if it has one. Its answer still comes from `next`.
+pub fn Provider.interrupt(edit self, machine: Str) {
+  @calls.stop(Call { machine, verb: :start })
+  @calls.stop(Call { machine, verb: :build })
+}
+
+// Stops the checks that are left when every machine has been released.
+pub fn Provider.finish(edit self) { @calls.stop_all() }
+
+// Checks a machine that was never started, and returns what was wrong with the answer. A provider
+// that can't get this right would have its failed starts billed, and never confirm their release.
+pub fn try_out(settings: Settings, unused_name: Str) -> Text? {
+  call = Call { machine: unused_name, verb: :check }
+  result = exec.run(
+    settings.command(call, []),
+    start_options(),
+    timeout: settings.call_timeout,
+  ) catch e {
+    e.result
+  }
+
+  match result.status {
+    :exited(code) if code == no_such_machine => none
+    :exited(code) =>
+      "exited with {code}, and not {no_such_machine}, for a machine that doesn't exist"
+    else => trouble(result.status)
+  }
+}
+
 fn Provider.call(edit self, call: Call, details: [Text], timeout: Duration) {
-  started = exec.start(@command(call, details), start_options())
+  started = exec.start(@settings.command(call, details), start_options())
   if not @calls.add(call, started, timeout, exec.StopOptions { grace }) {
     panic("a machine never has two calls of one kind")
   }
 }
 
-fn Provider.command(self, call: Call, details: [Text]) -> Command {
-  program = @settings.program.setting()
+fn Settings.command(self, call: Call, details: [Text]) -> Command {
+  program = @program.setting()
   var arguments: List<Text> = [call.verb.name, call.machine]
   arguments.extend(details)
   "{program} {any_argument(arguments)}"
@@ -100,6 +139,7 @@ fn answer(verb: Verb, status: exec.ExitStatus) -> Answer {
     :start => :started(if is_gone or never_ran(status) { :no_machine } else { :failed })
     :build if status is :exited(code) and not is_gone => :built(:exited(code))
     :build => :built(:interrupted)
+    :check => :checked(is_gone: is_gone)
     :release => :released(status is :exited(0) or is_gone)
   }
 }

@@ -8,6 +8,8 @@ import ./output { Output }
 import ./pool { Pool }
 import ./provider { Provider }
 
+pub data Settings { provider: provider.Settings, check_every: Duration }
+
 type Worker {
   pool: Pool,
   provider: Provider,
@@ -15,6 +17,8 @@ type Worker {
   // a bill or an estimate.
   began_at: Moment,
   began_ticks: MonotonicTime,
+  check_every: Duration,
+  next_check: Moment,
   lines: streams.LineReader,
   is_reading: Bool = true,
   has_input_failed: Bool = false,
@@ -22,12 +26,15 @@ type Worker {
 
 // Works until the pool has drained, and then closes the output. Returns false if the input couldn't
 // be read to its end.
-pub fn run(take machines: Pool, settings: provider.Settings) -> Bool {
+pub fn run(take machines: Pool, settings: Settings) -> Bool {
+  began_at = Moment.from_ms(Clock.now().ms())
   var worker = Worker {
     pool: machines,
-    provider: Provider.new(settings),
-    began_at: Moment.from_ms(Clock.now().ms()),
+    provider: Provider.new(settings.provider),
+    began_at,
     began_ticks: Clock.monotonic(),
+    check_every: settings.check_every,
+    next_check: began_at + settings.check_every,
     lines: streams.LineReader.new(input.max_line_bytes),
   }
 
@@ -36,9 +43,15 @@ pub fn run(take machines: Pool, settings: provider.Settings) -> Bool {
     for order in worker.pool.decide(now) { worker.provider.begin(order) }
     worker.print_events(now)
     if worker.pool.is_drained() { break }
-    worker.wait(until: worker.pool.next_decision(now))
+    if now >= worker.next_check { worker.check_machines(now) }
+
+    // Waking for the checks also lets the plan take account of work that's running late.
+    worker.wait(
+      until: min(worker.next_check, worker.pool.next_decision(now) else worker.next_check)
+    )
   }
 
+  worker.provider.finish()
   now = worker.now()
   Output.add(Event.report(worker.pool.report(now)).line(now))
   Output.close()
@@ -53,9 +66,17 @@ fn Worker.now(self) -> Moment {
   @began_at + Duration.from_ms((Clock.monotonic() - @began_ticks).ms())
 }
 
+fn Worker.check_machines(edit self, now: Moment) {
+  for name, machine in @pool.fleet.machines {
+    if machine.state is :idle | :busy(_) { @provider.check(name) }
+  }
+
+  @next_check = now + @check_every
+}
+
 // Waits for something to happen, and tells the pool.
-fn Worker.wait(edit self, until: Moment?) {
-  time_left = until.map(deadline => deadline - @now()) else forever
+fn Worker.wait(edit self, until: Moment) {
+  time_left = until - @now()
   is_reading = @is_reading
   is_draining = @pool.stage is :draining
   (_, received, _, _) = tasks.race(
@@ -94,7 +115,18 @@ fn Worker.handle_reply(edit self, reply: provider.Reply) {
   match reply.answer {
     :started(result) => @pool.start_ended(machine, result, now)
     :built(result) => @pool.build_ended(machine, result, now)
+    :checked(is_gone) => if is_gone { @handle_loss(machine, now) }
     :released(is_released) => @pool.release_ended(machine, is_released, now)
+  }
+}
+
+fn Worker.handle_loss(edit self, machine: Str, now: Moment) {
+  match @pool.fleet.machines.get(machine)?.state {
+    some(:idle) => @pool.machine_lost(machine, now)
+    // The request is only tried again once this command has ended, so it never runs twice at once.
+    some(:busy(_)) => @provider.interrupt(machine)
+    // It was retired while the check ran.
+    some(:starting | :retired(_) | :releasing) | none => {}
   }
 }
 
