@@ -5,6 +5,7 @@
 import cli
 import codec
 import io
+import sockets
 import system
 import tasks
 import ./billing { Terms }
@@ -78,7 +79,9 @@ fn serve(options: Options) -> u8 {
 
   machines = Pool.new(name, options.pool_settings())
   (has_read_all, output_error) = with Output = output.Outbox {} {
-    tasks.all(() => worker.run(machines, settings), () => output.write_all())
+    sockets.receive_signals([:int, :term, :hup], signals => {
+      tasks.all(() => worker.run(machines, settings, signals), () => output.write_all())
+    })
   }
 
   if output_error is some(e) { return io.report(1, "buildpool: output was lost: {e}") }

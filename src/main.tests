@@ -148,6 +148,53 @@ test "nothing is rented through a provider that doesn't work" {
   })
 }
 
+// Machine 1 is building a, machine 2 is starting until 26 minutes, and b and c are waiting.
+fn start_busy_worker() -> HostProcess {
+  process = start_worker()
+  process.type_text("build a moon\n")
+  wait(6m)
+  Exec.register("cloud", taking(20m), ["start"])
+  process.type_text("build b kart\nbuild c farm\n")
+  wait(1s)
+  process
+}
+
+test "a signal or a line drains the pool, which waits for a build and a late starter" {
+  with_cloud(() => {
+    process = start_busy_worker()
+    match each(0..4) {
+      0 => process.type_text("drain\n")
+      1 => process.signal(:term)
+      2 => process.signal(:int)
+      else => for _ in 0..2 {
+        process.signal(:hup)
+        wait(1s)
+      }
+    }
+
+    wait(19m)
+    expect calls() == "start 1, build 1 a moon default, start 2, release 1"
+    expect process.wait_for_exit(2m) == 0 and calls().ends_with("release 1, release 2")
+    expect fields(process.stdout(), "finished", "outcome") == "canceled canceled succeeded"
+    expect fields(process.stdout(), "report", "machines_held") == "0"
+  })
+}
+
+test "a second signal stops the work, and still releases every machine" {
+  with_cloud(() => {
+    process = start_busy_worker()
+    for _ in 0..3 {
+      process.signal(:int)
+      wait(1s)
+    }
+
+    expect process.wait_for_exit(1m) == 0
+    expect fields(process.stdout(), "released", "periods") == "1 1"
+    expect fields(process.stdout(), "finished", "outcome") == "canceled canceled canceled"
+    expect fields(process.stdout(), "machine_lost", "machine") == ""
+  })
+}
+
 test "a bad line is reported, and the rest are served" {
   with_cloud(() => {
     input = "make a\nbuild a moon\n{"x".repeat(5000)}\nbuild a kart\nbuild b moon\n"

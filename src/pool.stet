@@ -6,7 +6,7 @@ import ./estimates { Estimates, Guesses }
 import ./events { About, Building, Event, Finished, Queued, Ready, Released, Report }
 import ./fleet { Fleet, Limits }
 import ./planner { Policy }
-import ./requests { Kind, Request }
+import ./requests { Build, Kind, Request }
 import ./tally { Tally }
 
 // A request that has lost this many machines may be what's killing them.
@@ -23,8 +23,9 @@ pub type Action = start | build(Request) | release
 // After `failed`, the machine may exist. After `no_machine`, it doesn't and isn't billed.
 pub type StartResult = ready | failed | no_machine
 
-// `interrupted` means that the build has no result, because the machine was lost or it was stopped.
-pub type BuildResult = exited(Int) | interrupted
+// `interrupted` means that the machine was lost, or the link to it. `stopped` is the operator's
+// doing.
+pub type BuildResult = exited(Int) | interrupted | stopped
 
 pub type Stage =
   | open
@@ -137,11 +138,20 @@ pub fn Pool.start_ended(edit self, machine: Str, result: StartResult, now: Momen
 
 pub fn Pool.build_ended(edit self, machine: Str, result: BuildResult, now: Moment) {
   build = @fleet.end_build(machine, result is :exited(0), now + @policy.release_time)
-  :exited(exit_code) = result else {
-    @machine_lost(machine, now)
-    return @requeue(build.request, now)
+  match result {
+    :exited(exit_code) => @finish(build, exit_code, now)
+    :interrupted => {
+      @machine_lost(machine, now)
+      @requeue(build.request, now)
+    }
+    :stopped => {
+      @fleet.retire(machine, now)
+      @answer(Finished { request: build.request.id, outcome: :canceled })
+    }
   }
+}
 
+fn Pool.finish(edit self, build: Build, exit_code: Int, now: Moment) {
   // A build that fails usually stops early, so it says little about the next one.
   took = now - build.began_at
   if exit_code == 0 {

@@ -1,7 +1,9 @@
-// The event loop. It waits for input, for the provider's commands and for the pool's deadlines at
+// The event loop. It waits for input, signals, the provider's commands and the pool's deadlines at
 // the same time.
+import sockets { SignalQueue }
 import streams
 import tasks
+import unix
 import ./events { Event, InvalidLine, Warning }
 import ./input { Problem }
 import ./output { Output }
@@ -22,11 +24,13 @@ type Worker {
   lines: streams.LineReader,
   is_reading: Bool = true,
   has_input_failed: Bool = false,
+  // How many times the operator has asked it to stop.
+  stop_requests: Int = 0,
 }
 
 // Works until the pool has drained, and then closes the output. Returns false if the input couldn't
 // be read to its end.
-pub fn run(take machines: Pool, settings: Settings) -> Bool {
+pub fn run(take machines: Pool, settings: Settings, signals: SignalQueue) -> Bool {
   began_at = Moment.from_ms(Clock.now().ms())
   var worker = Worker {
     pool: machines,
@@ -47,7 +51,8 @@ pub fn run(take machines: Pool, settings: Settings) -> Bool {
 
     // Waking for the checks also lets the plan take account of work that's running late.
     worker.wait(
-      until: min(worker.next_check, worker.pool.next_decision(now) else worker.next_check)
+      signals,
+      until: min(worker.next_check, worker.pool.next_decision(now) else worker.next_check),
     )
   }
 
@@ -75,19 +80,21 @@ fn Worker.check_machines(edit self, now: Moment) {
 }
 
 // Waits for something to happen, and tells the pool.
-fn Worker.wait(edit self, until: Moment) {
+fn Worker.wait(edit self, signals: SignalQueue, until: Moment) {
   time_left = until - @now()
   is_reading = @is_reading
   is_draining = @pool.stage is :draining
-  (_, received, _, _) = tasks.race(
+  (_, received, signal, _, _) = tasks.race(
     () => @provider.wait(),
     () => read_input(is_reading),
+    () => signals.next(),
     () => tasks.sleep(time_left),
     () => if is_draining { _ = tasks.sleep(forever) } else { output.wait_until_lost() },
   )
 
   // Nobody would hear of any more builds, so stop paying for them.
   if Output.is_lost() { @pool.drain() }
+  if signal is some(kind) { @handle_signal(kind) }
 
   while @provider.next() is some(reply) { @handle_reply(reply) }
   match received {
@@ -108,12 +115,25 @@ fn read_input(is_reading: Bool) -> Stdin.read {
   :canceled
 }
 
+// Any signal drains the pool, and a second request to stop also ends the starts and builds. A
+// terminal that closes may send several hangups, so those don't count.
+fn Worker.handle_signal(edit self, kind: unix.SignalKind) {
+  @pool.drain()
+  if kind is not :hup { @stop_requests += 1 }
+  if @is_stopping_work() {
+    for name, _ in @pool.fleet.machines { @provider.interrupt(name) }
+  }
+}
+
+fn Worker.is_stopping_work(self) -> Bool { @stop_requests >= 2 }
+
 fn Worker.handle_reply(edit self, reply: provider.Reply) {
   if reply.trouble is some(message) { @pool.announce(:warning(Warning { message })) }
   machine = reply.machine
   now = @now()
   match reply.answer {
     :started(result) => @pool.start_ended(machine, result, now)
+    :built(:interrupted) if @is_stopping_work() => @pool.build_ended(machine, :stopped, now)
     :built(result) => @pool.build_ended(machine, result, now)
     :checked(is_gone) => if is_gone { @handle_loss(machine, now) }
     :released(is_released) => @pool.release_ended(machine, is_released, now)
