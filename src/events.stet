@@ -13,6 +13,7 @@ pub type Event =
   | ready(Ready)
   | start_failed(About)
   | machine_lost(About)
+  | left_over(About)
   | releasing(About)
   | release_failed(About)
   | released(Released)
@@ -60,7 +61,14 @@ pub data Outcomes {
 
 pub data Builds { warm: Int = 0, cold: Int = 0 }
 pub data Waits { mean: Seconds, median: Seconds, p95: Seconds, longest: Seconds }
-pub data Machines { starts: Int = 0, failed_starts: Int = 0, lost: Int = 0, released: Int = 0 }
+
+pub data Machines {
+  starts: Int = 0,
+  failed_starts: Int = 0,
+  lost: Int = 0,
+  left_over: Int = 0,
+  released: Int = 0,
+}
 
 data Line is Json { at: Moment, event: format.Flat<Event> }
 

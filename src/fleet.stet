@@ -68,6 +68,13 @@ pub fn Fleet.rent(edit self, name: Str, now: Moment, until: Moment) -> Bool {
   true
 }
 
+// Adds a machine that an earlier run left behind, to be released.
+pub fn Fleet.adopt(edit self, name: Str, rented_at: Moment, now: Moment) {
+  require not @machines.has(name)
+
+  @machines[name] = Machine { state: :retired(now), rented_at, reserved_until: now }
+}
+
 // A machine that has run out of work gives its reserved time back, apart from what it would need to
 // be released by `released_by`.
 fn Machine.become_idle(edit self, released_by: Moment) {

@@ -1,4 +1,4 @@
-// buildpool --provider PROGRAM --price PRICE --cap AMOUNT [OPTIONS]
+// buildpool --provider PROGRAM --state FOLDER --price PRICE --cap AMOUNT [OPTIONS]
 //
 // Reads build requests from standard input, runs them on machines that it rents through PROGRAM,
 // and writes what happens to standard output.
@@ -15,12 +15,14 @@ import ./output { Output }
 import ./planner { Policy }
 import ./pool { Pool }
 import ./provider
+import ./records { Records }
 import ./worker
 
 // Rents and retires build machines for the requests on standard input, which has a line such as
 // "build ID PROJECT [TARGET]" for each. The lines "report" and "drain" do what they say.
 data Options {
   provider: cli.Setting,  // the program that starts, uses and releases a machine
+  state: cli.File,  // where to keep a record of the machines that are held
   price: billing.Price,  // what a machine costs for each period that it begins
   cap: billing.Cap,  // the most to spend in this run
   period: billing.Period = 1h,  // the length of a billing period
@@ -40,7 +42,10 @@ data Options {
     (release_time else 0s) < period, "--release-time has to be shorter than --period"
 
 Options is cli.Cli {
-  provider as "--provider PROGRAM", price as "--price AMOUNT", cap as "--cap AMOUNT"
+  provider as "--provider PROGRAM",
+  state as "--state FOLDER",
+  price as "--price AMOUNT",
+  cap as "--cap AMOUNT"
 }
 
 type Time = Duration where 0s <= it <= 8784h
@@ -65,11 +70,20 @@ fn Options.worker_settings(self) -> worker.Settings {
       start_timeout: @start_timeout,
       call_timeout: @call_timeout,
     },
+    records: Records { folder: @state.path() },
     check_every: @check_every,
   }
 }
 
 fn serve(options: Options) -> u8 {
+  // A second worker would take this one's machines for leftovers. The system frees the lock however
+  // this process ends.
+  folder = options.state.path()
+  io.make_folders(folder)
+  _lock = io.lock("{folder}/lock", 0s) catch io.Error { reason: :busy, .. } {
+    return io.report(2, "buildpool: another worker is using {folder.display()}")
+  }
+
   // No run uses another's names, so a provider can't mistake a new machine for an old one.
   name = "pool-{codec.hex(Random.bytes(5))}"
   settings = options.worker_settings()
@@ -77,10 +91,11 @@ fn serve(options: Options) -> u8 {
     return io.report(2, "buildpool: the provider's check {system.unquoted_line(trouble)}")
   }
 
+  leftovers = settings.records.list()
   machines = Pool.new(name, options.pool_settings())
   (has_read_all, output_error) = with Output = output.Outbox {} {
     sockets.receive_signals([:int, :term, :hup], signals => {
-      tasks.all(() => worker.run(machines, settings, signals), () => output.write_all())
+      tasks.all(() => worker.run(machines, leftovers, settings, signals), () => output.write_all())
     })
   }
 
@@ -94,5 +109,5 @@ fn serve(options: Options) -> u8 {
 
 fn main() -> u8 {
   options = cli.read<Options>("buildpool") catch e { return cli.report(e) }
-  serve(options)
+  serve(options) catch e { io.report(2, "buildpool: {e}") }
 }

@@ -2,13 +2,18 @@
 // test says otherwise, a start takes 3 minutes, a build 10 and a release 10 seconds.
 import exec { Script }
 import json
-import server/scenarios { HostProcess, run_command, start_command, wait }
+import server/scenarios {
+  HostProcess, power_loss, read_file, run_command, set_disk_fault, start_command, wait, write_file,
+}
 
 with scenarios
 
-const usual = "--provider cloud --price 2 --cap 100"
+const usual = "--provider cloud --state state --price 2 --cap 100"
 
 fn taking(time: Duration, code: Int = 0) -> Script { Script { steps: [:sleep(time)], code } }
+
+// Each run begins by checking a machine that was never started.
+fn pass_first_check() { Exec.register_once("cloud", taking(0s, code: 75), ["check"]) }
 
 fn with_cloud(scene: fn()) {
   scenarios.run(main, autostart: false, () => {
@@ -18,7 +23,7 @@ fn with_cloud(scene: fn()) {
     Exec.register("cloud", taking(1s), ["check"])
 
     // for the one that was never started
-    Exec.register_once("cloud", taking(0s, code: 75), ["check"])
+    pass_first_check()
     scene()
   })
 }
@@ -195,6 +200,54 @@ test "a second signal stops the work, and still releases every machine" {
   })
 }
 
+test "the machines of a run that was killed are released and billed by the next" {
+  with_cloud(() => {
+    process = start_busy_worker()
+    if each(true, false) { process.signal(:kill) } else { power_loss() }
+    wait(2h)
+    pass_first_check()
+    result = run_command(usual)
+    expect result.exit_code == 0 and calls().ends_with("start 2, release 1, release 2")
+    expect fields(result.stdout, "report", "periods") == "6"
+
+    pass_first_check()
+    expect fields(run_command(usual).stdout, "report", "periods") == "0"
+  })
+}
+
+test "a machine whose record is damaged is still released" {
+  with_cloud(() => {
+    write_file("state/old-7.machine", "soon")
+    write_file("state/notes.txt", "not a machine")
+    result = run_command(usual)
+    expect calls() == "release 7" and read_file("state/old-7.machine") is none
+    expect fields(result.stdout, "warning", "message").contains("damaged")
+  })
+}
+
+test "a second worker leaves the first one's machines alone" {
+  with_cloud(() => {
+    _ = start_busy_worker()
+    expect run_command(usual).exit_code == 2 and not calls().contains("release")
+  })
+}
+
+test "nothing is rented while the disk is full" {
+  with_cloud(() => {
+    process = start_worker()
+    wait(1s)
+    set_disk_fault(:full)
+    process.type_text("build a moon\n")
+    process.close_input()
+    wait(1h)
+    expect calls() == ""
+
+    set_disk_fault(:ok)
+    expect process.wait_for_exit(1h) == 0
+    expect fields(process.stdout(), "report", "periods") == "1"
+  })
+}
+
 test "a bad line is reported, and the rest are served" {
   with_cloud(() => {
     input = "make a\nbuild a moon\n{"x".repeat(5000)}\nbuild a kart\nbuild b moon\n"
@@ -217,8 +270,8 @@ test "if the reader goes away, the pool drains" {
 test "options that make no sense are refused" {
   with_cloud(() => {
     options = each(
-      "--provider cloud --price 2",
-      "--provider cloud --price 0 --cap 1",
+      "--provider cloud --state state --price 2",
+      "--provider cloud --state state --price 0 --cap 1",
       "{usual} --period 0s",
       "{usual} --max-machines 0",
       "{usual} --release-time 1h",

@@ -118,6 +118,13 @@ fn Pool.answer(edit self, take answer: Finished) {
   @announce(:finished(answer))
 }
 
+// Takes over a machine that an earlier run left behind. Nothing is known of its state, so it's
+// released. That run never reported its cost, so this one does.
+pub fn Pool.adopt(edit self, machine: Str, rented_at: Moment, now: Moment) {
+  @fleet.adopt(machine, rented_at, now)
+  @announce(:left_over(About { machine }))
+}
+
 pub fn Pool.start_ended(edit self, machine: Str, result: StartResult, now: Moment) {
   took = now - @fleet.machines[machine].rented_at
   match result {

@@ -7,14 +7,16 @@ import unix
 import ./events { Event, InvalidLine, Warning }
 import ./input { Problem }
 import ./output { Output }
-import ./pool { Pool }
+import ./pool { Order, Pool }
 import ./provider { Provider }
+import ./records { Leftover, Records }
 
-pub data Settings { provider: provider.Settings, check_every: Duration }
+pub data Settings { provider: provider.Settings, records: Records, check_every: Duration }
 
 type Worker {
   pool: Pool,
   provider: Provider,
+  records: Records,
   // The time is counted from here by the monotonic clock, so that setting the date doesn't change
   // a bill or an estimate.
   began_at: Moment,
@@ -30,11 +32,17 @@ type Worker {
 
 // Works until the pool has drained, and then closes the output. Returns false if the input couldn't
 // be read to its end.
-pub fn run(take machines: Pool, settings: Settings, signals: SignalQueue) -> Bool {
+pub fn run(
+  take machines: Pool,
+  leftovers: [Leftover],
+  settings: Settings,
+  signals: SignalQueue,
+) -> Bool {
   began_at = Moment.from_ms(Clock.now().ms())
   var worker = Worker {
     pool: machines,
     provider: Provider.new(settings.provider),
+    records: settings.records,
     began_at,
     began_ticks: Clock.monotonic(),
     check_every: settings.check_every,
@@ -42,9 +50,11 @@ pub fn run(take machines: Pool, settings: Settings, signals: SignalQueue) -> Boo
     lines: streams.LineReader.new(input.max_line_bytes),
   }
 
+  for leftover in leftovers { worker.adopt(leftover) }
+
   loop {
     now = worker.now()
-    for order in worker.pool.decide(now) { worker.provider.begin(order) }
+    for order in worker.pool.decide(now) { worker.carry_out(order, now) }
     worker.print_events(now)
     if worker.pool.is_drained() { break }
     if now >= worker.next_check { worker.check_machines(now) }
@@ -62,6 +72,35 @@ pub fn run(take machines: Pool, settings: Settings, signals: SignalQueue) -> Boo
   Output.close()
   not worker.has_input_failed
 }
+
+fn Worker.adopt(edit self, leftover: Leftover) {
+  if leftover.rented_at is none {
+    @warn("the record of {leftover.machine} is damaged, so it's only billed from now")
+  }
+
+  @pool.adopt(leftover.machine, leftover.rented_at else @began_at, @began_at)
+}
+
+fn Worker.carry_out(edit self, order: Order, now: Moment) {
+  if order.action is :start {
+    @records.add(order.machine, now) catch e {
+      @warn("{order.machine} wasn't started, because it couldn't be recorded: {e}")
+      @pool.start_ended(order.machine, :no_machine, now)
+
+      // A save that fails may still have left its file.
+      return @forget(order.machine)
+    }
+  }
+
+  @provider.begin(order)
+}
+
+// If this fails, the next run releases the machine again, which does no harm.
+fn Worker.forget(edit self, machine: Str) {
+  @records.remove(machine) catch e { @warn("the record of {machine} couldn't be removed: {e}") }
+}
+
+fn Worker.warn(edit self, message: Str) { @pool.announce(:warning(Warning { message })) }
 
 fn Worker.print_events(edit self, now: Moment) {
   Output.add(@pool.take_events().map(event => event.line(now)).join(""))
@@ -128,7 +167,7 @@ fn Worker.handle_signal(edit self, kind: unix.SignalKind) {
 fn Worker.is_stopping_work(self) -> Bool { @stop_requests >= 2 }
 
 fn Worker.handle_reply(edit self, reply: provider.Reply) {
-  if reply.trouble is some(message) { @pool.announce(:warning(Warning { message })) }
+  if reply.trouble is some(message) { @warn(message) }
   machine = reply.machine
   now = @now()
   match reply.answer {
@@ -138,6 +177,8 @@ fn Worker.handle_reply(edit self, reply: provider.Reply) {
     :checked(is_gone) => if is_gone { @handle_loss(machine, now) }
     :released(is_released) => @pool.release_ended(machine, is_released, now)
   }
+
+  if reply.answer is :started(:no_machine) | :released(true) { @forget(machine) }
 }
 
 fn Worker.handle_loss(edit self, machine: Str, now: Moment) {

@@ -1,0 +1,35 @@
+// A file for each machine that may exist, so that if the worker is killed, its next run can release
+// them. The file is named after the machine, and holds the time that it was rented.
+import io
+import system
+import time
+import ./input
+
+const suffix = ".machine"
+
+pub program_only data Records { folder: Path }
+
+// `rented_at` is none if the file is damaged.
+pub data Leftover { machine: Text, rented_at: Moment? }
+
+pub fn Records.add(self, machine: Str, rented_at: Moment) {
+  io.save(@file(machine), "{time.format(rented_at)}\n")
+}
+
+pub fn Records.remove(self, machine: Str) { io.remove(@file(machine)) }
+
+pub fn Records.list(self) -> List<Leftover> {
+  var leftovers = List<Leftover>()
+  for name in io.list_names(@folder) {
+    machine = name.strip_suffix(suffix) else continue
+    if not input.is_name(machine) { continue }
+    leftovers.push(Leftover { machine, rented_at: time.parse(io.read(@file(machine)).trim()) })
+  }
+
+  leftovers
+}
+
+fn Records.file(self, machine: Str) -> Path {
+  name: Text = "{machine}{suffix}"
+  "{@folder}/{name}"
+}
