@@ -280,3 +280,24 @@ test "options that make no sense are refused" {
     expect run_command(options, input: "build a moon\n").exit_code == 2 and calls() == ""
   })
 }
+
+fn machines_given(verb: Str) -> Set<Text> {
+  Set.of(Exec.calls.filter(call => call[1] == verb).map(call => call[2]))
+}
+
+test "whatever fails, each machine that was started is released, by this run or the next" {
+  with_cloud(() => {
+    options = "{usual} --check-every 9m"
+    simulate(() => {
+      process = start_command(options, piped_input: "build a moon\nbuild b kart\n")
+
+      // While its disk is full, the worker keeps waiting for room, so it has to be told to stop.
+      if process.wait_for_exit(2h) is none { process.signal(:term) }
+      expect process.wait_for_exit(2h) is not none
+    })
+
+    Exec.register("cloud", taking(0s, code: 75), ["check"])
+    expect run_command(options).exit_code == 0
+    expect machines_given("release").has_all(machines_given("start"))
+  })
+}
