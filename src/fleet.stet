@@ -33,20 +33,54 @@ pub type Fleet {
   // The periods of those leases.
   pub readonly settled: Int = 0,
 }
+  claim @settled == @leases.sum(lease => @terms.periods(lease.from, lease.to))
+  claim every method { @terms == old @terms and @limits == old @limits }
+
+  // Nothing but the end of its build takes a busy machine from that build.
+  claim every method except [end_build] { keeps_busy(old self, self) }
+
+  // A machine stays on the bill from the time that it was rented, unless it was never made.
+  claim every method except [mark_released, cancel_rental] {
+    @leases == old @leases and every name, machine in old @machines {
+      @machines.get(name)?.rented_at == machine.rented_at
+    }
+  }
+
+pub spec fn keeps_busy(before: Fleet, after: Fleet) -> Bool {
+  every name, machine in before.machines {
+    if machine.state is :busy(_) { after.machines.get(name) == machine }
+  }
+}
+
+// Only the machine with this name has changed.
+pub spec fn only_changes(name: Str, before: Fleet, after: Fleet) -> Bool {
+  every other: Text {
+    other == name or after.machines.get(other) == before.machines.get(other)
+  }
+}
 
 pub fn Fleet.new(terms: Terms, limits: Limits) -> Fleet { Fleet { terms, limits } }
 
 // The periods that have been begun so far, by every machine that was ever rented.
 pub fn Fleet.periods_begun(self, now: Moment) -> Int {
+  claim result
+    == @leases.sum(lease => @terms.periods(lease.from, lease.to))
+      + @machines.values().sum(machine => @terms.periods(machine.rented_at, now))
+
   @settled + @machines.values().sum(machine => @terms.periods(machine.rented_at, now))
 }
 
 // The periods that a machine has begun, or will begin for the work that it was given.
 pub fn Machine.periods_committed(self, terms: Terms, now: Moment) -> Int {
+  claim result >= terms.periods(@rented_at, now)
+  claim result >= terms.periods(@rented_at, @reserved_until)
+
   terms.periods(@rented_at, if @reserved_until > now { @reserved_until } else { now })
 }
 
 pub fn Fleet.periods_committed(self, now: Moment) -> Int {
+  claim result >= @periods_begun(now)
+
   @settled + @machines.values().sum(machine => machine.periods_committed(@terms, now))
 }
 
@@ -60,6 +94,21 @@ pub fn Fleet.can_afford(self, more_periods: Int, now: Moment) -> Bool {
 // limit on machines has no room for it.
 pub fn Fleet.rent(edit self, name: Str, now: Moment, until: Moment) -> Bool {
   require not @machines.has(name)
+  claim result
+    == (old @machines.size < @limits.max_machines
+      and (old self).periods_committed(now) + @terms.periods(now, until) <= @terms.max_periods())
+  claim if result {
+    @machines.get(name) == Machine { state: :starting, rented_at: now, reserved_until: until }
+  } else {
+    identical(self, old self)
+  }
+
+  // The bill is within the cap, with this machine and all the others that are starting.
+  claim if result {
+    @periods_committed(now) * @terms.price.units <= @terms.cap.units
+  }
+
+  claim if result { @periods_begun(now) * @terms.price.units <= @terms.cap.units }
 
   if @machines.size >= @limits.max_machines { return false }
   machine = Machine { state: :starting, rented_at: now, reserved_until: until }
@@ -92,6 +141,15 @@ pub fn Fleet.mark_ready(edit self, name: Str, released_by: Moment) {
 // periods that this would begin.
 pub fn Fleet.assign(edit self, name: Str, request: Request, now: Moment, until: Moment) -> Build? {
   require @machines.get(name)?.state is some(:idle)
+  claim if result is some(build) {
+    @machines[name].state == :busy(build) and @machines[name].reserved_until == until
+  } else {
+    identical(self, old self)
+  }
+
+  // A build either adds nothing to what will be spent, or keeps it within the cap.
+  claim @periods_committed(now) <= (old self).periods_committed(now)
+    or @periods_committed(now) * @terms.price.units <= @terms.cap.units
 
   idle = @machines[name]
   build = Build { request, began_at: now, is_warm: idle.projects.has(request.kind.project) }
@@ -105,6 +163,9 @@ pub fn Fleet.assign(edit self, name: Str, request: Request, now: Moment, until: 
 // Makes a busy machine idle. A build that failed may not have fetched its assets, so they're only
 // counted on after a success.
 pub fn Fleet.end_build(edit self, name: Str, has_succeeded: Bool, released_by: Moment) -> Build {
+  require @machines.get(name)?.state is some(:busy(_))
+  claim only_changes(name, old self, self)
+
   edit machine = @machines[name]
   :busy(build) = copy machine.state else panic("only a busy machine ends a build")
   machine.become_idle(released_by)
@@ -133,6 +194,7 @@ pub fn Fleet.retire(edit self, name: Str, now: Moment) {
 // Drops a machine that the provider never made, and so doesn't bill.
 pub fn Fleet.cancel_rental(edit self, name: Str) {
   require @machines.get(name)?.state is some(:starting)
+  claim only_changes(name, old self, self) and @leases == old @leases
 
   _ = @machines.swap_remove(name)
 }
@@ -152,6 +214,11 @@ pub fn Fleet.retry_release(edit self, name: Str, release_at: Moment) {
 // Ends a machine's billing, and returns the periods that it began.
 pub fn Fleet.mark_released(edit self, name: Str, now: Moment) -> Int {
   require @machines.get(name)?.state is some(:releasing)
+  claim only_changes(name, old self, self) and not @machines.has(name)
+  claim @leases == old @leases + [Lease { from: (old @machines)[name].rented_at, to: now }]
+
+  // A release neither adds to the bill nor takes from it.
+  claim @periods_begun(now) == (old self).periods_begun(now)
 
   machine = @machines.swap_remove(name) else panic("the machine is held")
   periods = @terms.periods(machine.rented_at, now)

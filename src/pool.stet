@@ -47,6 +47,10 @@ pub type Pool {
   events: List<Event> = [],
   tally: Tally = Tally.new(),
 }
+  claim if @stage is :draining { @waiting.is_empty() }
+  claim every method {
+    if old @stage is :draining { @stage is :draining }
+  }
 
 pub fn Pool.new(name: Str, settings: Settings) -> Pool {
   Pool {
@@ -63,6 +67,9 @@ pub fn Pool.announce(edit self, take event: Event) {
 }
 
 pub fn Pool.report(self, now: Moment) -> Report {
+  claim result.periods == @fleet.periods_begun(now)
+  claim result.cost.units == result.periods * @fleet.terms.price.units
+
   periods = @fleet.periods_begun(now)
   Report {
     waiting: @waiting.size,
@@ -111,7 +118,11 @@ pub fn Pool.drain(edit self) {
   @stage = :draining
 }
 
-pub fn Pool.is_drained(self) -> Bool { @stage is :draining and @fleet.machines.is_empty() }
+pub fn Pool.is_drained(self) -> Bool {
+  claim if result { @fleet.machines.is_empty() and @waiting.is_empty() }
+
+  @stage is :draining and @fleet.machines.is_empty()
+}
 
 fn Pool.answer(edit self, take answer: Finished) {
   @unanswered.swap_remove(answer.request)
@@ -126,6 +137,8 @@ pub fn Pool.adopt(edit self, machine: Str, rented_at: Moment, now: Moment) {
 }
 
 pub fn Pool.start_ended(edit self, machine: Str, result: StartResult, now: Moment) {
+  require @fleet.machines.get(machine)?.state is some(:starting)
+
   took = now - @fleet.machines[machine].rented_at
   match result {
     :ready => @fleet.mark_ready(machine, now + @policy.release_time)
@@ -144,6 +157,8 @@ pub fn Pool.start_ended(edit self, machine: Str, result: StartResult, now: Momen
 }
 
 pub fn Pool.build_ended(edit self, machine: Str, result: BuildResult, now: Moment) {
+  require @fleet.machines.get(machine)?.state is some(:busy(_))
+
   build = @fleet.end_build(machine, result is :exited(0), now + @policy.release_time)
   match result {
     :exited(exit_code) => @finish(build, exit_code, now)
@@ -169,8 +184,10 @@ fn Pool.finish(edit self, build: Build, exit_code: Int, now: Moment) {
   @answer(Finished { request: build.request.id, outcome, exit_code, took })
 }
 
-// The machine has to be idle. It's still released, in case the provider is billing for it.
+// A lost machine is still released, in case the provider is billing for it.
 pub fn Pool.machine_lost(edit self, machine: Str, now: Moment) {
+  require @fleet.machines.get(machine)?.state is some(:idle)
+
   @fleet.retire(machine, now)
   @announce(:machine_lost(About { machine }))
 }
@@ -191,6 +208,8 @@ fn Pool.requeue(edit self, request: Request, now: Moment) {
 }
 
 pub fn Pool.release_ended(edit self, machine: Str, is_released: Bool, now: Moment) {
+  require @fleet.machines.get(machine)?.state is some(:releasing)
+
   if is_released {
     periods = @fleet.mark_released(machine, now)
     @announce(:released(Released { machine, periods, cost: @fleet.terms.cost(periods) }))
@@ -202,9 +221,51 @@ pub fn Pool.release_ended(edit self, machine: Str, is_released: Bool, now: Momen
 
 // Returns what to do now. Call it after anything has happened, and again by `next_decision`.
 pub fn Pool.decide(edit self, now: Moment) -> List<Order> {
-  var orders = @serve_waiting(now)
+  // No machine is released during a build or a start.
+  claim keeps_work(old @fleet, @fleet) and releases_match(result, @fleet)
+
+  // A drain rents nothing, begins no build and leaves no machine idle.
+  claim if old @stage is :draining { result.all(order => order.action is :release) }
+  claim if @stage is :draining {
+    every _, machine in @fleet.machines { machine.state is not :idle }
+  }
+
+  orders = @serve_waiting(now)
   if @stage is :closed and @unanswered.is_empty() { @drain() }
-  for machine in @fleet.machines.keys() {
+  orders + @release_all_due(now)
+}
+
+// Each machine that was starting or busy is as it was.
+spec fn keeps_work(before: Fleet, after: Fleet) -> Bool {
+  every name, machine in before.machines {
+    if machine.state is :starting | :busy(_) { after.machines.get(name) == machine }
+  }
+}
+
+spec fn releases_match(orders: [Order], machines: Fleet) -> Bool {
+  every order in orders {
+    if order.action is :release { machines.machines.get(order.machine)?.state == :releasing }
+  }
+}
+
+fn Pool.release_all_due(edit self, now: Moment) -> List<Order> {
+  claim keeps_work(old @fleet, @fleet) and releases_match(result, @fleet) and @stage == old @stage
+  claim result.all(order => order.action is :release)
+  claim if @stage is :draining {
+    every _, machine in @fleet.machines { machine.state is not :idle }
+  }
+
+  var orders = List<Order>()
+  names = @fleet.machines.keys()
+  for at, machine in names {
+    invariant keeps_work(old @fleet, @fleet)
+      and releases_match(orders, @fleet)
+      and @stage == old @stage
+    invariant orders.all(order => order.action is :release)
+    invariant if @stage is :draining {
+      every name, held in @fleet.machines { held.state is not :idle or names[at..].has(name) }
+    }
+
     if @release_due(@fleet.machines[machine], now) is some(due) and due <= now {
       orders.push(@release(machine, now))
     }
@@ -238,10 +299,18 @@ fn Pool.release(edit self, machine: Str, now: Moment) -> Order {
 }
 
 fn Pool.serve_waiting(edit self, now: Moment) -> List<Order> {
+  claim keeps_work(old @fleet, @fleet) and result.all(order => order.action is not :release)
+
+  // With nobody waiting, as in a drain, nothing is rented or built.
+  claim if old @waiting.is_empty() { result.is_empty() and @waiting.is_empty() }
+
+  if @waiting.is_empty() { return [] }
   var orders = List<Order>(), served = List<Int>()
   starting = @fleet.machines.count((_, machine) => machine.state is :starting)
   max_rentals = @backoff.max_rentals(starting, now) else @fleet.limits.max_machines
   for step in planner.plan(@waiting, @fleet, @estimates, @policy, max_rentals, now) {
+    invariant keeps_work(old @fleet, @fleet) and orders.all(order => order.action is not :release)
+
     match step {
       :rent(until) => orders.push(@rent(now, until))
       :assign(position, machine, until) => {

@@ -82,6 +82,11 @@ fn Worker.adopt(edit self, leftover: Leftover) {
 }
 
 fn Worker.carry_out(edit self, order: Order, now: Moment) {
+  // No machine is started until its record has been saved.
+  claim before Provider.begin(_, begun) {
+    begun.action is not :start or Records.add(machine: begun.machine) returned _
+  }
+
   if order.action is :start {
     @records.add(order.machine, now) catch e {
       @warn("{order.machine} wasn't started, because it couldn't be recorded: {e}")
