@@ -8,7 +8,7 @@ pub type Count = Int where it >= 1
 
 pub type State =
   | starting
-  | idle
+  | idle(since: Moment)
   | busy(Build)
   | retired(release_at: Moment)
   | releasing  // It's billed until the provider confirms the release.
@@ -124,23 +124,23 @@ pub fn Fleet.adopt(edit self, name: Str, rented_at: Moment, now: Moment) {
   @machines[name] = Machine { state: :retired(now), rented_at, reserved_until: now }
 }
 
-// A machine that has run out of work gives its reserved time back, apart from what it would need to
-// be released by `released_by`.
-fn Machine.become_idle(edit self, released_by: Moment) {
-  @state = :idle
-  @reserved_until = min(@reserved_until, released_by)
+// A machine that has run out of work gives its reserved time back, apart from what its release
+// would need.
+fn Machine.become_idle(edit self, now: Moment, release_time: Duration) {
+  @state = :idle(now)
+  @reserved_until = min(@reserved_until, now + release_time)
 }
 
-pub fn Fleet.mark_ready(edit self, name: Str, released_by: Moment) {
+pub fn Fleet.mark_ready(edit self, name: Str, now: Moment, release_time: Duration) {
   require @machines.get(name)?.state is some(:starting)
 
-  @machines[name].become_idle(released_by)
+  @machines[name].become_idle(now, release_time)
 }
 
 // Begins a build that needs the machine until `until`. Returns none if the cap has no room for the
 // periods that this would begin.
 pub fn Fleet.assign(edit self, name: Str, request: Request, now: Moment, until: Moment) -> Build? {
-  require @machines.get(name)?.state is some(:idle)
+  require @machines.get(name)?.state is some(:idle(_))
   claim if result is some(build) {
     @machines[name].state == :busy(build) and @machines[name].reserved_until == until
   } else {
@@ -162,13 +162,19 @@ pub fn Fleet.assign(edit self, name: Str, request: Request, now: Moment, until: 
 
 // Makes a busy machine idle. A build that failed may not have fetched its assets, so they're only
 // counted on after a success.
-pub fn Fleet.end_build(edit self, name: Str, has_succeeded: Bool, released_by: Moment) -> Build {
+pub fn Fleet.end_build(
+  edit self,
+  name: Str,
+  has_succeeded: Bool,
+  now: Moment,
+  release_time: Duration,
+) -> Build {
   require @machines.get(name)?.state is some(:busy(_))
   claim only_changes(name, old self, self)
 
   edit machine = @machines[name]
   :busy(build) = copy machine.state else panic("only a busy machine ends a build")
-  machine.become_idle(released_by)
+  machine.become_idle(now, release_time)
   if has_succeeded {
     load(edit machine.projects, build.request.kind.project, @limits.projects_per_machine)
   }
@@ -186,7 +192,7 @@ pub fn load(edit projects: List<Text>, project: Str, room: Count) {
 // Takes a machine out of service. One that's starting can only be retired once its start has ended,
 // or it might come up after its release.
 pub fn Fleet.retire(edit self, name: Str, now: Moment) {
-  require @machines.get(name)?.state is some(:idle | :starting)
+  require @machines.get(name)?.state is some(:idle(_) | :starting)
 
   @machines[name].state = :retired(now)
 }

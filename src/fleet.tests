@@ -16,14 +16,14 @@ fn request_for(project: Str) -> Request {
 fn one_idle_machine(cap: billing.Cap) -> Fleet {
   var fleet = fleet_with_cap(cap)
   expect fleet.rent("a", at(0s), at(10m))
-  fleet.mark_ready("a", at(3m))
+  fleet.mark_ready("a", at(3m), 0s)
   fleet
 }
 
 // Runs a whole build on machine a, and returns whether it was warm.
 fn Fleet.run(edit self, project: Str, has_succeeded: Bool = true) -> Bool {
   expect @assign("a", request_for(project), at(5m), at(6m)) is not none
-  @end_build("a", has_succeeded, at(6m)).is_warm
+  @end_build("a", has_succeeded, at(6m), 0s).is_warm
 }
 
 test "machines that are still starting count toward the cap" {
@@ -52,7 +52,7 @@ test "a build can use time that's paid for, but can't begin a period beyond the 
   expect fleet.assign("a", request_for("moon"), at(50m), at(60m)) is not none
 
   // The build overruns. Its second period is billed, and what's left of that can be used.
-  _ = fleet.end_build("a", true, at(70m))
+  _ = fleet.end_build("a", true, at(70m), 0s)
   expect fleet.periods_begun(at(70m)) == 2
   expect fleet.assign("a", request_for("moon"), at(70m), at(80m)) is not none
 }

@@ -90,7 +90,7 @@ fn Planner.add_machine(edit self, name: Str, machine: Machine) {
   }
 
   match machine.state {
-    :idle => slot.idle_machine = name
+    :idle(_) => slot.idle_machine = name
     :starting => slot.free_at = expected_end(machine.rented_at + @estimates.startup(), @now)
     :busy(build) => {
       build_time = @estimates.build(build.request.kind).of(build.is_warm)

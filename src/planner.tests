@@ -17,10 +17,10 @@ fn empty_fleet(cap: billing.Cap = 100, max_machines: fleet.Count = 10) -> Fleet 
 
 fn add_idle(edit machines: Fleet, name: Str, holding: Str? = none) {
   expect machines.rent(name, at(0s), at(0s))
-  machines.mark_ready(name, at(0s))
+  machines.mark_ready(name, at(0s), 0s)
   if holding is some(project) {
     begin(edit machines, name, project, 0s)
-    _ = machines.end_build(name, true, at(0s))
+    _ = machines.end_build(name, true, at(0s), 0s)
   }
 }
 

@@ -141,7 +141,7 @@ pub fn Pool.start_ended(edit self, machine: Str, result: StartResult, now: Momen
 
   took = now - @fleet.machines[machine].rented_at
   match result {
-    :ready => @fleet.mark_ready(machine, now + @policy.release_time)
+    :ready => @fleet.mark_ready(machine, now, @policy.release_time)
     :failed => @fleet.retire(machine, now)
     :no_machine => @fleet.cancel_rental(machine)
   }
@@ -159,7 +159,7 @@ pub fn Pool.start_ended(edit self, machine: Str, result: StartResult, now: Momen
 pub fn Pool.build_ended(edit self, machine: Str, result: BuildResult, now: Moment) {
   require @fleet.machines.get(machine)?.state is some(:busy(_))
 
-  build = @fleet.end_build(machine, result is :exited(0), now + @policy.release_time)
+  build = @fleet.end_build(machine, result is :exited(0), now, @policy.release_time)
   match result {
     :exited(exit_code) => @finish(build, exit_code, now)
     :interrupted => {
@@ -186,7 +186,7 @@ fn Pool.finish(edit self, build: Build, exit_code: Int, now: Moment) {
 
 // A lost machine is still released, in case the provider is billing for it.
 pub fn Pool.machine_lost(edit self, machine: Str, now: Moment) {
-  require @fleet.machines.get(machine)?.state is some(:idle)
+  require @fleet.machines.get(machine)?.state is some(:idle(_))
 
   @fleet.retire(machine, now)
   @announce(:machine_lost(About { machine }))
@@ -227,7 +227,7 @@ pub fn Pool.decide(edit self, now: Moment) -> List<Order> {
   // A drain rents nothing, begins no build and leaves no machine idle.
   claim if old @stage is :draining { result.all(order => order.action is :release) }
   claim if @stage is :draining {
-    every _, machine in @fleet.machines { machine.state is not :idle }
+    every _, machine in @fleet.machines { machine.state is not :idle(_) }
   }
 
   orders = @serve_waiting(now)
@@ -252,7 +252,7 @@ fn Pool.release_all_due(edit self, now: Moment) -> List<Order> {
   claim keeps_work(old @fleet, @fleet) and releases_match(result, @fleet) and @stage == old @stage
   claim result.all(order => order.action is :release)
   claim if @stage is :draining {
-    every _, machine in @fleet.machines { machine.state is not :idle }
+    every _, machine in @fleet.machines { machine.state is not :idle(_) }
   }
 
   var orders = List<Order>()
@@ -263,7 +263,7 @@ fn Pool.release_all_due(edit self, now: Moment) -> List<Order> {
       and @stage == old @stage
     invariant orders.all(order => order.action is :release)
     invariant if @stage is :draining {
-      every name, held in @fleet.machines { held.state is not :idle or names[at..].has(name) }
+      every name, held in @fleet.machines { held.state is not :idle(_) or names[at..].has(name) }
     }
 
     if @release_due(@fleet.machines[machine], now) is some(due) and due <= now {
@@ -283,16 +283,18 @@ pub fn Pool.next_decision(self, now: Moment) -> Moment? {
 
 fn Pool.release_due(self, machine: fleet.Machine, now: Moment) -> Moment? {
   match machine.state {
-    :idle if @stage is :draining => now
+    :idle(_) if @stage is :draining => now
     // An idle machine costs nothing more until its period ends, so it's kept for the next surge.
-    :idle => @fleet.terms.paid_until(machine.rented_at, now) - @policy.release_time
+    // That's the period in which it fell idle, or a worker that woke late would keep it for
+    // another.
+    :idle(since) => @fleet.terms.paid_until(machine.rented_at, since) - @policy.release_time
     :retired(release_at) => release_at
     :starting | :busy(_) | :releasing => none
   }
 }
 
 fn Pool.release(edit self, machine: Str, now: Moment) -> Order {
-  if @fleet.machines[machine].state is :idle { @fleet.retire(machine, now) }
+  if @fleet.machines[machine].state is :idle(_) { @fleet.retire(machine, now) }
   @fleet.mark_releasing(machine)
   @announce(:releasing(About { machine }))
   Order { machine, action: :release }

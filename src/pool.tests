@@ -53,6 +53,12 @@ test "an idle machine is kept until its period is nearly over" {
   expect pool.take_events().last() == :released(Released { machine: "m-1", periods: 1, cost: 2 })
 }
 
+test "an idle machine is released even if the worker wakes after its period has ended" {
+  var pool = building(Settings { ..usual, policy: Policy { ..usual.policy, release_time: 0s } })
+  pool.build_ended("m-1", :exited(0), at(18m))
+  expect pool.orders(1h + 1ms) == "release m-1"
+}
+
 test "a busy machine is kept past its period, and past the cap" {
   var pool = building(Settings { ..usual, terms: Terms { ..usual.terms, cap: 2 } })
   for time in [59m, 60m, 5h] { expect pool.orders(time) == "" }

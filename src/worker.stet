@@ -117,7 +117,7 @@ fn Worker.now(self) -> Moment {
 
 fn Worker.check_machines(edit self, now: Moment) {
   for name, machine in @pool.fleet.machines {
-    if machine.state is :idle | :busy(_) { @provider.check(name) }
+    if machine.state is :idle(_) | :busy(_) { @provider.check(name) }
   }
 
   @next_check = now + @check_every
@@ -188,7 +188,7 @@ fn Worker.handle_reply(edit self, reply: provider.Reply) {
 
 fn Worker.handle_loss(edit self, machine: Str, now: Moment) {
   match @pool.fleet.machines.get(machine)?.state {
-    some(:idle) => @pool.machine_lost(machine, now)
+    some(:idle(_)) => @pool.machine_lost(machine, now)
     // The request is only tried again once this command has ended, so it never runs twice at once.
     some(:busy(_)) => @provider.interrupt(machine)
     // It was retired while the check ran.
