@@ -94,9 +94,14 @@ fn serve(options: Options) -> u8 {
   leftovers = settings.records.list()
   machines = Pool.new(name, options.pool_settings())
   (has_read_all, output_error) = with Output = output.Outbox {} {
-    sockets.receive_signals([:int, :term, :hup], signals => {
-      tasks.all(() => worker.run(machines, leftovers, settings, signals), () => output.write_all())
-    })
+    // Signals are only caught until the pool has drained, so one can end a wait for a stalled
+    // reader.
+    tasks.all(
+      () => sockets.receive_signals([:int, :term, :hup], signals => {
+        worker.run(machines, leftovers, settings, signals)
+      }),
+      () => output.write_all(),
+    )
   }
 
   if output_error is some(e) { return io.report(1, "buildpool: output was lost: {e}") }

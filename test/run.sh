@@ -58,10 +58,24 @@ expect_nothing_left
 
 # A machine is released while nobody is reading the output, and none of that is lost.
 has_no_machines() { ! has_machines; }
-{ yes report | head -n 2000; echo 'build a moon'; } | "$PROGRAM" "$@" | {
+{ yes report | head -n 20000; echo 'build a moon'; } | "$PROGRAM" "$@" | {
   wait_for has_machines
   wait_for has_no_machines
   cat > out
 }
-test "$(grep -c '"event":"report"' out)" = 2001
+test "$(grep -c '"event":"report"' out)" = 20001
 expect_report '"succeeded":1,'
+
+# Once it has drained, a signal ends its wait for a reader that has stalled.
+mkfifo pipe
+exec 3<> pipe
+{ yes report | head -n 20000; echo 'build a moon'; } | "$PROGRAM" "$@" > pipe &
+worker=$!
+wait_for has_machines
+wait_for has_no_machines
+is_ended_by_signal() { ! kill -TERM $worker 2> /dev/null || grep -qs ') Z ' /proc/$worker/stat; }
+wait_for is_ended_by_signal
+status=0
+wait $worker || status=$?
+worker=
+test $status = 143
