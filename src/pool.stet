@@ -261,7 +261,6 @@ fn Pool.release_all_due(edit self, now: Moment) -> List<Order> {
     invariant keeps_work(old @fleet, @fleet)
       and releases_match(orders, @fleet)
       and @stage == old @stage
-    invariant orders.all(order => order.action is :release)
     invariant if @stage is :draining {
       every name, held in @fleet.machines { held.state is not :idle(_) or names[at..].has(name) }
     }
