@@ -38,6 +38,7 @@ SPEC.md is a brief, so these were decided without the owner.
 - A machine that can't be recorded in `--state` isn't started, and counts as a failed start.
 - A failed release is tried again every 5 s, and a drain waits for it however long that takes.
 - A machine that an earlier run left counts toward this run's cost and cap, from when it was rented.
+  So does one whose record outlived its release, which overstates the cost.
 - Before it begins, the worker checks a machine that doesn't exist, and stops unless the answer is 75.
 - A report's waits have one entry for each build that began, from when its request was last queued.
   Requests that never began aren't in them.

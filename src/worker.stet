@@ -100,7 +100,7 @@ fn Worker.carry_out(edit self, order: Order, now: Moment) {
   @provider.begin(order)
 }
 
-// If this fails, the next run releases the machine again, which does no harm.
+// If this fails, the next run takes the machine for a leftover, so the operator has to be told.
 fn Worker.forget(edit self, machine: Str) {
   @records.remove(machine) catch e { @warn("the record of {machine} couldn't be removed: {e}") }
 }
