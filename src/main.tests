@@ -185,6 +185,19 @@ test "a signal or a line drains the pool, which waits for a build and a late sta
   })
 }
 
+test "a drain isn't over while a release keeps timing out, and the machine is billed meanwhile" {
+  with_cloud(() => {
+    Exec.register("cloud", taking(99h), ["release"])
+    process = start_command("{usual} --call-timeout 20m", piped_input: "build a moon\n")
+    expect process.wait_for_exit(70m) is none
+    expect calls() == "start 1, build 1 a moon default, release 1, release 1, release 1"
+
+    Exec.register("cloud", taking(10s), ["release"])
+    expect process.wait_for_exit(5m) == 0
+    expect fields(process.stdout(), "report", "periods") == "2"
+  })
+}
+
 test "a second signal stops the work, and still releases every machine" {
   with_cloud(() => {
     process = start_busy_worker()

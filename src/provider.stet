@@ -133,6 +133,16 @@ fn trouble(status: exec.ExitStatus) -> Text? {
 }
 
 fn answer(verb: Verb, status: exec.ExitStatus) -> Answer {
+  // Only the provider's own word ends a machine's billing, or takes a machine from its build.
+  claim (result == :released(true)) == (verb is :release and status is :exited(0 | 75))
+  claim (result == :checked(is_gone: true)) == (verb is :check and status is :exited(75))
+
+  // A start that may have run, and didn't say that it made no machine, may have made one.
+  claim if result is :started(:no_machine) {
+    status is :exited(75) | :not_runnable
+      or (status is :failed(reason) and reason is not :busy | :canceled | :other)
+  }
+
   is_gone = status == :exited(no_such_machine)
   match verb {
     :start if status is :exited(0) => :started(:ready)

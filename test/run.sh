@@ -56,6 +56,17 @@ worker=
 expect_report '"left_over":1,"released":1},"periods":1,'
 expect_nothing_left
 
+# A release that's killed by a signal is tried again.
+cat > dying-provider <<END
+#!/bin/sh
+if [ "\$1" = release ] && mkdir died 2> /dev/null; then kill -KILL \$\$; fi
+exec "$demo/provider" "\$@"
+END
+chmod +x dying-provider
+echo 'build a moon' | "$PROGRAM" --provider ./dying-provider --state state --price 1 --cap 1 > out
+test "$(grep -c '"event":"release_failed"' out)" = 1
+expect_nothing_left
+
 # A machine is released while nobody is reading the output, and none of that is lost.
 has_no_machines() { ! has_machines; }
 { yes report | head -n 20000; echo 'build a moon'; } | "$PROGRAM" "$@" | {
