@@ -18,6 +18,10 @@ import ./provider
 import ./records { Records }
 import ./worker
 
+// The rules about records are stated on these two functions, so nothing may go around them.
+claim never uses provider.Provider.begin except [worker.Worker.carry_out]
+claim never uses Records.remove except [worker.Worker.forget]
+
 // Rents and retires build machines for the requests on standard input, which has a line such as
 // "build ID PROJECT [TARGET]" for each. The lines "report" and "drain" do what they say.
 data Options {

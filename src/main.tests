@@ -228,6 +228,38 @@ test "the machines of a run that was killed are released and billed by the next"
   })
 }
 
+test "a machine whose release has failed is still released after a crash" {
+  with_cloud(() => {
+    Exec.register("cloud", each(taking(1h, code: 1), taking(99h)), ["release"])
+    process = start_command("{usual} --call-timeout 61m", piped_input: "build a moon\n")
+    wait(90m)
+    expect calls() == "start 1, build 1 a moon default, release 1, release 1"
+    process.signal(:kill)
+    wait(1s)
+
+    Exec.register("cloud", taking(10s), ["release"])
+    pass_first_check()
+    result = run_command(usual)
+    expect result.exit_code == 0 and calls().ends_with("release 1, release 1, release 1")
+    expect fields(result.stdout, "released", "periods") == "2"
+  })
+}
+
+test "after a crash, a failed start is still released, and one that made no machine isn't billed" {
+  with_cloud(() => {
+    (code, periods) = each((1, "1"), (75, "0"))
+    Exec.register("cloud", taking(1m, code: code), ["start"])
+    process = start_command(usual, piped_input: "build a moon\n")
+    wait(60.5s)
+    expect fields(process.stdout(), "start_failed", "machine").ends_with("-1")
+    process.signal(:kill)
+    wait(1s)
+
+    pass_first_check()
+    expect fields(run_command(usual).stdout, "report", "periods") == periods
+  })
+}
+
 test "a machine whose record is damaged is still released" {
   with_cloud(() => {
     write_file("state/old-7.machine", "soon")

@@ -102,6 +102,10 @@ fn Worker.carry_out(edit self, order: Order, now: Moment) {
 
 // If this fails, the next run takes the machine for a leftover, so the operator has to be told.
 fn Worker.forget(edit self, machine: Str) {
+  // After a crash, the record is all that could get a machine released.
+  proved require not @pool.fleet.machines.has(machine)
+  claim before Records.remove(_, removed) { removed == machine }
+
   @records.remove(machine) catch e { @warn("the record of {machine} couldn't be removed: {e}") }
 }
 
@@ -172,6 +176,12 @@ fn Worker.handle_signal(edit self, kind: unix.SignalKind) {
 fn Worker.is_stopping_work(self) -> Bool { @stop_requests >= 2 }
 
 fn Worker.handle_reply(edit self, reply: provider.Reply) {
+  // A machine is only let go on the news that it was released, or was never made.
+  claim every name, _ in old @pool.fleet.machines {
+    @pool.fleet.machines.has(name)
+      or (name == reply.machine and reply.answer is :started(:no_machine) | :released(true))
+  }
+
   if reply.trouble is some(message) { @warn(message) }
   machine = reply.machine
   now = @now()
