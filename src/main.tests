@@ -312,6 +312,56 @@ test "if the reader goes away, the pool drains" {
   })
 }
 
+test "--patience sets how much sooner a build has to end to be worth a rental" {
+  // On a machine of its own, b would end 15 minutes sooner. The default is a sixth of a period.
+  (options, starts) =
+    each(("--patience 14m", 2), ("--patience 15m", 1), ("--period 89m", 2), ("--period 90m", 1))
+  with_cloud(() => {
+    _ = start_command("{usual} {options}", piped_input: "build a moon\nbuild b kart\n")
+    wait(1m)
+    expect machines_given("start").size == starts
+  })
+}
+
+test "--release-time sets how long before its period ends an idle machine is released" {
+  // The default is a twentieth of a period.
+  (options, due) = each(("--release-time 20m", 40m), ("--period 40m", 38m))
+  with_cloud(() => {
+    process = start_worker("{usual} {options} --check-every 9m")
+    process.type_text("build a moon\n")
+    wait(due)
+    expect not calls().contains("release")
+    wait(1s)
+    expect calls().ends_with("release 1")
+  })
+}
+
+test "a rental needs room in the cap for its start, its build and its release" {
+  // By default those take 3, 15 and 3 minutes, and this cap pays for an hour.
+  (option, longest) = each(("--startup", 42), ("--cold-build", 54), ("--release-time", 42))
+  (extra, outcome) = each((0, "succeeded"), (1, "over_cap"))
+  with_cloud(() => {
+    // A start that ran even a moment late would leave no room for the build.
+    Exec.register("cloud", taking(2m), ["start"])
+    options = "--provider cloud --state state --price 2 --cap 2 {option} {longest + extra}m"
+    result = run_command(options, input: "build a moon\n")
+    expect fields(result.stdout, "finished", "outcome") == outcome
+  })
+}
+
+test "the limits and --warm-build decide which builds are warm" {
+  (options, warm) = each(
+    ("", "false false true"),
+    ("--warm-build 11m", "false false false"),
+    ("--warm-build 11m --max-machines 1", "false false true"),
+    ("--max-machines 1 --projects-per-machine 1", "false false false"),
+  )
+  with_cloud(() => {
+    result = run_command("{usual} {options}", input: "build a moon\nbuild b kart\nbuild c moon\n")
+    expect fields(result.stdout, "building", "warm") == warm
+  })
+}
+
 test "options that make no sense are refused" {
   with_cloud(() => {
     options = each(

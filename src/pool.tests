@@ -88,6 +88,28 @@ test "what was learned from a build changes the next decision" {
   expect failed.answers() == "a failed"
 }
 
+test "what was learned from a start changes the next decision" {
+  // Request b would end at 50 minutes on m-1. A rental costs 10 minutes of patience and a cold
+  // build, so it's only better if a start takes under 5.
+  (startup, expected) = each((4m, "build a on m-1, start m-2"), (6m, "build a on m-1"))
+  var pool = Pool.new("m", usual)
+  pool.ask("a", 20m - startup)
+  expect pool.orders(20m - startup) == "start m-1"
+  pool.start_ended("m-1", :ready, at(20m))
+  expect pool.take_events().last() == :ready(Ready { machine: "m-1", took: startup })
+
+  pool.ask("b", 20m, project: "kart")
+  expect pool.orders(20m) == expected
+}
+
+test "a start that failed says nothing about how long the next will take" {
+  var pool = Pool.new("m", usual)
+  pool.ask("a", 0s)
+  expect pool.orders(0s) == "start m-1"
+  pool.start_ended("m-1", each(:failed, :no_machine), at(30m))
+  expect pool.estimates.startup() == 3m
+}
+
 test "an id can only be used again once it has been answered" {
   var pool = building()
   expect not pool.submit("a", Kind { project: "kart", target: "pc" }, at(4m))
@@ -107,6 +129,33 @@ test "a failed start is released and billed, and replaced after a pause" {
   // The provider made no machine this time, so there's nothing to release or pay for.
   pool.start_ended("m-2", :no_machine, at(62s))
   expect pool.orders(62s) == "" and pool.fleet.periods_begun(at(62s)) == 1
+}
+
+test "after two failed starts machines are rented one at a time, until one comes up" {
+  var pool = Pool.new("m", usual)
+  pool.ask("a", 0s)
+  for number in 1..=2 {
+    expect pool.orders(1m * (number - 1)) == "start m-{number}"
+    pool.start_ended("m-{number}", :no_machine, at(1m * number - 30s))
+  }
+
+  for id in ["b", "c"] { pool.ask(id, 2m, project: id) }
+  expect pool.orders(2m) == "start m-3" and pool.orders(4m) == ""
+  pool.start_ended("m-3", :ready, at(5m))
+  expect pool.orders(5m) == "build a on m-3, start m-4, start m-5"
+
+  // The next failure is a first one again.
+  pool.start_ended("m-4", :no_machine, at(6m))
+  expect pool.next_decision(at(6m)) == at(6m + 1s)
+}
+
+test "a request that lost its machine waits from when it was queued again" {
+  var pool = building()
+  pool.build_ended("m-1", :interrupted, at(10m))
+  expect pool.orders(10m) == "start m-2, release m-1"
+  pool.start_ended("m-2", :ready, at(15m))
+  expect pool.orders(15m) == "build a on m-2"
+  expect pool.report(at(15m)).waits == events.Waits { mean: 4m, median: 3m, p95: 5m, longest: 5m }
 }
 
 test "a request whose machine is lost goes first, until it has lost three" {
