@@ -7,7 +7,8 @@ SPEC.md is a brief, so these were decided without the owner.
    begins a new one. A separate limit on machines holds down the spending in any one period.
 2. **May the bill pass the cap?** A busy machine is never retired, so a build that runs longer than
    its estimate can begin a period that the cap doesn't cover. So can a slow start or release. The
-   work is left to finish, the period is reported, and nothing more is bought.
+   work is left to finish, the period is reported, and nothing more is bought. Once such a period is
+   expected, its money isn't spent on anything else.
 3. **When does billing begin and end?** From the order to start a machine until the provider confirms
    its release. A failed start is billed too, unless the provider says that it made no machine.
 4. **What does a drain do with requests that are still waiting?** It cancels them, and says so.
@@ -26,7 +27,8 @@ SPEC.md is a brief, so these were decided without the owner.
 - Requests are planned oldest first. A later one only goes ahead on a machine that the earlier ones
   passed over.
 - An estimate is the median of the last five successes, and lasts only for this run. Something that's
-  overdue is expected to take as long again as it's late.
+  overdue is expected to take as long again as it's late. A release is expected to take
+  `--release-time` from now, until it has ended.
 - A machine holds the assets of the last `--projects-per-machine` projects that it built successfully.
 - An idle machine is kept until `--release-time` before its period ends.
 - A request is answered `over_cap` once no work is in hand and the cap leaves no way to build it. The

@@ -26,11 +26,19 @@ type Slot {
   rented_at: Moment,
   free_at: Moment,
   periods: Int,
+  // Further periods that are kept for an idle machine's release, unless a build on it uses them.
+  set_aside: Int = 0,
   projects: List<Text>,
 }
 
 // What would come of putting a request in a slot.
-type Offer { build_time: Duration, ends_at: Moment, until: Moment, more_periods: Int }
+type Offer {
+  build_time: Duration,
+  ends_at: Moment,
+  until: Moment,
+  more_periods: Int,
+  set_aside: Int,
+}
 
 type Planner {
   fleet: read Fleet,
@@ -62,7 +70,7 @@ pub fn plan(
 
   for name, machine in machines.machines { planner.add_machine(name, machine) }
   has_work_in_hand = planner.slots.any(slot => slot.idle_machine is none)
-    or machines.periods_committed(now) > machines.periods_begun(now)
+    or planner.spare_periods < machines.terms.max_periods() - machines.periods_begun(now)
 
   var steps = List<Step>()
   for position, request in waiting {
@@ -96,12 +104,18 @@ fn Planner.add_machine(edit self, name: Str, machine: Machine) {
       build_time = @estimates.build(build.request.kind).of(build.is_warm)
       slot.free_at = expected_end(build.began_at + build_time, @now)
       fleet.load(edit slot.projects, build.request.kind.project, @fleet.limits.projects_per_machine)
-
-      // A build that's running late will get its periods whatever else is planned.
-      needed = @fleet.terms.periods(slot.rented_at, slot.free_at + @policy.release_time)
-      @spare_periods -= max(needed - slot.periods, 0)
-      slot.periods = max(needed, slot.periods)
     }
+    :retired(_) | :releasing => {}
+  }
+
+  // A start, a build or a release that's running late will get its periods whatever else is
+  // planned.
+  needed = @fleet.terms.periods(slot.rented_at, slot.free_at + @policy.release_time)
+  overrun = max(needed - slot.periods, 0)
+  @spare_periods -= overrun
+  match machine.state {
+    :idle(_) => slot.set_aside = overrun
+    :starting | :busy(_) => slot.periods += overrun
     :retired(_) | :releasing => return
   }
 
@@ -123,11 +137,11 @@ fn Planner.offer(self, slot: Slot, project: Text, times: BuildTimes) -> Offer {
   ends_at = slot.free_at + build_time
   until = ends_at + @policy.release_time
   more_periods = max(@fleet.terms.periods(slot.rented_at, until) - slot.periods, 0)
-  Offer { build_time, ends_at, until, more_periods }
+  Offer { build_time, ends_at, until, more_periods, set_aside: slot.set_aside }
 }
 
 fn Planner.can_afford(self, offer: Offer) -> Bool {
-  offer.more_periods == 0 or offer.more_periods <= @spare_periods
+  offer.more_periods == 0 or offer.more_periods <= @spare_periods + offer.set_aside
 }
 
 fn Planner.score(self, offer: Offer) -> Moment {
@@ -177,6 +191,7 @@ fn Planner.book(edit self, index: Int, project: Str, offer: Offer) {
   edit slot = @slots[index]
   slot.free_at = offer.ends_at
   slot.periods += offer.more_periods
+  slot.set_aside = 0
   fleet.load(edit slot.projects, project, @fleet.limits.projects_per_machine)
-  @spare_periods -= offer.more_periods
+  @spare_periods -= max(offer.more_periods - offer.set_aside, 0)
 }

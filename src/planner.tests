@@ -28,11 +28,14 @@ fn begin(edit machines: Fleet, name: Str, project: Str, time: Duration) {
   expect machines.assign(name, request_for(project), at(time), at(time)) is not none
 }
 
-fn steps(machines: Fleet, projects: [Str], time: Duration, max_rentals: Int = 99) -> Text {
+fn plan_for(machines: Fleet, projects: [Str], time: Duration, max_rentals: Int = 99) -> List<Step> {
   times = Estimates.new(Guesses { startup: 3m, warm: 5m, cold: 15m })
   policy = Policy { patience: 10m, release_time: 1m }
-  planned = plan(projects.map(p => request_for(p)), machines, times, policy, max_rentals, at(time))
-  planned
+  plan(projects.map(p => request_for(p)), machines, times, policy, max_rentals, at(time))
+}
+
+fn steps(machines: Fleet, projects: [Str], time: Duration, max_rentals: Int = 99) -> Text {
+  plan_for(machines, projects, time, max_rentals)
     .map(step => match step {
       :assign(position, machine, _) => "{position} on {machine}"
       :rent(_) => "rent"
@@ -98,6 +101,53 @@ test "a surge is held to the cap, the limit on machines and the rentals allowed"
   expect steps(empty_fleet(cap: 3), surge, 0s) == "rent, rent, rent"
   expect steps(empty_fleet(max_machines: 2), surge, 0s) == "rent, rent"
   expect steps(empty_fleet(), surge, 0s, max_rentals: 1) == "rent"
+}
+
+test "a machine is reserved until its work is expected to end, and then for its release" {
+  var machines = empty_fleet()
+  add_idle(edit machines, "a", holding: "moon")
+  add_idle(edit machines, "b")
+  expect plan_for(machines, ["moon", "kart"], 10m)
+    == [:assign(0, "a", at(16m)), :assign(1, "b", at(26m))]
+  expect plan_for(empty_fleet(), ["moon"], 10m) == [:rent(at(29m))]
+}
+
+test "the period that an overdue build will need isn't spent on anything else" {
+  // It was due at 15 minutes. At 37 it's expected to end at 59, in time for its release.
+  (cap, time, expected) = each((2, 37m, "rent"), (2, 38m, ""), (3, 38m, "rent"))
+  var machines = empty_fleet(cap: billing.Money.units(cap * 10_000))
+  add_idle(edit machines, "a")
+  begin(edit machines, "a", "moon", 0s)
+  expect steps(machines, ["kart"], time) == expected
+}
+
+test "the period that a late starter will need isn't spent on anything else" {
+  // It was due at 3 minutes. At 31 it's expected to end at 59, in time for its release.
+  (cap, time, expected) = each((2, 31m, "rent"), (2, 32m, ""), (3, 32m, "rent"))
+  var machines = empty_fleet(cap: billing.Money.units(cap * 10_000))
+  expect machines.rent("a", at(0s), at(19m))
+  expect steps(machines, ["kart"], time) == expected
+}
+
+test "the period that a late release will need isn't spent on anything else" {
+  (cap, time, expected) = each((2, 59m, "rent"), (2, 59m + 1s, ""), (3, 59m + 1s, "rent"))
+  var machines = empty_fleet(cap: billing.Money.units(cap * 10_000))
+  add_idle(edit machines, "a")
+  machines.retire("a", at(time))
+  if each(true, false) { machines.mark_releasing("a") }
+  expect steps(machines, ["kart"], time) == expected
+}
+
+test "the period that an idle machine's release would need can only go to a build on that machine" {
+  var machines = empty_fleet(cap: 3)
+  add_idle(edit machines, "a", holding: "moon")
+  add_idle(edit machines, "b", holding: "kart")
+  expect steps(machines, ["moon"], 59m) == "0 on a"
+  expect steps(machines, ["moon"], 59m + 1s) == ""
+
+  var alone = empty_fleet(cap: 2)
+  add_idle(edit alone, "a", holding: "moon")
+  expect steps(alone, ["moon", "kart"], 59m + 1s) == "0 on a"
 }
 
 test "a request is refused when the cap leaves no way to build it" {
