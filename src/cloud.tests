@@ -1,19 +1,43 @@
 // A model of a provider, which runs a pool through a whole day. It keeps its own books from the
-// orders that it's given, and calls none of the program's billing.
+// orders that it's given, calls none of the program's billing, and checks each event against them.
 import ./events { Event, Outcome }
 import ./pool { Order, Pool, Settings }
-import ./requests { Kind }
+import ./requests { Kind, Request }
 
 pub type Project = moon | kart | farm
 pub type Minutes = Int where 0 <= it <= 90
-pub data Arrival { gap: Minutes, project: Project, count: Burst }
+
+// How many times quicker a target's builds are than the pool first guessed.
+pub table Target | speed: Int {
+  pc             | 1
+  server         | 5
+}
+
+pub data Arrival {
+  gap: Minutes,
+  project: Project,
+  count: Burst,
+  target: Target = :pc,
+  loses_idle_machine: Bool = false,  // just before these requests come
+}
+
 pub type Burst = Int where 1 <= it <= 8
 
-// How one order turns out. With `on_time`, it takes exactly what the pool first guessed.
+// How one order turns out. With `on_time`, it takes what the pool first guessed, or less for a
+// quick target.
 pub type Fate = on_time | takes(Minutes) | fails_after(Minutes) | vanishes_after(Minutes)
 
 data Running { order: Order, ends_at: Moment, fate: Fate }
-data Rental { from: Moment, to: Moment? = none, holds: Set<Text> = Set() }
+
+data Rental {
+  from: Moment,
+  to: Moment? = none,
+  built: List<Text> = [],      // the project of each build that succeeded, oldest first
+  idle_since: Moment? = none,  // none unless it could take a build
+}
+
+// `due` is the answer that its builds have earned, if any.
+data Job { queued_at: Moment, losses: Int = 0, due: Outcome? = none }
 
 pub type Cloud {
   settings: Settings,
@@ -25,6 +49,8 @@ pub type Cloud {
   orders_given: Int = 0,
   running: List<Running> = [],
   rentals: Map<Text, Rental> = Map(),
+  unanswered: Map<Text, Job> = Map(),
+  is_draining: Bool = false,
 }
 
 pub fn Cloud.new(settings: Settings, fates: [Fate]) -> Cloud {
@@ -32,16 +58,19 @@ pub fn Cloud.new(settings: Settings, fates: [Fate]) -> Cloud {
 }
 
 // Counts the periods one by one.
-pub fn Cloud.periods_billed(self) -> Int {
-  var periods = 0
-  for _, rental in @rentals {
-    var next_begins = rental.from
-    while next_begins == rental.from or next_begins < (rental.to else @now) {
-      periods += 1
-      next_begins += @settings.terms.period
-    }
+fn Cloud.periods_until(self, rental: Rental, end: Moment) -> Int {
+  var periods = 0, next_begins = rental.from
+  while next_begins == rental.from or next_begins < end {
+    periods += 1
+    next_begins += @settings.terms.period
   }
 
+  periods
+}
+
+pub fn Cloud.periods_billed(self) -> Int {
+  var periods = 0
+  for _, rental in @rentals { periods += @periods_until(rental, rental.to else @now) }
   periods
 }
 
@@ -51,12 +80,40 @@ pub fn Cloud.is_within_cap(self) -> Bool {
 
 pub fn Cloud.machines_held(self) -> Int { @rentals.count((_, rental) => rental.to is none) }
 
+// A machine holds a project's assets until it has filled its room with others.
+fn Cloud.is_warm(self, machine: Str, project: Str) -> Bool {
+  built = @rentals[machine].built
+  last = built.find_last_where(each => each == project) else return false
+  Set.of(built[last..]).size <= @settings.limits.projects_per_machine
+}
+
+fn Cloud.is_building(self, id: Str) -> Bool {
+  @running.any(task => task.order.action is :build(request) and request.id == id)
+}
+
+fn Cloud.builds_running(self) -> Int { @running.count(task => task.order.action is :build(_)) }
+
 pub fn Cloud.arrive(edit self, arrival: Arrival) {
   @run_until(@now + 1m * arrival.gap)
+  if arrival.loses_idle_machine { @lose_idle_machine() }
+  kind = Kind { project: arrival.project.name, target: arrival.target.name }
   for _ in 0..arrival.count {
     @requests += 1
-    expect @pool.submit("r{@requests}", Kind { project: arrival.project.name, target: "pc" }, @now)
+    @unanswered["r{@requests}"] = Job { queued_at: @now }
+    expect @pool.submit("r{@requests}", kind, @now)
   }
+}
+
+fn Cloud.lose_idle_machine(edit self) {
+  names = @rentals.keys()
+  machine = names.first_where(name => @rentals[name].idle_since is not none) else return
+  @rentals[machine].idle_since = none
+  @pool.machine_lost(machine, @now)
+}
+
+pub fn Cloud.drain(edit self) {
+  @is_draining = true
+  @pool.drain()
 }
 
 // Runs until the time, or until the pool has drained.
@@ -64,7 +121,7 @@ pub fn Cloud.run_until(edit self, end: Moment) {
   loop {
     for order in @pool.decide(@now) { @begin(order) }
     for event in @pool.take_events() { @hear(event) }
-    expect @pool.report(@now).cost.units == @periods_billed() * @settings.terms.price.units
+    @check_report()
     if @now >= end or @pool.is_drained() { return }
 
     @now = min(end, @pool.next_decision(@now) else end)
@@ -75,32 +132,44 @@ pub fn Cloud.run_until(edit self, end: Moment) {
   }
 }
 
+fn Cloud.check_report(self) {
+  report = @pool.report(@now)
+  expect report.cost.units == @periods_billed() * @settings.terms.price.units
+  expect report.machines_held == @machines_held() and report.building == @builds_running()
+  expect report.waiting == @unanswered.size - @builds_running()
+}
+
 fn Cloud.hear(edit self, event: Event) {
-  :finished(answer) = event else return
-  expect not @answers.has(answer.request)
-  @answers[answer.request] = answer.outcome
+  match event {
+    :building(build) => {
+      task =
+        @running.first_where(each => each.order.machine == build.machine) else panic("no order")
+      :build(request) = task.order.action else panic("the order isn't a build")
+      expect build.request == request.id
+      expect build.warm == @is_warm(build.machine, request.kind.project)
+      expect build.waited == @now - @unanswered[request.id].queued_at
+    }
+    :finished(answer) => {
+      job = @unanswered.swap_remove(answer.request) else panic("it was answered before")
+      expect not @is_building(answer.request)
+      expect answer.outcome == (job.due else if @is_draining { :canceled } else { :over_cap })
+      @answers[answer.request] = answer.outcome
+    }
+    :released(release) => {
+      expect release.periods == @periods_until(@rentals[release.machine], @now)
+      expect release.cost.units == release.periods * @settings.terms.price.units
+    }
+    else => {}
+  }
 }
 
 fn Cloud.begin(edit self, order: Order) {
   // So a machine is never released during its start or a build, or given two builds.
   expect not @running.any(task => task.order.machine == order.machine)
-  if order.action is :start {
-    expect not @rentals.has(order.machine)
-    @rentals[order.machine] = Rental { from: @now }
-    expect @is_within_cap() and @machines_held() <= @settings.limits.max_machines
-  }
-
-  rental = @rentals[order.machine]
-  expect rental.to is none
-  guesses = @settings.guesses
   usual_time = match order.action {
-    :start => guesses.startup
-    :build(request) => if rental.holds.has(request.kind.project) {
-      guesses.warm
-    } else {
-      guesses.cold
-    }
-    :release => @settings.policy.release_time
+    :start => @begin_start(order.machine)
+    :build(request) => @begin_build(order.machine, request)
+    :release => @begin_release(order.machine)
   }
 
   fate = @fates.get(@orders_given) else Fate.on_time
@@ -113,25 +182,75 @@ fn Cloud.begin(edit self, order: Order) {
   @running.push(Running { order, ends_at: @now + time, fate })
 }
 
+// This and the next two check an order, and return how long it usually takes.
+fn Cloud.begin_start(edit self, machine: Str) -> Duration {
+  expect not @rentals.has(machine) and not @is_draining
+  @rentals[machine] = Rental { from: @now }
+  expect @is_within_cap() and @machines_held() <= @settings.limits.max_machines
+
+  // If every start is on time, no more machines are on their way than requests are waiting.
+  if @fates.is_empty() {
+    starting = @running.count(task => task.order.action is :start)
+    expect starting < @unanswered.size - @builds_running()
+  }
+
+  @settings.guesses.startup
+}
+
+fn Cloud.begin_build(edit self, machine: Str, request: Request) -> Duration {
+  expect @rentals[machine].idle_since.take() is not none and not @is_draining
+  expect @unanswered[request.id].due is none and not @is_building(request.id)
+
+  guesses = @settings.guesses
+  target = Target.from_name(request.kind.target) else panic("nobody asked for this target")
+  time = if @is_warm(machine, request.kind.project) { guesses.warm } else { guesses.cold }
+  time / target.speed
+}
+
+fn Cloud.begin_release(edit self, machine: Str) -> Duration {
+  since = @rentals[machine].idle_since.take()
+  rental = @rentals[machine]
+  expect rental.to is none
+
+  // No machine sits idle into another period.
+  expect @periods_until(rental, since else @now) == @periods_until(rental, @now)
+  @settings.policy.release_time
+}
+
 fn Cloud.finish(edit self, task: Running) {
   machine = task.order.machine
   match (task.order.action, task.fate) {
-    (:start, :on_time | :takes(_)) => @pool.start_ended(machine, :ready, @now)
+    (:start, :on_time | :takes(_)) => {
+      @rentals[machine].idle_since = @now
+      @pool.start_ended(machine, :ready, @now)
+    }
     (:start, :fails_after(_)) => @pool.start_ended(machine, :failed, @now)
     (:start, :vanishes_after(_)) => {
       _ = @rentals.swap_remove(machine)
       @pool.start_ended(machine, :no_machine, @now)
     }
     (:build(request), :on_time | :takes(_)) => {
-      @rentals[machine].holds.add(request.kind.project)
-      @pool.build_ended(machine, :exited(0), @now)
+      @rentals[machine].built.push(request.kind.project)
+      @end_build(machine, request, 0)
     }
-    (:build(_), :fails_after(_)) => @pool.build_ended(machine, :exited(1), @now)
-    (:build(_), :vanishes_after(_)) => @pool.build_ended(machine, :interrupted, @now)
+    (:build(request), :fails_after(_)) => @end_build(machine, request, 1)
+    (:build(request), :vanishes_after(_)) => {
+      edit job = @unanswered[request.id]
+      job.queued_at = @now
+      job.losses += 1
+      if job.losses == 3 and not @is_draining { job.due = :lost }
+      @pool.build_ended(machine, :interrupted, @now)
+    }
     (:release, :fails_after(_)) => @pool.release_ended(machine, false, @now)
     (:release, _) => {
       @rentals[machine].to = @now
       @pool.release_ended(machine, true, @now)
     }
   }
+}
+
+fn Cloud.end_build(edit self, machine: Str, request: Request, exit_code: Int) {
+  @rentals[machine].idle_since = @now
+  @unanswered[request.id].due = if exit_code == 0 { :succeeded } else { :failed }
+  @pool.build_ended(machine, :exited(exit_code), @now)
 }

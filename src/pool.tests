@@ -252,8 +252,10 @@ type Day = List<Arrival> where it.size <= 12
 type SmallCap = Int where 0 <= it <= 60
 type FewMachines = Int where 1 <= it <= 6
 
-// A machine has room for all of the model's projects.
-fn small_pool(cap: SmallCap, max_machines: FewMachines, is_hourly: Bool) -> Settings {
+// The model has three projects, so with less room a machine loses assets.
+type Room = Int where 1 <= it <= 3
+
+fn small_pool(cap: SmallCap, max_machines: FewMachines, room: Room, is_hourly: Bool) -> Settings {
   Settings {
     ..usual,
     terms: Terms {
@@ -261,7 +263,7 @@ fn small_pool(cap: SmallCap, max_machines: FewMachines, is_hourly: Bool) -> Sett
       price: 2,
       cap: billing.Money.units(cap * 10_000),
     },
-    limits: Limits { max_machines, projects_per_machine: 3 },
+    limits: Limits { max_machines, projects_per_machine: room },
   }
 }
 
@@ -269,10 +271,18 @@ fn run_day(settings: Settings, day: [Arrival], fates: [Fate], ends_by_drain: Boo
   var world = Cloud.new(settings, fates)
   for arrival in day { world.arrive(arrival) }
   world.run_until(world.now + 1m)
-  if ends_by_drain { world.pool.drain() } else { world.pool.close() }
+  if ends_by_drain { world.drain() } else { world.pool.close() }
   world.run_until(world.now + 1000h)
   expect world.pool.is_drained() and world.machines_held() == 0
   expect world.answers.size == world.requests
+  expect world.pool.report(world.now).outcomes == events.Outcomes {
+    succeeded: world.answers.count((_, outcome) => outcome is :succeeded),
+    failed: world.answers.count((_, outcome) => outcome is :failed),
+    lost: world.answers.count((_, outcome) => outcome is :lost),
+    over_cap: world.answers.count((_, outcome) => outcome is :over_cap),
+    canceled: world.answers.count((_, outcome) => outcome is :canceled),
+  }
+
   world
 }
 
@@ -281,20 +291,23 @@ test "whatever happens, each request is answered once, the bill is right and not
   fates: List<Fate>,
   cap: SmallCap,
   max_machines: FewMachines,
+  room: Room,
   is_hourly: Bool,
   ends_by_drain: Bool,
 ) {
-  _ = run_day(small_pool(cap, max_machines, is_hourly), day, fates, ends_by_drain)
+  _ = run_day(small_pool(cap, max_machines, room, is_hourly), day, fates, ends_by_drain)
 }
 
 test "if nothing overruns, the bill stays within the cap" (
   day: Day,
   cap: SmallCap,
   max_machines: FewMachines,
+  room: Room,
   is_hourly: Bool,
   ends_by_drain: Bool,
 ) {
-  expect run_day(small_pool(cap, max_machines, is_hourly), day, [], ends_by_drain).is_within_cap()
+  expect run_day(small_pool(cap, max_machines, room, is_hourly), day, [], ends_by_drain)
+    .is_within_cap()
 }
 
 test "a build that ends with its period keeps the money that its release will need" {
@@ -304,7 +317,22 @@ test "a build that ends with its period keeps the money that its release will ne
     Arrival { gap: 0, project: :moon, count: 2 },
     Arrival { gap: 0, project: :farm, count: 5 },
   ]
-  expect run_day(small_pool(46, 3, false), day, [], false).is_within_cap()
+  expect run_day(small_pool(46, 3, 3, false), day, [], false).is_within_cap()
+}
+
+test "a machine that has lost a project's assets builds it cold, for any target" {
+  (room, warm) = each((1, 1), (2, 2), (3, 4))
+  day = [
+    Arrival { gap: 0, project: :moon, count: 1 },
+    Arrival { gap: 0, project: :moon, count: 1, target: :server },
+    Arrival { gap: 0, project: :kart, count: 1 },
+    Arrival { gap: 0, project: :moon, count: 1 },
+    Arrival { gap: 0, project: :farm, count: 1 },
+    Arrival { gap: 0, project: :kart, count: 1, target: :server },
+    Arrival { gap: 0, project: :moon, count: 1 },
+  ]
+  world = run_day(small_pool(60, 1, room, true), day, [], false)
+  expect world.pool.report(world.now).builds == events.Builds { warm, cold: 7 - warm }
 }
 
 test "with money to spare, no request is refused" (day: Day, fates: List<Fate>) {
