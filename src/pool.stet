@@ -5,9 +5,9 @@ import ./billing { Terms }
 import ./estimates { Estimates, Guesses }
 import ./events { About, Building, Event, Finished, Queued, Ready, Released, Report }
 import ./fleet { Fleet, Limits }
+import ./journal { Journal }
 import ./planner { Policy }
-import ./requests { Build, Kind, Request }
-import ./tally { Tally }
+import ./requests { Kind, Request }
 
 // A request that has lost this many machines may be what's killing them.
 const max_machines_lost = 3
@@ -40,12 +40,9 @@ pub type Pool {
   pub readonly fleet: Fleet,
   estimates: Estimates,
   pub readonly waiting: List<Request> = [],
-  // The ids of the requests that are waiting or building.
-  unanswered: Set<Text> = Set(),
+  pub readonly journal: Journal = Journal.new(),
   rentals: Int = 0,
   backoff: Backoff = Backoff {},
-  events: List<Event> = [],
-  tally: Tally = Tally.new(),
 }
   claim if @stage is :draining { @waiting.is_empty() }
   claim every method {
@@ -61,10 +58,7 @@ pub fn Pool.new(name: Str, settings: Settings) -> Pool {
   }
 }
 
-pub fn Pool.announce(edit self, take event: Event) {
-  @tally.add(event)
-  @events.push(event)
-}
+pub fn Pool.announce(edit self, take event: Event) { @journal.announce(event) }
 
 pub fn Pool.report(self, now: Moment) -> Report {
   claim result.periods == @fleet.periods_begun(now)
@@ -74,11 +68,11 @@ pub fn Pool.report(self, now: Moment) -> Report {
   Report {
     waiting: @waiting.size,
     building: @fleet.machines.count((_, machine) => machine.state is :busy(_)),
-    outcomes: @tally.outcomes,
-    builds: @tally.builds,
-    waits: @tally.wait_times(),
+    outcomes: @journal.tally.outcomes,
+    builds: @journal.tally.builds,
+    waits: @journal.tally.wait_times(),
     machines_held: @fleet.machines.size,
-    machines: @tally.machines,
+    machines: @journal.tally.machines,
     periods,
     cost: @fleet.terms.cost(periods),
     cap: @fleet.terms.cap,
@@ -86,17 +80,17 @@ pub fn Pool.report(self, now: Moment) -> Report {
 }
 
 // Returns the events since the last call.
-pub fn Pool.take_events(edit self) -> List<Event> { replace(edit @events, []) }
+pub fn Pool.take_events(edit self) -> List<Event> { @journal.take_events() }
 
 // Returns false if a request with this id is still unanswered, since their answers would be
 // confused.
 pub fn Pool.submit(edit self, id: Str, kind: Kind, now: Moment) -> Bool {
-  if not @unanswered.add(id) { return false }
+  if not @journal.accept(id) { return false }
   if @stage is :draining {
-    @answer(Finished { request: id, outcome: :canceled })
+    @journal.answer(Finished { request: id, outcome: :canceled })
   } else {
     @waiting.push(Request { id, kind, queued_at: now })
-    @announce(:queued(Queued { request: id }))
+    @journal.announce(:queued(Queued { request: id }))
   }
 
   true
@@ -110,9 +104,9 @@ pub fn Pool.close(edit self) {
 // released as soon as it's idle: a busy one after its build, and a starting one after its start.
 pub fn Pool.drain(edit self) {
   if @stage is :draining { return }
-  @announce(:draining)
+  @journal.announce(:draining)
   for request in take replace(edit @waiting, []) {
-    @answer(Finished { request: request.id, outcome: :canceled })
+    @journal.answer(Finished { request: request.id, outcome: :canceled })
   }
 
   @stage = :draining
@@ -124,16 +118,11 @@ pub fn Pool.is_drained(self) -> Bool {
   @stage is :draining and @fleet.machines.is_empty()
 }
 
-fn Pool.answer(edit self, take answer: Finished) {
-  @unanswered.swap_remove(answer.request)
-  @announce(:finished(answer))
-}
-
 // Takes over a machine that an earlier run left behind. Nothing is known of its state, so it's
 // released. That run never reported its cost, so this one does.
 pub fn Pool.adopt(edit self, machine: Str, rented_at: Moment, now: Moment) {
   @fleet.adopt(machine, rented_at, now)
-  @announce(:left_over(About { machine }))
+  @journal.announce(:left_over(About { machine }))
 }
 
 pub fn Pool.start_ended(edit self, machine: Str, result: StartResult, now: Moment) {
@@ -149,31 +138,30 @@ pub fn Pool.start_ended(edit self, machine: Str, result: StartResult, now: Momen
   if result is :ready {
     @estimates.add_startup(took)
     @backoff = Backoff {}
-    @announce(:ready(Ready { machine, took }))
+    @journal.announce(:ready(Ready { machine, took }))
   } else {
     @backoff.add_failure(now)
-    @announce(:start_failed(About { machine }))
+    @journal.announce(:start_failed(About { machine }))
   }
 }
 
 pub fn Pool.build_ended(edit self, machine: Str, result: BuildResult, now: Moment) {
   require @fleet.machines.get(machine)?.state is some(:busy(_))
 
-  build = @fleet.end_build(machine, result is :exited(0), now, @policy.release_time)
   match result {
-    :exited(exit_code) => @finish(build, exit_code, now)
-    :interrupted => {
-      @machine_lost(machine, now)
-      @requeue(build.request, now)
-    }
+    :exited(exit_code) => @finish(machine, exit_code, now)
+    :interrupted => @requeue(machine, now)
     :stopped => {
+      build = @fleet.end_build(machine, false, now, @policy.release_time)
       @fleet.retire(machine, now)
-      @answer(Finished { request: build.request.id, outcome: :canceled })
+      @journal.answer(Finished { request: build.request.id, outcome: :canceled })
     }
   }
 }
 
-fn Pool.finish(edit self, build: Build, exit_code: Int, now: Moment) {
+fn Pool.finish(edit self, machine: Str, exit_code: Int, now: Moment) {
+  build = @fleet.end_build(machine, exit_code == 0, now, @policy.release_time)
+
   // A build that fails usually stops early, so it says little about the next one.
   took = now - build.began_at
   if exit_code == 0 {
@@ -181,7 +169,7 @@ fn Pool.finish(edit self, build: Build, exit_code: Int, now: Moment) {
   }
 
   outcome: events.Outcome = if exit_code == 0 { :succeeded } else { :failed }
-  @answer(Finished { request: build.request.id, outcome, exit_code, took })
+  @journal.answer(Finished { request: build.request.id, outcome, exit_code, took })
 }
 
 // A lost machine is still released, in case the provider is billing for it.
@@ -189,22 +177,26 @@ pub fn Pool.machine_lost(edit self, machine: Str, now: Moment) {
   require @fleet.machines.get(machine)?.state is some(:idle(_))
 
   @fleet.retire(machine, now)
-  @announce(:machine_lost(About { machine }))
+  @journal.announce(:machine_lost(About { machine }))
 }
 
-// A request that lost its machine has had its turn already, so it goes to the front.
-fn Pool.requeue(edit self, request: Request, now: Moment) {
+// Gives up a machine that was lost during a build. Its request has had its turn already, so it goes
+// to the front.
+fn Pool.requeue(edit self, machine: Str, now: Moment) {
+  request = @fleet.end_build(machine, false, now, @policy.release_time).request
+  @fleet.retire(machine, now)
+  @journal.announce(:machine_lost(About { machine }))
   if @stage is :draining {
-    return @answer(Finished { request: request.id, outcome: :canceled })
+    return @journal.answer(Finished { request: request.id, outcome: :canceled })
   }
 
   machines_lost = request.machines_lost + 1
   if machines_lost >= max_machines_lost {
-    return @answer(Finished { request: request.id, outcome: :lost })
+    return @journal.answer(Finished { request: request.id, outcome: :lost })
   }
 
   @waiting.insert(0, Request { ..request, queued_at: now, machines_lost })
-  @announce(:requeued(Queued { request: request.id }))
+  @journal.announce(:requeued(Queued { request: request.id }))
 }
 
 pub fn Pool.release_ended(edit self, machine: Str, is_released: Bool, now: Moment) {
@@ -212,10 +204,10 @@ pub fn Pool.release_ended(edit self, machine: Str, is_released: Bool, now: Momen
 
   if is_released {
     periods = @fleet.mark_released(machine, now)
-    @announce(:released(Released { machine, periods, cost: @fleet.terms.cost(periods) }))
+    @journal.announce(:released(Released { machine, periods, cost: @fleet.terms.cost(periods) }))
   } else {
     @fleet.retry_release(machine, now + release_retry_delay)
-    @announce(:release_failed(About { machine }))
+    @journal.announce(:release_failed(About { machine }))
   }
 }
 
@@ -231,7 +223,7 @@ pub fn Pool.decide(edit self, now: Moment) -> List<Order> {
   }
 
   orders = @serve_waiting(now)
-  if @stage is :closed and @unanswered.is_empty() { @drain() }
+  if @stage is :closed and @journal.unanswered.is_empty() { @drain() }
   orders + @release_all_due(now)
 }
 
@@ -295,7 +287,7 @@ fn Pool.release_due(self, machine: fleet.Machine, now: Moment) -> Moment? {
 fn Pool.release(edit self, machine: Str, now: Moment) -> Order {
   if @fleet.machines[machine].state is :idle(_) { @fleet.retire(machine, now) }
   @fleet.mark_releasing(machine)
-  @announce(:releasing(About { machine }))
+  @journal.announce(:releasing(About { machine }))
   Order { machine, action: :release }
 }
 
@@ -313,13 +305,17 @@ fn Pool.serve_waiting(edit self, now: Moment) -> List<Order> {
     invariant keeps_work(old @fleet, @fleet) and orders.all(order => order.action is not :release)
 
     match step {
-      :rent(until) => orders.push(@rent(now, until))
+      :rent(until) => {
+        @rentals += 1
+        orders.push(rent(edit @fleet, edit @journal, "{@name}-{@rentals}", now, until))
+      }
       :assign(position, machine, until) => {
-        orders.push(@begin_build(machine, @waiting[position], now, until))
+        request = @waiting[position]
+        orders.push(begin_build(edit @fleet, edit @journal, machine, request, now, until))
         served.push(position)
       }
       :refuse(position) => {
-        @answer(Finished { request: @waiting[position].id, outcome: :over_cap })
+        @journal.answer(Finished { request: @waiting[position].id, outcome: :over_cap })
         served.push(position)
       }
     }
@@ -330,23 +326,29 @@ fn Pool.serve_waiting(edit self, now: Moment) -> List<Order> {
   orders
 }
 
-fn Pool.rent(edit self, now: Moment, until: Moment) -> Order {
-  @rentals += 1
-  machine = "{@name}-{@rentals}"
-  if not @fleet.rent(machine, now, until) { panic("the plan keeps to the cap and the limits") }
-  @announce(:renting(About { machine }))
+// This and begin_build take parts of the pool, since its queue is out of date until the plan's end.
+fn rent(
+  edit machines: Fleet,
+  edit log: Journal,
+  machine: Str,
+  now: Moment,
+  until: Moment,
+) -> Order {
+  if not machines.rent(machine, now, until) { panic("the plan keeps to the cap and the limits") }
+  log.announce(:renting(About { machine }))
   Order { machine, action: :start }
 }
 
-fn Pool.begin_build(
-  edit self,
+fn begin_build(
+  edit machines: Fleet,
+  edit log: Journal,
   machine: Str,
   request: Request,
   now: Moment,
   until: Moment,
 ) -> Order {
-  build = @fleet.assign(machine, request, now, until) else panic("the plan keeps to the cap")
+  build = machines.assign(machine, request, now, until) else panic("the plan keeps to the cap")
   waited = now - request.queued_at
-  @announce(:building(Building { request: request.id, machine, warm: build.is_warm, waited }))
+  log.announce(:building(Building { request: request.id, machine, warm: build.is_warm, waited }))
   Order { machine, action: :build(request) }
 }

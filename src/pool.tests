@@ -24,7 +24,7 @@ fn Pool.orders(edit self, time: Duration) -> Text {
 }
 
 fn Pool.answers(self) -> Text {
-  @events
+  @journal.events
     .filter_map(event => {
       :finished(answer) = event else return none
       "{answer.request} {answer.outcome}"
