@@ -39,6 +39,10 @@ pub type Fleet {
   // Nothing but the end of its build takes a busy machine from that build.
   claim every method except [end_build] { keeps_busy(old self, self) }
 
+  claim every method except [assign, end_build] {
+    every id: Text { @builds_of(id) == (old self).builds_of(id) }
+  }
+
   // A machine stays on the bill from the time that it was rented, unless it was never made.
   claim every method except [mark_released, cancel_rental] {
     @leases == old @leases and every name, machine in old @machines {
@@ -57,6 +61,11 @@ pub spec fn only_changes(name: Str, before: Fleet, after: Fleet) -> Bool {
   every other: Text {
     other == name or after.machines.get(other) == before.machines.get(other)
   }
+}
+
+// How many machines are building a request with this id.
+pub spec fn Fleet.builds_of(self, id: Str) -> Int {
+  @machines.values().count(machine => machine.state is :busy(build) and build.request.id == id)
 }
 
 pub fn Fleet.new(terms: Terms, limits: Limits) -> Fleet { Fleet { terms, limits } }
@@ -147,6 +156,10 @@ pub fn Fleet.assign(edit self, name: Str, request: Request, now: Moment, until: 
     identical(self, old self)
   }
 
+  claim every id: Text {
+    @builds_of(id) == (old self).builds_of(id) + Int(result is not none and id == request.id)
+  }
+
   // A build either adds nothing to what will be spent, or keeps it within the cap.
   claim @periods_committed(now) <= (old self).periods_committed(now)
     or @periods_committed(now) * @terms.price.units <= @terms.cap.units
@@ -171,6 +184,10 @@ pub fn Fleet.end_build(
 ) -> Build {
   require @machines.get(name)?.state is some(:busy(_))
   claim only_changes(name, old self, self)
+  claim (old @machines)[name].state == :busy(result) and @machines[name].state == :idle(now)
+  claim every id: Text {
+    @builds_of(id) == (old self).builds_of(id) - Int(id == result.request.id)
+  }
 
   edit machine = @machines[name]
   :busy(build) = copy machine.state else panic("only a busy machine ends a build")

@@ -51,6 +51,24 @@ type Planner {
   rentals_left: Int,
 }
 
+// The request that a step takes out of the queue, if any.
+pub spec fn Step.position(self) -> Int? {
+  match self {
+    :assign(position, _, _) | :refuse(position) => position
+    :rent(_) => none
+  }
+}
+
+// The steps take requests from before `end`, in the queue's order, so none is taken twice.
+pub spec fn is_in_order(steps: [Step], end: Int) -> Bool {
+  every at, step in steps {
+    if step.position() is some(position) {
+      0 <= position < end
+        and every earlier in 0..at { (steps[earlier].position() else -1) < position }
+    }
+  }
+}
+
 pub fn plan(
   waiting: [Request],
   machines: Fleet,
@@ -59,6 +77,8 @@ pub fn plan(
   max_rentals: Int,
   now: Moment,
 ) -> List<Step> {
+  claim is_in_order(result, waiting.size)
+
   var planner = Planner {
     fleet: machines,
     estimates: times,
@@ -74,6 +94,8 @@ pub fn plan(
 
   var steps = List<Step>()
   for position, request in waiting {
+    invariant is_in_order(steps, position)
+
     if not planner.can_act_now() { break }
     if planner.place(position, request) is some(step) { steps.push(step) }
   }
@@ -82,6 +104,8 @@ pub fn plan(
   // none.
   if has_work_in_hand or not steps.is_empty() { return steps }
   for position, request in waiting {
+    invariant is_in_order(steps, position)
+
     if not planner.could_rent_for(request) { steps.push(:refuse(position)) }
   }
 
@@ -169,6 +193,8 @@ fn Planner.best_slot(self, project: Text, times: BuildTimes) -> (Int, Offer)? {
 
 // Gives a request its place in the plan, and returns what has to be done about that now.
 fn Planner.place(edit self, position: Int, request: Request) -> Step? {
+  claim if result is some(step) { (step.position() else position) == position }
+
   project = request.kind.project
   times = @estimates.build(request.kind)
   best = @best_slot(project, times)

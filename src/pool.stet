@@ -5,7 +5,7 @@ import ./billing { Terms }
 import ./estimates { Estimates, Guesses }
 import ./events { About, Building, Event, Finished, Queued, Ready, Released, Report }
 import ./fleet { Fleet, Limits }
-import ./journal { Journal }
+import ./journal { Journal, answers_to }
 import ./planner { Policy }
 import ./requests { Kind, Request }
 
@@ -49,6 +49,17 @@ pub type Pool {
     if old @stage is :draining { @stage is :draining }
   }
 
+  // A request that's owed an answer is in just one place: in the queue or on a machine. One that
+  // has been answered is in neither.
+  claim every id: Text {
+    times_in(@waiting, id) + @fleet.builds_of(id) == Int(@journal.unanswered.has(id))
+  }
+
+  claim every method except [submit] { @journal.accepted == old @journal.accepted }
+  claim every method except [take_events] { @journal.taken == old @journal.taken }
+
+spec fn times_in(queue: [Request], id: Str) -> Int { queue.count(request => request.id == id) }
+
 pub fn Pool.new(name: Str, settings: Settings) -> Pool {
   Pool {
     name,
@@ -58,7 +69,11 @@ pub fn Pool.new(name: Str, settings: Settings) -> Pool {
   }
 }
 
-pub fn Pool.announce(edit self, take event: Event) { @journal.announce(event) }
+pub fn Pool.announce(edit self, take event: Event) {
+  proved require event is not :finished(_)
+
+  @journal.announce(event)
+}
 
 pub fn Pool.report(self, now: Moment) -> Report {
   claim result.periods == @fleet.periods_begun(now)
@@ -80,11 +95,18 @@ pub fn Pool.report(self, now: Moment) -> Report {
 }
 
 // Returns the events since the last call.
-pub fn Pool.take_events(edit self) -> List<Event> { @journal.take_events() }
+pub fn Pool.take_events(edit self) -> List<Event> {
+  claim @journal.taken == old @journal.taken + result and @journal.events.is_empty()
+
+  @journal.take_events()
+}
 
 // Returns false if a request with this id is still unanswered, since their answers would be
 // confused.
 pub fn Pool.submit(edit self, id: Str, kind: Kind, now: Moment) -> Bool {
+  claim result == (times_in(old @waiting, id) == 0 and (old @fleet).builds_of(id) == 0)
+  claim @journal.accepted == old @journal.accepted + if result { [id] } else { [] }
+
   if not @journal.accept(id) { return false }
   if @stage is :draining {
     @journal.answer(Finished { request: id, outcome: :canceled })
@@ -105,7 +127,13 @@ pub fn Pool.close(edit self) {
 pub fn Pool.drain(edit self) {
   if @stage is :draining { return }
   @journal.announce(:draining)
-  for request in take replace(edit @waiting, []) {
+  canceled = replace(edit @waiting, [])
+  for at, request in canceled {
+    invariant @journal.accepted == old @journal.accepted and @journal.taken == old @journal.taken
+    invariant every id: Text {
+      times_in(canceled[at..], id) + @fleet.builds_of(id) == Int(@journal.unanswered.has(id))
+    }
+
     @journal.answer(Finished { request: request.id, outcome: :canceled })
   }
 
@@ -114,6 +142,13 @@ pub fn Pool.drain(edit self) {
 
 pub fn Pool.is_drained(self) -> Bool {
   claim if result { @fleet.machines.is_empty() and @waiting.is_empty() }
+
+  // By then, each request has had exactly one answer.
+  claim if result {
+    every id: Text {
+      answers_to(id, @journal.taken + @journal.events) == @journal.accepted.count_of(id)
+    }
+  }
 
   @stage is :draining and @fleet.machines.is_empty()
 }
@@ -301,8 +336,21 @@ fn Pool.serve_waiting(edit self, now: Moment) -> List<Order> {
   var orders = List<Order>(), served = List<Int>()
   starting = @fleet.machines.count((_, machine) => machine.state is :starting)
   max_rentals = @backoff.max_rentals(starting, now) else @fleet.limits.max_machines
-  for step in planner.plan(@waiting, @fleet, @estimates, @policy, max_rentals, now) {
+  steps = planner.plan(@waiting, @fleet, @estimates, @policy, max_rentals, now)
+  spec var next = 0  // The queue from here on hasn't been served.
+  for at, step in steps {
     invariant keeps_work(old @fleet, @fleet) and orders.all(order => order.action is not :release)
+    invariant @journal.accepted == old @journal.accepted and @journal.taken == old @journal.taken
+    invariant 0 <= next <= @waiting.size and are_rising(served, next)
+    invariant every later in at..steps.size { (steps[later].position() else next) >= next }
+    invariant every id: Text {
+      times_at(@waiting, served, id) <= times_in(@waiting[..next], id)
+    }
+
+    invariant every id: Text {
+      times_in(@waiting, id) - times_at(@waiting, served, id) + @fleet.builds_of(id)
+        == Int(@journal.unanswered.has(id))
+    }
 
     match step {
       :rent(until) => {
@@ -319,11 +367,39 @@ fn Pool.serve_waiting(edit self, now: Moment) -> List<Order> {
         served.push(position)
       }
     }
+
+    spec next = (step.position() else (next - 1)) + 1
   }
 
-  // The plan is in the queue's order, so going backward leaves the other positions as they were.
-  for position in reverse served { _ = @waiting.remove(position) }
+  remove_served(edit @waiting, served)
   orders
+}
+
+spec fn are_rising(positions: [Int], end: Int) -> Bool {
+  every at, position in positions {
+    0 <= position < end and every earlier in 0..at { positions[earlier] < position }
+  }
+}
+
+spec fn times_at(queue: [Request], positions: [Int], id: Str) -> Int {
+  positions.count(position => queue.get(position)?.id == id)
+}
+
+fn remove_served(edit queue: List<Request>, served: [Int]) {
+  proved require are_rising(served, queue.size)
+  claim every id: Text {
+    times_in(queue, id) == times_in(old queue, id) - times_at(old queue, served, id)
+  }
+
+  // Going backward leaves the other positions as they were.
+  for at, position in reverse served {
+    invariant every earlier in 0..at { queue.get(served[earlier]) == (old queue)[served[earlier]] }
+    invariant every id: Text {
+      times_in(queue, id) == times_in(old queue, id) - times_at(old queue, served[at..], id)
+    }
+
+    _ = queue.remove(position)
+  }
 }
 
 // This and begin_build take parts of the pool, since its queue is out of date until the plan's end.

@@ -38,6 +38,9 @@ pub fn run(
   settings: Settings,
   signals: SignalQueue,
 ) -> Bool {
+  // It only ends once the pool holds no machine and owes no answer.
+  claim last Pool.is_drained returned true
+
   began_at = Moment.from_ms(Clock.now().ms())
   var worker = Worker {
     pool: machines,
