@@ -5,6 +5,7 @@
 // happen now is returned. The rest is planned again when more is known.
 import ./estimates { BuildTimes, Estimates, expected_end }
 import ./fleet { Fleet, Machine }
+import ./plan_rules { Outlook, is_in_order, position_of }
 import ./requests { Request }
 
 pub data Policy {
@@ -51,24 +52,6 @@ type Planner {
   rentals_left: Int,
 }
 
-// The request that a step takes out of the queue, if any.
-pub spec fn Step.position(self) -> Int? {
-  match self {
-    :assign(position, _, _) | :refuse(position) => position
-    :rent(_) => none
-  }
-}
-
-// The steps take requests from before `end`, in the queue's order, so none is taken twice.
-pub spec fn is_in_order(steps: [Step], end: Int) -> Bool {
-  every at, step in steps {
-    if step.position() is some(position) {
-      0 <= position < end
-        and every earlier in 0..at { (steps[earlier].position() else -1) < position }
-    }
-  }
-}
-
 pub fn plan(
   waiting: [Request],
   machines: Fleet,
@@ -77,7 +60,14 @@ pub fn plan(
   max_rentals: Int,
   now: Moment,
 ) -> List<Step> {
+  spec outlook = Outlook { fleet: machines, estimates: times, policy, now }
   claim is_in_order(result, waiting.size)
+
+  // The plan adds nothing to the expected bill, or else leaves it within the cap.
+  claim every step in result { outlook.reserves_enough(step, waiting) }
+  claim result.sum(step => outlook.added_periods(step)) == 0
+    or outlook.expected_bill() + result.sum(step => outlook.added_periods(step))
+      <= machines.terms.max_periods()
 
   var planner = Planner {
     fleet: machines,
@@ -88,13 +78,27 @@ pub fn plan(
     rentals_left: min(max_rentals, machines.limits.max_machines - machines.machines.size),
   }
 
-  for name, machine in machines.machines { planner.add_machine(name, machine) }
+  spec room = machines.terms.max_periods() - outlook.expected_bill()
+  for name, machine in machines.machines {
+    invariant identical(planner.outlook(), outlook) and planner.has_true_slots()
+    invariant planner.spare_periods - room
+      == _rest.entry_list().sum(entry => outlook.expected_periods(entry.value))
+        - _rest.entry_list().sum(entry => entry.value.periods_committed(machines.terms, now))
+
+    planner.add_machine(name, machine)
+  }
+
+  prove planner.spare_periods == room
   has_work_in_hand = planner.slots.any(slot => slot.idle_machine is none)
     or planner.spare_periods < machines.terms.max_periods() - machines.periods_begun(now)
 
   var steps = List<Step>()
   for position, request in waiting {
     invariant is_in_order(steps, position)
+    invariant identical(planner.outlook(), outlook) and planner.has_true_slots()
+    invariant every step in steps { outlook.reserves_enough(step, waiting) }
+    invariant 0 <= steps.sum(step => outlook.added_periods(step)) <= room - planner.spare_periods
+    invariant planner.spare_periods == room or planner.spare_periods >= 0
 
     if not planner.can_act_now() { break }
     if planner.place(position, request) is some(step) { steps.push(step) }
@@ -105,6 +109,11 @@ pub fn plan(
   if has_work_in_hand or not steps.is_empty() { return steps }
   for position, request in waiting {
     invariant is_in_order(steps, position)
+    invariant every step in steps {
+      step is :refuse(_) and outlook.reserves_enough(step, waiting)
+    }
+
+    invariant steps.sum(step => outlook.added_periods(step)) == 0
 
     if not planner.could_rent_for(request) { steps.push(:refuse(position)) }
   }
@@ -112,7 +121,31 @@ pub fn plan(
   steps
 }
 
+spec fn Planner.outlook(self) -> Outlook {
+  Outlook { fleet: @fleet, estimates: @estimates, policy: @policy, now: @now }
+}
+
+// A slot that can begin a build now is just as its machine is.
+spec fn Planner.has_true_slots(self) -> Bool {
+  every slot in @slots {
+    slot.set_aside >= 0
+      and if slot.idle_machine is some(name) {
+        @fleet.machines.get(name) is some(machine)
+          and machine.state is :idle(_)
+          and slot.rented_at == machine.rented_at
+          and slot.free_at == @now
+          and slot.projects == machine.projects
+          and slot.periods + slot.set_aside == @outlook().expected_periods(machine)
+      }
+  }
+}
+
 fn Planner.add_machine(edit self, name: Str, machine: Machine) {
+  proved require @has_true_slots() and @fleet.machines.get(name) == machine
+  claim @has_true_slots() and identical(@outlook(), (old self).outlook())
+  claim old @spare_periods - @spare_periods
+    == @outlook().expected_periods(machine) - machine.periods_committed(@fleet.terms, @now)
+
   var slot = Slot {
     idle_machine: none,
     rented_at: machine.rented_at,
@@ -176,11 +209,30 @@ fn Planner.could_rent_for(self, request: Request) -> Bool {
   @can_afford(@offer(@new_rental(), request.kind.project, @estimates.build(request.kind)))
 }
 
+spec fn Planner.is_offered(
+  self,
+  index: Int,
+  offer: Offer,
+  project: Text,
+  times: BuildTimes,
+) -> Bool {
+  slot = @slots.get(index) else return false
+  offer.until == slot.free_at + times.of(slot.projects.has(project)) + @policy.release_time
+    and offer.more_periods
+      == max(@fleet.terms.periods(slot.rented_at, offer.until) - slot.periods, 0)
+    and offer.set_aside == slot.set_aside
+    and (offer.more_periods == 0 or offer.more_periods <= @spare_periods + slot.set_aside)
+}
+
 // Returns the best slot that the cap allows. A tie goes to the shorter build, and then to the
 // machine with the fewest assets to lose.
 fn Planner.best_slot(self, project: Text, times: BuildTimes) -> (Int, Offer)? {
+  claim if result is some((index, offer)) { @is_offered(index, offer, project, times) }
+
   var best: (Int, Offer)? = none, best_rank: (Moment, Duration, Int)? = none
   for index, slot in @slots {
+    invariant if best is some((at, chosen)) { @is_offered(at, chosen, project, times) }
+
     offer = @offer(slot, project, times)
     rank = (@score(offer), offer.build_time, slot.projects.size)
     if not @can_afford(offer) or (best_rank is some(to_beat) and to_beat <= rank) { continue }
@@ -193,7 +245,14 @@ fn Planner.best_slot(self, project: Text, times: BuildTimes) -> (Int, Offer)? {
 
 // Gives a request its place in the plan, and returns what has to be done about that now.
 fn Planner.place(edit self, position: Int, request: Request) -> Step? {
-  claim if result is some(step) { (step.position() else position) == position }
+  proved require @has_true_slots()
+  claim @has_true_slots() and identical(@outlook(), (old self).outlook())
+  claim @spare_periods == old @spare_periods or 0 <= @spare_periods < old @spare_periods
+  claim if result is some(step) {
+    (position_of(step) else position) == position
+      and @outlook().reserves_for(step, request)
+      and @outlook().added_periods(step) == old @spare_periods - @spare_periods
+  }
 
   project = request.kind.project
   times = @estimates.build(request.kind)

@@ -6,6 +6,7 @@ import ./estimates { Estimates, Guesses }
 import ./events { About, Building, Event, Finished, Queued, Ready, Released, Report }
 import ./fleet { Fleet, Limits }
 import ./journal { Journal, answers_to }
+import ./plan_rules { position_of }
 import ./planner { Policy }
 import ./requests { Kind, Request }
 
@@ -342,7 +343,7 @@ fn Pool.serve_waiting(edit self, now: Moment) -> List<Order> {
     invariant keeps_work(old @fleet, @fleet) and orders.all(order => order.action is not :release)
     invariant @journal.accepted == old @journal.accepted and @journal.taken == old @journal.taken
     invariant 0 <= next <= @waiting.size and are_rising(served, next)
-    invariant every later in at..steps.size { (steps[later].position() else next) >= next }
+    invariant every later in at..steps.size { (position_of(steps[later]) else next) >= next }
     invariant every id: Text {
       times_at(@waiting, served, id) <= times_in(@waiting[..next], id)
     }
@@ -368,7 +369,7 @@ fn Pool.serve_waiting(edit self, now: Moment) -> List<Order> {
       }
     }
 
-    spec next = (step.position() else (next - 1)) + 1
+    spec next = (position_of(step) else (next - 1)) + 1
   }
 
   remove_served(edit @waiting, served)

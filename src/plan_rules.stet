@@ -1,0 +1,87 @@
+// The terms that the planner's claims use. They're worked out from the fleet and the estimates, and
+// share none of the planner's code.
+import ./estimates { Estimates, expected_end }
+import ./fleet { Fleet, Machine }
+import ./planner { Policy, Step }
+import ./requests { Request }
+
+// What's known when a plan is made.
+pub spec data Outlook { fleet: Fleet, estimates: Estimates, policy: Policy, now: Moment }
+
+// The request that a step takes out of the queue, if any.
+pub spec fn position_of(step: Step) -> Int? {
+  match step {
+    :assign(position, _, _) | :refuse(position) => position
+    :rent(_) => none
+  }
+}
+
+// The steps take requests from before `end`, in the queue's order, so none is taken twice.
+pub spec fn is_in_order(steps: [Step], end: Int) -> Bool {
+  every at, step in steps {
+    if position_of(step) is some(position) {
+      0 <= position < end
+        and every earlier in 0..at { (position_of(steps[earlier]) else -1) < position }
+    }
+  }
+}
+
+// When a machine's start or build is expected to end.
+pub spec fn Outlook.free_at(self, machine: Machine) -> Moment {
+  match machine.state {
+    :starting => expected_end(machine.rented_at + @estimates.startup(), @now)
+    :busy(build) => {
+      expected_end(build.began_at + @estimates.build(build.request.kind).of(build.is_warm), @now)
+    }
+    :idle(_) | :retired(_) | :releasing => @now
+  }
+}
+
+// What a machine will cost if it's given no more work: what it has begun or reserved, or else what
+// it needs to end its work and be released.
+pub spec fn Outlook.expected_periods(self, machine: Machine) -> Int {
+  needed = @fleet.terms.periods(machine.rented_at, @free_at(machine) + @policy.release_time)
+  max(machine.periods_committed(@fleet.terms, @now), needed)
+}
+
+// The bill, in periods, if nothing more is rented or built.
+pub spec fn Outlook.expected_bill(self) -> Int {
+  @fleet.settled + @fleet.machines.values().sum(machine => @expected_periods(machine))
+}
+
+// What a step adds to that bill.
+pub spec fn Outlook.added_periods(self, step: Step) -> Int {
+  match step {
+    :rent(until) => @fleet.terms.periods(@now, until)
+    :assign(_, name, until) => {
+      machine = @fleet.machines.get(name) else return 0
+      max(@fleet.terms.periods(machine.rented_at, until) - @expected_periods(machine), 0)
+    }
+    :refuse(_) => 0
+  }
+}
+
+// How long a machine that's rented now is needed, to start, build a request cold and be released.
+pub spec fn Outlook.rental_end(self, request: Request) -> Moment {
+  @now + @estimates.startup() + @estimates.build(request.kind).cold + @policy.release_time
+}
+
+// Whether a step reserves its machine for all that a request needs.
+pub spec fn Outlook.reserves_for(self, step: Step, request: Request) -> Bool {
+  match step {
+    :rent(until) => until == @rental_end(request)
+    :assign(_, name, until) => {
+      machine = @fleet.machines.get(name) else return false
+      build_time = @estimates.build(request.kind).of(machine.projects.has(request.kind.project))
+      machine.state is :idle(_) and until == @now + build_time + @policy.release_time
+    }
+    :refuse(_) => true
+  }
+}
+
+// A rental doesn't say which request it's for.
+pub spec fn Outlook.reserves_enough(self, step: Step, waiting: [Request]) -> Bool {
+  any at, request in waiting {
+    (position_of(step) else at) == at and @reserves_for(step, request)
+  }
+}
