@@ -13,6 +13,11 @@ SPEC.md is a brief, so these were decided without the owner.
    its release. A failed start is billed too, unless the provider says that it made no machine.
 4. **What does a drain do with requests that are still waiting?** It cancels them, and says so.
    Running builds finish. The end of the input is gentler: every request is served first.
+5. **Does a rented machine belong to the request that justified it?** Here it doesn't. An older request
+   that was content to wait may take it, and the later one may then rent another. So two builds of one
+   project, followed by one of another, rent three machines by default, where the first plan had two.
+   Rule 3 is read as "never more machines on their way than requests waiting". Holding a machine for
+   its request would save some periods, but would let that request go ahead of older ones.
 
 ## Rules that must always hold
 1. My build is never cut short to save money.
@@ -29,6 +34,8 @@ SPEC.md is a brief, so these were decided without the owner.
 - An estimate is the median of the last five successes, and lasts only for this run. Something that's
   overdue is expected to take as long again as it's late. A release is expected to take
   `--release-time` from now, until it has ended.
+- A machine counts as on its way until its start has taken twice as long as expected. After that, a
+  request may rent another.
 - A machine holds the assets of the last `--projects-per-machine` projects that it built successfully.
 - An idle machine is kept until `--release-time` before its period ends.
 - A request is answered `over_cap` once no work is in hand and the cap leaves no way to build it. The

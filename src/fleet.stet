@@ -35,6 +35,9 @@ pub type Fleet {
 }
   claim @settled == @leases.sum(lease => @terms.periods(lease.from, lease.to))
   claim every method { @terms == old @terms and @limits == old @limits }
+  claim every _, machine in @machines {
+    machine.state is not :starting or machine.projects.is_empty()
+  }
 
   // Nothing but the end of its build takes a busy machine from that build.
   claim every method except [end_build] { keeps_busy(old self, self) }

@@ -85,3 +85,13 @@ pub spec fn Outlook.reserves_enough(self, step: Step, waiting: [Request]) -> Boo
     (position_of(step) else at) == at and @reserves_for(step, request)
   }
 }
+
+// A machine is on its way until its start has taken twice as long as expected. After that, a new
+// one is expected sooner.
+pub spec fn is_on_its_way(machine: Machine, times: Estimates, now: Moment) -> Bool {
+  machine.state is :starting and 0s <= now - machine.rented_at <= times.startup() * 2
+}
+
+pub spec fn on_their_way(machines: Fleet, times: Estimates, now: Moment) -> Int {
+  machines.machines.values().count(machine => is_on_its_way(machine, times, now))
+}

@@ -5,7 +5,7 @@
 // happen now is returned. The rest is planned again when more is known.
 import ./estimates { BuildTimes, Estimates, expected_end }
 import ./fleet { Fleet, Machine }
-import ./plan_rules { Outlook, is_in_order, position_of }
+import ./plan_rules { Outlook, is_in_order, is_on_its_way, on_their_way, position_of }
 import ./requests { Request }
 
 pub data Policy {
@@ -13,7 +13,7 @@ pub data Policy {
   patience: Duration,
   // The time to leave for a machine's release at the end of a period.
   release_time: Duration,
-}
+} where patience >= 0s
 
 // A position is a request's place in the queue. `until` is how long the machine is needed.
 pub type Step =
@@ -28,7 +28,7 @@ type Slot {
   free_at: Moment,
   periods: Int,
   // Further periods that are kept for an idle machine's release, unless a build on it uses them.
-  set_aside: Int = 0,
+  set_aside: Size = 0,
   projects: List<Text>,
 }
 
@@ -69,6 +69,11 @@ pub fn plan(
     or outlook.expected_bill() + result.sum(step => outlook.added_periods(step))
       <= machines.terms.max_periods()
 
+  // Nothing is rented unless there are more requests than machines on their way, and then at most
+  // one machine for each of the rest.
+  claim result.count(step => step is :rent(_))
+    <= max(waiting.size - on_their_way(machines, times, now), 0)
+
   var planner = Planner {
     fleet: machines,
     estimates: times,
@@ -84,6 +89,9 @@ pub fn plan(
     invariant planner.spare_periods - room
       == _rest.entry_list().sum(entry => outlook.expected_periods(entry.value))
         - _rest.entry_list().sum(entry => entry.value.periods_committed(machines.terms, now))
+    invariant planner.fresh_slots()
+        + _rest.entry_list().count(entry => is_on_its_way(entry.value, times, now))
+      >= on_their_way(machines, times, now)
 
     planner.add_machine(name, machine)
   }
@@ -99,6 +107,10 @@ pub fn plan(
     invariant every step in steps { outlook.reserves_enough(step, waiting) }
     invariant 0 <= steps.sum(step => outlook.added_periods(step)) <= room - planner.spare_periods
     invariant planner.spare_periods == room or planner.spare_periods >= 0
+    invariant steps.count(step => step is :rent(_)) + on_their_way(machines, times, now)
+      <= position + planner.fresh_slots()
+    invariant steps.count(step => step is :rent(_))
+      <= max(position - on_their_way(machines, times, now), 0)
 
     if not planner.can_act_now() { break }
     if planner.place(position, request) is some(step) { steps.push(step) }
@@ -114,6 +126,7 @@ pub fn plan(
     }
 
     invariant steps.sum(step => outlook.added_periods(step)) == 0
+    invariant steps.count(step => step is :rent(_)) == 0
 
     if not planner.could_rent_for(request) { steps.push(:refuse(position)) }
   }
@@ -128,23 +141,32 @@ spec fn Planner.outlook(self) -> Outlook {
 // A slot that can begin a build now is just as its machine is.
 spec fn Planner.has_true_slots(self) -> Bool {
   every slot in @slots {
-    slot.set_aside >= 0
-      and if slot.idle_machine is some(name) {
-        @fleet.machines.get(name) is some(machine)
-          and machine.state is :idle(_)
-          and slot.rented_at == machine.rented_at
-          and slot.free_at == @now
-          and slot.projects == machine.projects
-          and slot.periods + slot.set_aside == @outlook().expected_periods(machine)
-      }
+    if slot.idle_machine is some(name) {
+      @fleet.machines.get(name) is some(machine)
+        and machine.state is :idle(_)
+        and slot.rented_at == machine.rented_at
+        and slot.free_at == @now
+        and slot.projects == machine.projects
+        and slot.periods + slot.set_aside == @outlook().expected_periods(machine)
+    }
   }
 }
+
+// A fresh slot is as good as a rental: it's ready as soon, and its time so far is paid for.
+spec fn is_fresh(outlook: Outlook, slot: Slot) -> Bool {
+  slot.projects.is_empty()
+    and slot.free_at <= outlook.now + outlook.estimates.startup()
+    and slot.periods >= outlook.fleet.terms.periods(slot.rented_at, outlook.now)
+}
+
+spec fn Planner.fresh_slots(self) -> Int { @slots.count(slot => is_fresh(@outlook(), slot)) }
 
 fn Planner.add_machine(edit self, name: Str, machine: Machine) {
   proved require @has_true_slots() and @fleet.machines.get(name) == machine
   claim @has_true_slots() and identical(@outlook(), (old self).outlook())
   claim old @spare_periods - @spare_periods
     == @outlook().expected_periods(machine) - machine.periods_committed(@fleet.terms, @now)
+  claim @fresh_slots() >= (old self).fresh_slots() + Int(is_on_its_way(machine, @estimates, @now))
 
   var slot = Slot {
     idle_machine: none,
@@ -224,16 +246,43 @@ spec fn Planner.is_offered(
     and (offer.more_periods == 0 or offer.more_periods <= @spare_periods + slot.set_aside)
 }
 
+// If the cap has room for a rental, this is no worse.
+spec fn Planner.beats_rental(self, best: (Int, Offer)?, times: BuildTimes) -> Bool {
+  ends_at = @now + @estimates.startup() + times.cold
+  periods = @fleet.terms.periods(@now, ends_at + @policy.release_time)
+  periods > @spare_periods
+    or (best is some((_, offer)) and @score(offer) <= ends_at + @policy.patience * periods)
+}
+
+// A cold build in a fresh slot begins no more periods than it would on a rental.
+proof fn fresh_is_no_dearer(outlook: Outlook, slot: Slot, cold: Duration) {
+  spec terms = outlook.fleet.terms
+  spec until = slot.free_at + cold + outlook.policy.release_time
+  spec rental_until = outlook.now + outlook.estimates.startup() + cold + outlook.policy.release_time
+  spec more = max(terms.periods(slot.rented_at, until) - slot.periods, 0)
+  spec rental_periods = terms.periods(outlook.now, rental_until)
+  claim if is_fresh(outlook, slot) {
+    more <= rental_periods
+      and outlook.policy.patience * more <= outlook.policy.patience * rental_periods
+  }
+}
+
 // Returns the best slot that the cap allows. A tie goes to the shorter build, and then to the
 // machine with the fewest assets to lose.
 fn Planner.best_slot(self, project: Text, times: BuildTimes) -> (Int, Offer)? {
   claim if result is some((index, offer)) { @is_offered(index, offer, project, times) }
+  claim if @slots.any(slot => is_fresh(@outlook(), slot)) { @beats_rental(result, times) }
 
   var best: (Int, Offer)? = none, best_rank: (Moment, Duration, Int)? = none
   for index, slot in @slots {
     invariant if best is some((at, chosen)) { @is_offered(at, chosen, project, times) }
+    invariant best_rank.map(rank => rank.0) == best.map(((_, chosen)) => @score(chosen))
+    invariant if @slots[..index].any(each => is_fresh(@outlook(), each)) {
+      @beats_rental(best, times)
+    }
 
     offer = @offer(slot, project, times)
+    proof fresh_is_no_dearer(@outlook(), slot, times.cold)
     rank = (@score(offer), offer.build_time, slot.projects.size)
     if not @can_afford(offer) or (best_rank is some(to_beat) and to_beat <= rank) { continue }
     best = (index, offer)
@@ -248,6 +297,8 @@ fn Planner.place(edit self, position: Int, request: Request) -> Step? {
   proved require @has_true_slots()
   claim @has_true_slots() and identical(@outlook(), (old self).outlook())
   claim @spare_periods == old @spare_periods or 0 <= @spare_periods < old @spare_periods
+  claim @fresh_slots() >= (old self).fresh_slots() - 1
+  claim if result is some(:rent(_)) { (old self).fresh_slots() == 0 }
   claim if result is some(step) {
     (position_of(step) else position) == position
       and @outlook().reserves_for(step, request)

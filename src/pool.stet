@@ -6,7 +6,7 @@ import ./estimates { Estimates, Guesses }
 import ./events { About, Building, Event, Finished, Queued, Ready, Released, Report }
 import ./fleet { Fleet, Limits }
 import ./journal { Journal, answers_to }
-import ./plan_rules { position_of }
+import ./plan_rules { on_their_way, position_of }
 import ./planner { Policy }
 import ./requests { Kind, Request }
 
@@ -252,6 +252,10 @@ pub fn Pool.decide(edit self, now: Moment) -> List<Order> {
   // No machine is released during a build or a start.
   claim keeps_work(old @fleet, @fleet) and releases_match(result, @fleet)
 
+  // A machine that's on its way stands for one waiting request, and only the rest can rent one.
+  claim result.count(order => order.action is :start)
+    <= max(old @waiting.size - on_their_way(old @fleet, old @estimates, now), 0)
+
   // A drain rents nothing, begins no build and leaves no machine idle.
   claim if old @stage is :draining { result.all(order => order.action is :release) }
   claim if @stage is :draining {
@@ -329,6 +333,8 @@ fn Pool.release(edit self, machine: Str, now: Moment) -> Order {
 
 fn Pool.serve_waiting(edit self, now: Moment) -> List<Order> {
   claim keeps_work(old @fleet, @fleet) and result.all(order => order.action is not :release)
+  claim result.count(order => order.action is :start)
+    <= max(old @waiting.size - on_their_way(old @fleet, old @estimates, now), 0)
 
   // With nobody waiting, as in a drain, nothing is rented or built.
   claim if old @waiting.is_empty() { result.is_empty() and @waiting.is_empty() }
@@ -342,6 +348,8 @@ fn Pool.serve_waiting(edit self, now: Moment) -> List<Order> {
   for at, step in steps {
     invariant keeps_work(old @fleet, @fleet) and orders.all(order => order.action is not :release)
     invariant @journal.accepted == old @journal.accepted and @journal.taken == old @journal.taken
+    invariant orders.count(order => order.action is :start)
+      == steps[..at].count(each => each is :rent(_))
     invariant 0 <= next <= @waiting.size and are_rising(served, next)
     invariant every later in at..steps.size { (position_of(steps[later]) else next) >= next }
     invariant every id: Text {

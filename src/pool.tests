@@ -110,6 +110,22 @@ test "a start that failed says nothing about how long the next will take" {
   expect pool.estimates.startup() == 3m
 }
 
+test "a request isn't rented for again while its machine is on its way" {
+  var pool = Pool.new("m", usual)
+  for id in ["a", "b"] { pool.ask(id, 0s, project: id) }
+  expect pool.orders(0s) == "start m-1, start m-2"
+  for time in [0s, 30s, 3m, 6m] { expect pool.orders(time) == "" }
+}
+
+// This is an open question in NOTES.md.
+test "an older request may take the machine that was rented for a later one, which rents again" {
+  var pool = Pool.new("m", usual)
+  for id in ["a", "b"] { pool.ask(id, 0s) }
+  pool.ask("c", 0s, project: "kart")
+  expect pool.orders(0s) == "start m-1, start m-2"
+  expect pool.orders(30s) == "start m-3" and pool.orders(1m) == ""
+}
+
 test "an id can only be used again once it has been answered" {
   var pool = building()
   expect not pool.submit("a", Kind { project: "kart", target: "pc" }, at(4m))
