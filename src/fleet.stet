@@ -163,6 +163,13 @@ pub fn Fleet.assign(edit self, name: Str, request: Request, now: Moment, until: 
     @builds_of(id) == (old self).builds_of(id) + Int(result is not none and id == request.id)
   }
 
+  // It's only refused if it would reserve another period, and the cap has no room for that.
+  spec held = (old @machines)[name]
+  spec terms = old @terms
+  spec more = terms.periods(held.rented_at, until) - held.periods_committed(terms, now)
+  claim (result is none)
+    == (more > 0 and (old self).periods_committed(now) + more > @terms.max_periods())
+
   // A build either adds nothing to what will be spent, or keeps it within the cap.
   claim @periods_committed(now) <= (old self).periods_committed(now)
     or @periods_committed(now) * @terms.price.units <= @terms.cap.units

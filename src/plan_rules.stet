@@ -86,6 +86,12 @@ pub spec fn Outlook.reserves_enough(self, step: Step, waiting: [Request]) -> Boo
   }
 }
 
+pub spec fn Outlook.is_fair(self, step: Step, waiting: [Request]) -> Bool {
+  :refuse(position) = step else return true
+  request = waiting.get(position) else return false
+  @expected_bill() + @fleet.terms.periods(@now, @rental_end(request)) > @fleet.terms.max_periods()
+}
+
 // A machine is on its way until its start has taken twice as long as expected. After that, a new
 // one is expected sooner.
 pub spec fn is_on_its_way(machine: Machine, times: Estimates, now: Moment) -> Bool {

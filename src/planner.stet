@@ -74,6 +74,9 @@ pub fn plan(
   claim result.count(step => step is :rent(_))
     <= max(waiting.size - on_their_way(machines, times, now), 0)
 
+  // A request is only refused if the cap has no room to rent a machine for it.
+  claim every step in result { outlook.is_fair(step, waiting) }
+
   var planner = Planner {
     fleet: machines,
     estimates: times,
@@ -105,6 +108,11 @@ pub fn plan(
     invariant is_in_order(steps, position)
     invariant identical(planner.outlook(), outlook) and planner.has_true_slots()
     invariant every step in steps { outlook.reserves_enough(step, waiting) }
+    invariant every step in steps { step is not :refuse(_) }
+    invariant if not has_work_in_hand and steps.is_empty() {
+      planner.spare_periods == room and planner.slots.all(slot => slot.idle_machine is not none)
+    }
+
     invariant 0 <= steps.sum(step => outlook.added_periods(step)) <= room - planner.spare_periods
     invariant planner.spare_periods == room or planner.spare_periods >= 0
     invariant steps.count(step => step is :rent(_)) + on_their_way(machines, times, now)
@@ -127,6 +135,7 @@ pub fn plan(
 
     invariant steps.sum(step => outlook.added_periods(step)) == 0
     invariant steps.count(step => step is :rent(_)) == 0
+    invariant every step in steps { outlook.is_fair(step, waiting) }
 
     if not planner.could_rent_for(request) { steps.push(:refuse(position)) }
   }
@@ -299,6 +308,11 @@ fn Planner.place(edit self, position: Int, request: Request) -> Step? {
   claim @spare_periods == old @spare_periods or 0 <= @spare_periods < old @spare_periods
   claim @fresh_slots() >= (old self).fresh_slots() - 1
   claim if result is some(:rent(_)) { (old self).fresh_slots() == 0 }
+  claim result is not some(:refuse(_))
+  claim if result is none and (old @slots).all(slot => slot.idle_machine is not none) {
+    identical(self, old self)
+  }
+
   claim if result is some(step) {
     (position_of(step) else position) == position
       and @outlook().reserves_for(step, request)
