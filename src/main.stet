@@ -22,6 +22,12 @@ import ./worker
 claim never uses provider.Provider.begin except [worker.Worker.carry_out]
 claim never uses Records.remove except [worker.Worker.forget]
 
+// A build's command is only stopped by the operator, or because its machine is gone.
+claim never uses provider.Provider.interrupt except [
+  worker.Worker.handle_signal,
+  worker.Worker.handle_loss,
+]
+
 // Rents and retires build machines for the requests on standard input, which has a line such as
 // "build ID PROJECT [TARGET]" for each. The lines "report" and "drain" do what they say.
 data Options {

@@ -85,6 +85,18 @@ test "machines start and build at the same time, while requests and reports keep
   })
 }
 
+test "a build that runs past the cap and every timeout is left to finish, and billed" {
+  with_cloud(() => {
+    Exec.register("cloud", taking(5h), ["build"])
+    options = "--provider cloud --state state --price 2 --cap 2 --check-every 9m"
+    process = start_command(options, piped_input: "build a moon\n")
+    expect process.wait_for_exit(6h) == 0
+    expect calls() == "start 1, build 1 a moon default, release 1"
+    expect fields(process.stdout(), "finished", "outcome") == "succeeded"
+    expect fields(process.stdout(), "report", "cost") == "12.0000"
+  })
+}
+
 test "a start that never ends is stopped, released and replaced" {
   with_cloud(() => {
     Exec.register_once("cloud", taking(99h), ["start"])

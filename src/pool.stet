@@ -50,6 +50,9 @@ pub type Pool {
     if old @stage is :draining { @stage is :draining }
   }
 
+  // Nothing but news of its build's end takes a machine from that build.
+  claim every pub method except [build_ended] { fleet.keeps_busy(old @fleet, @fleet) }
+
   // A request that's owed an answer is in just one place: in the queue or on a machine. One that
   // has been answered is in neither.
   claim every id: Text {

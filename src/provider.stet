@@ -34,6 +34,9 @@ pub fn Provider.new(settings: Settings) -> Provider {
 
 // Begins to carry out an order. Its answer comes from `next`.
 pub fn Provider.begin(edit self, order: Order) {
+  // A build has no time limit.
+  claim before Provider.call(_, call, _, timeout) { call.verb is not :build or timeout == forever }
+
   machine = order.machine
   match order.action {
     :start => @call(Call { machine, verb: :start }, [], @settings.start_timeout)

@@ -169,6 +169,8 @@ fn read_input(is_reading: Bool) -> Stdin.read {
 // Any signal drains the pool, and a second request to stop also ends the starts and builds. A
 // terminal that closes may send several hangups, so those don't count.
 fn Worker.handle_signal(edit self, kind: unix.SignalKind) {
+  claim before Provider.interrupt(_, _) { old @stop_requests + Int(kind is not :hup) >= 2 }
+
   @pool.drain()
   if kind is not :hup { @stop_requests += 1 }
   if @is_stopping_work() {
@@ -183,6 +185,10 @@ fn Worker.handle_reply(edit self, reply: provider.Reply) {
   claim every name, _ in old @pool.fleet.machines {
     @pool.fleet.machines.has(name)
       or (name == reply.machine and reply.answer is :started(:no_machine) | :released(true))
+  }
+
+  claim before Provider.interrupt(_, stopped) {
+    stopped == reply.machine and reply.answer == :checked(is_gone: true)
   }
 
   if reply.trouble is some(message) { @warn(message) }
