@@ -29,6 +29,16 @@ test "one odd build is ignored, and a lasting change is followed" {
   expect estimates.build(moon).warm == 9m
 }
 
+test "an estimate is the median of the last five, or the longer of two in the middle" {
+  var estimates = guessing()
+  medians = [9m, 1m, 2m, 8m, 7m, 3m, 10m].map(time => {
+    estimates.add_startup(time)
+    estimates.startup()
+  })
+
+  expect medians == [9m, 9m, 2m, 8m, 7m, 3m, 7m]
+}
+
 test "assets are never expected to slow a build down" (builds: List<(Bool, u32)>) {
   var estimates = guessing()
   for (is_warm, ms) in builds { estimates.add_build(moon, is_warm, Duration.from_ms(ms)) }

@@ -6,6 +6,11 @@ test "each kind of line is read" {
   expect parse("") == :blank and parse("  # drain") == :blank
 }
 
+test "a name may have 255 bytes" {
+  name = "a".repeat(255)
+  expect parse("build {name} {name} {name}") == :build(name, Kind { project: name, target: name })
+}
+
 test "other lines are refused" {
   expect parse(each("build r1", "build a b c d", "drain now", "Build a b")) fails :unknown
   expect parse([0xff]) fails :unknown

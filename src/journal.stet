@@ -41,6 +41,9 @@ pub fn Journal.accept(edit self, id: Str) -> Bool {
 
 pub fn Journal.answer(edit self, take answer: Finished) {
   proved require @unanswered.has(answer.request)
+  claim every id: Text {
+    Int(@unanswered.has(id)) == Int((old @unanswered).has(id)) - Int(id == answer.request)
+  }
 
   @unanswered.swap_remove(answer.request)
   event = Event.finished(answer)
@@ -50,6 +53,7 @@ pub fn Journal.answer(edit self, take answer: Finished) {
 
 pub fn Journal.announce(edit self, take event: Event) {
   proved require event is not :finished(_)
+  claim identical(@unanswered, old @unanswered)
 
   @tally.add(event)
   @events.push(event)

@@ -150,6 +150,32 @@ test "the period that an idle machine's release would need can only go to a buil
   expect steps(alone, ["moon", "kart"], 59m + 1s) == "0 on a"
 }
 
+test "the period that an overdue build will need is free to wait for" {
+  // It's expected to end at 61 minutes, so a warm build would end at 66. A rental would end at 56,
+  // and cost a period.
+  var machines = empty_fleet()
+  add_idle(edit machines, "a")
+  begin(edit machines, "a", "moon", 0s)
+  expect steps(machines, ["moon"], 38m) == ""
+}
+
+test "what's set aside for an idle machine isn't taken again for a build on it" {
+  var machines = empty_fleet(cap: 3)
+  add_idle(edit machines, "a", holding: "moon")
+  time = 59m + 1s
+  expect steps(machines, ["kart", "farm"], time) == "0 on a, rent"
+}
+
+test "a request doesn't wait for assets that the builds before it will push out" {
+  var machines = empty_fleet(max_machines: 2)
+  add_idle(edit machines, "a", holding: "moon")
+  expect steps(machines, ["kart", "moon"], 0s) == "0 on a"
+
+  var small = Fleet.new(machines.terms, Limits { max_machines: 2, projects_per_machine: 1 })
+  add_idle(edit small, "a", holding: "moon")
+  expect steps(small, ["kart", "moon"], 0s) == "0 on a, rent"
+}
+
 test "a request is refused when the cap leaves no way to build it" {
   var machines = empty_fleet(cap: 1)
   add_idle(edit machines, "a", holding: "moon")

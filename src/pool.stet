@@ -339,6 +339,19 @@ fn Pool.serve_waiting(edit self, now: Moment) -> List<Order> {
   claim result.count(order => order.action is :start)
     <= max(old @waiting.size - on_their_way(old @fleet, old @estimates, now), 0)
 
+  // Each machine is reserved for as long as the plan says.
+  claim before Fleet.rent(_, _, _, until) {
+    any planner.plan returned planned { planned.has(:rent(until)) }
+  }
+
+  claim before Fleet.assign(_, machine, request, _, until) {
+    any planner.plan returned planned {
+      any position, queued in old @waiting {
+        queued == request and planned.has(:assign(position, machine, until))
+      }
+    }
+  }
+
   // With nobody waiting, as in a drain, nothing is rented or built.
   claim if old @waiting.is_empty() { result.is_empty() and @waiting.is_empty() }
 
@@ -422,6 +435,9 @@ fn rent(
   now: Moment,
   until: Moment,
 ) -> Order {
+  claim identical(log.unanswered, old log.unanswered)
+  claim every id: Text { machines.builds_of(id) == (old machines).builds_of(id) }
+
   if not machines.rent(machine, now, until) { panic("the plan keeps to the cap and the limits") }
   log.announce(:renting(About { machine }))
   Order { machine, action: :start }
@@ -435,6 +451,11 @@ fn begin_build(
   now: Moment,
   until: Moment,
 ) -> Order {
+  claim identical(log.unanswered, old log.unanswered)
+  claim every id: Text {
+    machines.builds_of(id) == (old machines).builds_of(id) + Int(id == request.id)
+  }
+
   build = machines.assign(machine, request, now, until) else panic("the plan keeps to the cap")
   waited = now - request.queued_at
   log.announce(:building(Building { request: request.id, machine, warm: build.is_warm, waited }))

@@ -1,3 +1,4 @@
+import json
 import ./cloud { Arrival, Cloud, Fate }
 
 const usual = Settings {
@@ -126,6 +127,22 @@ test "an older request may take the machine that was rented for a later one, whi
   expect pool.orders(30s) == "start m-3" and pool.orders(1m) == ""
 }
 
+test "the cap keeps money for a machine's work and release, and gets back what isn't needed" {
+  var pool = Pool.new("m", Settings { ..usual, terms: Terms { ..usual.terms, period: 90s } })
+  pool.ask("a", 0s)
+
+  // It's needed until 19 minutes, and then only for a release until the build begins.
+  expect pool.orders(0s) == "start m-1" and pool.fleet.periods_committed(at(0s)) == 13
+  pool.start_ended("m-1", :ready, at(3m))
+  expect pool.fleet.periods_committed(at(3m)) == 3
+  expect pool.orders(3m) == "build a on m-1" and pool.fleet.periods_committed(at(3m)) == 13
+
+  // A build that overruns gets no more reserved for its release.
+  (end, periods) = each((6m, 5), (21m, 14))
+  pool.build_ended("m-1", each(:exited(0), :exited(1), :interrupted, :stopped), at(end))
+  expect pool.fleet.periods_committed(at(end)) == periods
+}
+
 test "an id can only be used again once it has been answered" {
   var pool = building()
   expect not pool.submit("a", Kind { project: "kart", target: "pc" }, at(4m))
@@ -163,6 +180,17 @@ test "after two failed starts machines are rented one at a time, until one comes
   // The next failure is a first one again.
   pool.start_ended("m-4", :no_machine, at(6m))
   expect pool.next_decision(at(6m)) == at(6m + 1s)
+}
+
+test "a machine that's building doesn't hold up the one that's tried after two failed starts" {
+  var pool = building()
+  pool.ask("b", 3m, project: "kart")
+  for number in 2..=3 {
+    expect pool.orders(3m + 2s * (number - 2)) == "start m-{number}"
+    pool.start_ended("m-{number}", :no_machine, at(3m + 2s * (number - 2)))
+  }
+
+  expect pool.orders(3m + 6s) == "start m-4"
 }
 
 test "a request that lost its machine waits from when it was queued again" {
@@ -241,6 +269,38 @@ test "a closed pool serves every request before it drains" {
   expect pool.orders(18m) == "build b on m-1"
   pool.build_ended("m-1", :exited(0), at(23m))
   expect pool.orders(23m) == "release m-1" and pool.answers() == "a succeeded, b succeeded"
+}
+
+test "each thing that happens is announced, and counted in the report" {
+  var pool = building()
+  pool.adopt("old", at(0s), at(4m))
+  pool.build_ended("m-1", :interrupted, at(4m))
+  expect pool.orders(4m) == "start m-2, release m-1, release old"
+  pool.release_ended("old", true, at(5m))
+  pool.release_ended("m-1", false, at(5m))
+  pool.start_ended("m-2", :failed, at(5m))
+  expect pool.orders(6m) == "start m-3, release m-1, release m-2"
+  pool.start_ended("m-3", :ready, at(9m))
+  pool.machine_lost("m-3", at(9m))
+  pool.drain()
+  pool.close()
+  expect pool.stage is :draining
+
+  names = pool.take_events().map(event => "{json.parse(event.line(at(0s))).at("event").text()}")
+  expect names.join(" ")
+    == "queued renting ready building left_over machine_lost requeued renting releasing releasing"
+      + " released release_failed start_failed renting releasing releasing ready machine_lost"
+      + " draining finished"
+  expect pool.take_events().is_empty()
+  expect pool.report(at(9m)).machines
+    == events.Machines { starts: 3, failed_starts: 1, lost: 2, left_over: 1, released: 1 }
+}
+
+test "a machine whose build was stopped is given no other" {
+  var pool = building()
+  pool.ask("b", 4m)
+  pool.build_ended("m-1", :stopped, at(4m))
+  expect pool.orders(4m) == "start m-2, release m-1" and pool.answers() == "a canceled"
 }
 
 test "a report has the waits so far, and the cost of machines that are still held" {
