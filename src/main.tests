@@ -3,8 +3,10 @@
 import exec { Script }
 import json
 import server/scenarios {
-  HostProcess, power_loss, read_file, run_command, set_disk_fault, start_command, wait, write_file,
+  HostProcess, move_clock, power_loss, read_file, run_command, set_disk_fault, start_command, wait,
+  write_file,
 }
+import unix
 
 with scenarios
 
@@ -97,6 +99,17 @@ test "a build that runs past the cap and every timeout is left to finish, and bi
   })
 }
 
+test "setting the computer's date doesn't change the bill" {
+  with_cloud(() => {
+    process = start_command(usual, piped_input: "build a moon\n")
+    wait(5m)
+    move_clock(each(3h, -3h))
+    expect process.wait_for_exit(9m) == 0
+    expect fields(process.stdout(), "report", "periods") == "1"
+    expect fields(process.stdout(), "finished", "took").starts_with("600")
+  })
+}
+
 test "a start that never ends is stopped, released and replaced" {
   with_cloud(() => {
     Exec.register_once("cloud", taking(99h), ["start"])
@@ -153,6 +166,16 @@ test "an idle machine is given up when it's lost, but not when a check fails" {
   })
 }
 
+test "a machine is checked at each --check-every, once it has started" {
+  with_cloud(() => {
+    _ = start_command("{usual} --check-every 2m", piped_input: "build a moon\n")
+    wait(9m)
+
+    // At 4, 6 and 8 minutes.
+    expect Exec.calls.count(call => call[1] == "check" and call[2].ends_with("-1")) == 3
+  })
+}
+
 test "nothing is rented through a provider that doesn't work" {
   scenarios.run(main, autostart: false, () => {
     Exec.register(
@@ -197,6 +220,18 @@ test "a signal or a line drains the pool, which waits for a build and a late sta
   })
 }
 
+test "a machine that's lost after one signal is still reported as lost" {
+  with_cloud(() => {
+    Exec.register("cloud", taking(10m, code: 75), ["build"])
+    process = start_command(usual, piped_input: "build a moon\n")
+    wait(5m)
+    process.signal(:term)
+    expect process.wait_for_exit(10m) == 0
+    expect fields(process.stdout(), "machine_lost", "machine").ends_with("-1")
+    expect fields(process.stdout(), "finished", "outcome") == "canceled"
+  })
+}
+
 test "a drain isn't over while a release keeps timing out, and the machine is billed meanwhile" {
   with_cloud(() => {
     Exec.register("cloud", taking(99h), ["release"])
@@ -213,12 +248,14 @@ test "a drain isn't over while a release keeps timing out, and the machine is bi
 test "a second signal stops the work, and still releases every machine" {
   with_cloud(() => {
     process = start_busy_worker()
+    kind: unix.SignalKind = each(:int, :term)
     for _ in 0..3 {
-      process.signal(:int)
+      process.signal(kind)
       wait(1s)
     }
 
     expect process.wait_for_exit(1m) == 0
+    expect fields(process.stdout(), "release_failed", "machine") == ""
     expect fields(process.stdout(), "released", "periods") == "1 1"
     expect fields(process.stdout(), "finished", "outcome") == "canceled canceled canceled"
     expect fields(process.stdout(), "machine_lost", "machine") == ""
@@ -237,6 +274,22 @@ test "the machines of a run that was killed are released and billed by the next"
 
     pass_first_check()
     expect fields(run_command(usual).stdout, "report", "periods") == "0"
+  })
+}
+
+test "the next run bills a machine from when it was rented, and doesn't reuse its name" {
+  with_cloud(() => {
+    process = start_worker("{usual} --check-every 9m")
+    wait(2h)
+    process.type_text("build a moon\n")
+    wait(1m)
+    process.signal(:kill)
+    wait(1h)
+
+    pass_first_check()
+    result = run_command(usual, input: "build a moon\n")
+    expect fields(result.stdout, "released", "periods") == "2 1"
+    expect machines_given("start").size == 2
   })
 }
 
@@ -276,9 +329,11 @@ test "a machine whose record is damaged is still released" {
   with_cloud(() => {
     write_file("state/old-7.machine", "soon")
     write_file("state/notes.txt", "not a machine")
+    write_file("state/--all.machine", "not a name")
     result = run_command(usual)
     expect calls() == "release 7" and read_file("state/old-7.machine") is none
     expect fields(result.stdout, "warning", "message").contains("damaged")
+    expect fields(result.stdout, "report", "periods") == "1"
   })
 }
 
@@ -302,6 +357,54 @@ test "nothing is rented while the disk is full" {
     set_disk_fault(:ok)
     expect process.wait_for_exit(1h) == 0
     expect fields(process.stdout(), "report", "periods") == "1"
+  })
+}
+
+test "a record that was half saved doesn't leave a machine for the next run to bill" {
+  with_cloud(() => {
+    process = start_worker()
+    wait(1s)
+
+    // The file is synced and renamed, and then its folder can't be synced.
+    set_disk_fault(:error_after(1))
+    process.type_text("build a moon\n")
+    wait(500ms)
+    set_disk_fault(:ok)
+    process.type_text("drain\n")
+    expect process.wait_for_exit(1s) == 0 and calls() == ""
+
+    pass_first_check()
+    expect fields(run_command(usual).stdout, "report", "periods") == "0"
+  })
+}
+
+test "the operator is told of a record that can't be removed" {
+  with_cloud(() => {
+    process = start_command(usual, piped_input: "build a moon\n")
+    wait(5m)
+    set_disk_fault(:error)
+    expect process.wait_for_exit(10m) == 0
+    expect fields(process.stdout(), "warning", "message").contains("couldn't be removed")
+  })
+}
+
+test "if the input breaks, the whole lines are served, and the exit code says so" {
+  with_cloud(() => {
+    Stdin.read.answer_next(:ok(copy "build a moon\nbuild b mo".bytes))
+    Stdin.read.answer_next(:failed(:other))
+    result = run_command(usual)
+    expect result.exit_code == 1 and calls() == "start 1, build 1 a moon default, release 1"
+  })
+}
+
+test "a reader that has gone is noticed at once, and not at the next check" {
+  with_cloud(() => {
+    process = start_worker("{usual} --check-every 1h")
+    process.type_text("build a moon\n")
+    wait(20m)
+    process.close_output()
+    process.type_text("report\n")
+    expect process.wait_for_exit(1m) == 1 and calls().ends_with("release 1")
   })
 }
 

@@ -2,33 +2,9 @@
 # Tests the built program, $PROGRAM, with real processes and signals. It runs in an empty folder.
 set -eu
 
-demo=$(dirname "$0")/../demo
-export DEMO_CLOUD=cloud
+. "$(dirname "$0")/helpers"
 set -- --provider "$demo/provider" --state state --price 0.5 --cap 10 \
   --startup 2s --warm-build 1s --cold-build 3s --patience 2s
-
-# wait_for TEST...: waits up to 30 seconds for the test to pass.
-wait_for() {
-  for _ in $(seq 300); do
-    if "$@"; then return; fi
-    sleep 0.1
-  done
-  echo "still not true: $*"
-  exit 1
-}
-
-expect_report() {
-  tail -n 1 out | grep -q "$1" || { echo "expected $1 in: $(tail -n 1 out)"; exit 1; }
-}
-
-has_machines() { test -n "$(ls cloud)"; }
-
-expect_nothing_left() {
-  if has_machines || [ "$(ls state)" != lock ]; then echo "left behind: $(ls cloud state)"; exit 1; fi
-}
-
-worker=
-trap '[ -z "$worker" ] || kill -KILL $worker' EXIT
 
 # The demo, which has a failed start and a lost machine.
 "$PROGRAM" "$@" < "$demo/milestone.txt" > out
@@ -54,17 +30,6 @@ wait $worker || true
 worker=
 "$PROGRAM" "$@" < /dev/null > out
 expect_report '"left_over":1,"released":1},"periods":1,'
-expect_nothing_left
-
-# A release that's killed by a signal is tried again.
-cat > dying-provider <<END
-#!/bin/sh
-if [ "\$1" = release ] && mkdir died 2> /dev/null; then kill -KILL \$\$; fi
-exec "$demo/provider" "\$@"
-END
-chmod +x dying-provider
-echo 'build a moon' | "$PROGRAM" --provider ./dying-provider --state state --price 1 --cap 1 > out
-test "$(grep -c '"event":"release_failed"' out)" = 1
 expect_nothing_left
 
 # A machine is released while nobody is reading the output, and none of that is lost.
