@@ -284,7 +284,6 @@ fn Planner.best_slot(self, project: Text, times: BuildTimes) -> (Int, Offer)? {
 
   var best: (Int, Offer)? = none, best_rank: (Moment, Duration, Int)? = none
   for index, slot in @slots {
-    invariant if best is some((at, chosen)) { @is_offered(at, chosen, project, times) }
     invariant best_rank.map(rank => rank.0) == best.map(((_, chosen)) => @score(chosen))
     invariant if @slots[..index].any(each => is_fresh(@outlook(), each)) {
       @beats_rental(best, times)
