@@ -22,6 +22,10 @@ import ./worker
 claim never uses provider.Provider.begin except [worker.Worker.carry_out]
 claim never uses Records.remove except [worker.Worker.forget]
 
+// A machine's billing only ends on the provider's reply, or if its start was never ordered.
+claim never uses Pool.release_ended except [worker.Worker.handle_reply]
+claim never uses Pool.start_ended except [worker.Worker.handle_reply, worker.Worker.carry_out]
+
 // A build's command is only stopped by the operator, or because its machine is gone.
 claim never uses provider.Provider.interrupt except [
   worker.Worker.handle_signal,

@@ -53,6 +53,9 @@ pub type Pool {
   // Nothing but news of its build's end takes a machine from that build.
   claim every pub method except [build_ended] { fleet.keeps_busy(old @fleet, @fleet) }
 
+  // The pool never lets go of a machine by itself.
+  claim every method except [start_ended, release_ended] { holds_all(old @fleet, @fleet) }
+
   // A request that's owed an answer is in just one place: in the queue or on a machine. One that
   // has been answered is in neither.
   claim every id: Text {
@@ -61,6 +64,10 @@ pub type Pool {
 
   claim every method except [submit] { @journal.accepted == old @journal.accepted }
   claim every method except [take_events] { @journal.taken == old @journal.taken }
+
+spec fn holds_all(before: Fleet, after: Fleet) -> Bool {
+  every name, _ in before.machines { after.machines.has(name) }
+}
 
 spec fn times_in(queue: [Request], id: Str) -> Int { queue.count(request => request.id == id) }
 

@@ -90,6 +90,9 @@ fn Worker.carry_out(edit self, order: Order, now: Moment) {
     begun.action is not :start or Records.add(machine: begun.machine) returned _
   }
 
+  // A machine is only dropped here if the provider was never asked for it.
+  claim Pool.start_ended never called or Provider.begin never called
+
   if order.action is :start {
     @records.add(order.machine, now) catch e {
       @warn("{order.machine} wasn't started, because it couldn't be recorded: {e}")
