@@ -86,6 +86,7 @@ pub spec fn Outlook.reserves_enough(self, step: Step, waiting: [Request]) -> Boo
   }
 }
 
+// A refusal is fair if the cap has no room to rent a machine for its request.
 pub spec fn Outlook.is_fair(self, step: Step, waiting: [Request]) -> Bool {
   :refuse(position) = step else return true
   request = waiting.get(position) else return false

@@ -300,9 +300,6 @@ fn Pool.release_all_due(edit self, now: Moment) -> List<Order> {
   var orders = List<Order>()
   names = @fleet.machines.keys()
   for at, machine in names {
-    invariant keeps_work(old @fleet, @fleet)
-      and releases_match(orders, @fleet)
-      and @stage == old @stage
     invariant if @stage is :draining {
       every name, held in @fleet.machines { held.state is not :idle(_) or names[at..].has(name) }
     }

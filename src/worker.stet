@@ -92,6 +92,7 @@ fn Worker.carry_out(edit self, order: Order, now: Moment) {
 
   // A machine is only dropped here if the provider was never asked for it.
   claim Pool.start_ended never called or Provider.begin never called
+  claim before Pool.start_ended(_, dropped, _, _) { dropped == order.machine }
 
   if order.action is :start {
     @records.add(order.machine, now) catch e {
