@@ -46,6 +46,7 @@ pub type Cloud {
   pub now: Moment = Moment.epoch(),
   pub requests: Int = 0,
   pub answers: Map<Text, Outcome> = Map(),
+  pub cold_builds: List<Text> = [],  // the id of each request that began cold
   orders_given: Int = 0,
   running: List<Running> = [],
   rentals: Map<Text, Rental> = Map(),
@@ -97,11 +98,13 @@ pub fn Cloud.arrive(edit self, arrival: Arrival) {
   @run_until(@now + 1m * arrival.gap)
   if arrival.loses_idle_machine { @lose_idle_machine() }
   kind = Kind { project: arrival.project.name, target: arrival.target.name }
-  for _ in 0..arrival.count {
-    @requests += 1
-    @unanswered["r{@requests}"] = Job { queued_at: @now }
-    expect @pool.submit("r{@requests}", kind, @now)
-  }
+  for _ in 0..arrival.count { @submit("r{@requests + 1}", kind) }
+}
+
+pub fn Cloud.submit(edit self, id: Str, kind: Kind) {
+  @requests += 1
+  @unanswered[id] = Job { queued_at: @now }
+  expect @pool.submit(id, kind, @now)
 }
 
 fn Cloud.lose_idle_machine(edit self) {
@@ -148,6 +151,7 @@ fn Cloud.hear(edit self, event: Event) {
       expect build.request == request.id
       expect build.warm == @is_warm(build.machine, request.kind.project)
       expect build.waited == @now - @unanswered[request.id].queued_at
+      if not build.warm { @cold_builds.push(request.id) }
     }
     :finished(answer) => {
       job = @unanswered.swap_remove(answer.request) else panic("it was answered before")

@@ -118,13 +118,14 @@ test "a request isn't rented for again while its machine is on its way" {
   for time in [0s, 30s, 3m, 6m] { expect pool.orders(time) == "" }
 }
 
-// This is an open question in NOTES.md.
-test "an older request may take the machine that was rented for a later one, which rents again" {
+test "an older request doesn't take the machine that was rented for another project" {
   var pool = Pool.new("m", usual)
   for id in ["a", "b"] { pool.ask(id, 0s) }
   pool.ask("c", 0s, project: "kart")
   expect pool.orders(0s) == "start m-1, start m-2"
-  expect pool.orders(30s) == "start m-3" and pool.orders(1m) == ""
+  expect pool.orders(30s) == "" and pool.orders(1m) == ""
+  pool.start_ended("m-2", :ready, at(3m))
+  expect pool.orders(3m) == "build c on m-2"
 }
 
 test "the cap keeps money for a machine's work and release, and gets back what isn't needed" {
@@ -425,4 +426,51 @@ test "a milestone's surge is built sooner than on one machine, for less than a m
   // One machine would take over 6 hours, and a machine for each request would cost 144.
   expect report.waits is some(waits) and waits.longest < 50m
   expect report.cost == 20 and report.builds.warm == 54
+}
+
+fn quick(patience: Duration = 2400ms, max_machines: fleet.Count = 20) -> Settings {
+  Settings {
+    terms: Terms { period: 1m, price: 2, cap: 100 },
+    limits: Limits { max_machines, projects_per_machine: 2 },
+    guesses: Guesses { startup: 600ms, warm: 1s, cold: 3s },
+    policy: Policy { patience, release_time: 3s },
+  }
+}
+
+// Sends so many builds of each project at once, and says how many machines were started and which
+// builds were cold. The builds of moon are m1, m2 and so on.
+fn rush(settings: Settings, batches: [(Str, Int)], fates: [Fate] = []) -> Text {
+  var world = Cloud.new(settings, fates)
+  for (project, count) in batches {
+    for number in 1..=count {
+      world.submit("{project.first_bytes(1)}{number}", Kind { project, target: "pc" })
+    }
+  }
+
+  world.pool.close()
+  world.run_until(at(1h))
+  report = world.pool.report(world.now)
+  expect world.pool.is_drained() and report.outcomes.succeeded == world.requests
+  "{report.machines.starts} starts, cold: {world.cold_builds.sorted().join(" ")}"
+}
+
+test "one build of another project rents one machine, whether it comes first or last" {
+  settings = quick(max_machines: each(20, 5))
+  expect rush(settings, [("moon", 12), ("kart", 1)]) == "5 starts, cold: k1 m1 m2 m3 m4"
+  expect rush(settings, [("kart", 1), ("moon", 12)]) == "5 starts, cold: k1 m1 m2 m3 m4"
+  expect rush(settings, [("moon", 2), ("kart", 1)]) == "2 starts, cold: k1 m1"
+}
+
+test "builds that come project by project rent a machine for each project" {
+  expect rush(quick(), [("moon", 3), ("kart", 3), ("farm", 3), ("dice", 3)])
+    == "4 starts, cold: d1 f1 k1 m1"
+}
+
+test "a request whose machine fails to start rents one more" {
+  expect rush(quick(), [("moon", 3), ("kart", 1)], [:on_time, :fails_after(0)])
+    == "3 starts, cold: k1 m1"
+}
+
+test "with no patience, each request still rents its own machine" {
+  expect rush(quick(patience: 0s), [("moon", 2), ("kart", 1)]) == "3 starts, cold: k1 m1 m2"
 }
