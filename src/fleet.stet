@@ -1,7 +1,7 @@
 // The machines that are rented, and the bill for them. The rules about money and about busy
 // machines are kept here, so they hold whatever the planner proposes.
 import ./billing { Terms }
-import ./requests { Build, Request }
+import ./requests { Build, Kind, Request }
 
 pub data Limits { max_machines: Count, projects_per_machine: Count }
 pub type Count = Int where it >= 1
@@ -20,6 +20,8 @@ pub data Machine {
   reserved_until: Moment,
   // The projects whose assets it holds, with the one that it built last at the end.
   projects: List<Text> = [],
+  // The kind of request that justified it, until it begins its first build.
+  rented_for: Kind? = none,
 }
 
 // The time that a released machine was held.
@@ -104,13 +106,13 @@ pub fn Fleet.can_afford(self, more_periods: Int, now: Moment) -> Bool {
 
 // Adds a machine that's starting, and that's needed until `until`. Returns false if the cap or the
 // limit on machines has no room for it.
-pub fn Fleet.rent(edit self, name: Str, now: Moment, until: Moment) -> Bool {
+pub fn Fleet.rent(edit self, name: Str, now: Moment, until: Moment, kind: Kind? = none) -> Bool {
   require not @machines.has(name)
   claim result
     == (old @machines.size < @limits.max_machines
       and (old self).periods_committed(now) + @terms.periods(now, until) <= @terms.max_periods())
   claim if result {
-    @machines.get(name) == Machine { state: :starting, rented_at: now, reserved_until: until }
+    @machines.get(name) == Machine { state: :starting, rented_at: now, reserved_until: until, rented_for: kind }
   } else {
     identical(self, old self)
   }
@@ -123,7 +125,7 @@ pub fn Fleet.rent(edit self, name: Str, now: Moment, until: Moment) -> Bool {
   claim if result { @periods_begun(now) * @terms.price.units <= @terms.cap.units }
 
   if @machines.size >= @limits.max_machines { return false }
-  machine = Machine { state: :starting, rented_at: now, reserved_until: until }
+  machine = Machine { state: :starting, rented_at: now, reserved_until: until, rented_for: kind }
   if not @can_afford(machine.periods_committed(@terms, now), now) { return false }
   @machines[name] = machine
   true
@@ -176,7 +178,7 @@ pub fn Fleet.assign(edit self, name: Str, request: Request, now: Moment, until: 
 
   idle = @machines[name]
   build = Build { request, began_at: now, is_warm: idle.projects.has(request.kind.project) }
-  busy = Machine { ..copy idle, state: :busy(build), reserved_until: until }
+  busy = Machine { ..copy idle, state: :busy(build), reserved_until: until, rented_for: none }
   more_periods = busy.periods_committed(@terms, now) - idle.periods_committed(@terms, now)
   if not @can_afford(more_periods, now) { return none }
   @machines[name] = busy

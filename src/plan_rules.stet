@@ -3,7 +3,7 @@
 import ./estimates { Estimates, expected_end }
 import ./fleet { Fleet, Machine }
 import ./planner { Policy, Step }
-import ./requests { Request }
+import ./requests { Kind, Request }
 
 // What's known when a plan is made.
 pub spec data Outlook { fleet: Fleet, estimates: Estimates, policy: Policy, now: Moment }
@@ -12,7 +12,7 @@ pub spec data Outlook { fleet: Fleet, estimates: Estimates, policy: Policy, now:
 pub spec fn position_of(step: Step) -> Int? {
   match step {
     :assign(position, _, _) | :refuse(position) => position
-    :rent(_) => none
+    :rent(_, _) => none
   }
 }
 
@@ -52,7 +52,7 @@ pub spec fn Outlook.expected_bill(self) -> Int {
 // What a step adds to that bill.
 pub spec fn Outlook.added_periods(self, step: Step) -> Int {
   match step {
-    :rent(until) => @fleet.terms.periods(@now, until)
+    :rent(_, until) => @fleet.terms.periods(@now, until)
     :assign(_, name, until) => {
       machine = @fleet.machines.get(name) else return 0
       max(@fleet.terms.periods(machine.rented_at, until) - @expected_periods(machine), 0)
@@ -69,7 +69,7 @@ pub spec fn Outlook.rental_end(self, request: Request) -> Moment {
 // Whether a step reserves its machine for all that a request needs.
 pub spec fn Outlook.reserves_for(self, step: Step, request: Request) -> Bool {
   match step {
-    :rent(until) => until == @rental_end(request)
+    :rent(kind, until) => kind == request.kind and until == @rental_end(request)
     :assign(_, name, until) => {
       machine = @fleet.machines.get(name) else return false
       build_time = @estimates.build(request.kind).of(machine.projects.has(request.kind.project))
@@ -79,7 +79,7 @@ pub spec fn Outlook.reserves_for(self, step: Step, request: Request) -> Bool {
   }
 }
 
-// A rental doesn't say which request it's for.
+// A rental only says which kind of request it's for.
 pub spec fn Outlook.reserves_enough(self, step: Step, waiting: [Request]) -> Bool {
   any at, request in waiting {
     (position_of(step) else at) == at and @reserves_for(step, request)
@@ -101,4 +101,17 @@ pub spec fn is_on_its_way(machine: Machine, times: Estimates, now: Moment) -> Bo
 
 pub spec fn on_their_way(machines: Fleet, times: Estimates, now: Moment) -> Int {
   machines.machines.values().count(machine => is_on_its_way(machine, times, now))
+}
+
+pub spec fn on_their_way_for(kind: Kind, machines: Fleet, times: Estimates, now: Moment) -> Int {
+  machines.machines.values()
+    .count(machine => machine.rented_for == kind and is_on_its_way(machine, times, now))
+}
+
+pub spec fn requests_for(kind: Kind, waiting: [Request]) -> Int {
+  waiting.count(request => request.kind == kind)
+}
+
+pub spec fn rentals_for(kind: Kind, steps: [Step]) -> Int {
+  steps.count(step => step is :rent(rented_for, _) and rented_for == kind)
 }

@@ -5,8 +5,8 @@
 // happen now is returned. The rest is planned again when more is known.
 import ./estimates { BuildTimes, Estimates, expected_end }
 import ./fleet { Fleet, Machine }
-import ./plan_rules { Outlook, is_in_order, is_on_its_way, on_their_way, position_of }
-import ./requests { Request }
+import ./plan_rules { Outlook, is_in_order, is_on_its_way, on_their_way, on_their_way_for, position_of, rentals_for, requests_for }
+import ./requests { Kind, Request }
 
 pub data Policy {
   // How much later a build may finish to save the price of one period.
@@ -18,7 +18,7 @@ pub data Policy {
 // A position is a request's place in the queue. `until` is how long the machine is needed.
 pub type Step =
   | assign(position: Int, machine: Text, until: Moment)
-  | rent(until: Moment)
+  | rent(kind: Kind, until: Moment)
   | refuse(position: Int)
 
 // A machine, as it will be after the work that's been planned for it so far.
@@ -71,8 +71,14 @@ pub fn plan(
 
   // Nothing is rented unless there are more requests than machines on their way, and then at most
   // one machine for each of the rest.
-  claim result.count(step => step is :rent(_))
+  claim result.count(step => step is :rent(_, _))
     <= max(waiting.size - on_their_way(machines, times, now), 0)
+
+  // The same goes for each project and target, with the machines that were rented for it.
+  claim every kind: Kind {
+    rentals_for(kind, result)
+      <= max(requests_for(kind, waiting) - on_their_way_for(kind, machines, times, now), 0)
+  }
 
   // A request is only refused if the cap has no room to rent a machine for it.
   claim every step in result { outlook.is_fair(step, waiting) }
@@ -115,9 +121,9 @@ pub fn plan(
 
     invariant 0 <= steps.sum(step => outlook.added_periods(step)) <= room - planner.spare_periods
     invariant planner.spare_periods == room or planner.spare_periods >= 0
-    invariant steps.count(step => step is :rent(_)) + on_their_way(machines, times, now)
+    invariant steps.count(step => step is :rent(_, _)) + on_their_way(machines, times, now)
       <= position + planner.fresh_slots()
-    invariant steps.count(step => step is :rent(_))
+    invariant steps.count(step => step is :rent(_, _))
       <= max(position - on_their_way(machines, times, now), 0)
 
     if not planner.can_act_now() { break }
@@ -134,7 +140,7 @@ pub fn plan(
     }
 
     invariant steps.sum(step => outlook.added_periods(step)) == 0
-    invariant steps.count(step => step is :rent(_)) == 0
+    invariant steps.count(step => step is :rent(_, _)) == 0
     invariant every step in steps { outlook.is_fair(step, waiting) }
 
     if not planner.could_rent_for(request) { steps.push(:refuse(position)) }
@@ -306,7 +312,7 @@ fn Planner.place(edit self, position: Int, request: Request) -> Step? {
   claim @has_true_slots() and identical(@outlook(), (old self).outlook())
   claim @spare_periods == old @spare_periods or 0 <= @spare_periods < old @spare_periods
   claim @fresh_slots() >= (old self).fresh_slots() - 1
-  claim if result is some(:rent(_)) { (old self).fresh_slots() == 0 }
+  claim if result is some(:rent(_, _)) { (old self).fresh_slots() == 0 }
   claim result is not some(:refuse(_))
   claim if result is none and (old @slots).all(slot => slot.idle_machine is not none) {
     identical(self, old self)
@@ -327,7 +333,7 @@ fn Planner.place(edit self, position: Int, request: Request) -> Step? {
     @rentals_left -= 1
     @slots.push(@new_rental())
     @book(@slots.size - 1, project, rental)
-    return :rent(rental.until)
+    return :rent(request.kind, rental.until)
   }
 
   (index, chosen) = try best

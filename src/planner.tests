@@ -38,7 +38,7 @@ fn steps(machines: Fleet, projects: [Str], time: Duration, max_rentals: Int = 99
   plan_for(machines, projects, time, max_rentals)
     .map(step => match step {
       :assign(position, machine, _) => "{position} on {machine}"
-      :rent(_) => "rent"
+      :rent(_, _) => "rent"
       :refuse(position) => "refuse {position}"
     })
     .join(", ")
@@ -109,7 +109,7 @@ test "a machine is reserved until its work is expected to end, and then for its 
   add_idle(edit machines, "b")
   expect plan_for(machines, ["moon", "kart"], 10m)
     == [:assign(0, "a", at(16m)), :assign(1, "b", at(26m))]
-  expect plan_for(empty_fleet(), ["moon"], 10m) == [:rent(at(29m))]
+  expect plan_for(empty_fleet(), ["moon"], 10m) == [:rent(request_for("moon").kind, at(29m))]
 }
 
 test "the period that an overdue build will need isn't spent on anything else" {

@@ -343,9 +343,11 @@ fn Pool.serve_waiting(edit self, now: Moment) -> List<Order> {
   claim result.count(order => order.action is :start)
     <= max(old @waiting.size - on_their_way(old @fleet, old @estimates, now), 0)
 
-  // Each machine is reserved for as long as the plan says.
-  claim before Fleet.rent(_, _, _, until) {
-    any planner.plan returned planned { planned.has(:rent(until)) }
+  // Each machine is rented for the kind of request, and reserved for the time, that the plan says.
+  claim before Fleet.rent(_, _, _, until, rented_for) {
+    any planner.plan returned planned {
+      rented_for is some(kind) and planned.has(:rent(kind, until))
+    }
   }
 
   claim before Fleet.assign(_, machine, request, _, until) {
@@ -369,7 +371,7 @@ fn Pool.serve_waiting(edit self, now: Moment) -> List<Order> {
     invariant keeps_work(old @fleet, @fleet) and orders.all(order => order.action is not :release)
     invariant @journal.accepted == old @journal.accepted and @journal.taken == old @journal.taken
     invariant orders.count(order => order.action is :start)
-      == steps[..at].count(each => each is :rent(_))
+      == steps[..at].count(each => each is :rent(_, _))
     invariant 0 <= next <= @waiting.size and are_rising(served, next)
     invariant every later in at..steps.size { (position_of(steps[later]) else next) >= next }
     invariant every id: Text {
@@ -382,9 +384,9 @@ fn Pool.serve_waiting(edit self, now: Moment) -> List<Order> {
     }
 
     match step {
-      :rent(until) => {
+      :rent(kind, until) => {
         @rentals += 1
-        orders.push(rent(edit @fleet, edit @journal, "{@name}-{@rentals}", now, until))
+        orders.push(rent(edit @fleet, edit @journal, "{@name}-{@rentals}", kind, now, until))
       }
       :assign(position, machine, until) => {
         request = @waiting[position]
@@ -436,13 +438,17 @@ fn rent(
   edit machines: Fleet,
   edit log: Journal,
   machine: Str,
+  kind: Kind,
   now: Moment,
   until: Moment,
 ) -> Order {
   claim identical(log.unanswered, old log.unanswered)
   claim every id: Text { machines.builds_of(id) == (old machines).builds_of(id) }
 
-  if not machines.rent(machine, now, until) { panic("the plan keeps to the cap and the limits") }
+  if not machines.rent(machine, now, until, kind) {
+    panic("the plan keeps to the cap and the limits")
+  }
+
   log.announce(:renting(About { machine }))
   Order { machine, action: :start }
 }

@@ -474,3 +474,14 @@ test "a request whose machine fails to start rents one more" {
 test "with no patience, each request still rents its own machine" {
   expect rush(quick(patience: 0s), [("moon", 2), ("kart", 1)]) == "3 starts, cold: k1 m1 m2"
 }
+
+type Surge = List<cloud.Project> where it.size <= 30
+
+// With these times, a machine is worth renting for every three builds of a project.
+test "the order of a surge doesn't change how many machines it rents" (surge: Surge) {
+  day = surge.map(project => Arrival { gap: 0, project, count: 1 })
+  settings = Settings { ..usual, limits: Limits { ..usual.limits, max_machines: 30 } }
+  report = run_day(settings, day, [], false).pool.report(at(24h))
+  needed = cloud.Project.all.sum(project => surge.count(each => each == project).ceil_div(3))
+  expect report.machines.starts == needed and report.builds.cold == needed
+}
