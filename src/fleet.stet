@@ -112,7 +112,8 @@ pub fn Fleet.rent(edit self, name: Str, now: Moment, until: Moment, kind: Kind? 
     == (old @machines.size < @limits.max_machines
       and (old self).periods_committed(now) + @terms.periods(now, until) <= @terms.max_periods())
   claim if result {
-    @machines.get(name) == Machine { state: :starting, rented_at: now, reserved_until: until, rented_for: kind }
+    @machines.get(name)
+      == Machine { state: :starting, rented_at: now, reserved_until: until, rented_for: kind }
   } else {
     identical(self, old self)
   }

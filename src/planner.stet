@@ -2,10 +2,16 @@
 //
 // It plays the queue forward, oldest request first, and gives each one the place where it would
 // finish soonest, with a penalty for each period that this would add to the bill. Only what has to
-// happen now is returned. The rest is planned again when more is known.
+// happen now is returned. The rest is planned again when more is known. drafts.stet plays it again
+// if a new machine has to be kept for the kind of request that it was rented for.
+part drafts
+
 import ./estimates { BuildTimes, Estimates, expected_end }
 import ./fleet { Fleet, Machine }
-import ./plan_rules { Outlook, is_in_order, is_on_its_way, on_their_way, on_their_way_for, position_of, rentals_for, requests_for }
+import ./plan_rules {
+  Outlook, is_in_order, is_on_its_way, on_their_way, on_their_way_for, position_of, rentals_for,
+  requests_for,
+}
 import ./requests { Kind, Request }
 
 pub data Policy {
@@ -30,6 +36,7 @@ type Slot {
   // Further periods that are kept for an idle machine's release, unless a build on it uses them.
   set_aside: Size = 0,
   projects: List<Text>,
+  rented_for: Kind? = none,
 }
 
 // What would come of putting a request in a slot.
@@ -39,6 +46,14 @@ type Offer {
   until: Moment,
   more_periods: Int,
   set_aside: Int,
+}
+
+// Where a request was put, and what has to be done about that now.
+type Place {
+  slot: Int,
+  was_empty: Bool,  // The slot had no assets, and no build planned.
+  offer: Offer,
+  step: Step?,
 }
 
 type Planner {
@@ -109,26 +124,7 @@ pub fn plan(
   has_work_in_hand = planner.slots.any(slot => slot.idle_machine is none)
     or planner.spare_periods < machines.terms.max_periods() - machines.periods_begun(now)
 
-  var steps = List<Step>()
-  for position, request in waiting {
-    invariant is_in_order(steps, position)
-    invariant identical(planner.outlook(), outlook) and planner.has_true_slots()
-    invariant every step in steps { outlook.reserves_enough(step, waiting) }
-    invariant every step in steps { step is not :refuse(_) }
-    invariant if not has_work_in_hand and steps.is_empty() {
-      planner.spare_periods == room and planner.slots.all(slot => slot.idle_machine is not none)
-    }
-
-    invariant 0 <= steps.sum(step => outlook.added_periods(step)) <= room - planner.spare_periods
-    invariant planner.spare_periods == room or planner.spare_periods >= 0
-    invariant steps.count(step => step is :rent(_, _)) + on_their_way(machines, times, now)
-      <= position + planner.fresh_slots()
-    invariant steps.count(step => step is :rent(_, _))
-      <= max(position - on_their_way(machines, times, now), 0)
-
-    if not planner.can_act_now() { break }
-    if planner.place(position, request) is some(step) { steps.push(step) }
-  }
+  var steps = planner.settle(waiting)
 
   // Work in hand, even a release, may end early and leave room, so nothing is refused until there's
   // none.
@@ -189,6 +185,7 @@ fn Planner.add_machine(edit self, name: Str, machine: Machine) {
     free_at: @now,
     periods: machine.periods_committed(@fleet.terms, @now),
     projects: machine.projects,
+    rented_for: machine.rented_for,
   }
 
   match machine.state {
@@ -234,9 +231,14 @@ fn Planner.offer(self, slot: Slot, project: Text, times: BuildTimes) -> Offer {
   Offer { build_time, ends_at, until, more_periods, set_aside: slot.set_aside }
 }
 
-fn Planner.can_afford(self, offer: Offer) -> Bool {
-  offer.more_periods == 0 or offer.more_periods <= @spare_periods + offer.set_aside
+fn Offer.fits(self, spare_periods: Int) -> Bool {
+  @more_periods == 0 or @more_periods <= spare_periods + @set_aside
 }
+
+// What it takes from the spare periods.
+fn Offer.cost(self) -> Int { max(@more_periods - @set_aside, 0) }
+
+fn Planner.can_afford(self, offer: Offer) -> Bool { offer.fits(@spare_periods) }
 
 fn Planner.score(self, offer: Offer) -> Moment {
   offer.ends_at + @policy.patience * offer.more_periods
@@ -306,19 +308,20 @@ fn Planner.best_slot(self, project: Text, times: BuildTimes) -> (Int, Offer)? {
   best
 }
 
-// Gives a request its place in the plan, and returns what has to be done about that now.
-fn Planner.place(edit self, position: Int, request: Request) -> Step? {
+// Gives a request its place in the plan, or returns none if there's none to be had.
+fn Planner.place(edit self, position: Int, request: Request) -> Place? {
+  spec done = result?.step
   proved require @has_true_slots()
   claim @has_true_slots() and identical(@outlook(), (old self).outlook())
   claim @spare_periods == old @spare_periods or 0 <= @spare_periods < old @spare_periods
   claim @fresh_slots() >= (old self).fresh_slots() - 1
-  claim if result is some(:rent(_, _)) { (old self).fresh_slots() == 0 }
-  claim result is not some(:refuse(_))
-  claim if result is none and (old @slots).all(slot => slot.idle_machine is not none) {
+  claim if done is some(:rent(_, _)) { (old self).fresh_slots() == 0 }
+  claim done is not some(:refuse(_))
+  claim if done is none and (old @slots).all(slot => slot.idle_machine is not none) {
     identical(self, old self)
   }
 
-  claim if result is some(step) {
+  claim if done is some(step) {
     (position_of(step) else position) == position
       and @outlook().reserves_for(step, request)
       and @outlook().added_periods(step) == old @spare_periods - @spare_periods
@@ -333,13 +336,28 @@ fn Planner.place(edit self, position: Int, request: Request) -> Step? {
     @rentals_left -= 1
     @slots.push(@new_rental())
     @book(@slots.size - 1, project, rental)
-    return :rent(request.kind, rental.until)
+    return Place {
+      slot: @slots.size - 1,
+      was_empty: true,
+      offer: rental,
+      step: :rent(request.kind, rental.until),
+    }
   }
 
   (index, chosen) = try best
+  @put(position, project, index, chosen)
+}
+
+fn Planner.put(edit self, position: Int, project: Str, index: Int, offer: Offer) -> Place {
   idle_machine = @slots[index].idle_machine.take()
-  @book(index, project, chosen)
-  :assign(position, try idle_machine, chosen.until)
+  was_empty = @slots[index].projects.is_empty()
+  @book(index, project, offer)
+  Place {
+    slot: index,
+    was_empty,
+    offer,
+    step: idle_machine.map(name => Step.assign(position, name, offer.until)),
+  }
 }
 
 fn Planner.book(edit self, index: Int, project: Str, offer: Offer) {
@@ -348,5 +366,5 @@ fn Planner.book(edit self, index: Int, project: Str, offer: Offer) {
   slot.periods += offer.more_periods
   slot.set_aside = 0
   fleet.load(edit slot.projects, project, @fleet.limits.projects_per_machine)
-  @spare_periods -= max(offer.more_periods - offer.set_aside, 0)
+  @spare_periods -= offer.cost()
 }

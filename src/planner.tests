@@ -1,5 +1,6 @@
 // In these tests a start takes 3 minutes, a warm build 5 and a cold one 15. A period is an hour,
-// and saving one is worth 10 minutes.
+// and saving one is worth 10 minutes. Only moon/quick differs: its cold build takes 2.
+import random
 import ./billing { Terms }
 import ./estimates { Guesses }
 import ./fleet { Limits }
@@ -7,9 +8,13 @@ import ./requests { Kind }
 
 fn at(time: Duration) -> Moment { Moment.epoch() + time }
 
-fn request_for(project: Str) -> Request {
-  Request { id: "r", kind: Kind { project, target: "pc" }, queued_at: at(0s) }
+// A name is a project, or a project and a target, as in moon/server.
+fn kind_of(name: Str) -> Kind {
+  (project, target) = name.cut('/')
+  Kind { project, target: target else "pc" }
 }
+
+fn request_for(name: Str) -> Request { Request { id: "r", kind: kind_of(name), queued_at: at(0s) } }
 
 fn empty_fleet(cap: billing.Cap = 100, max_machines: fleet.Count = 10) -> Fleet {
   Fleet.new(Terms { period: 1h, price: 1, cap }, Limits { max_machines, projects_per_machine: 2 })
@@ -29,7 +34,8 @@ fn begin(edit machines: Fleet, name: Str, project: Str, time: Duration) {
 }
 
 fn plan_for(machines: Fleet, projects: [Str], time: Duration, max_rentals: Int = 99) -> List<Step> {
-  times = Estimates.new(Guesses { startup: 3m, warm: 5m, cold: 15m })
+  var times = Estimates.new(Guesses { startup: 3m, warm: 5m, cold: 15m })
+  times.add_build(kind_of("moon/quick"), false, 2m)
   policy = Policy { patience: 10m, release_time: 1m }
   plan(projects.map(p => request_for(p)), machines, times, policy, max_rentals, at(time))
 }
@@ -109,7 +115,7 @@ test "a machine is reserved until its work is expected to end, and then for its 
   add_idle(edit machines, "b")
   expect plan_for(machines, ["moon", "kart"], 10m)
     == [:assign(0, "a", at(16m)), :assign(1, "b", at(26m))]
-  expect plan_for(empty_fleet(), ["moon"], 10m) == [:rent(request_for("moon").kind, at(29m))]
+  expect plan_for(empty_fleet(), ["moon"], 10m) == [:rent(kind_of("moon"), at(29m))]
 }
 
 test "the period that an overdue build will need isn't spent on anything else" {
@@ -188,4 +194,191 @@ test "a request is refused when the cap leaves no way to build it" {
 
 test "a request isn't refused just because renting has paused" {
   expect steps(empty_fleet(), ["moon"], 0s, max_rentals: 0) == ""
+}
+
+fn add_starting(edit machines: Fleet, name: Str, rented_for: Str, time: Duration = 0s) {
+  expect machines.rent(name, at(time), at(time), kind_of(rented_for))
+}
+
+fn add_new(edit machines: Fleet, name: Str, rented_for: Str) {
+  add_starting(edit machines, name, rented_for)
+  machines.mark_ready(name, at(3m), 0s)
+}
+
+test "a new machine is kept from an older request for another project or target" {
+  var machines = empty_fleet()
+  add_starting(edit machines, "new", rented_for: "moon")
+  expect plan_for(machines, ["kart", "moon"], 1m) == [:rent(kind_of("kart"), at(20m))]
+
+  machines.mark_ready("new", at(3m), 0s)
+  other = each("kart", "moon/server")
+  expect steps(machines, [other, "moon", "moon"], 3m, max_rentals: 0) == "1 on new"
+}
+
+test "an older request can wait behind a kept machine's first build, rather than rent" {
+  var machines = empty_fleet()
+  add_starting(edit machines, "new", rented_for: "moon/quick")
+  expect steps(machines, ["kart", "moon/quick"], 1m) == ""
+
+  machines.mark_ready("new", at(3m), 0s)
+  expect steps(machines, ["kart", "moon/quick"], 3m) == "1 on new"
+}
+
+test "a kept machine gives its request no right to go first on any other" {
+  var machines = empty_fleet()
+  add_idle(edit machines, "old", holding: "kart")
+  add_starting(edit machines, "new", rented_for: "kart")
+  expect steps(machines, ["moon", "kart"], 1m) == "0 on old"
+}
+
+test "a machine is only kept for its first build, even if that failed" {
+  var machines = empty_fleet()
+  add_new(edit machines, "a", rented_for: "kart")
+  begin(edit machines, "a", each("kart", "farm"), 3m)
+  _ = machines.end_build("a", each(true, false), at(4m), 0s)
+  expect steps(machines, ["moon", "kart"], 4m, max_rentals: 0) == "0 on a"
+}
+
+test "a machine with no waiting request of its own is anyone's" {
+  var machines = empty_fleet()
+  add_starting(edit machines, "new", rented_for: "kart")
+  expect steps(machines, ["moon"], 1m) == ""
+
+  machines.mark_ready("new", at(3m), 0s)
+  expect steps(machines, ["moon"], 3m) == "0 on new"
+}
+
+test "of two machines for one request, only the sooner is kept" {
+  var machines = empty_fleet()
+  add_starting(edit machines, "a", rented_for: "kart")
+  add_starting(edit machines, "b", rented_for: "kart")
+  expect steps(machines, ["moon", "kart"], 1m) == ""
+  expect steps(machines, ["moon", "kart", "kart"], 1m) == "rent"
+
+  machines.mark_ready("b", at(2m), 0s)
+  expect steps(machines, ["moon", "kart"], 2m) == "1 on b"
+}
+
+test "a ready machine that its own request passes over is anyone's" {
+  var machines = empty_fleet()
+  add_idle(edit machines, "warm", holding: "kart")
+  begin(edit machines, "warm", "kart", 0s)
+  add_new(edit machines, "new", rented_for: "kart")
+  expect steps(machines, ["moon", "kart"], 3m) == "0 on new"
+  expect steps(machines, ["kart", "moon"], 3m) == "1 on new"
+}
+
+test "the oldest of a machine's own requests has first choice" {
+  // Two karts would wait for the warm machine, but moon takes that once it can't have the new one.
+  var machines = empty_fleet()
+  add_idle(edit machines, "warm", holding: "kart")
+  begin(edit machines, "warm", "kart", 4m)
+  add_new(edit machines, "new", rented_for: "kart")
+  expect steps(machines, ["moon", "kart", "kart", "kart"], 4m, max_rentals: 0) == "1 on new"
+}
+
+test "a request may rent again once its machine is late, which is still kept if it comes" {
+  var machines = empty_fleet()
+  add_starting(edit machines, "late", rented_for: "kart")
+  expect steps(machines, ["kart"], 16m) == "" and steps(machines, ["kart"], 17m) == "rent"
+
+  // The older request is left with the late machine, and not with its replacement.
+  add_starting(edit machines, "next", rented_for: "kart", time: 17m)
+  expect plan_for(machines, ["moon", "kart"], 17m) == [:rent(kind_of("moon"), at(36m))]
+
+  machines.mark_ready("late", at(18m), 0s)
+  expect steps(machines, ["moon", "kart"], 18m) == "1 on late"
+}
+
+test "a request doesn't wait for its own machine while a better one stands idle" {
+  // Only the quick build fits in the old machine's period, so the others would rather wait.
+  var machines = empty_fleet()
+  add_idle(edit machines, "old")
+  add_starting(edit machines, "new", rented_for: "moon/quick", time: 49m)
+  expect steps(machines, ["moon", "kart", "moon/quick"], 50m) == "2 on old"
+}
+
+test "a machine isn't kept if that leaves an older request no way to be built" {
+  // The cap pays for this machine's first hour. Until 29 minutes, there's time for both builds.
+  var machines = empty_fleet(cap: 1)
+  add_new(edit machines, "new", rented_for: "kart")
+  expect steps(machines, ["moon", "kart"], 29m) == "1 on new"
+  expect steps(machines, ["moon", "kart"], 30m) == "0 on new"
+}
+
+test "a machine is still kept if an older request couldn't be built anyway" {
+  var machines = empty_fleet(cap: 1)
+  add_new(edit machines, "new", rented_for: "moon/quick")
+  expect steps(machines, ["kart", "moon/quick"], 50m) == "1 on new"
+}
+
+test "a machine isn't kept for a request that the cap won't let it build" {
+  var machines = empty_fleet(cap: 1)
+  add_new(edit machines, "new", rented_for: "kart")
+  expect steps(machines, ["moon/quick", "kart"], 50m) == "0 on new"
+  expect steps(machines, ["kart", "moon/quick"], 50m) == "1 on new"
+}
+
+test "two first builds aren't both promised the cap's last period" {
+  var machines = empty_fleet(cap: 3)
+  add_new(edit machines, "a", rented_for: "kart")
+  add_new(edit machines, "b", rented_for: "moon")
+  expect steps(machines, ["moon", "kart"], 50m) == "0 on b"
+}
+
+// A fleet at 100 minutes with up to five machines, each of which is starting, new, busy or idle.
+fn random_fleet(edit rng: random.Rng, kinds: [Kind], terms: Terms) -> Fleet {
+  var machines = Fleet.new(terms, Limits { max_machines: 20, projects_per_machine: 2 })
+  now = at(100m)
+  for number in 0..=rng.below(5) {
+    name = "m{number}"
+    kind = kinds[rng.below(kinds.size)]
+    stage = rng.below(4)
+    age = 1m * if stage == 0 { rng.below(9) } else { 3 + rng.below(15 * stage) }
+    if not machines.rent(name, now - age, now, kind) or stage == 0 { continue }
+    machines.mark_ready(name, now, 1m)
+    if stage == 1 { continue }
+    _ = machines.assign(name, Request { id: name, kind, queued_at: now }, now - age + 3m, now)
+    if stage == 3 { _ = machines.end_build(name, true, now, 1m) }
+  }
+
+  machines
+}
+
+test "whatever the fleet and the queue, keeping a machine does no harm" (seed: u32) {
+  var rng = random.new(seed)
+  kinds = ["moon", "moon/server", "kart", "farm"].map(name => kind_of(name))
+  for _ in 0..100 {
+    var times = Estimates.new(Guesses { startup: 3m, warm: 5m, cold: 15m })
+    for kind in kinds { times.add_build(kind, false, 1m * rng.below(40)) }
+    policy = Policy { patience: 1m * rng.below(20), release_time: 1m }
+    is_tight = rng.below(2) == 0
+    cap = billing.Money.units(10_000 * if is_tight { rng.below(12) } else { 1000 })
+    machines =
+      random_fleet(edit rng, kinds, Terms { period: 20m * (1 + rng.below(3)), price: 1, cap })
+    var waiting = List<Request>()
+    for _ in 0..=rng.below(7) {
+      waiting.push(Request { id: "r", kind: kinds[rng.below(kinds.size)], queued_at: at(0s) })
+    }
+
+    planned = plan(waiting, machines, times, policy, 99, at(100m))
+    rented = planned.filter_map(step => if step is :rent(kind, _) { copy kind } else { none })
+    var idle = machines.machines.filter((_, machine) => machine.state is :idle(_))
+    for step in planned {
+      :assign(position, name, _) = step else continue
+      machine = idle.swap_remove(name) else panic("{name} isn't idle")
+
+      // Nobody rents because another kind of request took their machine.
+      if machine.rented_for is some(owner) and owner != waiting[position].kind and not is_tight {
+        expect not rented.has(owner)
+      }
+    }
+
+    // Nobody rents while a machine stands idle, or is refused a build that one could do.
+    expect rented.is_empty() or idle.is_empty()
+    for step in planned {
+      :refuse(position) = step else continue
+      expect plan([waiting[position]], machines, times, policy, 99, at(100m)) == [:refuse(0)]
+    }
+  }
 }

@@ -425,7 +425,7 @@ test "a milestone's surge is built sooner than on one machine, for less than a m
 
   // One machine would take over 6 hours, and a machine for each request would cost 144.
   expect report.waits is some(waits) and waits.longest < 50m
-  expect report.cost == 20 and report.builds.warm == 54
+  expect report.cost == 20 and report.builds.warm == 60
 }
 
 fn quick(patience: Duration = 2400ms, max_machines: fleet.Count = 20) -> Settings {
