@@ -16,12 +16,11 @@ type NewMachine {
   is_spoken_for: Bool = false,  // by a request of its kind that this draft has reached
 }
 
-// A first build that's booked ahead of the queue. `machine` is an index in the new machines.
-type Booking { machine: Int, step: Step? }
+// A first build that's booked ahead of the queue. It has no step if its machine is still starting.
+type Booking { step: Step? }
 
 type Draft {
   new_machines: List<NewMachine>,
-  bookings: Map<Int, Booking> = Map(),  // for the requests that haven't been reached
   // What the cap has left for more first builds, which get their money before the queue does.
   spare_periods: Int = 0,
   steps: List<Step> = [],
@@ -30,13 +29,32 @@ type Draft {
   is_final: Bool = true,
 }
 
+// Returns the assignments and rentals of the last draft.
 fn Planner.settle(self, waiting: [Request]) -> List<Step> {
+  proved require @has_true_slots()
+  claim @allows(result, waiting)
+  claim every kind: Kind {
+    rentals_for(kind, result) <= max(requests_for(kind, waiting) - @slots_coming_for(kind), 0)
+  }
+
   if not @can_act_now() { return [] }
   var draft = @draft(waiting, @new_machines(waiting))
   stranded_anyway = draft.stranded
 
   // Each round keeps another machine, moves one to an older request or gives one up for good.
   loop {
+    invariant @allows(draft.steps, waiting)
+    invariant every kind: Kind {
+      @machines_coming_for(kind, draft.new_machines) >= @slots_coming_for(kind)
+    }
+
+    invariant if draft.is_final {
+      every kind: Kind {
+        rentals_for(kind, draft.steps)
+          <= max(requests_for(kind, waiting) - @slots_coming_for(kind), 0)
+      }
+    }
+
     if draft.is_final {
       index = draft.costs_a_build(stranded_anyway) else return draft.steps
       _ = draft.new_machines.remove(index)
@@ -47,14 +65,25 @@ fn Planner.settle(self, waiting: [Request]) -> List<Step> {
 }
 
 fn Planner.new_machines(self, waiting: [Request]) -> List<NewMachine> {
+  claim every kind: Kind {
+    @machines_coming_for(kind, result) >= @slots_coming_for(kind)
+  }
+
   var found = List<NewMachine>()
   for index, slot in @slots {
+    invariant every kind: Kind {
+      @machines_coming_for(kind, found)
+        >= @slots[..index].count(each => is_coming(@outlook(), kind, each))
+    }
+
     kind = slot.rented_for else continue
+    times = @estimates.build(kind)
+    proof fresh_is_no_dearer(@outlook(), slot, times.cold)
     found.push(NewMachine {
       slot: index,
       kind,
       is_ready: slot.idle_machine is not none,
-      first_build: @offer(slot, kind.project, @estimates.build(kind)),
+      first_build: @offer(slot, kind.project, times),
       last_request: waiting.find_last_where(request => request.kind == kind),
     })
   }
@@ -62,49 +91,143 @@ fn Planner.new_machines(self, waiting: [Request]) -> List<NewMachine> {
   found
 }
 
-fn Planner.draft(self, waiting: [Request], take new_machines: List<NewMachine>) -> Draft {
-  var trial = copy self, draft = Draft { new_machines }
-  for index, edit machine in draft.new_machines {
-    machine.is_spoken_for = false
+// Books the first build of each machine that's kept, and returns the bookings by position.
+fn Planner.book_kept(
+  edit self,
+  waiting: [Request],
+  new_machines: [NewMachine],
+) -> Map<Int, Booking> {
+  proved require @has_true_slots()
+  claim @has_true_slots() and identical(@outlook(), (old self).outlook())
+  claim are_sound(@outlook(), result, waiting, 0)
+  claim booked_periods(@outlook(), result) <= old @spare_periods - @spare_periods
+  claim @spare_periods == old @spare_periods or 0 <= @spare_periods < old @spare_periods
+  claim @fresh_slots() + result.size >= (old self).fresh_slots()
+
+  var bookings = Map<Int, Booking>()
+  for machine in new_machines {
+    invariant @has_true_slots() and identical(@outlook(), (old self).outlook())
+    invariant are_sound(@outlook(), bookings, waiting, 0)
+    invariant booked_periods(@outlook(), bookings) <= old @spare_periods - @spare_periods
+    invariant @spare_periods == old @spare_periods or 0 <= @spare_periods < old @spare_periods
+    invariant @fresh_slots() + bookings.size >= (old self).fresh_slots()
+
     position = machine.kept_for else continue
-    place = trial.put(position, machine.kind.project, machine.slot, machine.first_build)
-    draft.bookings[position] = Booking { machine: index, step: place.step }
+    request = waiting[position]
+    offer = @offer(@slots[machine.slot], request.kind.project, @estimates.build(request.kind))
+    if bookings.has(position) { panic("only one machine is kept for a request") }
+    if not @can_afford(offer) {
+      panic("a machine is only kept if the cap allows its first build")
+    }
+
+    step = @put(position, request, machine.slot, offer).step
+    bookings[position] = Booking { step }
   }
 
-  draft.spare_periods = trial.spare_periods
+  bookings
+}
+
+fn Planner.draft(self, waiting: [Request], take new_machines: List<NewMachine>) -> Draft {
+  proved require @has_true_slots()
+  claim @allows(result.steps, waiting)
+  claim every kind: Kind {
+    @machines_coming_for(kind, result.new_machines) == @machines_coming_for(kind, old new_machines)
+  }
+
+  claim if result.is_final {
+    every kind: Kind {
+      rentals_for(kind, result.steps)
+        <= max(requests_for(kind, waiting) - @machines_coming_for(kind, old new_machines), 0)
+    }
+  }
+
+  for edit machine in new_machines { machine.is_spoken_for = false }
+  prove every kind: Kind {
+    @still_open_to(kind, new_machines) == @machines_coming_for(kind, old new_machines)
+  }
+
+  var trial = copy self
+  var bookings = trial.book_kept(waiting, new_machines)
+  var draft = Draft { new_machines, spare_periods: trial.spare_periods }
+  var steps = List<Step>()
   for position, request in waiting {
-    if not trial.can_act_now() and not draft.may_be_contested(trial.slots, position) { break }
-    if draft.bookings.swap_remove(position) is some(booking) {
-      draft.new_machines[booking.machine].is_spoken_for = true
-      first_build = draft.new_machines[booking.machine].first_build
-      step =
-        booking.step else trial.take_idle_instead(position, request.kind, first_build) else continue
-      draft.steps.push(step)
+    invariant trial.has_true_slots() and identical(trial.outlook(), @outlook())
+    invariant is_in_order(steps, position) and are_sound(@outlook(), bookings, waiting, position)
+    invariant every step in steps { step is not :refuse(_) }
+    invariant every step in steps { @outlook().reserves_enough(step, waiting) }
+    invariant 0
+      <= steps.sum(step => @outlook().added_periods(step))
+      <= @spare_periods - trial.spare_periods - booked_periods(@outlook(), bookings)
+    invariant trial.spare_periods == @spare_periods or trial.spare_periods >= 0
+    invariant trial.rentals_left <= 0
+      or @fresh_slots()
+        <= position + bookings.size + trial.fresh_slots() - steps.count(step => step is :rent(_, _))
+    invariant steps.count(step => step is :rent(_, _))
+      <= max(position + bookings.size - @fresh_slots(), 0)
+
+    invariant every kind: Kind {
+      @machines_coming_for(kind, draft.new_machines) == @machines_coming_for(kind, old new_machines)
+    }
+
+    invariant if draft.is_final { trial.spare_periods <= draft.spare_periods }
+    invariant every kind: Kind {
+      rentals_for(kind, steps) + @machines_coming_for(kind, old new_machines)
+          <= requests_for(kind, waiting[..position]) + @still_open_to(kind, draft.new_machines)
+        or not draft.is_final
+    }
+
+    invariant every kind: Kind {
+      rentals_for(kind, steps) <= max(
+        requests_for(kind, waiting[..position]) - @machines_coming_for(kind, old new_machines),
+        0,
+      ) or not draft.is_final
+    }
+
+    if not trial.can_act_now()
+        and bookings.is_empty()
+        and not draft.may_be_contested(trial.slots, position) {
+      break
+    }
+
+    if bookings.swap_remove(position) is some(booking) {
+      spec before = draft.new_machines
+      kept = draft.reach_booking(position, request.kind)
+      prove @speaks_for_one(request.kind, before, draft.new_machines)
+      if booking.step is some(step) {
+        steps.push(step)
+      } else if kept is some(offer)
+          and trial.take_idle_instead(position, request, offer) is some(step) {
+        steps.push(step)
+      }
+
       continue
     }
 
     place = trial.place(position, request)
-    if place?.step is some(step) { draft.steps.push(step) }
+    if place?.step is some(step) { steps.push(step) }
     if place is none and not trial.could_rent_for(request) { draft.stranded.add(position) }
-    draft.offer_own_machine(trial, position, request.kind, place)
+    draft.offer_own_machine(self, position, request.kind, place)
   }
 
+  draft.steps = steps
   draft
 }
 
 // An idle machine that was taken in an earlier draft may be free in this one, and be better than
 // the starting one that's kept for a request. That leaves the starting one spare, so any rentals
 // are left to the next plan.
-fn Planner.take_idle_instead(edit self, position: Int, kind: Kind, kept: Offer) -> Step? {
-  (index, offer) = try @best_slot(kind.project, @estimates.build(kind))
+fn Planner.take_idle_instead(edit self, position: Int, request: Request, kept: Offer) -> Step? {
+  proved require @has_true_slots()
+
+  (index, offer) = try @best_slot(request.kind.project, @estimates.build(request.kind))
   if @slots[index].idle_machine is none or not @is_better(offer, kept) { return none }
   @rentals_left = 0
-  @put(position, kind.project, index, offer).step
+  @put(position, request, index, offer).step
 }
 
 // Whether a request from here on may still want a new machine that has been given out.
 fn Draft.may_be_contested(self, slots: [Slot], position: Int) -> Bool {
-  not @bookings.is_empty() or @new_machines.any(machine => {
+  @new_machines.any(machine => {
     not machine.is_spoken_for
       and not slots[machine.slot].projects.is_empty()
       and machine.last_request is some(last)
@@ -114,12 +237,14 @@ fn Draft.may_be_contested(self, slots: [Slot], position: Int) -> Bool {
 
 // Keeps a new machine for a request of its kind, unless the request has a better place.
 fn Draft.offer_own_machine(edit self, planner: Planner, position: Int, kind: Kind, place: Place?) {
-  index = @best_machine(planner, kind, place?.slot) else return
-  edit machine = @new_machines[index]
-  if place is some(given) and given.slot != machine.slot {
-    if planner.is_better(given.offer, machine.first_build) { return }
+  claim planner.speaks_for_one(kind, old @new_machines, @new_machines)
+  claim if @is_final { old @is_final and @spare_periods == old @spare_periods }
+  claim if @is_final and planner.is_rental(place, kind, old @spare_periods) {
+    planner.still_open_to(kind, old @new_machines) == 0
   }
 
+  index = @best_machine(planner, kind, place) else return
+  edit machine = @new_machines[index]
   machine.is_spoken_for = true
   if place is some(given) and given.slot == machine.slot and given.was_empty { return }
   if machine.kept_for is none { @spare_periods -= machine.first_build.cost() }
@@ -127,20 +252,43 @@ fn Draft.offer_own_machine(edit self, planner: Planner, position: Int, kind: Kin
   @is_final = false
 }
 
-// Of the machines that are still open to a kind, returns the best that the cap allows. A tie goes
-// to the one in the slot that the request was given, which saves a draft.
-fn Draft.best_machine(self, planner: Planner, kind: Kind, given: Int?) -> Int? {
+// Of the machines that are still open to a kind, returns the best that the cap allows, if it's as
+// good as the request's place. A tie goes to the one that it was given, which saves a draft.
+fn Draft.best_machine(self, planner: Planner, kind: Kind, place: Place?) -> Int? {
+  claim if result is some(index) { @new_machines.get(index)?.kind == kind }
+  claim if result is none and planner.is_rental(place, kind, @spare_periods) {
+    planner.still_open_to(kind, @new_machines) == 0
+  }
+
   var best: Int? = none, best_rank: (Moment, Bool)? = none
   for index, machine in @new_machines {
+    invariant (best is none) == (best_rank is none)
+    invariant if best is some(found) { @new_machines.get(found)?.kind == kind }
+    invariant if best is none and planner.is_rental(place, kind, @spare_periods) {
+      planner.still_open_to(kind, @new_machines[..index]) == 0
+    }
+
     if machine.is_spoken_for or machine.kind != kind { continue }
-    if machine.kept_for is none and not machine.first_build.fits(@spare_periods) { continue }
-    rank = (planner.score(machine.first_build), given != machine.slot)
+    offer = machine.first_build
+    if machine.kept_for is none and not offer.fits(@spare_periods) { continue }
+    is_elsewhere = place?.slot != machine.slot
+    if is_elsewhere and place is some(given) and planner.is_better(given.offer, offer) { continue }
+    rank = (planner.score(offer), is_elsewhere)
     if best_rank is some(to_beat) and to_beat <= rank { continue }
     best = index
     best_rank = rank
   }
 
   best
+}
+
+// Marks the machine that's booked for a request, and returns its first build. That's none if an
+// older request has taken the booking over, which makes another draft necessary.
+fn Draft.reach_booking(edit self, position: Int, kind: Kind) -> Offer? {
+  edit machine =
+    try @new_machines.first_where(each => each.kind == kind and each.kept_for == position)
+  machine.is_spoken_for = true
+  machine.first_build
 }
 
 fn Planner.is_better(self, offer: Offer, other: Offer) -> Bool {

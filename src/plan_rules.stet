@@ -62,14 +62,14 @@ pub spec fn Outlook.added_periods(self, step: Step) -> Int {
 }
 
 // How long a machine that's rented now is needed, to start, build a request cold and be released.
-pub spec fn Outlook.rental_end(self, request: Request) -> Moment {
-  @now + @estimates.startup() + @estimates.build(request.kind).cold + @policy.release_time
+pub spec fn Outlook.rental_end(self, kind: Kind) -> Moment {
+  @now + @estimates.startup() + @estimates.build(kind).cold + @policy.release_time
 }
 
 // Whether a step reserves its machine for all that a request needs.
 pub spec fn Outlook.reserves_for(self, step: Step, request: Request) -> Bool {
   match step {
-    :rent(kind, until) => kind == request.kind and until == @rental_end(request)
+    :rent(kind, until) => kind == request.kind and until == @rental_end(kind)
     :assign(_, name, until) => {
       machine = @fleet.machines.get(name) else return false
       build_time = @estimates.build(request.kind).of(machine.projects.has(request.kind.project))
@@ -90,7 +90,8 @@ pub spec fn Outlook.reserves_enough(self, step: Step, waiting: [Request]) -> Boo
 pub spec fn Outlook.is_fair(self, step: Step, waiting: [Request]) -> Bool {
   :refuse(position) = step else return true
   request = waiting.get(position) else return false
-  @expected_bill() + @fleet.terms.periods(@now, @rental_end(request)) > @fleet.terms.max_periods()
+  @expected_bill() + @fleet.terms.periods(@now, @rental_end(request.kind))
+    > @fleet.terms.max_periods()
 }
 
 // A machine is on its way until its start has taken twice as long as expected. After that, a new

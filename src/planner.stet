@@ -4,7 +4,7 @@
 // finish soonest, with a penalty for each period that this would add to the bill. Only what has to
 // happen now is returned. The rest is planned again when more is known. drafts.stet plays it again
 // if a new machine has to be kept for the kind of request that it was rented for.
-part drafts
+part drafts, draft_rules
 
 import ./estimates { BuildTimes, Estimates, expected_end }
 import ./fleet { Fleet, Machine }
@@ -50,7 +50,7 @@ type Offer {
 
 // Where a request was put, and what has to be done about that now.
 type Place {
-  slot: Int,
+  slot: Int?,       // none for a rental
   was_empty: Bool,  // The slot had no assets, and no build planned.
   offer: Offer,
   step: Step?,
@@ -117,6 +117,12 @@ pub fn plan(
         + _rest.entry_list().count(entry => is_on_its_way(entry.value, times, now))
       >= on_their_way(machines, times, now)
 
+    invariant every kind: Kind {
+      planner.slots_coming_for(kind) + _rest.entry_list()
+          .count(entry => entry.value.rented_for == kind and is_on_its_way(entry.value, times, now))
+        >= on_their_way_for(kind, machines, times, now)
+    }
+
     planner.add_machine(name, machine)
   }
 
@@ -172,12 +178,25 @@ spec fn is_fresh(outlook: Outlook, slot: Slot) -> Bool {
 
 spec fn Planner.fresh_slots(self) -> Int { @slots.count(slot => is_fresh(@outlook(), slot)) }
 
+spec fn is_coming(outlook: Outlook, kind: Kind, slot: Slot) -> Bool {
+  slot.rented_for == kind and slot.idle_machine is none and is_fresh(outlook, slot)
+}
+
+spec fn Planner.slots_coming_for(self, kind: Kind) -> Int {
+  @slots.count(slot => is_coming(@outlook(), kind, slot))
+}
+
 fn Planner.add_machine(edit self, name: Str, machine: Machine) {
   proved require @has_true_slots() and @fleet.machines.get(name) == machine
   claim @has_true_slots() and identical(@outlook(), (old self).outlook())
   claim old @spare_periods - @spare_periods
     == @outlook().expected_periods(machine) - machine.periods_committed(@fleet.terms, @now)
   claim @fresh_slots() >= (old self).fresh_slots() + Int(is_on_its_way(machine, @estimates, @now))
+  claim every kind: Kind {
+    @slots_coming_for(kind)
+      >= (old self).slots_coming_for(kind)
+        + Int(machine.rented_for == kind and is_on_its_way(machine, @estimates, @now))
+  }
 
   var slot = Slot {
     idle_machine: none,
@@ -316,6 +335,7 @@ fn Planner.place(edit self, position: Int, request: Request) -> Place? {
   claim @spare_periods == old @spare_periods or 0 <= @spare_periods < old @spare_periods
   claim @fresh_slots() >= (old self).fresh_slots() - 1
   claim if done is some(:rent(_, _)) { (old self).fresh_slots() == 0 }
+  claim if done is some(:rent(_, _)) { @is_rental(result, request.kind, old @spare_periods) }
   claim done is not some(:refuse(_))
   claim if done is none and (old @slots).all(slot => slot.idle_machine is not none) {
     identical(self, old self)
@@ -337,7 +357,7 @@ fn Planner.place(edit self, position: Int, request: Request) -> Place? {
     @slots.push(@new_rental())
     @book(@slots.size - 1, project, rental)
     return Place {
-      slot: @slots.size - 1,
+      slot: none,
       was_empty: true,
       offer: rental,
       step: :rent(request.kind, rental.until),
@@ -345,13 +365,26 @@ fn Planner.place(edit self, position: Int, request: Request) -> Place? {
   }
 
   (index, chosen) = try best
-  @put(position, project, index, chosen)
+  @put(position, request, index, chosen)
 }
 
-fn Planner.put(edit self, position: Int, project: Str, index: Int, offer: Offer) -> Place {
+fn Planner.put(edit self, position: Int, request: Request, index: Int, offer: Offer) -> Place {
+  proved require @has_true_slots()
+  proved require @is_offered(index, offer, request.kind.project, @estimates.build(request.kind))
+  claim @has_true_slots() and identical(@outlook(), (old self).outlook())
+  claim @spare_periods == old @spare_periods or 0 <= @spare_periods < old @spare_periods
+  claim @fresh_slots() >= (old self).fresh_slots() - 1
+  claim (result.step is none) == ((old @slots)[index].idle_machine is none)
+  claim if result.step is some(step) {
+    step is :assign(at, _, _)
+      and at == position
+      and @outlook().reserves_for(step, request)
+      and @outlook().added_periods(step) == old @spare_periods - @spare_periods
+  }
+
   idle_machine = @slots[index].idle_machine.take()
   was_empty = @slots[index].projects.is_empty()
-  @book(index, project, offer)
+  @book(index, request.kind.project, offer)
   Place {
     slot: index,
     was_empty,

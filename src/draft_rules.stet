@@ -1,0 +1,82 @@
+// The terms that the claims in drafts.stet use.
+part of planner
+
+// What `plan` claims of its assignments and rentals, in terms of the slots.
+spec fn Planner.allows(self, steps: [Step], waiting: [Request]) -> Bool {
+  added = steps.sum(step => @outlook().added_periods(step))
+  is_in_order(steps, waiting.size)
+    and (every step in steps {
+      step is not :refuse(_) and @outlook().reserves_enough(step, waiting)
+    })
+    and (added == 0 or added <= @spare_periods)
+    and steps.count(step => step is :rent(_, _)) <= max(waiting.size - @fresh_slots(), 0)
+}
+
+// Whether a machine is starting for a kind of request, and is as good for it as a rental.
+spec fn Planner.is_coming_for(self, kind: Kind, machine: NewMachine) -> Bool {
+  rental = @outlook().rental_end(kind)
+  periods = @fleet.terms.periods(@now, rental)
+  machine.kind == kind
+    and not machine.is_ready
+    and machine.first_build.build_time == @estimates.build(kind).cold
+    and machine.first_build.set_aside >= 0
+    and machine.first_build.more_periods <= periods
+    and @score(machine.first_build)
+      <= @now + @estimates.startup() + @estimates.build(kind).cold + @policy.patience * periods
+}
+
+// Each booking is for a request from `start` on, and reserves what that needs.
+spec fn are_sound(
+  outlook: Outlook,
+  bookings: Map<Int, Booking>,
+  waiting: [Request],
+  start: Int,
+) -> Bool {
+  every position, booking in bookings {
+    start <= position
+      and waiting.get(position) is some(request)
+      and if booking.step is some(step) {
+        step is :assign(at, _, _) and at == position and outlook.reserves_for(step, request)
+      }
+  }
+}
+
+spec fn booked_periods(outlook: Outlook, bookings: Map<Int, Booking>) -> Int {
+  bookings.values().sum(booking => if booking.step is some(step) {
+    max(outlook.added_periods(step), 0)
+  } else {
+    0
+  })
+}
+
+spec fn Planner.machines_coming_for(self, kind: Kind, new_machines: [NewMachine]) -> Int {
+  new_machines.count(machine => @is_coming_for(kind, machine))
+}
+
+spec fn Planner.still_open_to(self, kind: Kind, new_machines: [NewMachine]) -> Int {
+  new_machines.count(machine => @is_coming_for(kind, machine) and not machine.is_spoken_for)
+}
+
+// At most one more machine is spoken for, and it's of this kind.
+spec fn Planner.speaks_for_one(
+  self,
+  kind: Kind,
+  before: [NewMachine],
+  after: [NewMachine],
+) -> Bool {
+  every each: Kind {
+    @machines_coming_for(each, after) == @machines_coming_for(each, before)
+      and @still_open_to(each, after) >= @still_open_to(each, before) - Int(each == kind)
+  }
+}
+
+// Whether a place is a rental that the spare periods pay for.
+spec fn Planner.is_rental(self, place: Place?, kind: Kind, spare_periods: Int) -> Bool {
+  cold = @estimates.build(kind).cold
+  place is some(given)
+    and given.slot is none
+    and given.offer.build_time == cold
+    and given.offer.ends_at == @now + @estimates.startup() + cold
+    and given.offer.more_periods == @fleet.terms.periods(@now, @outlook().rental_end(kind))
+    and given.offer.more_periods <= spare_periods
+}
