@@ -253,14 +253,15 @@ fn Draft.offer_own_machine(edit self, planner: Planner, position: Int, kind: Kin
 }
 
 // Of the machines that are still open to a kind, returns the best that the cap allows, if it's as
-// good as the request's place. A tie goes to the one that it was given, which saves a draft.
+// good as the request's place. A tie goes to one that's ready, and then to the one that it was
+// given, which saves a draft.
 fn Draft.best_machine(self, planner: Planner, kind: Kind, place: Place?) -> Int? {
   claim if result is some(index) { @new_machines.get(index)?.kind == kind }
   claim if result is none and planner.is_rental(place, kind, @spare_periods) {
     planner.still_open_to(kind, @new_machines) == 0
   }
 
-  var best: Int? = none, best_rank: (Moment, Bool)? = none
+  var best: Int? = none, best_rank: (Moment, Bool, Bool)? = none
   for index, machine in @new_machines {
     invariant (best is none) == (best_rank is none)
     invariant if best is some(found) { @new_machines.get(found)?.kind == kind }
@@ -273,7 +274,7 @@ fn Draft.best_machine(self, planner: Planner, kind: Kind, place: Place?) -> Int?
     if machine.kept_for is none and not offer.fits(@spare_periods) { continue }
     is_elsewhere = place?.slot != machine.slot
     if is_elsewhere and place is some(given) and planner.is_better(given.offer, offer) { continue }
-    rank = (planner.score(offer), is_elsewhere)
+    rank = (planner.score(offer), not machine.is_ready, is_elsewhere)
     if best_rank is some(to_beat) and to_beat <= rank { continue }
     best = index
     best_rank = rank

@@ -277,6 +277,14 @@ test "the oldest of a machine's own requests has first choice" {
   expect steps(machines, ["moon", "kart", "kart", "kart"], 4m, max_rentals: 0) == "1 on new"
 }
 
+test "the oldest request takes its ready machine over one that's only due" {
+  var machines = empty_fleet()
+  add_starting(edit machines, "due", rented_for: "kart")
+  add_new(edit machines, "ready", rented_for: "kart")
+  expect steps(machines, ["kart", "kart"], 3m) == "0 on ready"
+  expect steps(machines, ["kart", "moon"], 3m) == "0 on ready"
+}
+
 test "a request may rent again once its machine is late, which is still kept if it comes" {
   var machines = empty_fleet()
   add_starting(edit machines, "late", rented_for: "kart")
