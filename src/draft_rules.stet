@@ -41,6 +41,10 @@ spec fn are_sound(
   }
 }
 
+spec fn has_step(bookings: Map<Int, Booking>) -> Bool {
+  any _, booking in bookings { booking.step is not none }
+}
+
 spec fn booked_periods(outlook: Outlook, bookings: Map<Int, Booking>) -> Int {
   bookings.values().sum(booking => if booking.step is some(step) {
     max(outlook.added_periods(step), 0)
@@ -79,4 +83,19 @@ spec fn Planner.is_rental(self, place: Place?, kind: Kind, spare_periods: Int) -
     and given.offer.ends_at == @now + @estimates.startup() + cold
     and given.offer.more_periods == @fleet.terms.periods(@now, @outlook().rental_end(kind))
     and given.offer.more_periods <= spare_periods
+}
+
+spec fn Planner.is_all_idle(self) -> Bool { @slots.all(slot => slot.idle_machine is not none) }
+
+spec fn Planner.has_no_slot_for(self, request: Request) -> Bool {
+  every slot in @slots {
+    not @can_afford(@offer(slot, request.kind.project, @estimates.build(request.kind)))
+  }
+}
+
+// If every machine is idle, doing nothing means that the cap lets none of them build any request.
+spec fn Planner.misses_no_build(self, steps: [Step], waiting: [Request]) -> Bool {
+  if @is_all_idle() and steps.is_empty() {
+    every request in waiting { @has_no_slot_for(request) }
+  }
 }

@@ -32,7 +32,7 @@ type Draft {
 // Returns the assignments and rentals of the last draft.
 fn Planner.settle(self, waiting: [Request]) -> List<Step> {
   proved require @has_true_slots()
-  claim @allows(result, waiting)
+  claim @allows(result, waiting) and @misses_no_build(result, waiting)
   claim every kind: Kind {
     rentals_for(kind, result) <= max(requests_for(kind, waiting) - @slots_coming_for(kind), 0)
   }
@@ -43,7 +43,7 @@ fn Planner.settle(self, waiting: [Request]) -> List<Step> {
 
   // Each round keeps another machine, moves one to an older request or gives one up for good.
   loop {
-    invariant @allows(draft.steps, waiting)
+    invariant @allows(draft.steps, waiting) and @misses_no_build(draft.steps, waiting)
     invariant every kind: Kind {
       @machines_coming_for(kind, draft.new_machines) >= @slots_coming_for(kind)
     }
@@ -103,6 +103,9 @@ fn Planner.book_kept(
   claim booked_periods(@outlook(), result) <= old @spare_periods - @spare_periods
   claim @spare_periods == old @spare_periods or 0 <= @spare_periods < old @spare_periods
   claim @fresh_slots() + result.size >= (old self).fresh_slots()
+  claim if (old self).is_all_idle() and not has_step(result) {
+    result.is_empty() and identical(self, old self)
+  }
 
   var bookings = Map<Int, Booking>()
   for machine in new_machines {
@@ -111,6 +114,9 @@ fn Planner.book_kept(
     invariant booked_periods(@outlook(), bookings) <= old @spare_periods - @spare_periods
     invariant @spare_periods == old @spare_periods or 0 <= @spare_periods < old @spare_periods
     invariant @fresh_slots() + bookings.size >= (old self).fresh_slots()
+    invariant if (old self).is_all_idle() and not has_step(bookings) {
+      bookings.is_empty() and identical(self, old self)
+    }
 
     position = machine.kept_for else continue
     request = waiting[position]
@@ -129,7 +135,7 @@ fn Planner.book_kept(
 
 fn Planner.draft(self, waiting: [Request], take new_machines: List<NewMachine>) -> Draft {
   proved require @has_true_slots()
-  claim @allows(result.steps, waiting)
+  claim @allows(result.steps, waiting) and @misses_no_build(result.steps, waiting)
   claim every kind: Kind {
     @machines_coming_for(kind, result.new_machines) == @machines_coming_for(kind, old new_machines)
   }
@@ -167,6 +173,12 @@ fn Planner.draft(self, waiting: [Request], take new_machines: List<NewMachine>) 
 
     invariant every kind: Kind {
       @machines_coming_for(kind, draft.new_machines) == @machines_coming_for(kind, old new_machines)
+    }
+
+    invariant if @is_all_idle() and steps.is_empty() and not has_step(bookings) {
+      bookings.is_empty()
+        and identical(trial, self)
+        and every earlier in waiting[..position] { @has_no_slot_for(earlier) }
     }
 
     invariant if draft.is_final { trial.spare_periods <= draft.spare_periods }

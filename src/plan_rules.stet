@@ -94,6 +94,15 @@ pub spec fn Outlook.is_fair(self, step: Step, waiting: [Request]) -> Bool {
     > @fleet.terms.max_periods()
 }
 
+// Whether the cap lets an idle machine build a request now: in time that's committed already, or
+// else within the cap.
+pub spec fn Outlook.could_build(self, machine: Machine, request: Request) -> Bool {
+  build_time = @estimates.build(request.kind).of(machine.projects.has(request.kind.project))
+  periods = @fleet.terms.periods(machine.rented_at, @now + build_time + @policy.release_time)
+  periods <= machine.periods_committed(@fleet.terms, @now)
+    or @expected_bill() - @expected_periods(machine) + periods <= @fleet.terms.max_periods()
+}
+
 // A machine is on its way until its start has taken twice as long as expected. After that, a new
 // one is expected sooner.
 pub spec fn is_on_its_way(machine: Machine, times: Estimates, now: Moment) -> Bool {

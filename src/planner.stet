@@ -98,6 +98,15 @@ pub fn plan(
   // A request is only refused if the cap has no room to rent a machine for it.
   claim every step in result { outlook.is_fair(step, waiting) }
 
+  // Nor is any refused while an idle machine could build one, whatever that was rented for.
+  claim if result.any(step => step is :refuse(_)) {
+    every request in waiting {
+      every _, machine in machines.machines {
+        machine.state is not :idle(_) or not outlook.could_build(machine, request)
+      }
+    }
+  }
+
   var planner = Planner {
     fleet: machines,
     estimates: times,
@@ -121,6 +130,12 @@ pub fn plan(
       planner.slots_coming_for(kind) + _rest.entry_list()
           .count(entry => entry.value.rented_for == kind and is_on_its_way(entry.value, times, now))
         >= on_their_way_for(kind, machines, times, now)
+    }
+
+    invariant every other, held in machines.machines {
+      _rest.has(other)
+        or held.state is not :idle(_)
+        or planner.slots.any(slot => slot.idle_machine == other)
     }
 
     planner.add_machine(name, machine)
@@ -164,6 +179,7 @@ spec fn Planner.has_true_slots(self) -> Bool {
         and slot.rented_at == machine.rented_at
         and slot.free_at == @now
         and slot.projects == machine.projects
+        and slot.periods == machine.periods_committed(@fleet.terms, @now)
         and slot.periods + slot.set_aside == @outlook().expected_periods(machine)
     }
   }
@@ -197,6 +213,9 @@ fn Planner.add_machine(edit self, name: Str, machine: Machine) {
       >= (old self).slots_coming_for(kind)
         + Int(machine.rented_for == kind and is_on_its_way(machine, @estimates, @now))
   }
+
+  claim (old @slots).is_prefix_of(@slots)
+  claim if machine.state is :idle(_) { @slots.last()?.idle_machine == name }
 
   var slot = Slot {
     idle_machine: none,
@@ -308,12 +327,19 @@ proof fn fresh_is_no_dearer(outlook: Outlook, slot: Slot, cold: Duration) {
 fn Planner.best_slot(self, project: Text, times: BuildTimes) -> (Int, Offer)? {
   claim if result is some((index, offer)) { @is_offered(index, offer, project, times) }
   claim if @slots.any(slot => is_fresh(@outlook(), slot)) { @beats_rental(result, times) }
+  claim if result is none {
+    every slot in @slots { not @can_afford(@offer(slot, project, times)) }
+  }
 
   var best: (Int, Offer)? = none, best_rank: (Moment, Duration, Int)? = none
   for index, slot in @slots {
     invariant best_rank.map(rank => rank.0) == best.map(((_, chosen)) => @score(chosen))
     invariant if @slots[..index].any(each => is_fresh(@outlook(), each)) {
       @beats_rental(best, times)
+    }
+
+    invariant if best is none {
+      every each in @slots[..index] { not @can_afford(@offer(each, project, times)) }
     }
 
     offer = @offer(slot, project, times)
@@ -338,7 +364,7 @@ fn Planner.place(edit self, position: Int, request: Request) -> Place? {
   claim if done is some(:rent(_, _)) { @is_rental(result, request.kind, old @spare_periods) }
   claim done is not some(:refuse(_))
   claim if done is none and (old @slots).all(slot => slot.idle_machine is not none) {
-    identical(self, old self)
+    identical(self, old self) and @has_no_slot_for(request)
   }
 
   claim if done is some(step) {
