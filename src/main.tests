@@ -87,6 +87,14 @@ test "machines start and build at the same time, while requests and reports keep
   })
 }
 
+test "a build of another project at the end of a surge gets the machine that it rented" {
+  with_cloud(() => {
+    result = run_command(usual, input: "build a moon\nbuild b moon\nbuild c moon\nbuild d kart\n")
+    expect machines_given("start").size == 2 and calls().contains("build 2 d kart")
+    expect fields(result.stdout, "building", "warm") == "false false true true"
+  })
+}
+
 test "a build that runs past the cap and every timeout is left to finish, and billed" {
   with_cloud(() => {
     Exec.register("cloud", taking(5h), ["build"])

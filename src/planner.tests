@@ -304,6 +304,9 @@ test "a request doesn't wait for its own machine while a better one stands idle"
   add_idle(edit machines, "old")
   add_starting(edit machines, "new", rented_for: "moon/quick", time: 49m)
   expect steps(machines, ["moon", "kart", "moon/quick"], 50m) == "2 on old"
+
+  // Nothing is rented until the machine that this leaves spare has been planned for.
+  expect steps(machines, ["moon", "kart", "moon/quick", "farm"], 50m) == "2 on old"
 }
 
 test "a machine isn't kept if that leaves an older request no way to be built" {
