@@ -1,23 +1,12 @@
 # Notes
 
 ## Open questions
-SPEC.md is a brief, so these were decided without the owner.
-
-1. **What does the spending cap cover?** Here it's a total for one run of the worker, and a restart
-   begins a new one. A separate limit on machines holds down the spending in any one period.
-2. **May the bill pass the cap?** A busy machine is never retired, so a build that runs longer than
-   its estimate can begin a period that the cap doesn't cover. So can a slow start or release. The
-   work is left to finish, the period is reported, and nothing more is bought. Once such a period is
-   expected, its money isn't spent on anything else.
-3. **When does billing begin and end?** From the order to start a machine until the provider confirms
-   its release. A failed start is billed too, unless the provider says that it made no machine.
-4. **What does a drain do with requests that are still waiting?** It cancels them, and says so.
-   Running builds finish. The end of the input is gentler: every request is served first.
-5. **Does a rented machine belong to the request that justified it?** Here it doesn't. An older request
-   that was content to wait may take it, and the later one may then rent another. So two builds of one
-   project, followed by one of another, rent three machines by default, where the first plan had two.
-   Rule 3 is read as "never more machines on their way than requests waiting". Holding a machine for
-   its request would save some periods, but would let that request go ahead of older ones.
+1. **Which gives way when rules 7 and 8 clash?** Near the cap, keeping a ready machine can leave an
+   older request no way to be built. Here the older request gets the machine. The request that rented
+   it then waits, is answered `over_cap`, or rents another if its build is cheap enough to fit.
+2. **May a request that passed over its own machine rent another?** Here it may. If it chooses to
+   wait for a warm machine, its own goes to another project. Should that wait turn out longer than
+   planned, it's weighed against a rental like any other.
 
 ## Rules that must always hold
 1. My build is never cut short to save money.
@@ -27,15 +16,32 @@ SPEC.md is a brief, so these were decided without the owner.
 4. The reported cost is the price of every period that was begun, no more and no less.
 5. When the worker has drained, we aren't paying for any machine, even one that started late.
 6. Every request gets exactly one answer, even if its machine is lost.
+7. I never pay for a second machine because a request for another project or target took the first.
+8. Keeping a machine for one request never leaves it idle while another would use it, and never gets a
+   request refused.
 
 ## Other rules
+- The cap is a total for one run of the worker, and a restart begins a new one. A separate limit on
+  machines holds down the spending in any one period.
+- A build, a start or a release that runs longer than its estimate can begin a period that the cap
+  doesn't cover. The work is left to finish, the period is reported, and nothing more is bought. Once
+  such a period is expected, its money isn't spent on anything else.
+- A machine is billed from the order to start it until the provider confirms its release. A failed
+  start is billed too, unless the provider says that it made no machine.
+- A drain cancels the requests that are waiting, and says so. Running builds finish. At the end of the
+  input, every request is served first.
 - Requests are planned oldest first. A later one only goes ahead on a machine that the earlier ones
-  passed over.
+  passed over, or on one that's kept for it.
+- A new machine is kept for the project and target of the request that justified it, and the oldest
+  of those requests has first choice. Any other may wait for that first build to end, or rent.
+- A machine is only kept for its first build, and only while a waiting request of its own wants it.
+  If they all have a better place, such as a warm machine that will soon be free, it's anyone's. Of
+  two machines for one request, only the better is kept.
 - An estimate is the median of the last five successes, and lasts only for this run. Something that's
   overdue is expected to take as long again as it's late. A release is expected to take
   `--release-time` from now, until it has ended.
-- A machine counts as on its way until its start has taken twice as long as expected. After that, a
-  request may rent another.
+- A machine counts as on its way until its start has taken twice as long as expected. After that, or
+  if the start fails, its request may rent another.
 - A machine holds the assets of the last `--projects-per-machine` projects that it built successfully.
 - An idle machine is kept until `--release-time` before its period ends.
 - A request is answered `over_cap` once no work is in hand and the cap leaves no way to build it. The
