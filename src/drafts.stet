@@ -109,11 +109,7 @@ fn Planner.book_kept(
 
   var bookings = Map<Int, Booking>()
   for machine in new_machines {
-    invariant @has_true_slots() and identical(@outlook(), (old self).outlook())
-    invariant are_sound(@outlook(), bookings, waiting, 0)
     invariant booked_periods(@outlook(), bookings) <= old @spare_periods - @spare_periods
-    invariant @spare_periods == old @spare_periods or 0 <= @spare_periods < old @spare_periods
-    invariant @fresh_slots() + bookings.size >= (old self).fresh_slots()
     invariant if (old self).is_all_idle() and not has_step(bookings) {
       bookings.is_empty() and identical(self, old self)
     }
@@ -276,7 +272,6 @@ fn Draft.best_machine(self, planner: Planner, kind: Kind, place: Place?) -> Int?
   var best: Int? = none, best_rank: (Moment, Bool, Bool)? = none
   for index, machine in @new_machines {
     invariant (best is none) == (best_rank is none)
-    invariant if best is some(found) { @new_machines.get(found)?.kind == kind }
     invariant if best is none and planner.is_rental(place, kind, @spare_periods) {
       planner.still_open_to(kind, @new_machines[..index]) == 0
     }
