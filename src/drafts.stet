@@ -11,7 +11,6 @@ type NewMachine {
   kind: Kind,
   is_ready: Bool,
   first_build: Offer,
-  last_request: Int?,  // the youngest of its kind
   kept_for: Int? = none,
   is_spoken_for: Bool = false,  // by a request of its kind that this draft has reached
 }
@@ -38,7 +37,7 @@ fn Planner.settle(self, waiting: [Request]) -> List<Step> {
   }
 
   if not @can_act_now() { return [] }
-  var draft = @draft(waiting, @new_machines(waiting))
+  var draft = @draft(waiting, @new_machines())
   stranded_anyway = draft.stranded
 
   // Each round keeps another machine, moves one to an older request or gives one up for good.
@@ -64,7 +63,7 @@ fn Planner.settle(self, waiting: [Request]) -> List<Step> {
   }
 }
 
-fn Planner.new_machines(self, waiting: [Request]) -> List<NewMachine> {
+fn Planner.new_machines(self) -> List<NewMachine> {
   claim every kind: Kind {
     @machines_coming_for(kind, result) >= @slots_coming_for(kind)
   }
@@ -84,7 +83,6 @@ fn Planner.new_machines(self, waiting: [Request]) -> List<NewMachine> {
       kind,
       is_ready: slot.idle_machine is not none,
       first_build: @offer(slot, kind.project, times),
-      last_request: waiting.find_last_where(request => request.kind == kind),
     })
   }
 
@@ -151,7 +149,7 @@ fn Planner.draft(self, waiting: [Request], take new_machines: List<NewMachine>) 
   var trial = copy self
   var bookings = trial.book_kept(waiting, new_machines)
   var draft = Draft { new_machines, spare_periods: trial.spare_periods }
-  var steps = List<Step>()
+  var steps = List<Step>(), contender = -1
   for position, request in waiting {
     invariant trial.has_true_slots() and identical(trial.outlook(), @outlook())
     invariant is_in_order(steps, position) and are_sound(@outlook(), bookings, waiting, position)
@@ -191,10 +189,10 @@ fn Planner.draft(self, waiting: [Request], take new_machines: List<NewMachine>) 
       ) or not draft.is_final
     }
 
-    if not trial.can_act_now()
-        and bookings.is_empty()
-        and not draft.may_be_contested(trial.slots, position) {
-      break
+    // With nothing more to do now, the queue is only played on for those who may want their
+    // machine.
+    if position > contender and bookings.is_empty() and not trial.can_act_now() {
+      contender = position + (draft.find_contender(trial.slots, waiting[position..]) else break)
     }
 
     if bookings.swap_remove(position) is some(booking) {
@@ -233,14 +231,15 @@ fn Planner.take_idle_instead(edit self, position: Int, request: Request, kept: O
   @put(position, request, index, offer).step
 }
 
-// Whether a request from here on may still want a new machine that has been given out.
-fn Draft.may_be_contested(self, slots: [Slot], position: Int) -> Bool {
-  @new_machines.any(machine => {
-    not machine.is_spoken_for
-      and not slots[machine.slot].projects.is_empty()
-      and machine.last_request is some(last)
-      and last >= position
-  })
+// Finds the first request of a kind whose new machine has been given to another.
+fn Draft.find_contender(self, slots: [Slot], rest: [Request]) -> Int? {
+  var kinds = Set<Kind>()
+  for machine in @new_machines {
+    is_taken = not slots[machine.slot].projects.is_empty()
+    if is_taken and not machine.is_spoken_for { kinds.add(machine.kind) }
+  }
+
+  if kinds.is_empty() { none } else { rest.find_where(request => kinds.has(request.kind)) }
 }
 
 // Keeps a new machine for a request of its kind, unless the request has a better place.

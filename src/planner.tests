@@ -215,6 +215,12 @@ test "a new machine is kept from an older request for another project or target"
   expect steps(machines, [other, "moon", "moon"], 3m, max_rentals: 0) == "1 on new"
 }
 
+test "a machine is kept for its request however far back that is" {
+  var machines = empty_fleet(max_machines: 1)
+  add_new(edit machines, "new", rented_for: "kart")
+  expect steps(machines, List.filled(1000, "moon"[..]) + ["kart"[..]], 3m) == "1000 on new"
+}
+
 test "an older request can wait behind a kept machine's first build, rather than rent" {
   var machines = empty_fleet()
   add_starting(edit machines, "new", rented_for: "moon/quick")
