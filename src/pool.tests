@@ -485,3 +485,22 @@ test "the order of a surge doesn't change how many machines it rents" (surge: Su
   needed = cloud.Project.all.sum(project => surge.count(each => each == project).ceil_div(3))
   expect report.machines.starts == needed and report.builds.cold == needed
 }
+
+test "keeping a machine doesn't use up the time that a later request needed" {
+  // The cap pays for two machines. Taken in turn, these builds just fit in their hour.
+  projects: List<cloud.Project> = [
+    :moon,
+    :moon,
+    :kart,
+    :moon,
+    :moon,
+    :moon,
+    :farm,
+    :farm,
+    :moon,
+    :kart,
+  ]
+  day = projects.map(project => Arrival { gap: 0, project, count: 1 })
+  report = run_day(small_pool(4, 6, 2, true), day, [], false).pool.report(at(24h))
+  expect report.outcomes == events.Outcomes { succeeded: 10 } and report.cost == 4
+}
