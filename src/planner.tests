@@ -399,3 +399,73 @@ test "whatever the fleet and the queue, keeping a machine does no harm" (seed: u
     }
   }
 }
+
+// Ends the builds that are due, and releases each idle machine whose period is over.
+fn pass_time(edit machines: Fleet, times: Estimates, now: Moment) {
+  for name, machine in copy machines.machines {
+    match machine.state {
+      :busy(build) if now >= build.began_at + times.build(build.request.kind).of(build.is_warm) => {
+        _ = machines.end_build(name, true, now, 1m)
+      }
+      :idle(since) if now >= machines.terms.paid_until(machine.rented_at, since) => {
+        machines.retire(name, now)
+        machines.mark_releasing(name)
+        _ = machines.mark_released(name, now)
+      }
+      else => {}
+    }
+  }
+}
+
+// Follows the plans until the queue is empty, with every build on time, and returns the ids that
+// are refused.
+fn refusals(take machines: Fleet, take waiting: List<Request>, times: Estimates) -> Set<Text> {
+  policy = Policy { patience: 10m, release_time: 1m }
+  var refused = Set<Text>(), now = at(1h)
+  while not waiting.is_empty() {
+    for step in reverse plan(waiting, machines, times, policy, 99, now) {
+      match step {
+        :assign(position, name, until) => {
+          expect machines.assign(name, waiting.remove(position), now, until) is not none
+        }
+        :refuse(position) => refused.add(waiting.remove(position).id)
+        :rent(_, _) => panic("the cap is spent")
+      }
+    }
+
+    now += 1m
+    pass_time(edit machines, times, now)
+  }
+
+  refused
+}
+
+// A plan can't foresee all that follows from a later rental, or from a later target that warms a
+// machine for an earlier one. So the cap is spent here, and each project has one target.
+test "whoever would be built if no machine were kept is still built" (seed: u32) {
+  var rng = random.new(seed)
+  kinds = ["moon", "kart", "farm", "dice"].map(name => kind_of(name))
+  for _ in 0..10 {
+    var times = Estimates.new(Guesses { startup: 3m, warm: 5m, cold: 15m })
+    for kind in kinds { times.add_build(kind, false, 3m * (1 + rng.below(10))) }
+
+    // The same machines, with and without the kinds that they were rented for.
+    count = 1 + rng.below(4)
+    var keeping = empty_fleet(billing.Money.units(10_000 * count))
+    var plain = copy keeping
+    for number in 0..count {
+      name = "m{number}"
+      rented_at = at(57m - 1m * rng.below(30))
+      expect keeping.rent(name, rented_at, rented_at, kinds[rng.below(kinds.size)])
+      expect plain.rent(name, rented_at, rented_at)
+      keeping.mark_ready(name, at(1h), 1m)
+      plain.mark_ready(name, at(1h), 1m)
+    }
+
+    waiting = List.filled_by(2 + rng.below(14), number => {
+      Request { id: "r{number}", kind: kinds[rng.below(kinds.size)], queued_at: at(0s) }
+    })
+
+    expect refusals(plain, waiting, times).has_all(refusals(keeping, waiting, times))
+  }
+}
