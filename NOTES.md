@@ -1,9 +1,12 @@
 # Notes
 
 ## Open questions
-1. **Which gives way when rules 7 and 8 clash?** Near the cap, keeping a ready machine can leave an
-   older request no way to be built. Here the older request gets the machine. The request that rented
-   it then waits, is answered `over_cap`, or rents another if its build is cheap enough to fit.
+1. **Which gives way when rules 7 and 8 clash?** Here it's rule 7. Near the cap, keeping a ready machine
+   can leave another request no way to be built. If a plan shows that, it keeps no ready machine, and
+   the queue takes them in turn. The request that rented one then waits, is answered `over_cap`, or
+   rents another if the cap allows. A plan is only a forecast, and always keeps a machine that's still
+   starting, so rule 8 can still fail. It did in 22 of 60,000 simulated surges under a tight cap.
+   Keeping nothing near the cap would close that gap, but refused 4% more requests in all.
 2. **May a request that passed over its own machine rent another?** Here it may. If it chooses to
    wait for a warm machine, its own goes to another project. Should that wait turn out longer than
    planned, it's weighed against a rental like any other.

@@ -23,7 +23,7 @@ type Draft {
   // What the cap has left for more first builds, which get their money before the queue does.
   spare_periods: Int = 0,
   steps: List<Step> = [],
-  // The requests that the cap leaves no way to build.
+  // The requests that the cap leaves no way to build, as far as the queue was played.
   stranded: Set<Int> = Set(),
   is_final: Bool = true,
 }
@@ -38,9 +38,8 @@ fn Planner.settle(self, waiting: [Request]) -> List<Step> {
 
   if not @can_act_now() { return [] }
   var draft = @draft(waiting, @new_machines())
-  stranded_anyway = draft.stranded
 
-  // Each round keeps another machine, moves one to an older request or gives one up for good.
+  // Each round keeps another machine, moves one to an older request or gives up the ready ones.
   loop {
     invariant @allows(draft.steps, waiting) and @misses_no_build(draft.steps, waiting)
     invariant every kind: Kind {
@@ -55,8 +54,10 @@ fn Planner.settle(self, waiting: [Request]) -> List<Step> {
     }
 
     if draft.is_final {
-      index = draft.costs_a_build(stranded_anyway) else return draft.steps
-      _ = draft.new_machines.remove(index)
+      if not @costs_a_build(waiting, draft.new_machines) { return draft.steps }
+
+      // One that's starting stays kept, or its request could rent another while it's on its way.
+      draft.new_machines.retain(machine => not machine.is_ready)
     }
 
     draft = @draft(waiting, draft.new_machines)
@@ -127,7 +128,12 @@ fn Planner.book_kept(
   bookings
 }
 
-fn Planner.draft(self, waiting: [Request], take new_machines: List<NewMachine>) -> Draft {
+fn Planner.draft(
+  self,
+  waiting: [Request],
+  take new_machines: List<NewMachine>,
+  plays_all: Bool = false,
+) -> Draft {
   proved require @has_true_slots()
   claim @allows(result.steps, waiting) and @misses_no_build(result.steps, waiting)
   claim every kind: Kind {
@@ -191,7 +197,7 @@ fn Planner.draft(self, waiting: [Request], take new_machines: List<NewMachine>) 
 
     // With nothing more to do now, the queue is only played on for those who may want their
     // machine.
-    if position > contender and bookings.is_empty() and not trial.can_act_now() {
+    if not plays_all and position > contender and bookings.is_empty() and not trial.can_act_now() {
       contender = position + (draft.find_contender(trial.slots, waiting[position..]) else break)
     }
 
@@ -302,11 +308,12 @@ fn Planner.is_better(self, offer: Offer, other: Offer) -> Bool {
   (@score(offer), offer.build_time) < (@score(other), other.build_time)
 }
 
-// Returns a ready machine that's kept ahead of an older request, which the cap now leaves no way to
-// build. One that's starting can stay kept, since nothing is refused until it's ready.
-fn Draft.costs_a_build(self, stranded_anyway: Set<Int>) -> Int? {
-  oldest = try @stranded.difference(stranded_anyway).keys().min()
-  @new_machines.find_where(machine => {
-    machine.is_ready and machine.kept_for is some(position) and position > oldest
-  })
+// Whether a ready machine is kept, and the cap leaves no way to build a request that would be built
+// if none were.
+fn Planner.costs_a_build(self, waiting: [Request], new_machines: [NewMachine]) -> Bool {
+  proved require @has_true_slots()
+
+  if not new_machines.any(each => each.is_ready and each.kept_for is not none) { return false }
+  stranded = @draft(waiting, new_machines, plays_all: true).stranded
+  not (stranded.is_empty() or @draft(waiting, [], plays_all: true).stranded.has_all(stranded))
 }

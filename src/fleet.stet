@@ -30,6 +30,7 @@ pub data Lease { from: Moment, to: Moment }
 pub type Fleet {
   pub readonly terms: Terms,
   pub readonly limits: Limits,
+  // In the order that they came. That breaks a plan's ties, so the next plan has to see it too.
   pub readonly machines: Map<Text, Machine> = Map(),
   pub readonly leases: List<Lease> = [],
   // The periods of those leases.
@@ -232,7 +233,7 @@ pub fn Fleet.cancel_rental(edit self, name: Str) {
   require @machines.get(name)?.state is some(:starting)
   claim only_changes(name, old self, self) and @leases == old @leases
 
-  _ = @machines.swap_remove(name)
+  @machines.retain((held, _) => held != name)
 }
 
 pub fn Fleet.mark_releasing(edit self, name: Str) {
@@ -256,9 +257,45 @@ pub fn Fleet.mark_released(edit self, name: Str, now: Moment) -> Int {
   // A release neither adds to the bill nor takes from it.
   claim @periods_begun(now) == (old self).periods_begun(now)
 
-  machine = @machines.swap_remove(name) else panic("the machine is held")
+  machine = copy @machines[name]
+  @machines.retain((held, _) => held != name)
   periods = @terms.periods(machine.rented_at, now)
   @leases.push(Lease { from: machine.rented_at, to: now })
   @settled += periods
+  spec before = (old @machines).entry_list()
+  spec terms = @terms
+  proof leaves_one_out(terms, before, name, now)
+  prove identical(@machines.entry_list(), before.filter(entry => entry.key != name))
+  prove every at, entry in before {
+    every earlier in 0..at { before[earlier].key != entry.key }
+  }
+
+  prove before
+      .first_where(entry => entry.key == name)
+      .map(entry => terms.periods(entry.value.rented_at, now))
+    == periods
+  prove @machines.entry_list().sum(entry => terms.periods(entry.value.rented_at, now)) + periods
+    == before.sum(entry => terms.periods(entry.value.rented_at, now))
+  prove @machines.values().sum(each => terms.periods(each.rented_at, now)) + periods
+    == (old @machines).values().sum(each => terms.periods(each.rented_at, now))
   periods
+}
+
+// Leaving one machine out takes just its periods from the total.
+proof fn leaves_one_out(terms: Terms, entries: [MapEntry<Text, Machine>], name: Text, now: Moment) {
+  decreases entries.size
+  claim if every at, entry in entries {
+    every earlier in 0..at { entries[earlier].key != entry.key }
+  } {
+    entries
+          .filter(entry => entry.key != name)
+          .sum(entry => terms.periods(entry.value.rented_at, now))
+        + (entries
+            .first_where(entry => entry.key == name)
+            .map(entry => terms.periods(entry.value.rented_at, now))
+          else 0)
+      == entries.sum(entry => terms.periods(entry.value.rented_at, now))
+  }
+
+  if not entries.is_empty() { proof leaves_one_out(terms, entries[1..], name, now) }
 }
