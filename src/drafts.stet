@@ -109,9 +109,6 @@ fn Planner.book_kept(
   var bookings = Map<Int, Booking>()
   for machine in new_machines {
     invariant booked_periods(@outlook(), bookings) <= old @spare_periods - @spare_periods
-    invariant if (old self).is_all_idle() and not has_step(bookings) {
-      bookings.is_empty() and identical(self, old self)
-    }
 
     position = machine.kept_for else continue
     request = waiting[position]

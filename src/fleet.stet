@@ -262,39 +262,42 @@ pub fn Fleet.mark_released(edit self, name: Str, now: Moment) -> Int {
   periods = @terms.periods(machine.rented_at, now)
   @leases.push(Lease { from: machine.rented_at, to: now })
   @settled += periods
-  spec before = (old @machines).entry_list()
+
+  // The machines that are left have begun all the other periods.
   spec terms = @terms
+  spec before = (old @machines).entry_list()
   proof leaves_one_out(terms, before, name, now)
   prove identical(@machines.entry_list(), before.filter(entry => entry.key != name))
-  prove every at, entry in before {
-    every earlier in 0..at { before[earlier].key != entry.key }
-  }
-
-  prove before
-      .first_where(entry => entry.key == name)
-      .map(entry => terms.periods(entry.value.rented_at, now))
-    == periods
-  prove @machines.entry_list().sum(entry => terms.periods(entry.value.rented_at, now)) + periods
-    == before.sum(entry => terms.periods(entry.value.rented_at, now))
+  prove has_distinct_names(before)
+  prove periods_named(terms, before, name, now) == periods
+  prove periods_of(terms, @machines.entry_list(), now) + periods == periods_of(terms, before, now)
   prove @machines.values().sum(each => terms.periods(each.rented_at, now)) + periods
     == (old @machines).values().sum(each => terms.periods(each.rented_at, now))
   periods
 }
 
-// Leaving one machine out takes just its periods from the total.
-proof fn leaves_one_out(terms: Terms, entries: [MapEntry<Text, Machine>], name: Text, now: Moment) {
-  decreases entries.size
-  claim if every at, entry in entries {
+type Entry = MapEntry<Text, Machine>
+
+spec fn has_distinct_names(entries: [Entry]) -> Bool {
+  every at, entry in entries {
     every earlier in 0..at { entries[earlier].key != entry.key }
-  } {
-    entries
-          .filter(entry => entry.key != name)
-          .sum(entry => terms.periods(entry.value.rented_at, now))
-        + (entries
-            .first_where(entry => entry.key == name)
-            .map(entry => terms.periods(entry.value.rented_at, now))
-          else 0)
-      == entries.sum(entry => terms.periods(entry.value.rented_at, now))
+  }
+}
+
+spec fn periods_of(terms: Terms, entries: [Entry], now: Moment) -> Int {
+  entries.sum(entry => terms.periods(entry.value.rented_at, now))
+}
+
+spec fn periods_named(terms: Terms, entries: [Entry], name: Text, now: Moment) -> Int {
+  found = entries.first_where(entry => entry.key == name) else return 0
+  terms.periods(found.value.rented_at, now)
+}
+
+proof fn leaves_one_out(terms: Terms, entries: [Entry], name: Text, now: Moment) {
+  decreases entries.size
+  claim if has_distinct_names(entries) {
+    periods_of(terms, entries.filter(entry => entry.key != name), now)
+      == periods_of(terms, entries, now) - periods_named(terms, entries, name, now)
   }
 
   if not entries.is_empty() { proof leaves_one_out(terms, entries[1..], name, now) }
