@@ -165,6 +165,16 @@ test "a failed start is released and billed, and replaced after a pause" {
   expect pool.orders(62s) == "" and pool.fleet.periods_begun(at(62s)) == 1
 }
 
+test "a failed start doesn't hold on to the money for its build while it's released" {
+  // A rental reserves 19 of the 30 periods that this cap pays for.
+  var pool = Pool.new("m", Settings { ..usual, terms: Terms { period: 1m, price: 2, cap: 60 } })
+  pool.ask("a", 0s)
+  expect pool.orders(0s) == "start m-1"
+  pool.start_ended("m-1", :failed, at(30s))
+  expect pool.orders(30s) == "release m-1"
+  expect pool.orders(31s) == "start m-2"
+}
+
 test "after two failed starts machines are rented one at a time, until one comes up" {
   var pool = Pool.new("m", usual)
   pool.ask("a", 0s)
