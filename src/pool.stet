@@ -171,8 +171,15 @@ pub fn Pool.adopt(edit self, machine: Str, rented_at: Moment, now: Moment) {
   @journal.announce(:left_over(About { machine }))
 }
 
+// However a machine's work ends, the cap keeps no money aside for it but what its release needs.
+spec fn Pool.only_reserves_release(self, machine: Str, now: Moment) -> Bool {
+  held = @fleet.machines.get(machine) else return true
+  held.reserved_until <= now + @policy.release_time
+}
+
 pub fn Pool.start_ended(edit self, machine: Str, result: StartResult, now: Moment) {
   require @fleet.machines.get(machine)?.state is some(:starting)
+  claim @only_reserves_release(machine, now)
 
   took = now - @fleet.machines[machine].rented_at
   match result {
@@ -193,6 +200,7 @@ pub fn Pool.start_ended(edit self, machine: Str, result: StartResult, now: Momen
 
 pub fn Pool.build_ended(edit self, machine: Str, result: BuildResult, now: Moment) {
   require @fleet.machines.get(machine)?.state is some(:busy(_))
+  claim @only_reserves_release(machine, now)
 
   match result {
     :exited(exit_code) => @finish(machine, exit_code, now)
