@@ -153,6 +153,14 @@ pub fn Fleet.mark_ready(edit self, name: Str, now: Moment, release_time: Duratio
   @machines[name].become_idle(now, release_time)
 }
 
+// A start that failed may still have made a machine, which has to be released.
+pub fn Fleet.mark_failed(edit self, name: Str, now: Moment, release_time: Duration) {
+  require @machines.get(name)?.state is some(:starting)
+
+  @machines[name].become_idle(now, release_time)
+  @retire(name, now)
+}
+
 // Begins a build that needs the machine until `until`. Returns none if the cap has no room for the
 // periods that this would begin.
 pub fn Fleet.assign(edit self, name: Str, request: Request, now: Moment, until: Moment) -> Build? {
@@ -223,7 +231,7 @@ pub fn load(edit projects: List<Text>, project: Str, room: Count) {
 // Takes a machine out of service. One that's starting can only be retired once its start has ended,
 // or it might come up after its release.
 pub fn Fleet.retire(edit self, name: Str, now: Moment) {
-  require @machines.get(name)?.state is some(:idle(_) | :starting)
+  require @machines.get(name)?.state is some(:idle(_))
 
   @machines[name].state = :retired(now)
 }

@@ -184,7 +184,7 @@ pub fn Pool.start_ended(edit self, machine: Str, result: StartResult, now: Momen
   took = now - @fleet.machines[machine].rented_at
   match result {
     :ready => @fleet.mark_ready(machine, now, @policy.release_time)
-    :failed => @fleet.retire(machine, now)
+    :failed => @fleet.mark_failed(machine, now, @policy.release_time)
     :no_machine => @fleet.cancel_rental(machine)
   }
 
