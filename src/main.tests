@@ -301,6 +301,21 @@ test "the next run bills a machine from when it was rented, and doesn't reuse it
   })
 }
 
+test "a date that was set before a machine was rented doesn't change the next run's bill" {
+  with_cloud(() => {
+    process = start_worker()
+    wait(1m)
+    move_clock(each(3h, -3h))
+    process.type_text("build a moon\n")
+    wait(1m)
+    process.signal(:kill)
+    wait(1h)
+
+    pass_first_check()
+    expect fields(run_command(usual).stdout, "report", "periods") == "2"
+  })
+}
+
 test "a machine whose release has failed is still released after a crash" {
   with_cloud(() => {
     Exec.register("cloud", each(taking(1h, code: 1), taking(99h)), ["release"])
