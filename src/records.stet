@@ -12,9 +12,8 @@ pub program_only data Records { folder: Path }
 // `rented_at` is none if the file is damaged.
 pub data Leftover { machine: Text, rented_at: Moment? }
 
-pub fn Records.add(self, machine: Str, rented_at: Moment) {
-  io.save(@file(machine), "{time.format(rented_at)}\n")
-}
+// The next run goes by the computer's date, so the record does too, and not by this run's count.
+pub fn Records.add(self, machine: Str) { io.save(@file(machine), "{time.format(Clock.now())}\n") }
 
 pub fn Records.remove(self, machine: Str) { io.remove(@file(machine)) }
 

@@ -95,7 +95,7 @@ fn Worker.carry_out(edit self, order: Order, now: Moment) {
   claim before Pool.start_ended(_, dropped, _, _) { dropped == order.machine }
 
   if order.action is :start {
-    @records.add(order.machine, now) catch e {
+    @records.add(order.machine) catch e {
       @warn("{order.machine} wasn't started, because it couldn't be recorded: {e}")
       @pool.start_ended(order.machine, :no_machine, now)
 
