@@ -440,6 +440,20 @@ test "a bad line is reported, and the rest are served" {
   })
 }
 
+test "a byte-order mark, a comment in Latin-1 and a line of 4,096 bytes aren't invalid" {
+  with_cloud(() => {
+    input = each(
+      concat([[0xef, 0xbb, 0xbf], "build a moon\r\n"]),
+      concat(["# caf", [0xe9], "\nbuild a moon\n"]),
+      concat(["build a moon".pad_end(4096), "\n"]),
+    )
+
+    result = run_command(usual, input: input)
+    expect fields(result.stdout, "invalid_line", "line") == ""
+    expect fields(result.stdout, "finished", "outcome") == "succeeded"
+  })
+}
+
 test "if the reader goes away, the pool drains" {
   with_cloud(() => {
     process = start_worker()
