@@ -454,6 +454,40 @@ test "a byte-order mark, a comment in Latin-1 and a line of 4,096 bytes aren't i
   })
 }
 
+type NearLimit = Int where 4090 <= it <= 4102
+type Written = short_request | padded_request(NearLimit) | comment(List<u8>)
+
+// Files that were saved in different ways may be joined, so each line has its own mark and ending.
+data Saved { written: Written, has_mark: Bool, has_cr: Bool }
+type SavedLines = List<Saved> where it.size <= 4
+
+test "however the input was saved, only a line over 4,096 bytes is invalid" (lines: SavedLines) {
+  var input = List<u8>(), requests = List<Text>(), too_long = List<Text>()
+  for index, line in lines {
+    request = "build r{index} moon"
+    text: List<u8> = match line.written {
+      :short_request => copy request.bytes
+      :padded_request(size) => request.pad_end(size).into_bytes()
+      :comment(rest) => concat(["#", rest.filter(byte => byte is not '\n' | '\r')])
+    }
+
+    if text.size > 4096 {
+      too_long.push("{index + 1}")
+    } else if line.written is not :comment(_) {
+      requests.push("r{index}")
+    }
+
+    if line.has_mark { input.extend([0xef, 0xbb, 0xbf]) }
+    input.extend(concat([text, if line.has_cr { "\r\n" } else { "\n" }]))
+  }
+
+  with_cloud(() => {
+    result = run_command("--provider cloud --state state --price 2 --cap 0", input: input)
+    expect fields(result.stdout, "invalid_line", "line") == too_long.join(" ")
+    expect fields(result.stdout, "queued", "request") == requests.join(" ")
+  })
+}
+
 test "if the reader goes away, the pool drains" {
   with_cloud(() => {
     process = start_worker()
