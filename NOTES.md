@@ -63,6 +63,6 @@
 - A name has up to 255 letters, digits, dots, dashes and underscores, and begins with a letter or a
   digit. The default target is `default`. Blank lines, and those that begin with #, are skipped.
 - A line that's invalid, over 4,096 bytes, or repeats the id of an unfinished request gets an
-  `invalid_line` event and no other answer.
+  `invalid_line` event and no other answer. Its ending and a byte-order mark are no part of a line.
 - If the output is closed, the worker drains. If it's only unread, the events wait in memory.
 - Time that the worker's own computer spends asleep isn't counted, so run it on one that stays awake.

@@ -3,7 +3,13 @@ import ./requests { Kind }
 
 // Names become the provider's arguments, which the system limits.
 const max_name_bytes = 255
-pub const max_line_bytes = 4096
+const max_line_bytes = 4096
+
+// Some tools begin a file with this, so in files that were joined it can begin any line.
+const byte_order_mark: [u8] = [0xef, 0xbb, 0xbf]
+
+// The longest line, with a mark and CR LF.
+pub const max_raw_line_bytes = byte_order_mark.size + max_line_bytes + 2
 
 pub type Line = blank | build(id: Text, kind: Kind) | report | drain
 
@@ -23,9 +29,11 @@ pub fn is_name(word: Str) -> Bool {
     and word.bytes.all(c => c.is_letter() or c.is_digit() or c is '.' | '-' | '_')
 }
 
-pub fn parse(line: [u8]) -> Line {
+pub fn parse(marked: [u8]) -> Line {
+  line = marked.strip_prefix(byte_order_mark) else marked
+  if line.size > max_line_bytes { fail Problem.too_long }
+  if line.trim_start().starts_with("#") { return :blank }
   text = line.utf8() else fail Problem.unknown
-  if text.trim_start().starts_with("#") { return :blank }
   match text.words().list() {
     [] => :blank
     ["report"] => :report

@@ -50,7 +50,7 @@ pub fn run(
     began_ticks: Clock.monotonic(),
     check_every: settings.check_every,
     next_check: began_at + settings.check_every,
-    lines: streams.LineReader.new(input.max_line_bytes),
+    lines: streams.LineReader.new(input.max_raw_line_bytes),
   }
 
   for leftover in leftovers { worker.adopt(leftover) }
