@@ -146,6 +146,18 @@ fn answer(verb: Verb, status: exec.ExitStatus) -> Answer {
       or (status is :failed(reason) and reason is not :busy | :canceled | :other)
   }
 
+  claim if verb is :start and status is :exited(75) { result is :started(:no_machine) }
+  claim (result == :started(:ready)) == (verb is :start and status is :exited(0))
+
+  // A build's exit code is passed on as it is, unless it says that the machine is lost.
+  claim if verb is :build {
+    if status is :exited(code) and code != 75 {
+      result == :built(:exited(code))
+    } else {
+      result == :built(:interrupted)
+    }
+  }
+
   is_gone = status == :exited(no_such_machine)
   match verb {
     :start if status is :exited(0) => :started(:ready)

@@ -41,6 +41,9 @@ pub fn run(
   // It only ends once the pool holds no machine and owes no answer.
   claim last Pool.is_drained returned true
 
+  // The commands that are left aren't stopped until then, when none is a build or a start.
+  claim before Provider.finish(_) { last Pool.is_drained returned true }
+
   began_at = Moment.from_ms(Clock.now().ms())
   var worker = Worker {
     pool: machines,
