@@ -10,6 +10,18 @@
 2. **May a request that passed over its own machine rent another?** Here it may. If it chooses to
    wait for a warm machine, its own goes to another project. Should that wait turn out longer than
    planned, it's weighed against a rental like any other.
+3. **Should a new machine be kept for more than its first build?** Here it isn't, so the order of a
+   surge can still change its cost when some builds are much quicker than others. Say that a cold build
+   of farm takes 24 minutes, and one of kart 3. Six karts and then six farms rent four machines. With
+   the farms first they rent seven, one after another: a farm queues behind each kart's first build,
+   so the next kart rents. Keeping a machine for all the builds that were planned on it would end that,
+   and rule 7 may mean it, but more requests would go ahead of older ones.
+4. **Should a build that can't be run give up its machine?** Here it does. If the provider is missing
+   for a moment, as in an upgrade, one waiting request can retire three healthy machines and be
+   answered `lost`. The worker could keep the machine, and try again after a pause.
+5. **Should what a killed run left count toward the next run's cap?** Here it does. One machine that's
+   left for three days uses 73 hourly periods, so under a lower cap the new run refuses every request.
+   It could be reported in the cost, and left out of the cap.
 
 ## Rules that must always hold
 1. My build is never cut short to save money.
@@ -56,7 +68,8 @@
 - A machine that can't be recorded in `--state` isn't started, and counts as a failed start.
 - A failed release is tried again every 5 s, and a drain waits for it however long that takes.
 - A machine that an earlier run left counts toward this run's cost and cap, from when it was rented.
-  So does one whose record outlived its release, which overstates the cost.
+  So does one whose record outlived its release, which overstates the cost. Its time goes by the
+  computer's date, so it's wrong if that was set after the machine was rented.
 - Before it begins, the worker checks a machine that doesn't exist, and stops unless the answer is 75.
 - A report's waits have one entry for each build that began, from when its request was last queued.
   Requests that never began aren't in them.
