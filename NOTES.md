@@ -1,25 +1,16 @@
 # Notes
 
 ## Open questions
-1. **Which gives way when rules 7 and 8 clash?** Here it's rule 7. Near the cap, keeping a ready machine
-   can leave another request no way to be built. If a plan shows that, it keeps no ready machine, and
-   the queue takes them in turn. The request that rented one then waits, is answered `over_cap`, or
-   rents another if the cap allows. A plan is only a forecast, and always keeps a machine that's still
-   starting, so rule 8 can still fail. It did in 22 of 60,000 simulated surges under a tight cap.
-   Keeping nothing near the cap would close that gap, but refused 4% more requests in all.
-2. **May a request that passed over its own machine rent another?** Here it may. If it chooses to
-   wait for a warm machine, its own goes to another project. Should that wait turn out longer than
-   planned, it's weighed against a rental like any other.
-3. **Should a new machine be kept for more than its first build?** Here it isn't, so the order of a
+1. **Should a new machine be kept for more than its first build?** Here it isn't, so the order of a
    surge can still change its cost when some builds are much quicker than others. Say that a cold build
    of farm takes 24 minutes, and one of kart 3. Six karts and then six farms rent four machines. With
    the farms first they rent seven, one after another: a farm queues behind each kart's first build,
    so the next kart rents. Keeping a machine for all the builds that were planned on it would end that,
    and rule 7 may mean it, but more requests would go ahead of older ones.
-4. **Should a build that can't be run give up its machine?** Here it does. If the provider is missing
+2. **Should a build that can't be run give up its machine?** Here it does. If the provider is missing
    for a moment, as in an upgrade, one waiting request can retire three healthy machines and be
    answered `lost`. The worker could keep the machine, and try again after a pause.
-5. **Should what a killed run left count toward the next run's cap?** Here it does. One machine that's
+3. **Should what a killed run left count toward the next run's cap?** Here it does. One machine that's
    left for three days uses 73 hourly periods, so under a lower cap the new run refuses every request.
    It could be reported in the cost, and left out of the cap.
 
@@ -52,6 +43,11 @@
 - A machine is only kept for its first build, and only while a waiting request of its own wants it.
   If they all have a better place, such as a warm machine that will soon be free, it's anyone's. Of
   two machines for one request, only the better is kept.
+- Rule 8 comes before rule 7. Near the cap, keeping a ready machine can leave another request no way
+  to be built. If a plan shows that, it keeps no ready machine, and the queue takes them in turn. The
+  request that rented one then waits, is answered `over_cap`, or rents another if the cap allows.
+- A request that passed over its own machine may rent another. If the wait that it chose turns out
+  longer than planned, it's weighed against a rental like any other.
 - An estimate is the median of the last five successes, and lasts only for this run. Something that's
   overdue is expected to take as long again as it's late. A release is expected to take
   `--release-time` from now, until it has ended.
