@@ -348,6 +348,38 @@ test "after a crash, a failed start is still released, and one that made no mach
   })
 }
 
+// The record of machine old-NUMBER, which an earlier run rented this long ago.
+fn leave_machine(number: Int, age: Duration) {
+  write_file("state/old-{number}.machine", "{Clock.now() - age}\n")
+}
+
+test "what a machine cost before this run is reported, but doesn't use up the cap" {
+  cap = each(2, 100)
+  with_cloud(() => {
+    leave_machine(7, 72h + 30m)
+    options = "--provider cloud --state state --price 2 --cap {cap}"
+    Exec.register("cloud", taking(1m), ["build"])
+    result = run_command(options, input: "build a moon\nbuild b moon\nbuild c moon\n")
+    expect fields(result.stdout, "finished", "outcome") == "succeeded succeeded succeeded"
+    expect fields(result.stdout, "building", "warm") == "false true true"
+    expect fields(result.stdout, "report", "periods") == "74"
+    expect fields(result.stdout, "report", "cost") == "148.0000"
+  })
+}
+
+test "the periods that a leftover begins during this run count toward the cap" {
+  // Its release takes long enough to begin one more, and the request has to wait for that.
+  (cap, outcome) = each((2, "over_cap"), (4, "succeeded"))
+  with_cloud(() => {
+    leave_machine(7, 72h + 59m)
+    Exec.register_once("cloud", taking(90s), ["release"])
+    options = "--provider cloud --state state --price 2 --cap {cap} --max-machines 1"
+    result = run_command(options, input: "build a moon\n")
+    expect fields(result.stdout, "finished", "outcome") == outcome
+    expect fields(result.stdout, "released", "periods").starts_with("74")
+  })
+}
+
 test "a machine whose record is damaged is still released" {
   with_cloud(() => {
     write_file("state/old-7.machine", "soon")
