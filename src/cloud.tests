@@ -75,8 +75,14 @@ pub fn Cloud.periods_billed(self) -> Int {
   periods
 }
 
+// The run began at the epoch, and only the periods since then count toward its cap.
+pub fn Cloud.periods_in_run(self) -> Int {
+  earlier = @rentals.values().filter(rental => rental.from < Moment.epoch())
+  @periods_billed() - earlier.sum(rental => @periods_until(rental, Moment.epoch()))
+}
+
 pub fn Cloud.is_within_cap(self) -> Bool {
-  @periods_billed() * @settings.terms.price.units <= @settings.terms.cap.units
+  @periods_in_run() * @settings.terms.price.units <= @settings.terms.cap.units
 }
 
 pub fn Cloud.machines_held(self) -> Int { @rentals.count((_, rental) => rental.to is none) }
@@ -93,6 +99,13 @@ fn Cloud.is_building(self, id: Str) -> Bool {
 }
 
 fn Cloud.builds_running(self) -> Int { @running.count(task => task.order.action is :build(_)) }
+
+// Adds a machine that an earlier run rented this long ago.
+pub fn Cloud.leave_over(edit self, age: Duration) {
+  machine = "old-{@rentals.size}"
+  @rentals[machine] = Rental { from: @now - age }
+  @pool.adopt(machine, @now - age, @now)
+}
 
 pub fn Cloud.arrive(edit self, arrival: Arrival) {
   @run_until(@now + 1m * arrival.gap)

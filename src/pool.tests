@@ -355,7 +355,10 @@ fn small_pool(cap: SmallCap, max_machines: FewMachines, room: Room, is_hourly: B
 }
 
 fn run_day(settings: Settings, day: [Arrival], fates: [Fate], ends_by_drain: Bool) -> Cloud {
-  var world = Cloud.new(settings, fates)
+  finish_day(Cloud.new(settings, fates), day, ends_by_drain)
+}
+
+fn finish_day(take world: Cloud, day: [Arrival], ends_by_drain: Bool) -> Cloud {
   for arrival in day { world.arrive(arrival) }
   world.run_until(world.now + 1m)
   if ends_by_drain { world.drain() } else { world.pool.close() }
@@ -395,6 +398,27 @@ test "if nothing overruns, the bill stays within the cap" (
 ) {
   expect run_day(small_pool(cap, max_machines, room, is_hourly), day, [], ends_by_drain)
     .is_within_cap()
+}
+
+type AgeInSeconds = Int where 1 <= it <= 30_000
+type Leftovers = List<AgeInSeconds> where it.size <= 3
+
+test "leftovers only take from the cap the periods that they begin during the run" (
+  ages: Leftovers,
+  day: Day,
+  cap: SmallCap,
+  is_hourly: Bool,
+) {
+  var crashed = Cloud.new(small_pool(cap, 3, 2, is_hourly), [])
+  for age in ages { crashed.leave_over(1s * age) }
+  crashed.run_until(at(1m))
+  expect crashed.machines_held() == 0
+
+  // The day goes as it would with no leftovers, and that much less to spend.
+  left = max(cap - 2 * crashed.periods_in_run(), 0)
+  var fresh = Cloud.new(small_pool(left, 3, 2, is_hourly), [])
+  fresh.run_until(at(1m))
+  expect finish_day(crashed, day, false).answers == finish_day(fresh, day, false).answers
 }
 
 test "a build that ends with its period keeps the money that its release will need" {
