@@ -10,9 +10,9 @@
 2. **Should a build that can't be run give up its machine?** Here it does. If the provider is missing
    for a moment, as in an upgrade, one waiting request can retire three healthy machines and be
    answered `lost`. The worker could keep the machine, and try again after a pause.
-3. **Should what a killed run left count toward the next run's cap?** Here it does. One machine that's
-   left for three days uses 73 hourly periods, so under a lower cap the new run refuses every request.
-   It could be reported in the cost, and left out of the cap.
+3. **Does the first period of a machine with a damaged record count toward the cap?** Here it does,
+   since the machine is billed from now, so that period begins in this run. Under a cap of one period,
+   it leaves nothing for a request.
 
 ## Rules that must always hold
 1. My build is never cut short to save money.
@@ -25,6 +25,7 @@
 7. I never pay for a second machine because a request for another project or target took the first.
 8. Keeping a machine for one request never leaves it idle while another would use it, and never gets a
    request refused.
+9. What was spent before this run never gets a request refused.
 
 ## Other rules
 - The cap is a total for one run of the worker, and a restart begins a new one. A separate limit on
@@ -63,9 +64,10 @@
   From the second failure in a row, machines are tried one at a time. The worker never gives up.
 - A machine that can't be recorded in `--state` isn't started, and counts as a failed start.
 - A failed release is tried again every 5 s, and a drain waits for it however long that takes.
-- A machine that an earlier run left counts toward this run's cost and cap, from when it was rented.
-  So does one whose record outlived its release, which overstates the cost. Its time goes by the
-  computer's date, so it's wrong if that was set after the machine was rented.
+- A machine that an earlier run left counts toward this run's periods and cost, from when it was
+  rented. So does one whose record outlived its release, which overstates the cost. Its time goes by
+  the computer's date, so it's wrong if that was set after the machine was rented. Only the periods that
+  it begins during this run count toward the cap, so a report's cost may pass the cap.
 - Before it begins, the worker checks a machine that doesn't exist, and stops unless the answer is 75.
 - A report's waits have one entry for each build that began, from when its request was last queued.
   Requests that never began aren't in them.

@@ -35,9 +35,13 @@ pub type Fleet {
   pub readonly leases: List<Lease> = [],
   // The periods of those leases.
   pub readonly settled: Int = 0,
+  // The periods that leftovers began before this run. They're billed, but aren't taken from the
+  // cap.
+  pub readonly earlier_periods: Size = 0,
 }
   claim @settled == @leases.sum(lease => @terms.periods(lease.from, lease.to))
   claim every method { @terms == old @terms and @limits == old @limits }
+  claim every method except [adopt] { @earlier_periods == old @earlier_periods }
   claim every _, machine in @machines {
     machine.state is not :starting or machine.projects.is_empty()
   }
@@ -99,10 +103,21 @@ pub fn Fleet.periods_committed(self, now: Moment) -> Int {
   @settled + @machines.values().sum(machine => machine.periods_committed(@terms, now))
 }
 
+// The most periods that the cap lets the bill reach.
+pub fn Fleet.max_periods(self) -> Int {
+  claim result == @terms.max_periods() + @earlier_periods
+
+  @terms.max_periods() + @earlier_periods
+}
+
+spec fn Fleet.is_within_cap(self, periods: Int) -> Bool {
+  (periods - @earlier_periods) * @terms.price.units <= @terms.cap.units
+}
+
 // Whether the cap has room for more periods. Time that's already committed is free to use, even
 // after an overrun has taken the bill past the cap.
 pub fn Fleet.can_afford(self, more_periods: Int, now: Moment) -> Bool {
-  more_periods <= 0 or @periods_committed(now) + more_periods <= @terms.max_periods()
+  more_periods <= 0 or @periods_committed(now) + more_periods <= @max_periods()
 }
 
 // Adds a machine that's starting, and that's needed until `until`. Returns false if the cap or the
@@ -111,7 +126,7 @@ pub fn Fleet.rent(edit self, name: Str, now: Moment, until: Moment, kind: Kind? 
   require not @machines.has(name)
   claim result
     == (old @machines.size < @limits.max_machines
-      and (old self).periods_committed(now) + @terms.periods(now, until) <= @terms.max_periods())
+      and (old self).periods_committed(now) + @terms.periods(now, until) <= @max_periods())
   claim if result {
     @machines.get(name)
       == Machine { state: :starting, rented_at: now, reserved_until: until, rented_for: kind }
@@ -120,11 +135,8 @@ pub fn Fleet.rent(edit self, name: Str, now: Moment, until: Moment, kind: Kind? 
   }
 
   // The bill is within the cap, with this machine and all the others that are starting.
-  claim if result {
-    @periods_committed(now) * @terms.price.units <= @terms.cap.units
-  }
-
-  claim if result { @periods_begun(now) * @terms.price.units <= @terms.cap.units }
+  claim if result { @is_within_cap(@periods_committed(now)) }
+  claim if result { @is_within_cap(@periods_begun(now)) }
 
   if @machines.size >= @limits.max_machines { return false }
   machine = Machine { state: :starting, rented_at: now, reserved_until: until, rented_for: kind }
@@ -133,11 +145,21 @@ pub fn Fleet.rent(edit self, name: Str, now: Moment, until: Moment, kind: Kind? 
   true
 }
 
-// Adds a machine that an earlier run left behind, to be released.
-pub fn Fleet.adopt(edit self, name: Str, rented_at: Moment, now: Moment) {
+// Adds a machine that an earlier run left behind, to be released. If it isn't known when that was
+// rented, its first period begins now.
+pub fn Fleet.adopt(edit self, name: Str, rented_at: Moment?, now: Moment) {
   require not @machines.has(name)
 
-  @machines[name] = Machine { state: :retired(now), rented_at, reserved_until: now }
+  // What it has cost so far leaves the cap with the room that it had.
+  claim @max_periods() - @periods_committed(now)
+    == (old self).max_periods() - (old self).periods_committed(now) - Int(rented_at is none)
+
+  if rented_at is some(from) { @earlier_periods += @terms.periods(from, now) }
+  @machines[name] = Machine {
+    state: :retired(now),
+    rented_at: rented_at else now,
+    reserved_until: now,
+  }
 }
 
 // A machine that has run out of work gives its reserved time back, apart from what its release
@@ -179,12 +201,11 @@ pub fn Fleet.assign(edit self, name: Str, request: Request, now: Moment, until: 
   spec held = (old @machines)[name]
   spec terms = old @terms
   spec more = terms.periods(held.rented_at, until) - held.periods_committed(terms, now)
-  claim (result is none)
-    == (more > 0 and (old self).periods_committed(now) + more > @terms.max_periods())
+  claim (result is none) == (more > 0 and (old self).periods_committed(now) + more > @max_periods())
 
   // A build either adds nothing to what will be spent, or keeps it within the cap.
   claim @periods_committed(now) <= (old self).periods_committed(now)
-    or @periods_committed(now) * @terms.price.units <= @terms.cap.units
+    or @is_within_cap(@periods_committed(now))
 
   idle = @machines[name]
   build = Build { request, began_at: now, is_warm: idle.projects.has(request.kind.project) }

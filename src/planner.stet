@@ -82,7 +82,7 @@ pub fn plan(
   claim every step in result { outlook.reserves_enough(step, waiting) }
   claim result.sum(step => outlook.added_periods(step)) == 0
     or outlook.expected_bill() + result.sum(step => outlook.added_periods(step))
-      <= machines.terms.max_periods()
+      <= machines.max_periods()
 
   // Nothing is rented unless there are more requests than machines on their way, and then at most
   // one machine for each of the rest.
@@ -112,11 +112,11 @@ pub fn plan(
     estimates: times,
     policy,
     now,
-    spare_periods: machines.terms.max_periods() - machines.periods_committed(now),
+    spare_periods: machines.max_periods() - machines.periods_committed(now),
     rentals_left: min(max_rentals, machines.limits.max_machines - machines.machines.size),
   }
 
-  spec room = machines.terms.max_periods() - outlook.expected_bill()
+  spec room = machines.max_periods() - outlook.expected_bill()
   for name, machine in machines.machines {
     invariant identical(planner.outlook(), outlook) and planner.has_true_slots()
     invariant planner.spare_periods - room
@@ -143,7 +143,7 @@ pub fn plan(
 
   prove planner.spare_periods == room
   has_work_in_hand = planner.slots.any(slot => slot.idle_machine is none)
-    or planner.spare_periods < machines.terms.max_periods() - machines.periods_begun(now)
+    or planner.spare_periods < machines.max_periods() - machines.periods_begun(now)
 
   var steps = planner.settle(waiting)
 

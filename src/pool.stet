@@ -166,7 +166,7 @@ pub fn Pool.is_drained(self) -> Bool {
 
 // Takes over a machine that an earlier run left behind. Nothing is known of its state, so it's
 // released. That run never reported its cost, so this one does.
-pub fn Pool.adopt(edit self, machine: Str, rented_at: Moment, now: Moment) {
+pub fn Pool.adopt(edit self, machine: Str, rented_at: Moment?, now: Moment) {
   @fleet.adopt(machine, rented_at, now)
   @journal.announce(:left_over(About { machine }))
 }

@@ -84,7 +84,7 @@ fn Worker.adopt(edit self, leftover: Leftover) {
     @warn("the record of {leftover.machine} is damaged, so it's only billed from now")
   }
 
-  @pool.adopt(leftover.machine, leftover.rented_at else @began_at, @began_at)
+  @pool.adopt(leftover.machine, leftover.rented_at, @began_at)
 }
 
 fn Worker.carry_out(edit self, order: Order, now: Moment) {
