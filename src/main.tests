@@ -392,6 +392,32 @@ test "a machine whose record is damaged is still released" {
   })
 }
 
+test "a folder in place of a record is a damaged record" {
+  with_cloud(() => {
+    write_file("state/old-7.machine/stray", "x\n")
+    leave_machine(8, 90m)
+    result = run_command(usual, input: "build a moon\n")
+    expect result.exit_code == 0
+    expect calls() == "release 7, release 8, start 1, build 1 a moon default, release 1"
+    expect fields(result.stdout, "warning", "message").contains("old-7 is damaged")
+    expect fields(result.stdout, "released", "periods") == "1 2 1"
+  })
+}
+
+test "a record whose cost is too large to report is a damaged record" {
+  with_cloud(() => {
+    write_file("state/old-7.machine", "0001-01-01T00:00:00.000Z\n")
+    Exec.register("cloud", taking(500ms), ["release"])
+    Exec.register("cloud", taking(1s), ["build"])
+    options = "--provider cloud --state state --price 1000000 --cap 1000000000 --period 1s"
+    result = run_command("{options} --cold-build 5m", input: "build a moon\n")
+    expect result.exit_code == 0 and read_file("state/old-7.machine") is none
+    expect fields(result.stdout, "warning", "message").contains("old-7 is damaged")
+    expect fields(result.stdout, "released", "periods").starts_with("1 ")
+    expect fields(result.stdout, "finished", "outcome") == "succeeded"
+  })
+}
+
 test "a second worker leaves the first one's machines alone" {
   with_cloud(() => {
     _ = start_busy_worker()
