@@ -3,8 +3,8 @@
 import exec { Script }
 import json
 import server/scenarios {
-  HostProcess, move_clock, power_loss, read_file, run_command, set_disk_fault, start_command, wait,
-  write_file,
+  HostProcess, main_host, move_clock, power_loss, read_file, run_command, set_disk_fault,
+  start_command, wait, write_file,
 }
 import unix
 
@@ -414,6 +414,39 @@ test "a record whose cost is too large to report is a damaged record" {
     expect result.exit_code == 0 and read_file("state/old-7.machine") is none
     expect fields(result.stdout, "warning", "message").contains("old-7 is damaged")
     expect fields(result.stdout, "released", "periods").starts_with("1 ")
+    expect fields(result.stdout, "finished", "outcome") == "succeeded"
+  })
+}
+
+type Year = Int where 0 <= it <= 9999
+type YearsAgo = Int where 0 <= it <= 40
+type Record = dated(Year) | aged(YearsAgo) | garbled(List<u8>) | folder | denied
+type SomeRecords = List<Record> where it.size <= 4
+
+test "whatever the records hold, every leftover is released and the request is built" (
+  found: SomeRecords,
+  is_dear: Bool,
+) {
+  with_cloud(() => {
+    for number, record in found {
+      path = "state/old-{number}.machine"
+      match record {
+        :dated(year) => write_file(path, "{year.zero_pad(4)}-01-01T00:00:00.000Z\n")
+        :aged(years) => leave_machine(number, 8766h * years)
+        :garbled(bytes) => write_file(path, bytes)
+        :folder => write_file("{path}/stray", "")
+        :denied => {
+          leave_machine(number, 1h)
+          main_host().edit_disk(disk => disk.denied.push(path))
+        }
+      }
+    }
+
+    // At the top price, 29 years of 1 s periods are more than a report can hold.
+    terms = if is_dear { "--price 1000000 --period 1s" } else { "--price 2" }
+    options = "--provider cloud --state state --cap 1000000000 --cold-build 10m {terms}"
+    result = run_command("{options} --check-every 9m", input: "report\nbuild a moon\n")
+    expect result.exit_code == 0 and machines_given("release").size == found.size + 1
     expect fields(result.stdout, "finished", "outcome") == "succeeded"
   })
 }
