@@ -26,6 +26,7 @@
 8. Keeping a machine for one request never leaves it idle while another would use it, and never gets a
    request refused.
 9. What was spent before this run never gets a request refused.
+10. No record keeps another machine from being released.
 
 ## Other rules
 - The cap is a total for one run of the worker, and a restart begins a new one. A separate limit on
@@ -68,6 +69,10 @@
   rented. So does one whose record outlived its release, which overstates the cost. Its time goes by
   the computer's date, so it's wrong if that was set after the machine was rented. Only the periods that
   it begins during this run count toward the cap, so a report's cost may pass the cap.
+- A record is damaged if it can't be read, holds no date or would take the leftovers' cost past 900
+  trillion, which is nearly the most that a report can hold. The worker warns, bills its machine from
+  now and releases it. It never empties a folder that's in a record's place, so each run warns of that
+  one, and bills it, until it's removed.
 - Before it begins, the worker checks a machine that doesn't exist, and stops unless the answer is 75.
 - A report's waits have one entry for each build that began, from when its request was last queued.
   Requests that never began aren't in them.

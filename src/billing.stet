@@ -5,6 +5,10 @@ pub type Price = Money where 0 < it <= 1_000_000
 pub type Cap = Money where 0 <= it <= 1_000_000_000
 pub type Period = Duration where 1s <= it <= 8784h  // up to a leap year
 
+// Money holds a little over 922 trillion. The rest is room for what a run adds to its leftovers'
+// cost.
+const max_leftover_cost: Money = 900_000_000_000_000
+
 pub data Terms { period: Period, price: Price, cap: Cap }
 
 // The periods begun by a machine that's held from `from` until just before `to`. Renting a machine
@@ -33,4 +37,11 @@ pub fn Terms.max_periods(self) -> Int {
   claim result * @price.units <= @cap.units < (result + 1) * @price.units
 
   @cap.units / @price.units
+}
+
+// Whether a bill that begins a run with these periods can be reported.
+pub fn Terms.can_report(self, periods: Int) -> Bool {
+  claim result == (periods * @price.units <= max_leftover_cost.units)
+
+  periods <= max_leftover_cost.units / @price.units
 }

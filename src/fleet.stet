@@ -145,6 +145,11 @@ pub fn Fleet.rent(edit self, name: Str, now: Moment, until: Moment, kind: Kind? 
   true
 }
 
+// Whether a leftover's cost can be reported, with that of the others.
+pub fn Fleet.can_bill(self, rented_at: Moment, now: Moment) -> Bool {
+  @terms.can_report(@earlier_periods + @terms.periods(rented_at, now))
+}
+
 // Adds a machine that an earlier run left behind, to be released. If it isn't known when that was
 // rented, its first period begins now.
 pub fn Fleet.adopt(edit self, name: Str, rented_at: Moment?, now: Moment) {

@@ -7,9 +7,12 @@ import ./input
 
 const suffix = ".machine"
 
+// Far more than a date needs. A file that's too large for memory mustn't stop the worker.
+const max_record_bytes = 65536
+
 pub program_only data Records { folder: Path }
 
-// `rented_at` is none if the file is damaged.
+// `rented_at` is none if the file can't be read, or holds no date.
 pub data Leftover { machine: Text, rented_at: Moment? }
 
 // The next run goes by the computer's date, so the record does too, and not by this run's count.
@@ -22,10 +25,15 @@ pub fn Records.list(self) -> List<Leftover> {
   for name in io.list_names(@folder) {
     machine = name.strip_suffix(suffix) else continue
     if not input.is_name(machine) { continue }
-    leftovers.push(Leftover { machine, rented_at: time.parse(io.read(@file(machine)).trim()) })
+    leftovers.push(Leftover { machine, rented_at: @rented_at(machine) })
   }
 
   leftovers
+}
+
+fn Records.rented_at(self, machine: Str) -> Moment? {
+  contents = io.read(@file(machine), max_record_bytes) catch _ { return none }
+  time.parse(contents.trim())
 }
 
 fn Records.file(self, machine: Str) -> Path {

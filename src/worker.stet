@@ -80,11 +80,12 @@ pub fn run(
 }
 
 fn Worker.adopt(edit self, leftover: Leftover) {
-  if leftover.rented_at is none {
-    @warn("the record of {leftover.machine} is damaged, so it's only billed from now")
+  if leftover.rented_at is some(rented_at) and @pool.fleet.can_bill(rented_at, @began_at) {
+    return @pool.adopt(leftover.machine, rented_at, @began_at)
   }
 
-  @pool.adopt(leftover.machine, leftover.rented_at, @began_at)
+  @warn("the record of {leftover.machine} is damaged, so it's only billed from now")
+  @pool.adopt(leftover.machine, none, @began_at)
 }
 
 fn Worker.carry_out(edit self, order: Order, now: Moment) {

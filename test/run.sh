@@ -32,6 +32,20 @@ worker=
 expect_report '"left_over":1,"released":1},"periods":1,'
 expect_nothing_left
 
+# Nothing that's in a record's place keeps a machine from its release.
+mkdir cloud/pipe cloud/link cloud/huge cloud/old state/empty.machine
+mkfifo state/pipe.machine
+ln -s nowhere state/link.machine
+truncate -s 100G state/huge.machine
+echo 2026-01-01T00:00:00Z > state/old.machine
+odd_name=state/$(printf '\377').machine
+touch "$odd_name"
+"$PROGRAM" "$@" < /dev/null > out
+expect_report '"left_over":5,"released":5},'
+test "$(grep -c 'is damaged' out)" = 4
+rm "$odd_name"
+expect_nothing_left
+
 # A machine is released while nobody is reading the output, and none of that is lost.
 has_no_machines() { ! has_machines; }
 { yes report | head -n 20000; echo 'build a moon'; } | "$PROGRAM" "$@" | {
