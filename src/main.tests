@@ -143,6 +143,51 @@ test "each exit code of the provider's has its meaning" {
   })
 }
 
+test "a provider that's missing for a moment costs neither a machine nor a request" {
+  with_cloud(() => {
+    process = start_worker()
+    process.type_text("build a moon\nbuild b kart\nbuild c farm\n")
+    wait(20m)
+    Exec.register("cloud", Script { runnable: false }, ["build"])
+    process.type_text("build d moon\n")
+    wait(300ms)
+    Exec.register("cloud", taking(10m), ["build"])
+    process.close_input()
+    expect process.wait_for_exit(11m) == 0
+
+    output = process.stdout()
+    expect fields(output, "finished", "outcome") == "succeeded succeeded succeeded succeeded"
+    expect fields(output, "machine_lost", "machine") == "" and machines_given("start").size == 3
+    expect fields(output, "warning", "message").contains("-1 couldn't be run")
+    expect fields(output, "requeued", "request") == "d"
+    expect fields(output, "building", "warm") == "false false false true true"
+  })
+}
+
+test "the pause after a build that can't be run grows, until one does run" {
+  with_cloud(() => {
+    process = start_worker()
+    process.type_text("build a moon\n")
+    Exec.register("cloud", Script { runnable: false }, ["build"])
+
+    // It's tried after 0, 1, 5, 21, 85, 341 and 641 seconds.
+    wait(3m + 640s)
+    expect fields(process.stdout(), "requeued", "request") == "a a a a a a"
+    Exec.register("cloud", taking(10m), ["build"])
+    wait(2s)
+
+    // The first build is still running when the next fails.
+    Exec.register("cloud", Script { runnable: false }, ["build"])
+    process.type_text("build b kart\n")
+    wait(3m + 2s)
+    expect fields(process.stdout(), "requeued", "request") == "a a a a a a b b"
+
+    process.type_text("drain\n")
+    expect process.wait_for_exit(10m) == 0 and machines_given("start").size == 2
+    expect fields(process.stdout(), "finished", "outcome") == "canceled succeeded"
+  })
+}
+
 test "a check finds a lost machine, whose build is stopped and tried on another" {
   with_cloud(() => {
     Exec.register_once("cloud", taking(99h), ["build"])

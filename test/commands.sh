@@ -15,6 +15,36 @@ echo 'build a moon' | "$PROGRAM" --provider ./dying-provider --state state --pri
 test "$(grep -c '"event":"release_failed"' out)" = 1
 expect_nothing_left
 
+# A build that's killed by a signal has lost its machine.
+cat > quick-provider <<END
+#!/bin/sh
+if [ "\$1" = build ] && mkdir killed 2> /dev/null; then kill -KILL \$\$; fi
+case \$1 in check) test -e "state/\$2.machine" || exit 75 ;; esac
+END
+chmod +x quick-provider
+echo 'build a moon' | "$PROGRAM" --provider ./quick-provider --state state --price 1 --cap 9 > out
+expect_report '"succeeded":1,.*"starts":2,"failed_starts":0,"lost":1,'
+
+# An upgrade moves the provider away, or writes over it. A build and a start are tried meanwhile.
+for upgrade in move write; do
+  rm -f out requests
+  mkfifo requests
+  "$PROGRAM" --provider ./quick-provider --state state --price 1 --cap 2 --patience 0s \
+    < requests > out &
+  worker=$!
+  exec 3> requests
+  echo 'build a moon' >&3
+  wait_for grep -q '"event":"finished"' out
+  if [ $upgrade = move ]; then mv quick-provider away; else exec 4>> quick-provider; fi
+  printf 'build b moon\nbuild c kart\nbuild d farm\n' >&3
+  wait_for grep -q '"event":"start_failed"' out
+  if [ $upgrade = move ]; then mv away quick-provider; else exec 4>&-; fi
+  exec 3>&-
+  wait $worker
+  worker=
+  expect_report '"succeeded":4,.*"lost":0,"left_over":0,"released":2},"periods":2,'
+done
+
 # A build that's stopped has time to clean up. Its output and its processes go no further.
 cat > untidy-provider <<END
 #!/bin/sh
