@@ -188,6 +188,43 @@ test "the pause after a build that can't be run grows, until one does run" {
   })
 }
 
+type OutageSeconds = Int where 0 <= it <= 400
+type Gap = Int where 0 <= it <= 15
+type Requests = List<Bool> where it.size <= 3
+
+// After a gap in minutes, the provider is missing for a while. Requests for moon or kart come then.
+data Outage { gap: Gap, seconds: OutageSeconds, are_moon: Requests }
+type Outages = List<Outage> where it.size <= 3
+
+test "whenever the provider is missing, no machine is lost and every request is built" (
+  outages: Outages,
+) {
+  with_cloud(() => {
+    process = start_worker("{usual} --check-every 9m")
+    process.type_text("build r0 moon\n")
+    wait(1s)
+    var requests = 1
+    for outage in outages {
+      wait(1m * outage.gap)
+      for verb in ["start", "build"] { Exec.register("cloud", Script { runnable: false }, [verb]) }
+      for is_moon in outage.are_moon {
+        process.type_text("build r{requests} {if is_moon { "moon" } else { "kart" }}\n")
+        requests += 1
+      }
+
+      wait(1s * outage.seconds)
+      Exec.register("cloud", taking(3m), ["start"])
+      Exec.register("cloud", taking(10m), ["build"])
+    }
+
+    process.close_input()
+    expect process.wait_for_exit(3h) == 0
+    expect fields(process.stdout(), "machine_lost", "machine") == ""
+    expect fields(process.stdout(), "finished", "outcome")
+      == List.filled(requests, "succeeded"[..]).join(" ")
+  })
+}
+
 test "a check finds a lost machine, whose build is stopped and tried on another" {
   with_cloud(() => {
     Exec.register_once("cloud", taking(99h), ["build"])
