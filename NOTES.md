@@ -7,10 +7,7 @@
    the farms first they rent seven, one after another: a farm queues behind each kart's first build,
    so the next kart rents. Keeping a machine for all the builds that were planned on it would end that,
    and rule 7 may mean it, but more requests would go ahead of older ones.
-2. **Should a build that can't be run give up its machine?** Here it does. If the provider is missing
-   for a moment, as in an upgrade, one waiting request can retire three healthy machines and be
-   answered `lost`. The worker could keep the machine, and try again after a pause.
-3. **Does the first period of a machine with a damaged record count toward the cap?** Here it does,
+2. **Does the first period of a machine with a damaged record count toward the cap?** Here it does,
    since the machine is billed from now, so that period begins in this run. Under a cap of one period,
    it leaves nothing for a request.
 
@@ -27,6 +24,7 @@
    request refused.
 9. What was spent before this run never gets a request refused.
 10. No record keeps another machine from being released.
+11. A command that never ran costs me neither a machine nor a request.
 
 ## Other rules
 - The cap is a total for one run of the worker, and a restart begins a new one. A separate limit on
@@ -56,11 +54,20 @@
 - A machine counts as on its way until its start has taken twice as long as expected. After that, or
   if the start fails, its request may rent another.
 - A machine holds the assets of the last `--projects-per-machine` projects that it built successfully.
-- An idle machine is kept until `--release-time` before its period ends.
+- An idle machine is kept until `--release-time` before its period ends. One whose build couldn't be run
+  also stays until the pause is over, but no longer than that build was expected to take.
 - A request is answered `over_cap` once no work is in hand and the cap leaves no way to build it. The
   worker keeps running.
 - A request whose machine is lost goes to the front of the queue, and is answered `lost` the third
-  time. A build that's killed by a signal, or can't be run, counts as a lost machine.
+  time. A build that's killed by a signal counts as a lost machine.
+- A build whose command can't be run keeps its machine, with its assets. Its request goes back to the
+  front of the queue with a warning and a `requeued` event, or is `canceled` in a drain. Those that fail
+  together keep their order. Each try has its `building` event, and is in the report's builds and waits.
+- No build then begins, and nothing is rented, for 1 s, and four times as long after each further
+  failure, up to 5 minutes. Failures that come together count once. The pause is back to 1 s as soon
+  as a later build's command has been launched. The worker never gives up.
+- A command can't be run if the provider is missing, isn't a program or is being written over, or if the
+  system refuses a new process. One whose launch timed out may have run, and counts as killed.
 - After a failed start, renting pauses for 1 s, then four times as long each time, up to 5 minutes.
   From the second failure in a row, machines are tried one at a time. The worker never gives up.
 - A machine that can't be recorded in `--state` isn't started, and counts as a failed start.

@@ -1,16 +1,17 @@
-// Slows down renting while starts are failing, since each failure may be billed for a period.
+// A pause that grows while starts are failing, since each may be billed for a period, or while
+// builds can't be run.
 
 const first_pause = 1s
 const longest_pause = 5m
 
-// A start that succeeds replaces this with a new one.
+// A start that succeeds, or a build that runs, replaces this with a new one.
 pub data Backoff { pause: Duration = 0s, paused_until: Moment? = none }
 
 pub fn Backoff.pause_end(self, now: Moment) -> Moment? {
   if @paused_until is some(end) and end > now { end } else { none }
 }
 
-// Machines that fail together count once.
+// Failures that come together count once.
 pub fn Backoff.add_failure(edit self, now: Moment) {
   if @pause_end(now) is not none { return }
   @pause = min(max(@pause * 4, first_pause), longest_pause)

@@ -25,7 +25,7 @@ pub type Burst = Int where 1 <= it <= 8
 
 // How one order turns out. With `on_time`, it takes what the pool first guessed, or less for a
 // quick target.
-pub type Fate = on_time | takes(Minutes) | fails_after(Minutes) | vanishes_after(Minutes)
+pub type Fate = on_time | takes(Minutes) | fails_after(Minutes) | vanishes_after(Minutes) | not_run
 
 data Running { order: Order, ends_at: Moment, fate: Fate }
 
@@ -52,6 +52,9 @@ pub type Cloud {
   rentals: Map<Text, Rental> = Map(),
   unanswered: Map<Text, Job> = Map(),
   is_draining: Bool = false,
+  // The pause after a build that wasn't run.
+  next_pause: Duration = 1s,
+  paused_until: Moment = Moment.epoch(),
 }
 
 pub fn Cloud.new(settings: Settings, fates: [Fate]) -> Cloud {
@@ -183,6 +186,7 @@ fn Cloud.hear(edit self, event: Event) {
 fn Cloud.begin(edit self, order: Order) {
   // So a machine is never released during its start or a build, or given two builds.
   expect not @running.any(task => task.order.machine == order.machine)
+  expect order.action is :release or @now >= @paused_until
   usual_time = match order.action {
     :start => @begin_start(order.machine)
     :build(request) => @begin_build(order.machine, request)
@@ -193,7 +197,13 @@ fn Cloud.begin(edit self, order: Order) {
   @orders_given += 1
   time = match fate {
     :on_time => usual_time
+    :not_run => 0s
     :takes(minutes) | :fails_after(minutes) | :vanishes_after(minutes) => 1m * minutes
+  }
+
+  if order.action is :build(_) and fate is not :not_run {
+    @next_pause = 1s
+    @pool.build_launched()
   }
 
   @running.push(Running { order, ends_at: @now + time, fate })
@@ -229,8 +239,8 @@ fn Cloud.begin_release(edit self, machine: Str) -> Duration {
   rental = @rentals[machine]
   expect rental.to is none
 
-  // No machine sits idle into another period.
-  expect @periods_until(rental, since else @now) == @periods_until(rental, @now)
+  // No machine sits idle into another period, unless it's waiting to try a build again.
+  expect @periods_until(rental, since else @now) >= @periods_until(rental, @now)
   @settings.policy.release_time
 }
 
@@ -242,7 +252,7 @@ fn Cloud.finish(edit self, task: Running) {
       @pool.start_ended(machine, :ready, @now)
     }
     (:start, :fails_after(_)) => @pool.start_ended(machine, :failed, @now)
-    (:start, :vanishes_after(_)) => {
+    (:start, :vanishes_after(_) | :not_run) => {
       _ = @rentals.swap_remove(machine)
       @pool.start_ended(machine, :no_machine, @now)
     }
@@ -258,7 +268,17 @@ fn Cloud.finish(edit self, task: Running) {
       if job.losses == 3 and not @is_draining { job.due = :lost }
       @pool.build_ended(machine, :interrupted, @now)
     }
-    (:release, :fails_after(_)) => @pool.release_ended(machine, false, @now)
+    (:build(request), :not_run) => {
+      if @now >= @paused_until {
+        @paused_until = @now + @next_pause
+        @next_pause = min(@next_pause * 4, 5m)
+      }
+
+      @rentals[machine].idle_since = @paused_until
+      @unanswered[request.id].queued_at = @now
+      @pool.build_ended(machine, :not_run, @now)
+    }
+    (:release, :fails_after(_) | :not_run) => @pool.release_ended(machine, false, @now)
     (:release, _) => {
       @rentals[machine].to = @now
       @pool.release_ended(machine, true, @now)

@@ -20,7 +20,7 @@ pub data Machine {
   reserved_until: Moment,
   // The projects whose assets it holds, with the one that it built last at the end.
   projects: List<Text> = [],
-  // The kind of request that justified it, until it begins its first build.
+  // The kind of request that justified it, until a build has run on it.
   rented_for: Kind? = none,
 }
 
@@ -214,7 +214,7 @@ pub fn Fleet.assign(edit self, name: Str, request: Request, now: Moment, until: 
 
   idle = @machines[name]
   build = Build { request, began_at: now, is_warm: idle.projects.has(request.kind.project) }
-  busy = Machine { ..copy idle, state: :busy(build), reserved_until: until, rented_for: none }
+  busy = Machine { ..copy idle, state: :busy(build), reserved_until: until }
   more_periods = busy.periods_committed(@terms, now) - idle.periods_committed(@terms, now)
   if not @can_afford(more_periods, now) { return none }
   @machines[name] = busy
@@ -229,6 +229,7 @@ pub fn Fleet.end_build(
   has_succeeded: Bool,
   now: Moment,
   release_time: Duration,
+  has_run: Bool = true,
 ) -> Build {
   require @machines.get(name)?.state is some(:busy(_))
   claim only_changes(name, old self, self)
@@ -240,6 +241,7 @@ pub fn Fleet.end_build(
   edit machine = @machines[name]
   :busy(build) = copy machine.state else panic("only a busy machine ends a build")
   machine.become_idle(now, release_time)
+  if has_run { machine.rented_for = none }
   if has_succeeded {
     load(edit machine.projects, build.request.kind.project, @limits.projects_per_machine)
   }

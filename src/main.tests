@@ -174,7 +174,7 @@ test "the pause after a build that can't be run grows, until one does run" {
     wait(3m + 640s)
     expect fields(process.stdout(), "requeued", "request") == "a a a a a a"
     Exec.register("cloud", taking(10m), ["build"])
-    wait(2s)
+    wait(10s)  // A simulated sleep of minutes ends a second or two late.
 
     // The first build is still running when the next fails.
     Exec.register("cloud", Script { runnable: false }, ["build"])

@@ -232,6 +232,7 @@ fn Planner.add_machine(edit self, name: Str, machine: Machine) {
     :busy(build) => {
       build_time = @estimates.build(build.request.kind).of(build.is_warm)
       slot.free_at = expected_end(build.began_at + build_time, @now)
+      slot.rented_for = none
       fleet.load(edit slot.projects, build.request.kind.project, @fleet.limits.projects_per_machine)
     }
     :retired(_) | :releasing => {}

@@ -25,8 +25,8 @@ pub type Action = start | build(Request) | release
 pub type StartResult = ready | failed | no_machine
 
 // `interrupted` means that the machine was lost, or the link to it. `stopped` is the operator's
-// doing.
-pub type BuildResult = exited(Int) | interrupted | stopped
+// doing. After `not_run`, the command never reached the machine.
+pub type BuildResult = exited(Int) | interrupted | stopped | not_run
 
 pub type Stage =
   | open
@@ -43,7 +43,8 @@ pub type Pool {
   pub readonly waiting: List<Request> = [],
   pub readonly journal: Journal = Journal.new(),
   rentals: Int = 0,
-  backoff: Backoff = Backoff {},
+  start_backoff: Backoff = Backoff {},
+  build_backoff: Backoff = Backoff {},
 }
   claim if @stage is :draining { @waiting.is_empty() }
   claim every method {
@@ -190,21 +191,25 @@ pub fn Pool.start_ended(edit self, machine: Str, result: StartResult, now: Momen
 
   if result is :ready {
     @estimates.add_startup(took)
-    @backoff = Backoff {}
+    @start_backoff = Backoff {}
     @journal.announce(:ready(Ready { machine, took }))
   } else {
-    @backoff.add_failure(now)
+    @start_backoff.add_failure(now)
     @journal.announce(:start_failed(About { machine }))
   }
 }
 
-pub fn Pool.build_ended(edit self, machine: Str, result: BuildResult, now: Moment) {
-  require @fleet.machines.get(machine)?.state is some(:busy(_))
-  claim @only_reserves_release(machine, now)
+// A build's command is running, so the provider is there again.
+pub fn Pool.build_launched(edit self) { @build_backoff = Backoff {} }
 
-  match result {
+pub fn Pool.build_ended(edit self, machine: Str, ending: BuildResult, now: Moment) {
+  require @fleet.machines.get(machine)?.state is some(:busy(_))
+  claim @only_reserves_release(machine, if ending is :not_run { @resumes_at(now) } else { now })
+
+  match ending {
     :exited(exit_code) => @finish(machine, exit_code, now)
     :interrupted => @requeue(machine, now)
+    :not_run => @try_again(machine, now)
     :stopped => {
       build = @fleet.end_build(machine, false, now, @policy.release_time)
       @fleet.retire(machine, now)
@@ -249,9 +254,34 @@ fn Pool.requeue(edit self, machine: Str, now: Moment) {
     return @journal.answer(Finished { request: request.id, outcome: :lost })
   }
 
-  @waiting.insert(0, Request { ..request, queued_at: now, machines_lost })
+  @waiting.insert(0, Request { ..request, queued_at: now, machines_lost, is_requeued: true })
   @journal.announce(:requeued(Queued { request: request.id }))
 }
+
+// Takes back a build that couldn't be run. Its machine stays through the pause, as far as the time
+// that was reserved for the build allows.
+fn Pool.try_again(edit self, machine: Str, now: Moment) {
+  @build_backoff.add_failure(now)
+  time_needed = (@resumes_at(now) - now) + @policy.release_time
+  build = @fleet.end_build(machine, false, now, time_needed, has_run: false)
+  request = build.request
+  if @stage is :draining {
+    return @journal.answer(Finished { request: request.id, outcome: :canceled })
+  }
+
+  // Builds that fail together keep their order.
+  front = @waiting.find_where(other => not other.is_requeued or other.queued_at < build.began_at)
+  @waiting.insert(front else @waiting.size, Request {
+    ..request,
+    queued_at: now,
+    is_requeued: true,
+  })
+
+  @journal.announce(:requeued(Queued { request: request.id }))
+}
+
+// When builds may begin, and machines be rented.
+fn Pool.resumes_at(self, now: Moment) -> Moment { @build_backoff.pause_end(now) else now }
 
 pub fn Pool.release_ended(edit self, machine: Str, is_released: Bool, now: Moment) {
   require @fleet.machines.get(machine)?.state is some(:releasing)
@@ -323,7 +353,8 @@ fn Pool.release_all_due(edit self, now: Moment) -> List<Order> {
 // When `decide` may have more to do, even if nothing happens.
 pub fn Pool.next_decision(self, now: Moment) -> Moment? {
   var times = @fleet.machines.filter_map((_, machine) => @release_due(machine, now))
-  if @backoff.pause_end(now) is some(end) { times.push(end) }
+  if @start_backoff.pause_end(now) is some(end) { times.push(end) }
+  if @build_backoff.pause_end(now) is some(end) { times.push(end) }
   times.min()
 }
 
@@ -332,8 +363,11 @@ fn Pool.release_due(self, machine: fleet.Machine, now: Moment) -> Moment? {
     :idle(_) if @stage is :draining => now
     // An idle machine costs nothing more until its period ends, so it's kept for the next surge.
     // That's the period in which it fell idle, or a worker that woke late would keep it for
-    // another.
-    :idle(since) => @fleet.terms.paid_until(machine.rented_at, since) - @policy.release_time
+    // another. It's only reserved for longer while a build waits to be tried on it again.
+    :idle(since) => {
+      paid_until = @fleet.terms.paid_until(machine.rented_at, since)
+      max(paid_until, machine.reserved_until) - @policy.release_time
+    }
     :retired(release_at) => release_at
     :starting | :busy(_) | :releasing => none
   }
@@ -369,10 +403,10 @@ fn Pool.serve_waiting(edit self, now: Moment) -> List<Order> {
   // With nobody waiting, as in a drain, nothing is rented or built.
   claim if old @waiting.is_empty() { result.is_empty() and @waiting.is_empty() }
 
-  if @waiting.is_empty() { return [] }
+  if @waiting.is_empty() or now < @resumes_at(now) { return [] }
   var orders = List<Order>(), served = List<Int>()
   starting = @fleet.machines.count((_, machine) => machine.state is :starting)
-  max_rentals = @backoff.max_rentals(starting, now) else @fleet.limits.max_machines
+  max_rentals = @start_backoff.max_rentals(starting, now) else @fleet.limits.max_machines
   steps = planner.plan(@waiting, @fleet, @estimates, @policy, max_rentals, now)
   spec var next = 0  // The queue from here on hasn't been served.
   for at, step in steps {

@@ -230,6 +230,45 @@ test "a request whose machine is lost goes first, until it has lost three" {
   expect pool.answers() == "a lost"
 }
 
+test "builds that can't be run together keep their order, pause everything and count once" {
+  var pool = Pool.new("m", usual)
+  for id in ["a", "b"] { pool.ask(id, 0s, project: id) }
+  expect pool.orders(0s) == "start m-1, start m-2"
+  for machine in ["m-1", "m-2"] { pool.start_ended(machine, :ready, at(3m)) }
+  var time = 3m
+  for pause in [1s, 4s, 16s, 64s, 256s, 5m, 5m] {
+    expect pool.orders(time) == "build a on m-1, build b on m-2"
+    for machine in ["m-1", "m-2"] { pool.build_ended(machine, :not_run, at(time)) }
+    expect pool.orders(time) == "" and pool.next_decision(at(time)) == at(time + pause)
+    time += pause
+  }
+
+  pool.ask("c", time - 1s, project: "c")
+  expect pool.orders(time - 1s) == ""
+  expect pool.orders(time) == "build a on m-1, build b on m-2, start m-3"
+
+  // None of those tries counted as a lost machine.
+  pool.build_ended("m-1", :interrupted, at(time))
+  expect pool.answers() == "" and pool.waiting[0].machines_lost == 1
+}
+
+test "a machine that's due for release stays for a build that couldn't be run on it" {
+  var pool = building()
+  pool.ask("b", 59m + 30s)
+  pool.build_ended("m-1", :exited(0), at(59m + 30s))
+  expect pool.orders(59m + 30s) == "build b on m-1"
+  pool.build_ended("m-1", :not_run, at(59m + 30s))
+  expect pool.orders(59m + 30s) == "" and pool.orders(59m + 31s) == "build b on m-1"
+}
+
+test "a build that can't be run in a drain is canceled, and its machine isn't called lost" {
+  var pool = building()
+  pool.drain()
+  pool.build_ended("m-1", :not_run, at(3m))
+  expect pool.orders(3m) == "release m-1" and pool.answers() == "a canceled"
+  expect pool.report(at(3m)).machines.lost == 0
+}
+
 test "a release that fails is tried again, and the machine is billed meanwhile" {
   var pool = building()
   pool.build_ended("m-1", :exited(0), at(18m))

@@ -2,6 +2,8 @@
 import children
 import cli
 import exec { any_argument }
+import system
+import unix { FileInfo }
 import ./pool { BuildResult, Order, StartResult }
 
 // The exit code by which any command says that its machine doesn't exist.
@@ -25,15 +27,21 @@ pub type Answer =
 // `trouble` says what went wrong with a command that gave no exit code.
 pub data Reply { machine: Text, answer: Answer, trouble: Text? }
 
-pub type Provider { settings: Settings, calls: children.Children<Call> }
+pub type Provider {
+  settings: Settings,
+  calls: children.Children<Call>,
+  // The calls that are known not to have run, though their status won't say so.
+  refused: Set<Call> = Set(),
+}
 
 pub fn Provider.new(settings: Settings) -> Provider {
   // The commands aren't sent any input, so they need no room to queue it.
   Provider { settings, calls: children.Children<Call>.new(0) }
 }
 
-// Begins to carry out an order. Its answer comes from `next`.
-pub fn Provider.begin(edit self, order: Order) {
+// Begins to carry out an order, and returns whether its command is running. Either way, its answer
+// comes from `next`.
+pub fn Provider.begin(edit self, order: Order) -> Bool {
   // A build has no time limit.
   claim before Provider.call(_, call, _, timeout) { call.verb is not :build or timeout == forever }
 
@@ -51,7 +59,7 @@ pub fn Provider.begin(edit self, order: Order) {
 // Asks whether a machine still exists, unless the last such question hasn't been answered.
 pub fn Provider.check(edit self, machine: Str) {
   call = Call { machine, verb: :check }
-  if not @calls.has(call) { @call(call, [], @settings.call_timeout) }
+  if not @calls.has(call) { _ = @call(call, [], @settings.call_timeout) }
 }
 
 // Stops a machine's start or build, if it has one. Its answer still comes from `next`.
@@ -83,11 +91,23 @@ pub fn try_out(settings: Settings, unused_name: Str) -> Text? {
   }
 }
 
-fn Provider.call(edit self, call: Call, details: [Text], timeout: Duration) {
+fn Provider.call(edit self, call: Call, details: [Text], timeout: Duration) -> Bool {
+  FileInfo.forget_causes()
   started = exec.start(@settings.command(call, details), start_options())
+  is_running = started is :started(_)
+  if started is :failed(reason) and was_refused(reason) { @refused.add(call) }
   if not @calls.add(call, started, timeout, exec.StopOptions { grace }) {
     panic("a machine never has two calls of one kind")
   }
+
+  is_running
+}
+
+// The system runs nothing while the provider is being written over, or while it's short of
+// processes or memory. Only the cause tells that from a launch that timed out or broke, and may
+// have run.
+fn was_refused(reason: system.FsError) -> Bool {
+  FileInfo.take_cause(reason)?.name() is some("ETXTBSY" | "EAGAIN" | "ENOMEM")
 }
 
 fn Settings.command(self, call: Call, details: [Text]) -> Command {
@@ -117,7 +137,7 @@ pub fn Provider.next(edit self) -> Reply? {
     :exited(call, result) = try @calls.next() else continue
     return Reply {
       machine: call.machine,
-      answer: answer(call.verb, result.status),
+      answer: answer(call.verb, result.status, @refused.swap_remove(call)),
       trouble: trouble(result.status).map(what => "{call.verb} {call.machine} {what}"),
     }
   }
@@ -135,44 +155,43 @@ fn trouble(status: exec.ExitStatus) -> Text? {
   }
 }
 
-fn answer(verb: Verb, status: exec.ExitStatus) -> Answer {
+fn answer(verb: Verb, status: exec.ExitStatus, is_refused: Bool = false) -> Answer {
   // Only the provider's own word ends a machine's billing, or takes a machine from its build.
   claim (result == :released(true)) == (verb is :release and status is :exited(0 | 75))
   claim (result == :checked(is_gone: true)) == (verb is :check and status is :exited(75))
 
   // A start that may have run, and didn't say that it made no machine, may have made one.
-  claim if result is :started(:no_machine) {
-    status is :exited(75) | :not_runnable
-      or (status is :failed(reason) and reason is not :busy | :canceled | :other)
-  }
-
-  claim if verb is :start and status is :exited(75) { result is :started(:no_machine) }
+  spec is_unrun = status is :not_runnable
+    or (status is :failed(reason) and (is_refused or reason is not :busy | :canceled | :other))
+  claim (result == :started(:no_machine))
+    == (verb is :start and (status is :exited(75) or is_unrun))
   claim (result == :started(:ready)) == (verb is :start and status is :exited(0))
 
-  // A build's exit code is passed on as it is, unless it says that the machine is lost.
+  // A build's exit code is passed on as it is, unless it says that the machine is lost. A build
+  // that never ran says nothing about its machine.
   claim if verb is :build {
     if status is :exited(code) and code != 75 {
       result == :built(:exited(code))
     } else {
-      result == :built(:interrupted)
+      result == :built(if is_unrun { :not_run } else { :interrupted })
     }
   }
 
   is_gone = status == :exited(no_such_machine)
   match verb {
     :start if status is :exited(0) => :started(:ready)
-    :start => :started(if is_gone or never_ran(status) { :no_machine } else { :failed })
+    :start => :started(if is_gone or never_ran(status, is_refused) { :no_machine } else { :failed })
     :build if status is :exited(code) and not is_gone => :built(:exited(code))
-    :build => :built(:interrupted)
+    :build => :built(if never_ran(status, is_refused) { :not_run } else { :interrupted })
     :check => :checked(is_gone: is_gone)
     :release => :released(status is :exited(0) or is_gone)
   }
 }
 
-fn never_ran(status: exec.ExitStatus) -> Bool {
+fn never_ran(status: exec.ExitStatus, is_refused: Bool) -> Bool {
   match status {
     :not_runnable => true
-    :failed(reason) => reason is not :busy | :canceled | :other
+    :failed(reason) => is_refused or reason is not :busy | :canceled | :other
     :exited(_) | :killed(_) | :timed_out | :needs_terminal | :too_large | :canceled => false
   }
 }

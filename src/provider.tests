@@ -7,6 +7,9 @@ test answer {
   :build, :exited(0)        => :built(:exited(0))
   :build, :exited(75)       => :built(:interrupted)
   :build, :exited(1)        => :built(:exited(1))
+  :build, :not_runnable     => :built(:not_run)
+  :build, :failed(:missing) => :built(:not_run)
+  :build, :failed(:denied)  => :built(:not_run)
   :check, :exited(0)        => :checked(is_gone: false)
   :check, :exited(75)       => :checked(is_gone: true)
   :check, :exited(1)        => :checked(is_gone: false)
@@ -33,4 +36,10 @@ test "a command that may have run, but gave no exit code, leaves its machine on 
   expect answer(:check, status) == :checked(is_gone: false)
   expect answer(:release, status) == :released(false)
   expect trouble(status) is not none
+}
+
+test "a command that the system refused to run has made no machine, and lost none" {
+  status: exec.ExitStatus = each(:failed(:busy), :failed(:other))
+  expect answer(:start, status, is_refused: true) == :started(:no_machine)
+  expect answer(:build, status, is_refused: true) == :built(:not_run)
 }

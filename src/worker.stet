@@ -108,7 +108,8 @@ fn Worker.carry_out(edit self, order: Order, now: Moment) {
     }
   }
 
-  @provider.begin(order)
+  is_running = @provider.begin(order)
+  if is_running and order.action is :build(_) { @pool.build_launched() }
 }
 
 // If this fails, the next run takes the machine for a leftover, so the operator has to be told.
