@@ -1,5 +1,6 @@
 // A model of a provider, which runs a pool through a whole day. It keeps its own books from the
 // orders that it's given, calls none of the program's billing, and checks each event against them.
+import ./estimates { BuildTimes }
 import ./events { Event, Outcome }
 import ./pool { Order, Pool, Settings }
 import ./requests { Kind, Request }
@@ -47,6 +48,8 @@ pub type Cloud {
   pub requests: Int = 0,
   pub answers: Map<Text, Outcome> = Map(),
   pub cold_builds: List<Text> = [],  // the id of each request that began cold
+  // How long some kinds really take, whatever the guesses and the target.
+  pub build_times: Map<Kind, BuildTimes> = Map(),
   orders_given: Int = 0,
   running: List<Running> = [],
   rentals: Map<Text, Rental> = Map(),
@@ -228,9 +231,14 @@ fn Cloud.begin_build(edit self, machine: Str, request: Request) -> Duration {
   expect @rentals[machine].idle_since.take() is not none and not @is_draining
   expect @unanswered[request.id].due is none and not @is_building(request.id)
 
+  is_warm = @is_warm(machine, request.kind.project)
+  if @build_times.get(request.kind) is some(times) {
+    return if is_warm { times.warm } else { times.cold }
+  }
+
   guesses = @settings.guesses
   target = Target.from_name(request.kind.target) else panic("nobody asked for this target")
-  time = if @is_warm(machine, request.kind.project) { guesses.warm } else { guesses.cold }
+  time = if is_warm { guesses.warm } else { guesses.cold }
   time / target.speed
 }
 

@@ -577,3 +577,63 @@ test "keeping a machine doesn't use up the time that a later request needed" {
   report = run_day(small_pool(4, 6, 2, true), day, [], false).pool.report(at(24h))
   expect report.outcomes == events.Outcomes { succeeded: 10 } and report.cost == 4
 }
+
+fn pc(project: Str) -> Kind { Kind { project, target: "pc" } }
+
+// A pool that holds no machine, and has learned that farm takes 24 minutes cold and 8 warm, and
+// that kart and dice take 3 and 1. Its policy is the default.
+fn learned(max_machines: fleet.Count = 20) -> Cloud {
+  var world = Cloud.new(
+    Settings {
+      ..usual,
+      limits: Limits { ..usual.limits, max_machines },
+      policy: Policy { patience: 10m, release_time: 3m },
+    },
+    [],
+  )
+  for (project, cold) in [("farm", 24m), ("kart", 3m), ("dice", 3m)] {
+    world.build_times[pc(project)] = estimates.BuildTimes { warm: cold / 3, cold }
+    for number in 1..=2 {
+      world.submit("{project}{number}", pc(project))
+      world.run_until(world.now + 30m)
+    }
+  }
+
+  world.run_until(at(5h))
+  expect world.machines_held() == 0
+  world.cold_builds.clear()
+  world
+}
+
+// Sends builds with a gap after each, and says how many machines were started and which of the
+// quick builds were cold. With no gap, the pool sees them all at once.
+fn send(take world: Cloud, batches: [(Str, Int)], gap: Duration = 0s) -> Text {
+  earlier = world.pool.report(world.now).machines.starts
+  for (project, count) in batches {
+    for number in 1..=count {
+      world.submit("{project.first_bytes(1)}{number}", pc(project))
+      if gap > 0s { world.run_until(world.now + gap) }
+    }
+  }
+
+  world.run_until(world.now + 2h)
+  report = world.pool.report(world.now)
+  expect report.outcomes.succeeded == world.requests
+  cold = world.cold_builds.filter(id => not id.starts_with("f"))
+  "{report.machines.starts - earlier} starts, cold: {cold.join(" ")}"
+}
+
+test "six farms and six karts rent four machines, whichever come first" {
+  batches = each([("kart", 6), ("farm", 6)], [("farm", 6), ("kart", 6)])
+  expect send(learned(), batches, gap: each(0s, 1s)) == "4 starts, cold: k1"
+}
+
+test "a machine is kept for the builds that were planned on it, though no more can be rented" {
+  expect send(learned(max_machines: 4), [("farm", 6), ("kart", 6)], gap: each(0s, 1s))
+    == "4 starts, cold: k1"
+}
+
+test "a machine is kept for a build that was planned on it, though it was rented for another" {
+  expect send(learned(), [("farm", 6), ("kart", 3), ("dice", 3)], gap: each(0s, 1s))
+    == "4 starts, cold: k1 d1"
+}
