@@ -1,4 +1,5 @@
 import json
+import random
 import ./cloud { Arrival, Cloud, Fate }
 
 const usual = Settings {
@@ -636,4 +637,37 @@ test "a machine is kept for the builds that were planned on it, though no more c
 test "a machine is kept for a build that was planned on it, though it was rented for another" {
   expect send(learned(), [("farm", 6), ("kart", 3), ("dice", 3)], gap: each(0s, 1s))
     == "4 starts, cold: k1 d1"
+}
+
+// If everything takes as long as expected, the first plan has a place for every request. So a later
+// rental means that one has lost its place.
+test "a surge that goes as planned rents no more than its first plan did" (seed: u32) {
+  var rng = random.new(seed)
+  for _ in 0..10 {
+    settings = Settings {
+      ..usual,
+      terms: Terms { ..usual.terms, period: 24h, cap: 1000 },
+      limits: Limits { ..usual.limits, max_machines: 30 },
+      policy: Policy { ..usual.policy, patience: 1m * rng.below(20) },
+    }
+
+    var world = Cloud.new(settings, [])
+    kinds = ["moon", "kart", "farm", "dice"].map(project => pc(project))
+    for kind in kinds {
+      warm = 1m * (1 + rng.below(10))
+      times = estimates.BuildTimes { warm, cold: warm * (1 + rng.below(4)) }
+      world.build_times[kind] = times
+      world.pool.estimates.add_build(kind, true, times.warm)
+      world.pool.estimates.add_build(kind, false, times.cold)
+    }
+
+    for _ in 0..=rng.below(5) {
+      kind = kinds[rng.below(kinds.size)]
+      for _ in 0..=rng.below(6) { world.submit("r{world.requests}", kind) }
+    }
+
+    world.run_until(world.now)
+    planned = world.machines_held()
+    expect finish_day(world, [], false).pool.report(at(24h)).machines.starts == planned
+  }
 }
