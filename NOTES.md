@@ -1,12 +1,10 @@
 # Notes
 
 ## Open questions
-1. **Should a new machine be kept for more than its first build?** Here it isn't, so the order of a
-   surge can still change its cost when some builds are much quicker than others. Say that a cold build
-   of farm takes 24 minutes, and one of kart 3. Six karts and then six farms rent four machines. With
-   the farms first they rent seven, one after another: a farm queues behind each kart's first build,
-   so the next kart rents. Keeping a machine for all the builds that were planned on it would end that,
-   and rule 7 may mean it, but more requests would go ahead of older ones.
+1. **Is a build "planned" on a new machine if it would rather rent, and can't?** Here it isn't. Once
+   the cap or the limit on machines allows no more rentals, a plan stops at the first request that
+   would rather rent, and the rest of the queue is taken oldest first. Otherwise the first plan of a
+   long queue would fix the order of all of it.
 2. **Does the first period of a machine with a damaged record count toward the cap?** Here it does,
    since the machine is billed from now, so that period begins in this run. Under a cap of one period,
    it leaves nothing for a request.
@@ -19,7 +17,8 @@
 4. The reported cost is the price of every period that was begun, no more and no less.
 5. When the worker has drained, we aren't paying for any machine, even one that started late.
 6. Every request gets exactly one answer, even if its machine is lost.
-7. I never pay for a second machine because a request for another project or target took the first.
+7. I never pay for another machine because a request for another project or target took a place that
+   was planned on a new one.
 8. Keeping a machine for one request never leaves it idle while another would use it, and never gets a
    request refused.
 9. What was spent before this run never gets a request refused.
@@ -38,14 +37,18 @@
   input, every request is served first.
 - Requests are planned oldest first. A later one only goes ahead on a machine that the earlier ones
   passed over, or on one that's kept for it.
-- A new machine is kept for the project and target of the request that justified it, and the oldest
-  of those requests has first choice. Any other may wait for that first build to end, or rent.
-- A machine is only kept for its first build, and only while a waiting request of its own wants it.
-  If they all have a better place, such as a warm machine that will soon be free, it's anyone's. Of
-  two machines for one request, only the better is kept.
-- Rule 8 comes before rule 7. Near the cap, keeping a ready machine can leave another request no way
-  to be built. If a plan shows that, it keeps no ready machine, and the queue takes them in turn. The
-  request that rented one then waits, is answered `over_cap`, or rents another if the cap allows.
+- A new machine's first build is kept for the project and target of the request that justified it. The
+  machine is also kept for every build, of any project, that's planned on it before that first build
+  begins. A request that comes later has no such claim.
+- An older request for another project or target, which had chosen to wait elsewhere, goes after those
+  builds or somewhere else. Among requests for one project and target, the oldest has first choice.
+- A machine is only kept while a waiting request wants the place. If they all have a better one, such as
+  a warm machine that will soon be free, it's anyone's. Of two places for one request, only the better
+  is kept. A request that passed over its own machine only takes it back to avoid a rental.
+- Rule 8 comes before rule 7. Near the cap, keeping a machine can leave another request no way to be
+  built. If a plan shows that, it keeps only first builds, and if those do the same, it keeps no ready
+  machine, and the queue takes them in turn. A request that loses its place then waits, is answered
+  `over_cap`, or rents another machine if the cap allows.
 - A request that passed over its own machine may rent another. If the wait that it chose turns out
   longer than planned, it's weighed against a rental like any other.
 - An estimate is the median of the last five successes, and lasts only for this run. Something that's

@@ -13,16 +13,29 @@ spec fn Planner.allows(self, steps: [Step], waiting: [Request]) -> Bool {
 }
 
 // Whether a machine is starting for a kind of request, and is as good for it as a rental.
-spec fn Planner.is_coming_for(self, kind: Kind, machine: NewMachine) -> Bool {
+spec fn Planner.is_coming_for(self, kind: Kind, line: Line) -> Bool {
   rental = @outlook().rental_end(kind)
   periods = @fleet.terms.periods(@now, rental)
-  machine.kind == kind
-    and not machine.is_ready
-    and machine.first_build.build_time == @estimates.build(kind).cold
-    and machine.first_build.set_aside >= 0
-    and machine.first_build.more_periods <= periods
-    and @score(machine.first_build)
+  first_build = line.turns.first()?.offer else return false
+  line.kind == kind
+    and not line.is_ready
+    and line.closed_at is none
+    and first_build.build_time == @estimates.build(kind).cold
+    and first_build.set_aside >= 0
+    and first_build.more_periods <= periods
+    and @score(first_build)
       <= @now + @estimates.startup() + @estimates.build(kind).cold + @policy.patience * periods
+}
+
+spec fn Planner.has_coming_machines(self, lines: [Line]) -> Bool {
+  every kind: Kind { @machines_coming_for(kind, lines) >= @slots_coming_for(kind) }
+}
+
+// All that `plan` needs of the last draft.
+spec fn Planner.is_sound(self, steps: [Step], waiting: [Request]) -> Bool {
+  @allows(steps, waiting) and @misses_no_build(steps, waiting) and every kind: Kind {
+    rentals_for(kind, steps) <= max(requests_for(kind, waiting) - @slots_coming_for(kind), 0)
+  }
 }
 
 // Each booking is for a request from `start` on, and reserves what that needs.
@@ -53,21 +66,16 @@ spec fn booked_periods(outlook: Outlook, bookings: Map<Int, Booking>) -> Int {
   })
 }
 
-spec fn Planner.machines_coming_for(self, kind: Kind, new_machines: [NewMachine]) -> Int {
-  new_machines.count(machine => @is_coming_for(kind, machine))
+spec fn Planner.machines_coming_for(self, kind: Kind, lines: [Line]) -> Int {
+  lines.count(line => @is_coming_for(kind, line))
 }
 
-spec fn Planner.still_open_to(self, kind: Kind, new_machines: [NewMachine]) -> Int {
-  new_machines.count(machine => @is_coming_for(kind, machine) and not machine.is_spoken_for)
+spec fn Planner.still_open_to(self, kind: Kind, lines: [Line]) -> Int {
+  lines.count(line => @is_coming_for(kind, line) and line.takers.is_empty())
 }
 
 // At most one more machine is spoken for, and it's of this kind.
-spec fn Planner.speaks_for_one(
-  self,
-  kind: Kind,
-  before: [NewMachine],
-  after: [NewMachine],
-) -> Bool {
+spec fn Planner.speaks_for_one(self, kind: Kind, before: [Line], after: [Line]) -> Bool {
   every each: Kind {
     @machines_coming_for(each, after) == @machines_coming_for(each, before)
       and @still_open_to(each, after) >= @still_open_to(each, before) - Int(each == kind)

@@ -1,75 +1,139 @@
-// Keeps a new machine's first build for the kind of request that it was rented for.
+// Keeps a machine for the builds in its lineup, and a new one's first build for the kind of request
+// that it was rented for.
 //
-// The first draft of a plan keeps nothing. If one of a machine's own requests would rather have its
-// first build than the place that it got, that's booked ahead of the queue in the next draft. So a
-// machine is only kept for a request that takes it, and never stands idle for one.
+// The first draft of a plan keeps nothing. If a request would rather have such a turn than the
+// place that it got, that's booked ahead of the queue in the next draft. So a machine is only kept
+// for a request that takes it, and never stands idle for one.
 part of planner
 
-// A machine that hasn't begun a build. Requests are named by their positions in the queue.
-type NewMachine {
+// A build that a machine may be kept for. Its offer supposes that the earlier turns are taken.
+type Turn { order: Int, offer: Offer }
+
+// The turns that one kind of request has on one machine, which go to the oldest that want them.
+// Requests are named by their positions in the queue.
+type Line {
   slot: Int,
   kind: Kind,
   is_ready: Bool,
-  first_build: Offer,
-  kept_for: Int? = none,
-  is_spoken_for: Bool = false,  // by a request of its kind that this draft has reached
+  closed_at: Moment? = none,  // none while the machine is new
+  // It's for a first build that has since been planned for another kind, and only saves a rental.
+  is_last_resort: Bool = false,
+  turns: List<Turn>,
+  kept_for: List<Int> = [],  // Their turns are booked ahead of the queue.
+  takers: List<Int> = [],    // as far as this draft has got
 }
 
-// A first build that's booked ahead of the queue. It has no step if its machine is still starting.
+fn Line.next_turn(self) -> read Turn? { @turns.get(@takers.size) }
+
+fn Line.is_next_kept(self) -> Bool { @takers.size < @kept_for.size }
+
+// Whether a place that came without a booking is its next turn, or that turn moved up.
+fn Line.is_next(self, place: Place) -> Bool {
+  turn = @next_turn() else return false
+  place.slot == @slot
+    and not @is_next_kept()
+    and place.order <= turn.order
+    and place.offer.ends_at <= turn.offer.ends_at
+}
+
+// A request that was put back is at the front of the queue, so it has first choice.
+fn Line.is_open_to(self, request: Request) -> Bool {
+  @kind == request.kind
+    and (@closed_at is not some(time) or request.queued_at <= time or request.is_requeued)
+}
+
+// Whether another build has been planned in the place of its next turn.
+fn Line.is_overtaken(self, slots: [Slot]) -> Bool {
+  turn = @next_turn() else return false
+  slot = slots[@slot]
+  slot.builds > turn.order or slot.free_at + turn.offer.build_time > turn.offer.ends_at
+}
+
+// A build that's booked ahead of the queue. It has no step unless it begins now.
 type Booking { step: Step? }
 
 type Draft {
-  new_machines: List<NewMachine>,
-  // What the cap has left for more first builds, which get their money before the queue does.
+  lines: List<Line>,
+  // What the cap has left for more turns, which get their money before the queue does.
   spare_periods: Int = 0,
   steps: List<Step> = [],
   // The requests that the cap leaves no way to build, as far as the queue was played.
   stranded: Set<Int> = Set(),
   is_final: Bool = true,
+  // How far the queue was played, the slots by then, and the slot and position of each request that
+  // wasn't booked.
+  played: Int = 0,
+  slots: List<Slot> = [],
+  placed: List<(Int, Int)> = [],
 }
 
-// Returns the assignments and rentals of the last draft.
-fn Planner.settle(self, waiting: [Request]) -> List<Step> {
+// Returns the assignments and rentals, and leaves the lineups as the plan has them.
+fn Planner.choose_steps(self, waiting: [Request], edit lineups: Lineups) -> List<Step> {
   proved require @has_true_slots()
-  claim @allows(result, waiting) and @misses_no_build(result, waiting)
-  claim every kind: Kind {
-    rentals_for(kind, result) <= max(requests_for(kind, waiting) - @slots_coming_for(kind), 0)
-  }
+  claim @is_sound(result, waiting)
 
   if not @can_act_now() { return [] }
-  var draft = @draft(waiting, @new_machines())
+  has_seen_all = @line_up_newcomers(waiting, edit lineups)
+  draft = @settle(waiting, lineups)
+  lineups.update(draft, waiting, @now)
 
-  // Each round keeps another machine, moves one to an older request or gives up the ready ones.
-  loop {
-    invariant @allows(draft.steps, waiting) and @misses_no_build(draft.steps, waiting)
-    invariant every kind: Kind {
-      @machines_coming_for(kind, draft.new_machines) >= @slots_coming_for(kind)
-    }
-
-    invariant if draft.is_final {
-      every kind: Kind {
-        rentals_for(kind, draft.steps)
-          <= max(requests_for(kind, waiting) - @slots_coming_for(kind), 0)
-      }
-    }
-
-    if draft.is_final {
-      if not @costs_a_build(waiting, draft.new_machines) { return draft.steps }
-
-      // One that's starting stays kept, or its request could rent another while it's on its way.
-      draft.new_machines.retain(machine => not machine.is_ready)
-    }
-
-    draft = @draft(waiting, draft.new_machines)
+  // The requests that a plan didn't reach may still have room on its rentals.
+  unseen = waiting.size - draft.played
+  lineups.newcomers = if unseen == 0 or not lineups.unnamed.is_empty() {
+    unseen
+  } else if has_seen_all {
+    0
+  } else {
+    none
   }
+
+  draft.steps
 }
 
-fn Planner.new_machines(self) -> List<NewMachine> {
-  claim every kind: Kind {
-    @machines_coming_for(kind, result) >= @slots_coming_for(kind)
+// Returns the draft that keeps the most without getting a request refused.
+fn Planner.settle(self, waiting: [Request], lineups: Lineups) -> Draft {
+  proved require @has_true_slots()
+  claim @is_sound(result.steps, waiting)
+
+  full = @redraft(waiting, @with_lineups(@first_builds(), lineups))
+  if full is some(draft) and not @could_give_way(draft.lines) { return draft }
+
+  // A later plan may give the lineups up, so the first builds have to be harmless without them.
+  plain = @redraft(waiting, @first_builds()) else panic("the cap allows each first build")
+  if @costs_a_build(waiting, plain.lines) {
+    // One that's starting stays kept, or its request could rent another while it's on its way.
+    starting = plain.lines.filter(line => not line.is_ready)
+    return @redraft(waiting, starting) else panic("the cap allows each first build")
   }
 
-  var found = List<NewMachine>()
+  if full is some(draft) and not @costs_a_build(waiting, draft.lines) { draft } else { plain }
+}
+
+// Drafts until no request wants a turn that it didn't get. Returns none if the cap doesn't allow
+// the turns that would have to be kept.
+fn Planner.redraft(self, waiting: [Request], take lines: List<Line>) -> Draft? {
+  proved require @has_true_slots() and @has_coming_machines(lines)
+  claim if result is some(draft) {
+    @is_sound(draft.steps, waiting) and @has_coming_machines(draft.lines)
+  }
+
+  // Each round keeps another turn, or moves one to an older request.
+  while @can_book(waiting, lines) {
+    invariant @has_coming_machines(lines)
+
+    draft = @draft(waiting, lines)
+    if draft.is_final { return draft }
+    lines = draft.lines
+  }
+
+  none
+}
+
+// Returns a line for each new machine, with just its first build.
+fn Planner.first_builds(self) -> List<Line> {
+  claim @has_coming_machines(result)
+
+  var found = List<Line>()
   for index, slot in @slots {
     invariant every kind: Kind {
       @machines_coming_for(kind, found)
@@ -79,23 +143,46 @@ fn Planner.new_machines(self) -> List<NewMachine> {
     kind = slot.rented_for else continue
     times = @estimates.build(kind)
     proof fresh_is_no_dearer(@outlook(), slot, times.cold)
-    found.push(NewMachine {
+    found.push(Line {
       slot: index,
       kind,
       is_ready: slot.idle_machine is not none,
-      first_build: @offer(slot, kind.project, times),
+      turns: [Turn { order: 0, offer: @offer(slot, kind.project, times) }],
     })
   }
 
   found
 }
 
-// Books the first build of each machine that's kept, and returns the bookings by position.
-fn Planner.book_kept(
-  edit self,
-  waiting: [Request],
-  new_machines: [NewMachine],
-) -> Map<Int, Booking> {
+// The order, slot and position of each turn that's kept, with the first builds first.
+fn kept_turns(lines: [Line]) -> List<(Int, Int, Int)> {
+  var kept = List<(Int, Int, Int)>()
+  for line in lines {
+    for index, position in line.kept_for {
+      kept.push((line.turns[index].order, line.slot, position))
+    }
+  }
+
+  kept.sort_by(((order, _, _)) => order)
+  kept
+}
+
+// A turn may cost more than its offer said, if an earlier one that would have paid for its period
+// or fetched its assets isn't kept.
+fn Planner.can_book(self, waiting: [Request], lines: [Line]) -> Bool {
+  var trial = copy self
+  for (_, slot, position) in kept_turns(lines) {
+    kind = waiting[position].kind
+    offer = trial.offer(trial.slots[slot], kind.project, @estimates.build(kind))
+    if not trial.can_afford(offer) { return false }
+    trial.book(slot, kind.project, offer)
+  }
+
+  true
+}
+
+// Books each turn that's kept, and returns the bookings by position.
+fn Planner.book_kept(edit self, waiting: [Request], lines: [Line]) -> Map<Int, Booking> {
   proved require @has_true_slots()
   claim @has_true_slots() and identical(@outlook(), (old self).outlook())
   claim are_sound(@outlook(), result, waiting, 0)
@@ -107,18 +194,15 @@ fn Planner.book_kept(
   }
 
   var bookings = Map<Int, Booking>()
-  for machine in new_machines {
+  for (_, slot, position) in kept_turns(lines) {
     invariant booked_periods(@outlook(), bookings) <= old @spare_periods - @spare_periods
 
-    position = machine.kept_for else continue
     request = waiting[position]
-    offer = @offer(@slots[machine.slot], request.kind.project, @estimates.build(request.kind))
+    offer = @offer(@slots[slot], request.kind.project, @estimates.build(request.kind))
     if bookings.has(position) { panic("only one machine is kept for a request") }
-    if not @can_afford(offer) {
-      panic("a machine is only kept if the cap allows its first build")
-    }
+    if not @can_afford(offer) { panic("a machine is only kept if the cap allows the build") }
 
-    step = @put(position, request, machine.slot, offer).step
+    step = @put(position, request, slot, offer).step
     bookings[position] = Booking { step }
   }
 
@@ -128,31 +212,31 @@ fn Planner.book_kept(
 fn Planner.draft(
   self,
   waiting: [Request],
-  take new_machines: List<NewMachine>,
+  take lines: List<Line>,
   plays_all: Bool = false,
 ) -> Draft {
   proved require @has_true_slots()
   claim @allows(result.steps, waiting) and @misses_no_build(result.steps, waiting)
   claim every kind: Kind {
-    @machines_coming_for(kind, result.new_machines) == @machines_coming_for(kind, old new_machines)
+    @machines_coming_for(kind, result.lines) == @machines_coming_for(kind, old lines)
   }
 
   claim if result.is_final {
     every kind: Kind {
       rentals_for(kind, result.steps)
-        <= max(requests_for(kind, waiting) - @machines_coming_for(kind, old new_machines), 0)
+        <= max(requests_for(kind, waiting) - @machines_coming_for(kind, old lines), 0)
     }
   }
 
-  for edit machine in new_machines { machine.is_spoken_for = false }
+  for edit line in lines { line.takers.clear() }
   prove every kind: Kind {
-    @still_open_to(kind, new_machines) == @machines_coming_for(kind, old new_machines)
+    @still_open_to(kind, lines) == @machines_coming_for(kind, old lines)
   }
 
   var trial = copy self
-  var bookings = trial.book_kept(waiting, new_machines)
-  var draft = Draft { new_machines, spare_periods: trial.spare_periods }
-  var steps = List<Step>(), contender = -1
+  var bookings = trial.book_kept(waiting, lines)
+  var draft = Draft { lines, spare_periods: trial.spare_periods }
+  var steps = List<Step>(), placed = List<(Int, Int)>(), contender = -1, played = 0
   for position, request in waiting {
     invariant trial.has_true_slots() and identical(trial.outlook(), @outlook())
     invariant is_in_order(steps, position) and are_sound(@outlook(), bookings, waiting, position)
@@ -169,7 +253,7 @@ fn Planner.draft(
       <= max(position + bookings.size - @fresh_slots(), 0)
 
     invariant every kind: Kind {
-      @machines_coming_for(kind, draft.new_machines) == @machines_coming_for(kind, old new_machines)
+      @machines_coming_for(kind, draft.lines) == @machines_coming_for(kind, old lines)
     }
 
     invariant if @is_all_idle() and steps.is_empty() and not has_step(bookings) {
@@ -180,16 +264,15 @@ fn Planner.draft(
 
     invariant if draft.is_final { trial.spare_periods <= draft.spare_periods }
     invariant every kind: Kind {
-      rentals_for(kind, steps) + @machines_coming_for(kind, old new_machines)
-          <= requests_for(kind, waiting[..position]) + @still_open_to(kind, draft.new_machines)
+      rentals_for(kind, steps) + @machines_coming_for(kind, old lines)
+          <= requests_for(kind, waiting[..position]) + @still_open_to(kind, draft.lines)
         or not draft.is_final
     }
 
     invariant every kind: Kind {
-      rentals_for(kind, steps) <= max(
-        requests_for(kind, waiting[..position]) - @machines_coming_for(kind, old new_machines),
-        0,
-      ) or not draft.is_final
+      rentals_for(kind, steps)
+          <= max(requests_for(kind, waiting[..position]) - @machines_coming_for(kind, old lines), 0)
+        or not draft.is_final
     }
 
     // With nothing more to do now, the queue is only played on for those who may want their
@@ -198,10 +281,11 @@ fn Planner.draft(
       contender = position + (draft.find_contender(trial.slots, waiting[position..]) else break)
     }
 
+    played = position + 1
     if bookings.swap_remove(position) is some(booking) {
-      spec before = draft.new_machines
+      spec before = draft.lines
       kept = draft.reach_booking(position, request.kind)
-      prove @speaks_for_one(request.kind, before, draft.new_machines)
+      prove @speaks_for_one(request.kind, before, draft.lines)
       if booking.step is some(step) {
         steps.push(step)
       } else if kept is some(offer)
@@ -215,15 +299,18 @@ fn Planner.draft(
     place = trial.place(position, request)
     if place?.step is some(step) { steps.push(step) }
     if place is none and not trial.could_rent_for(request) { draft.stranded.add(position) }
-    draft.offer_own_machine(self, position, request.kind, place)
+    if place is some(given) {
+      placed.push((given.slot else (trial.slots.size - 1), position))
+    }
+
+    draft.offer_turn(self, position, request, place)
   }
 
-  draft.steps = steps
-  draft
+  Draft { ..draft, steps, played, slots: trial.slots, placed }
 }
 
 // An idle machine that was taken in an earlier draft may be free in this one, and be better than
-// the starting one that's kept for a request. That leaves the starting one spare, so any rentals
+// the turn that's kept for a request. That leaves the turn spare, so any rentals
 // are left to the next plan.
 fn Planner.take_idle_instead(edit self, position: Int, request: Request, kept: Offer) -> Step? {
   proved require @has_true_slots()
@@ -234,56 +321,66 @@ fn Planner.take_idle_instead(edit self, position: Int, request: Request, kept: O
   @put(position, request, index, offer).step
 }
 
-// Finds the first request of a kind whose new machine has been given to another.
+// Finds the first request that could claim a turn that has been given to another.
 fn Draft.find_contender(self, slots: [Slot], rest: [Request]) -> Int? {
   var kinds = Set<Kind>()
-  for machine in @new_machines {
-    is_taken = not slots[machine.slot].projects.is_empty()
-    if is_taken and not machine.is_spoken_for { kinds.add(machine.kind) }
+  for line in @lines {
+    if line.is_overtaken(slots) { kinds.add(line.kind) }
   }
 
-  if kinds.is_empty() { none } else { rest.find_where(request => kinds.has(request.kind)) }
+  if kinds.is_empty() { return none }
+  rest.find_where(request => {
+    kinds.has(request.kind)
+      and @lines.any(line => line.is_open_to(request) and line.is_overtaken(slots))
+  })
 }
 
-// Keeps a new machine for a request of its kind, unless the request has a better place.
-fn Draft.offer_own_machine(edit self, planner: Planner, position: Int, kind: Kind, place: Place?) {
-  claim planner.speaks_for_one(kind, old @new_machines, @new_machines)
+// Gives a request a turn of its kind, unless it has a better place.
+fn Draft.offer_turn(edit self, planner: Planner, position: Int, request: Request, place: Place?) {
+  claim planner.speaks_for_one(request.kind, old @lines, @lines)
   claim if @is_final { old @is_final and @spare_periods == old @spare_periods }
-  claim if @is_final and planner.is_rental(place, kind, old @spare_periods) {
-    planner.still_open_to(kind, old @new_machines) == 0
+  claim if @is_final and planner.is_rental(place, request.kind, old @spare_periods) {
+    planner.still_open_to(request.kind, old @lines) == 0
   }
 
-  index = @best_machine(planner, kind, place) else return
-  edit machine = @new_machines[index]
-  machine.is_spoken_for = true
-  if place is some(given) and given.slot == machine.slot and given.was_empty { return }
-  if machine.kept_for is none { @spare_periods -= machine.first_build.cost() }
-  machine.kept_for = position
+  index = @best_line(planner, request, place) else return
+  edit line = @lines[index]
+  is_given = place is some(given) and line.is_next(given)
+  cost = if line.is_next_kept() { 0 } else { line.turns[line.takers.size].offer.cost() }
+  line.takers.push(position)
+  if is_given { return }
+
+  // The line's earlier turns are kept too, and its later ones are offered again.
+  @spare_periods -= cost
+  line.kept_for.truncate(line.takers.size - 1)
+  line.kept_for.extend(line.takers[line.kept_for.size..])
   @is_final = false
 }
 
-// Of the machines that are still open to a kind, returns the best that the cap allows, if it's as
-// good as the request's place. A tie goes to one that's ready, and then to the one that it was
-// given, which saves a draft.
-fn Draft.best_machine(self, planner: Planner, kind: Kind, place: Place?) -> Int? {
-  claim if result is some(index) { @new_machines.get(index)?.kind == kind }
-  claim if result is none and planner.is_rental(place, kind, @spare_periods) {
-    planner.still_open_to(kind, @new_machines) == 0
+// Of the lines that are open to a request, returns the one whose next turn is the best that the cap
+// allows, if that's as good as the request's place. A tie goes to a machine that's ready, and then
+// to the one that it was given, which saves a draft.
+fn Draft.best_line(self, planner: Planner, request: Request, place: Place?) -> Int? {
+  claim if result is some(index) { @lines.get(index)?.kind == request.kind }
+  claim if result is none and planner.is_rental(place, request.kind, @spare_periods) {
+    planner.still_open_to(request.kind, @lines) == 0
   }
 
   var best: Int? = none, best_rank: (Moment, Bool, Bool)? = none
-  for index, machine in @new_machines {
+  for index, line in @lines {
     invariant (best is none) == (best_rank is none)
-    invariant if best is none and planner.is_rental(place, kind, @spare_periods) {
-      planner.still_open_to(kind, @new_machines[..index]) == 0
+    invariant if best is none and planner.is_rental(place, request.kind, @spare_periods) {
+      planner.still_open_to(request.kind, @lines[..index]) == 0
     }
 
-    if machine.is_spoken_for or machine.kind != kind { continue }
-    offer = machine.first_build
-    if machine.kept_for is none and not offer.fits(@spare_periods) { continue }
-    is_elsewhere = place?.slot != machine.slot
+    turn = line.next_turn() else continue
+    if not line.is_open_to(request) { continue }
+    if line.is_last_resort and place?.slot is not none { continue }
+    offer = turn.offer
+    if not line.is_next_kept() and not offer.fits(@spare_periods) { continue }
+    is_elsewhere = place?.slot != line.slot
     if is_elsewhere and place is some(given) and planner.is_better(given.offer, offer) { continue }
-    rank = (planner.score(offer), not machine.is_ready, is_elsewhere)
+    rank = (planner.score(offer), not line.is_ready, is_elsewhere)
     if best_rank is some(to_beat) and to_beat <= rank { continue }
     best = index
     best_rank = rank
@@ -292,25 +389,35 @@ fn Draft.best_machine(self, planner: Planner, kind: Kind, place: Place?) -> Int?
   best
 }
 
-// Marks the machine that's booked for a request, and returns its first build. That's none if an
-// older request has taken the booking over, which makes another draft necessary.
+// Gives a request the turn that's booked for it, and returns its offer. That's none if an older
+// request has moved into the line, which makes another draft necessary.
 fn Draft.reach_booking(edit self, position: Int, kind: Kind) -> Offer? {
-  edit machine =
-    try @new_machines.first_where(each => each.kind == kind and each.kept_for == position)
-  machine.is_spoken_for = true
-  machine.first_build
+  edit line = try @lines.first_where(each => {
+    each.kept_for.get(each.takers.size) == position and each.kind == kind
+  })
+
+  line.takers.push(position)
+  line.turns[line.takers.size - 1].offer
 }
 
 fn Planner.is_better(self, offer: Offer, other: Offer) -> Bool {
   (@score(offer), offer.build_time) < (@score(other), other.build_time)
 }
 
-// Whether a ready machine is kept, and the cap leaves no way to build a request that would be built
-// if none were.
-fn Planner.costs_a_build(self, waiting: [Request], new_machines: [NewMachine]) -> Bool {
+// Whether a turn is kept that could be given up, and the cap leaves no way to build a request that
+// would be built if none were.
+fn Planner.costs_a_build(self, waiting: [Request], lines: [Line]) -> Bool {
   proved require @has_true_slots()
 
-  if not new_machines.any(each => each.is_ready and each.kept_for is not none) { return false }
-  stranded = @draft(waiting, new_machines, plays_all: true).stranded
+  if not @could_give_way(lines) { return false }
+  stranded = @draft(waiting, lines, plays_all: true).stranded
   not (stranded.is_empty() or @draft(waiting, [], plays_all: true).stranded.has_all(stranded))
+}
+
+// Whether any turn is kept, apart from the first builds of the machines that are starting.
+fn Planner.could_give_way(self, lines: [Line]) -> Bool {
+  lines.any(line => {
+    has_first_build = @slots[line.slot].rented_for == line.kind
+    line.kept_for.size > if has_first_build and not line.is_ready { 1 } else { 0 }
+  })
 }

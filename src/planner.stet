@@ -3,8 +3,8 @@
 // It plays the queue forward, oldest request first, and gives each one the place where it would
 // finish soonest, with a penalty for each period that this would add to the bill. Only what has to
 // happen now is returned. The rest is planned again when more is known. drafts.stet plays it again
-// if a new machine has to be kept for the kind of request that it was rented for.
-part drafts, draft_rules
+// if a machine has to be kept for a build, and lineups.stet remembers those from plan to plan.
+part drafts, draft_rules, lineups
 
 import ./estimates { BuildTimes, Estimates, expected_end }
 import ./fleet { Fleet, Machine }
@@ -29,7 +29,8 @@ pub type Step =
 
 // A machine, as it will be after the work that's been planned for it so far.
 type Slot {
-  idle_machine: Text?,  // Its name, if it can begin a build now.
+  machine: Text? = none,  // none for a rental
+  idle_machine: Text?,    // Its name, if it can begin a build now.
   rented_at: Moment,
   free_at: Moment,
   periods: Int,
@@ -37,7 +38,11 @@ type Slot {
   set_aside: Size = 0,
   projects: List<Text>,
   rented_for: Kind? = none,
+  builds: Int = 0,  // planned so far
 }
+
+// Whether no build had begun on it before this plan.
+fn Slot.is_new(self) -> Bool { @machine is none or @rented_for is not none }
 
 // What would come of putting a request in a slot.
 type Offer {
@@ -50,8 +55,8 @@ type Offer {
 
 // Where a request was put, and what has to be done about that now.
 type Place {
-  slot: Int?,       // none for a rental
-  was_empty: Bool,  // The slot had no assets, and no build planned.
+  slot: Int?,  // none for a rental
+  order: Int,  // how many builds are planned on the slot before it
   offer: Offer,
   step: Step?,
 }
@@ -74,6 +79,7 @@ pub fn plan(
   policy: Policy,
   max_rentals: Int,
   now: Moment,
+  edit lineups: Lineups,
 ) -> List<Step> {
   spec outlook = Outlook { fleet: machines, estimates: times, policy, now }
   claim is_in_order(result, waiting.size)
@@ -145,7 +151,7 @@ pub fn plan(
   has_work_in_hand = planner.slots.any(slot => slot.idle_machine is none)
     or planner.spare_periods < machines.max_periods() - machines.periods_begun(now)
 
-  var steps = planner.settle(waiting)
+  var steps = planner.choose_steps(waiting, edit lineups)
 
   // Work in hand, even a release, may end early and leave room, so nothing is refused until there's
   // none.
@@ -218,6 +224,7 @@ fn Planner.add_machine(edit self, name: Str, machine: Machine) {
   claim if machine.state is :idle(_) { @slots.last()?.idle_machine == name }
 
   var slot = Slot {
+    machine: name,
     idle_machine: none,
     rented_at: machine.rented_at,
     free_at: @now,
@@ -383,12 +390,7 @@ fn Planner.place(edit self, position: Int, request: Request) -> Place? {
     @rentals_left -= 1
     @slots.push(@new_rental())
     @book(@slots.size - 1, project, rental)
-    return Place {
-      slot: none,
-      was_empty: true,
-      offer: rental,
-      step: :rent(request.kind, rental.until),
-    }
+    return Place { slot: none, order: 0, offer: rental, step: :rent(request.kind, rental.until) }
   }
 
   (index, chosen) = try best
@@ -410,21 +412,25 @@ fn Planner.put(edit self, position: Int, request: Request, index: Int, offer: Of
   }
 
   idle_machine = @slots[index].idle_machine.take()
-  was_empty = @slots[index].projects.is_empty()
+  order = @slots[index].builds
   @book(index, request.kind.project, offer)
   Place {
     slot: index,
-    was_empty,
+    order,
     offer,
     step: idle_machine.map(name => Step.assign(position, name, offer.until)),
   }
 }
 
 fn Planner.book(edit self, index: Int, project: Str, offer: Offer) {
-  edit slot = @slots[index]
-  slot.free_at = offer.ends_at
-  slot.periods += offer.more_periods
-  slot.set_aside = 0
-  fleet.load(edit slot.projects, project, @fleet.limits.projects_per_machine)
+  @slots[index].add_build(project, offer, @fleet.limits.projects_per_machine)
   @spare_periods -= offer.cost()
+}
+
+fn Slot.add_build(edit self, project: Str, offer: Offer, room: fleet.Count) {
+  @free_at = offer.ends_at
+  @periods += offer.more_periods
+  @set_aside = 0
+  @builds += 1
+  fleet.load(edit @projects, project, room)
 }

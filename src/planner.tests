@@ -33,11 +33,24 @@ fn begin(edit machines: Fleet, name: Str, project: Str, time: Duration) {
   expect machines.assign(name, request_for(project), at(time), at(time)) is not none
 }
 
+// A plan that has no earlier one to go by.
+fn first_plan(
+  waiting: [Request],
+  machines: Fleet,
+  times: Estimates,
+  policy: Policy,
+  max_rentals: Int,
+  now: Moment,
+) -> List<Step> {
+  var lineups = Lineups.new()
+  plan(waiting, machines, times, policy, max_rentals, now, edit lineups)
+}
+
 fn plan_for(machines: Fleet, projects: [Str], time: Duration, max_rentals: Int = 99) -> List<Step> {
   var times = Estimates.new(Guesses { startup: 3m, warm: 5m, cold: 15m })
   times.add_build(kind_of("moon/quick"), false, 2m)
   policy = Policy { patience: 10m, release_time: 1m }
-  plan(projects.map(p => request_for(p)), machines, times, policy, max_rentals, at(time))
+  first_plan(projects.map(p => request_for(p)), machines, times, policy, max_rentals, at(time))
 }
 
 fn steps(machines: Fleet, projects: [Str], time: Duration, max_rentals: Int = 99) -> Text {
@@ -378,7 +391,7 @@ test "whatever the fleet and the queue, keeping a machine does no harm" (seed: u
       waiting.push(Request { id: "r", kind: kinds[rng.below(kinds.size)], queued_at: at(0s) })
     }
 
-    planned = plan(waiting, machines, times, policy, 99, at(100m))
+    planned = first_plan(waiting, machines, times, policy, 99, at(100m))
     rented = planned.filter_map(step => if step is :rent(kind, _) { copy kind } else { none })
     var idle = machines.machines.filter((_, machine) => machine.state is :idle(_))
     for step in planned {
@@ -395,7 +408,7 @@ test "whatever the fleet and the queue, keeping a machine does no harm" (seed: u
     expect rented.is_empty() or idle.is_empty()
     for step in planned {
       :refuse(position) = step else continue
-      expect plan([waiting[position]], machines, times, policy, 99, at(100m)) == [:refuse(0)]
+      expect first_plan([waiting[position]], machines, times, policy, 99, at(100m)) == [:refuse(0)]
     }
   }
 }
@@ -421,9 +434,9 @@ fn pass_time(edit machines: Fleet, times: Estimates, now: Moment) {
 // are refused.
 fn refusals(take machines: Fleet, take waiting: List<Request>, times: Estimates) -> Set<Text> {
   policy = Policy { patience: 10m, release_time: 1m }
-  var refused = Set<Text>(), now = at(1h)
+  var refused = Set<Text>(), now = at(1h), lineups = Lineups.new()
   while not waiting.is_empty() {
-    for step in reverse plan(waiting, machines, times, policy, 99, now) {
+    for step in reverse plan(waiting, machines, times, policy, 99, now, edit lineups) {
       match step {
         :assign(position, name, until) => {
           expect machines.assign(name, waiting.remove(position), now, until) is not none
@@ -468,4 +481,60 @@ test "whoever would be built if no machine were kept is still built" (seed: u32)
 
     expect refusals(plain, waiting, times).has_all(refusals(keeping, waiting, times))
   }
+}
+
+// Plans for requests that came at the start, with machine "a" idle and kept for these builds. It
+// holds kart's assets, and its first build began at the start too.
+fn steps_with_lineup(
+  take machines: Fleet,
+  kinds: [Str],
+  take waiting: List<Request>,
+) -> List<Step> {
+  add_idle(edit machines, "a", holding: "kart")
+  var lineups = Lineups.new()
+  lineups.by_machine["a"] = Lineup { kinds: kinds.map(name => kind_of(name)), closed_at: at(0s) }
+  times = Estimates.new(Guesses { startup: 3m, warm: 5m, cold: 15m })
+  plan(
+    waiting,
+    machines,
+    times,
+    Policy { patience: 10m, release_time: 1m },
+    0,
+    at(10m),
+    edit lineups,
+  )
+}
+
+fn queue_of(names: [Str]) -> List<Request> { names.map(name => request_for(name)) }
+
+test "a planned build's turn goes to the oldest request of its kind, however far back that is" {
+  waiting = queue_of(List.filled(100, "moon"[..]) + ["kart"[..], "kart"[..]])
+  expect steps_with_lineup(empty_fleet(), ["kart"], waiting) == [:assign(100, "a", at(16m))]
+}
+
+test "a turn isn't passed on to a request that came after the machine's first build began" {
+  waiting = [request_for("moon"), Request { ..request_for("kart"), queued_at: at(1s) }]
+  expect steps_with_lineup(empty_fleet(), ["kart"], waiting) == [:assign(0, "a", at(26m))]
+}
+
+test "a request that was put back has first choice of its kind's turns" {
+  put_back = Request { ..request_for("kart"), queued_at: at(9m), is_requeued: true }
+  waiting = [put_back] + queue_of(["moon", "kart"])
+  expect steps_with_lineup(empty_fleet(), ["kart"], waiting) == [:assign(0, "a", at(16m))]
+}
+
+test "a machine isn't kept for a planned build that has a better place" {
+  var machines = empty_fleet()
+  add_idle(edit machines, "warm", holding: "farm")
+  begin(edit machines, "warm", "farm", 10m)
+  expect steps_with_lineup(machines, ["farm"], queue_of(["moon", "farm"]))
+    == [:assign(0, "a", at(26m))]
+}
+
+test "a machine isn't kept for its planned builds if that leaves a request no way to be built" {
+  // The cap pays for its hour. After seven karts, there'd be no time for moon.
+  (karts, first) = each((6, 1), (7, 0))
+  kinds = List.filled(karts, "kart"[..])
+  planned = steps_with_lineup(empty_fleet(cap: 1), kinds, queue_of(["moon"[..]] + kinds))
+  expect planned is [:assign(position, "a", _)] and position == first
 }

@@ -7,7 +7,7 @@ import ./events { About, Building, Event, Finished, Queued, Ready, Released, Rep
 import ./fleet { Fleet, Limits }
 import ./journal { Journal, answers_to }
 import ./plan_rules { on_their_way, position_of }
-import ./planner { Policy }
+import ./planner { Lineups, Policy }
 import ./requests { Kind, Request }
 
 // A request that has lost this many machines may be what's killing them.
@@ -42,6 +42,7 @@ pub type Pool {
   estimates: Estimates,
   pub readonly waiting: List<Request> = [],
   pub readonly journal: Journal = Journal.new(),
+  lineups: Lineups = Lineups.new(),
   rentals: Int = 0,
   start_backoff: Backoff = Backoff {},
   build_backoff: Backoff = Backoff {},
@@ -124,6 +125,7 @@ pub fn Pool.submit(edit self, id: Str, kind: Kind, now: Moment) -> Bool {
     @journal.answer(Finished { request: id, outcome: :canceled })
   } else {
     @waiting.push(Request { id, kind, queued_at: now })
+    @lineups.add_newcomer()
     @journal.announce(:queued(Queued { request: id }))
   }
 
@@ -269,6 +271,8 @@ fn Pool.try_again(edit self, machine: Str, now: Moment) {
     return @journal.answer(Finished { request: request.id, outcome: :canceled })
   }
 
+  @lineups.put_back(machine, request.kind)
+
   // Builds that fail together keep their order.
   front = @waiting.find_where(other => not other.is_requeued or other.queued_at < build.began_at)
   @waiting.insert(front else @waiting.size, Request {
@@ -407,7 +411,7 @@ fn Pool.serve_waiting(edit self, now: Moment) -> List<Order> {
   var orders = List<Order>(), served = List<Int>()
   starting = @fleet.machines.count((_, machine) => machine.state is :starting)
   max_rentals = @start_backoff.max_rentals(starting, now) else @fleet.limits.max_machines
-  steps = planner.plan(@waiting, @fleet, @estimates, @policy, max_rentals, now)
+  steps = planner.plan(@waiting, @fleet, @estimates, @policy, max_rentals, now, edit @lineups)
   spec var next = 0  // The queue from here on hasn't been served.
   for at, step in steps {
     invariant keeps_work(old @fleet, @fleet) and orders.all(order => order.action is not :release)
@@ -428,7 +432,9 @@ fn Pool.serve_waiting(edit self, now: Moment) -> List<Order> {
     match step {
       :rent(kind, until) => {
         @rentals += 1
-        orders.push(rent(edit @fleet, edit @journal, "{@name}-{@rentals}", kind, now, until))
+        machine: Text = "{@name}-{@rentals}"
+        @lineups.name_rental(machine)
+        orders.push(rent(edit @fleet, edit @journal, machine, kind, now, until))
       }
       :assign(position, machine, until) => {
         request = @waiting[position]

@@ -639,35 +639,127 @@ test "a machine is kept for a build that was planned on it, though it was rented
     == "4 starts, cold: k1 d1"
 }
 
+// The ids of the requests that are building, in the order of their machines.
+fn being_built(world: Cloud) -> Text {
+  world.pool.fleet.machines
+    .filter_map((_, machine) => if machine.state is :busy(build) {
+      copy build.request.id
+    } else {
+      none
+    })
+    .join(" ")
+}
+
+// Six farms and two karts have rented four machines, whose first builds have just begun.
+fn farms_then_karts() -> Cloud {
+  var world = learned(max_machines: 4)
+  for number in 1..=6 { world.submit("f{number}", pc("farm")) }
+  for number in 1..=2 { world.submit("k{number}", pc("kart")) }
+  world.run_until(world.now + 3m)
+  expect being_built(world) == "f1 f2 f3 k1"
+  world
+}
+
+test "a request that comes after a machine's first build has begun has no claim on it" {
+  var world = farms_then_karts()
+  world.run_until(world.now + 1s)
+  world.submit("k3", pc("kart"))
+  world.run_until(world.now + 3m)
+  expect being_built(world) == "f1 f2 f3 k2"
+  world.run_until(world.now + 1m)
+  expect being_built(world) == "f1 f2 f3 f4"
+}
+
+test "a build that couldn't be run gets its turn back, and takes nobody else's" {
+  var pool = learned().pool
+  for number in 1..=6 { pool.ask("f{number}", 5h, project: "farm") }
+  for number in 1..=2 { pool.ask("k{number}", 5h, project: "kart") }
+  machines = pool.decide(at(5h)).map(order => copy order.machine)
+  for machine in machines { pool.start_ended(machine, :ready, at(5h + 3m)) }
+  last = machines[3]
+  expect pool.orders(5h + 3m).ends_with("build k1 on {last}")
+  pool.build_ended(last, :not_run, at(5h + 3m))
+
+  // The machine is still new, so this one has a claim too.
+  pool.ask("k3", 5h + 3m + 500ms, project: "kart")
+  for (id, begins, ends) in [("k1", 3m + 1s, 6m), ("k2", 6m, 7m), ("k3", 7m, 8m)] {
+    expect pool.orders(5h + begins) == "build {id} on {last}"
+    pool.build_ended(last, :exited(0), at(5h + ends))
+  }
+}
+
+// A pool that knows how many minutes each kind takes, warm and cold.
+fn knowing(times: [(Kind, Int, Int)], patience: Duration, terms: Terms) -> Cloud {
+  var world = Cloud.new(
+    Settings {
+      ..usual,
+      terms,
+      limits: Limits { ..usual.limits, max_machines: 30 },
+      policy: Policy { ..usual.policy, patience },
+    },
+    [],
+  )
+  for (kind, warm, cold) in times {
+    world.build_times[kind] = estimates.BuildTimes { warm: 1m * warm, cold: 1m * cold }
+    world.pool.estimates.add_build(kind, true, 1m * warm)
+    world.pool.estimates.add_build(kind, false, 1m * cold)
+  }
+
+  world
+}
+
+// No build here reaches a second period, or the cap.
+const ample = Terms { period: 24h, price: 2, cap: 1000 }
+
 // If everything takes as long as expected, the first plan has a place for every request. So a later
 // rental means that one has lost its place.
+fn later_rentals(take world: Cloud, batches: [(Kind, Int)]) -> Int {
+  for (kind, count) in batches {
+    for _ in 0..count { world.submit("r{world.requests}", kind) }
+  }
+
+  world.run_until(world.now)
+  planned = world.machines_held()
+
+  // The worker plans again at each check.
+  for _ in 0..6 { world.run_until(world.now + 30s) }
+  finish_day(world, [], false).pool.report(at(24h)).machines.starts - planned
+}
+
 test "a surge that goes as planned rents no more than its first plan did" (seed: u32) {
   var rng = random.new(seed)
+  kinds = ["moon", "kart", "farm", "dice"].map(project => pc(project))
   for _ in 0..10 {
-    settings = Settings {
-      ..usual,
-      terms: Terms { ..usual.terms, period: 24h, cap: 1000 },
-      limits: Limits { ..usual.limits, max_machines: 30 },
-      policy: Policy { ..usual.policy, patience: 1m * rng.below(20) },
-    }
+    times = kinds.map(kind => {
+      warm = 1 + rng.below(10)
+      (copy kind, warm, warm * (1 + rng.below(4)))
+    })
 
-    var world = Cloud.new(settings, [])
-    kinds = ["moon", "kart", "farm", "dice"].map(project => pc(project))
-    for kind in kinds {
-      warm = 1m * (1 + rng.below(10))
-      times = estimates.BuildTimes { warm, cold: warm * (1 + rng.below(4)) }
-      world.build_times[kind] = times
-      world.pool.estimates.add_build(kind, true, times.warm)
-      world.pool.estimates.add_build(kind, false, times.cold)
-    }
-
-    for _ in 0..=rng.below(5) {
-      kind = kinds[rng.below(kinds.size)]
-      for _ in 0..=rng.below(6) { world.submit("r{world.requests}", kind) }
-    }
-
-    world.run_until(world.now)
-    planned = world.machines_held()
-    expect finish_day(world, [], false).pool.report(at(24h)).machines.starts == planned
+    batches = List.filled_by(1 + rng.below(6), _ => (copy kinds[rng.below(4)], 1 + rng.below(7)))
+    expect later_rentals(knowing(times, 1m * rng.below(20), ample), batches) == 0
   }
+}
+
+const kart_server = Kind { project: "kart", target: "server" }
+
+test "a request that moves in behind a machine's planned builds keeps that place" {
+  world = knowing([(kart_server, 2, 6), (pc("dice"), 2, 2), (pc("kart"), 6, 24)], 14m, ample)
+  expect later_rentals(world, [(kart_server, 6), (pc("dice"), 4), (pc("kart"), 2)]) == 0
+}
+
+test "a request that passed over its own machine doesn't take it back from another target" {
+  world = knowing([(kart_server, 8, 24), (pc("kart"), 8, 8)], 14m, ample)
+  expect later_rentals(world, [(kart_server, 2), (pc("kart"), 6)]) == 0
+}
+
+test "a first build isn't kept on the strength of later ones that the cap will make it give up" {
+  times = [(pc("moon"), 4, 8), (pc("farm"), 7, 21), (pc("dice"), 1, 3)]
+  var world = knowing(times, 10m, Terms { ..usual.terms, cap: 6 })
+  for (project, count) in [("moon", 4), ("farm", 15), ("dice", 4)] {
+    for number in 1..=count { world.submit("{project}{number}", pc(project)) }
+  }
+
+  // These are the three that are refused if no machine is kept.
+  refused = finish_day(world, [], false).answers.filter((_, outcome) => outcome is :over_cap)
+  expect refused.keys() == ["farm13", "farm14", "farm15"]
 }
