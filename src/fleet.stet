@@ -114,6 +114,10 @@ spec fn Fleet.is_within_cap(self, periods: Int) -> Bool {
   (periods - @earlier_periods) * @terms.price.units <= @terms.cap.units
 }
 
+proof fn fits_the_cap(terms: Terms, periods: Int) {
+  claim if periods <= terms.max_periods() { periods * terms.price.units <= terms.cap.units }
+}
+
 // Whether the cap has room for more periods. Time that's already committed is free to use, even
 // after an overrun has taken the bill past the cap.
 pub fn Fleet.can_afford(self, more_periods: Int, now: Moment) -> Bool {
@@ -218,6 +222,8 @@ pub fn Fleet.assign(edit self, name: Str, request: Request, now: Moment, until: 
   more_periods = busy.periods_committed(@terms, now) - idle.periods_committed(@terms, now)
   if not @can_afford(more_periods, now) { return none }
   @machines[name] = busy
+  prove more_periods <= 0 or @periods_committed(now) - @earlier_periods <= @terms.max_periods()
+  proof fits_the_cap(@terms, @periods_committed(now) - @earlier_periods)
   build
 }
 
