@@ -44,6 +44,7 @@ fn Line.is_open_to(self, request: Request) -> Bool {
 
 // Whether another build has been planned in the place of its next turn.
 fn Line.is_overtaken(self, slots: [Slot]) -> Bool {
+  if @is_last_resort { return false }  // That build was planned there first.
   turn = @next_turn() else return false
   slot = slots[@slot]
   slot.builds > turn.order or slot.free_at + turn.offer.build_time > turn.offer.ends_at
@@ -96,7 +97,9 @@ fn Planner.settle(self, waiting: [Request], lineups: Lineups) -> Draft {
   claim @is_sound(result.steps, waiting)
 
   full = @redraft(waiting, @with_lineups(@first_builds(), lineups))
-  if full is some(draft) and not @could_give_way(draft.lines) { return draft }
+  if full is some(draft) and (not @could_give_way(draft.lines) or @has_money_for_all(waiting)) {
+    return draft
+  }
 
   // A later plan may give the lineups up, so the first builds have to be harmless without them.
   plain = @redraft(waiting, @first_builds()) else panic("the cap allows each first build")
@@ -293,6 +296,11 @@ fn Planner.draft(
         steps.push(step)
       }
 
+      // Offering it another turn now saves a draft for each request that it displaces in turn.
+      if kept is none and not draft.is_final {
+        draft.offer_turn(self, position, request, trial.fallback_for(request))
+      }
+
       continue
     }
 
@@ -319,6 +327,12 @@ fn Planner.take_idle_instead(edit self, position: Int, request: Request, kept: O
   if @slots[index].idle_machine is none or not @is_better(offer, kept) { return none }
   @rentals_left = 0
   @put(position, request, index, offer).step
+}
+
+// The place that a request would get on the machines so far, without putting it there.
+fn Planner.fallback_for(self, request: Request) -> Place? {
+  (index, offer) = try @best_slot(request.kind.project, @estimates.build(request.kind))
+  Place { slot: index, order: @slots[index].builds, offer, step: none }
 }
 
 // Finds the first request that could claim a turn that has been given to another.
@@ -412,6 +426,20 @@ fn Planner.costs_a_build(self, waiting: [Request], lines: [Line]) -> Bool {
   if not @could_give_way(lines) { return false }
   stranded = @draft(waiting, lines, plays_all: true).stranded
   not (stranded.is_empty() or @draft(waiting, [], plays_all: true).stranded.has_all(stranded))
+}
+
+// Whether the cap would pay for the whole queue even if every build were the longest that's
+// expected. That saves playing a long queue to its end.
+fn Planner.has_money_for_all(self, waiting: [Request]) -> Bool {
+  terms = @fleet.terms
+  longest = @estimates.longest_build()
+
+  // Each machine may also start, be released and leave a period part used, and one more rental
+  // fits.
+  machines = @slots.size + min(max(@rentals_left, 0), waiting.size) + 1
+  per_machine = terms.periods(@now, @now + @estimates.startup() + @policy.release_time) + 1
+  building = (longest.seconds() + 1) * (waiting.size + 1)
+  building.ceil_div(terms.period.seconds()) + machines * per_machine <= @spare_periods
 }
 
 // Whether any turn is kept, apart from the first builds of the machines that are starting.

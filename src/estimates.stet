@@ -52,6 +52,11 @@ pub fn Estimates.build(self, kind: Kind) -> BuildTimes {
   }
 }
 
+// No build of any kind is expected to take longer.
+pub fn Estimates.longest_build(self) -> Duration {
+  max(@builds.map((kind, _) => @build(kind).cold).max() else 0s, @guesses.cold)
+}
+
 fn Guesses.warm_time_for(self, cold: Duration) -> Duration {
   ms = cold.ms().mul_div(@warm.ms(), @cold.ms(), :down) else panic("warm is no more than cold")
   Duration.from_ms(ms)

@@ -167,7 +167,7 @@ fn Draft.waiting_claims(self) -> List<List<Int>> {
 fn Draft.unreached_turns(self) -> List<(Int, Int, Kind)> {
   var turns = List<(Int, Int, Kind)>()
   for line in @lines {
-    if line.is_overtaken(@slots) { continue }
+    if line.is_last_resort or line.is_overtaken(@slots) { continue }
     for turn in line.turns[line.takers.size..] { turns.push((turn.order, line.slot, line.kind)) }
   }
 

@@ -538,3 +538,30 @@ test "a machine isn't kept for its planned builds if that leaves a request no wa
   planned = steps_with_lineup(empty_fleet(cap: 1), kinds, queue_of(["moon"[..]] + kinds))
   expect planned is [:assign(position, "a", _)] and position == first
 }
+
+test "a cap that's said to pay for the whole queue leaves no request stranded" (seed: u32) {
+  var rng = random.new(seed)
+  kinds = ["moon", "moon/server", "kart", "farm"].map(name => kind_of(name))
+  for _ in 0..50 {
+    var times = Estimates.new(Guesses { startup: 3m, warm: 5m, cold: 15m })
+    for kind in kinds { times.add_build(kind, rng.below(2) == 0, 1m * rng.below(40)) }
+    terms = Terms { period: 5m * (1 + rng.below(12)), price: 1, cap: 1000 }
+    machines = random_fleet(edit rng, kinds, terms)
+    waiting = List.filled_by(rng.below(30), _ => {
+      Request { id: "r", kind: kinds[rng.below(kinds.size)], queued_at: at(0s) }
+    })
+
+    var planner = Planner {
+      fleet: machines,
+      estimates: times,
+      policy: Policy { patience: 1m * rng.below(20), release_time: 30s },
+      now: at(100m),
+      spare_periods: 0,
+      rentals_left: rng.below(10),
+    }
+
+    for name, machine in machines.machines { planner.add_machine(name, machine) }
+    while not planner.has_money_for_all(waiting) { planner.spare_periods += 1 }
+    expect planner.draft(waiting, [], plays_all: true).stranded.is_empty()
+  }
+}
