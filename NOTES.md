@@ -1,18 +1,18 @@
 # Notes
 
 ## Open questions
-1. **Is a build "planned" on a new machine if it would rather rent, and can't?** Here it isn't. Once
-   the cap or the limit on machines allows no more rentals, a plan stops at the first request that
-   would rather rent, and the rest of the queue is taken oldest first. Otherwise the first plan of a
-   long queue would fix the order of all of it.
+1. **Is a build "planned" on a new machine if it would rather rent, and can't?** Here it usually
+   isn't. Once the cap or the limit on machines allows no more rentals, a plan only looks past such
+   a request to fill an idle machine, and the rest of the queue is taken oldest first. Otherwise the
+   first plan of a long queue would fix the order of all of it.
 2. **Does the first period of a machine with a damaged record count toward the cap?** Here it does,
    since the machine is billed from now, so that period begins in this run. Under a cap of one period,
    it leaves nothing for a request.
 
 ## Rules that must always hold
 1. My build is never cut short to save money.
-2. No machine is rented, and no build begun, that's expected to take the bill past the cap. Machines
-   that are still starting count toward it.
+2. No machine is rented, and no build begun, that's expected to take this run's spending past the
+   cap. Machines that are still starting count toward it.
 3. A machine that's on its way counts as capacity, so we don't rent twice for the same work.
 4. The reported cost is the price of every period that was begun, no more and no less.
 5. When the worker has drained, we aren't paying for any machine, even one that started late.
@@ -32,7 +32,8 @@
   doesn't cover. The work is left to finish, the period is reported, and nothing more is bought. Once
   such a period is expected, its money isn't spent on anything else.
 - A machine is billed from the order to start it until the provider confirms its release. A failed
-  start is billed too, unless the provider says that it made no machine.
+  start is billed too, unless the provider says that it made no machine, or its command couldn't be
+  run.
 - A drain cancels the requests that are waiting, and says so. Running builds finish. At the end of the
   input, every request is served first.
 - Requests are planned oldest first. A later one only goes ahead on a machine that the earlier ones
@@ -42,9 +43,10 @@
   begins. A request that comes later has no such claim.
 - An older request for another project or target, which had chosen to wait elsewhere, goes after those
   builds or somewhere else. Among requests for one project and target, the oldest has first choice.
-- A machine is only kept while a waiting request wants the place. If they all have a better one, such as
-  a warm machine that will soon be free, it's anyone's. Of two places for one request, only the better
-  is kept. A request that passed over its own machine only takes it back to avoid a rental.
+- A machine is only kept while a waiting request wants the place. If they all have a better one,
+  such as a warm machine that will soon be free, it's anyone's. Of two places for one request, only
+  the better is kept. A request that passed over its own machine only takes it back to avoid a
+  rental.
 - Rule 8 comes before rule 7. Near the cap, keeping a machine can leave another request no way to be
   built. If a plan shows that, it keeps only first builds, and if those do the same, it keeps no ready
   machine, and the queue takes them in turn. A request that loses its place then waits, is answered
@@ -57,28 +59,29 @@
 - A machine counts as on its way until its start has taken twice as long as expected. After that, or
   if the start fails, its request may rent another.
 - A machine holds the assets of the last `--projects-per-machine` projects that it built successfully.
-- An idle machine is kept until `--release-time` before its period ends. One whose build couldn't be run
-  also stays until the pause is over, but no longer than that build was expected to take.
+- An idle machine is kept until `--release-time` before its period ends. One whose build couldn't be
+  run also stays until the pause is over, but no longer than that build was expected to take.
 - A request is answered `over_cap` once no work is in hand and the cap leaves no way to build it. The
   worker keeps running.
 - A request whose machine is lost goes to the front of the queue, and is answered `lost` the third
   time. A build that's killed by a signal counts as a lost machine.
-- A build whose command can't be run keeps its machine, with its assets. Its request goes back to the
-  front of the queue with a warning and a `requeued` event, or is `canceled` in a drain. Those that fail
-  together keep their order. Each try has its `building` event, and is in the report's builds and waits.
+- A build whose command can't be run keeps its machine, with its assets. Its request goes back to
+  the front of the queue with a warning and a `requeued` event, or is `canceled` in a drain. Those
+  that fail together keep their order. Each try has its `building` event, and is in the report's
+  builds and waits.
 - No build then begins, and nothing is rented, for 1 s, and four times as long after each further
   failure, up to 5 minutes. Failures that come together count once. The pause is back to 1 s as soon
   as a later build's command has been launched. The worker never gives up.
-- A command can't be run if the provider is missing, isn't a program or is being written over, or if the
-  system refuses a new process. One whose launch timed out may have run, and counts as killed.
+- A command can't be run if the provider is missing, isn't a program or is being written over, or if
+  the system refuses a new process. One whose launch timed out may have run, and counts as killed.
 - After a failed start, renting pauses for 1 s, then four times as long each time, up to 5 minutes.
   From the second failure in a row, machines are tried one at a time. The worker never gives up.
 - A machine that can't be recorded in `--state` isn't started, and counts as a failed start.
 - A failed release is tried again every 5 s, and a drain waits for it however long that takes.
 - A machine that an earlier run left counts toward this run's periods and cost, from when it was
   rented. So does one whose record outlived its release, which overstates the cost. Its time goes by
-  the computer's date, so it's wrong if that was set after the machine was rented. Only the periods that
-  it begins during this run count toward the cap, so a report's cost may pass the cap.
+  the computer's date, so it's wrong if that was set after the machine was rented. Only the periods
+  that it begins during this run count toward the cap, so a report's cost may pass the cap.
 - A record is damaged if it can't be read, holds no date or would take the leftovers' cost past 900
   trillion, which is nearly the most that a report can hold. The worker warns, bills its machine from
   now and releases it. It never empties a folder that's in a record's place, so each run warns of that

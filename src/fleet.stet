@@ -104,11 +104,7 @@ pub fn Fleet.periods_committed(self, now: Moment) -> Int {
 }
 
 // The most periods that the cap lets the bill reach.
-pub fn Fleet.max_periods(self) -> Int {
-  claim result == @terms.max_periods() + @earlier_periods
-
-  @terms.max_periods() + @earlier_periods
-}
+pub fn Fleet.max_periods(self) -> Int { @terms.max_periods() + @earlier_periods }
 
 spec fn Fleet.is_within_cap(self, periods: Int) -> Bool {
   (periods - @earlier_periods) * @terms.price.units <= @terms.cap.units

@@ -208,6 +208,13 @@ pub fn Pool.build_ended(edit self, machine: Str, ending: BuildResult, now: Momen
   require @fleet.machines.get(machine)?.state is some(:busy(_))
   claim @only_reserves_release(machine, if ending is :not_run { @resumes_at(now) } else { now })
 
+  // A command that never ran costs neither its machine, with its assets, nor its request.
+  claim if ending is :not_run {
+    @fleet.machines.get(machine)?.state == :idle(now)
+      and @fleet.machines.get(machine)?.projects == (old @fleet).machines.get(machine)?.projects
+      and (@stage is :draining or @journal.unanswered == old @journal.unanswered)
+  }
+
   match ending {
     :exited(exit_code) => @finish(machine, exit_code, now)
     :interrupted => @requeue(machine, now)
@@ -403,6 +410,9 @@ fn Pool.serve_waiting(edit self, now: Moment) -> List<Order> {
       }
     }
   }
+
+  // Nothing begins during the pause after a build that couldn't be run.
+  claim if now < (old self).resumes_at(now) { result.is_empty() }
 
   // With nobody waiting, as in a drain, nothing is rented or built.
   claim if old @waiting.is_empty() { result.is_empty() and @waiting.is_empty() }
