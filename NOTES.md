@@ -1,13 +1,12 @@
 # Notes
 
 ## Open questions
-1. **Is a build "planned" on a new machine if it would rather rent, and can't?** Here it usually
-   isn't. Once the cap or the limit on machines allows no more rentals, a plan only looks past such
-   a request to fill an idle machine, and the rest of the queue is taken oldest first. Otherwise the
-   first plan of a long queue would fix the order of all of it.
-2. **Does the first period of a machine with a damaged record count toward the cap?** Here it does,
-   since the machine is billed from now, so that period begins in this run. Under a cap of one period,
-   it leaves nothing for a request.
+1. **Is an ordinary request refused while an urgent one is only waiting to rent?** Here it isn't.
+   After a failed start, or at the limit on machines, the urgent one counts as work in hand, since
+   the machine that it will rent may have paid time to spare.
+2. **Does rule 8 weigh an ordinary request against a machine that's kept for an urgent one?** Here it
+   doesn't, since rule 12 would then fail. Urgent requests are planned as if they were alone, and
+   ordinary ones come after them whether or not anything is kept.
 
 ## Rules that must always hold
 1. My build is never cut short to save money.
@@ -18,12 +17,15 @@
 5. When the worker has drained, we aren't paying for any machine, even one that started late.
 6. Every request gets exactly one answer, even if its machine is lost.
 7. I never pay for another machine because a request for another project or target took a place that
-   was planned on a new one.
+   was planned on a new one, unless an urgent request took it from an ordinary one.
 8. Keeping a machine for one request never leaves it idle while another would use it, and never gets a
    request refused.
 9. What was spent before this run never gets a request refused.
 10. No record keeps another machine from being released.
 11. A command that never ran costs me neither a machine nor a request.
+12. As far as the estimates can tell, my urgent build finishes as soon as it would if no ordinary
+    request were waiting.
+13. No ordinary request rents a machine, or begins a build, that's expected to spend the reserve.
 
 ## Other rules
 - The cap is a total for one run of the worker, and a restart begins a new one. A separate limit on
@@ -36,11 +38,29 @@
   run.
 - A drain cancels the requests that are waiting, and says so. Running builds finish. At the end of the
   input, every request is served first.
-- Requests are planned oldest first. A later one only goes ahead on a machine that the earlier ones
-  passed over, or on one that's kept for it.
+- Urgent requests are planned before all ordinary ones, in the order that they became urgent.
+  Ordinary ones are planned oldest first. A later one only goes ahead on a machine that the earlier
+  ones passed over, or on one that's kept for it within its own group.
+- An urgent request is planned as it would be with `--patience 0s`. It goes where it's expected to
+  finish soonest, which may mean waiting for a warm machine, and a tie doesn't rent.
+- A machine that's starting is capacity for an urgent request, whatever it was rented for. An urgent
+  request may take any place that's kept for an ordinary one, which is then planned again and may
+  rent. No ordinary request takes a place that's kept for an urgent one. The lines below on keeping a
+  machine hold within each group.
+- A running build is never stopped for an urgent one. The cap, the limit on machines, both pauses, the
+  three lost machines and a drain apply to both groups, and they share the estimates.
+- A rush puts a waiting request at the back of the urgent ones, and doesn't restart its wait. For one
+  that's building, it only matters if that's requeued. One that's already urgent is unchanged, with no
+  event. An id that no unfinished request has gets `invalid_line`.
+- The reserve is the last part of the cap. An ordinary request only adds a period if the whole expected
+  bill, with what's spent and planned for urgent requests, then stays within the cap less the reserve.
+  Time that's already paid for is anyone's. Work that overruns its estimate can use up the reserve.
 - A new machine's first build is kept for the project and target of the request that justified it. The
   machine is also kept for every build, of any project, that's planned on it before that first build
-  begins. A request that comes later has no such claim.
+  begins. A request that comes later has no such claim, and nor has one that's rushed later.
+- Once the cap or the limit on machines allows no more rentals, a build that would rather rent usually
+  isn't planned on a new machine. A plan only looks past it to fill an idle machine, and the rest of
+  the queue is taken oldest first.
 - An older request for another project or target, which had chosen to wait elsewhere, goes after those
   builds or somewhere else. Among requests for one project and target, the oldest has first choice.
 - A machine is only kept while a waiting request wants the place. If they all have a better one,
@@ -61,12 +81,12 @@
 - A machine holds the assets of the last `--projects-per-machine` projects that it built successfully.
 - An idle machine is kept until `--release-time` before its period ends. One whose build couldn't be
   run also stays until the pause is over, but no longer than that build was expected to take.
-- A request is answered `over_cap` once no work is in hand and the cap leaves no way to build it. The
-  worker keeps running.
-- A request whose machine is lost goes to the front of the queue, and is answered `lost` the third
+- A request is answered `over_cap` once no work is in hand and the cap leaves no way to build it, or
+  for an ordinary one the cap less the reserve. Until then it can be rushed. The worker keeps running.
+- A request whose machine is lost goes to the front of its group, and is answered `lost` the third
   time. A build that's killed by a signal counts as a lost machine.
 - A build whose command can't be run keeps its machine, with its assets. Its request goes back to
-  the front of the queue with a warning and a `requeued` event, or is `canceled` in a drain. Those
+  the front of its group with a warning and a `requeued` event, or is `canceled` in a drain. Those
   that fail together keep their order. Each try has its `building` event, and is in the report's
   builds and waits.
 - No build then begins, and nothing is rented, for 1 s, and four times as long after each further
@@ -84,11 +104,12 @@
   that it begins during this run count toward the cap, so a report's cost may pass the cap.
 - A record is damaged if it can't be read, holds no date or would take the leftovers' cost past 900
   trillion, which is nearly the most that a report can hold. The worker warns, bills its machine from
-  now and releases it. It never empties a folder that's in a record's place, so each run warns of that
-  one, and bills it, until it's removed.
+  now and releases it. That first period counts toward the cap, so under a cap of one period it leaves
+  nothing for a request. The worker never empties a folder that's in a record's place, so each run
+  warns of that one, and bills it, until it's removed.
 - Before it begins, the worker checks a machine that doesn't exist, and stops unless the answer is 75.
 - A report's waits have one entry for each build that began, from when its request was last queued.
-  Requests that never began aren't in them.
+  Requests that never began aren't in them. `urgent_waits` has those that were urgent when they began.
 - A name has up to 255 letters, digits, dots, dashes and underscores, and begins with a letter or a
   digit. The default target is `default`. Blank lines, and those that begin with #, are skipped.
 - A line that's invalid, over 4,096 bytes, or repeats the id of an unfinished request gets an
