@@ -3,7 +3,7 @@
 import ./estimates { BuildTimes }
 import ./events { Event, Outcome }
 import ./pool { Order, Pool, Settings }
-import ./requests { Kind, Request }
+import ./requests { Group, Kind, Request }
 
 pub type Project = moon | kart | farm
 pub type Minutes = Int where 0 <= it <= 90
@@ -19,6 +19,7 @@ pub data Arrival {
   project: Project,
   count: Burst,
   target: Target = :pc,
+  group: Group = :ordinary,
   loses_idle_machine: Bool = false,  // just before these requests come
 }
 
@@ -38,7 +39,7 @@ data Rental {
 }
 
 // `due` is the answer that its builds have earned, if any.
-data Job { queued_at: Moment, losses: Int = 0, due: Outcome? = none }
+data Job { queued_at: Moment, group: Group, losses: Int = 0, due: Outcome? = none }
 
 pub type Cloud {
   settings: Settings,
@@ -117,13 +118,13 @@ pub fn Cloud.arrive(edit self, arrival: Arrival) {
   @run_until(@now + 1m * arrival.gap)
   if arrival.loses_idle_machine { @lose_idle_machine() }
   kind = Kind { project: arrival.project.name, target: arrival.target.name }
-  for _ in 0..arrival.count { @submit("r{@requests + 1}", kind) }
+  for _ in 0..arrival.count { @submit("r{@requests + 1}", kind, arrival.group) }
 }
 
-pub fn Cloud.submit(edit self, id: Str, kind: Kind) {
+pub fn Cloud.submit(edit self, id: Str, kind: Kind, group: Group = :ordinary) {
   @requests += 1
-  @unanswered[id] = Job { queued_at: @now }
-  expect @pool.submit(id, kind, @now)
+  @unanswered[id] = Job { queued_at: @now, group }
+  expect @pool.submit(id, kind, @now, group)
 }
 
 fn Cloud.lose_idle_machine(edit self) {
@@ -230,6 +231,7 @@ fn Cloud.begin_start(edit self, machine: Str) -> Duration {
 fn Cloud.begin_build(edit self, machine: Str, request: Request) -> Duration {
   expect @rentals[machine].idle_since.take() is not none and not @is_draining
   expect @unanswered[request.id].due is none and not @is_building(request.id)
+  expect request.group() == @unanswered[request.id].group
 
   is_warm = @is_warm(machine, request.kind.project)
   if @build_times.get(request.kind) is some(times) {

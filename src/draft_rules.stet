@@ -24,17 +24,20 @@ spec fn Planner.is_coming_for(self, kind: Kind, line: Line) -> Bool {
     and first_build.set_aside >= 0
     and first_build.more_periods <= periods
     and @score(first_build)
-      <= @now + @estimates.startup() + @estimates.build(kind).cold + @policy.patience * periods
+      <= @now + @estimates.startup() + @estimates.build(kind).cold + @patience() * periods
 }
 
 spec fn Planner.has_coming_machines(self, lines: [Line]) -> Bool {
-  every kind: Kind { @machines_coming_for(kind, lines) >= @slots_coming_for(kind) }
+  every kind: Kind {
+    @machines_coming_for(kind, lines) >= @slots_coming_for(kind, @group)
+  }
 }
 
 // All that `plan` needs of the last draft.
 spec fn Planner.is_sound(self, steps: [Step], waiting: [Request]) -> Bool {
   @allows(steps, waiting) and @misses_no_build(steps, waiting) and every kind: Kind {
-    rentals_for(kind, steps) <= max(requests_for(kind, waiting) - @slots_coming_for(kind), 0)
+    rentals_for(kind, steps)
+      <= max(requests_for(kind, waiting) - @slots_coming_for(kind, @group), 0)
   }
 }
 

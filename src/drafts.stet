@@ -61,17 +61,20 @@ type Draft {
   // The requests that the cap leaves no way to build, as far as the queue was played.
   stranded: Set<Int> = Set(),
   is_final: Bool = true,
-  // How far the queue was played, the slots by then, and the slot and position of each request that
-  // wasn't booked.
+  // How far the queue was played, what the planner had by then, and the slot and position of each
+  // request that wasn't booked.
   played: Int = 0,
   slots: List<Slot> = [],
+  periods_left: Int = 0,
+  rentals_left: Int = 0,
   placed: List<(Int, Int)> = [],
 }
 
-// Returns the assignments and rentals, and leaves the lineups as the plan has them.
-fn Planner.choose_steps(self, waiting: [Request], edit lineups: Lineups) -> List<Step> {
+// Returns one group's assignments and rentals, and leaves the planner and the lineups as the plan
+// has them. If it doesn't play the whole queue, nothing more can be done now for any group.
+fn Planner.choose_steps(edit self, waiting: [Request], edit lineups: Lineups) -> List<Step> {
   proved require @has_true_slots()
-  claim @is_sound(result, waiting)
+  claim (old self).is_sound(result, waiting)
 
   if not @can_act_now() { return [] }
   has_seen_all = @line_up_newcomers(waiting, edit lineups)
@@ -88,6 +91,9 @@ fn Planner.choose_steps(self, waiting: [Request], edit lineups: Lineups) -> List
     none
   }
 
+  @slots = draft.slots
+  @spare_periods = draft.periods_left
+  @rentals_left = draft.rentals_left
   draft.steps
 }
 
@@ -140,10 +146,10 @@ fn Planner.first_builds(self) -> List<Line> {
   for index, slot in @slots {
     invariant every kind: Kind {
       @machines_coming_for(kind, found)
-        >= @slots[..index].count(each => is_coming(@outlook(), kind, each))
+        >= @slots[..index].count(each => is_coming(@outlook(), kind, @group, each))
     }
 
-    kind = slot.rented_for else continue
+    kind = slot.owner(@group) else continue
     times = @estimates.build(kind)
     proof fresh_is_no_dearer(@outlook(), slot, times.cold)
     found.push(Line {
@@ -314,7 +320,15 @@ fn Planner.draft(
     draft.offer_turn(self, position, request, place)
   }
 
-  Draft { ..draft, steps, played, slots: trial.slots, placed }
+  Draft {
+    ..draft,
+    steps,
+    played,
+    slots: trial.slots,
+    periods_left: trial.spare_periods,
+    rentals_left: trial.rentals_left,
+    placed,
+  }
 }
 
 // An idle machine that was taken in an earlier draft may be free in this one, and be better than
@@ -445,7 +459,7 @@ fn Planner.has_money_for_all(self, waiting: [Request]) -> Bool {
 // Whether any turn is kept, apart from the first builds of the machines that are starting.
 fn Planner.could_give_way(self, lines: [Line]) -> Bool {
   lines.any(line => {
-    has_first_build = @slots[line.slot].rented_for == line.kind
+    has_first_build = @slots[line.slot].owner(@group) == line.kind
     line.kept_for.size > if has_first_build and not line.is_ready { 1 } else { 0 }
   })
 }

@@ -1,7 +1,7 @@
 // The machines that are rented, and the bill for them. The rules about money and about busy
 // machines are kept here, so they hold whatever the planner proposes.
 import ./billing { Terms }
-import ./requests { Build, Kind, Request }
+import ./requests { Build, Group, Kind, Request }
 
 pub data Limits { max_machines: Count, projects_per_machine: Count }
 pub type Count = Int where it >= 1
@@ -22,6 +22,7 @@ pub data Machine {
   projects: List<Text> = [],
   // The kind of request that justified it, until a build has run on it.
   rented_for: Kind? = none,
+  rented_by: Group = :ordinary,  // that request's group
 }
 
 // The time that a released machine was held.
@@ -122,14 +123,26 @@ pub fn Fleet.can_afford(self, more_periods: Int, now: Moment) -> Bool {
 
 // Adds a machine that's starting, and that's needed until `until`. Returns false if the cap or the
 // limit on machines has no room for it.
-pub fn Fleet.rent(edit self, name: Str, now: Moment, until: Moment, kind: Kind? = none) -> Bool {
+pub fn Fleet.rent(
+  edit self,
+  name: Str,
+  now: Moment,
+  until: Moment,
+  kind: Kind? = none,
+  group: Group = :ordinary,
+) -> Bool {
   require not @machines.has(name)
   claim result
     == (old @machines.size < @limits.max_machines
       and (old self).periods_committed(now) + @terms.periods(now, until) <= @max_periods())
   claim if result {
-    @machines.get(name)
-      == Machine { state: :starting, rented_at: now, reserved_until: until, rented_for: kind }
+    @machines.get(name) == Machine {
+      state: :starting,
+      rented_at: now,
+      reserved_until: until,
+      rented_for: kind,
+      rented_by: group,
+    }
   } else {
     identical(self, old self)
   }
@@ -139,7 +152,14 @@ pub fn Fleet.rent(edit self, name: Str, now: Moment, until: Moment, kind: Kind? 
   claim if result { @is_within_cap(@periods_begun(now)) }
 
   if @machines.size >= @limits.max_machines { return false }
-  machine = Machine { state: :starting, rented_at: now, reserved_until: until, rented_for: kind }
+  machine = Machine {
+    state: :starting,
+    rented_at: now,
+    reserved_until: until,
+    rented_for: kind,
+    rented_by: group,
+  }
+
   if not @can_afford(machine.periods_committed(@terms, now), now) { return false }
   @machines[name] = machine
   true

@@ -1,4 +1,5 @@
 // Remembers the builds that were planned on each new machine, so that later plans keep it for them.
+// Each group has its own lineups, and a machine's ordinary builds follow its urgent ones.
 part of planner
 
 // A machine's planned builds that haven't begun, in order. They go by kind and not by request,
@@ -27,8 +28,10 @@ pub fn Lineups.new() -> Lineups { Lineups {} }
 
 pub fn Lineups.add_newcomer(edit self) { @newcomers = @newcomers.map(count => count + 1) }
 
-// Call this for each of a plan's rentals, in order.
-pub fn Lineups.name_rental(edit self, machine: Str) { @by_machine[machine] = @unnamed.remove(0) }
+// Call this for each of a plan's rentals, in order. A group has no lineup on one that it never saw.
+pub fn Lineups.name_rental(edit self, machine: Str) {
+  if not @unnamed.is_empty() { @by_machine[machine] = @unnamed.remove(0) }
+}
 
 // Gives a build that couldn't be run its turn back.
 pub fn Lineups.put_back(edit self, machine: Str, kind: Kind) {

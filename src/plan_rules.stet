@@ -3,7 +3,7 @@
 import ./estimates { Estimates, expected_end }
 import ./fleet { Fleet, Machine }
 import ./planner { Policy, Step }
-import ./requests { Kind, Request }
+import ./requests { Group, Kind, Request }
 
 // What's known when a plan is made.
 pub spec data Outlook { fleet: Fleet, estimates: Estimates, policy: Policy, now: Moment }
@@ -61,6 +61,8 @@ pub spec fn Outlook.added_periods(self, step: Step) -> Int {
   }
 }
 
+pub spec fn Outlook.added_by(self, steps: [Step]) -> Int { steps.sum(step => @added_periods(step)) }
+
 // How long a machine that's rented now is needed, to start, build a request cold and be released.
 pub spec fn Outlook.rental_end(self, kind: Kind) -> Moment {
   @now + @estimates.startup() + @estimates.build(kind).cold + @policy.release_time
@@ -112,14 +114,23 @@ pub spec fn on_their_way(machines: Fleet, times: Estimates, now: Moment) -> Int 
   machines.machines.values().count(machine => is_on_its_way(machine, times, now))
 }
 
-pub spec fn on_their_way_for(kind: Kind, machines: Fleet, times: Estimates, now: Moment) -> Int {
-  machines.machines.values()
-    .count(machine => machine.rented_for == kind and is_on_its_way(machine, times, now))
+pub spec fn Outlook.is_on_its_way_for(self, kind: Kind, group: Group, machine: Machine) -> Bool {
+  machine.rented_for == kind
+    and machine.rented_by == group
+    and is_on_its_way(machine, @estimates, @now)
+}
+
+pub spec fn Outlook.on_their_way_for(self, kind: Kind, group: Group) -> Int {
+  @fleet.machines.values().count(machine => @is_on_its_way_for(kind, group, machine))
 }
 
 pub spec fn requests_for(kind: Kind, waiting: [Request]) -> Int {
   waiting.count(request => request.kind == kind)
 }
+
+pub spec fn has_refusal(steps: [Step]) -> Bool { steps.any(step => step is :refuse(_)) }
+
+pub spec fn rentals_in(steps: [Step]) -> Int { steps.count(step => step is :rent(_, _)) }
 
 pub spec fn rentals_for(kind: Kind, steps: [Step]) -> Int {
   steps.count(step => step is :rent(rented_for, _) and rented_for == kind)

@@ -4,24 +4,27 @@
 // finish soonest, with a penalty for each period that this would add to the bill. Only what has to
 // happen now is returned. The rest is planned again when more is known. drafts.stet plays it again
 // if a machine has to be kept for a build, and lineups.stet remembers those from plan to plan.
+//
+// The urgent requests are played first, as if they were alone. The ordinary ones then get the
+// machines and the money as that leaves them.
 part drafts, draft_rules, lineups
 
 import ./estimates { BuildTimes, Estimates, expected_end }
 import ./fleet { Fleet, Machine }
 import ./plan_rules {
-  Outlook, is_in_order, is_on_its_way, on_their_way, on_their_way_for, position_of, rentals_for,
-  requests_for,
+  Outlook, has_refusal, is_in_order, is_on_its_way, on_their_way, position_of, rentals_for,
+  rentals_in, requests_for,
 }
-import ./requests { Kind, Request }
+import ./requests { ByGroup, Group, Kind, Queues, Request, count_waiting }
 
 pub data Policy {
-  // How much later a build may finish to save the price of one period.
+  // How much later an ordinary build may finish to save the price of one period.
   patience: Duration,
   // The time to leave for a machine's release at the end of a period.
   release_time: Duration,
 } where patience >= 0s
 
-// A position is a request's place in the queue. `until` is how long the machine is needed.
+// A position is a request's place in its group's queue. `until` is how long the machine is needed.
 pub type Step =
   | assign(position: Int, machine: Text, until: Moment)
   | rent(kind: Kind, until: Moment)
@@ -38,11 +41,17 @@ type Slot {
   set_aside: Size = 0,
   projects: List<Text>,
   rented_for: Kind? = none,
+  rented_by: Group = :ordinary,
   builds: Int = 0,  // planned so far
 }
 
 // Whether no build had begun on it before this plan.
 fn Slot.is_new(self) -> Bool { @machine is none or @rented_for is not none }
+
+// The kind of request in a group that its first build may be kept for, unless that place is taken.
+fn Slot.owner(self, group: Group) -> read Kind? {
+  if @rented_by == group and @builds == 0 and @rented_for is some(kind) { kind } else { none }
+}
 
 // What would come of putting a request in a slot.
 type Offer {
@@ -66,49 +75,70 @@ type Planner {
   estimates: read Estimates,
   policy: Policy,
   now: Moment,
+  group: Group = :ordinary,  // whose requests are being played
   slots: List<Slot> = [],
   // What the cap has left after the plan so far. It's negative after an overrun.
   spare_periods: Int,
   rentals_left: Int,
 }
 
+pub type Plan = ByGroup<List<Step>>
+
+// The urgent steps have to be taken first.
 pub fn plan(
-  waiting: [Request],
+  waiting: Queues,
   machines: Fleet,
   times: Estimates,
   policy: Policy,
   max_rentals: Int,
   now: Moment,
-  edit lineups: Lineups,
-) -> List<Step> {
+  edit lineups: ByGroup<Lineups>,
+) -> Plan {
   spec outlook = Outlook { fleet: machines, estimates: times, policy, now }
-  claim is_in_order(result, waiting.size)
+  claim every group: Group { is_in_order(result.of(group), waiting.of(group).size) }
 
   // The plan adds nothing to the expected bill, or else leaves it within the cap.
-  claim every step in result { outlook.reserves_enough(step, waiting) }
-  claim result.sum(step => outlook.added_periods(step)) == 0
-    or outlook.expected_bill() + result.sum(step => outlook.added_periods(step))
+  claim every group: Group {
+    every step in result.of(group) { outlook.reserves_enough(step, waiting.of(group)) }
+  }
+
+  claim outlook.added_by(result.urgent) + outlook.added_by(result.ordinary) == 0
+    or outlook.expected_bill() + outlook.added_by(result.urgent) + outlook.added_by(result.ordinary)
       <= machines.max_periods()
 
   // Nothing is rented unless there are more requests than machines on their way, and then at most
   // one machine for each of the rest.
-  claim result.count(step => step is :rent(_, _))
-    <= max(waiting.size - on_their_way(machines, times, now), 0)
+  claim rentals_in(result.urgent) + rentals_in(result.ordinary)
+    <= max(count_waiting(waiting) - on_their_way(machines, times, now), 0)
 
-  // The same goes for each project and target, with the machines that were rented for it.
+  // The same goes for each project and target in a group, with the machines that were rented for
+  // it. But each urgent request may take one of those from the ordinary ones.
   claim every kind: Kind {
-    rentals_for(kind, result)
-      <= max(requests_for(kind, waiting) - on_their_way_for(kind, machines, times, now), 0)
+    rentals_for(kind, result.urgent)
+      <= max(requests_for(kind, waiting.urgent) - outlook.on_their_way_for(kind, :urgent), 0)
+  }
+
+  claim every kind: Kind {
+    rentals_for(kind, result.ordinary) <= max(
+      requests_for(kind, waiting.ordinary)
+        + waiting.urgent.size
+        - outlook.on_their_way_for(kind, :ordinary),
+      0,
+    )
   }
 
   // A request is only refused if the cap has no room to rent a machine for it.
-  claim every step in result { outlook.is_fair(step, waiting) }
+  claim every group: Group {
+    every step in result.of(group) { outlook.is_fair(step, waiting.of(group)) }
+  }
 
   // Nor is any refused while an idle machine could build one, whatever that was rented for.
-  claim if result.any(step => step is :refuse(_)) {
-    every request in waiting {
-      every _, machine in machines.machines {
-        machine.state is not :idle(_) or not outlook.could_build(machine, request)
+  claim if has_refusal(result.urgent) or has_refusal(result.ordinary) {
+    every group: Group {
+      every request in waiting.of(group) {
+        every _, machine in machines.machines {
+          machine.state is not :idle(_) or not outlook.could_build(machine, request)
+        }
       }
     }
   }
@@ -133,9 +163,11 @@ pub fn plan(
       >= on_their_way(machines, times, now)
 
     invariant every kind: Kind {
-      planner.slots_coming_for(kind) + _rest.entry_list()
-          .count(entry => entry.value.rented_for == kind and is_on_its_way(entry.value, times, now))
-        >= on_their_way_for(kind, machines, times, now)
+      every group: Group {
+        planner.slots_coming_for(kind, group)
+            + _rest.entry_list().count(entry => outlook.is_on_its_way_for(kind, group, entry.value))
+          >= outlook.on_their_way_for(kind, group)
+      }
     }
 
     invariant every other, held in machines.machines {
@@ -151,22 +183,33 @@ pub fn plan(
   has_work_in_hand = planner.slots.any(slot => slot.idle_machine is none)
     or planner.spare_periods < machines.max_periods() - machines.periods_begun(now)
 
-  var steps = planner.choose_steps(waiting, edit lineups)
+  var steps = Plan { urgent: [], ordinary: [] }
+  if not waiting.urgent.is_empty() {
+    planner.turn_to(:urgent)
+    steps.urgent = planner.choose_steps(waiting.urgent, edit lineups.urgent)
+    planner.turn_to(:ordinary)
+  }
+
+  steps.ordinary = planner.choose_steps(waiting.ordinary, edit lineups.ordinary)
 
   // Work in hand, even a release, may end early and leave room, so nothing is refused until there's
   // none.
-  if has_work_in_hand or not steps.is_empty() { return steps }
+  if has_work_in_hand or not (steps.urgent.is_empty() and steps.ordinary.is_empty()) {
+    return steps
+  }
+
+  steps.ordinary = planner.refusals(waiting.ordinary)
+  planner.turn_to(:urgent)
+  steps.urgent = planner.refusals(waiting.urgent)
+  steps
+}
+
+fn Planner.turn_to(edit self, group: Group) { @group = group }
+
+fn Planner.refusals(self, waiting: [Request]) -> List<Step> {
+  var steps = List<Step>()
   for position, request in waiting {
-    invariant is_in_order(steps, position)
-    invariant every step in steps {
-      step is :refuse(_) and outlook.reserves_enough(step, waiting)
-    }
-
-    invariant steps.sum(step => outlook.added_periods(step)) == 0
-    invariant steps.count(step => step is :rent(_, _)) == 0
-    invariant every step in steps { outlook.is_fair(step, waiting) }
-
-    if not planner.could_rent_for(request) { steps.push(:refuse(position)) }
+    if not @could_rent_for(request) { steps.push(:refuse(position)) }
   }
 
   steps
@@ -200,12 +243,16 @@ spec fn is_fresh(outlook: Outlook, slot: Slot) -> Bool {
 
 spec fn Planner.fresh_slots(self) -> Int { @slots.count(slot => is_fresh(@outlook(), slot)) }
 
-spec fn is_coming(outlook: Outlook, kind: Kind, slot: Slot) -> Bool {
-  slot.rented_for == kind and slot.idle_machine is none and is_fresh(outlook, slot)
+spec fn is_coming(outlook: Outlook, kind: Kind, group: Group, slot: Slot) -> Bool {
+  slot.rented_for == kind
+    and slot.rented_by == group
+    and slot.builds == 0
+    and slot.idle_machine is none
+    and is_fresh(outlook, slot)
 }
 
-spec fn Planner.slots_coming_for(self, kind: Kind) -> Int {
-  @slots.count(slot => is_coming(@outlook(), kind, slot))
+spec fn Planner.slots_coming_for(self, kind: Kind, group: Group) -> Int {
+  @slots.count(slot => is_coming(@outlook(), kind, group, slot))
 }
 
 fn Planner.add_machine(edit self, name: Str, machine: Machine) {
@@ -215,9 +262,11 @@ fn Planner.add_machine(edit self, name: Str, machine: Machine) {
     == @outlook().expected_periods(machine) - machine.periods_committed(@fleet.terms, @now)
   claim @fresh_slots() >= (old self).fresh_slots() + Int(is_on_its_way(machine, @estimates, @now))
   claim every kind: Kind {
-    @slots_coming_for(kind)
-      >= (old self).slots_coming_for(kind)
-        + Int(machine.rented_for == kind and is_on_its_way(machine, @estimates, @now))
+    every group: Group {
+      @slots_coming_for(kind, group)
+        >= (old self).slots_coming_for(kind, group)
+          + Int(@outlook().is_on_its_way_for(kind, group, machine))
+    }
   }
 
   claim (old @slots).is_prefix_of(@slots)
@@ -231,6 +280,7 @@ fn Planner.add_machine(edit self, name: Str, machine: Machine) {
     periods: machine.periods_committed(@fleet.terms, @now),
     projects: machine.projects,
     rented_for: machine.rented_for,
+    rented_by: machine.rented_by,
   }
 
   match machine.state {
@@ -286,9 +336,11 @@ fn Offer.cost(self) -> Int { max(@more_periods - @set_aside, 0) }
 
 fn Planner.can_afford(self, offer: Offer) -> Bool { offer.fits(@spare_periods) }
 
-fn Planner.score(self, offer: Offer) -> Moment {
-  offer.ends_at + @policy.patience * offer.more_periods
+fn Planner.patience(self) -> Duration {
+  if @group is :urgent { 0s } else { @policy.patience }
 }
+
+fn Planner.score(self, offer: Offer) -> Moment { offer.ends_at + @patience() * offer.more_periods }
 
 fn Planner.could_rent_for(self, request: Request) -> Bool {
   @can_afford(@offer(@new_rental(), request.kind.project, @estimates.build(request.kind)))
@@ -314,7 +366,7 @@ spec fn Planner.beats_rental(self, best: (Int, Offer)?, times: BuildTimes) -> Bo
   ends_at = @now + @estimates.startup() + times.cold
   periods = @fleet.terms.periods(@now, ends_at + @policy.release_time)
   periods > @spare_periods
-    or (best is some((_, offer)) and @score(offer) <= ends_at + @policy.patience * periods)
+    or (best is some((_, offer)) and @score(offer) <= ends_at + @patience() * periods)
 }
 
 // A cold build in a fresh slot begins no more periods than it would on a rental.

@@ -33,7 +33,11 @@ fn begin(edit machines: Fleet, name: Str, project: Str, time: Duration) {
   expect machines.assign(name, request_for(project), at(time), at(time)) is not none
 }
 
-// A plan that has no earlier one to go by.
+fn no_lineups() -> ByGroup<Lineups> { ByGroup { urgent: Lineups.new(), ordinary: Lineups.new() } }
+
+fn all_ordinary(take waiting: List<Request>) -> Queues { Queues { urgent: [], ordinary: waiting } }
+
+// A plan for ordinary requests that has no earlier one to go by.
 fn first_plan(
   waiting: [Request],
   machines: Fleet,
@@ -42,19 +46,28 @@ fn first_plan(
   max_rentals: Int,
   now: Moment,
 ) -> List<Step> {
-  var lineups = Lineups.new()
-  plan(waiting, machines, times, policy, max_rentals, now, edit lineups)
+  var lineups = no_lineups()
+  plan(all_ordinary(waiting), machines, times, policy, max_rentals, now, edit lineups).ordinary
+}
+
+const usual_policy = Policy { patience: 10m, release_time: 1m }
+
+fn usual_times() -> Estimates {
+  var times = Estimates.new(Guesses { startup: 3m, warm: 5m, cold: 15m })
+  times.add_build(kind_of("moon/quick"), false, 2m)
+  times
 }
 
 fn plan_for(machines: Fleet, projects: [Str], time: Duration, max_rentals: Int = 99) -> List<Step> {
-  var times = Estimates.new(Guesses { startup: 3m, warm: 5m, cold: 15m })
-  times.add_build(kind_of("moon/quick"), false, 2m)
-  policy = Policy { patience: 10m, release_time: 1m }
-  first_plan(projects.map(p => request_for(p)), machines, times, policy, max_rentals, at(time))
+  first_plan(queue_of(projects), machines, usual_times(), usual_policy, max_rentals, at(time))
 }
 
 fn steps(machines: Fleet, projects: [Str], time: Duration, max_rentals: Int = 99) -> Text {
-  plan_for(machines, projects, time, max_rentals)
+  describe(plan_for(machines, projects, time, max_rentals))
+}
+
+fn describe(planned: [Step]) -> Text {
+  planned
     .map(step => match step {
       :assign(position, machine, _) => "{position} on {machine}"
       :rent(_, _) => "rent"
@@ -434,9 +447,10 @@ fn pass_time(edit machines: Fleet, times: Estimates, now: Moment) {
 // are refused.
 fn refusals(take machines: Fleet, take waiting: List<Request>, times: Estimates) -> Set<Text> {
   policy = Policy { patience: 10m, release_time: 1m }
-  var refused = Set<Text>(), now = at(1h), lineups = Lineups.new()
+  var refused = Set<Text>(), now = at(1h), lineups = no_lineups()
   while not waiting.is_empty() {
-    for step in reverse plan(waiting, machines, times, policy, 99, now, edit lineups) {
+    planned = plan(all_ordinary(waiting), machines, times, policy, 99, now, edit lineups)
+    for step in reverse planned.ordinary {
       match step {
         :assign(position, name, until) => {
           expect machines.assign(name, waiting.remove(position), now, until) is not none
@@ -491,18 +505,22 @@ fn steps_with_lineup(
   take waiting: List<Request>,
 ) -> List<Step> {
   add_idle(edit machines, "a", holding: "kart")
-  var lineups = Lineups.new()
-  lineups.by_machine["a"] = Lineup { kinds: kinds.map(name => kind_of(name)), closed_at: at(0s) }
+  var lineups = no_lineups()
+  lineups.ordinary.by_machine["a"] = Lineup {
+    kinds: kinds.map(name => kind_of(name)),
+    closed_at: at(0s),
+  }
+
   times = Estimates.new(Guesses { startup: 3m, warm: 5m, cold: 15m })
   plan(
-    waiting,
+    all_ordinary(waiting),
     machines,
     times,
     Policy { patience: 10m, release_time: 1m },
     0,
     at(10m),
     edit lineups,
-  )
+  ).ordinary
 }
 
 fn queue_of(names: [Str]) -> List<Request> { names.map(name => request_for(name)) }
@@ -564,4 +582,89 @@ test "a cap that's said to pay for the whole queue leaves no request stranded" (
     while not planner.has_money_for_all(waiting) { planner.spare_periods += 1 }
     expect planner.draft(waiting, [], plays_all: true).stranded.is_empty()
   }
+}
+
+// The steps for the urgent requests, and then those for the ordinary ones.
+fn both(
+  machines: Fleet,
+  urgent: [Str],
+  ordinary: [Str],
+  time: Duration,
+  max_rentals: Int = 99,
+) -> Text {
+  var lineups = no_lineups()
+  waiting = Queues { urgent: queue_of(urgent), ordinary: queue_of(ordinary) }
+  planned =
+    plan(waiting, machines, usual_times(), usual_policy, max_rentals, at(time), edit lineups)
+  "urgent: {describe(planned.urgent)}; ordinary: {describe(planned.ordinary)}"
+}
+
+test "an urgent request rents for any gain, but not for a tie" {
+  // Its warm build would end at 20 minutes, and a rental's 18 minutes from now.
+  var machines = empty_fleet()
+  add_idle(edit machines, "a")
+  begin(edit machines, "a", "moon", 0s)
+  expect both(machines, ["moon"], [], 2m - 1s) == "urgent: rent; ordinary: "
+  expect both(machines, ["moon"], [], 2m) == "urgent: ; ordinary: "
+  expect both(machines, [], ["moon"], 0s) == "urgent: ; ordinary: "
+}
+
+test "an urgent request waits for a warm machine, and leaves a cold one to the others" {
+  var machines = empty_fleet()
+  add_idle(edit machines, "warm", holding: "moon")
+  add_idle(edit machines, "cold")
+  begin(edit machines, "warm", "moon", 10m)
+  expect both(machines, ["moon"], ["kart"], 10m) == "urgent: ; ordinary: 0 on cold"
+}
+
+test "an urgent request begins a period rather than wait for paid time" {
+  var machines = empty_fleet()
+  add_idle(edit machines, "old")
+  expect machines.rent("new", at(50m), at(50m))
+  expect both(machines, ["moon"], [], 51m) == "urgent: 0 on old; ordinary: "
+}
+
+test "an urgent request takes a machine that was rented for an ordinary one, which rents again" {
+  var machines = empty_fleet()
+  add_starting(edit machines, "new", rented_for: "kart")
+  expect both(machines, ["moon"], ["kart"], 1m) == "urgent: ; ordinary: rent"
+
+  machines.mark_ready("new", at(3m), 0s)
+  expect both(machines, ["moon"], ["kart"], 3m) == "urgent: 0 on new; ordinary: rent"
+}
+
+test "a machine is only kept for an urgent request's kind if an urgent request rented it" {
+  (group, first) = each((Group.urgent, 1), (Group.ordinary, 0))
+  var machines = empty_fleet()
+  expect machines.rent("new", at(0s), at(0s), kind_of("kart"), group)
+  machines.mark_ready("new", at(3m), 0s)
+  expect both(machines, ["moon", "kart"], ["kart"], 3m, max_rentals: 0)
+    == "urgent: {first} on new; ordinary: "
+}
+
+test "a machine that no urgent request wants any more is taken oldest first" {
+  var machines = empty_fleet()
+  expect machines.rent("new", at(0s), at(0s), kind_of("kart"), :urgent)
+  machines.mark_ready("new", at(3m), 0s)
+  expect both(machines, [], ["moon", "kart"], 3m, max_rentals: 0) == "urgent: ; ordinary: 0 on new"
+}
+
+test "urgent requests get the last rental, and are held to the cap and the limits" {
+  surge = List.filled(100, "moon"[..])
+  for machines in [empty_fleet(cap: 2), empty_fleet(max_machines: 2)] {
+    expect both(machines, surge, surge, 0s) == "urgent: rent, rent; ordinary: "
+  }
+
+  expect both(empty_fleet(), surge, surge, 0s, max_rentals: 1) == "urgent: rent; ordinary: "
+  expect both(empty_fleet(cap: 0), ["moon"], ["kart"], 0s) == "urgent: refuse 0; ordinary: refuse 0"
+}
+
+test "an ordinary request doesn't spend the period that a waiting urgent one will need" {
+  // The urgent builds would run from 56 to 66 minutes on the warm machine.
+  (cap, expected) = each((3, ""), (4, "0 on cold"))
+  var machines = empty_fleet(cap: billing.Money.units(cap * 10_000), max_machines: 2)
+  add_idle(edit machines, "warm", holding: "moon")
+  add_idle(edit machines, "cold")
+  begin(edit machines, "warm", "moon", 51m)
+  expect both(machines, ["moon", "moon"], ["kart"], 52m) == "urgent: ; ordinary: {expected}"
 }

@@ -6,9 +6,9 @@ import ./estimates { Estimates, Guesses }
 import ./events { About, Building, Event, Finished, Queued, Ready, Released, Report }
 import ./fleet { Fleet, Limits }
 import ./journal { Journal, answers_to }
-import ./plan_rules { on_their_way, position_of }
-import ./planner { Lineups, Policy }
-import ./requests { Kind, Request }
+import ./plan_rules { is_in_order, on_their_way, position_of, rentals_in }
+import ./planner { Lineups, Policy, Step }
+import ./requests { ByGroup, Group, Kind, Queues, Request, count_waiting }
 
 // A request that has lost this many machines may be what's killing them.
 const max_machines_lost = 3
@@ -40,14 +40,14 @@ pub type Pool {
   pub readonly stage: Stage = :open,
   pub readonly fleet: Fleet,
   estimates: Estimates,
-  pub readonly waiting: List<Request> = [],
+  pub readonly waiting: Queues = Queues { urgent: [], ordinary: [] },
   pub readonly journal: Journal = Journal.new(),
-  lineups: Lineups = Lineups.new(),
+  lineups: ByGroup<Lineups> = ByGroup { urgent: Lineups.new(), ordinary: Lineups.new() },
   rentals: Int = 0,
   start_backoff: Backoff = Backoff {},
   build_backoff: Backoff = Backoff {},
 }
-  claim if @stage is :draining { @waiting.is_empty() }
+  claim if @stage is :draining { count_waiting(@waiting) == 0 }
   claim every method {
     if old @stage is :draining { @stage is :draining }
   }
@@ -58,10 +58,10 @@ pub type Pool {
   // The pool never lets go of a machine by itself.
   claim every method except [start_ended, release_ended] { holds_all(old @fleet, @fleet) }
 
-  // A request that's owed an answer is in just one place: in the queue or on a machine. One that
+  // A request that's owed an answer is in just one place: in a queue or on a machine. One that
   // has been answered is in neither.
   claim every id: Text {
-    times_in(@waiting, id) + @fleet.builds_of(id) == Int(@journal.unanswered.has(id))
+    times_waiting(@waiting, id) + @fleet.builds_of(id) == Int(@journal.unanswered.has(id))
   }
 
   claim every method except [submit] { @journal.accepted == old @journal.accepted }
@@ -72,6 +72,10 @@ spec fn holds_all(before: Fleet, after: Fleet) -> Bool {
 }
 
 spec fn times_in(queue: [Request], id: Str) -> Int { queue.count(request => request.id == id) }
+
+spec fn times_waiting(waiting: Queues, id: Str) -> Int {
+  times_in(waiting.urgent, id) + times_in(waiting.ordinary, id)
+}
 
 pub fn Pool.new(name: Str, settings: Settings) -> Pool {
   Pool {
@@ -94,7 +98,7 @@ pub fn Pool.report(self, now: Moment) -> Report {
 
   periods = @fleet.periods_begun(now)
   Report {
-    waiting: @waiting.size,
+    waiting: count_waiting(@waiting),
     building: @fleet.machines.count((_, machine) => machine.state is :busy(_)),
     outcomes: @journal.tally.outcomes,
     builds: @journal.tally.builds,
@@ -116,16 +120,17 @@ pub fn Pool.take_events(edit self) -> List<Event> {
 
 // Returns false if a request with this id is still unanswered, since their answers would be
 // confused.
-pub fn Pool.submit(edit self, id: Str, kind: Kind, now: Moment) -> Bool {
-  claim result == (times_in(old @waiting, id) == 0 and (old @fleet).builds_of(id) == 0)
+pub fn Pool.submit(edit self, id: Str, kind: Kind, now: Moment, group: Group = :ordinary) -> Bool {
+  claim result == (times_waiting(old @waiting, id) == 0 and (old @fleet).builds_of(id) == 0)
   claim @journal.accepted == old @journal.accepted + if result { [id] } else { [] }
 
   if not @journal.accept(id) { return false }
   if @stage is :draining {
     @journal.answer(Finished { request: id, outcome: :canceled })
   } else {
-    @waiting.push(Request { id, kind, queued_at: now })
-    @lineups.add_newcomer()
+    urgent_since = if group is :urgent { now } else { none }
+    @waiting.of(group).push(Request { id, kind, queued_at: now, urgent_since })
+    @lineups.of(group).add_newcomer()
     @journal.announce(:queued(Queued { request: id }))
   }
 
@@ -141,7 +146,7 @@ pub fn Pool.close(edit self) {
 pub fn Pool.drain(edit self) {
   if @stage is :draining { return }
   @journal.announce(:draining)
-  canceled = replace(edit @waiting, [])
+  canceled = replace(edit @waiting.urgent, []) + replace(edit @waiting.ordinary, [])
   for at, request in canceled {
     invariant @journal.accepted == old @journal.accepted and @journal.taken == old @journal.taken
     invariant every id: Text {
@@ -155,7 +160,7 @@ pub fn Pool.drain(edit self) {
 }
 
 pub fn Pool.is_drained(self) -> Bool {
-  claim if result { @fleet.machines.is_empty() and @waiting.is_empty() }
+  claim if result { @fleet.machines.is_empty() and count_waiting(@waiting) == 0 }
 
   // By then, each request has had exactly one answer.
   claim if result {
@@ -249,7 +254,7 @@ pub fn Pool.machine_lost(edit self, machine: Str, now: Moment) {
 }
 
 // Gives up a machine that was lost during a build. Its request has had its turn already, so it goes
-// to the front.
+// to the front of its group.
 fn Pool.requeue(edit self, machine: Str, now: Moment) {
   request = @fleet.end_build(machine, false, now, @policy.release_time).request
   @fleet.retire(machine, now)
@@ -263,7 +268,8 @@ fn Pool.requeue(edit self, machine: Str, now: Moment) {
     return @journal.answer(Finished { request: request.id, outcome: :lost })
   }
 
-  @waiting.insert(0, Request { ..request, queued_at: now, machines_lost, is_requeued: true })
+  @waiting.of(request.group())
+    .insert(0, Request { ..request, queued_at: now, machines_lost, is_requeued: true })
   @journal.announce(:requeued(Queued { request: request.id }))
 }
 
@@ -278,15 +284,12 @@ fn Pool.try_again(edit self, machine: Str, now: Moment) {
     return @journal.answer(Finished { request: request.id, outcome: :canceled })
   }
 
-  @lineups.put_back(machine, request.kind)
+  @lineups.of(request.group()).put_back(machine, request.kind)
 
   // Builds that fail together keep their order.
-  front = @waiting.find_where(other => not other.is_requeued or other.queued_at < build.began_at)
-  @waiting.insert(front else @waiting.size, Request {
-    ..request,
-    queued_at: now,
-    is_requeued: true,
-  })
+  edit queue = @waiting.of(request.group())
+  front = queue.find_where(other => not other.is_requeued or other.queued_at < build.began_at)
+  queue.insert(front else queue.size, Request { ..request, queued_at: now, is_requeued: true })
 
   @journal.announce(:requeued(Queued { request: request.id }))
 }
@@ -313,7 +316,7 @@ pub fn Pool.decide(edit self, now: Moment) -> List<Order> {
 
   // A machine that's on its way stands for one waiting request, and only the rest can rent one.
   claim result.count(order => order.action is :start)
-    <= max(old @waiting.size - on_their_way(old @fleet, old @estimates, now), 0)
+    <= max(count_waiting(old @waiting) - on_their_way(old @fleet, old @estimates, now), 0)
 
   // A drain rents nothing, begins no build and leaves no machine idle.
   claim if old @stage is :draining { result.all(order => order.action is :release) }
@@ -394,48 +397,56 @@ fn Pool.release(edit self, machine: Str, now: Moment) -> Order {
 fn Pool.serve_waiting(edit self, now: Moment) -> List<Order> {
   claim keeps_work(old @fleet, @fleet) and result.all(order => order.action is not :release)
   claim result.count(order => order.action is :start)
-    <= max(old @waiting.size - on_their_way(old @fleet, old @estimates, now), 0)
+    <= max(count_waiting(old @waiting) - on_their_way(old @fleet, old @estimates, now), 0)
 
-  // Each machine is rented for the kind of request, and reserved for the time, that the plan says.
-  claim before Fleet.rent(_, _, _, until, rented_for) {
-    any planner.plan returned planned {
-      rented_for is some(kind) and planned.has(:rent(kind, until))
-    }
-  }
-
-  claim before Fleet.assign(_, machine, request, _, until) {
-    any planner.plan returned planned {
-      any position, queued in old @waiting {
-        queued == request and planned.has(:assign(position, machine, until))
-      }
-    }
+  // Each group's steps are those that the plan has for it.
+  claim before Pool.take_steps(_, group, steps, _) {
+    any planner.plan returned planned { steps == planned.of(group) }
   }
 
   // Nothing begins during the pause after a build that couldn't be run.
   claim if now < (old self).resumes_at(now) { result.is_empty() }
 
   // With nobody waiting, as in a drain, nothing is rented or built.
-  claim if old @waiting.is_empty() { result.is_empty() and @waiting.is_empty() }
+  claim if count_waiting(old @waiting) == 0 { result.is_empty() and count_waiting(@waiting) == 0 }
 
-  if @waiting.is_empty() or now < @resumes_at(now) { return [] }
-  var orders = List<Order>(), served = List<Int>()
+  if count_waiting(@waiting) == 0 or now < @resumes_at(now) { return [] }
   starting = @fleet.machines.count((_, machine) => machine.state is :starting)
   max_rentals = @start_backoff.max_rentals(starting, now) else @fleet.limits.max_machines
   steps = planner.plan(@waiting, @fleet, @estimates, @policy, max_rentals, now, edit @lineups)
+  orders = @take_steps(:urgent, steps.urgent, now)
+  orders + @take_steps(:ordinary, steps.ordinary, now)
+}
+
+fn Pool.take_steps(edit self, group: Group, steps: [Step], now: Moment) -> List<Order> {
+  proved require is_in_order(steps, @waiting.of(group).size)
+  claim keeps_work(old @fleet, @fleet) and result.all(order => order.action is not :release)
+  claim result.count(order => order.action is :start) == rentals_in(steps)
+
+  // Each machine is rented for the kind of request, and reserved for the time, that the plan says.
+  claim before Fleet.rent(_, _, _, until, rented_for, rented_by) {
+    rented_by == group and rented_for is some(kind) and steps.has(:rent(kind, until))
+  }
+
+  claim before Fleet.assign(_, machine, request, _, until) {
+    any position, queued in (old @waiting).of(group) {
+      queued == request and steps.has(:assign(position, machine, until))
+    }
+  }
+
+  var orders = List<Order>(), served = List<Int>()
+  spec queue = @waiting.of(group)
   spec var next = 0  // The queue from here on hasn't been served.
   for at, step in steps {
     invariant keeps_work(old @fleet, @fleet) and orders.all(order => order.action is not :release)
     invariant @journal.accepted == old @journal.accepted and @journal.taken == old @journal.taken
-    invariant orders.count(order => order.action is :start)
-      == steps[..at].count(each => each is :rent(_, _))
-    invariant 0 <= next <= @waiting.size and are_rising(served, next)
+    invariant orders.count(order => order.action is :start) == rentals_in(steps[..at])
+    invariant 0 <= next <= queue.size and are_rising(served, next)
     invariant every later in at..steps.size { (position_of(steps[later]) else next) >= next }
-    invariant every id: Text {
-      times_at(@waiting, served, id) <= times_in(@waiting[..next], id)
-    }
+    invariant every id: Text { times_at(queue, served, id) <= times_in(queue[..next], id) }
 
     invariant every id: Text {
-      times_in(@waiting, id) - times_at(@waiting, served, id) + @fleet.builds_of(id)
+      times_waiting(@waiting, id) - times_at(queue, served, id) + @fleet.builds_of(id)
         == Int(@journal.unanswered.has(id))
     }
 
@@ -443,16 +454,16 @@ fn Pool.serve_waiting(edit self, now: Moment) -> List<Order> {
       :rent(kind, until) => {
         @rentals += 1
         machine: Text = "{@name}-{@rentals}"
-        @lineups.name_rental(machine)
-        orders.push(rent(edit @fleet, edit @journal, machine, kind, now, until))
+        for each in Group.all { @lineups.of(each).name_rental(machine) }
+        orders.push(rent(edit @fleet, edit @journal, machine, kind, group, now, until))
       }
       :assign(position, machine, until) => {
-        request = @waiting[position]
+        request = @waiting.of(group)[position]
         orders.push(begin_build(edit @fleet, edit @journal, machine, request, now, until))
         served.push(position)
       }
       :refuse(position) => {
-        @journal.answer(Finished { request: @waiting[position].id, outcome: :over_cap })
+        @journal.answer(Finished { request: @waiting.of(group)[position].id, outcome: :over_cap })
         served.push(position)
       }
     }
@@ -460,7 +471,7 @@ fn Pool.serve_waiting(edit self, now: Moment) -> List<Order> {
     spec next = (position_of(step) else (next - 1)) + 1
   }
 
-  remove_served(edit @waiting, served)
+  remove_served(edit @waiting.of(group), served)
   orders
 }
 
@@ -497,13 +508,14 @@ fn rent(
   edit log: Journal,
   machine: Str,
   kind: Kind,
+  group: Group,
   now: Moment,
   until: Moment,
 ) -> Order {
   claim identical(log.unanswered, old log.unanswered)
   claim every id: Text { machines.builds_of(id) == (old machines).builds_of(id) }
 
-  if not machines.rent(machine, now, until, kind) {
+  if not machines.rent(machine, now, until, kind, group) {
     panic("the plan keeps to the cap and the limits")
   }
 

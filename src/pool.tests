@@ -250,7 +250,7 @@ test "builds that can't be run together keep their order, pause everything and c
 
   // None of those tries counted as a lost machine.
   pool.build_ended("m-1", :interrupted, at(time))
-  expect pool.answers() == "" and pool.waiting[0].machines_lost == 1
+  expect pool.answers() == "" and pool.waiting.ordinary[0].machines_lost == 1
 }
 
 test "a machine that's due for release stays for a build that couldn't be run on it" {
@@ -762,4 +762,63 @@ test "a first build isn't kept on the strength of later ones that the cap will m
   // These are the three that are refused if no machine is kept.
   refused = finish_day(world, [], false).answers.filter((_, outcome) => outcome is :over_cap)
   expect refused.keys() == ["farm13", "farm14", "farm15"]
+}
+
+fn Pool.ask_urgently(edit self, id: Str, time: Duration, project: Str = "moon") {
+  expect @submit(id, pc(project), at(time), :urgent)
+}
+
+const one_machine = Settings { ..usual, limits: Limits { ..usual.limits, max_machines: 1 } }
+
+// Ends the build on m-1 and each that follows it, a minute apart, and returns their order.
+fn Pool.build_all(edit self, from: Duration) -> Text {
+  var ids = List<Text>()
+  while @fleet.machines["m-1"].state is :busy(build) {
+    ids.push(build.request.id)
+    time = from + 1m * ids.size
+    @build_ended("m-1", :exited(0), at(time))
+    _ = @decide(at(time))
+  }
+
+  ids.join(" ")
+}
+
+test "urgent requests go first, in the order that they came, and stop no build" {
+  var pool = building(one_machine)
+  pool.ask("b", 4m)
+  pool.ask_urgently("h", 4m, project: "kart")
+  pool.ask("c", 4m)
+  pool.ask_urgently("i", 4m)
+  expect pool.orders(4m) == "" and pool.report(at(4m)).waiting == 4
+  expect pool.build_all(4m) == "a h i b c"
+}
+
+test "a requeued request goes to the front of its own group" {
+  ending: BuildResult = each(:interrupted, :not_run)
+  (group, urgent, ordinary) = each((Group.urgent, "a h", "b"), (Group.ordinary, "h", "a b"))
+  var pool = Pool.new("m", one_machine)
+  expect pool.submit("a", pc("moon"), at(0s), group) and pool.orders(0s) == "start m-1"
+  pool.start_ended("m-1", :ready, at(3m))
+  expect pool.orders(3m) == "build a on m-1"
+  pool.ask("b", 4m)
+  pool.ask_urgently("h", 4m)
+  pool.build_ended("m-1", ending, at(5m))
+  expect pool.waiting.urgent.map(request => copy request.id).join(" ") == urgent
+  expect pool.waiting.ordinary.map(request => copy request.id).join(" ") == ordinary
+}
+
+test "an urgent request waits out both pauses, and is canceled by a drain" {
+  var pool = building()
+  pool.build_ended("m-1", :not_run, at(3m))
+  pool.ask_urgently("h", 3m)
+  expect pool.orders(3m) == "" and pool.orders(3m + 1s) == "build h on m-1"
+
+  pool.ask_urgently("i", 4m, project: "kart")
+  expect pool.orders(4m) == "start m-2"
+  pool.start_ended("m-2", :no_machine, at(5m))
+  expect pool.orders(5m) == ""
+
+  pool.drain()
+  pool.ask_urgently("j", 5m)
+  expect pool.answers() == "i canceled, a canceled, j canceled"
 }
