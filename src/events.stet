@@ -7,7 +7,7 @@ import ./billing { Money }
 pub type Event =
   | queued(Queued)
   | building(Building)
-  | requeued(Queued)
+  | requeued(AboutRequest)
   | finished(Finished)
   | renting(About)
   | ready(Ready)
@@ -24,7 +24,9 @@ pub type Event =
 
 pub Event is Json { tag = :member("event") }
 
-pub data Queued { request: Text }
+// `urgent` is true, or else left out.
+pub data Queued { request: Text, urgent: Bool? = none }
+pub data AboutRequest { request: Text }
 pub data Building { request: Text, machine: Text, warm: Bool, waited: Seconds }
 
 // The one answer that a request gets. `took` is there if its build ran to the end.

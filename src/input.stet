@@ -1,5 +1,5 @@
 // The lines that the worker reads.
-import ./requests { Kind }
+import ./requests { Group, Kind }
 
 // Names become the provider's arguments, which the system limits.
 const max_name_bytes = 255
@@ -11,10 +11,10 @@ const byte_order_mark: [u8] = [0xef, 0xbb, 0xbf]
 // The longest line, with a mark and CR LF.
 pub const max_raw_line_bytes = byte_order_mark.size + max_line_bytes + 2
 
-pub type Line = blank | build(id: Text, kind: Kind) | report | drain
+pub type Line = blank | build(id: Text, kind: Kind, group: Group) | report | drain
 
 pub table Problem | message: Str {
-  unknown         | "expected build ID PROJECT [TARGET], report or drain"
+  unknown         | "expected build ID PROJECT [TARGET], urgent ID PROJECT [TARGET], report or drain"
   bad_name        | "a name has up to 255 letters, digits, dots, dashes and underscores, and begins with a letter or a digit"
   too_long        | "the line is too long"
   id_in_use       | "a request with this id hasn't finished"
@@ -38,13 +38,15 @@ pub fn parse(marked: [u8]) -> Line {
     [] => :blank
     ["report"] => :report
     ["drain"] => :drain
-    ["build", id, project] => request(id, project, "default")
-    ["build", id, project, target] => request(id, project, target)
+    ["build", id, project] => request(id, project, "default", :ordinary)
+    ["build", id, project, target] => request(id, project, target, :ordinary)
+    ["urgent", id, project] => request(id, project, "default", :urgent)
+    ["urgent", id, project, target] => request(id, project, target, :urgent)
     else => fail Problem.unknown
   }
 }
 
-fn request(id: Str, project: Str, target: Str) -> Line {
+fn request(id: Str, project: Str, target: Str, group: Group) -> Line {
   if not (is_name(id) and is_name(project) and is_name(target)) { fail Problem.bad_name }
-  :build(id, Kind { project, target })
+  :build(id, Kind { project, target }, group)
 }

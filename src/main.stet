@@ -33,16 +33,18 @@ claim never uses provider.Provider.interrupt except [
 ]
 
 // Rents and retires build machines for the requests on standard input, which has a line such as
-// "build ID PROJECT [TARGET]" for each. The lines "report" and "drain" do what they say.
+// "build ID PROJECT [TARGET]" for each, or "urgent" in place of "build" for one that goes first.
+// The lines "report" and "drain" do what they say.
 data Options {
-  provider: cli.Setting,  // the program that starts, uses and releases a machine
-  state: cli.File,  // where to keep a record of the machines that are held
-  price: billing.Price,  // what a machine costs for each period that it begins
-  cap: billing.Cap,  // the most to spend in this run
-  period: billing.Period = 1h,  // the length of a billing period
-  max_machines: Count = 20,  // the most machines to hold at once
+  provider: cli.Setting,            // the program that starts, uses and releases a machine
+  state: cli.File,                  // where to keep a record of the machines that are held
+  price: billing.Price,             // what a machine costs for each period that it begins
+  cap: billing.Cap,                 // the most to spend in this run
+  period: billing.Period = 1h,      // the length of a billing period
+  max_machines: Count = 20,         // the most machines to hold at once
   projects_per_machine: Count = 2,  // how many projects' assets a machine has room for
-  patience: Time?,  // how much later a build may finish to save a period (default: 1/6 period)
+  // how much later an ordinary build may finish to save a period (default: 1/6 period)
+  patience: Time?,
   // how long before its period ends to release an idle machine (default: 1/20 period)
   release_time: Time?,
   startup: Guess = 3m,           // how long a start takes, until one has finished

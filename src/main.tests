@@ -755,3 +755,58 @@ test "whatever fails, each machine that was started is released, by this run or 
     expect machines_given("release").has_all(machines_given("start"))
   })
 }
+
+// Runs the worker with a start of half a second, and builds that take this long.
+fn run_quickly(options: Str, build_time: Duration, input: Str) -> Text {
+  Exec.register("cloud", taking(500ms), ["start"])
+  Exec.register("cloud", taking(build_time), ["build"])
+  result =
+    run_command("--provider cloud --state state --price 2 --startup 500ms {options}", input: input)
+  expect result.exit_code == 0
+  result.stdout
+}
+
+const on_one_machine = "--cap 100 --warm-build 200ms --cold-build 200ms --max-machines 1"
+
+test "urgent requests are built first, and only their queued events say so" {
+  with_cloud(() => {
+    input = "build a moon\nbuild b moon\nurgent h kart ps5\nbuild c moon\nurgent i moon\n"
+    output = run_quickly(on_one_machine, 200ms, input)
+    expect fields(output, "building", "request") == "h i a b c"
+      and machines_given("start").size == 1
+    expect calls().contains("build 1 h kart ps5")
+    expect output.contains(`"request":"h","urgent":true}`) and output.count(`"urgent":`) == 2
+  })
+}
+
+test "each urgent request rents a machine that ordinary ones would do without" {
+  with_cloud(() => {
+    input = "build a moon\nbuild b moon\nurgent h moon\nurgent i moon\nurgent j moon\n"
+    output = run_quickly("--cap 100 --warm-build 1s --cold-build 1s", 1s, input)
+    expect fields(output, "report", "outcomes").contains("succeeded:5")
+    expect machines_given("start").size == 3
+  })
+}
+
+test "an urgent request that loses its machine waits for a warm one, which is sooner than a rental" {
+  with_cloud(() => {
+    Exec.register_once("cloud", taking(1s, code: 75), ["build"])
+    options = "--cap 100 --warm-build 100ms --cold-build 3s"
+    output = run_quickly(options, 2s, "urgent h moon\nurgent i moon\n")
+    expect fields(output, "building", "request") == "h i h" and machines_given("start").size == 2
+    expect fields(output, "building", "warm") == "false false true"
+  })
+}
+
+test "urgent requests that lose their machines stay ahead of an ordinary one" {
+  with_cloud(() => {
+    for code in [75, 0, 75] {
+      Exec.register_once("cloud", taking(200ms, code: code), ["build"])
+    }
+
+    output = run_quickly(on_one_machine, 200ms, "build a moon\nurgent h moon\nurgent i moon\n")
+    expect fields(output, "building", "request") == "h h i i a"
+      and machines_given("start").size == 3
+    expect output.count(`"urgent":`) == 2
+  })
+}

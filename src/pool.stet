@@ -3,7 +3,7 @@
 import ./backoff { Backoff }
 import ./billing { Terms }
 import ./estimates { Estimates, Guesses }
-import ./events { About, Building, Event, Finished, Queued, Ready, Released, Report }
+import ./events { About, AboutRequest, Building, Event, Finished, Queued, Ready, Released, Report }
 import ./fleet { Fleet, Limits }
 import ./journal { Journal, answers_to }
 import ./plan_rules { is_in_order, on_their_way, position_of, rentals_in }
@@ -131,7 +131,7 @@ pub fn Pool.submit(edit self, id: Str, kind: Kind, now: Moment, group: Group = :
     urgent_since = if group is :urgent { now } else { none }
     @waiting.of(group).push(Request { id, kind, queued_at: now, urgent_since })
     @lineups.of(group).add_newcomer()
-    @journal.announce(:queued(Queued { request: id }))
+    @journal.announce(:queued(Queued { request: id, urgent: urgent_since.map(_ => true) }))
   }
 
   true
@@ -270,7 +270,7 @@ fn Pool.requeue(edit self, machine: Str, now: Moment) {
 
   @waiting.of(request.group())
     .insert(0, Request { ..request, queued_at: now, machines_lost, is_requeued: true })
-  @journal.announce(:requeued(Queued { request: request.id }))
+  @journal.announce(:requeued(AboutRequest { request: request.id }))
 }
 
 // Takes back a build that couldn't be run. Its machine stays through the pause, as far as the time
@@ -291,7 +291,7 @@ fn Pool.try_again(edit self, machine: Str, now: Moment) {
   front = queue.find_where(other => not other.is_requeued or other.queued_at < build.began_at)
   queue.insert(front else queue.size, Request { ..request, queued_at: now, is_requeued: true })
 
-  @journal.announce(:requeued(Queued { request: request.id }))
+  @journal.announce(:requeued(AboutRequest { request: request.id }))
 }
 
 // When builds may begin, and machines be rented.

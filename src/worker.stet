@@ -246,7 +246,9 @@ fn Worker.stop_reading(edit self) {
 fn Worker.handle_line(edit self, line: input.Line) {
   match line {
     :blank => {}
-    :build(id, kind) => if not @pool.submit(id, kind, @now()) { fail Problem.id_in_use }
+    :build(id, kind, group) => if not @pool.submit(id, kind, @now(), group) {
+      fail Problem.id_in_use
+    }
     :report => @pool.announce(:report(@pool.report(@now())))
     :drain => @pool.drain()
   }
