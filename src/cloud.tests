@@ -21,6 +21,7 @@ pub data Arrival {
   target: Target = :pc,
   group: Group = :ordinary,
   loses_idle_machine: Bool = false,  // just before these requests come
+  rushes: u8? = none,                // which of the unanswered requests is rushed just after
 }
 
 pub type Burst = Int where 1 <= it <= 8
@@ -119,6 +120,12 @@ pub fn Cloud.arrive(edit self, arrival: Arrival) {
   if arrival.loses_idle_machine { @lose_idle_machine() }
   kind = Kind { project: arrival.project.name, target: arrival.target.name }
   for _ in 0..arrival.count { @submit("r{@requests + 1}", kind, arrival.group) }
+  if arrival.rushes is some(which) { @rush(@unanswered.keys()[which % @unanswered.size]) }
+}
+
+pub fn Cloud.rush(edit self, id: Str) {
+  expect @pool.rush(id, @now)
+  @unanswered[id].group = :urgent
 }
 
 pub fn Cloud.submit(edit self, id: Str, kind: Kind, group: Group = :ordinary) {

@@ -38,8 +38,8 @@ fn Line.is_next(self, place: Place) -> Bool {
 
 // A request that was put back is at the front of the queue, so it has first choice.
 fn Line.is_open_to(self, request: Request) -> Bool {
-  @kind == request.kind
-    and (@closed_at is not some(time) or request.queued_at <= time or request.is_requeued)
+  came_at = request.urgent_since else request.queued_at
+  @kind == request.kind and (@closed_at is not some(time) or came_at <= time or request.is_requeued)
 }
 
 // Whether another build has been planned in the place of its next turn.

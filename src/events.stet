@@ -6,6 +6,7 @@ import ./billing { Money }
 
 pub type Event =
   | queued(Queued)
+  | rushed(AboutRequest)
   | building(Building)
   | requeued(AboutRequest)
   | finished(Finished)

@@ -48,7 +48,7 @@ pub type Fleet {
   }
 
   // Nothing but the end of its build takes a busy machine from that build.
-  claim every method except [end_build] { keeps_busy(old self, self) }
+  claim every method except [end_build, rush] { keeps_busy(old self, self) }
 
   claim every method except [assign, end_build] {
     every id: Text { @builds_of(id) == (old self).builds_of(id) }
@@ -64,6 +64,21 @@ pub type Fleet {
 pub spec fn keeps_busy(before: Fleet, after: Fleet) -> Bool {
   every name, machine in before.machines {
     if machine.state is :busy(_) { after.machines.get(name) == machine }
+  }
+}
+
+// Each busy machine is as it was, apart from whether its request is urgent.
+pub spec fn keeps_builds(before: Fleet, after: Fleet) -> Bool {
+  every name, machine in before.machines {
+    if machine.state is :busy(build) {
+      after.machines.get(name) is some(held)
+        and held.state is :busy(kept)
+        and held == Machine { ..machine, state: held.state }
+        and kept == Build {
+          ..build,
+          request: Request { ..build.request, urgent_since: kept.request.urgent_since },
+        }
+    }
   }
 }
 
@@ -241,6 +256,21 @@ pub fn Fleet.assign(edit self, name: Str, request: Request, now: Moment, until: 
   prove more_periods <= 0 or @periods_committed(now) - @earlier_periods <= @terms.max_periods()
   proof fits_the_cap(@terms, @periods_committed(now) - @earlier_periods)
   build
+}
+
+// Makes a request that's building urgent. Returns false if no ordinary one with this id is.
+pub fn Fleet.rush(edit self, id: Str, now: Moment) -> Bool {
+  claim keeps_builds(old self, self)
+
+  for name, machine in @machines {
+    :busy(build) = machine.state else continue
+    if build.request.id != id or build.request.group() is :urgent { continue }
+    rushed = Build { ..build, request: Request { ..build.request, urgent_since: now } }
+    @machines[name].state = :busy(rushed)
+    return true
+  }
+
+  false
 }
 
 // Makes a busy machine idle. A build that failed may not have fetched its assets, so they're only

@@ -11,13 +11,14 @@ const byte_order_mark: [u8] = [0xef, 0xbb, 0xbf]
 // The longest line, with a mark and CR LF.
 pub const max_raw_line_bytes = byte_order_mark.size + max_line_bytes + 2
 
-pub type Line = blank | build(id: Text, kind: Kind, group: Group) | report | drain
+pub type Line = blank | build(id: Text, kind: Kind, group: Group) | rush(id: Text) | report | drain
 
 pub table Problem | message: Str {
-  unknown         | "expected build ID PROJECT [TARGET], urgent ID PROJECT [TARGET], report or drain"
+  unknown         | "expected build ID PROJECT [TARGET], urgent ID PROJECT [TARGET], rush ID, report or drain"
   bad_name        | "a name has up to 255 letters, digits, dots, dashes and underscores, and begins with a letter or a digit"
   too_long        | "the line is too long"
   id_in_use       | "a request with this id hasn't finished"
+  no_such_request | "no unfinished request has this id"
 }
 
 // A provider is likely to put names in a shell command or a path, so they hold nothing that's
@@ -42,6 +43,7 @@ pub fn parse(marked: [u8]) -> Line {
     ["build", id, project, target] => request(id, project, target, :ordinary)
     ["urgent", id, project] => request(id, project, "default", :urgent)
     ["urgent", id, project, target] => request(id, project, target, :urgent)
+    ["rush", id] => :rush(id)
     else => fail Problem.unknown
   }
 }

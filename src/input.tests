@@ -5,6 +5,7 @@ test "each kind of line is read" {
     == :build("7", Kind { project: "moon_2.1", target: "default" }, :ordinary)
   expect parse("urgent h moon ps5") == :build("h", Kind { project: "moon", target: "ps5" }, :urgent)
   expect parse("urgent h moon") == :build("h", Kind { project: "moon", target: "default" }, :urgent)
+  expect parse("rush r1") == :rush("r1")
   expect parse("report") == :report and parse("drain") == :drain
   expect parse("") == :blank and parse("  # drain") == :blank
 }
@@ -17,7 +18,7 @@ test "a name may have 255 bytes" {
 
 test "other lines are refused" {
   expect parse(each("build r1", "build a b c d", "drain now", "Build a b")) fails :unknown
-  expect parse(each("urgent r1", "urgent a b c d")) fails :unknown
+  expect parse(each("urgent r1", "urgent a b c d", "rush", "rush a b")) fails :unknown
   expect parse([0xff]) fails :unknown
 }
 

@@ -28,6 +28,11 @@ pub fn Lineups.new() -> Lineups { Lineups {} }
 
 pub fn Lineups.add_newcomer(edit self) { @newcomers = @newcomers.map(count => count + 1) }
 
+// Call this when a request with so many behind it is rushed out of the ordinary queue.
+pub fn Lineups.leave(edit self, behind: Int) {
+  if @newcomers is some(count) and behind < count { @newcomers = count - 1 }
+}
+
 // Call this for each of a plan's rentals, in order. A group has no lineup on one that it never saw.
 pub fn Lineups.name_rental(edit self, machine: Str) {
   if not @unnamed.is_empty() { @by_machine[machine] = @unnamed.remove(0) }

@@ -34,7 +34,7 @@ claim never uses provider.Provider.interrupt except [
 
 // Rents and retires build machines for the requests on standard input, which has a line such as
 // "build ID PROJECT [TARGET]" for each, or "urgent" in place of "build" for one that goes first.
-// The lines "report" and "drain" do what they say.
+// The lines "rush ID", "report" and "drain" do what they say.
 data Options {
   provider: cli.Setting,            // the program that starts, uses and releases a machine
   state: cli.File,                  // where to keep a record of the machines that are held

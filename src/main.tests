@@ -810,3 +810,16 @@ test "urgent requests that lose their machines stay ahead of an ordinary one" {
     expect output.count(`"urgent":`) == 2
   })
 }
+
+test "a rush makes a request urgent once, and an unknown id is invalid" {
+  with_cloud(() => {
+    input =
+      "build a moon\nbuild b moon\nbuild c moon\nbuild d moon\nrush d\nurgent h moon\nrush b\n"
+        + "rush d\nrush nobody\nurgent a moon\n"
+    output = run_quickly(on_one_machine, 200ms, input)
+    expect fields(output, "building", "request") == "d h b a c"
+      and machines_given("start").size == 1
+    expect fields(output, "rushed", "request") == "d b"
+    expect fields(output, "invalid_line", "line") == "9 10"
+  })
+}

@@ -668,3 +668,15 @@ test "an ordinary request doesn't spend the period that a waiting urgent one wil
   begin(edit machines, "warm", "moon", 51m)
   expect both(machines, ["moon", "moon"], ["kart"], 52m) == "urgent: ; ordinary: {expected}"
 }
+
+test "a turn isn't passed on to a request that was rushed after the machine's first build began" {
+  (rushed_at, first) = each((0s, 1), (1s, 0))
+  var machines = empty_fleet(), lineups = no_lineups()
+  add_idle(edit machines, "a", holding: "kart")
+  lineups.urgent.by_machine["a"] = Lineup { kinds: [kind_of("kart")], closed_at: at(0s) }
+  urgent =
+    queue_of(["moon", "kart"]).map(request => Request { ..request, urgent_since: at(rushed_at) })
+  waiting = Queues { urgent, ordinary: [] }
+  planned = plan(waiting, machines, usual_times(), usual_policy, 0, at(10m), edit lineups)
+  expect describe(planned.urgent) == "{first} on a"
+}

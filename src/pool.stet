@@ -53,7 +53,7 @@ pub type Pool {
   }
 
   // Nothing but news of its build's end takes a machine from that build.
-  claim every pub method except [build_ended] { fleet.keeps_busy(old @fleet, @fleet) }
+  claim every pub method except [build_ended, rush] { fleet.keeps_busy(old @fleet, @fleet) }
 
   // The pool never lets go of a machine by itself.
   claim every method except [start_ended, release_ended] { holds_all(old @fleet, @fleet) }
@@ -134,6 +134,25 @@ pub fn Pool.submit(edit self, id: Str, kind: Kind, now: Moment, group: Group = :
     @journal.announce(:queued(Queued { request: id, urgent: urgent_since.map(_ => true) }))
   }
 
+  true
+}
+
+// Makes a request urgent, if it isn't already. Returns false if no unfinished request has this id.
+pub fn Pool.rush(edit self, id: Str, now: Moment) -> Bool {
+  claim result == (times_waiting(old @waiting, id) + (old @fleet).builds_of(id) > 0)
+  claim fleet.keeps_builds(old @fleet, @fleet) and @journal.unanswered == old @journal.unanswered
+
+  if not @journal.unanswered.has(id) { return false }
+  if @waiting.ordinary.find_where(request => request.id == id) is some(position) {
+    request = @waiting.ordinary.remove(position)
+    @lineups.ordinary.leave(behind: @waiting.ordinary.size - position)
+    @waiting.urgent.push(Request { ..request, urgent_since: now, is_requeued: false })
+    @lineups.urgent.add_newcomer()
+  } else if not @fleet.rush(id, now) {
+    return true
+  }
+
+  @journal.announce(:rushed(AboutRequest { request: id }))
   true
 }
 

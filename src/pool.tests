@@ -513,7 +513,7 @@ fn quick(patience: Duration = 2400ms, max_machines: fleet.Count = 20) -> Setting
 
 // Sends so many builds of each project at once, and says how many machines were started and which
 // builds were cold. The builds of moon are m1, m2 and so on.
-fn rush(settings: Settings, batches: [(Str, Int)], fates: [Fate] = []) -> Text {
+fn burst(settings: Settings, batches: [(Str, Int)], fates: [Fate] = []) -> Text {
   var world = Cloud.new(settings, fates)
   for (project, count) in batches {
     for number in 1..=count {
@@ -530,23 +530,23 @@ fn rush(settings: Settings, batches: [(Str, Int)], fates: [Fate] = []) -> Text {
 
 test "one build of another project rents one machine, whether it comes first or last" {
   settings = quick(max_machines: each(20, 5))
-  expect rush(settings, [("moon", 12), ("kart", 1)]) == "5 starts, cold: k1 m1 m2 m3 m4"
-  expect rush(settings, [("kart", 1), ("moon", 12)]) == "5 starts, cold: k1 m1 m2 m3 m4"
-  expect rush(settings, [("moon", 2), ("kart", 1)]) == "2 starts, cold: k1 m1"
+  expect burst(settings, [("moon", 12), ("kart", 1)]) == "5 starts, cold: k1 m1 m2 m3 m4"
+  expect burst(settings, [("kart", 1), ("moon", 12)]) == "5 starts, cold: k1 m1 m2 m3 m4"
+  expect burst(settings, [("moon", 2), ("kart", 1)]) == "2 starts, cold: k1 m1"
 }
 
 test "builds that come project by project rent a machine for each project" {
-  expect rush(quick(), [("moon", 3), ("kart", 3), ("farm", 3), ("dice", 3)])
+  expect burst(quick(), [("moon", 3), ("kart", 3), ("farm", 3), ("dice", 3)])
     == "4 starts, cold: d1 f1 k1 m1"
 }
 
 test "a request whose machine fails to start rents one more" {
-  expect rush(quick(), [("moon", 3), ("kart", 1)], [:on_time, :fails_after(0)])
+  expect burst(quick(), [("moon", 3), ("kart", 1)], [:on_time, :fails_after(0)])
     == "3 starts, cold: k1 m1"
 }
 
 test "with no patience, each request still rents its own machine" {
-  expect rush(quick(patience: 0s), [("moon", 2), ("kart", 1)]) == "3 starts, cold: k1 m1 m2"
+  expect burst(quick(patience: 0s), [("moon", 2), ("kart", 1)]) == "3 starts, cold: k1 m1 m2"
 }
 
 type Surge = List<cloud.Project> where it.size <= 30
@@ -821,4 +821,56 @@ test "an urgent request waits out both pauses, and is canceled by a drain" {
   pool.drain()
   pool.ask_urgently("j", 5m)
   expect pool.answers() == "i canceled, a canceled, j canceled"
+}
+
+fn Pool.rushed(self) -> Text {
+  @journal.events
+    .filter_map(event => if event is :rushed(about) { copy about.request } else { none })
+    .join(" ")
+}
+
+test "a rush puts a request behind the other urgent ones, once, and doesn't restart its wait" {
+  var pool = building(one_machine)
+  for id in ["b", "c", "d"] { pool.ask(id, 3m) }
+  expect pool.rush("d", at(10m))
+  pool.ask_urgently("h", 10m)
+  for id in ["c", "d", "h"] { expect pool.rush(id, at(10m)) }
+  expect pool.build_all(10m) == "a d h c b" and pool.rushed() == "d c"
+  expect pool.journal.events.has(:building(Building {
+    request: "d",
+    machine: "m-1",
+    warm: true,
+    waited: 8m,
+  }))
+
+  expect not pool.rush(each("a", "d", "nobody"), at(20m))
+}
+
+test "a request that's rushed during its build is urgent if it's requeued" {
+  var pool = building(one_machine)
+  pool.ask_urgently("h", 4m)
+  expect pool.rush("a", at(5m)) and pool.rush("a", at(5m)) and pool.rushed() == "a"
+  expect pool.orders(5m) == ""
+  pool.build_ended("m-1", each(:interrupted, :not_run), at(6m))
+  expect pool.waiting.urgent.map(request => copy request.id) == ["a", "h"]
+}
+
+test "a request that was requeued and then rushed is behind one that's requeued later" {
+  var pool = Pool.new("m", usual)
+  pool.ask_urgently("h", 0s)
+  pool.ask("a", 0s, project: "kart")
+  expect pool.orders(0s) == "start m-1, start m-2"
+  for machine in ["m-1", "m-2"] { pool.start_ended(machine, :ready, at(3m)) }
+  expect pool.orders(3m) == "build h on m-1, build a on m-2"
+  pool.build_ended("m-2", :not_run, at(3m))
+  expect pool.rush("a", at(3m))
+  pool.build_ended("m-1", :not_run, at(3m))
+  expect pool.waiting.urgent.map(request => copy request.id) == ["h", "a"]
+}
+
+test "a rushed request doesn't rent again while its machine is on its way" {
+  var pool = Pool.new("m", usual)
+  pool.ask("a", 0s)
+  expect pool.orders(0s) == "start m-1" and pool.rush("a", at(1m))
+  for time in [1m, 3m, 6m] { expect pool.orders(time) == "" }
 }

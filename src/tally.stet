@@ -28,7 +28,7 @@ pub fn Tally.add(edit self, event: Event) {
     :machine_lost(_) => @machines.lost += 1
     :left_over(_) => @machines.left_over += 1
     :released(_) => @machines.released += 1
-    :queued(_) | :requeued(_) | :ready(_) | :releasing(_) | :release_failed(_) => {}
+    :queued(_) | :rushed(_) | :requeued(_) | :ready(_) | :releasing(_) | :release_failed(_) => {}
     :invalid_line(_) | :warning(_) | :draining | :report(_) => {}
   }
 }

@@ -249,6 +249,7 @@ fn Worker.handle_line(edit self, line: input.Line) {
     :build(id, kind, group) => if not @pool.submit(id, kind, @now(), group) {
       fail Problem.id_in_use
     }
+    :rush(id) => if not @pool.rush(id, @now()) { fail Problem.no_such_request }
     :report => @pool.announce(:report(@pool.report(@now())))
     :drain => @pool.drain()
   }
