@@ -1,4 +1,5 @@
 // What machines cost. A machine is billed for every period that it begins, in full.
+import ./requests { Group }
 
 pub type Money = Decimal(4)
 pub type Price = Money where 0 < it <= 1_000_000
@@ -9,7 +10,8 @@ pub type Period = Duration where 1s <= it <= 8784h  // up to a leap year
 // cost.
 const max_leftover_cost: Money = 900_000_000_000_000
 
-pub data Terms { period: Period, price: Price, cap: Cap }
+// The reserve is the last part of the cap, which only urgent requests may spend.
+pub data Terms { period: Period, price: Price, cap: Cap, reserve: Cap = 0 } where reserve <= cap
 
 // The periods begun by a machine that's held from `from` until just before `to`. Renting a machine
 // begins its first period, however soon it's given back.
@@ -32,11 +34,17 @@ pub fn Terms.cost(self, periods: Int) -> Money {
   Money.units(periods * @price.units)
 }
 
-// The most periods that the cap pays for.
-pub fn Terms.max_periods(self) -> Int {
-  claim result * @price.units <= @cap.units < (result + 1) * @price.units
+// How far a group's requests may take the bill, in units.
+pub spec fn Terms.limit(self, group: Group) -> Int {
+  if group is :urgent { @cap.units } else { @cap.units - @reserve.units }
+}
 
-  @cap.units / @price.units
+// The most periods that the cap pays for, or for ordinary requests the cap less the reserve.
+pub fn Terms.max_periods(self, group: Group) -> Int {
+  claim result * @price.units <= @limit(group) < (result + 1) * @price.units
+
+  held_back = if group is :urgent { 0 } else { @reserve.units }
+  (@cap.units - held_back) / @price.units
 }
 
 // Whether a bill that begins a run with these periods can be reported.

@@ -18,6 +18,15 @@ test "a machine is paid for until the end of its period" {
 }
 
 test "the cap only pays for whole periods" {
-  expect hourly.max_periods() == 3
-  expect Terms { ..hourly, cap: 0.5259 }.max_periods() == 0
+  expect hourly.max_periods(each(Group.all)) == 3
+  expect Terms { ..hourly, cap: 0.5259 }.max_periods(each(Group.all)) == 0
+}
+
+test "the reserve is the last part of the cap" {
+  terms = Terms { period: 1h, price: 2, cap: 10, reserve: 3 }
+  expect terms.max_periods(:ordinary) == 3 and terms.max_periods(:urgent) == 5
+
+  // It isn't rounded to whole periods by itself.
+  expect Terms { ..terms, cap: 11, reserve: 1 }.max_periods(:ordinary) == 5
+  expect Terms { ..terms, reserve: 10 }.max_periods(:ordinary) == 0
 }

@@ -119,21 +119,23 @@ pub fn Fleet.periods_committed(self, now: Moment) -> Int {
   @settled + @machines.values().sum(machine => machine.periods_committed(@terms, now))
 }
 
-// The most periods that the cap lets the bill reach.
-pub fn Fleet.max_periods(self) -> Int { @terms.max_periods() + @earlier_periods }
+// The most periods that a group's requests may take the bill to.
+pub fn Fleet.max_periods(self, group: Group) -> Int { @terms.max_periods(group) + @earlier_periods }
 
-spec fn Fleet.is_within_cap(self, periods: Int) -> Bool {
-  (periods - @earlier_periods) * @terms.price.units <= @terms.cap.units
+// Whether a bill is within the cap, and for an ordinary request also leaves the reserve.
+spec fn Fleet.is_within_cap(self, periods: Int, group: Group) -> Bool {
+  cost = (periods - @earlier_periods) * @terms.price.units
+  cost <= @terms.cap.units and (group is :urgent or cost + @terms.reserve.units <= @terms.cap.units)
 }
 
-proof fn fits_the_cap(terms: Terms, periods: Int) {
-  claim if periods <= terms.max_periods() { periods * terms.price.units <= terms.cap.units }
+proof fn fits_the_cap(terms: Terms, periods: Int, group: Group) {
+  claim if periods <= terms.max_periods(group) { periods * terms.price.units <= terms.limit(group) }
 }
 
 // Whether the cap has room for more periods. Time that's already committed is free to use, even
 // after an overrun has taken the bill past the cap.
-pub fn Fleet.can_afford(self, more_periods: Int, now: Moment) -> Bool {
-  more_periods <= 0 or @periods_committed(now) + more_periods <= @max_periods()
+pub fn Fleet.can_afford(self, more_periods: Int, group: Group, now: Moment) -> Bool {
+  more_periods <= 0 or @periods_committed(now) + more_periods <= @max_periods(group)
 }
 
 // Adds a machine that's starting, and that's needed until `until`. Returns false if the cap or the
@@ -149,7 +151,7 @@ pub fn Fleet.rent(
   require not @machines.has(name)
   claim result
     == (old @machines.size < @limits.max_machines
-      and (old self).periods_committed(now) + @terms.periods(now, until) <= @max_periods())
+      and (old self).periods_committed(now) + @terms.periods(now, until) <= @max_periods(group))
   claim if result {
     @machines.get(name) == Machine {
       state: :starting,
@@ -163,8 +165,8 @@ pub fn Fleet.rent(
   }
 
   // The bill is within the cap, with this machine and all the others that are starting.
-  claim if result { @is_within_cap(@periods_committed(now)) }
-  claim if result { @is_within_cap(@periods_begun(now)) }
+  claim if result { @is_within_cap(@periods_committed(now), group) }
+  claim if result { @is_within_cap(@periods_begun(now), group) }
 
   if @machines.size >= @limits.max_machines { return false }
   machine = Machine {
@@ -175,7 +177,7 @@ pub fn Fleet.rent(
     rented_by: group,
   }
 
-  if not @can_afford(machine.periods_committed(@terms, now), now) { return false }
+  if not @can_afford(machine.periods_committed(@terms, now), group, now) { return false }
   @machines[name] = machine
   true
 }
@@ -191,8 +193,10 @@ pub fn Fleet.adopt(edit self, name: Str, rented_at: Moment?, now: Moment) {
   require not @machines.has(name)
 
   // What it has cost so far leaves the cap with the room that it had.
-  claim @max_periods() - @periods_committed(now)
-    == (old self).max_periods() - (old self).periods_committed(now) - Int(rented_at is none)
+  claim every group: Group {
+    @max_periods(group) - @periods_committed(now)
+      == (old self).max_periods(group) - (old self).periods_committed(now) - Int(rented_at is none)
+  }
 
   if rented_at is some(from) { @earlier_periods += @terms.periods(from, now) }
   @machines[name] = Machine {
@@ -241,20 +245,22 @@ pub fn Fleet.assign(edit self, name: Str, request: Request, now: Moment, until: 
   spec held = (old @machines)[name]
   spec terms = old @terms
   spec more = terms.periods(held.rented_at, until) - held.periods_committed(terms, now)
-  claim (result is none) == (more > 0 and (old self).periods_committed(now) + more > @max_periods())
+  claim (result is none)
+    == (more > 0 and (old self).periods_committed(now) + more > @max_periods(request.group()))
 
   // A build either adds nothing to what will be spent, or keeps it within the cap.
   claim @periods_committed(now) <= (old self).periods_committed(now)
-    or @is_within_cap(@periods_committed(now))
+    or @is_within_cap(@periods_committed(now), request.group())
 
   idle = @machines[name]
   build = Build { request, began_at: now, is_warm: idle.projects.has(request.kind.project) }
   busy = Machine { ..copy idle, state: :busy(build), reserved_until: until }
   more_periods = busy.periods_committed(@terms, now) - idle.periods_committed(@terms, now)
-  if not @can_afford(more_periods, now) { return none }
+  if not @can_afford(more_periods, request.group(), now) { return none }
   @machines[name] = busy
-  prove more_periods <= 0 or @periods_committed(now) - @earlier_periods <= @terms.max_periods()
-  proof fits_the_cap(@terms, @periods_committed(now) - @earlier_periods)
+  prove more_periods <= 0
+    or @periods_committed(now) - @earlier_periods <= @terms.max_periods(request.group())
+  proof fits_the_cap(@terms, @periods_committed(now) - @earlier_periods, request.group())
   build
 }
 

@@ -76,3 +76,17 @@ test "a failed build doesn't make a machine warm" {
   expect not fleet.run("moon", has_succeeded: false)
   expect not fleet.run("moon")
 }
+
+test "only an urgent request rents or builds in the reserve, but paid time is anyone's" {
+  var fleet =
+    Fleet.new(Terms { period: 1h, price: 2, cap: 6, reserve: 3 }, fleet_with_cap(0).limits)
+  expect fleet.rent("a", at(0s), at(10m)) and not fleet.rent("b", at(0s), at(10m))
+  expect fleet.rent("b", at(0s), at(10m), group: :urgent)
+  for name in ["a", "b"] { fleet.mark_ready(name, at(3m), 0s) }
+
+  expect fleet.assign("b", request_for("moon"), at(50m), at(61m)) is none
+  expect fleet.assign("b", request_for("moon"), at(50m), at(60m)) is not none
+  urgent = Request { ..request_for("moon"), urgent_since: at(0s) }
+  expect fleet.assign("a", urgent, at(50m), at(121m)) is none
+  expect fleet.assign("a", urgent, at(50m), at(120m)) is not none
+}

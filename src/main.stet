@@ -36,12 +36,13 @@ claim never uses provider.Provider.interrupt except [
 // "build ID PROJECT [TARGET]" for each, or "urgent" in place of "build" for one that goes first.
 // The lines "rush ID", "report" and "drain" do what they say.
 data Options {
-  provider: cli.Setting,            // the program that starts, uses and releases a machine
-  state: cli.File,                  // where to keep a record of the machines that are held
-  price: billing.Price,             // what a machine costs for each period that it begins
-  cap: billing.Cap,                 // the most to spend in this run
-  period: billing.Period = 1h,      // the length of a billing period
-  max_machines: Count = 20,         // the most machines to hold at once
+  provider: cli.Setting,  // the program that starts, uses and releases a machine
+  state: cli.File,  // where to keep a record of the machines that are held
+  price: billing.Price,  // what a machine costs for each period that it begins
+  cap: billing.Cap,  // the most to spend in this run
+  reserve: billing.Cap = 0,  // the last part of the cap, which only urgent requests may spend
+  period: billing.Period = 1h,  // the length of a billing period
+  max_machines: Count = 20,  // the most machines to hold at once
   projects_per_machine: Count = 2,  // how many projects' assets a machine has room for
   // how much later an ordinary build may finish to save a period (default: 1/6 period)
   patience: Time?,
@@ -54,14 +55,16 @@ data Options {
   start_timeout: Timeout = 30m,  // when to give up on a start
   call_timeout: Timeout = 2m,    // when to give up on one try at a release or a check
 }
-  where warm_build <= cold_build, "--warm-build is longer than --cold-build",
+  where reserve <= cap, "--reserve is larger than --cap",
+    warm_build <= cold_build, "--warm-build is longer than --cold-build",
     (release_time else 0s) < period, "--release-time has to be shorter than --period"
 
 Options is cli.Cli {
   provider as "--provider PROGRAM",
   state as "--state FOLDER",
   price as "--price AMOUNT",
-  cap as "--cap AMOUNT"
+  cap as "--cap AMOUNT",
+  reserve as "--reserve AMOUNT"
 }
 
 type Time = Duration where 0s <= it <= 8784h
@@ -69,7 +72,7 @@ type Timeout = Duration where it > 0s
 
 fn Options.pool_settings(self) -> pool.Settings {
   pool.Settings {
-    terms: Terms { period: @period, price: @price, cap: @cap },
+    terms: Terms { period: @period, price: @price, cap: @cap, reserve: @reserve },
     limits: Limits { max_machines: @max_machines, projects_per_machine: @projects_per_machine },
     guesses: Guesses { startup: @startup, warm: @warm_build, cold: @cold_build },
     policy: Policy {

@@ -726,6 +726,8 @@ test "options that make no sense are refused" {
     options = each(
       "--provider cloud --state state --price 2",
       "--provider cloud --state state --price 0 --cap 1",
+      "{usual} --reserve 100.0001",
+      "{usual} --reserve -1",
       "{usual} --period 0s",
       "{usual} --max-machines 0",
       "{usual} --release-time 1h",
@@ -821,5 +823,25 @@ test "a rush makes a request urgent once, and an unknown id is invalid" {
       and machines_given("start").size == 1
     expect fields(output, "rushed", "request") == "d b"
     expect fields(output, "invalid_line", "line") == "9 10"
+  })
+}
+
+test "ordinary requests stop renting at the reserve, and urgent ones don't" {
+  (ordinary, urgent, starts) = each(("abc", "hijk", 4), ("abcde", "h", 3))
+  with_cloud(() => {
+    lines = ordinary.char_list().map(id => "build {id} moon\n")
+      + urgent.char_list().map(id => "urgent {id} moon\n")
+    options = "--cap 10 --reserve 3 --warm-build 1s --cold-build 1s --patience 0s"
+    output = run_quickly(options, 1s, lines.join(""))
+    expect fields(output, "report", "outcomes").contains("succeeded:{lines.size},")
+    expect machines_given("start").size == starts
+  })
+}
+
+test "a reserve of the whole cap leaves an ordinary request nothing, even beside a leftover" {
+  with_cloud(() => {
+    leave_machine(7, 72h + 30m)
+    output = run_quickly("--cap 4 --reserve 4", 1s, "build a moon\n")
+    expect fields(output, "finished", "outcome") == "over_cap" and calls() == "release 7"
   })
 }

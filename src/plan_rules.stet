@@ -88,20 +88,21 @@ pub spec fn Outlook.reserves_enough(self, step: Step, waiting: [Request]) -> Boo
   }
 }
 
-// A refusal is fair if the cap has no room to rent a machine for its request.
-pub spec fn Outlook.is_fair(self, step: Step, waiting: [Request]) -> Bool {
+// A refusal is fair if its group's part of the cap has no room to rent a machine for its request.
+pub spec fn Outlook.is_fair(self, step: Step, waiting: [Request], group: Group) -> Bool {
   :refuse(position) = step else return true
   request = waiting.get(position) else return false
-  @expected_bill() + @fleet.terms.periods(@now, @rental_end(request.kind)) > @fleet.max_periods()
+  @expected_bill() + @fleet.terms.periods(@now, @rental_end(request.kind))
+    > @fleet.max_periods(group)
 }
 
 // Whether the cap lets an idle machine build a request now: in time that's committed already, or
-// else within the cap.
-pub spec fn Outlook.could_build(self, machine: Machine, request: Request) -> Bool {
+// else within its group's part of the cap.
+pub spec fn Outlook.could_build(self, machine: Machine, request: Request, group: Group) -> Bool {
   build_time = @estimates.build(request.kind).of(machine.projects.has(request.kind.project))
   periods = @fleet.terms.periods(machine.rented_at, @now + build_time + @policy.release_time)
   periods <= machine.periods_committed(@fleet.terms, @now)
-    or @expected_bill() - @expected_periods(machine) + periods <= @fleet.max_periods()
+    or @expected_bill() - @expected_periods(machine) + periods <= @fleet.max_periods(group)
 }
 
 // A machine is on its way until its start has taken twice as long as expected. After that, a new

@@ -77,7 +77,8 @@ type Planner {
   now: Moment,
   group: Group = :ordinary,  // whose requests are being played
   slots: List<Slot> = [],
-  // What the cap has left after the plan so far. It's negative after an overrun.
+  // What the cap has left for that group after the plan so far. It's negative after an overrun, or
+  // for ordinary requests once the reserve is in use.
   spare_periods: Int,
   rentals_left: Int,
 }
@@ -104,7 +105,12 @@ pub fn plan(
 
   claim outlook.added_by(result.urgent) + outlook.added_by(result.ordinary) == 0
     or outlook.expected_bill() + outlook.added_by(result.urgent) + outlook.added_by(result.ordinary)
-      <= machines.max_periods()
+      <= machines.max_periods(:urgent)
+
+  // The ordinary steps add nothing, or else the whole plan leaves the reserve.
+  claim outlook.added_by(result.ordinary) == 0
+    or outlook.expected_bill() + outlook.added_by(result.urgent) + outlook.added_by(result.ordinary)
+      <= machines.max_periods(:ordinary)
 
   // Nothing is rented unless there are more requests than machines on their way, and then at most
   // one machine for each of the rest.
@@ -129,7 +135,7 @@ pub fn plan(
 
   // A request is only refused if the cap has no room to rent a machine for it.
   claim every group: Group {
-    every step in result.of(group) { outlook.is_fair(step, waiting.of(group)) }
+    every step in result.of(group) { outlook.is_fair(step, waiting.of(group), group) }
   }
 
   // Nor is any refused while an idle machine could build one, whatever that was rented for.
@@ -137,7 +143,7 @@ pub fn plan(
     every group: Group {
       every request in waiting.of(group) {
         every _, machine in machines.machines {
-          machine.state is not :idle(_) or not outlook.could_build(machine, request)
+          machine.state is not :idle(_) or not outlook.could_build(machine, request, group)
         }
       }
     }
@@ -148,11 +154,11 @@ pub fn plan(
     estimates: times,
     policy,
     now,
-    spare_periods: machines.max_periods() - machines.periods_committed(now),
+    spare_periods: machines.max_periods(:ordinary) - machines.periods_committed(now),
     rentals_left: min(max_rentals, machines.limits.max_machines - machines.machines.size),
   }
 
-  spec room = machines.max_periods() - outlook.expected_bill()
+  spec room = machines.max_periods(:ordinary) - outlook.expected_bill()
   for name, machine in machines.machines {
     invariant identical(planner.outlook(), outlook) and planner.has_true_slots()
     invariant planner.spare_periods - room
@@ -181,7 +187,7 @@ pub fn plan(
 
   prove planner.spare_periods == room
   has_work_in_hand = planner.slots.any(slot => slot.idle_machine is none)
-    or planner.spare_periods < machines.max_periods() - machines.periods_begun(now)
+    or planner.spare_periods < machines.max_periods(:ordinary) - machines.periods_begun(now)
 
   var steps = Plan { urgent: [], ordinary: [] }
   if not waiting.urgent.is_empty() {
@@ -198,13 +204,20 @@ pub fn plan(
     return steps
   }
 
-  steps.ordinary = planner.refusals(waiting.ordinary)
   planner.turn_to(:urgent)
   steps.urgent = planner.refusals(waiting.urgent)
+
+  // An urgent request that's left is only waiting to rent, and may pay for more time than it needs.
+  if steps.urgent.size < waiting.urgent.size { return steps }
+  planner.turn_to(:ordinary)
+  steps.ordinary = planner.refusals(waiting.ordinary)
   steps
 }
 
-fn Planner.turn_to(edit self, group: Group) { @group = group }
+fn Planner.turn_to(edit self, group: Group) {
+  @spare_periods += @fleet.max_periods(group) - @fleet.max_periods(@group)
+  @group = group
+}
 
 fn Planner.refusals(self, waiting: [Request]) -> List<Step> {
   var steps = List<Step>()

@@ -16,8 +16,15 @@ fn kind_of(name: Str) -> Kind {
 
 fn request_for(name: Str) -> Request { Request { id: "r", kind: kind_of(name), queued_at: at(0s) } }
 
-fn empty_fleet(cap: billing.Cap = 100, max_machines: fleet.Count = 10) -> Fleet {
-  Fleet.new(Terms { period: 1h, price: 1, cap }, Limits { max_machines, projects_per_machine: 2 })
+fn empty_fleet(
+  cap: billing.Cap = 100,
+  max_machines: fleet.Count = 10,
+  reserve: billing.Cap = 0,
+) -> Fleet {
+  Fleet.new(
+    Terms { period: 1h, price: 1, cap, reserve },
+    Limits { max_machines, projects_per_machine: 2 },
+  )
 }
 
 fn add_idle(edit machines: Fleet, name: Str, holding: Str? = none) {
@@ -661,8 +668,9 @@ test "urgent requests get the last rental, and are held to the cap and the limit
 
 test "an ordinary request doesn't spend the period that a waiting urgent one will need" {
   // The urgent builds would run from 56 to 66 minutes on the warm machine.
-  (cap, expected) = each((3, ""), (4, "0 on cold"))
-  var machines = empty_fleet(cap: billing.Money.units(cap * 10_000), max_machines: 2)
+  (room, expected) = each((3, ""), (4, "0 on cold"))
+  reserve = billing.Money.units(each(0, 5) * 10_000)
+  var machines = empty_fleet(billing.Money.units(room * 10_000) + reserve, 2, reserve)
   add_idle(edit machines, "warm", holding: "moon")
   add_idle(edit machines, "cold")
   begin(edit machines, "warm", "moon", 51m)
@@ -679,4 +687,18 @@ test "a turn isn't passed on to a request that was rushed after the machine's fi
   waiting = Queues { urgent, ordinary: [] }
   planned = plan(waiting, machines, usual_times(), usual_policy, 0, at(10m), edit lineups)
   expect describe(planned.urgent) == "{first} on a"
+}
+
+test "ordinary requests rent up to the reserve, counting what urgent ones rent" {
+  machines = empty_fleet(cap: 5, reserve: 1.5)
+  surge = List.filled(100, "moon"[..])
+  expect both(machines, [], surge, 0s) == "urgent: ; ordinary: rent, rent, rent"
+  expect both(machines, ["kart"], surge, 0s) == "urgent: rent; ordinary: rent, rent"
+  expect both(machines, surge, surge, 0s) == "urgent: rent, rent, rent, rent, rent; ordinary: "
+}
+
+test "an ordinary request isn't refused while an urgent one is only waiting to rent" {
+  machines = empty_fleet(cap: 1, reserve: 1)
+  expect both(machines, [], ["kart"], 0s, max_rentals: 0) == "urgent: ; ordinary: refuse 0"
+  expect both(machines, ["moon"], ["kart"], 0s, max_rentals: 0) == "urgent: ; ordinary: "
 }

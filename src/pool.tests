@@ -874,3 +874,26 @@ test "a rushed request doesn't rent again while its machine is on its way" {
   expect pool.orders(0s) == "start m-1" and pool.rush("a", at(1m))
   for time in [1m, 3m, 6m] { expect pool.orders(time) == "" }
 }
+
+test "an ordinary request uses an urgent one's paid time, and can be rushed until it's refused" {
+  var pool = Pool.new("m", Settings { ..usual, terms: Terms { ..usual.terms, cap: 4, reserve: 4 } })
+  pool.ask_urgently("h", 0s)
+  for id in ["a", "b", "c", "d"] { pool.ask(id, 0s, project: id) }
+  expect pool.orders(0s) == "start m-1"
+  pool.start_ended("m-1", :ready, at(3m))
+  for (id, begins) in [("h", 3m), ("a", 18m), ("b", 33m)] {
+    expect pool.orders(begins) == "build {id} on m-1"
+    pool.build_ended("m-1", :exited(0), at(begins + 15m))
+  }
+
+  // Another build would end at 63 minutes.
+  if each(true, false) {
+    expect pool.orders(48m) == ""
+      and pool.answers().ends_with("b succeeded, c over_cap, d over_cap")
+    expect not pool.rush("d", at(48m))
+  } else {
+    expect pool.rush("d", at(48m)) and pool.orders(48m) == "build d on m-1"
+    pool.build_ended("m-1", :exited(0), at(63m))
+    expect pool.orders(63m) == "build c on m-1"
+  }
+}
