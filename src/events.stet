@@ -3,6 +3,7 @@ import format
 import json { Json }
 import time { Seconds }
 import ./billing { Money }
+import ./requests { Group }
 
 pub type Event =
   | queued(Queued)
@@ -28,7 +29,17 @@ pub Event is Json { tag = :member("event") }
 // `urgent` is true, or else left out.
 pub data Queued { request: Text, urgent: Bool? = none }
 pub data AboutRequest { request: Text }
-pub data Building { request: Text, machine: Text, warm: Bool, waited: Seconds }
+
+// The group is only for the report's waits.
+pub data Building {
+  request: Text,
+  machine: Text,
+  warm: Bool,
+  waited: Seconds,
+  group: Group = :ordinary,
+}
+
+pub Building is Json { skip group }
 
 // The one answer that a request gets. `took` is there if its build ran to the end.
 pub data Finished { request: Text, outcome: Outcome, exit_code: Int? = none, took: Seconds? = none }
@@ -47,11 +58,13 @@ pub data Report {
   outcomes: Outcomes,
   builds: Builds,
   waits: Waits?,
+  urgent_waits: Waits?,
   machines_held: Int,
   machines: Machines,
   periods: Int,
   cost: Money,
   cap: Money,
+  reserve: Money,
 }
 
 pub data Outcomes {

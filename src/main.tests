@@ -845,3 +845,14 @@ test "a reserve of the whole cap leaves an ordinary request nothing, even beside
     expect fields(output, "finished", "outcome") == "over_cap" and calls() == "release 7"
   })
 }
+
+test "a report has the reserve, and urgent waits once there are any" {
+  with_cloud(() => {
+    output = run_quickly("--cap 10 --reserve 2.5", 1s, "report\nurgent h moon\n")
+    expect fields(output, "report", "reserve") == "2.5000 2.5000"
+    reports = output.lines().filter(line => line.starts_with(`{"event":"report"`))
+    expect not reports[0].contains("urgent_waits") and not output.contains("group")
+    expect fields(reports[1], "report", "urgent_waits") == fields(reports[1], "report", "waits")
+    expect reports[1].contains(`"urgent_waits":{"mean":0.5`)
+  })
+}

@@ -103,11 +103,13 @@ pub fn Pool.report(self, now: Moment) -> Report {
     outcomes: @journal.tally.outcomes,
     builds: @journal.tally.builds,
     waits: @journal.tally.wait_times(),
+    urgent_waits: @journal.tally.urgent_wait_times(),
     machines_held: @fleet.machines.size,
     machines: @journal.tally.machines,
     periods,
     cost: @fleet.terms.cost(periods),
     cap: @fleet.terms.cap,
+    reserve: @fleet.terms.reserve,
   }
 }
 
@@ -557,6 +559,13 @@ fn begin_build(
 
   build = machines.assign(machine, request, now, until) else panic("the plan keeps to the cap")
   waited = now - request.queued_at
-  log.announce(:building(Building { request: request.id, machine, warm: build.is_warm, waited }))
+  log.announce(:building(Building {
+    request: request.id,
+    machine,
+    warm: build.is_warm,
+    waited,
+    group: request.group(),
+  }))
+
   Order { machine, action: :build(request) }
 }

@@ -367,11 +367,13 @@ test "a report has the waits so far, and the cost of machines that are still hel
     outcomes: events.Outcomes { succeeded: 1 },
     builds: events.Builds { warm: 1, cold: 1 },
     waits: events.Waits { mean: 2m, median: 1m, p95: 3m, longest: 3m },
+    urgent_waits: none,
     machines_held: 2,
     machines: events.Machines { starts: 2 },
     periods: 3,
     cost: 6,
     cap: 100,
+    reserve: 0,
   }
 }
 
@@ -841,6 +843,7 @@ test "a rush puts a request behind the other urgent ones, once, and doesn't rest
     machine: "m-1",
     warm: true,
     waited: 8m,
+    group: :urgent,
   }))
 
   expect not pool.rush(each("a", "d", "nobody"), at(20m))
@@ -896,4 +899,18 @@ test "an ordinary request uses an urgent one's paid time, and can be rushed unti
     pool.build_ended("m-1", :exited(0), at(63m))
     expect pool.orders(63m) == "build c on m-1"
   }
+}
+
+test "a report's urgent waits are for the builds that were urgent when they began" {
+  var pool = building(one_machine)
+  for id in ["b", "c"] { pool.ask(id, 3m) }
+  pool.ask_urgently("h", 9m)
+  for id in ["a", "c"] { expect pool.rush(id, at(10m)) }
+  expect pool.report(at(10m)).urgent_waits is none
+
+  // They wait for 3, 2, 9 and 10 minutes.
+  expect pool.build_all(10m) == "a h c b"
+  report = pool.report(at(20m))
+  expect report.urgent_waits == events.Waits { mean: 5m + 30s, median: 2m, p95: 9m, longest: 9m }
+  expect report.waits == events.Waits { mean: 6m, median: 3m, p95: 10m, longest: 10m }
 }

@@ -6,6 +6,7 @@ pub type Tally {
   pub readonly builds: Builds = Builds {},
   pub readonly machines: Machines = Machines {},
   waits: List<Duration> = [],
+  urgent_waits: List<Duration> = [],
 }
 
 pub fn Tally.new() -> Tally { Tally {} }
@@ -14,6 +15,7 @@ pub fn Tally.add(edit self, event: Event) {
   match event {
     :building(build) => {
       @waits.push(build.waited)
+      if build.group is :urgent { @urgent_waits.push(build.waited) }
       if build.warm { @builds.warm += 1 } else { @builds.cold += 1 }
     }
     :finished(answer) => match answer.outcome {
@@ -33,9 +35,13 @@ pub fn Tally.add(edit self, event: Event) {
   }
 }
 
-// Returns none if no build has begun.
-pub fn Tally.wait_times(self) -> Waits? {
-  sorted = @waits.sorted()
+pub fn Tally.wait_times(self) -> Waits? { summary(@waits) }
+
+pub fn Tally.urgent_wait_times(self) -> Waits? { summary(@urgent_waits) }
+
+// Returns none if no such build has begun.
+fn summary(waits: [Duration]) -> Waits? {
+  sorted = waits.sorted()
   longest = try sorted.last()
   Waits {
     mean: Duration.from_ms(sorted.sum(wait => wait.ms()) / sorted.size),
