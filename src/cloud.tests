@@ -52,7 +52,8 @@ pub type Cloud {
   pub cold_builds: List<Text> = [],  // the id of each request that began cold
   // How long some kinds really take, whatever the guesses and the target.
   pub build_times: Map<Kind, BuildTimes> = Map(),
-  orders_given: Int = 0,
+  pub orders: List<Text> = [],  // each with its time
+  pub finished_at: Map<Text, Moment> = Map(),
   running: List<Running> = [],
   rentals: Map<Text, Rental> = Map(),
   unanswered: Map<Text, Job> = Map(),
@@ -91,6 +92,32 @@ pub fn Cloud.periods_in_run(self) -> Int {
 
 pub fn Cloud.is_within_cap(self) -> Bool {
   @periods_in_run() * @settings.terms.price.units <= @settings.terms.cap.units
+}
+
+// Whether the bill would leave the reserve if each machine were released once its work is done.
+fn Cloud.leaves_reserve(self) -> Bool {
+  var periods = @periods_in_run()
+  for task in @running {
+    rental = @rentals[task.order.machine]
+    release_time = if task.order.action is :release { 0s } else { @settings.policy.release_time }
+    periods += @periods_until(rental, task.ends_at + release_time) - @periods_until(rental, @now)
+  }
+
+  @settings.terms.price * periods + @settings.terms.reserve <= @settings.terms.cap
+}
+
+// Whether an order that takes this long buys a period, and not for an urgent request.
+fn Cloud.is_ordinary_purchase(self, order: Order, time: Duration) -> Bool {
+  rental = @rentals[order.machine]
+  released_at = @now + @settings.policy.release_time
+  match order.action {
+    :start => @pool.fleet.machines[order.machine].rented_by is :ordinary
+    :build(request) => {
+      @unanswered[request.id].group is :ordinary
+        and @periods_until(rental, released_at + time) > @periods_until(rental, released_at)
+    }
+    :release => false
+  }
 }
 
 pub fn Cloud.machines_held(self) -> Int { @rentals.count((_, rental) => rental.to is none) }
@@ -141,6 +168,9 @@ fn Cloud.lose_idle_machine(edit self) {
   @pool.machine_lost(machine, @now)
 }
 
+// For a request that a test has taken out of the pool's queue.
+pub fn Cloud.expect_canceled(edit self, id: Str) { @unanswered[id].due = :canceled }
+
 pub fn Cloud.drain(edit self) {
   @is_draining = true
   @pool.drain()
@@ -177,6 +207,7 @@ fn Cloud.hear(edit self, event: Event) {
       :build(request) = task.order.action else panic("the order isn't a build")
       expect build.request == request.id
       expect build.warm == @is_warm(build.machine, request.kind.project)
+      expect build.group == @unanswered[request.id].group
       expect build.waited == @now - @unanswered[request.id].queued_at
       if not build.warm { @cold_builds.push(request.id) }
     }
@@ -185,6 +216,7 @@ fn Cloud.hear(edit self, event: Event) {
       expect not @is_building(answer.request)
       expect answer.outcome == (job.due else if @is_draining { :canceled } else { :over_cap })
       @answers[answer.request] = answer.outcome
+      @finished_at[answer.request] = @now
     }
     :released(release) => {
       expect release.periods == @periods_until(@rentals[release.machine], @now)
@@ -204,8 +236,9 @@ fn Cloud.begin(edit self, order: Order) {
     :release => @begin_release(order.machine)
   }
 
-  fate = @fates.get(@orders_given) else Fate.on_time
-  @orders_given += 1
+  fate = @fates.get(@orders.size) else Fate.on_time
+  what = if order.action is :build(request) { copy request.id } else { "{order.action}" }
+  @orders.push("{@now} {order.machine} {what}")
   time = match fate {
     :on_time => usual_time
     :not_run => 0s
@@ -218,6 +251,7 @@ fn Cloud.begin(edit self, order: Order) {
   }
 
   @running.push(Running { order, ends_at: @now + time, fate })
+  if @fates.is_empty() and @is_ordinary_purchase(order, time) { expect @leaves_reserve() }
 }
 
 // This and the next two check an order, and return how long it usually takes.

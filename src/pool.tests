@@ -691,12 +691,17 @@ test "a build that couldn't be run gets its turn back, and takes nobody else's" 
 }
 
 // A pool that knows how many minutes each kind takes, warm and cold.
-fn knowing(times: [(Kind, Int, Int)], patience: Duration, terms: Terms) -> Cloud {
+fn knowing(
+  times: [(Kind, Int, Int)],
+  patience: Duration,
+  terms: Terms,
+  max_machines: fleet.Count = 30,
+) -> Cloud {
   var world = Cloud.new(
     Settings {
       ..usual,
       terms,
-      limits: Limits { ..usual.limits, max_machines: 30 },
+      limits: Limits { ..usual.limits, max_machines },
       policy: Policy { ..usual.policy, patience },
     },
     [],
@@ -732,11 +737,7 @@ test "a surge that goes as planned rents no more than its first plan did" (seed:
   var rng = random.new(seed)
   kinds = ["moon", "kart", "farm", "dice"].map(project => pc(project))
   for _ in 0..10 {
-    times = kinds.map(kind => {
-      warm = 1 + rng.below(10)
-      (copy kind, warm, warm * (1 + rng.below(4)))
-    })
-
+    times = draw_times(edit rng, kinds)
     batches = List.filled_by(1 + rng.below(6), _ => (copy kinds[rng.below(4)], 1 + rng.below(7)))
     expect later_rentals(knowing(times, 1m * rng.below(20), ample), batches) == 0
   }
@@ -913,4 +914,130 @@ test "a report's urgent waits are for the builds that were urgent when they bega
   report = pool.report(at(20m))
   expect report.urgent_waits == events.Waits { mean: 5m + 30s, median: 2m, p95: 9m, longest: 9m }
   expect report.waits == events.Waits { mean: 6m, median: 3m, p95: 10m, longest: 10m }
+}
+
+// Makes the cap larger by a reserve.
+fn with_reserve(settings: Settings, reserve: SmallCap) -> Settings {
+  amount = billing.Money.units(reserve * 10_000)
+  terms = Terms { ..settings.terms, cap: settings.terms.cap + amount, reserve: amount }
+  Settings { ..settings, terms }
+}
+
+fn all_in(group: Group, day: [Arrival]) -> List<Arrival> {
+  day.map(arrival => Arrival { ..arrival, group, rushes: none })
+}
+
+// The model checks each order against its own books.
+test "no ordinary request spends the reserve, and whatever happens each request is answered" (
+  day: Day,
+  fates: List<Fate>,
+  cap: SmallCap,
+  reserve: SmallCap,
+  max_machines: FewMachines,
+  is_hourly: Bool,
+) {
+  settings = with_reserve(small_pool(cap, max_machines, 2, is_hourly), reserve)
+  expect run_day(settings, day, [], false).is_within_cap()
+  _ = run_day(settings, day, fates, false)
+}
+
+test "a day with no urgent request goes as it would under the cap less the reserve" (
+  day: Day,
+  fates: List<Fate>,
+  cap: SmallCap,
+  reserve: SmallCap,
+  max_machines: FewMachines,
+  is_hourly: Bool,
+) {
+  settings = small_pool(cap, max_machines, 2, is_hourly)
+  ordinary = all_in(:ordinary, day)
+  expect run_day(with_reserve(settings, reserve), ordinary, fates, false).orders
+    == run_day(settings, ordinary, fates, false).orders
+}
+
+test "a day of urgent requests goes as ordinary ones would with no patience and no reserve" (
+  day: Day,
+  fates: List<Fate>,
+  cap: SmallCap,
+  reserve: SmallCap,
+  max_machines: FewMachines,
+  is_hourly: Bool,
+) {
+  settings = with_reserve(small_pool(cap, max_machines, 2, is_hourly), reserve)
+  impatient = Settings {
+    ..settings,
+    terms: Terms { ..settings.terms, reserve: 0 },
+    policy: Policy { ..settings.policy, patience: 0s },
+  }
+
+  expect run_day(settings, all_in(:urgent, day), fates, false).orders
+    == run_day(impatient, all_in(:ordinary, day), fates, false).orders
+}
+
+fn draw_times(edit rng: random.Rng, kinds: [Kind]) -> List<(Kind, Int, Int)> {
+  kinds.map(kind => {
+    warm = 1 + rng.below(10)
+    (copy kind, warm, warm * (1 + rng.below(4)))
+  })
+}
+
+fn without_ordinary(take world: Cloud) -> Cloud {
+  for request in replace(edit world.pool.waiting.ordinary, []) {
+    world.expect_canceled(request.id)
+    world.pool.journal.answer(Finished { request: request.id, outcome: :canceled })
+  }
+
+  world
+}
+
+// Some urgent requests come, or are rushed, at any point in a surge. Returns those that end later
+// than they would if the ordinary ones were then taken out of the queue.
+fn delayed_by_ordinary(edit rng: random.Rng) -> List<Text> {
+  kinds = ["moon", "kart", "farm", "dice"].map(project => pc(project))
+  cap = 2 * (1 + rng.below(30))
+  terms = Terms {
+    period: 20m * (1 + rng.below(3)),
+    price: 2,
+    cap: billing.Money.units(cap * 10_000),
+    reserve: billing.Money.units(rng.below(cap) * 10_000),
+  }
+
+  var world = knowing(draw_times(edit rng, kinds), 1m * rng.below(20), terms, 1 + rng.below(10))
+  for number in 0..rng.below(30) { world.submit("r{number}", kinds[rng.below(kinds.size)]) }
+  span = if rng.below(2) == 0 { 20 } else { 300 }  // Half come while the first machines start.
+  world.run_until(world.now + 10s * rng.below(span))
+  for number in 0..=rng.below(6) {
+    if rng.below(3) == 0 and rng.choice(world.pool.waiting.ordinary) is some(request) {
+      world.rush(copy request.id)
+    } else {
+      world.submit("h{number}", kinds[rng.below(kinds.size)], :urgent)
+    }
+  }
+
+  alone = finish_day(without_ordinary(world), [], false)
+  crowded = finish_day(world, [], false)
+  world.pool.waiting.urgent.map(request => copy request.id).filter(id => {
+    alone.answers[id] is :succeeded
+      and (crowded.answers[id] is not :succeeded or crowded.finished_at[id] > alone.finished_at[id])
+  })
+}
+
+test "an urgent build finishes as soon as it would if no ordinary request were waiting" (
+  seed: u32,
+) {
+  var rng = random.new(seed)
+  for _ in 0..5 { expect delayed_by_ordinary(edit rng) == [] }
+}
+
+test "a surge with urgent requests that goes as planned rents no more than its first plan did" (
+  seed: u32,
+) {
+  var rng = random.new(seed)
+  kinds = ["moon", "kart", "farm", "dice"].map(project => pc(project))
+  for _ in 0..5 {
+    var world = knowing(draw_times(edit rng, kinds), 1m * rng.below(20), ample)
+    for number in 0..=rng.below(5) { world.submit("h{number}", kinds[rng.below(4)], :urgent) }
+    batches = List.filled_by(1 + rng.below(6), _ => (copy kinds[rng.below(4)], 1 + rng.below(7)))
+    expect later_rentals(world, batches) == 0
+  }
 }
