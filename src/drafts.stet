@@ -72,11 +72,16 @@ type Draft {
 
 // Returns one group's assignments and rentals, and leaves the planner and the lineups as the plan
 // has them. If it doesn't play the whole queue, nothing more can be done now for any group.
-fn Planner.choose_steps(edit self, waiting: [Request], edit lineups: Lineups) -> List<Step> {
+fn Planner.choose_steps(
+  edit self,
+  waiting: [Request],
+  edit by_group: ByGroup<Lineups>,
+) -> List<Step> {
   proved require @has_true_slots()
   claim (old self).is_sound(result, waiting)
 
   if not @can_act_now() { return [] }
+  edit lineups = by_group.of(@group)
   has_seen_all = @line_up_newcomers(waiting, edit lineups)
   draft = @settle(waiting, lineups)
   lineups.update(draft, waiting, @now)
@@ -91,6 +96,7 @@ fn Planner.choose_steps(edit self, waiting: [Request], edit lineups: Lineups) ->
     none
   }
 
+  if @group is :urgent { by_group.ordinary.drop_rushed_turns(draft, waiting) }
   @slots = draft.slots
   @spare_periods = draft.periods_left
   @rentals_left = draft.rentals_left
@@ -337,7 +343,7 @@ fn Planner.draft(
 fn Planner.take_idle_instead(edit self, position: Int, request: Request, kept: Offer) -> Step? {
   proved require @has_true_slots()
 
-  (index, offer) = try @best_slot(request.kind.project, @estimates.build(request.kind))
+  (index, offer) = try @best_slot(request.kind, @estimates.build(request.kind))
   if @slots[index].idle_machine is none or not @is_better(offer, kept) { return none }
   @rentals_left = 0
   @put(position, request, index, offer).step
@@ -345,7 +351,7 @@ fn Planner.take_idle_instead(edit self, position: Int, request: Request, kept: O
 
 // The place that a request would get on the machines so far, without putting it there.
 fn Planner.fallback_for(self, request: Request) -> Place? {
-  (index, offer) = try @best_slot(request.kind.project, @estimates.build(request.kind))
+  (index, offer) = try @best_slot(request.kind, @estimates.build(request.kind))
   Place { slot: index, order: @slots[index].builds, offer, step: none }
 }
 

@@ -15,6 +15,12 @@ type Lineup {
 
 fn Lineup.add(edit self, kind: Kind) { @kinds.insert(@kinds.size - @moved_in, kind) }
 
+fn Lineup.remove_first(edit self, kind: Kind) {
+  index = @kinds.find(kind) else return
+  if index >= @kinds.size - @moved_in { @moved_in -= 1 }
+  _ = @kinds.remove(index)
+}
+
 pub type Lineups {
   by_machine: Map<Text, Lineup> = Map(),
   // Those of the last plan's rentals, until the machines have names.
@@ -22,6 +28,8 @@ pub type Lineups {
   // How many requests at the back of the queue no plan has reached yet. It's none while some that a
   // plan had no room for are ahead of them.
   newcomers: Int? = 0,
+  // The ids of the requests that have been rushed out of the queue, and may still have turns here.
+  rushed: Set<Text> = Set(),
 }
 
 pub fn Lineups.new() -> Lineups { Lineups {} }
@@ -29,8 +37,23 @@ pub fn Lineups.new() -> Lineups { Lineups {} }
 pub fn Lineups.add_newcomer(edit self) { @newcomers = @newcomers.map(count => count + 1) }
 
 // Call this when a request with so many behind it is rushed out of the ordinary queue.
-pub fn Lineups.leave(edit self, behind: Int) {
-  if @newcomers is some(count) and behind < count { @newcomers = count - 1 }
+pub fn Lineups.leave(edit self, id: Str, behind: Int) {
+  if @newcomers is some(count) and behind < count {
+    @newcomers = count - 1
+  } else {
+    @rushed.add(id)
+  }
+}
+
+// A rushed request that's planned on a machine uses up its kind's first turn there. Otherwise its
+// build would be counted twice, and the turns after it would look worse than they are.
+fn Lineups.drop_rushed_turns(edit self, draft: Draft, urgent: [Request]) {
+  for (index, position) in draft.places() {
+    request = urgent[position]
+    if not @rushed.swap_remove(request.id) { continue }
+    machine = draft.slots[index].machine else continue
+    if edit @by_machine.get(machine) is some(lineup) { lineup.remove_first(request.kind) }
+  }
 }
 
 // Call this for each of a plan's rentals, in order. A group has no lineup on one that it never saw.
@@ -66,8 +89,11 @@ fn Planner.line_up_newcomers(self, waiting: [Request], edit lineups: Lineups) ->
     project = request.kind.project
     times = @estimates.build(request.kind)
     rental = @offer(@new_rental(), project, times)
-    if ends.find_min_by(end => @score(@offer(end, project, times))) is some(best)
-        and not @is_better(rental, @offer(ends[best], project, times)) {
+    found = ends.find_min_by(end => {
+      (@score(@offer(end, project, times)), @displaces(end, request.kind))
+    })
+
+    if found is some(best) and not @is_better(rental, @offer(ends[best], project, times)) {
       _ = @add_turn(edit ends[best], request.kind)
       edit lineup = lineups.by_machine[ends[best].machine else panic("it has a name")]
       lineup.add(request.kind)
@@ -141,6 +167,7 @@ fn Lineups.update(edit self, draft: Draft, waiting: [Request], now: Moment) {
 
   earlier = replace(edit @by_machine, Map())
   @unnamed.clear()
+  @rushed.clear()
   for index, lineup in take lineups {
     slot = draft.slots[index]
     if slot.machine is some(machine) {
@@ -152,6 +179,11 @@ fn Lineups.update(edit self, draft: Draft, waiting: [Request], now: Moment) {
   }
 }
 
+// The slot and position of each request that has a place.
+fn Draft.places(self) -> List<(Int, Int)> {
+  kept_turns(@lines).map(((_, index, position)) => (index, position)) + @placed
+}
+
 // For each slot, the requests that wait for a turn on it, or for any place if it's new, in order.
 fn Draft.waiting_claims(self) -> List<List<Int>> {
   var begun = Set<Int>(), takers = Set<Int>()
@@ -161,8 +193,7 @@ fn Draft.waiting_claims(self) -> List<List<Int>> {
 
   for line in @lines { takers.extend(line.takers) }
   var claims = @slots.map(_ => List<Int>())
-  booked = kept_turns(@lines).map(((_, index, position)) => (index, position))
-  for (index, position) in booked + @placed {
+  for (index, position) in @places() {
     has_claim = takers.has(position) or @slots[index].is_new()
     if has_claim and not begun.has(position) { claims[index].push(position) }
   }

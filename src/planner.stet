@@ -192,11 +192,11 @@ pub fn plan(
   var steps = Plan { urgent: [], ordinary: [] }
   if not waiting.urgent.is_empty() {
     planner.turn_to(:urgent)
-    steps.urgent = planner.choose_steps(waiting.urgent, edit lineups.urgent)
+    steps.urgent = planner.choose_steps(waiting.urgent, edit lineups)
     planner.turn_to(:ordinary)
   }
 
-  steps.ordinary = planner.choose_steps(waiting.ordinary, edit lineups.ordinary)
+  steps.ordinary = planner.choose_steps(waiting.ordinary, edit lineups)
 
   // Work in hand, even a release, may end early and leave room, so nothing is refused until there's
   // none.
@@ -395,16 +395,21 @@ proof fn fresh_is_no_dearer(outlook: Outlook, slot: Slot, cold: Duration) {
   }
 }
 
-// Returns the best slot that the cap allows. A tie goes to the shorter build, and then to the
-// machine with the fewest assets to lose.
-fn Planner.best_slot(self, project: Text, times: BuildTimes) -> (Int, Offer)? {
-  claim if result is some((index, offer)) { @is_offered(index, offer, project, times) }
+// Whether an urgent request would take a first build from an ordinary one of another kind.
+fn Planner.displaces(self, slot: Slot, kind: Kind) -> Bool {
+  @group is :urgent and slot.owner(:ordinary) is some(other) and other != kind
+}
+
+// Returns the best slot that the cap allows. A tie goes to the shorter build, then to the machine
+// with the fewest assets to lose, and then to one where it displaces nobody.
+fn Planner.best_slot(self, kind: Kind, times: BuildTimes) -> (Int, Offer)? {
+  claim if result is some((index, offer)) { @is_offered(index, offer, kind.project, times) }
   claim if @slots.any(slot => is_fresh(@outlook(), slot)) { @beats_rental(result, times) }
   claim if result is none {
-    every slot in @slots { not @can_afford(@offer(slot, project, times)) }
+    every slot in @slots { not @can_afford(@offer(slot, kind.project, times)) }
   }
 
-  var best: (Int, Offer)? = none, best_rank: (Moment, Duration, Int)? = none
+  var best: (Int, Offer)? = none, best_rank: (Moment, Duration, Int, Bool)? = none
   for index, slot in @slots {
     invariant best_rank.map(rank => rank.0) == best.map(((_, chosen)) => @score(chosen))
     invariant if @slots[..index].any(each => is_fresh(@outlook(), each)) {
@@ -412,12 +417,12 @@ fn Planner.best_slot(self, project: Text, times: BuildTimes) -> (Int, Offer)? {
     }
 
     invariant if best is none {
-      every each in @slots[..index] { not @can_afford(@offer(each, project, times)) }
+      every each in @slots[..index] { not @can_afford(@offer(each, kind.project, times)) }
     }
 
-    offer = @offer(slot, project, times)
+    offer = @offer(slot, kind.project, times)
     proof fresh_is_no_dearer(@outlook(), slot, times.cold)
-    rank = (@score(offer), offer.build_time, slot.projects.size)
+    rank = (@score(offer), offer.build_time, slot.projects.size, @displaces(slot, kind))
     if not @can_afford(offer) or (best_rank is some(to_beat) and to_beat <= rank) { continue }
     best = (index, offer)
     best_rank = rank
@@ -448,7 +453,7 @@ fn Planner.place(edit self, position: Int, request: Request) -> Place? {
 
   project = request.kind.project
   times = @estimates.build(request.kind)
-  best = @best_slot(project, times)
+  best = @best_slot(request.kind, times)
   rental = @offer(@new_rental(), project, times)
   is_rental_better = best is not some((_, offer)) or @score(rental) < @score(offer)
   if is_rental_better and @rentals_left > 0 and @can_afford(rental) {

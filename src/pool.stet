@@ -147,7 +147,7 @@ pub fn Pool.rush(edit self, id: Str, now: Moment) -> Bool {
   if not @journal.unanswered.has(id) { return false }
   if @waiting.ordinary.find_where(request => request.id == id) is some(position) {
     request = @waiting.ordinary.remove(position)
-    @lineups.ordinary.leave(behind: @waiting.ordinary.size - position)
+    @lineups.ordinary.leave(id, behind: @waiting.ordinary.size - position)
     @waiting.urgent.push(Request { ..request, urgent_since: now, is_requeued: false })
     @lineups.urgent.add_newcomer()
   } else if not @fleet.rush(id, now) {

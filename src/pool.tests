@@ -996,7 +996,7 @@ fn delayed_by_ordinary(edit rng: random.Rng) -> List<Text> {
   kinds = ["moon", "kart", "farm", "dice"].map(project => pc(project))
   cap = 2 * (1 + rng.below(30))
   terms = Terms {
-    period: 20m * (1 + rng.below(3)),
+    period: 5m * (1 + rng.below(12)),
     price: 2,
     cap: billing.Money.units(cap * 10_000),
     reserve: billing.Money.units(rng.below(cap) * 10_000),
@@ -1022,6 +1022,7 @@ fn delayed_by_ordinary(edit rng: random.Rng) -> List<Text> {
   })
 }
 
+// Each project has one target here. README.md gives the gap that a second one opens.
 test "an urgent build finishes as soon as it would if no ordinary request were waiting" (
   seed: u32,
 ) {
@@ -1039,5 +1040,54 @@ test "a surge with urgent requests that goes as planned rents no more than its f
     for number in 0..=rng.below(5) { world.submit("h{number}", kinds[rng.below(4)], :urgent) }
     batches = List.filled_by(1 + rng.below(6), _ => (copy kinds[rng.below(4)], 1 + rng.below(7)))
     expect later_rentals(world, batches) == 0
+  }
+}
+
+// Rushes a request that would have been a new machine's first build anyway.
+fn rentals_after_rush(edit rng: random.Rng, kinds: [Kind]) -> Int {
+  var world = knowing(draw_times(edit rng, kinds), 1m * rng.below(20), ample)
+  for _ in 0..=rng.below(6) {
+    kind = kinds[rng.below(kinds.size)]
+    for _ in 0..=rng.below(7) { world.submit("r{world.requests}", kind) }
+  }
+
+  world.run_until(world.now)
+  planned = world.machines_held()
+  owners = world.pool.fleet.machines.filter_map((_, machine) => machine.rented_for)
+  owner = owners[rng.below(owners.size)]
+  first = world.pool.waiting.ordinary.first_where(request => request.kind == owner)
+    else panic("it's waiting")
+  world.rush(copy first.id)
+  for _ in 0..6 { world.run_until(world.now + 30s) }
+  finish_day(world, [], false).pool.report(at(24h)).machines.starts - planned
+}
+
+test "rushing a request that would have gone first anyway rents nothing" (seed: u32) {
+  var rng = random.new(seed)
+  kinds = ["moon", "kart", "farm", "dice"].map(project => pc(project))
+  for _ in 0..5 { expect rentals_after_rush(edit rng, kinds) == 0 }
+}
+
+test "a rushed request keeps its own machine on a tie, and the others keep their places" {
+  var world = learned()
+  for (project, count) in [("farm", 6), ("kart", 3), ("dice", 3)] {
+    for number in 1..=count {
+      world.submit("{project.first_bytes(1)}{number}", pc(project))
+    }
+  }
+
+  world.run_until(world.now + 1m)
+  world.rush("k1")
+  world.run_until(world.now + 2m)
+  expect being_built(world) == "f1 f2 f3 k1"
+  expect send(world, []) == "0 starts, cold: k1 d1"
+}
+
+test "an urgent request takes a kept place, and the rest of that machine's builds keep theirs" {
+  var world = farms_then_karts()
+  world.submit("h", pc("dice"), :urgent)
+  for (time, building) in [(3m, "h"), (3m, "k2"), (1m, "f4")] {
+    world.run_until(world.now + time)
+    expect being_built(world) == "f1 f2 f3 {building}"
   }
 }
