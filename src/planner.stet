@@ -192,7 +192,12 @@ pub fn plan(
   var steps = Plan { urgent: [], ordinary: [] }
   if not waiting.urgent.is_empty() {
     planner.turn_to(:urgent)
+    before = copy planner
     steps.urgent = planner.choose_steps(waiting.urgent, edit lineups)
+    if has_work_in_hand and planner.can_act_now() {
+      planner.spare_periods = min(planner.spare_periods, before.spare_after_starts(waiting.urgent))
+    }
+
     planner.turn_to(:ordinary)
   }
 
@@ -217,6 +222,23 @@ pub fn plan(
 fn Planner.turn_to(edit self, group: Group) {
   @spare_periods += @fleet.max_periods(group) - @fleet.max_periods(@group)
   @group = group
+}
+
+// A machine gives back what it reserved for a build when its start ends. Urgent requests may then
+// afford more than they can now, so ordinary ones have to leave them the rest of that money.
+fn Planner.spare_after_starts(self, urgent: [Request]) -> Int {
+  proved require @has_true_slots()
+
+  var later = copy self
+  for index, slot in @slots {
+    if slot.rented_for is none or slot.idle_machine is not none { continue }
+    needed = @fleet.terms.periods(slot.rented_at, slot.free_at + @policy.release_time)
+    later.spare_periods += slot.periods - needed
+    later.slots[index].periods = needed
+  }
+
+  if later.spare_periods == @spare_periods { return @spare_periods }
+  later.draft(urgent, [], plays_all: true).periods_left
 }
 
 fn Planner.refusals(self, waiting: [Request]) -> List<Step> {

@@ -702,3 +702,20 @@ test "an ordinary request isn't refused while an urgent one is only waiting to r
   expect both(machines, [], ["kart"], 0s, max_rentals: 0) == "urgent: ; ordinary: refuse 0"
   expect both(machines, ["moon"], ["kart"], 0s, max_rentals: 0) == "urgent: ; ordinary: "
 }
+
+test "an ordinary request leaves the money that an urgent one can use once a start has ended" {
+  // Two starting machines give back 3 periods each, and the urgent build will then need 7. The
+  // ordinary one needs 1 now. The bill so far is 9.
+  (cap, expected) = each((10, ""), (11, "0 on idle"))
+  terms = Terms { period: 5m, price: 1, cap: billing.Money.units(cap * 10_000) }
+  var machines = Fleet.new(terms, empty_fleet().limits)
+  var times = usual_times()
+  var lineups = no_lineups()
+  for name in ["a", "b"] { expect machines.rent(name, at(0s), at(19m), kind_of("kart")) }
+  add_idle(edit machines, "idle")
+  times.add_build(kind_of("farm"), false, 35m)
+  waiting = Queues { urgent: queue_of(["farm"]), ordinary: queue_of(["moon/quick"]) }
+  policy = Policy { ..usual_policy, patience: 0s }
+  planned = plan(waiting, machines, times, policy, 99, at(150s), edit lineups)
+  expect planned.urgent == [] and describe(planned.ordinary) == expected
+}
