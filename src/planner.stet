@@ -431,6 +431,7 @@ fn Planner.best_slot(self, kind: Kind, times: BuildTimes) -> (Int, Offer)? {
     every slot in @slots { not @can_afford(@offer(slot, kind.project, times)) }
   }
 
+  quickest = min(times.warm, times.cold)
   var best: (Int, Offer)? = none, best_rank: (Moment, Duration, Int, Bool)? = none
   for index, slot in @slots {
     invariant best_rank.map(rank => rank.0) == best.map(((_, chosen)) => @score(chosen))
@@ -442,8 +443,9 @@ fn Planner.best_slot(self, kind: Kind, times: BuildTimes) -> (Int, Offer)? {
       every each in @slots[..index] { not @can_afford(@offer(each, kind.project, times)) }
     }
 
-    offer = @offer(slot, kind.project, times)
     proof fresh_is_no_dearer(@outlook(), slot, times.cold)
+    if best_rank is some((score, _, _, _)) and score < slot.free_at + quickest { continue }
+    offer = @offer(slot, kind.project, times)
     rank = (@score(offer), offer.build_time, slot.projects.size, @displaces(slot, kind))
     if not @can_afford(offer) or (best_rank is some(to_beat) and to_beat <= rank) { continue }
     best = (index, offer)

@@ -16,7 +16,7 @@ pub data Request {
   id: Text,
   kind: Kind,
   queued_at: Moment,
-  machines_lost: Int = 0,
+  machines_lost: u8 = 0,  // Each build moves a whole queue of these up, so they're kept small.
   is_requeued: Bool = false,
   urgent_since: Moment? = none,
 }
