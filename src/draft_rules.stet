@@ -10,6 +10,37 @@ spec fn Planner.allows(self, steps: [Step], waiting: [Request]) -> Bool {
     })
     and (added == 0 or added <= @spare_periods)
     and steps.count(step => step is :rent(_, _)) <= max(waiting.size - @fresh_slots(), 0)
+    and rentals_in(steps) <= max(@rentals_left, 0)
+}
+
+// How many of the machines that are coming for each ordinary kind may have been taken.
+spec fn Planner.loses_at_most(self, count: Int, later: Planner) -> Bool {
+  every kind: Kind {
+    later.slots_coming_for(kind, :ordinary) >= @slots_coming_for(kind, :ordinary) - count
+  }
+}
+
+// What the steps for so many requests leave for the next group.
+spec fn Planner.leads_to(self, later: Planner, steps: [Step], requests: Int) -> Bool {
+  later.has_true_slots()
+    and identical(later.outlook(), @outlook())
+    and later.group == @group
+    and 0 <= @outlook().added_by(steps) <= @spare_periods - later.spare_periods
+    and (later.rentals_left <= 0
+      or @fresh_slots() <= requests + later.fresh_slots() - rentals_in(steps))
+    and @loses_at_most(requests, later)
+    and if @is_all_idle() and steps.is_empty() { identical(later, self) }
+}
+
+spec fn Planner.ends_well(self, draft: Draft, requests: Int) -> Bool {
+  later = Planner {
+    ..self,
+    slots: draft.slots,
+    spare_periods: draft.periods_left,
+    rentals_left: draft.rentals_left,
+  }
+
+  @leads_to(later, draft.steps, requests)
 }
 
 // Whether a machine is starting for a kind of request, and is as good for it as a rental.

@@ -78,7 +78,7 @@ fn Planner.choose_steps(
   edit by_group: ByGroup<Lineups>,
 ) -> List<Step> {
   proved require @has_true_slots()
-  claim (old self).is_sound(result, waiting)
+  claim (old self).is_sound(result, waiting) and (old self).leads_to(self, result, waiting.size)
 
   if not @can_act_now() { return [] }
   edit lineups = by_group.of(@group)
@@ -106,7 +106,7 @@ fn Planner.choose_steps(
 // Returns the draft that keeps the most without getting a request refused.
 fn Planner.settle(self, waiting: [Request], lineups: Lineups) -> Draft {
   proved require @has_true_slots()
-  claim @is_sound(result.steps, waiting)
+  claim @is_sound(result.steps, waiting) and @ends_well(result, waiting.size)
 
   full = @redraft(waiting, @with_lineups(@first_builds(), lineups))
   if full is some(draft) and (not @could_give_way(draft.lines) or @has_money_for_all(waiting)) {
@@ -129,7 +129,9 @@ fn Planner.settle(self, waiting: [Request], lineups: Lineups) -> Draft {
 fn Planner.redraft(self, waiting: [Request], take lines: List<Line>) -> Draft? {
   proved require @has_true_slots() and @has_coming_machines(lines)
   claim if result is some(draft) {
-    @is_sound(draft.steps, waiting) and @has_coming_machines(draft.lines)
+    @is_sound(draft.steps, waiting)
+      and @ends_well(draft, waiting.size)
+      and @has_coming_machines(draft.lines)
   }
 
   // Each round keeps another turn, or moves one to an older request.
@@ -204,6 +206,7 @@ fn Planner.book_kept(edit self, waiting: [Request], lines: [Line]) -> Map<Int, B
   claim booked_periods(@outlook(), result) <= old @spare_periods - @spare_periods
   claim @spare_periods == old @spare_periods or 0 <= @spare_periods < old @spare_periods
   claim @fresh_slots() + result.size >= (old self).fresh_slots()
+  claim (old self).loses_at_most(result.size, self)
   claim if (old self).is_all_idle() and not has_step(result) {
     result.is_empty() and identical(self, old self)
   }
@@ -211,6 +214,7 @@ fn Planner.book_kept(edit self, waiting: [Request], lines: [Line]) -> Map<Int, B
   var bookings = Map<Int, Booking>()
   for (_, slot, position) in kept_turns(lines) {
     invariant booked_periods(@outlook(), bookings) <= old @spare_periods - @spare_periods
+    invariant (old self).loses_at_most(bookings.size, self)
 
     request = waiting[position]
     offer = @offer(@slots[slot], request.kind.project, @estimates.build(request.kind))
@@ -232,6 +236,7 @@ fn Planner.draft(
 ) -> Draft {
   proved require @has_true_slots()
   claim @allows(result.steps, waiting) and @misses_no_build(result.steps, waiting)
+  claim @ends_well(result, waiting.size)
   claim every kind: Kind {
     @machines_coming_for(kind, result.lines) == @machines_coming_for(kind, old lines)
   }
@@ -260,6 +265,8 @@ fn Planner.draft(
     invariant 0
       <= steps.sum(step => @outlook().added_periods(step))
       <= @spare_periods - trial.spare_periods - booked_periods(@outlook(), bookings)
+    invariant trial.group == @group and @loses_at_most(position + bookings.size, trial)
+    invariant rentals_in(steps) + max(trial.rentals_left, 0) <= max(@rentals_left, 0)
     invariant trial.spare_periods == @spare_periods or trial.spare_periods >= 0
     invariant trial.rentals_left <= 0
       or @fresh_slots()

@@ -149,16 +149,60 @@ pub fn plan(
     }
   }
 
+  var planner = Planner.new(machines, times, policy, max_rentals, now)
+  spec start = planner
+  has_work_in_hand = planner.has_work_in_hand()
+  urgent = planner.choose_urgent_steps(waiting.urgent, edit lineups)
+  planner.turn_to(:ordinary)
+  spec rest = planner
+  ordinary = planner.choose_steps(waiting.ordinary, edit lineups)
+
+  // Work in hand, even a release, may end early and leave room, so nothing is refused until there's
+  // none.
+  if has_work_in_hand or not (urgent.is_empty() and ordinary.is_empty()) {
+    return Plan { urgent, ordinary }
+  }
+
+  proof idle_machines_cannot_build(start, waiting.urgent)
+  proof idle_machines_cannot_build(rest, waiting.ordinary)
+  refused = planner.refusals(waiting.ordinary)
+  planner.turn_to(:urgent)
+  refused_urgent = planner.refusals(waiting.urgent)
+
+  // An urgent request that's left is only waiting to rent, and may pay for more time than it needs.
+  is_renting = refused_urgent.size < waiting.urgent.size
+  Plan { urgent: refused_urgent, ordinary: if is_renting { [] } else { refused } }
+}
+
+// Returns a planner that has a slot for each machine, and is ready for the urgent requests.
+fn Planner.new(
+  machines: read Fleet,
+  times: read Estimates,
+  policy: Policy,
+  max_rentals: Int,
+  now: Moment,
+) -> Planner {
+  spec outlook = Outlook { fleet: machines, estimates: times, policy, now }
+  claim identical(result.outlook(), outlook) and result.group is :urgent
+  claim result.has_true_slots() and result.has_idle_machines() and result.has_true_spare()
+  claim result.fresh_slots() >= on_their_way(machines, times, now)
+  claim every kind: Kind {
+    every group: Group {
+      result.slots_coming_for(kind, group) >= outlook.on_their_way_for(kind, group)
+    }
+  }
+
   var planner = Planner {
     fleet: machines,
     estimates: times,
     policy,
     now,
-    spare_periods: machines.max_periods(:ordinary) - machines.periods_committed(now),
+    group: :urgent,
+    spare_periods: machines.max_periods(:urgent) - machines.periods_committed(now),
     rentals_left: min(max_rentals, machines.limits.max_machines - machines.machines.size),
   }
 
-  spec room = machines.max_periods(:ordinary) - outlook.expected_bill()
+  spec room = machines.max_periods(:urgent) - outlook.expected_bill()
   for name, machine in machines.machines {
     invariant identical(planner.outlook(), outlook) and planner.has_true_slots()
     invariant planner.spare_periods - room
@@ -186,36 +230,29 @@ pub fn plan(
   }
 
   prove planner.spare_periods == room
-  has_work_in_hand = planner.slots.any(slot => slot.idle_machine is none)
-    or planner.spare_periods < machines.max_periods(:ordinary) - machines.periods_begun(now)
+  planner
+}
 
-  var steps = Plan { urgent: [], ordinary: [] }
-  if not waiting.urgent.is_empty() {
-    planner.turn_to(:urgent)
-    before = copy planner
-    steps.urgent = planner.choose_steps(waiting.urgent, edit lineups)
-    if has_work_in_hand and planner.can_act_now() {
-      planner.spare_periods = min(planner.spare_periods, before.spare_after_starts(waiting.urgent))
-    }
+fn Planner.has_work_in_hand(self) -> Bool {
+  @slots.any(slot => slot.idle_machine is none)
+    or @spare_periods < @fleet.max_periods(@group) - @fleet.periods_begun(@now)
+}
 
-    planner.turn_to(:ordinary)
+fn Planner.choose_urgent_steps(
+  edit self,
+  urgent: [Request],
+  edit lineups: ByGroup<Lineups>,
+) -> List<Step> {
+  proved require @has_true_slots()
+  claim (old self).is_sound(result, urgent) and (old self).leads_to(self, result, urgent.size)
+
+  if urgent.is_empty() { return [] }
+  before = copy self
+  steps = @choose_steps(urgent, edit lineups)
+  if @can_act_now() and before.spare_after_starts(urgent) is some(spare) {
+    @spare_periods = min(@spare_periods, spare)
   }
 
-  steps.ordinary = planner.choose_steps(waiting.ordinary, edit lineups)
-
-  // Work in hand, even a release, may end early and leave room, so nothing is refused until there's
-  // none.
-  if has_work_in_hand or not (steps.urgent.is_empty() and steps.ordinary.is_empty()) {
-    return steps
-  }
-
-  planner.turn_to(:urgent)
-  steps.urgent = planner.refusals(waiting.urgent)
-
-  // An urgent request that's left is only waiting to rent, and may pay for more time than it needs.
-  if steps.urgent.size < waiting.urgent.size { return steps }
-  planner.turn_to(:ordinary)
-  steps.ordinary = planner.refusals(waiting.ordinary)
   steps
 }
 
@@ -226,28 +263,58 @@ fn Planner.turn_to(edit self, group: Group) {
 
 // A machine gives back what it reserved for a build when its start ends. Urgent requests may then
 // afford more than they can now, so ordinary ones have to leave them the rest of that money.
-fn Planner.spare_after_starts(self, urgent: [Request]) -> Int {
+// Returns none if nothing will be given back.
+fn Planner.spare_after_starts(self, urgent: [Request]) -> Int? {
   proved require @has_true_slots()
+  claim if @is_all_idle() { result is none }
 
   var later = copy self
   for index, slot in @slots {
+    invariant later.has_true_slots() and later.slots.size == @slots.size
+    invariant every at in index..@slots.size { later.slots[at] == @slots[at] }
+    invariant if @is_all_idle() { later.spare_periods == @spare_periods }
+
     if slot.rented_for is none or slot.idle_machine is not none { continue }
     needed = @fleet.terms.periods(slot.rented_at, slot.free_at + @policy.release_time)
     later.spare_periods += slot.periods - needed
     later.slots[index].periods = needed
   }
 
-  if later.spare_periods == @spare_periods { return @spare_periods }
+  if later.spare_periods == @spare_periods { return none }
   later.draft(urgent, [], plays_all: true).periods_left
 }
 
 fn Planner.refusals(self, waiting: [Request]) -> List<Step> {
+  proved require @has_true_spare()
+  claim is_in_order(result, waiting.size) and @are_fair_refusals(result, waiting)
+
   var steps = List<Step>()
   for position, request in waiting {
+    invariant is_in_order(steps, position) and @are_fair_refusals(steps, waiting)
+
     if not @could_rent_for(request) { steps.push(:refuse(position)) }
   }
 
   steps
+}
+
+spec fn Planner.are_fair_refusals(self, steps: [Step], waiting: [Request]) -> Bool {
+  @outlook().added_by(steps) == 0 and rentals_in(steps) == 0 and every step in steps {
+    step is :refuse(_)
+      and @outlook().reserves_enough(step, waiting)
+      and @outlook().is_fair(step, waiting, @group)
+  }
+}
+
+proof fn idle_machines_cannot_build(planner: Planner, waiting: [Request]) {
+  require planner.has_true_slots() and planner.has_idle_machines() and planner.has_true_spare()
+  require every request in waiting { planner.has_no_slot_for(request) }
+  claim every request in waiting {
+    every _, machine in planner.fleet.machines {
+      machine.state is not :idle(_)
+        or not planner.outlook().could_build(machine, request, planner.group)
+    }
+  }
 }
 
 spec fn Planner.outlook(self) -> Outlook {
@@ -267,6 +334,17 @@ spec fn Planner.has_true_slots(self) -> Bool {
         and slot.periods + slot.set_aside == @outlook().expected_periods(machine)
     }
   }
+}
+
+spec fn Planner.has_idle_machines(self) -> Bool {
+  every name, machine in @fleet.machines {
+    machine.state is not :idle(_) or @slots.any(slot => slot.idle_machine == name)
+  }
+}
+
+// Nothing has been planned yet.
+spec fn Planner.has_true_spare(self) -> Bool {
+  @spare_periods == @fleet.max_periods(@group) - @outlook().expected_bill()
 }
 
 // A fresh slot is as good as a rental: it's ready as soon, and its time so far is paid for.
@@ -459,6 +537,9 @@ fn Planner.best_slot(self, kind: Kind, times: BuildTimes) -> (Int, Offer)? {
 fn Planner.place(edit self, position: Int, request: Request) -> Place? {
   spec done = result?.step
   proved require @has_true_slots()
+  claim (old self).loses_at_most(1, self)
+  claim @rentals_left == old @rentals_left - Int(done is some(:rent(_, _)))
+  claim if done is some(:rent(_, _)) { @rentals_left >= 0 }
   claim @has_true_slots() and identical(@outlook(), (old self).outlook())
   claim @spare_periods == old @spare_periods or 0 <= @spare_periods < old @spare_periods
   claim @fresh_slots() >= (old self).fresh_slots() - 1
@@ -497,6 +578,7 @@ fn Planner.put(edit self, position: Int, request: Request, index: Int, offer: Of
   claim @has_true_slots() and identical(@outlook(), (old self).outlook())
   claim @spare_periods == old @spare_periods or 0 <= @spare_periods < old @spare_periods
   claim @fresh_slots() >= (old self).fresh_slots() - 1
+  claim (old self).loses_at_most(Int(result.step is none), self)
   claim (result.step is none) == ((old @slots)[index].idle_machine is none)
   claim if result.step is some(step) {
     step is :assign(at, _, _)

@@ -443,6 +443,7 @@ fn Pool.take_steps(edit self, group: Group, steps: [Step], now: Moment) -> List<
   proved require is_in_order(steps, @waiting.of(group).size)
   claim keeps_work(old @fleet, @fleet) and result.all(order => order.action is not :release)
   claim result.count(order => order.action is :start) == rentals_in(steps)
+  claim if group is :urgent { @waiting.ordinary == old @waiting.ordinary }
 
   // Each machine is rented for the kind of request, and reserved for the time, that the plan says.
   claim before Fleet.rent(_, _, _, until, rented_for, rented_by) {
