@@ -133,6 +133,12 @@ pub fn plan(
     )
   }
 
+  // What's rented and begun for urgent requests doesn't depend on the ordinary queue.
+  spec alone =
+    urgent_steps_alone(waiting.urgent, machines, times, policy, max_rentals, now, old lineups)
+  claim result.urgent == alone
+    or (alone.is_empty() and result.urgent.all(step => step is :refuse(_)))
+
   // A request is only refused if the cap has no room to rent a machine for it.
   claim every group: Group {
     every step in result.of(group) { outlook.is_fair(step, waiting.of(group), group) }
@@ -172,6 +178,20 @@ pub fn plan(
   // An urgent request that's left is only waiting to rent, and may pay for more time than it needs.
   is_renting = refused_urgent.size < waiting.urgent.size
   Plan { urgent: refused_urgent, ordinary: if is_renting { [] } else { refused } }
+}
+
+// Only the claim above calls this, to compare a plan with one that can't see the ordinary queue.
+fn urgent_steps_alone(
+  urgent: [Request],
+  machines: Fleet,
+  times: Estimates,
+  policy: Policy,
+  max_rentals: Int,
+  now: Moment,
+  take lineups: ByGroup<Lineups>,
+) -> List<Step> {
+  var planner = Planner.new(machines, times, policy, max_rentals, now)
+  planner.choose_urgent_steps(urgent, edit lineups)
 }
 
 // Returns a planner that has a slot for each machine, and is ready for the urgent requests.

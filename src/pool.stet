@@ -64,11 +64,18 @@ pub type Pool {
     times_waiting(@waiting, id) + @fleet.builds_of(id) == Int(@journal.unanswered.has(id))
   }
 
+  // Each request waits with its own group, whose part of the cap it's planned with.
+  claim are_all(@waiting.urgent, :urgent) and are_all(@waiting.ordinary, :ordinary)
+
   claim every method except [submit] { @journal.accepted == old @journal.accepted }
   claim every method except [take_events] { @journal.taken == old @journal.taken }
 
 spec fn holds_all(before: Fleet, after: Fleet) -> Bool {
   every name, _ in before.machines { after.machines.has(name) }
+}
+
+spec fn are_all(queue: [Request], group: Group) -> Bool {
+  every request in queue { (request.urgent_since is none) == (group is :ordinary) }
 }
 
 spec fn times_in(queue: [Request], id: Str) -> Int { queue.count(request => request.id == id) }
@@ -509,12 +516,20 @@ spec fn times_at(queue: [Request], positions: [Int], id: Str) -> Int {
 
 fn remove_served(edit queue: List<Request>, served: [Int]) {
   proved require are_rising(served, queue.size)
+  claim every group: Group {
+    if are_all(old queue, group) { are_all(queue, group) }
+  }
+
   claim every id: Text {
     times_in(queue, id) == times_in(old queue, id) - times_at(old queue, served, id)
   }
 
   // Going backward leaves the other positions as they were.
   for at, position in reverse served {
+    invariant every group: Group {
+      if are_all(old queue, group) { are_all(queue, group) }
+    }
+
     invariant every earlier in 0..at { queue.get(served[earlier]) == (old queue)[served[earlier]] }
     invariant every id: Text {
       times_in(queue, id) == times_in(old queue, id) - times_at(old queue, served[at..], id)
