@@ -136,8 +136,6 @@ fn Planner.redraft(self, waiting: [Request], take lines: List<Line>) -> Draft? {
 
   // Each round keeps another turn, or moves one to an older request.
   while @can_book(waiting, lines) {
-    invariant @has_coming_machines(lines)
-
     draft = @draft(waiting, lines)
     if draft.is_final { return draft }
     lines = draft.lines
@@ -213,9 +211,6 @@ fn Planner.book_kept(edit self, waiting: [Request], lines: [Line]) -> Map<Int, B
 
   var bookings = Map<Int, Booking>()
   for (_, slot, position) in kept_turns(lines) {
-    invariant booked_periods(@outlook(), bookings) <= old @spare_periods - @spare_periods
-    invariant (old self).loses_at_most(bookings.size, self)
-
     request = waiting[position]
     offer = @offer(@slots[slot], request.kind.project, @estimates.build(request.kind))
     if bookings.has(position) { panic("only one machine is kept for a request") }

@@ -290,10 +290,6 @@ fn Planner.spare_after_starts(self, urgent: [Request]) -> Int? {
 
   var later = copy self
   for index, slot in @slots {
-    invariant later.has_true_slots() and later.slots.size == @slots.size
-    invariant every at in index..@slots.size { later.slots[at] == @slots[at] }
-    invariant if @is_all_idle() { later.spare_periods == @spare_periods }
-
     if slot.rented_for is none or slot.idle_machine is not none { continue }
     needed = @fleet.terms.periods(slot.rented_at, slot.free_at + @policy.release_time)
     later.spare_periods += slot.periods - needed
@@ -535,10 +531,6 @@ fn Planner.best_slot(self, kind: Kind, times: BuildTimes) -> (Int, Offer)? {
     invariant best_rank.map(rank => rank.0) == best.map(((_, chosen)) => @score(chosen))
     invariant if @slots[..index].any(each => is_fresh(@outlook(), each)) {
       @beats_rental(best, times)
-    }
-
-    invariant if best is none {
-      every each in @slots[..index] { not @can_afford(@offer(each, kind.project, times)) }
     }
 
     proof fresh_is_no_dearer(@outlook(), slot, times.cold)

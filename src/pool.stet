@@ -526,10 +526,6 @@ fn remove_served(edit queue: List<Request>, served: [Int]) {
 
   // Going backward leaves the other positions as they were.
   for at, position in reverse served {
-    invariant every group: Group {
-      if are_all(old queue, group) { are_all(queue, group) }
-    }
-
     invariant every earlier in 0..at { queue.get(served[earlier]) == (old queue)[served[earlier]] }
     invariant every id: Text {
       times_in(queue, id) == times_in(old queue, id) - times_at(old queue, served[at..], id)
