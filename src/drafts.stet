@@ -328,6 +328,8 @@ fn Planner.draft(
     draft.offer_turn(self, position, request, place)
   }
 
+  // This saves the prover a long search.
+  prove bookings.is_empty() and @leads_to(trial, steps, waiting.size)
   Draft {
     ..draft,
     steps,

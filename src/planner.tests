@@ -719,3 +719,10 @@ test "an ordinary request leaves the money that an urgent one can use once a sta
   planned = plan(waiting, machines, times, policy, 99, at(150s), edit lineups)
   expect planned.urgent == [] and describe(planned.ordinary) == expected
 }
+
+test "a rush only takes a request from the newcomers if it's one of them" {
+  (behind, left) = each((0, 1), (1, 1), (2, 2))
+  var lineups = Lineups { newcomers: 2 }
+  lineups.leave("r", behind)
+  expect lineups.newcomers == left and lineups.rushed.has("r") == (left == 2)
+}

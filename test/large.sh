@@ -21,3 +21,14 @@ expect_report '"machines_held":0,'
 
 requests 100000 | "$PROGRAM" "$@" --cap 0 > out
 expect_report '"over_cap":100000,.*"cost":0.0000'
+
+# Every other request is urgent, and the last ordinary ones are rushed.
+mixed() { requests "$1" | sed '1~2s/^build/urgent/'; seq "$1" -2 2 | head -n "$2" | sed 's/^/rush r/'; }
+
+mixed 2000 100 | "$PROGRAM" "$@" --cap 1000 --reserve 990 > out
+expect_report '"succeeded":2000,.*"urgent_waits":.*"machines_held":0,'
+
+{ mixed 100000 2000; echo drain; } | "$PROGRAM" "$@" --cap 1000 > out
+test "$(grep -c '"event":"finished"' out)" = 100000
+test "$(grep -c '"urgent":true' out)" = 50000
+test "$(grep -c '"event":"rushed"' out)" = 2000
