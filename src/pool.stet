@@ -427,7 +427,9 @@ fn Pool.serve_waiting(edit self, now: Moment) -> List<Order> {
   claim result.count(order => order.action is :start)
     <= max(count_waiting(old @waiting) - on_their_way(old @fleet, old @estimates, now), 0)
 
-  // Each group's steps are those that the plan has for it.
+  // Nothing is rented or built but by the steps that the plan has for each group.
+  claim never uses Fleet.rent except [Pool.take_steps]
+  claim never uses Fleet.assign except [Pool.take_steps]
   claim before Pool.take_steps(_, group, steps, _) {
     any planner.plan returned planned { steps == planned.of(group) }
   }
