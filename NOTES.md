@@ -42,7 +42,9 @@
   Ordinary ones are planned oldest first. A later one only goes ahead on a machine that the earlier
   ones passed over, or on one that's kept for it within its own group.
 - An urgent request is planned as it would be with `--patience 0s`. It goes where it's expected to
-  finish soonest, which may mean waiting for a warm machine, and a tie doesn't rent.
+  finish soonest, which may mean waiting for a warm machine, and a tie doesn't rent. Of new machines
+  that are equally good, it avoids one that was rented for an ordinary request of another project or
+  target.
 - A machine that's starting is capacity for an urgent request, whatever it was rented for. An urgent
   request may take any place that's kept for an ordinary one, which is then planned again and may
   rent. No ordinary request takes a place that's kept for an urgent one. The lines below on keeping a
@@ -54,7 +56,9 @@
   event. An id that no unfinished request has gets `invalid_line`.
 - The reserve is the last part of the cap. An ordinary request only adds a period if the whole expected
   bill, with what's spent and planned for urgent requests, then stays within the cap less the reserve.
-  Time that's already paid for is anyone's. Work that overruns its estimate can use up the reserve.
+  Time that's already paid for is anyone's, and so is a period that's reserved for a machine's release.
+  Ordinary requests also leave what the urgent ones will be able to use once a starting machine has
+  given back the money for its build.
 - A new machine's first build is kept for the project and target of the request that justified it. The
   machine is also kept for every build, of any project, that's planned on it before that first build
   begins. A request that comes later has no such claim, and nor has one that's rushed later.
