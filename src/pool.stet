@@ -474,8 +474,6 @@ fn Pool.take_steps(edit self, group: Group, steps: [Step], now: Moment) -> List<
     invariant orders.count(order => order.action is :start) == rentals_in(steps[..at])
     invariant 0 <= next <= queue.size and are_rising(served, next)
     invariant every later in at..steps.size { (position_of(steps[later]) else next) >= next }
-    invariant every id: Text { times_at(queue, served, id) <= times_in(queue[..next], id) }
-
     invariant every id: Text {
       times_waiting(@waiting, id) - times_at(queue, served, id) + @fleet.builds_of(id)
         == Int(@journal.unanswered.has(id))
@@ -494,6 +492,7 @@ fn Pool.take_steps(edit self, group: Group, steps: [Step], now: Moment) -> List<
         served.push(position)
       }
       :refuse(position) => {
+        proof is_still_waiting(queue, served, position)
         @journal.answer(Finished { request: @waiting.of(group)[position].id, outcome: :over_cap })
         served.push(position)
       }
@@ -514,6 +513,21 @@ spec fn are_rising(positions: [Int], end: Int) -> Bool {
 
 spec fn times_at(queue: [Request], positions: [Int], id: Str) -> Int {
   positions.count(position => queue.get(position)?.id == id)
+}
+
+proof fn served_before(queue: [Request], served: [Int], end: Int, id: Str) {
+  require 0 <= end <= queue.size and are_rising(served, end)
+  decreases served.size
+  claim times_at(queue, served, id) <= times_in(queue[..end], id)
+
+  if served.last() is some(last) { served_before(queue, served[..served.size - 1], last, id) }
+}
+
+proof fn is_still_waiting(queue: [Request], served: [Int], position: Int) {
+  require 0 <= position < queue.size and are_rising(served, position)
+  claim times_at(queue, served, queue[position].id) < times_in(queue, queue[position].id)
+
+  served_before(queue, served, position, queue[position].id)
 }
 
 fn remove_served(edit queue: List<Request>, served: [Int]) {
