@@ -1,12 +1,11 @@
 # Notes
 
 ## Open questions
-1. **Is an ordinary request refused while an urgent one is only waiting to rent?** Here it isn't.
-   After a failed start, or at the limit on machines, the urgent one counts as work in hand, since
-   the machine that it will rent may have paid time to spare.
-2. **Does rule 8 weigh an ordinary request against a machine that's kept for an urgent one?** Here it
-   doesn't, since rule 12 would then fail. Urgent requests are planned as if they were alone, and
-   ordinary ones come after them whether or not anything is kept.
+1. **Does a lower cap release a machine that's building?** Here it doesn't, since rule 1 comes first.
+   The build may then begin periods that the new cap doesn't cover. A start is stopped, though.
+2. **Does rule 11 keep a machine past a lower cap?** Here it doesn't. A build that couldn't be run is
+   a new build when it's tried again, so it's the cap that costs it its machine, and it may be answered
+   `over_cap`.
 
 ## Rules that must always hold
 1. My build is never cut short to save money.
@@ -19,20 +18,34 @@
 7. I never pay for another machine because a request for another project or target took a place that
    was planned on a new one, unless an urgent request took it from an ordinary one.
 8. Keeping a machine for one request never leaves it idle while another would use it, and never gets a
-   request refused.
+   request refused. This is weighed within each group, since rule 12 would fail otherwise.
 9. What was spent before this run never gets a request refused.
 10. No record keeps another machine from being released.
 11. A command that never ran costs me neither a machine nor a request.
 12. As far as the estimates can tell, my urgent build finishes as soon as it would if no ordinary
-    request were waiting.
+    request were waiting. README.md's limits give a small gap near the cap.
 13. No ordinary request rents a machine, or begins a build, that's expected to spend the reserve.
+14. Once I've changed the cap, every new rental and build is judged by the new cap and reserve.
 
 ## Other rules
 - The cap is a total for one run of the worker, and a restart begins a new one. A separate limit on
   machines holds down the spending in any one period.
 - A build, a start or a release that runs longer than its estimate can begin a period that the cap
-  doesn't cover. The work is left to finish, the period is reported, and nothing more is bought. Once
-  such a period is expected, its money isn't spent on anything else.
+  doesn't cover. The work is left to finish, unless it's a start and the cap has been lowered. The
+  period is reported, and nothing more is bought. Once such a period is expected, its money isn't
+  spent on anything else.
+- A `cap` line lasts for this run, and what the run has spent counts toward it, even if that's more.
+  It writes `cap_changed` even if nothing differs, and even in a drain. A bad line changes nothing.
+  The waiting requests are planned again once the lines that came with it have been read. One that was
+  answered `over_cap` stays answered.
+- Once a line has lowered the cap, or the cap less the reserve, the next two lines hold for the rest
+  of the run. Time that's paid for may still be used.
+- While the expected bill is past the cap, a start that isn't expected to end `--release-time` before
+  its period does is stopped, even in a drain. The newest go first, until the rest fit with their first
+  builds. It's billed, reported and released as a failed start, but doesn't pause renting.
+- While the expected bill is past the cap, an idle machine loses any period that's reserved for it and
+  hasn't begun, and is released before that would. Outside a pause, the same goes for a bill past the
+  cap less the reserve, though an urgent request may still buy the period.
 - A machine is billed from the order to start it until the provider confirms its release. A failed
   start is billed too, unless the provider says that it made no machine, or its command couldn't be
   run.
@@ -56,7 +69,7 @@
   event. An id that no unfinished request has gets `invalid_line`.
 - The reserve is the last part of the cap. An ordinary request only adds a period if the whole expected
   bill, with what's spent and planned for urgent requests, then stays within the cap less the reserve.
-  Time that's already paid for is anyone's, and so is a period that's reserved for a machine's release.
+  Time that's already paid for is anyone's, and so is a period that's still reserved for a release.
   Ordinary requests also leave what the urgent ones will be able to use once a starting machine has
   given back the money for its build.
 - A new machine's first build is kept for the project and target of the request that justified it. The
@@ -87,6 +100,8 @@
   run also stays until the pause is over, but no longer than that build was expected to take.
 - A request is answered `over_cap` once no work is in hand and the cap leaves no way to build it, or
   for an ordinary one the cap less the reserve. Until then it can be rushed. The worker keeps running.
+- An urgent request that's only waiting to rent, after a failed start or at the limit on machines,
+  counts as work in hand, since the machine that it will rent may have paid time to spare.
 - A request whose machine is lost goes to the front of its group, and is answered `lost` the third
   time. A build that's killed by a signal counts as a lost machine.
 - A build whose command can't be run keeps its machine, with its assets. Its request goes back to
