@@ -19,6 +19,7 @@ pub type Event =
   | releasing(About)
   | release_failed(About)
   | released(Released)
+  | cap_changed(CapChanged)
   | invalid_line(InvalidLine)
   | warning(Warning)
   | draining
@@ -49,6 +50,7 @@ pub data About { machine: Text }
 pub data Ready { machine: Text, took: Seconds }
 pub data Released { machine: Text, periods: Int, cost: Money }
 
+pub data CapChanged { cap: Money, reserve: Money }
 pub data InvalidLine { line: Int, reason: Text }
 pub data Warning { message: Text }
 

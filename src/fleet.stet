@@ -1,6 +1,6 @@
 // The machines that are rented, and the bill for them. The rules about money and about busy
 // machines are kept here, so they hold whatever the planner proposes.
-import ./billing { Terms }
+import ./billing { Cap, Terms }
 import ./requests { Build, Group, Kind, Request }
 
 pub data Limits { max_machines: Count, projects_per_machine: Count }
@@ -41,7 +41,8 @@ pub type Fleet {
   pub readonly earlier_periods: Size = 0,
 }
   claim @settled == @leases.sum(lease => @terms.periods(lease.from, lease.to))
-  claim every method { @terms == old @terms and @limits == old @limits }
+  claim every method { @limits == old @limits }
+  claim every method except [change_cap] { @terms == old @terms }
   claim every method except [adopt] { @earlier_periods == old @earlier_periods }
   claim every _, machine in @machines {
     machine.state is not :starting or machine.projects.is_empty()
@@ -95,6 +96,15 @@ pub spec fn Fleet.builds_of(self, id: Str) -> Int {
 }
 
 pub fn Fleet.new(terms: Terms, limits: Limits) -> Fleet { Fleet { terms, limits } }
+
+pub fn Fleet.change_cap(edit self, cap: Cap, reserve: Cap) {
+  require reserve <= cap
+
+  // Nothing else changes, so what has been spent counts toward the new cap.
+  claim identical(self, Fleet { ..old self, terms: Terms { ..old @terms, cap, reserve } })
+
+  @terms = Terms { ..@terms, cap, reserve }
+}
 
 // The periods that have been begun so far, by every machine that was ever rented.
 pub fn Fleet.periods_begun(self, now: Moment) -> Int {

@@ -34,7 +34,8 @@ claim never uses provider.Provider.interrupt except [
 
 // Rents and retires build machines for the requests on standard input, which has a line such as
 // "build ID PROJECT [TARGET]" for each, or "urgent" in place of "build" for one that goes first.
-// The lines "rush ID", "report" and "drain" do what they say.
+// The lines "rush ID", "report" and "drain" do what they say, and "cap AMOUNT [RESERVE]" replaces
+// --cap and --reserve for the rest of this run.
 data Options {
   provider: cli.Setting,  // the program that starts, uses and releases a machine
   state: cli.File,  // where to keep a record of the machines that are held

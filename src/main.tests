@@ -856,3 +856,95 @@ test "a report has the reserve, and urgent waits once there are any" {
     expect reports[1].contains(`"urgent_waits":{"mean":0.5`)
   })
 }
+
+const eager = "--warm-build 1s --cold-build 1s --patience 0s"
+
+// A line for each letter, which is its id.
+fn asking(verb: Str, ids: Str) -> Text { ids.char_list().map(id => "{verb} {id} moon\n").join("") }
+
+test "rentals go by the last cap line, and by the reserve that it gives or leaves" {
+  (options, input, starts) = each(
+    ("--cap 0", "cap 6\n" + asking("build", "abcde"), 3),
+    ("--cap 2", asking("build", "abcd") + "cap 6\n", 3),
+    ("--cap 100", "cap 0\ncap 5.9999\n" + asking("build", "abcd"), 2),
+    ("--cap 4 --reserve 3", "cap 10\n" + asking("build", "abcde"), 3),
+    ("--cap 10 --reserve 10", "cap 8 2\n" + asking("build", "abcde"), 3),
+    ("--cap 2", "cap 8 8\n" + asking("urgent", "hijkl") + "build a moon\n", 4),
+  )
+  with_cloud(() => {
+    output = run_quickly("{options} {eager}", 1s, input)
+    expect fields(output, "report", "outcomes").contains("succeeded:{input.count("moon")},")
+    expect machines_given("start").size == starts
+  })
+}
+
+test "a cap of 0 refuses every request, and still releases a leftover" {
+  with_cloud(() => {
+    leave_machine(1, 72h + 30m)
+    output = run_quickly("--cap 100 {eager}", 1s, "cap 0\nbuild a moon\nurgent h moon\n")
+    expect fields(output, "finished", "outcome") == "over_cap over_cap" and calls() == "release 1"
+  })
+}
+
+test "a bad cap line is invalid, and changes nothing" {
+  with_cloud(() => {
+    input = "cap 7\ncap\ncap lots\ncap -2\ncap 20.00001\ncap 1000000001\ncap 2\ncap 20 21\n"
+      + "cap 20 none\ncap 20 0 0\n"
+    output = run_quickly("--cap 100 --reserve 3 {eager}", 1s, input + asking("build", "abcd"))
+    expect fields(output, "invalid_line", "line") == "2 3 4 5 6 7 8 9 10"
+    expect fields(output, "cap_changed", "cap") == "7.0000"
+    expect fields(output, "report", "cap") == "7.0000"
+    expect fields(output, "report", "reserve") == "3.0000"
+    expect fields(output, "report", "outcomes").contains("succeeded:4,")
+    expect machines_given("start").size == 2
+  })
+}
+
+test "a cap line reads an amount just as --cap does" {
+  word = each("+5", ".5", "5.", "1.5e3", "1e9", "1e10", "-0", "2.00000", "1_000", "0x10", "nan")
+  with_cloud(() => {
+    by_line = run_command(usual, input: "cap {word}\n")
+    pass_first_check()
+    by_option = run_command("--provider cloud --state state --price 2 --cap {word}")
+    expect fields(by_line.stdout, "cap_changed", "cap") == fields(by_option.stdout, "report", "cap")
+  })
+}
+
+test "each cap line has its event, even with no change or in a drain, and lasts for this run" {
+  with_cloud(() => {
+    process = start_busy_worker()
+    process.type_text("report\ncap 100\ncap 50 2.5\nreport\ndrain\n")
+    wait(1m)
+    process.type_text("cap 40\n")
+    expect process.wait_for_exit(1h) == 0
+
+    output = process.stdout()
+    expect fields(output, "cap_changed", "cap") == "100.0000 50.0000 40.0000"
+    expect fields(output, "cap_changed", "reserve") == "0.0000 2.5000 2.5000"
+    expect fields(output, "report", "cap") == "100.0000 50.0000 40.0000"
+    expect fields(output, "report", "reserve") == "0.0000 2.5000 2.5000"
+
+    pass_first_check()
+    expect fields(run_command(usual).stdout, "report", "cap") == "100.0000"
+  })
+}
+
+test "a higher cap rents at once, counts what was spent and leaves a refused request answered" {
+  with_cloud(() => {
+    process = start_worker("--provider cloud --state state --price 2 --cap 0 --check-every 1h")
+    process.type_text("build a moon\n")
+    wait(1m)
+    process.type_text("cap 2\nbuild b moon\nbuild c kart\nbuild d farm\n")
+    wait(1m)
+    expect calls() == "start 1"
+
+    process.type_text("cap 4\n")
+    wait(1s)
+    expect calls() == "start 1, start 2"
+    process.close_input()
+    expect process.wait_for_exit(1h) == 0 and machines_given("start").size == 2
+    expect fields(process.stdout(), "finished", "request") == "a b c d"
+    expect fields(process.stdout(), "finished", "outcome")
+      == "over_cap succeeded succeeded succeeded"
+  })
+}

@@ -1,9 +1,11 @@
 // The worker's whole state, with no input or output. It's told what has happened, and `decide`
 // says what to do next.
 import ./backoff { Backoff }
-import ./billing { Terms }
+import ./billing { Cap, Terms }
 import ./estimates { Estimates, Guesses }
-import ./events { About, AboutRequest, Building, Event, Finished, Queued, Ready, Released, Report }
+import ./events {
+  About, AboutRequest, Building, CapChanged, Event, Finished, Queued, Ready, Released, Report,
+}
 import ./fleet { Fleet, Limits }
 import ./journal { Journal, answers_to }
 import ./plan_rules { is_in_order, on_their_way, position_of, rentals_in }
@@ -162,6 +164,15 @@ pub fn Pool.rush(edit self, id: Str, now: Moment) -> Bool {
   }
 
   @journal.announce(:rushed(AboutRequest { request: id }))
+  true
+}
+
+// Replaces the cap, and the reserve if one is given. Returns false if the reserve would be larger.
+pub fn Pool.change_cap(edit self, cap: Cap, new_reserve: Cap?) -> Bool {
+  reserve = new_reserve else @fleet.terms.reserve
+  if reserve > cap { return false }
+  @fleet.change_cap(cap, reserve)
+  @journal.announce(:cap_changed(CapChanged { cap, reserve }))
   true
 }
 

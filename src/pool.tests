@@ -1099,3 +1099,18 @@ test "an urgent request takes a kept place, and the rest of that machine's build
     expect being_built(world) == "f1 f2 f3 {building}"
   }
 }
+
+test "a cap below what's spent lets a build finish and paid time be used, and then refuses" {
+  var pool = building()
+  for id in ["b", "c", "d"] { pool.ask(id, 3m, project: id) }
+  expect pool.change_cap(0, none) and pool.orders(3m) == ""
+  for (id, begins) in [("b", 18m), ("c", 33m)] {
+    pool.build_ended("m-1", :exited(0), at(begins))
+    expect pool.orders(begins) == "build {id} on m-1"
+  }
+
+  expect not pool.answers().contains("over_cap")
+  pool.build_ended("m-1", :exited(0), at(48m))
+  expect pool.orders(48m) == "" and pool.answers().ends_with("c succeeded, d over_cap")
+  expect pool.orders(59m) == "release m-1"
+}

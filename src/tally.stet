@@ -31,7 +31,7 @@ pub fn Tally.add(edit self, event: Event) {
     :left_over(_) => @machines.left_over += 1
     :released(_) => @machines.released += 1
     :queued(_) | :rushed(_) | :requeued(_) | :ready(_) | :releasing(_) | :release_failed(_) => {}
-    :invalid_line(_) | :warning(_) | :draining | :report(_) => {}
+    :cap_changed(_) | :invalid_line(_) | :warning(_) | :draining | :report(_) => {}
   }
 }
 

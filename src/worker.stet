@@ -250,6 +250,7 @@ fn Worker.handle_line(edit self, line: input.Line) {
       fail Problem.id_in_use
     }
     :rush(id) => if not @pool.rush(id, @now()) { fail Problem.no_such_request }
+    :cap(cap, reserve) => if not @pool.change_cap(cap, reserve) { fail Problem.large_reserve }
     :report => @pool.announce(:report(@pool.report(@now())))
     :drain => @pool.drain()
   }
