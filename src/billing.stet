@@ -47,6 +47,13 @@ pub fn Terms.max_periods(self, group: Group) -> Int {
   (@cap.units - held_back) / @price.units
 }
 
+// Whether these terms leave either group less to spend than the earlier ones did.
+pub fn Terms.is_lower_than(self, earlier: Terms) -> Bool {
+  claim result == any group: Group { @limit(group) < earlier.limit(group) }
+
+  @cap < earlier.cap or @cap.units - @reserve.units < earlier.cap.units - earlier.reserve.units
+}
+
 // Whether a bill that begins a run with these periods can be reported.
 pub fn Terms.can_report(self, periods: Int) -> Bool {
   claim result == (periods * @price.units <= max_leftover_cost.units)

@@ -123,6 +123,11 @@ pub fn Machine.periods_committed(self, terms: Terms, now: Moment) -> Int {
   terms.periods(@rented_at, if @reserved_until > now { @reserved_until } else { now })
 }
 
+// Whether it has reserved a period that it hasn't begun.
+pub fn Machine.reserves_ahead(self, terms: Terms, now: Moment) -> Bool {
+  @periods_committed(terms, now) > terms.periods(@rented_at, now)
+}
+
 pub fn Fleet.periods_committed(self, now: Moment) -> Int {
   claim result >= @periods_begun(now)
 
@@ -235,6 +240,14 @@ pub fn Fleet.mark_failed(edit self, name: Str, now: Moment, release_time: Durati
 
   @machines[name].become_idle(now, release_time)
   @retire(name, now)
+}
+
+// Leaves an idle machine only the periods that it has begun.
+pub fn Fleet.give_back(edit self, name: Str, now: Moment) {
+  require @machines.get(name)?.state is some(:idle(_))
+
+  edit machine = @machines[name]
+  machine.reserved_until = min(machine.reserved_until, @terms.paid_until(machine.rented_at, now))
 }
 
 // Begins a build that needs the machine until `until`. Returns none if the cap has no room for the

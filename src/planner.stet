@@ -180,7 +180,15 @@ pub fn plan(
   Plan { urgent: refused_urgent, ordinary: if is_renting { [] } else { refused } }
 }
 
-// Only the claim above calls this, to compare a plan with one that can't see the ordinary queue.
+// The bill, in periods, if nothing more is rented or built.
+pub fn expected_bill(machines: Fleet, times: Estimates, policy: Policy, now: Moment) -> Int {
+  claim result == Outlook { fleet: machines, estimates: times, policy, now }.expected_bill()
+
+  machines.max_periods(:urgent) - Planner.new(machines, times, policy, 0, now).spare_periods
+}
+
+// Only the claim on `plan` calls this, to compare a plan with one that can't see the ordinary
+// queue.
 fn urgent_steps_alone(
   urgent: [Request],
   machines: Fleet,

@@ -48,6 +48,8 @@ pub type Pool {
   rentals: Int = 0,
   start_backoff: Backoff = Backoff {},
   build_backoff: Backoff = Backoff {},
+  // From then on, a period isn't within the cap just because it was reserved.
+  is_cap_lowered: Bool = false,
 }
   claim if @stage is :draining { count_waiting(@waiting) == 0 }
   claim every method {
@@ -171,7 +173,9 @@ pub fn Pool.rush(edit self, id: Str, now: Moment) -> Bool {
 pub fn Pool.change_cap(edit self, cap: Cap, new_reserve: Cap?) -> Bool {
   reserve = new_reserve else @fleet.terms.reserve
   if reserve > cap { return false }
+  earlier = @fleet.terms
   @fleet.change_cap(cap, reserve)
+  if @fleet.terms.is_lower_than(earlier) { @is_cap_lowered = true }
   @journal.announce(:cap_changed(CapChanged { cap, reserve }))
   true
 }
@@ -363,6 +367,7 @@ pub fn Pool.decide(edit self, now: Moment) -> List<Order> {
     every _, machine in @fleet.machines { machine.state is not :idle(_) }
   }
 
+  @give_back_uncovered(now)
   orders = @serve_waiting(now)
   if @stage is :closed and @journal.unanswered.is_empty() { @drain() }
   orders + @release_all_due(now)
@@ -378,6 +383,25 @@ spec fn keeps_work(before: Fleet, after: Fleet) -> Bool {
 spec fn releases_match(orders: [Order], machines: Fleet) -> Bool {
   every order in orders {
     if order.action is :release { machines.machines.get(order.machine)?.state == :releasing }
+  }
+}
+
+fn Pool.is_past_lowered_cap(self, group: Group, now: Moment) -> Bool {
+  @is_cap_lowered
+    and planner.expected_bill(@fleet, @estimates, @policy, now) > @fleet.max_periods(group)
+}
+
+// Any request may use a period that's reserved on an idle machine, so that's taken back if a lower
+// cap doesn't cover it for them all. During a pause nothing can use it, and it only keeps a
+// machine.
+fn Pool.give_back_uncovered(edit self, now: Moment) {
+  group: Group = if now < @resumes_at(now) { :urgent } else { :ordinary }
+  while @is_past_lowered_cap(group, now) {
+    newest = @fleet.machines.entry_list().last_where(entry => {
+      entry.value.state is :idle(_) and entry.value.reserves_ahead(@fleet.terms, now)
+    }) else return
+
+    @fleet.give_back(newest.key, now)
   }
 }
 

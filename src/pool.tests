@@ -1114,3 +1114,53 @@ test "a cap below what's spent lets a build finish and paid time be used, and th
   expect pool.orders(48m) == "" and pool.answers().ends_with("c succeeded, d over_cap")
   expect pool.orders(59m) == "release m-1"
 }
+
+fn dollars(amount: Int) -> billing.Cap { billing.Money.units(amount * 10_000) }
+
+// Machine m-1 began build b at 55 minutes, and reserved its second hour to do so. Request c waits.
+fn building_past_the_hour() -> Pool {
+  var pool = building(one_machine)
+  pool.build_ended("m-1", :exited(0), at(18m))
+  for id in ["b", "c"] { pool.ask(id, 55m) }
+  expect pool.orders(55m) == "build b on m-1" and pool.fleet.periods_committed(at(55m)) == 2
+  pool
+}
+
+test "a period that was reserved for a release is only built in if the new terms cover it" {
+  (cap, reserve, group, expected) = each(
+    (4, 0, Group.ordinary, "build c on m-1"),
+    (3, 0, Group.ordinary, "release m-1"),
+    (3, 0, Group.urgent, "release m-1"),
+    (100, 97, Group.ordinary, "release m-1"),
+    (100, 97, Group.urgent, "build c on m-1"),
+  )
+  var pool = building_past_the_hour()
+  if group is :urgent { expect pool.rush("c", at(56m)) }
+  expect pool.change_cap(dollars(cap), dollars(reserve)) and pool.orders(56m) == ""
+  pool.build_ended("m-1", :exited(0), at(59m + 30s))
+  expect pool.orders(59m + 30s) == expected
+}
+
+test "a lower cap lets a build run into a period that it doesn't cover, and then uses that" {
+  var pool = building_past_the_hour()
+  expect pool.change_cap(0, none)
+  for time in [56m, 59m, 61m] { expect pool.orders(time) == "" }
+  pool.build_ended("m-1", :exited(0), at(62m))
+  expect pool.orders(62m) == "build c on m-1"
+}
+
+test "a machine only waits out a pause in a period that the new cap covers" {
+  var pool = building_past_the_hour()
+  pool.build_backoff = Backoff { pause: 5m }
+  pool.build_ended("m-1", :not_run, at(55m))
+  if each(true, false) {
+    expect pool.change_cap(4, each(0, 4)) and pool.orders(59m + 30s) == ""
+    expect pool.orders(60m + 1s) == "build b on m-1"
+  } else {
+    expect pool.change_cap(3, none)
+    expect pool.orders(56m) == "" and pool.next_decision(at(56m)) == at(59m)
+    expect pool.orders(59m) == "release m-1"
+    pool.release_ended("m-1", true, at(59m + 10s))
+    expect pool.orders(60m) == "" and pool.answers() == "a succeeded, b over_cap, c over_cap"
+  }
+}
