@@ -8,6 +8,7 @@ pub type Count = Int where it >= 1
 
 pub type State =
   | starting
+  | stopping  // Its start has been told to stop, and hasn't ended yet.
   | idle(since: Moment)
   | busy(Build)
   | retired(release_at: Moment)
@@ -234,9 +235,17 @@ pub fn Fleet.mark_ready(edit self, name: Str, now: Moment, release_time: Duratio
   @machines[name].become_idle(now, release_time)
 }
 
+pub fn Fleet.mark_stopping(edit self, name: Str, now: Moment) {
+  require @machines.get(name)?.state is some(:starting)
+
+  edit machine = @machines[name]
+  machine.state = :stopping
+  machine.reserved_until = min(machine.reserved_until, now)
+}
+
 // A start that failed may still have made a machine, which has to be released.
 pub fn Fleet.mark_failed(edit self, name: Str, now: Moment, release_time: Duration) {
-  require @machines.get(name)?.state is some(:starting)
+  require @machines.get(name)?.state is some(:starting | :stopping)
 
   @machines[name].become_idle(now, release_time)
   @retire(name, now)
@@ -347,7 +356,7 @@ pub fn Fleet.retire(edit self, name: Str, now: Moment) {
 
 // Drops a machine that the provider never made, and so doesn't bill.
 pub fn Fleet.cancel_rental(edit self, name: Str) {
-  require @machines.get(name)?.state is some(:starting)
+  require @machines.get(name)?.state is some(:starting | :stopping)
   claim only_changes(name, old self, self) and @leases == old @leases
 
   @machines.retain((held, _) => held != name)

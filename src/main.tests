@@ -948,3 +948,33 @@ test "a higher cap rents at once, counts what was spent and leaves a refused req
       == "over_cap succeeded succeeded succeeded"
   })
 }
+
+test "a lower cap stops a start before its next period, even if it's late or in a drain" {
+  // The first is expected to need three periods. The second is due at 8 minutes of its 10.
+  options = each("--period 2m --startup 5m", "--period 10m --startup 8m --release-time 1m")
+  (line, outcome) = each(("", "over_cap"), ("drain\n", "canceled"))
+  with_cloud(() => {
+    Exec.register("cloud", taking(20m), ["start"])
+    process = start_worker("{usual} {options} --check-every 1h")
+    process.type_text("build a moon\n")
+    wait(1m)
+    process.type_text("{line}cap 2\n")
+    process.close_input()
+    expect process.wait_for_exit(10m) == 0 and calls() == "start 1, release 1"
+    expect fields(process.stdout(), "finished", "outcome") == outcome
+    expect fields(process.stdout(), "report", "cost") == "2.0000"
+  })
+}
+
+test "a lower cap stops no build, and then releases its machine within that period" {
+  with_cloud(() => {
+    process = start_worker("{usual} --period 10m --max-machines 1 --warm-build 15m")
+    process.type_text(asking("build", "abc"))
+    wait(5m)
+    process.type_text("cap 0\n")
+    wait(15m)
+    expect calls() == "start 1, build 1 a moon default, release 1"
+    expect fields(process.stdout(), "finished", "outcome") == "succeeded over_cap over_cap"
+    expect fields(process.stdout(), "released", "periods") == "2"
+  })
+}

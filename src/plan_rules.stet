@@ -33,7 +33,7 @@ pub spec fn Outlook.free_at(self, machine: Machine) -> Moment {
     :busy(build) => {
       expected_end(build.began_at + @estimates.build(build.request.kind).of(build.is_warm), @now)
     }
-    :idle(_) | :retired(_) | :releasing => @now
+    :idle(_) | :stopping | :retired(_) | :releasing => @now
   }
 }
 

@@ -429,7 +429,7 @@ fn Planner.add_machine(edit self, name: Str, machine: Machine) {
       slot.rented_for = none
       fleet.load(edit slot.projects, build.request.kind.project, @fleet.limits.projects_per_machine)
     }
-    :retired(_) | :releasing => {}
+    :stopping | :retired(_) | :releasing => {}
   }
 
   // A start, a build or a release that's running late will get its periods whatever else is
@@ -440,7 +440,7 @@ fn Planner.add_machine(edit self, name: Str, machine: Machine) {
   match machine.state {
     :idle(_) => slot.set_aside = overrun
     :starting | :busy(_) => slot.periods += overrun
-    :retired(_) | :releasing => return
+    :stopping | :retired(_) | :releasing => return
   }
 
   @slots.push(slot)

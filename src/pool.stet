@@ -2,7 +2,7 @@
 // says what to do next.
 import ./backoff { Backoff }
 import ./billing { Cap, Terms }
-import ./estimates { Estimates, Guesses }
+import ./estimates { Estimates, Guesses, expected_end }
 import ./events {
   About, AboutRequest, Building, CapChanged, Event, Finished, Queued, Ready, Released, Report,
 }
@@ -229,22 +229,24 @@ spec fn Pool.only_reserves_release(self, machine: Str, now: Moment) -> Bool {
 }
 
 pub fn Pool.start_ended(edit self, machine: Str, result: StartResult, now: Moment) {
-  require @fleet.machines.get(machine)?.state is some(:starting)
+  require @fleet.machines.get(machine)?.state is some(:starting | :stopping)
   claim @only_reserves_release(machine, now)
 
+  // A start that was stopped may be half done however it exits, and says nothing of the next one.
+  is_stopped = @fleet.machines[machine].state is :stopping
   took = now - @fleet.machines[machine].rented_at
   match result {
-    :ready => @fleet.mark_ready(machine, now, @policy.release_time)
-    :failed => @fleet.mark_failed(machine, now, @policy.release_time)
+    :ready if not is_stopped => @fleet.mark_ready(machine, now, @policy.release_time)
+    :ready | :failed => @fleet.mark_failed(machine, now, @policy.release_time)
     :no_machine => @fleet.cancel_rental(machine)
   }
 
-  if result is :ready {
+  if result is :ready and not is_stopped {
     @estimates.add_startup(took)
     @start_backoff = Backoff {}
     @journal.announce(:ready(Ready { machine, took }))
   } else {
-    @start_backoff.add_failure(now)
+    if not is_stopped { @start_backoff.add_failure(now) }
     @journal.announce(:start_failed(About { machine }))
   }
 }
@@ -352,6 +354,31 @@ pub fn Pool.release_ended(edit self, machine: Str, is_released: Bool, now: Momen
   }
 }
 
+// Returns the machines whose starts have to be stopped, since they'd begin a period that a lower
+// cap doesn't cover. Call it before each `decide`.
+pub fn Pool.stop_starts(edit self, now: Moment) -> List<Text> {
+  var stopped = List<Text>()
+  while @is_past_lowered_cap(:urgent, now) {
+    newest = @fleet.machines.entry_list().last_where(entry => @starts_too_late(entry.value, now))
+      else break
+    @fleet.mark_stopping(newest.key, now)
+    stopped.push(newest.key)
+  }
+
+  stopped
+}
+
+// Whether it's starting, and isn't expected to be ready before it's due for release.
+fn Pool.starts_too_late(self, machine: fleet.Machine, now: Moment) -> Bool {
+  machine.state is :starting
+    and expected_end(machine.rented_at + @estimates.startup(), now) >= @last_call(machine, now)
+}
+
+// When a machine's release has to begin, to end in the period that it's in.
+fn Pool.last_call(self, machine: fleet.Machine, now: Moment) -> Moment {
+  @fleet.terms.paid_until(machine.rented_at, now) - @policy.release_time
+}
+
 // Returns what to do now. Call it after anything has happened, and again by `next_decision`.
 pub fn Pool.decide(edit self, now: Moment) -> List<Order> {
   // No machine is released during a build or a start.
@@ -427,11 +454,19 @@ fn Pool.release_all_due(edit self, now: Moment) -> List<Order> {
   orders
 }
 
-// When `decide` may have more to do, even if nothing happens.
+// When `stop_starts` or `decide` may have more to do, even if nothing happens.
 pub fn Pool.next_decision(self, now: Moment) -> Moment? {
   var times = @fleet.machines.filter_map((_, machine) => @release_due(machine, now))
   if @start_backoff.pause_end(now) is some(end) { times.push(end) }
   if @build_backoff.pause_end(now) is some(end) { times.push(end) }
+  if @is_cap_lowered {
+    for _, machine in @fleet.machines {
+      if machine.state is not :starting { continue }
+      due = @last_call(machine, now)
+      times.push(if due > now { due } else { due + @fleet.terms.period })
+    }
+  }
+
   times.min()
 }
 
@@ -446,7 +481,7 @@ fn Pool.release_due(self, machine: fleet.Machine, now: Moment) -> Moment? {
       max(paid_until, machine.reserved_until) - @policy.release_time
     }
     :retired(release_at) => release_at
-    :starting | :busy(_) | :releasing => none
+    :starting | :stopping | :busy(_) | :releasing => none
   }
 }
 

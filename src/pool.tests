@@ -1164,3 +1164,51 @@ test "a machine only waits out a pause in a period that the new cap covers" {
     expect pool.orders(60m) == "" and pool.answers() == "a succeeded, b over_cap, c over_cap"
   }
 }
+
+const short_periods = Settings { ..usual, terms: Terms { period: 2m, price: 2, cap: 100 } }
+
+test "a lower cap stops the newest starts until the rest fit, and releases them once they end" {
+  // Each rental reserves 10 periods.
+  var pool = Pool.new("m", short_periods)
+  for id in ["a", "b", "c"] { pool.ask_urgently(id, 0s, project: id) }
+  expect pool.orders(0s) == "start m-1, start m-2, start m-3"
+  expect pool.change_cap(60, none) and pool.stop_starts(at(10s)).is_empty()
+  expect pool.change_cap(24, none) and pool.stop_starts(at(10s)) == ["m-3", "m-2"]
+  expect pool.orders(10s) == "" and pool.stop_starts(at(11s)).is_empty()
+
+  pool.start_ended("m-2", :no_machine, at(12s))
+  pool.start_ended("m-3", each(:failed, :ready), at(12s))
+  expect pool.orders(12s) == "release m-3"
+
+  // They weren't the provider's failures, so there's no pause.
+  expect pool.change_cap(100, none) and pool.orders(12s) == "start m-4, start m-5"
+}
+
+test "a start that will end in paid time is left by a cap of 0, and its time is used" {
+  var pool = Pool.new("m", usual)
+  pool.ask("a", 0s)
+  expect pool.orders(0s) == "start m-1" and pool.change_cap(0, none)
+  expect pool.stop_starts(at(1m)).is_empty() and pool.orders(1m) == ""
+  pool.start_ended("m-1", :ready, at(3m))
+  expect pool.orders(3m) == "build a on m-1"
+}
+
+test "a build isn't begun just because its machine was rented for it under a higher cap" {
+  var pool = Pool.new("m", Settings { ..usual, terms: Terms { ..usual.terms, period: 10m } })
+  pool.ask("a", 0s)
+  expect pool.orders(0s) == "start m-1"
+  (cap, reserve) = each((2, 0), (100, 98))
+  expect pool.change_cap(dollars(cap), dollars(reserve))
+  expect pool.stop_starts(at(1m)).is_empty() and pool.orders(1m) == "" and pool.answers() == ""
+  pool.start_ended("m-1", :ready, at(3m))
+  expect pool.orders(3m) == "" and pool.answers() == "a over_cap"
+  expect pool.orders(9m) == "release m-1"
+}
+
+test "a start that runs past the cap is only stopped once the cap has been lowered" {
+  (cap, stopped) = each((3, ""), (4, ""), (2, "m-1"))
+  var pool = Pool.new("m", Settings { ..usual, terms: Terms { ..usual.terms, cap: 3 } })
+  pool.ask("a", 0s)
+  expect pool.orders(0s) == "start m-1" and pool.change_cap(dollars(cap), none)
+  expect pool.stop_starts(at(3h)).join(" ") == stopped
+}

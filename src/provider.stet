@@ -68,6 +68,9 @@ pub fn Provider.interrupt(edit self, machine: Str) {
   @calls.stop(Call { machine, verb: :build })
 }
 
+// The same, but it leaves a build alone.
+pub fn Provider.stop_start(edit self, machine: Str) { @calls.stop(Call { machine, verb: :start }) }
+
 // Stops the checks that are left when every machine has been released.
 pub fn Provider.finish(edit self) { @calls.stop_all() }
 

@@ -60,6 +60,7 @@ pub fn run(
 
   loop {
     now = worker.now()
+    for machine in worker.pool.stop_starts(now) { worker.provider.stop_start(machine) }
     for order in worker.pool.decide(now) { worker.carry_out(order, now) }
     worker.print_events(now)
     if worker.pool.is_drained() { break }
@@ -220,7 +221,7 @@ fn Worker.handle_loss(edit self, machine: Str, now: Moment) {
     // The request is only tried again once this command has ended, so it never runs twice at once.
     some(:busy(_)) => @provider.interrupt(machine)
     // It was retired while the check ran.
-    some(:starting | :retired(_) | :releasing) | none => {}
+    some(:starting | :stopping | :retired(_) | :releasing) | none => {}
   }
 }
 
