@@ -40,9 +40,11 @@
   answered `over_cap` stays answered.
 - Once a line has lowered the cap, or the cap less the reserve, the next two lines hold for the rest
   of the run. Time that's paid for may still be used.
-- While the expected bill is past the cap, a start that isn't expected to end `--release-time` before
-  its period does is stopped, even in a drain. The newest go first, until the rest fit with their first
-  builds. It's billed, reported and released as a failed start, but doesn't pause renting.
+- While the expected bill is past the cap, starting machines lose the money for their first builds.
+  If it's still past, a start that isn't expected to end `--release-time` before its period does is
+  stopped, even in a drain. The newest go first, until the rest fit. It's billed, reported and released
+  as a failed start, but doesn't pause renting. A start that the cap covers goes on, even if no build
+  can follow it.
 - While the expected bill is past the cap, an idle machine loses any period that's reserved for it and
   hasn't begun, and is released before that would. Outside a pause, the same goes for a bill past the
   cap less the reserve, though an urgent request may still buy the period.

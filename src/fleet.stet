@@ -235,12 +235,10 @@ pub fn Fleet.mark_ready(edit self, name: Str, now: Moment, release_time: Duratio
   @machines[name].become_idle(now, release_time)
 }
 
-pub fn Fleet.mark_stopping(edit self, name: Str, now: Moment) {
+pub fn Fleet.mark_stopping(edit self, name: Str) {
   require @machines.get(name)?.state is some(:starting)
 
-  edit machine = @machines[name]
-  machine.state = :stopping
-  machine.reserved_until = min(machine.reserved_until, now)
+  @machines[name].state = :stopping
 }
 
 // A start that failed may still have made a machine, which has to be released.
@@ -251,9 +249,9 @@ pub fn Fleet.mark_failed(edit self, name: Str, now: Moment, release_time: Durati
   @retire(name, now)
 }
 
-// Leaves an idle machine only the periods that it has begun.
+// Leaves a machine only the periods that it has begun.
 pub fn Fleet.give_back(edit self, name: Str, now: Moment) {
-  require @machines.get(name)?.state is some(:idle(_))
+  require @machines.get(name)?.state is some(:starting | :idle(_))
 
   edit machine = @machines[name]
   machine.reserved_until = min(machine.reserved_until, @terms.paid_until(machine.rented_at, now))

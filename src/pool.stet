@@ -357,11 +357,20 @@ pub fn Pool.release_ended(edit self, machine: Str, is_released: Bool, now: Momen
 // Returns the machines whose starts have to be stopped, since they'd begin a period that a lower
 // cap doesn't cover. Call it before each `decide`.
 pub fn Pool.stop_starts(edit self, now: Moment) -> List<Text> {
+  // The money for their first builds goes first, since the cap may still cover quicker ones.
+  while @is_past_lowered_cap(:urgent, now) {
+    newest = @fleet.machines.entry_list().last_where(entry => {
+      entry.value.state is :starting and entry.value.reserves_ahead(@fleet.terms, now)
+    }) else break
+
+    @fleet.give_back(newest.key, now)
+  }
+
   var stopped = List<Text>()
   while @is_past_lowered_cap(:urgent, now) {
     newest = @fleet.machines.entry_list().last_where(entry => @starts_too_late(entry.value, now))
       else break
-    @fleet.mark_stopping(newest.key, now)
+    @fleet.mark_stopping(newest.key)
     stopped.push(newest.key)
   }
 

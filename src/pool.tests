@@ -1168,12 +1168,12 @@ test "a machine only waits out a pause in a period that the new cap covers" {
 const short_periods = Settings { ..usual, terms: Terms { period: 2m, price: 2, cap: 100 } }
 
 test "a lower cap stops the newest starts until the rest fit, and releases them once they end" {
-  // Each rental reserves 10 periods.
+  // Each start needs two periods, with its release.
   var pool = Pool.new("m", short_periods)
   for id in ["a", "b", "c"] { pool.ask_urgently(id, 0s, project: id) }
   expect pool.orders(0s) == "start m-1, start m-2, start m-3"
-  expect pool.change_cap(60, none) and pool.stop_starts(at(10s)).is_empty()
-  expect pool.change_cap(24, none) and pool.stop_starts(at(10s)) == ["m-3", "m-2"]
+  expect pool.change_cap(12, none) and pool.stop_starts(at(10s)).is_empty()
+  expect pool.change_cap(8, none) and pool.stop_starts(at(10s)) == ["m-3", "m-2"]
   expect pool.orders(10s) == "" and pool.stop_starts(at(11s)).is_empty()
 
   pool.start_ended("m-2", :no_machine, at(12s))
@@ -1211,4 +1211,16 @@ test "a start that runs past the cap is only stopped once the cap has been lower
   pool.ask("a", 0s)
   expect pool.orders(0s) == "start m-1" and pool.change_cap(dollars(cap), none)
   expect pool.stop_starts(at(3h)).join(" ") == stopped
+}
+
+test "a start that the new cap covers isn't replaced by another for a quicker build" {
+  var pool = Pool.new("m", short_periods)
+  pool.estimates.add_build(pc("dice"), false, 2m)
+  pool.ask("a", 0s)
+  expect pool.orders(0s) == "start m-1"
+  pool.ask("b", 10s, project: "dice")
+  expect pool.change_cap(10, none) and pool.stop_starts(at(10s)).is_empty()
+  expect pool.orders(10s) == ""
+  pool.start_ended("m-1", :ready, at(3m))
+  expect pool.orders(3m) == "build b on m-1"
 }
