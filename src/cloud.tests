@@ -1,5 +1,6 @@
 // A model of a provider, which runs a pool through a whole day. It keeps its own books from the
 // orders that it's given, calls none of the program's billing, and checks each event against them.
+import ./billing { Cap, Terms }
 import ./estimates { BuildTimes }
 import ./events { Event, Outcome }
 import ./pool { Order, Pool, Settings }
@@ -58,6 +59,7 @@ pub type Cloud {
   rentals: Map<Text, Rental> = Map(),
   unanswered: Map<Text, Job> = Map(),
   is_draining: Bool = false,
+  is_cap_lowered: Bool = false,
   // The pause after a build that wasn't run.
   next_pause: Duration = 1s,
   paused_until: Moment = Moment.epoch(),
@@ -94,16 +96,33 @@ pub fn Cloud.is_within_cap(self) -> Bool {
   @periods_in_run() * @settings.terms.price.units <= @settings.terms.cap.units
 }
 
-// Whether the bill would leave the reserve if each machine were released once its work is done.
-fn Cloud.leaves_reserve(self) -> Bool {
+// The run's periods if each machine were released once its work is done.
+fn Cloud.periods_after(self, work: [Running]) -> Int {
   var periods = @periods_in_run()
-  for task in @running {
+  for task in work {
     rental = @rentals[task.order.machine]
     release_time = if task.order.action is :release { 0s } else { @settings.policy.release_time }
     periods += @periods_until(rental, task.ends_at + release_time) - @periods_until(rental, @now)
   }
 
-  @settings.terms.price * periods + @settings.terms.reserve <= @settings.terms.cap
+  periods
+}
+
+fn Cloud.leaves_reserve(self) -> Bool {
+  @settings.terms.price * @periods_after(@running) + @settings.terms.reserve <= @settings.terms.cap
+}
+
+// The run's periods if the builds were left to finish, and every other machine were released now.
+pub fn Cloud.unavoidable_periods(self) -> Int {
+  var periods = @periods_after(@running.filter(task => task.order.action is not :start))
+  for machine, rental in @rentals {
+    task = @running.first_where(each => each.order.machine == machine)
+    if rental.to is not none or task?.order.action is some(:build(_) | :release) { continue }
+    released_at = @now + @settings.policy.release_time
+    periods += @periods_until(rental, released_at) - @periods_until(rental, @now)
+  }
+
+  periods
 }
 
 // Whether an order that takes this long buys a period, and not for an urgent request.
@@ -171,6 +190,15 @@ fn Cloud.lose_idle_machine(edit self) {
 // For a request that a test has taken out of the pool's queue.
 pub fn Cloud.expect_canceled(edit self, id: Str) { @unanswered[id].due = :canceled }
 
+pub fn Cloud.change_cap(edit self, cap: Cap, new_reserve: Cap?) {
+  terms = copy @settings.terms
+  reserve = new_reserve else terms.reserve
+  expect @pool.change_cap(cap, new_reserve) == (reserve <= cap)
+  if reserve > cap { return }
+  if cap < terms.cap or cap + terms.reserve < terms.cap + reserve { @is_cap_lowered = true }
+  @settings.terms = Terms { ..terms, cap, reserve }
+}
+
 pub fn Cloud.drain(edit self) {
   @is_draining = true
   @pool.drain()
@@ -179,7 +207,14 @@ pub fn Cloud.drain(edit self) {
 // Runs until the time, or until the pool has drained.
 pub fn Cloud.run_until(edit self, end: Moment) {
   loop {
-    for order in @pool.decide(@now) { @begin(order) }
+    stopped = @pool.stop_starts(@now)
+    for machine in stopped { @stop_start(machine) }
+    for order in @pool.decide(@now) {
+      // No start is stopped only to rent another machine, unless it was running late.
+      expect order.action is not :start or stopped.is_empty() or not @fates.is_empty()
+      @begin(order)
+    }
+
     for event in @pool.take_events() { @hear(event) }
     @check_report()
     if @now >= end or @pool.is_drained() { return }
@@ -192,8 +227,17 @@ pub fn Cloud.run_until(edit self, end: Moment) {
   }
 }
 
+fn Cloud.stop_start(edit self, machine: Str) {
+  edit task = @running.first_where(each => each.order.machine == machine) else panic("it's idle")
+  expect task.order.action is :start and @is_cap_lowered
+  task.ends_at = @now
+  task.fate = :fails_after(0)
+  @orders.push("{@now} {machine} stop")
+}
+
 fn Cloud.check_report(self) {
   report = @pool.report(@now)
+  expect report.cap == @settings.terms.cap and report.reserve == @settings.terms.reserve
   expect report.cost.units == @periods_billed() * @settings.terms.price.units
   expect report.machines_held == @machines_held() and report.building == @builds_running()
   expect report.waiting == @unanswered.size - @builds_running()
@@ -252,6 +296,13 @@ fn Cloud.begin(edit self, order: Order) {
 
   @running.push(Running { order, ends_at: @now + time, fate })
   if @fates.is_empty() and @is_ordinary_purchase(order, time) { expect @leaves_reserve() }
+
+  // However the cap has changed, a build only goes past it in time that's paid for.
+  rental = @rentals[order.machine]
+  is_paid = @periods_until(rental, @now + time) == @periods_until(rental, @now)
+  if @fates.is_empty() and order.action is :build(_) and not is_paid {
+    expect @settings.terms.price * @periods_after(@running) <= @settings.terms.cap
+  }
 }
 
 // This and the next two check an order, and return how long it usually takes.
@@ -262,7 +313,7 @@ fn Cloud.begin_start(edit self, machine: Str) -> Duration {
 
   // If every start is on time, no more machines are on their way than requests are waiting.
   if @fates.is_empty() {
-    starting = @running.count(task => task.order.action is :start)
+    starting = @running.count(task => task.order.action is :start and task.fate is :on_time)
     expect starting < @unanswered.size - @builds_running()
   }
 

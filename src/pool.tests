@@ -1224,3 +1224,84 @@ test "a start that the new cap covers isn't replaced by another for a quicker bu
   pool.start_ended("m-1", :ready, at(3m))
   expect pool.orders(3m) == "build b on m-1"
 }
+
+// Some requests come, and the cap changes a while later, often during their machines' starts.
+fn change_cap_in_surge(edit world: Cloud, edit rng: random.Rng) {
+  for _ in 0..=rng.below(3) {
+    world.arrive(Arrival {
+      gap: if rng.below(2) == 0 { 0 } else { rng.below(60) },
+      project: cloud.Project.all[rng.below(3)],
+      count: 1 + rng.below(8),
+      target: cloud.Target.all[rng.below(2)],
+      group: if rng.below(4) == 0 { :urgent } else { :ordinary },
+      rushes: if rng.below(4) == 0 { u8(rng.below(256)) } else { none },
+    })
+  }
+
+  world.run_until(world.now + 10s * rng.below(if rng.below(2) == 0 { 20 } else { 400 }))
+  cap = max(2 * world.periods_in_run() - 4 + rng.below(if rng.below(2) == 0 { 12 } else { 120 }), 0)
+  reserve = if rng.below(2) == 0 { dollars(rng.below(12)) } else { none }
+  world.change_cap(dollars(cap), reserve)
+}
+
+fn draw_settings(edit rng: random.Rng) -> Settings {
+  period = [2m, 3m, 7m, 20m, 1h][rng.below(5)]
+  Settings {
+    ..usual,
+    terms: Terms { period, price: 2, cap: dollars(rng.below(200)) },
+    limits: Limits { max_machines: 1 + rng.below(8), projects_per_machine: 1 + rng.below(3) },
+    policy: Policy { patience: 1m * rng.below(12), release_time: 30s * rng.below(4) },
+  }
+}
+
+// The model also checks each rental and build against the cap and the reserve of its time.
+test "after a change, the bill only passes the cap by what couldn't be stopped" (seed: u32) {
+  var rng = random.new(seed)
+  for _ in 0..5 {
+    var world = Cloud.new(draw_settings(edit rng), [])
+    for _ in 0..=rng.below(3) { change_cap_in_surge(edit world, edit rng) }
+    unavoidable = world.unavoidable_periods()
+    world.arrive(Arrival { gap: 0, project: :moon, count: 8 })
+    ended = finish_day(world, [], rng.below(4) == 0)
+    expect ended.is_within_cap() or ended.periods_in_run() <= unavoidable
+  }
+}
+
+test "however the cap changes and whatever happens, each request is answered and nothing is left" (
+  seed: u32,
+  fates: List<Fate>,
+  ends_by_drain: Bool,
+) {
+  var rng = random.new(seed)
+  var world = Cloud.new(draw_settings(edit rng), fates)
+  for _ in 0..=rng.below(4) { change_cap_in_surge(edit world, edit rng) }
+  _ = finish_day(world, [], ends_by_drain)
+}
+
+test "a day that begins with a higher cap line goes as it would under that cap" (
+  day: Day,
+  fates: List<Fate>,
+  cap: SmallCap,
+  reserve: SmallCap,
+  is_hourly: Bool,
+) {
+  settings = with_reserve(small_pool(cap, 4, 2, is_hourly), reserve)
+  var raised = Cloud.new(small_pool(0, 4, 2, is_hourly), fates)
+  raised.change_cap(settings.terms.cap, settings.terms.reserve)
+  expect finish_day(raised, day, false).orders == run_day(settings, day, fates, false).orders
+}
+
+test "a cap line that repeats the cap, or leaves plenty, changes no decision" (
+  morning: Day,
+  afternoon: Day,
+  is_hourly: Bool,
+) {
+  (cap, new_cap) = each((30, 30), (1_000_000, 900_000))
+  small = small_pool(0, 4, 2, is_hourly)
+  var world = Cloud.new(Settings { ..small, terms: Terms { ..small.terms, cap: dollars(cap) } }, [])
+  for arrival in morning { world.arrive(arrival) }
+  world.run_until(world.now + 1m)
+  var changed = copy world
+  changed.change_cap(dollars(new_cap), none)
+  expect finish_day(changed, afternoon, false).orders == finish_day(world, afternoon, false).orders
+}
