@@ -32,3 +32,13 @@ expect_report '"succeeded":2000,.*"urgent_waits":.*"machines_held":0,'
 test "$(grep -c '"event":"finished"' out)" = 100000
 test "$(grep -c '"urgent":true' out)" = 50000
 test "$(grep -c '"event":"rushed"' out)" = 2000
+
+# The cap is raised and lowered all through a long queue, and ends at one period.
+{ mixed 2000 100 | awk '{ print } NR % 10 == 0 { print "cap", 1000 - NR % 30, NR % 7 }'; echo 'cap 1'; } |
+  "$PROGRAM" "$@" --cap 1 > out
+test "$(grep -c '"event":"finished"' out)" = 2000
+test "$(grep -c '"event":"cap_changed"' out)" = 211
+
+requests 100000 | awk '{ print "cap 0"; print }' | "$PROGRAM" "$@" --cap 1000 > out
+test "$(grep -c '"event":"cap_changed"' out)" = 100000
+expect_report '"over_cap":100000,.*"cost":0.0000,"cap":0.0000'

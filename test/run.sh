@@ -69,3 +69,15 @@ status=0
 wait $worker || status=$?
 worker=
 test $status = 143
+
+# A lower cap stops a start that would run into another period, and its machine is released.
+cat > slow-provider <<END
+#!/bin/sh
+if [ "\$1" = start ]; then mkdir "cloud/\$2"; exec sleep 60; fi
+exec "$demo/provider" "\$@"
+END
+chmod +x slow-provider
+{ echo 'build a moon'; wait_for has_machines; echo 'cap 1'; } |
+  "$PROGRAM" --provider ./slow-provider --state state --price 1 --cap 100 --period 1m > out
+expect_report '"over_cap":1,.*"released":1},"periods":1,"cost":1.0000,"cap":1.0000,'
+expect_nothing_left
