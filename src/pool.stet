@@ -8,7 +8,7 @@ import ./events {
 }
 import ./fleet { Fleet, Limits }
 import ./journal { Journal, answers_to }
-import ./plan_rules { is_in_order, on_their_way, position_of, rentals_in }
+import ./plan_rules { Outlook, is_in_order, on_their_way, position_of, rentals_in }
 import ./planner { Lineups, Policy, Step }
 import ./requests { ByGroup, Group, Kind, Queues, Request, count_waiting }
 
@@ -71,6 +71,11 @@ pub type Pool {
   // Each request waits with its own group, whose part of the cap it's planned with.
   claim are_all(@waiting.urgent, :urgent) and are_all(@waiting.ordinary, :ordinary)
 
+  // Only a cap line changes the terms, or turns on what a lower cap does.
+  claim every method except [change_cap] {
+    @fleet.terms == old @fleet.terms and @is_cap_lowered == old @is_cap_lowered
+  }
+
   claim every method except [submit] { @journal.accepted == old @journal.accepted }
   claim every method except [take_events] { @journal.taken == old @journal.taken }
 
@@ -106,6 +111,7 @@ pub fn Pool.announce(edit self, take event: Event) {
 pub fn Pool.report(self, now: Moment) -> Report {
   claim result.periods == @fleet.periods_begun(now)
   claim result.cost.units == result.periods * @fleet.terms.price.units
+  claim result.cap == @fleet.terms.cap and result.reserve == @fleet.terms.reserve
 
   periods = @fleet.periods_begun(now)
   Report {
@@ -171,6 +177,17 @@ pub fn Pool.rush(edit self, id: Str, now: Moment) -> Bool {
 
 // Replaces the cap, and the reserve if one is given. Returns false if the reserve would be larger.
 pub fn Pool.change_cap(edit self, cap: Cap, new_reserve: Cap?) -> Bool {
+  spec was = old @fleet.terms
+  spec kept = new_reserve else was.reserve
+  claim result == (kept <= cap)
+  claim if result {
+    @fleet.terms == Terms { ..was, cap, reserve: kept }
+      and @journal.events == old @journal.events + [:cap_changed(CapChanged { cap, reserve: kept })]
+      and @is_cap_lowered == (old @is_cap_lowered or @fleet.terms.is_lower_than(was))
+  } else {
+    identical(self, old self)
+  }
+
   reserve = new_reserve else @fleet.terms.reserve
   if reserve > cap { return false }
   earlier = @fleet.terms
@@ -357,6 +374,18 @@ pub fn Pool.release_ended(edit self, machine: Str, is_released: Bool, now: Momen
 // Returns the machines whose starts have to be stopped, since they'd begin a period that a lower
 // cap doesn't cover. Call it before each `decide`.
 pub fn Pool.stop_starts(edit self, now: Moment) -> List<Text> {
+  claim if not old @is_cap_lowered { result.is_empty() and identical(self, old self) }
+
+  // Either the cap covers the expected bill, or each start that's left can be released in paid
+  // time.
+  claim not @is_cap_lowered
+    or @outlook(now).expected_bill() <= @fleet.max_periods(:urgent)
+    or every _, machine in @fleet.machines {
+      machine.state is not :starting
+        or @outlook(now).free_at(machine) + @policy.release_time
+          < @fleet.terms.paid_until(machine.rented_at, now)
+    }
+
   // The money for their first builds goes first, since the cap may still cover quicker ones.
   while @is_past_lowered_cap(:urgent, now) {
     newest = @fleet.machines.entry_list().last_where(entry => {
@@ -422,6 +451,21 @@ spec fn releases_match(orders: [Order], machines: Fleet) -> Bool {
   }
 }
 
+spec fn Pool.outlook(self, now: Moment) -> Outlook {
+  Outlook { fleet: @fleet, estimates: @estimates, policy: @policy, now }
+}
+
+// No idle machine has reserved a period that it hasn't begun, unless a group's part of the cap
+// covers the whole expected bill.
+spec fn Pool.covers_idle_machines(self, group: Group, now: Moment) -> Bool {
+  @outlook(now).expected_bill() <= @fleet.max_periods(group)
+    or every _, machine in @fleet.machines {
+      machine.state is not :idle(_)
+        or @fleet.terms.periods(machine.rented_at, machine.reserved_until)
+          <= @fleet.terms.periods(machine.rented_at, now)
+    }
+}
+
 fn Pool.is_past_lowered_cap(self, group: Group, now: Moment) -> Bool {
   @is_cap_lowered
     and planner.expected_bill(@fleet, @estimates, @policy, now) > @fleet.max_periods(group)
@@ -431,6 +475,12 @@ fn Pool.is_past_lowered_cap(self, group: Group, now: Moment) -> Bool {
 // cap doesn't cover it for them all. During a pause nothing can use it, and it only keeps a
 // machine.
 fn Pool.give_back_uncovered(edit self, now: Moment) {
+  claim keeps_work(old @fleet, @fleet)
+  claim if not old @is_cap_lowered { identical(self, old self) }
+  claim if @is_cap_lowered {
+    @covers_idle_machines(if now < @resumes_at(now) { :urgent } else { :ordinary }, now)
+  }
+
   group: Group = if now < @resumes_at(now) { :urgent } else { :ordinary }
   while @is_past_lowered_cap(group, now) {
     newest = @fleet.machines.entry_list().last_where(entry => {
@@ -502,6 +552,11 @@ fn Pool.release(edit self, machine: Str, now: Moment) -> Order {
 }
 
 fn Pool.serve_waiting(edit self, now: Moment) -> List<Order> {
+  // A plan takes reserved periods to be paid for, so it's never shown one that a lower cap leaves
+  // out.
+  proved require not @is_cap_lowered
+    or now < @resumes_at(now)
+    or @covers_idle_machines(:ordinary, now)
   claim keeps_work(old @fleet, @fleet) and result.all(order => order.action is not :release)
   claim result.count(order => order.action is :start)
     <= max(count_waiting(old @waiting) - on_their_way(old @fleet, old @estimates, now), 0)

@@ -69,7 +69,11 @@ pub fn Provider.interrupt(edit self, machine: Str) {
 }
 
 // The same, but it leaves a build alone.
-pub fn Provider.stop_start(edit self, machine: Str) { @calls.stop(Call { machine, verb: :start }) }
+pub fn Provider.stop_start(edit self, machine: Str) {
+  claim before children.Children<Call>.stop(_, call) { call.verb is :start }
+
+  @calls.stop(Call { machine, verb: :start })
+}
 
 // Stops the checks that are left when every machine has been released.
 pub fn Provider.finish(edit self) { @calls.stop_all() }
