@@ -438,10 +438,10 @@ pub fn Pool.decide(edit self, now: Moment) -> List<Order> {
   orders + @release_all_due(now)
 }
 
-// Each machine that was starting or busy is as it was.
+// Each machine whose start or build hadn't ended is as it was.
 spec fn keeps_work(before: Fleet, after: Fleet) -> Bool {
   every name, machine in before.machines {
-    if machine.state is :starting | :busy(_) { after.machines.get(name) == machine }
+    if machine.state is :starting | :stopping | :busy(_) { after.machines.get(name) == machine }
   }
 }
 
