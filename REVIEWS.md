@@ -105,3 +105,131 @@ releases the first one's machine in the middle of its build.
 - SIGKILL during a build and a restart, a second worker, `nohup`, a limit of 20 open files, a provider
   that reads its standard input, a `--state` that's a link or is removed during a run, full or closed
   streams, and the output appended to the input file.
+
+## 2027-01-07, a second review, at 4ce4f72
+This one looked where the first didn't: at the planner's choices, and at what the provider's commands
+share with the worker. Four more bugs, each seen on the built program.
+
+### Bugs
+**1. If the reader of the worker's standard error goes away, a build is cut short and its machine is
+never released.** One Ctrl-C on `buildpool … 2>&1 | tee log` does it, since that also ends `tee`. The
+provider only has to log to standard error, which README.md offers it. Here `head` stands in for `tee`.
+
+    cat > provider <<'END'
+    #!/bin/sh
+    case $1 in
+      start) touch "$2.up" ;;
+      build) for i in 1 2 3 4; do echo compiling >&2; sleep 1; done; touch built ;;
+      check) test -e "$2.up" || exit 75 ;;
+      release) echo "releasing $2" >&2; rm -f "$2.up" ;;
+    esac
+    END
+    chmod +x provider
+    echo 'build a moon' | timeout -s KILL 60 \
+      tmp/main --provider ./provider --state state --price 1 --cap 100 2>&1 | head -n 5
+
+- Right answer: the build finishes, the machine is released and the worker exits with 1, as it does
+  with `2> /dev/null`. README.md says that Ctrl-C drains, and NOTES.md that a closed output does. A
+  drain lets builds finish, and by SPEC.md it "releases every machine".
+- What it did: `built` never appeared, a second machine was rented, and both were still up after a
+  minute. With `tee` and Ctrl-C there was one machine, whose release had failed 13 times by then, with no
+  way to warn anyone. Another Ctrl-C and a SIGTERM changed nothing. The machines are paid for until
+  someone kills the worker and runs it again.
+- Closing the worker's terminal (SIGHUP) does the same if the provider has `set -eu`, as demo/provider
+  does. The build was answered `failed`, and every release failed.
+
+**2. A later request takes a place that was planned on a new machine, which costs another machine.**
+Everything takes as long as estimated, each project has one target, and the cap is far off.
+
+    cat > provider <<'END'
+    #!/bin/sh
+    case $1 in
+      start) sleep 2 ;;
+      check) test -e "state/$2.machine" || exit 75 ;;
+      build) if [ -e "$2.$4" ]; then sleep 4; else sleep 8; fi; touch "$2.$4" ;;
+    esac
+    END
+    { echo 'build a moon'; sleep 6; printf 'build b kart\nbuild c moon\n'
+      sleep 0.6; printf 'build d moon\nbuild e moon\n'; } |
+      tmp/main --provider ./provider --state state --price 1 --cap 100 --startup 2s \
+        --warm-build 4s --cold-build 8s --patience 3s --check-every 250ms
+
+- Right answer: a cost of 3, with b on machine 2, as it is when c's line comes before b's. By the time
+  that d and e come, b's best place is machine 2, and c's is the warm machine 1. NOTES.md keeps a machine
+  for a build that's planned on it, gives a later request "no such claim", and by rule 7 never pays for
+  another machine because another project took the place.
+- What it did: d took machine 2, and machines 3 and 4 were rented for b and e, at a cost of 4.
+  README.md's limit on taking a machine back doesn't cover this, since d never had one, and c stayed on
+  machine 1.
+
+**3. A machine is rented for requests that then pass over it, and it never builds.** The first request
+only teaches the worker that `server` is a quick target. Its machine has gone when the others come.
+
+    cat > provider <<'END'
+    #!/bin/sh
+    case $1 in
+      start) sleep 0.5 ;;
+      check) test -e "state/$2.machine" || exit 75 ;;
+      build) if [ -e "$2.$4" ]; then sleep 0.2; elif [ $5 = server ]; then sleep 1; else sleep 4; fi
+        touch "$2.$4" ;;
+    esac
+    END
+    { echo 'build first kart server'; sleep 10
+      printf 'build a kart pc\nbuild b kart pc\nbuild s kart server\n'; } |
+      tmp/main --provider ./provider --state state --price 1 --cap 100 --period 10s \
+        --startup 500ms --warm-build 200ms --cold-build 4s
+
+- Right answer: one machine for the three, and a cost of 2, as it is when s's line comes first. Each
+  build then ends at the same time as here. No numbered rule covers it, but SPEC.md has a request
+  "justify" a rental, and this one bought nothing, though the three came together and nothing overran.
+- What it did: it rented machines 2 and 3 at once, built s, a and b on machine 3, and nothing on
+  machine 2. The cost was 3. Of about 20,000 drawn days with two targets for a project, 41 had such a
+  machine. With urgent requests 100 did, and one day had six.
+
+**4. An urgent request loses its machine to a later one for the same project and target.**
+
+    cat > provider <<'END'
+    #!/bin/sh
+    case $1 in
+      start) sleep 2 ;;
+      check) test -e "state/$2.machine" || exit 75 ;;
+      build) if [ -e "$2.$4" ]; then sleep 3; elif [ $5 = server ]; then sleep 2.5; else sleep 8; fi
+        touch "$2.$4" ;;
+    esac
+    END
+    { echo 'build first kart server'; sleep 15
+      printf 'urgent a kart pc\nurgent s kart server\nurgent b kart pc\n'
+      sleep 0.3; echo 'urgent c kart pc'; } |
+      tmp/main --provider ./provider --state state --price 1 --cap 100 --period 15s \
+        --startup 2s --warm-build 3s --cold-build 8s --check-every 100ms
+
+- Right answer: b builds on machine 2, and c on machine 4, which was rented when c came. NOTES.md says
+  "Among requests for one project and target, the oldest has first choice", and that an urgent one goes
+  where it's expected to finish soonest.
+- What it did: c took machine 2, and b waited 0.3 s longer for machine 4, which was just as cold.
+
+### For the owner to decide
+All were seen on the built program. NOTES.md allows the first four, and no page mentions the rest.
+- **One outage can use up a request's three tries.** Three idle machines vanished between checks. An
+  urgent request was sent to each in turn, and answered `lost` in 6 ms, with 97 of the cap's 100 left.
+- **After two failed starts, one that hangs stops all renting until `--start-timeout`,** which is 30
+  minutes by default. An urgent request waited out a 12 s timeout, though a start was expected in 0.5 s.
+- **Any file named `NAME.machine` in `--state` is taken for a record.** With `prod-db.machine` there,
+  holding `size=large`, the worker warned, ran `release prod-db` and deleted the file.
+- **`--release-time 0s` is accepted, and an idle machine then begins another period.** One quick build
+  cost 2 under a cap of 1.
+- **One broken machine can fail the whole queue.** One of four machines passed its checks, but failed
+  each build at once, as with a full disk. It was given 47 of 50 requests in a tenth of a second.
+- **A leftover is billed by the new run's terms.** One that was rented by the hour, 3 s before a restart
+  with `--period 1s`, was reported as four periods.
+
+### Also tried
+- 480,000 drawn days on the pool, through a driver that isn't committed, with exact estimates, requests
+  that come over time, both groups, tight caps and few machines. They led to bugs 2 to 4, and none
+  panicked. On 874 of 40,000 ordinary days with money to spare, a machine was rented at a moment when no
+  request had come, and nothing was late. I didn't sort out how many of those break rule 7.
+- Nothing was found by SIGKILL during a start and a restart, SIGTERM from `timeout`, or a lost machine's
+  build that ignores SIGTERM. Nor by records that are a pipe, a link or dated 9999, extreme options, or
+  3,000 lines in uneven pieces with overlong ones among them.
+- Up to 4,000 requests, each with its own target, were planned in under a second while their machines
+  started.
