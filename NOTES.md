@@ -1,11 +1,7 @@
 # Notes
 
 ## Open questions
-1. **Does a lower cap release a machine that's building?** Here it doesn't, since rule 1 comes first.
-   The build may then begin periods that the new cap doesn't cover. A start is stopped, though.
-2. **Does rule 11 keep a machine past a lower cap?** Here it doesn't. A build that couldn't be run is
-   a new build when it's tried again, so it's the cap that costs it its machine, and it may be answered
-   `over_cap`.
+None.
 
 ## Rules that must always hold
 1. My build is never cut short to save money.
@@ -38,6 +34,10 @@
   It writes `cap_changed` even if nothing differs, and even in a drain. A bad line changes nothing.
   The waiting requests are planned again once the lines that came with it have been read. One that was
   answered `over_cap` stays answered.
+- A lower cap doesn't release a machine that's building, since rule 1 comes first. The build may then
+  begin periods that the new cap doesn't cover.
+- Rule 11 doesn't keep a machine past a lower cap. A build that couldn't be run is a new build when
+  it's tried again, so it's the cap that costs it its machine, and it may be answered `over_cap`.
 - Once a line has lowered the cap, or the cap less the reserve, the next two lines hold for the rest
   of the run. Time that's paid for may still be used.
 - While the expected bill is past the cap, starting machines lose the money for their first builds.
