@@ -16,6 +16,8 @@ expect_report() {
   tail -n 1 out | grep -q "$1" || { echo "expected $1 in: $(tail -n 1 out)"; exit 1; }
 }
 
+has_ended() { ! kill -0 "$1" 2> /dev/null || grep -qs ') Z ' "/proc/$1/stat"; }
+
 has_machines() { test -n "$(ls cloud)"; }
 
 expect_nothing_left() {

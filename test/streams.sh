@@ -1,0 +1,51 @@
+#!/bin/sh
+# Tests the built program, $PROGRAM, with a provider that logs to a standard error that's lost. It
+# runs in an empty folder.
+set -eu
+
+. "$(dirname "$0")/helpers"
+set -- --provider ./provider --state state --price 1 --cap 10
+
+# Each command logs $LOG_LINES lines before and after its work, and fails if it can't. A build waits
+# for the file `go`.
+cat > provider <<'END'
+#!/bin/sh
+set -eu
+log() { seq -f "$1 %.0f" "${LOG_LINES:-1}" >&2; }
+log "$1"
+case $1 in
+  start) mkdir "cloud/$2" ;;
+  build) touch building; until [ -e go ]; do sleep 0.1; done ;;
+  check) test -e "cloud/$2" || exit 75 ;;
+  release) rm -rf "cloud/$2" ;;
+esac
+log "$1"
+if [ "$1" = build ]; then touch built; fi
+END
+chmod +x provider
+mkdir cloud
+mkfifo pipe
+echo 'build a moon' > requests
+
+# expect_exit CODE: the worker ends by itself, with its build done and its machine released.
+expect_exit() {
+  wait_for has_ended $worker
+  status=0
+  wait $worker || status=$?
+  worker=
+  test $status = "$1"
+  expect_nothing_left
+  rm built building go
+}
+
+# Ctrl-C on `buildpool 2>&1 | tee log` ends tee too.
+tee log < pipe > /dev/null &
+reader=$!
+"$PROGRAM" "$@" < requests > pipe 2>&1 &
+worker=$!
+wait_for test -e building
+kill $reader
+wait $reader || true
+kill -INT $worker
+touch go
+expect_exit 1
