@@ -4,6 +4,7 @@
 // and writes what happens to standard output.
 import cli
 import codec
+import exec
 import io
 import sockets
 import system
@@ -31,6 +32,15 @@ claim never uses provider.Provider.interrupt except [
   worker.Worker.handle_signal,
   worker.Worker.handle_loss,
 ]
+
+// No command shares a stream with the worker, so losing one can't harm it or hold it up.
+claim never uses exec.Exec.spawn except [exec.start]
+claim before exec.start(_, options) {
+  options.input is :default and options.output is :discard and options.error is :pipe
+}
+
+// Nothing blocks on standard error once the options have been read. A lock only logs if it waits.
+claim never uses Log except [cli.report, io.lock]
 
 // Rents and retires build machines for the requests on standard input, which has a line such as
 // "build ID PROJECT [TARGET]" for each, or "urgent" in place of "build" for one that goes first.

@@ -49,3 +49,35 @@ wait $reader || true
 kill -INT $worker
 touch go
 expect_exit 1
+
+# However standard error is lost, and however much is logged, the run goes as it otherwise would.
+# With `unread`, this script holds the pipe open, and reads nothing.
+for LOG_LINES in 1 50000; do
+  export LOG_LINES
+  for loss in closed full gone unread; do
+    touch go
+    case $loss in
+      closed) "$PROGRAM" "$@" < requests > out 2>&- & ;;
+      full) "$PROGRAM" "$@" < requests > out 2> /dev/full & ;;
+      gone) exec 3<> pipe 4> pipe 3<&-; "$PROGRAM" "$@" < requests > out 2>&4 & ;;
+      unread) exec 4<> pipe; "$PROGRAM" "$@" < requests > out 2>&4 & ;;
+    esac
+    worker=$!
+    expect_exit 0
+    exec 4>&-
+    expect_report '"succeeded":1,.*"starts":1,"failed_starts":0,"lost":0,.*"cost":1.0000,'
+  done
+done
+
+# Nor does the worker's own last message wait for a reader. First its output is lost, and then its
+# provider is missing.
+exec 4<> pipe
+"$PROGRAM" "$@" < requests > /dev/full 2>&4 &
+worker=$!
+touch built building go
+expect_exit 1
+"$PROGRAM" --provider ./missing --state state --price 1 --cap 10 < requests > out 2>&4 &
+worker=$!
+touch built building go
+expect_exit 2
+exec 4>&-
