@@ -22,6 +22,7 @@ None.
     request were waiting. README.md's limits give a small gap near the cap.
 13. No ordinary request rents a machine, or begins a build, that's expected to spend the reserve.
 14. Once I've changed the cap, every new rental and build is judged by the new cap and reserve.
+15. Whatever becomes of the worker's output, builds finish and a drain releases every machine.
 
 ## Other rules
 - The cap is a total for one run of the worker, and a restart begins a new one. A separate limit on
@@ -135,5 +136,5 @@ None.
   digit. The default target is `default`. Blank lines, and those that begin with #, are skipped.
 - A line that's invalid, over 4,096 bytes, or repeats the id of an unfinished request gets an
   `invalid_line` event and no other answer. Its ending and a byte-order mark are no part of a line.
-- If the output is closed, the worker drains. If it's only unread, the events wait in memory.
+- If standard output is closed, the worker drains. If it's only unread, the events wait in memory.
 - Time that the worker's own computer spends asleep isn't counted, so run it on one that stays awake.

@@ -17,6 +17,7 @@ import ./planner { Policy }
 import ./pool { Pool }
 import ./provider
 import ./records { Records }
+import ./relay { Relay }
 import ./worker
 
 // The rules about records are stated on these two functions, so nothing may go around them.
@@ -35,12 +36,14 @@ claim never uses provider.Provider.interrupt except [
 
 // No command shares a stream with the worker, so losing one can't harm it or hold it up.
 claim never uses exec.Exec.spawn except [exec.start]
+
 claim before exec.start(_, options) {
   options.input is :default and options.output is :discard and options.error is :pipe
 }
 
-// Nothing blocks on standard error once the options have been read. A lock only logs if it waits.
-claim never uses Log except [cli.report, io.lock]
+// Once the options have been read, nothing blocks on standard error until the end. A lock only
+// logs if it waits.
+claim never uses Log except [cli.report, io.lock, relay.write_at_end]
 
 // Rents and retires build machines for the requests on standard input, which has a line such as
 // "build ID PROJECT [TARGET]" for each, or "urgent" in place of "build" for one that goes first.
@@ -111,14 +114,14 @@ fn serve(options: Options) -> u8 {
   folder = options.state.path()
   io.make_folders(folder)
   _lock = io.lock("{folder}/lock", 0s) catch io.Error { reason: :busy, .. } {
-    return io.report(2, "buildpool: another worker is using {folder.display()}")
+    return relay.report(2, "buildpool: another worker is using {folder.display()}")
   }
 
   // No run uses another's names, so a provider can't mistake a new machine for an old one.
   name = "pool-{codec.hex(Random.bytes(5))}"
   settings = options.worker_settings()
   if provider.try_out(settings.provider, "{name}-0") is some(trouble) {
-    return io.report(2, "buildpool: the provider's check {system.unquoted_line(trouble)}")
+    return relay.report(2, "buildpool: the provider's check {system.unquoted_line(trouble)}")
   }
 
   leftovers = settings.records.list()
@@ -134,9 +137,9 @@ fn serve(options: Options) -> u8 {
     )
   }
 
-  if output_error is some(e) { return io.report(1, "buildpool: output was lost: {e}") }
+  if output_error is some(e) { return relay.report(1, "buildpool: output was lost: {e}") }
   if not has_read_all {
-    return io.report(1, "buildpool: the input couldn't be read to its end")
+    return relay.report(1, "buildpool: the input couldn't be read to its end")
   }
 
   0
@@ -144,5 +147,16 @@ fn serve(options: Options) -> u8 {
 
 fn main() -> u8 {
   options = cli.read<Options>("buildpool") catch e { return cli.report(e) }
-  serve(options) catch e { io.report(2, "buildpool: {e}") }
+  (code, _) = with Relay = relay.Backlog {} {
+    tasks.all(
+      () => {
+        served = serve(options) catch e { relay.report(2, "buildpool: {e}") }
+        Relay.close()
+        served
+      },
+      () => relay.write_all(),
+    )
+  }
+
+  code
 }

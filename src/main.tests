@@ -671,6 +671,20 @@ test "if the reader goes away, the pool drains" {
   })
 }
 
+test "what the provider's commands log is passed on, ahead of the worker's own last message" {
+  with_cloud(() => {
+    for verb in ["start", "release"] {
+      Exec.register("cloud", Script { steps: [:stderr("{verb}\n"), :sleep(1s)] }, [verb])
+    }
+
+    process = start_worker()
+    process.close_output()
+    process.type_text("build a moon\n")
+    expect process.wait_for_exit(1m) == 1
+    expect process.stderr().starts_with("start\nrelease\nbuildpool: output was lost")
+  })
+}
+
 test "--patience sets how much sooner a build has to end to be worth a rental" {
   // On a machine of its own, b would end 15 minutes sooner. The default is a sixth of a period.
   (options, starts) =

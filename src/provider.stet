@@ -3,8 +3,10 @@ import children
 import cli
 import exec { any_argument }
 import system
+import tasks
 import unix { FileInfo }
 import ./pool { BuildResult, Order, StartResult }
+import ./relay { Relay }
 
 // The exit code by which any command says that its machine doesn't exist.
 const no_such_machine = 75
@@ -32,6 +34,8 @@ pub type Provider {
   calls: children.Children<Call>,
   // The calls that are known not to have run, though their status won't say so.
   refused: Set<Call> = Set(),
+  // The calls that have ended, until `next` returns their answers.
+  ended: Deque<(Call, exec.RunResult)> = Deque(),
 }
 
 pub fn Provider.new(settings: Settings) -> Provider {
@@ -81,15 +85,10 @@ pub fn Provider.finish(edit self) { @calls.stop_all() }
 // Checks a machine that was never started, and returns what was wrong with the answer. A provider
 // that can't get this right would have its failed starts billed, and never confirm their release.
 pub fn try_out(settings: Settings, unused_name: Str) -> Text? {
-  call = Call { machine: unused_name, verb: :check }
-  result = exec.run(
-    settings.command(call, []),
-    start_options(),
-    timeout: settings.call_timeout,
-  ) catch e {
-    e.result
-  }
-
+  var provider = Provider.new(settings)
+  provider.check(unused_name)
+  provider.wait()
+  (_, result) = provider.ended.pop_front() else panic("nothing cancels this wait")
   match result.status {
     :exited(code) if code == no_such_machine => none
     :exited(code) =>
@@ -103,7 +102,9 @@ fn Provider.call(edit self, call: Call, details: [Text], timeout: Duration) -> B
   started = exec.start(@settings.command(call, details), start_options())
   is_running = started is :started(_)
   if started is :failed(reason) and was_refused(reason) { @refused.add(call) }
-  if not @calls.add(call, started, timeout, exec.StopOptions { grace }) {
+
+  // A process that's out of reach, such as a shared ssh connection, may keep its pipe open.
+  if not @calls.add(call, started, timeout, exec.StopOptions { grace, read_after: 0s }) {
     panic("a machine never has two calls of one kind")
   }
 
@@ -128,7 +129,7 @@ fn start_options() -> exec.Start {
   exec.Start {
     // Standard output is kept for the events.
     output: :discard,
-    error: :inherit,
+    error: :pipe,
     // A command doesn't get the terminal's Ctrl-C, and nothing that it starts outlives it.
     group: :tree(0s),
     // The operator chose the program, and it may find its credentials in any variable.
@@ -136,17 +137,30 @@ fn start_options() -> exec.Start {
   }
 }
 
-// Waits until `next` has an answer. Canceling it loses nothing.
-pub fn Provider.wait(edit self) { @calls.wait() }
+// Waits until `next` has an answer, and meanwhile passes on what the commands log. Canceling it
+// loses nothing.
+pub fn Provider.wait(edit self) {
+  loop {
+    relay.wait_for_room()
+    @calls.wait()
+    while @calls.next() is some(news) {
+      match news {
+        :error(_, bytes) => Relay.add(bytes)
+        :exited(call, result) => @ended.push_back((call, result))
+        :output(_, _) | :writable(_) => {}
+      }
+    }
+
+    if not @ended.is_empty() or not tasks.yield_now() { return }
+  }
+}
 
 pub fn Provider.next(edit self) -> Reply? {
-  loop {
-    :exited(call, result) = try @calls.next() else continue
-    return Reply {
-      machine: call.machine,
-      answer: answer(call.verb, result.status, @refused.swap_remove(call)),
-      trouble: trouble(result.status).map(what => "{call.verb} {call.machine} {what}"),
-    }
+  (call, result) = try @ended.pop_front()
+  Reply {
+    machine: call.machine,
+    answer: answer(call.verb, result.status, @refused.swap_remove(call)),
+    trouble: trouble(result.status).map(what => "{call.verb} {call.machine} {what}"),
   }
 }
 

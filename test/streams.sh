@@ -15,7 +15,7 @@ log() { seq -f "$1 %.0f" "${LOG_LINES:-1}" >&2; }
 log "$1"
 case $1 in
   start) mkdir "cloud/$2" ;;
-  build) touch building; until [ -e go ]; do sleep 0.1; done ;;
+  build) echo $$ > building; until [ -e go ]; do sleep 0.1; done ;;
   check) test -e "cloud/$2" || exit 75 ;;
   release) rm -rf "cloud/$2" ;;
 esac
@@ -43,12 +43,21 @@ tee log < pipe > /dev/null &
 reader=$!
 "$PROGRAM" "$@" < requests > pipe 2>&1 &
 worker=$!
-wait_for test -e building
+wait_for test -s building
 kill $reader
 wait $reader || true
 kill -INT $worker
 touch go
 expect_exit 1
+
+# A command's end is noticed though another process still holds its standard error.
+"$PROGRAM" "$@" < requests > out 2> log &
+worker=$!
+wait_for test -s building
+exec 4> "/proc/$(cat building)/fd/2"
+touch go
+expect_exit 0
+exec 4>&-
 
 # However standard error is lost, and however much is logged, the run goes as it otherwise would.
 # With `unread`, this script holds the pipe open, and reads nothing.
@@ -81,3 +90,21 @@ worker=$!
 touch built building go
 expect_exit 2
 exec 4>&-
+
+# A reader that keeps up gets all of it, though that's more than the worker holds back.
+export LOG_LINES=1000000
+for verb in check start start build build release release; do
+  seq -f "$verb %.0f" $LOG_LINES
+done > expected
+touch go
+"$PROGRAM" "$@" --check-every 1h < requests > out 2> log
+cmp log expected
+"$PROGRAM" "$@" --check-every 1h < requests 2>&1 > out | gzip | gunzip > log
+cmp log expected
+
+# One that comes late misses nothing. After 2>&1, no event lands in a line that was written whole.
+sed -i 's/^log() .*/log() { for n in $(seq 20000); do echo "$1 $n" >\&2; done; }/' provider
+rm built
+"$PROGRAM" "$@" --check-every 1h < requests 2>&1 | { wait_for test -e built; cat > log; }
+test "$(grep -Ecx '(check|start|build|release) [0-9]+' log)" = 140000
+test "$(grep -cx '{"event":.*}' log)" = 9
