@@ -992,3 +992,33 @@ test "a lower cap stops no build, and then releases its machine within that peri
     expect fields(process.stdout(), "released", "periods") == "2"
   })
 }
+
+test "builds that each fail after a whole period don't take the bill on past the cap" {
+  (cap, line) = each((1, ""), (100, "cap 0\n"))
+  with_cloud(() => {
+    Exec.register("cloud", taking(1h, code: 1), ["build"])
+    process = start_worker("--provider cloud --state state --price 1 --cap {cap} --max-machines 1")
+    process.type_text(asking("build", "abcdefghij"))
+    wait(20m)
+    process.type_text(line)
+    process.close_input()
+    expect process.wait_for_exit(11h) == 0
+    expect fields(process.stdout(), "report", "cost") == "2.0000"
+    expect fields(process.stdout(), "finished", "outcome") == "failed{" over_cap".repeat(9)}"
+  })
+}
+
+test "builds that overrun keep their machine until the spending is past the cap" {
+  (cap, code, built) = each((2, 1, "a"), (6, 0, "a b c"))
+  with_cloud(() => {
+    Exec.register("cloud", taking(0s), ["start"])
+    Exec.register("cloud", taking(2100ms, code: code), ["build"])
+    Exec.register("cloud", taking(0s), ["release"])
+    options = "--provider cloud --state state --price 2 --cap {cap} --period 2s --startup 100ms"
+      + " --warm-build 200ms --cold-build 500ms --max-machines 1"
+    input = "build a moon ta\nbuild b moon tb\nbuild c moon tc\nbuild d moon td\n"
+    result = run_command(options, input: input)
+    expect result.exit_code == 0 and machines_given("start").size == 1
+    expect fields(result.stdout, "building", "request") == built
+  })
+}
