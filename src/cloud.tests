@@ -38,6 +38,7 @@ data Rental {
   to: Moment? = none,
   built: List<Text> = [],      // the project of each build that succeeded, oldest first
   idle_since: Moment? = none,  // none unless it could take a build
+  late_overruns: Int = 0,      // its builds that ended in an unreserved period, past the cap
 }
 
 // `due` is the answer that its builds have earned, if any.
@@ -389,6 +390,13 @@ fn Cloud.finish(edit self, task: Running) {
 }
 
 fn Cloud.end_build(edit self, machine: Str, request: Request, exit_code: Int) {
+  rental = @rentals[machine]
+  reserved = @periods_until(rental, @pool.fleet.machines[machine].reserved_until)
+  if @periods_until(rental, @now) > reserved and not @is_within_cap() {
+    @rentals[machine].late_overruns += 1
+    expect @rentals[machine].late_overruns == 1
+  }
+
   @rentals[machine].idle_since = @now
   @unanswered[request.id].due = if exit_code == 0 { :succeeded } else { :failed }
   @pool.build_ended(machine, :exited(exit_code), @now)

@@ -56,6 +56,14 @@ pub type Fleet {
     every id: Text { @builds_of(id) == (old self).builds_of(id) }
   }
 
+  // A machine that has been retired is never put back to work.
+  claim every method {
+    every name, machine in old @machines {
+      machine.state is not :retired(_) | :releasing
+        or @machines.get(name)?.state is none | some(:retired(_) | :releasing)
+    }
+  }
+
   // A machine stays on the bill from the time that it was rented, unless it was never made.
   claim every method except [mark_released, cancel_rental] {
     @leases == old @leases and every name, machine in old @machines {

@@ -282,6 +282,18 @@ pub fn Pool.build_ended(edit self, machine: Str, ending: BuildResult, now: Momen
       and (@stage is :draining or @journal.unanswered == old @journal.unanswered)
   }
 
+  // A machine whose build ran into a period that wasn't reserved is due for release at once, if
+  // this run's spending is past the cap. After any other build that exited, its time is still used.
+  spec before = old @fleet
+  spec held = before.machines[machine]
+  spec has_overrun = before.terms.periods(held.rented_at, now)
+    > before.terms.periods(held.rented_at, held.reserved_until)
+  spec spent = (before.periods_begun(now) - before.earlier_periods) * before.terms.price.units
+  claim if ending is not :not_run {
+    is_kept = ending is :exited(_) and not (has_overrun and spent > before.terms.cap.units)
+    @fleet.machines.get(machine)?.state == if is_kept { :idle(now) } else { :retired(now) }
+  }
+
   match ending {
     :exited(exit_code) => @finish(machine, exit_code, now)
     :interrupted => @requeue(machine, now)

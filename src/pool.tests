@@ -1305,3 +1305,44 @@ test "a cap line that repeats the cap, or leaves plenty, changes no decision" (
   changed.change_cap(dollars(new_cap), none)
   expect finish_day(changed, afternoon, false).orders == finish_day(world, afternoon, false).orders
 }
+
+// The model also checks that no machine overruns twice once the spending is past the cap.
+test "however long the queue, builds that overrun only pass the cap by one try on each machine" (
+  seed: u32,
+) {
+  var rng = random.new(seed)
+  settings = with_reserve(draw_settings(edit rng), rng.below(10))
+
+  // With no fates, the model would expect each build to take as long as was estimated.
+  var world = Cloud.new(settings, [:on_time])
+  if rng.below(2) == 0 { world.leave_over(1m * (1 + rng.below(600))) }
+
+  // Each has its own target, so no estimate learns from the one before.
+  longest = 1m * (20 + rng.below(100))
+  for number in 0..40 {
+    kind = Kind { project: "moon", target: "t{number}" }
+    time = longest - 1m * rng.below(20)
+    world.build_times[kind] = estimates.BuildTimes { warm: time, cold: time }
+    world.submit("r{number}", kind, if rng.below(4) == 0 { :urgent } else { :ordinary })
+  }
+
+  // A machine may need the periods that were reserved for it, and then one more build's.
+  time_left = 19m + longest + settings.policy.release_time * 2
+  allowance =
+    settings.limits.max_machines * (time_left.ms().ceil_div(settings.terms.period.ms()) + 1)
+  spent = finish_day(world, [], false).periods_in_run()
+  expect settings.terms.price * (spent - allowance) <= settings.terms.cap
+}
+
+test "a build that overruns only loses its machine if this run's spending is past the whole cap" {
+  (cap, reserve, expected) =
+    each((4, 0, "build b on m-1"), (4, 2, "build b on m-1"), (3, 0, "release m-1"))
+  terms = Terms { ..usual.terms, cap: dollars(cap), reserve: dollars(reserve) }
+  var pool = building(Settings { ..one_machine, terms })
+  pool.adopt("old", at(-270m), at(4m))
+  expect pool.orders(4m) == "release old"
+  pool.release_ended("old", true, at(5m))
+  expect pool.submit("b", Kind { project: "moon", target: "server" }, at(5m))
+  pool.build_ended("m-1", :exited(each(0, 1)), at(61m))
+  expect pool.orders(61m) == expected
+}
