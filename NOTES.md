@@ -23,6 +23,7 @@ None.
 13. No ordinary request rents a machine, or begins a build, that's expected to spend the reserve.
 14. Once I've changed the cap, every new rental and build is judged by the new cap and reserve.
 15. Whatever becomes of the worker's output, builds finish and a drain releases every machine.
+16. Once spending is past the cap, no machine has two builds overrun their reserved periods.
 
 ## Other rules
 - The cap is a total for one run of the worker, and a restart begins a new one. A separate limit on
@@ -31,6 +32,9 @@ None.
   doesn't cover. The work is left to finish, unless it's a start and the cap has been lowered. The
   period is reported, and nothing more is bought. Once such a period is expected, its money isn't
   spent on anything else.
+- When a build ends in a period that wasn't reserved for it, and this run's spending is then past the
+  cap, its machine is released at once, however the build went. Other paid time may still be used. The
+  reserve plays no part in this. By rule 11, a build whose command couldn't be run keeps its machine.
 - A `cap` line lasts for this run, and what the run has spent counts toward it, even if that's more.
   It writes `cap_changed` even if nothing differs, and even in a drain. A bad line changes nothing.
   The waiting requests are planned again once the lines that came with it have been read. One that was

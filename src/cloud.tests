@@ -55,6 +55,8 @@ pub type Cloud {
   // How long some kinds really take, whatever the guesses and the target.
   pub build_times: Map<Kind, BuildTimes> = Map(),
   pub orders: List<Text> = [],  // each with its time
+  // How many orders had been given when a build first overran with the spending past the cap.
+  pub orders_by_overrun: Int? = none,
   pub finished_at: Map<Text, Moment> = Map(),
   running: List<Running> = [],
   rentals: Map<Text, Rental> = Map(),
@@ -395,6 +397,7 @@ fn Cloud.end_build(edit self, machine: Str, request: Request, exit_code: Int) {
   if @periods_until(rental, @now) > reserved and not @is_within_cap() {
     @rentals[machine].late_overruns += 1
     expect @rentals[machine].late_overruns == 1
+    @orders_by_overrun = @orders_by_overrun else @orders.size
   }
 
   @rentals[machine].idle_since = @now

@@ -162,6 +162,20 @@ pub fn Fleet.can_afford(self, more_periods: Int, group: Group, now: Moment) -> B
   more_periods <= 0 or @periods_committed(now) + more_periods <= @max_periods(group)
 }
 
+// Whether a machine is in a period that wasn't reserved for it, with this run's spending past the
+// whole cap.
+pub fn Fleet.has_overrun_cap(self, name: Str, now: Moment) -> Bool {
+  require @machines.has(name)
+  spec held = @machines[name]
+  claim result
+    == (@terms.periods(held.rented_at, now) > @terms.periods(held.rented_at, held.reserved_until)
+      and not @is_within_cap(@periods_begun(now), :urgent))
+
+  machine = @machines[name]
+  reserved = @terms.periods(machine.rented_at, machine.reserved_until)
+  @terms.periods(machine.rented_at, now) > reserved and @periods_begun(now) > @max_periods(:urgent)
+}
+
 // Adds a machine that's starting, and that's needed until `until`. Returns false if the cap or the
 // limit on machines has no room for it.
 pub fn Fleet.rent(

@@ -284,13 +284,8 @@ pub fn Pool.build_ended(edit self, machine: Str, ending: BuildResult, now: Momen
 
   // A machine whose build ran into a period that wasn't reserved is due for release at once, if
   // this run's spending is past the cap. After any other build that exited, its time is still used.
-  spec before = old @fleet
-  spec held = before.machines[machine]
-  spec has_overrun = before.terms.periods(held.rented_at, now)
-    > before.terms.periods(held.rented_at, held.reserved_until)
-  spec spent = (before.periods_begun(now) - before.earlier_periods) * before.terms.price.units
   claim if ending is not :not_run {
-    is_kept = ending is :exited(_) and not (has_overrun and spent > before.terms.cap.units)
+    is_kept = ending is :exited(_) and not (old @fleet).has_overrun_cap(machine, now)
     @fleet.machines.get(machine)?.state == if is_kept { :idle(now) } else { :retired(now) }
   }
 
@@ -307,7 +302,10 @@ pub fn Pool.build_ended(edit self, machine: Str, ending: BuildResult, now: Momen
 }
 
 fn Pool.finish(edit self, machine: Str, exit_code: Int, now: Moment) {
+  // Past the cap, the period that one build ran into mustn't be paid time for the next to overrun.
+  is_spent = @fleet.has_overrun_cap(machine, now)
   build = @fleet.end_build(machine, exit_code == 0, now, @policy.release_time)
+  if is_spent { @fleet.retire(machine, now) }
 
   // A build that fails usually stops early, so it says little about the next one.
   took = now - build.began_at

@@ -952,8 +952,15 @@ test "a day with no urgent request goes as it would under the cap less the reser
 ) {
   settings = small_pool(cap, max_machines, 2, is_hourly)
   ordinary = all_in(:ordinary, day)
-  expect run_day(with_reserve(settings, reserve), ordinary, fates, false).orders
-    == run_day(settings, ordinary, fates, false).orders
+  reserving = run_day(with_reserve(settings, reserve), ordinary, fates, false)
+  plain = run_day(settings, ordinary, fates, false)
+
+  // They part if a build overruns the smaller cap, since the reserve plays no part in that rule.
+  if plain.orders_by_overrun is some(count) {
+    expect reserving.orders.first_items(count) == plain.orders[..count]
+  } else {
+    expect reserving.orders == plain.orders
+  }
 }
 
 test "a day of urgent requests goes as ordinary ones would with no patience and no reserve" (
