@@ -1022,3 +1022,35 @@ test "builds that overrun keep their machine until the spending is past the cap"
     expect fields(result.stdout, "building", "request") == built
   })
 }
+
+// Three machines are ready. At 11 minutes, b and c have been built, and a has 2 to go on machine 1.
+fn start_three_machines(last_code: Int) -> HostProcess {
+  Exec.register_once("cloud", taking(10m, code: last_code), ["build", "a"])
+  for id in ["b", "c"] { Exec.register("cloud", taking(5m), ["build", id]) }
+  process = start_worker("{usual} --patience 0s --warm-build 15m --check-every 9h")
+  process.type_text(asking("build", "abc"))
+  wait(11m)
+  expect calls().ends_with("build 1 a moon default, build 2 b moon default, build 3 c moon default")
+  process
+}
+
+test "a request isn't answered lost because its machine vanished along with two idle ones" {
+  with_cloud(() => {
+    process = start_three_machines(last_code: 75)
+    for machine in machines_given("start") {
+      for verb in ["check", "build"] {
+        Exec.register("cloud", taking(1s, code: 75), [verb, machine])
+      }
+    }
+
+    process.close_input()
+    expect process.wait_for_exit(20m) == 0
+    output = process.stdout()
+    expect fields(output, "finished", "outcome") == "succeeded succeeded succeeded"
+    expect fields(output, "building", "request") == "a b c a a a"
+    expect fields(output, "requeued", "request") == "a a a"
+    expect fields(output, "report", "machines")
+      == "\{starts:4,failed_starts:0,lost:3,left_over:0,released:4}"
+    expect calls().count(" a moon") == 2 and calls().contains("build 4 a moon")
+  })
+}
