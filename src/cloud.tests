@@ -39,10 +39,18 @@ data Rental {
   built: List<Text> = [],      // the project of each build that succeeded, oldest first
   idle_since: Moment? = none,  // none unless it could take a build
   late_overruns: Int = 0,      // its builds that ended in an unreserved period, past the cap
+  is_ready: Bool = false,
+  outage: Int? = none,  // the one in which it vanished
 }
 
 // `due` is the answer that its builds have earned, if any.
-data Job { queued_at: Moment, group: Group, losses: Int = 0, due: Outcome? = none }
+data Job {
+  queued_at: Moment,
+  group: Group,
+  losses: Int = 0,
+  outages: Set<Int> = Set(),  // those that have cost it a try
+  due: Outcome? = none,
+}
 
 pub type Cloud {
   settings: Settings,
@@ -61,6 +69,7 @@ pub type Cloud {
   running: List<Running> = [],
   rentals: Map<Text, Rental> = Map(),
   unanswered: Map<Text, Job> = Map(),
+  outages: Int = 0,
   is_draining: Bool = false,
   is_cap_lowered: Bool = false,
   // The pause after a build that wasn't run.
@@ -190,6 +199,18 @@ fn Cloud.lose_idle_machine(edit self) {
   @pool.machine_lost(machine, @now)
 }
 
+// Every machine that's ready vanishes. The pool only hears of it as their builds end.
+pub fn Cloud.have_outage(edit self) {
+  @outages += 1
+  for _, edit rental in @rentals {
+    if rental.is_ready and rental.outage is none { rental.outage = @outages }
+  }
+
+  for edit task in @running {
+    if task.order.action is :build(_) { task.fate = :vanishes_after(0) }
+  }
+}
+
 // For a request that a test has taken out of the pool's queue.
 pub fn Cloud.expect_canceled(edit self, id: Str) { @unanswered[id].due = :canceled }
 
@@ -283,7 +304,8 @@ fn Cloud.begin(edit self, order: Order) {
     :release => @begin_release(order.machine)
   }
 
-  fate = @fates.get(@orders.size) else Fate.on_time
+  is_gone = @rentals[order.machine].outage is not none and order.action is not :release
+  fate = if is_gone { Fate.vanishes_after(0) } else { @fates.get(@orders.size) else Fate.on_time }
   what = if order.action is :build(request) { copy request.id } else { "{order.action}" }
   @orders.push("{@now} {order.machine} {what}")
   time = match fate {
@@ -354,6 +376,7 @@ fn Cloud.finish(edit self, task: Running) {
   match (task.order.action, task.fate) {
     (:start, :on_time | :takes(_)) => {
       @rentals[machine].idle_since = @now
+      @rentals[machine].is_ready = true
       @pool.start_ended(machine, :ready, @now)
     }
     (:start, :fails_after(_)) => @pool.start_ended(machine, :failed, @now)
@@ -370,6 +393,9 @@ fn Cloud.finish(edit self, task: Running) {
       edit job = @unanswered[request.id]
       job.queued_at = @now
       job.losses += 1
+
+      // One outage never costs a request two tries.
+      if @rentals[machine].outage is some(outage) { expect job.outages.add(outage) }
       if job.losses == 3 and not @is_draining { job.due = :lost }
       @pool.build_ended(machine, :interrupted, @now)
     }

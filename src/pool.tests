@@ -1353,3 +1353,19 @@ test "a build that overruns only loses its machine if this run's spending is pas
   pool.build_ended("m-1", :exited(each(0, 1)), at(61m))
   expect pool.orders(61m) == expected
 }
+
+// The model checks that, and that a request is only answered `lost` after three tries.
+test "however many machines vanish together, it costs a request one try at most" (
+  seed: u32,
+  fates: List<Fate>,
+) {
+  var rng = random.new(seed)
+  var world = Cloud.new(draw_settings(edit rng), [Fate.on_time] + fates)
+  for _ in 0..=rng.below(4) {
+    change_cap_in_surge(edit world, edit rng)
+    world.have_outage()
+  }
+
+  world.run_until(world.now + 1m * rng.below(30))
+  _ = finish_day(world, [], rng.below(4) == 0)
+}
