@@ -1,7 +1,9 @@
 # Notes
 
 ## Open questions
-None.
+1. **Is a build judged against the cap again after its machine's check?** Here it isn't, since any
+   answer but 75 has to let it run. It has begun when its `building` event is written, so a slow check
+   is an overrun like any other, and a drain, a pause or a new cap that comes meanwhile doesn't stop it.
 
 ## Rules that must always hold
 1. My build is never cut short to save money.
@@ -111,6 +113,10 @@ None.
   counts as work in hand, since the machine that it will rent may have paid time to spare.
 - A request whose machine is lost goes to the front of its group, and is answered `lost` the third
   time. A build that's killed by a signal counts as a lost machine.
+- Before a request that has lost a machine is built on one that was ready before its latest loss, that
+  machine is checked afresh. If it's gone, it's reported lost and released, and the build isn't run. That
+  try has its `building` and `requeued` events, but isn't a loss for the request, and doesn't count
+  toward the three. Any other answer lets the build run. The check's time isn't part of the build's.
 - A build whose command can't be run keeps its machine, with its assets. Its request goes back to
   the front of its group with a warning and a `requeued` event, or is `canceled` in a drain. Those
   that fail together keep their order. Each try has its `building` event, and is in the report's

@@ -31,7 +31,8 @@ pub type Burst = Int where 1 <= it <= 8
 // quick target.
 pub type Fate = on_time | takes(Minutes) | fails_after(Minutes) | vanishes_after(Minutes) | not_run
 
-data Running { order: Order, ends_at: Moment, fate: Fate }
+// A build is running from when its machine's vet begins.
+data Running { order: Order, ends_at: Moment, fate: Fate, is_vetting: Bool = false }
 
 data Rental {
   from: Moment,
@@ -39,7 +40,7 @@ data Rental {
   built: List<Text> = [],      // the project of each build that succeeded, oldest first
   idle_since: Moment? = none,  // none unless it could take a build
   late_overruns: Int = 0,      // its builds that ended in an unreserved period, past the cap
-  is_ready: Bool = false,
+  ready_at: Moment? = none,
   outage: Int? = none,  // the one in which it vanished
 }
 
@@ -48,6 +49,7 @@ data Job {
   queued_at: Moment,
   group: Group,
   losses: Int = 0,
+  lost_at: Moment? = none,
   outages: Set<Int> = Set(),  // those that have cost it a try
   due: Outcome? = none,
 }
@@ -147,7 +149,7 @@ fn Cloud.is_ordinary_purchase(self, order: Order, time: Duration) -> Bool {
       @unanswered[request.id].group is :ordinary
         and @periods_until(rental, released_at + time) > @periods_until(rental, released_at)
     }
-    :release => false
+    :vet | :release => false
   }
 }
 
@@ -203,7 +205,7 @@ fn Cloud.lose_idle_machine(edit self) {
 pub fn Cloud.have_outage(edit self) {
   @outages += 1
   for _, edit rental in @rentals {
-    if rental.is_ready and rental.outage is none { rental.outage = @outages }
+    if rental.ready_at is not none and rental.outage is none { rental.outage = @outages }
   }
 
   for edit task in @running {
@@ -298,12 +300,23 @@ fn Cloud.begin(edit self, order: Order) {
   // So a machine is never released during its start or a build, or given two builds.
   expect not @running.any(task => task.order.machine == order.machine)
   expect order.action is :release or @now >= @paused_until
-  usual_time = match order.action {
-    :start => @begin_start(order.machine)
-    :build(request) => @begin_build(order.machine, request)
-    :release => @begin_release(order.machine)
+  machine = order.machine
+  match order.action {
+    :start => @launch(order, @begin_start(machine))
+    :vet => {
+      :busy(build) = copy @pool.fleet.machines[machine].state else panic("it has no build")
+      @begin_build(machine, build.request, is_vetted: true)
+      @launch(Order { machine, action: :build(build.request) }, 0s, is_vetting: true)
+    }
+    :build(request) => {
+      @begin_build(machine, request, is_vetted: false)
+      @launch(order, @build_time(machine, request))
+    }
+    :release => @launch(order, @begin_release(machine))
   }
+}
 
+fn Cloud.launch(edit self, order: Order, usual_time: Duration, is_vetting: Bool = false) {
   is_gone = @rentals[order.machine].outage is not none and order.action is not :release
   fate = if is_gone { Fate.vanishes_after(0) } else { @fates.get(@orders.size) else Fate.on_time }
   what = if order.action is :build(request) { copy request.id } else { "{order.action}" }
@@ -314,12 +327,13 @@ fn Cloud.begin(edit self, order: Order) {
     :takes(minutes) | :fails_after(minutes) | :vanishes_after(minutes) => 1m * minutes
   }
 
-  if order.action is :build(_) and fate is not :not_run {
+  if order.action is :build(_) and fate is not :not_run and not is_vetting {
     @next_pause = 1s
+    @paused_until = @now
     @pool.build_launched()
   }
 
-  @running.push(Running { order, ends_at: @now + time, fate })
+  @running.push(Running { order, ends_at: @now + time, fate, is_vetting })
   if @fates.is_empty() and @is_ordinary_purchase(order, time) { expect @leaves_reserve() }
 
   // However the cap has changed, a build only goes past it in time that's paid for.
@@ -330,7 +344,7 @@ fn Cloud.begin(edit self, order: Order) {
   }
 }
 
-// This and the next two check an order, and return how long it usually takes.
+// This and `begin_release` check an order, and return how long it usually takes.
 fn Cloud.begin_start(edit self, machine: Str) -> Duration {
   expect not @rentals.has(machine) and not @is_draining
   @rentals[machine] = Rental { from: @now }
@@ -345,11 +359,16 @@ fn Cloud.begin_start(edit self, machine: Str) -> Duration {
   @settings.guesses.startup
 }
 
-fn Cloud.begin_build(edit self, machine: Str, request: Request) -> Duration {
+fn Cloud.begin_build(edit self, machine: Str, request: Request, is_vetted: Bool) {
   expect @rentals[machine].idle_since.take() is not none and not @is_draining
   expect @unanswered[request.id].due is none and not @is_building(request.id)
   expect request.group() == @unanswered[request.id].group
 
+  ready_at = @rentals[machine].ready_at else panic("it hasn't started")
+  expect is_vetted == (@unanswered[request.id].lost_at is some(lost_at) and ready_at <= lost_at)
+}
+
+fn Cloud.build_time(self, machine: Str, request: Request) -> Duration {
   is_warm = @is_warm(machine, request.kind.project)
   if @build_times.get(request.kind) is some(times) {
     return if is_warm { times.warm } else { times.cold }
@@ -376,13 +395,23 @@ fn Cloud.finish(edit self, task: Running) {
   match (task.order.action, task.fate) {
     (:start, :on_time | :takes(_)) => {
       @rentals[machine].idle_since = @now
-      @rentals[machine].is_ready = true
+      @rentals[machine].ready_at = @now
       @pool.start_ended(machine, :ready, @now)
     }
     (:start, :fails_after(_)) => @pool.start_ended(machine, :failed, @now)
     (:start, :vanishes_after(_) | :not_run) => {
       _ = @rentals.swap_remove(machine)
       @pool.start_ended(machine, :no_machine, @now)
+    }
+    (:vet, _) => panic("a vet runs as part of its build")
+    (:build(request), :vanishes_after(_)) if task.is_vetting => {
+      @unanswered[request.id].queued_at = @now
+      @pool.build_ended(machine, :called_off, @now)
+    }
+    (:build(request), _) if task.is_vetting => {
+      order = @pool.clear_build(machine, @now)
+      expect order.machine == machine and order.action is :build(same) and same.id == request.id
+      @launch(order, @build_time(machine, request))
     }
     (:build(request), :on_time | :takes(_)) => {
       @rentals[machine].built.push(request.kind.project)
@@ -393,6 +422,7 @@ fn Cloud.finish(edit self, task: Running) {
       edit job = @unanswered[request.id]
       job.queued_at = @now
       job.losses += 1
+      job.lost_at = @now
 
       // One outage never costs a request two tries.
       if @rentals[machine].outage is some(outage) { expect job.outages.add(outage) }

@@ -24,6 +24,12 @@ pub data Machine {
   // The kind of request that justified it, until a build has run on it.
   rented_for: Kind? = none,
   rented_by: Group = :ordinary,  // that request's group
+  ready_at: Moment? = none,
+}
+
+// Whether it was ready when a request last lost a machine, and so may have vanished with that one.
+pub fn Machine.is_in_doubt(self, request: Request) -> Bool {
+  @ready_at is some(ready_at) and request.lost_at is some(lost_at) and ready_at <= lost_at
 }
 
 // The time that a released machine was held.
@@ -50,7 +56,7 @@ pub type Fleet {
   }
 
   // Nothing but the end of its build takes a busy machine from that build.
-  claim every method except [end_build, rush] { keeps_busy(old self, self) }
+  claim every method except [end_build, rush, restart_build] { keeps_busy(old self, self) }
 
   claim every method except [assign, end_build] {
     every id: Text { @builds_of(id) == (old self).builds_of(id) }
@@ -97,6 +103,17 @@ pub spec fn only_changes(name: Str, before: Fleet, after: Fleet) -> Bool {
   every other: Text {
     other == name or after.machines.get(other) == before.machines.get(other)
   }
+}
+
+// Nothing has changed but when this machine's build began.
+pub spec fn only_restarts(name: Str, before: Fleet, after: Fleet) -> Bool {
+  was = before.machines.get(name) else return false
+  held = after.machines.get(name) else return false
+  only_changes(name, before, after)
+    and held == Machine { ..was, state: held.state }
+    and was.state is :busy(build)
+    and held.state is :busy(kept)
+    and kept == Build { ..build, began_at: kept.began_at }
 }
 
 // How many machines are building a request with this id.
@@ -255,6 +272,7 @@ pub fn Fleet.mark_ready(edit self, name: Str, now: Moment, release_time: Duratio
   require @machines.get(name)?.state is some(:starting)
 
   @machines[name].become_idle(now, release_time)
+  @machines[name].ready_at = now
 }
 
 pub fn Fleet.mark_stopping(edit self, name: Str) {
@@ -329,6 +347,16 @@ pub fn Fleet.rush(edit self, id: Str, now: Moment) -> Bool {
   }
 
   false
+}
+
+// Times a machine's build from now, and returns its request.
+pub fn Fleet.restart_build(edit self, name: Str, now: Moment) -> Request {
+  require @machines.get(name)?.state is some(:busy(_))
+  claim only_restarts(name, old self, self)
+
+  :busy(build) = copy @machines[name].state else panic("only a busy machine has a build")
+  @machines[name].state = :busy(Build { ..build, began_at: now })
+  build.request
 }
 
 // Makes a busy machine idle. A build that failed may not have fetched its assets, so they're only

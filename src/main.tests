@@ -1023,11 +1023,11 @@ test "builds that overrun keep their machine until the spending is past the cap"
   })
 }
 
-// Three machines are ready. At 11 minutes, b and c have been built, and a has 2 to go on machine 1.
-fn start_three_machines(last_code: Int) -> HostProcess {
-  Exec.register_once("cloud", taking(10m, code: last_code), ["build", "a"])
+// Runs for 11 minutes. Machines 2 and 3 are then idle, and a will lose machine 1 in 2 more.
+fn start_three_machines(check_every: Str = "9h") -> HostProcess {
+  Exec.register_once("cloud", taking(10m, code: 75), ["build", "a"])
   for id in ["b", "c"] { Exec.register("cloud", taking(5m), ["build", id]) }
-  process = start_worker("{usual} --patience 0s --warm-build 15m --check-every 9h")
+  process = start_worker("{usual} --patience 0s --warm-build 15m --check-every {check_every}")
   process.type_text(asking("build", "abc"))
   wait(11m)
   expect calls().ends_with("build 1 a moon default, build 2 b moon default, build 3 c moon default")
@@ -1036,7 +1036,7 @@ fn start_three_machines(last_code: Int) -> HostProcess {
 
 test "a request isn't answered lost because its machine vanished along with two idle ones" {
   with_cloud(() => {
-    process = start_three_machines(last_code: 75)
+    process = start_three_machines()
     for machine in machines_given("start") {
       for verb in ["check", "build"] {
         Exec.register("cloud", taking(1s, code: 75), [verb, machine])
@@ -1052,5 +1052,65 @@ test "a request isn't answered lost because its machine vanished along with two 
     expect fields(output, "report", "machines")
       == "\{starts:4,failed_starts:0,lost:3,left_over:0,released:4}"
     expect calls().count(" a moon") == 2 and calls().contains("build 4 a moon")
+  })
+}
+
+test "a request that kills each machine is still run three times, and only older ones are checked" {
+  with_cloud(() => {
+    process = start_three_machines()
+    Exec.register("cloud", taking(1m, code: 75), ["build", "a"])
+    Exec.register("cloud", taking(1s, code: 75), ["check", machines_given("start").keys()[1]])
+    process.close_input()
+    expect process.wait_for_exit(20m) == 0
+    expect fields(process.stdout(), "finished", "outcome") == "succeeded succeeded lost"
+    expect calls().count(" a moon") == 3 and calls().contains("build 4 a moon")
+    expect machines_given("check").keys()[1..] == machines_given("start").keys()[1..3]
+  })
+}
+
+test "any other answer to that check lets the build run, even in a drain, and isn't in its time" {
+  check = each(taking(1m), taking(1m, code: 1), taking(99h), Script { runnable: false })
+  line = each("", "drain\n")
+  with_cloud(() => {
+    process = start_three_machines()
+    Exec.register("cloud", check, ["check"])
+    wait(150s)
+    process.type_text(line)
+    process.close_input()
+    expect process.wait_for_exit(20m) == 0 and calls().contains("build 2 a moon")
+    expect fields(process.stdout(), "finished", "outcome") == "succeeded succeeded succeeded"
+    expect fields(process.stdout(), "finished", "took").cut_last(' ').1?.starts_with("60") == true
+  })
+}
+
+test "a second signal during that check cancels the request, and its build isn't run" {
+  with_cloud(() => {
+    process = start_three_machines()
+    Exec.register("cloud", taking(99h), ["check"])
+    wait(150s)
+    for _ in 0..2 {
+      process.signal(:int)
+      wait(1s)
+    }
+
+    expect process.wait_for_exit(20s) == 0 and calls().count(" a moon") == 1
+    expect fields(process.stdout(), "finished", "outcome") == "succeeded succeeded canceled"
+    expect fields(process.stdout(), "report", "machines").contains("lost:1,")
+  })
+}
+
+test "a routine check that began before the loss doesn't clear a machine, but can condemn it" {
+  // The routine checks begin at 12.5 minutes and end at 13.5, and the build is lost at 13.
+  (routine, fresh) = each((taking(1m), taking(1m, code: 75)), (taking(1m, code: 75), taking(99h)))
+  with_cloud(() => {
+    process = start_three_machines(check_every: "750s")
+    second = machines_given("start").keys()[1]
+    Exec.register_once("cloud", routine, ["check", second])
+    wait(105s)
+    Exec.register("cloud", fresh, ["check", second])
+    process.close_input()
+    expect process.wait_for_exit(12m) == 0
+    expect not calls().contains("build 2 a") and calls().contains("build 3 a")
+    expect fields(process.stdout(), "report", "machines").contains("lost:2,")
   })
 }

@@ -19,16 +19,18 @@ const release_retry_delay = 5s
 
 pub data Settings { terms: Terms, limits: Limits, guesses: Guesses, policy: Policy }
 
-// Something for the provider to do to a machine.
+// Something for the provider to do to a machine. `vet` checks one that has been given a build,
+// which waits for the answer.
 pub data Order { machine: Text, action: Action }
-pub type Action = start | build(Request) | release
+pub type Action = start | vet | build(Request) | release
 
 // After `failed`, the machine may exist. After `no_machine`, it doesn't and isn't billed.
 pub type StartResult = ready | failed | no_machine
 
 // `interrupted` means that the machine was lost, or the link to it. `stopped` is the operator's
-// doing. After `not_run`, the command never reached the machine.
-pub type BuildResult = exited(Int) | interrupted | stopped | not_run
+// doing. After `not_run`, the command never reached the machine. After `called_off`, the machine
+// was found to be gone before the command was run.
+pub type BuildResult = exited(Int) | interrupted | stopped | not_run | called_off
 
 pub type Stage =
   | open
@@ -57,7 +59,9 @@ pub type Pool {
   }
 
   // Nothing but news of its build's end takes a machine from that build.
-  claim every pub method except [build_ended, rush] { fleet.keeps_busy(old @fleet, @fleet) }
+  claim every pub method except [build_ended, rush, clear_build] {
+    fleet.keeps_busy(old @fleet, @fleet)
+  }
 
   // The pool never lets go of a machine by itself.
   claim every method except [start_ended, release_ended] { holds_all(old @fleet, @fleet) }
@@ -268,6 +272,14 @@ pub fn Pool.start_ended(edit self, machine: Str, result: StartResult, now: Momen
   }
 }
 
+// Returns the order for a build whose machine has been vetted. The wait isn't part of its time.
+pub fn Pool.clear_build(edit self, machine: Str, now: Moment) -> Order {
+  require @fleet.machines.get(machine)?.state is some(:busy(_))
+  claim fleet.only_restarts(machine, old @fleet, @fleet) and result.action is :build(_)
+
+  Order { machine, action: :build(@fleet.restart_build(machine, now)) }
+}
+
 // A build's command is running, so the provider is there again.
 pub fn Pool.build_launched(edit self) { @build_backoff = Backoff {} }
 
@@ -291,7 +303,7 @@ pub fn Pool.build_ended(edit self, machine: Str, ending: BuildResult, now: Momen
 
   match ending {
     :exited(exit_code) => @finish(machine, exit_code, now)
-    :interrupted => @requeue(machine, now)
+    :interrupted | :called_off => @requeue(machine, now, has_run: ending is :interrupted)
     :not_run => @try_again(machine, now)
     :stopped => {
       build = @fleet.end_build(machine, false, now, @policy.release_time)
@@ -327,21 +339,24 @@ pub fn Pool.machine_lost(edit self, machine: Str, now: Moment) {
 
 // Gives up a machine that was lost during a build. Its request has had its turn already, so it goes
 // to the front of its group.
-fn Pool.requeue(edit self, machine: Str, now: Moment) {
-  request = @fleet.end_build(machine, false, now, @policy.release_time).request
+fn Pool.requeue(edit self, machine: Str, now: Moment, has_run: Bool) {
+  var request = @fleet.end_build(machine, false, now, @policy.release_time).request
   @fleet.retire(machine, now)
   @journal.announce(:machine_lost(About { machine }))
   if @stage is :draining {
     return @journal.answer(Finished { request: request.id, outcome: :canceled })
   }
 
-  machines_lost = request.machines_lost + 1
-  if machines_lost >= max_machines_lost {
-    return @journal.answer(Finished { request: request.id, outcome: :lost })
+  // A request can't have killed a machine that it never ran on.
+  if has_run {
+    request.machines_lost += 1
+    request.lost_at = now
+    if request.machines_lost >= max_machines_lost {
+      return @journal.answer(Finished { request: request.id, outcome: :lost })
+    }
   }
 
-  @waiting.of(request.group())
-    .insert(0, Request { ..request, queued_at: now, machines_lost, is_requeued: true })
+  @waiting.of(request.group()).insert(0, Request { ..request, queued_at: now, is_requeued: true })
   @journal.announce(:requeued(AboutRequest { request: request.id }))
 }
 
@@ -739,5 +754,6 @@ fn begin_build(
     group: request.group(),
   }))
 
-  Order { machine, action: :build(request) }
+  is_in_doubt = machines.machines[machine].is_in_doubt(request)
+  Order { machine, action: if is_in_doubt { :vet } else { :build(request) } }
 }

@@ -16,12 +16,21 @@ const grace = 10s
 
 pub data Settings { program: cli.Setting, start_timeout: Duration, call_timeout: Duration }
 
-type Verb = start | build | check | release
+// A vet is a check of its own, since one that's already running may have asked before the loss.
+table Verb | word: Str {
+  start    | "start"
+  vet      | "check"
+  build    | "build"
+  check    | "check"
+  release  | "release"
+}
+
 data Call { machine: Text, verb: Verb }
 
 // How a command for a machine ended.
 pub type Answer =
   | started(StartResult)
+  | cleared  // The build that was waiting for a vet may run.
   | built(BuildResult)
   | checked(is_gone: Bool)
   | released(Bool)
@@ -52,6 +61,7 @@ pub fn Provider.begin(edit self, order: Order) -> Bool {
   machine = order.machine
   match order.action {
     :start => @call(Call { machine, verb: :start }, [], @settings.start_timeout)
+    :vet => @call(Call { machine, verb: :vet }, [], @settings.call_timeout)
     :build(request) => {
       details = [request.id, request.kind.project, request.kind.target]
       @call(Call { machine, verb: :build }, details, forever)
@@ -69,6 +79,7 @@ pub fn Provider.check(edit self, machine: Str) {
 // Stops a machine's start or build, if it has one. Its answer still comes from `next`.
 pub fn Provider.interrupt(edit self, machine: Str) {
   @calls.stop(Call { machine, verb: :start })
+  @calls.stop(Call { machine, verb: :vet })
   @calls.stop(Call { machine, verb: :build })
 }
 
@@ -120,7 +131,7 @@ fn was_refused(reason: system.FsError) -> Bool {
 
 fn Settings.command(self, call: Call, details: [Text]) -> Command {
   program = @program.setting()
-  var arguments: List<Text> = [call.verb.name, call.machine]
+  var arguments: List<Text> = [call.verb.word, call.machine]
   arguments.extend(details)
   "{program} {any_argument(arguments)}"
 }
@@ -160,7 +171,7 @@ pub fn Provider.next(edit self) -> Reply? {
   Reply {
     machine: call.machine,
     answer: answer(call.verb, result.status, @refused.swap_remove(call)),
-    trouble: trouble(result.status).map(what => "{call.verb} {call.machine} {what}"),
+    trouble: trouble(result.status).map(what => "{call.verb.word} {call.machine} {what}"),
   }
 }
 
@@ -198,10 +209,16 @@ fn answer(verb: Verb, status: exec.ExitStatus, is_refused: Bool = false) -> Answ
     }
   }
 
+  // A build that's waiting for a vet runs, unless its machine is gone or it was interrupted.
+  claim if verb is :vet {
+    result == if status is :exited(75) | :canceled { :built(:called_off) } else { :cleared }
+  }
+
   is_gone = status == :exited(no_such_machine)
   match verb {
     :start if status is :exited(0) => :started(:ready)
     :start => :started(if is_gone or never_ran(status, is_refused) { :no_machine } else { :failed })
+    :vet => if is_gone or status is :canceled { :built(:called_off) } else { :cleared }
     :build if status is :exited(code) and not is_gone => :built(:exited(code))
     :build => :built(if never_ran(status, is_refused) { :not_run } else { :interrupted })
     :check => :checked(is_gone: is_gone)

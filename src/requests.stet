@@ -19,6 +19,7 @@ pub data Request {
   machines_lost: u8 = 0,  // Each build moves a whole queue of these up, so they're kept small.
   is_requeued: Bool = false,
   urgent_since: Moment? = none,
+  lost_at: Moment? = none,  // when it last lost a machine that counted
 }
 
 pub fn Request.group(self) -> Group {
