@@ -1114,3 +1114,34 @@ test "a routine check that began before the loss doesn't clear a machine, but ca
     expect fields(process.stdout(), "report", "machines").contains("lost:2,")
   })
 }
+
+// A start that doesn't end at SIGTERM, but by itself after this long.
+fn ending_after(time: Duration, code: Int) -> Script {
+  Script { ..taking(time, code: code), ignores_signals: true }
+}
+
+test "starts that time out and then exit with 75 aren't billed, so another builds the request" {
+  with_cloud(() => {
+    for _ in 0..2 {
+      Exec.register_once("cloud", ending_after(5m + 5s, 75), ["start"])
+    }
+
+    options = "--provider cloud --state state --price 1 --cap 2 --start-timeout 5m"
+    result = run_command(options, input: "build a moon\n")
+    expect fields(result.stdout, "finished", "outcome") == "succeeded"
+    expect calls() == "start 1, start 2, start 3, build 3 a moon default, release 3"
+    expect fields(result.stdout, "report", "cost") == "1.0000"
+  })
+}
+
+test "under a cap of one period, a start that times out only leaves room if it exits with 75" {
+  (code, expected) =
+    each((75, "start 1, start 2, build 2 a moon default, release 2"), (0, "start 1, release 1"))
+  with_cloud(() => {
+    Exec.register_once("cloud", ending_after(5m + 5s, code), ["start"])
+    options = "--provider cloud --state state --price 2 --cap 2 --start-timeout 5m"
+    result = run_command(options, input: "build a moon\n")
+    expect result.exit_code == 0 and calls() == expected
+    expect fields(result.stdout, "report", "cost") == "2.0000"
+  })
+}
