@@ -1145,3 +1145,27 @@ test "under a cap of one period, a start that times out only leaves room if it e
     expect fields(result.stdout, "report", "cost") == "2.0000"
   })
 }
+
+test "whatever stops a start, it's billed and released unless it exits with 75" {
+  (code, is_killed) = each((75, false), (0, false), (1, false), (75, true))
+  reason = each("timeout", "cap", "signals")
+  with_cloud(() => {
+    // Each reason stops it at 57 seconds, and it's killed 10 seconds later.
+    Exec.register("cloud", ending_after(if is_killed { 1h } else { 62s }, code), ["start"])
+    timeout = if reason == "timeout" { "57s" } else { "1h" }
+    process = start_worker("{usual} --period 90s --release-time 23s --start-timeout {timeout}")
+    process.type_text("build a moon\n")
+    wait(56s)
+    process.signal(:term)
+    wait(1s)
+    if reason == "cap" { process.type_text("cap 0\n") }
+    if reason == "signals" { process.signal(:term) }
+    expect process.wait_for_exit(30s) == 0 and Exec.signals.has(:term)
+
+    is_billed = code != 75 or is_killed
+    expect calls() == if is_billed { "start 1, release 1" } else { "start 1" }
+    expect fields(process.stdout(), "report", "periods") == if is_billed { "1" } else { "0" }
+    expect fields(process.stdout(), "ready", "machine") == ""
+    expect read_file("state/{machines_given("start").keys()[0]}.machine") is none
+  })
+}

@@ -249,20 +249,24 @@ spec fn Pool.only_reserves_release(self, machine: Str, now: Moment) -> Bool {
   held.reserved_until <= now + @policy.release_time
 }
 
-pub fn Pool.start_ended(edit self, machine: Str, result: StartResult, now: Moment) {
+pub fn Pool.start_ended(edit self, machine: Str, ending: StartResult, now: Moment) {
   require @fleet.machines.get(machine)?.state is some(:starting | :stopping)
   claim @only_reserves_release(machine, now)
+
+  // A machine that was never made leaves the bill, whether or not its start was stopped.
+  claim @fleet.machines.has(machine) == (ending is not :no_machine)
+  claim @fleet.leases == old @fleet.leases
 
   // A start that was stopped may be half done however it exits, and says nothing of the next one.
   is_stopped = @fleet.machines[machine].state is :stopping
   took = now - @fleet.machines[machine].rented_at
-  match result {
+  match ending {
     :ready if not is_stopped => @fleet.mark_ready(machine, now, @policy.release_time)
     :ready | :failed => @fleet.mark_failed(machine, now, @policy.release_time)
     :no_machine => @fleet.cancel_rental(machine)
   }
 
-  if result is :ready and not is_stopped {
+  if ending is :ready and not is_stopped {
     @estimates.add_startup(took)
     @start_backoff = Backoff {}
     @journal.announce(:ready(Ready { machine, took }))

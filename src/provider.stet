@@ -167,11 +167,21 @@ pub fn Provider.wait(edit self) {
 }
 
 pub fn Provider.next(edit self) -> Reply? {
-  (call, result) = try @ended.pop_front()
+  // A start that exits with 75 made no machine, even if it had been told to stop. One that was
+  // stopped and ended in any other way may have made one.
+  claim if (old @ended).first() is some((call, ran)) and call.verb is :start {
+    if ran.status is :exited(75) or ran.stop_result is some(:exited(75)) {
+      result?.answer == :started(:no_machine)
+    } else {
+      ran.status is not :timed_out | :canceled or result?.answer == :started(:failed)
+    }
+  }
+
+  (call, run) = try @ended.pop_front()
   Reply {
     machine: call.machine,
-    answer: answer(call.verb, result.status, @refused.swap_remove(call)),
-    trouble: trouble(result.status).map(what => "{call.verb.word} {call.machine} {what}"),
+    answer: answer(call.verb, run.status, @refused.swap_remove(call)),
+    trouble: trouble(run.status).map(what => "{call.verb.word} {call.machine} {what}"),
   }
 }
 
