@@ -4,6 +4,9 @@
 1. **Is a build judged against the cap again after its machine's check?** Here it isn't, since any
    answer but 75 has to let it run. It has begun when its `building` event is written, so a slow check
    is an overrun like any other, and a drain, a pause or a new cap that comes meanwhile doesn't stop it.
+2. **Does a request wait to see whether a start that a lower cap stopped exits with 75?** Here it
+   doesn't, since planning is to be unchanged. It may be answered `over_cap` at the stop, and the money
+   that comes back is left for later requests. It does wait for a start that has timed out.
 
 ## Rules that must always hold
 1. My build is never cut short to save money.
@@ -26,6 +29,7 @@
 14. Once I've changed the cap, every new rental and build is judged by the new cap and reserve.
 15. Whatever becomes of the worker's output, builds finish and a drain releases every machine.
 16. Once spending is past the cap, no machine has two builds overrun their reserved periods.
+17. I'm never billed for a machine that the provider says it didn't make.
 
 ## Other rules
 - The cap is a total for one run of the worker, and a restart begins a new one. A separate limit on
@@ -49,7 +53,7 @@
   of the run. Time that's paid for may still be used.
 - While the expected bill is past the cap, starting machines lose the money for their first builds.
   If it's still past, a start that isn't expected to end `--release-time` before its period does is
-  stopped, even in a drain. The newest go first, until the rest fit. It's billed, reported and released
+  stopped, even in a drain. The newest go first, until the rest fit. It ends
   as a failed start, but doesn't pause renting. A start that the cap covers goes on, even if no build
   can follow it.
 - While the expected bill is past the cap, an idle machine loses any period that's reserved for it and
@@ -58,6 +62,8 @@
 - A machine is billed from the order to start it until the provider confirms its release. A failed
   start is billed too, unless the provider says that it made no machine, or its command couldn't be
   run.
+- A start that exits with 75 made no machine and isn't billed, even after it was told to stop, for any
+  reason. A stopped start that ends in any other way is billed and released.
 - A drain cancels the requests that are waiting, and says so. Running builds finish. At the end of the
   input, every request is served first.
 - Urgent requests are planned before all ordinary ones, in the order that they became urgent.

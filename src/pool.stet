@@ -257,7 +257,7 @@ pub fn Pool.start_ended(edit self, machine: Str, ending: StartResult, now: Momen
   claim @fleet.machines.has(machine) == (ending is not :no_machine)
   claim @fleet.leases == old @fleet.leases
 
-  // A start that was stopped may be half done however it exits, and says nothing of the next one.
+  // A start that was stopped may be half done even if it's ready, and says nothing of the next one.
   is_stopped = @fleet.machines[machine].state is :stopping
   took = now - @fleet.machines[machine].rented_at
   match ending {

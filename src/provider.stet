@@ -178,9 +178,14 @@ pub fn Provider.next(edit self) -> Reply? {
   }
 
   (call, run) = try @ended.pop_front()
+
+  // A stopped command's exit code doesn't show that it did its work, but a start's 75 says that it
+  // did none.
+  has_made_none = call.verb is :start and run.stop_result == :exited(no_such_machine)
+  status: exec.ExitStatus = if has_made_none { :exited(no_such_machine) } else { run.status }
   Reply {
     machine: call.machine,
-    answer: answer(call.verb, run.status, @refused.swap_remove(call)),
+    answer: answer(call.verb, status, @refused.swap_remove(call)),
     trouble: trouble(run.status).map(what => "{call.verb.word} {call.machine} {what}"),
   }
 }

@@ -69,3 +69,16 @@ expect_nothing_left
 test -e cleaned
 test "$(grep -vc '^{' out)" = 0
 test ! -e "/proc/$(cat straggler)"
+
+# A start that times out, and then says that it made no machine, isn't billed.
+cat > waiting-provider <<'END'
+#!/bin/sh
+case $1-$2 in
+  start-*-1) trap 'exit 75' TERM; sleep 60 & wait ;;
+  check-*) test -e "state/$2.machine" || exit 75 ;;
+esac
+END
+chmod +x waiting-provider
+echo 'build a moon' |
+  "$PROGRAM" --provider ./waiting-provider --state state --price 1 --cap 1 --start-timeout 2s > out
+expect_report '"succeeded":1,.*"starts":2,"failed_starts":1,.*"released":1},"periods":1,'
