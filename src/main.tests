@@ -1169,3 +1169,40 @@ test "whatever stops a start, it's billed and released unless it exits with 75" 
     expect read_file("state/{machines_given("start").keys()[0]}.machine") is none
   })
 }
+
+test "a lower cap leaves a late start that will be ready, and build, in its first period" {
+  (options, start_time, lowered_at) = each(
+    ("--period 1h", 35m, 20m),
+    (
+      "--period 6s --startup 300ms --warm-build 200ms --cold-build 200ms --check-every 50ms",
+      3800ms,
+      0s,
+    ),
+  )
+  with_cloud(() => {
+    Exec.register("cloud", taking(start_time), ["start"])
+    for verb in ["build", "release"] { Exec.register("cloud", taking(0s), [verb]) }
+    process = start_worker("{usual} {options}")
+    process.type_text("build a moon\n")
+    wait(lowered_at)
+    process.type_text("cap 2\n")
+    process.close_input()
+    expect process.wait_for_exit(1h) == 0
+    expect fields(process.stdout(), "finished", "outcome") == "succeeded"
+    expect fields(process.stdout(), "report", "cost") == "2.0000"
+  })
+}
+
+test "a lower cap stops a start early enough for it to take all of its 10 seconds" {
+  with_cloud(() => {
+    Exec.register("cloud", ending_after(1h, 1), ["start"])
+    Exec.register("cloud", taking(2s), ["release"])
+    process = start_worker("{usual} --period 1m --startup {each("40s", "55s")}")
+    process.type_text("build a moon\n")
+    wait(1s)
+    process.type_text("cap 2\n")
+    process.close_input()
+    expect process.wait_for_exit(2m) == 0 and calls() == "start 1, release 1"
+    expect fields(process.stdout(), "report", "cost") == "2.0000"
+  })
+}

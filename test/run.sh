@@ -81,3 +81,11 @@ chmod +x slow-provider
   "$PROGRAM" --provider ./slow-provider --state state --price 1 --cap 100 --period 1m > out
 expect_report '"over_cap":1,.*"released":1},"periods":1,"cost":1.0000,"cap":1.0000,'
 expect_nothing_left
+
+# So it does if the start is expected in time, and then takes longer to stop than a release is given.
+sed -i "s/exec sleep 60/trap 'sleep 1.2; exit 1' TERM; sleep 60 \& wait/" slow-provider
+printf 'cap 1\nbuild a moon\n' |
+  "$PROGRAM" --provider ./slow-provider --state state --price 1 --cap 100 --period 18s \
+    --startup 15s --warm-build 200ms --cold-build 200ms > out
+expect_report '"over_cap":1,.*"released":1},"periods":1,'
+expect_nothing_left
