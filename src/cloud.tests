@@ -64,6 +64,7 @@ pub type Cloud {
   pub cold_builds: List<Text> = [],  // the id of each request that began cold
   // How long some kinds really take, whatever the guesses and the target.
   pub build_times: Map<Kind, BuildTimes> = Map(),
+  pub start_times: List<Duration> = [],  // how long the next starts really take
   pub orders: List<Text> = [],  // each with its time
   // How many orders had been given when a build first overran with the spending past the cap.
   pub orders_by_overrun: Int? = none,
@@ -126,13 +127,15 @@ fn Cloud.leaves_reserve(self) -> Bool {
   @settings.terms.price * @periods_after(@running) + @settings.terms.reserve <= @settings.terms.cap
 }
 
-// The run's periods if the builds were left to finish, and every other machine were released now.
+// The run's periods if the builds were left to finish, and every other machine were stopped and
+// released now.
 pub fn Cloud.unavoidable_periods(self) -> Int {
   var periods = @periods_after(@running.filter(task => task.order.action is not :start))
   for machine, rental in @rentals {
     task = @running.first_where(each => each.order.machine == machine)
     if rental.to is not none or task?.order.action is some(:build(_) | :release) { continue }
-    released_at = @now + @settings.policy.release_time
+    stop_time = if task is none { 0s } else { @stop_time() }
+    released_at = @now + stop_time + @settings.policy.release_time
     periods += @periods_until(rental, released_at) - @periods_until(rental, @now)
   }
 
@@ -253,10 +256,21 @@ pub fn Cloud.run_until(edit self, end: Moment) {
   }
 }
 
+// Each start takes all the time that it's allowed to stop.
+fn Cloud.stop_time(self) -> Duration {
+  if @settings.terms.period < 1m { @settings.terms.period / 6 } else { 10s }
+}
+
 fn Cloud.stop_start(edit self, machine: Str) {
+  // It isn't stopped while it could be left for longer at no cost.
+  rental = @rentals[machine]
+  released_at = @now + @stop_time() + @settings.policy.release_time
+  expect @periods_until(rental, released_at + 1ms) > @periods_until(rental, @now)
+
+  ends_at = @now + @stop_time()
   edit task = @running.first_where(each => each.order.machine == machine) else panic("it's idle")
   expect task.order.action is :start and @is_cap_lowered
-  task.ends_at = @now
+  task.ends_at = ends_at
   task.fate = :fails_after(0)
   @orders.push("{@now} {machine} stop")
 }
@@ -356,7 +370,7 @@ fn Cloud.begin_start(edit self, machine: Str) -> Duration {
     expect starting < @unanswered.size - @builds_running()
   }
 
-  @settings.guesses.startup
+  @start_times.pop() else @settings.guesses.startup
 }
 
 fn Cloud.begin_build(edit self, machine: Str, request: Request, is_vetted: Bool) {

@@ -49,7 +49,24 @@ pub spec fn Outlook.expected_bill(self) -> Int {
   @fleet.settled + @fleet.machines.values().sum(machine => @expected_periods(machine))
 }
 
-// What a step adds to that bill.
+// Whether it's starting, with no more of its period left than a stop and a release may need.
+pub spec fn Outlook.is_in_last_stretch(self, machine: Machine) -> Bool {
+  period = @fleet.terms.period
+  left = @fleet.terms.paid_until(machine.rented_at, @now) - @now
+  machine.state is :starting
+    and left <= @policy.release_time + if period < 1m { period / 6 } else { 10s }
+}
+
+// The bill if each start that's in its last stretch begins its next period, and the others don't.
+pub spec fn Outlook.bill_if_starts_go_on(self) -> Int {
+  @fleet.settled + @fleet.machines.values().sum(machine => {
+    begun = @fleet.terms.periods(machine.rented_at, @now)
+    if @is_in_last_stretch(machine) { return max(@expected_periods(machine), begun + 1) }
+    if machine.state is :starting { begun } else { @expected_periods(machine) }
+  })
+}
+
+// What a step adds to the expected bill.
 pub spec fn Outlook.added_periods(self, step: Step) -> Int {
   match step {
     :rent(_, until) => @fleet.terms.periods(@now, until)

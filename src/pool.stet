@@ -405,15 +405,15 @@ pub fn Pool.release_ended(edit self, machine: Str, is_released: Bool, now: Momen
 pub fn Pool.stop_starts(edit self, now: Moment) -> List<Text> {
   claim if not old @is_cap_lowered { result.is_empty() and identical(self, old self) }
 
-  // Either the cap covers the expected bill, or each start that's left can be released in paid
-  // time.
+  // A start is left alone until its last stretch. From then on, it only goes on if the cap covers
+  // its next period and all else that's expected, short of the starts that can be stopped later.
+  claim every name in result {
+    (old @fleet).machines.get(name) is some(machine) and @outlook(now).is_in_last_stretch(machine)
+  }
+
   claim not @is_cap_lowered
-    or @outlook(now).expected_bill() <= @fleet.max_periods(:urgent)
-    or every _, machine in @fleet.machines {
-      machine.state is not :starting
-        or @outlook(now).free_at(machine) + @policy.release_time
-          < @fleet.terms.paid_until(machine.rented_at, now)
-    }
+    or @outlook(now).bill_if_starts_go_on() <= @fleet.max_periods(:urgent)
+    or every _, machine in @fleet.machines { not @outlook(now).is_in_last_stretch(machine) }
 
   // The money for their first builds goes first, since the cap may still cover quicker ones.
   while @is_past_lowered_cap(:urgent, now) {

@@ -1369,3 +1369,30 @@ test "however many machines vanish together, it costs a request one try at most"
   world.run_until(world.now + 1m * rng.below(30))
   _ = finish_day(world, [], rng.below(4) == 0)
 }
+
+// The model also checks that no start is stopped before it has to be.
+test "however late the starts are, a lower cap is only passed by what couldn't be stopped" (
+  seed: u32,
+) {
+  var rng = random.new(seed)
+  for _ in 0..5 {
+    period = [30s, 1m, 2m, 7m, 1h][rng.below(5)]
+    settings = Settings {
+      ..usual,
+      terms: Terms { period, price: 2, cap: 10_000 },
+      policy: Policy { patience: 1m * rng.below(12), release_time: period / 20 * rng.below(4) },
+    }
+
+    var world = Cloud.new(settings, [:on_time])
+    world.start_times = List.filled_by(8, _ => 3m + period / 30 * rng.below(100))
+    for number in 0..=rng.below(6) {
+      world.submit("r{number}", pc(cloud.Project.all[rng.below(3)].name))
+      world.run_until(world.now + 1s * rng.below(2) * rng.below(100))
+    }
+
+    world.change_cap(dollars(2 * (world.periods_in_run() + rng.below(2) * rng.below(30))), none)
+    unavoidable = world.unavoidable_periods()
+    ended = finish_day(world, [], rng.below(4) == 0)
+    expect ended.is_within_cap() or ended.periods_in_run() <= unavoidable
+  }
+}
