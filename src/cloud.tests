@@ -65,7 +65,7 @@ pub type Cloud {
   // How long some kinds really take, whatever the guesses and the target.
   pub build_times: Map<Kind, BuildTimes> = Map(),
   pub start_times: List<Duration> = [],  // how long the next starts really take
-  pub orders: List<Text> = [],  // each with its time
+  pub orders: List<Text> = [],           // each with its time
   // How many orders had been given when a build first overran with the spending past the cap.
   pub orders_by_overrun: Int? = none,
   pub finished_at: Map<Text, Moment> = Map(),

@@ -275,9 +275,12 @@ pub fn Fleet.mark_ready(edit self, name: Str, now: Moment, release_time: Duratio
   @machines[name].ready_at = now
 }
 
-pub fn Fleet.mark_stopping(edit self, name: Str) {
+// It keeps only the periods that it has begun.
+pub fn Fleet.mark_stopping(edit self, name: Str, now: Moment) {
   require @machines.get(name)?.state is some(:starting)
+  claim only_changes(name, old self, self) and @machines[name].state is :stopping
 
+  @give_back(name, now)
   @machines[name].state = :stopping
 }
 
@@ -289,12 +292,20 @@ pub fn Fleet.mark_failed(edit self, name: Str, now: Moment, release_time: Durati
   @retire(name, now)
 }
 
-// Leaves a machine only the periods that it has begun.
-pub fn Fleet.give_back(edit self, name: Str, now: Moment) {
+// Keeps money aside to hold a starting machine at least until then, even if that passes the cap.
+pub fn Fleet.reserve(edit self, name: Str, until: Moment) {
+  require @machines.get(name)?.state is some(:starting)
+
+  edit machine = @machines[name]
+  machine.reserved_until = max(machine.reserved_until, until)
+}
+
+// Leaves a machine only the periods that it has begun by this time.
+pub fn Fleet.give_back(edit self, name: Str, time: Moment) {
   require @machines.get(name)?.state is some(:starting | :idle(_))
 
   edit machine = @machines[name]
-  machine.reserved_until = min(machine.reserved_until, @terms.paid_until(machine.rented_at, now))
+  machine.reserved_until = min(machine.reserved_until, @terms.paid_until(machine.rented_at, time))
 }
 
 // Begins a build that needs the machine until `until`. Returns none if the cap has no room for the

@@ -1172,7 +1172,7 @@ test "whatever stops a start, it's billed and released unless it exits with 75" 
 
 test "a lower cap leaves a late start that will be ready, and build, in its first period" {
   (options, start_time, lowered_at) = each(
-    ("--period 1h", 35m, 20m),
+    ("--period 1h --start-timeout 1h", 35m, 5m),
     (
       "--period 6s --startup 300ms --warm-build 200ms --cold-build 200ms --check-every 50ms",
       3800ms,

@@ -59,11 +59,15 @@ pub spec fn Outlook.is_in_last_stretch(self, machine: Machine) -> Bool {
 
 // The bill if each start that's in its last stretch begins its next period, and the others don't.
 pub spec fn Outlook.bill_if_starts_go_on(self) -> Int {
-  @fleet.settled + @fleet.machines.values().sum(machine => {
-    begun = @fleet.terms.periods(machine.rented_at, @now)
-    if @is_in_last_stretch(machine) { return max(@expected_periods(machine), begun + 1) }
-    if machine.state is :starting { begun } else { @expected_periods(machine) }
-  })
+  @fleet.settled + @fleet.machines.values().sum(machine => @periods_if_starts_go_on(machine))
+}
+
+pub spec fn Outlook.periods_if_starts_go_on(self, machine: Machine) -> Int {
+  terms = @fleet.terms
+  if machine.state is not :starting { return @expected_periods(machine) }
+  if not @is_in_last_stretch(machine) { return terms.periods(machine.rented_at, @now) }
+  next_period = terms.paid_until(machine.rented_at, @now) + 1ms
+  max(@expected_periods(machine), terms.periods(machine.rented_at, next_period))
 }
 
 // What a step adds to the expected bill.

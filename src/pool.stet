@@ -17,6 +17,9 @@ const max_machines_lost = 3
 
 const release_retry_delay = 5s
 
+// How long a command that's told to stop has to clean up, between SIGTERM and SIGKILL.
+pub const grace = 10s
+
 pub data Settings { terms: Terms, limits: Limits, guesses: Guesses, policy: Policy }
 
 // Something for the provider to do to a machine. `vet` checks one that has been given a build,
@@ -415,35 +418,153 @@ pub fn Pool.stop_starts(edit self, now: Moment) -> List<Text> {
     or @outlook(now).bill_if_starts_go_on() <= @fleet.max_periods(:urgent)
     or every _, machine in @fleet.machines { not @outlook(now).is_in_last_stretch(machine) }
 
-  // The money for their first builds goes first, since the cap may still cover quicker ones.
-  while @is_past_lowered_cap(:urgent, now) {
-    newest = @fleet.machines.entry_list().last_where(entry => {
-      entry.value.state is :starting and entry.value.reserves_ahead(@fleet.terms, now)
-    }) else break
-
-    @fleet.give_back(newest.key, now)
-  }
-
+  if not @is_cap_lowered { return [] }
+  @reserve_for_starts(now)
   var stopped = List<Text>()
-  while @is_past_lowered_cap(:urgent, now) {
-    newest = @fleet.machines.entry_list().last_where(entry => @starts_too_late(entry.value, now))
-      else break
-    @fleet.mark_stopping(newest.key)
-    stopped.push(newest.key)
+  while @uncovered_start(now) is some(name) {
+    invariant @reserves_next_periods(now) and keeps_starts(old @fleet, @fleet)
+    invariant every other in stopped {
+      (old @fleet).machines.get(other) is some(machine)
+        and @outlook(now).is_in_last_stretch(machine)
+    }
+
+    @fleet.mark_stopping(name, now)
+    stopped.push(name)
   }
 
   stopped
 }
 
-// Whether it's starting, and isn't expected to be ready before it's due for release.
-fn Pool.starts_too_late(self, machine: fleet.Machine, now: Moment) -> Bool {
-  machine.state is :starting
-    and expected_end(machine.rented_at + @estimates.startup(), now) >= @last_call(machine, now)
+// Each machine that's starting was starting before.
+spec fn keeps_starts(before: Fleet, after: Fleet) -> Bool {
+  every name, machine in after.machines {
+    if machine.state is :starting {
+      before.machines.get(name) is some(was)
+        and was.state is :starting
+        and was.rented_at == machine.rented_at
+    }
+  }
 }
 
-// When a machine's release has to begin, to end in the period that it's in.
-fn Pool.last_call(self, machine: fleet.Machine, now: Moment) -> Moment {
-  @fleet.terms.paid_until(machine.rented_at, now) - @policy.release_time
+spec fn Pool.reserves_next_periods(self, now: Moment) -> Bool {
+  every _, machine in @fleet.machines { @reserves_next_period(machine, now) }
+}
+
+spec fn Pool.reserves_next_period(self, machine: fleet.Machine, now: Moment) -> Bool {
+  not @outlook(now).is_in_last_stretch(machine)
+    or machine.reserved_until >= @fleet.terms.paid_until(machine.rented_at, now) + 1ms
+}
+
+// Settles what the starts have reserved under a lower cap.
+fn Pool.reserve_for_starts(edit self, now: Moment) {
+  claim @reserves_next_periods(now) and keeps_starts(old @fleet, @fleet)
+  claim fleet.keeps_busy(old @fleet, @fleet)
+
+  // One that goes on past its last call may begin another period, so that money is kept for it.
+  names = @fleet.machines.keys()
+  for at, name in names {
+    invariant keeps_starts(old @fleet, @fleet)
+    invariant every other, held in @fleet.machines {
+      @reserves_next_period(held, now) or names[at..].has(other)
+    }
+
+    machine = @fleet.machines[name]
+    if @is_at_last_call(machine, now) { @fleet.reserve(name, @next_period(machine, now)) }
+  }
+
+  // The money for their first builds goes before any start, since the cap may still cover quicker
+  // builds.
+  while @is_past_lowered_cap(:urgent, now) {
+    invariant @reserves_next_periods(now) and keeps_starts(old @fleet, @fleet)
+
+    newest = @fleet.machines.entry_list().last_where(entry => {
+      entry.value.state is :starting
+        and entry.value.reserves_ahead(@fleet.terms, @held_until(entry.value, now))
+    }) else break
+
+    @fleet.give_back(newest.key, @held_until(newest.value, now))
+  }
+}
+
+// The newest start that's at its last call, if the cap doesn't cover it. Any newer ones go first,
+// when their own calls come, so only the periods that they've begun count against it.
+fn Pool.uncovered_start(self, now: Moment) -> Text? {
+  spec outlook = @outlook(now)
+  claim if result is some(name) {
+    @fleet.machines.get(name) is some(machine) and outlook.is_in_last_stretch(machine)
+  }
+
+  claim if result is none and @reserves_next_periods(now) {
+    outlook.bill_if_starts_go_on() <= @fleet.max_periods(:urgent)
+      or every _, machine in @fleet.machines { not outlook.is_in_last_stretch(machine) }
+  }
+
+  entries = @fleet.machines.entry_list()
+  newest = try entries.find_last_where(entry => @is_at_last_call(entry.value, now))
+  newer = entries[newest + 1..]
+  var spared = 0
+  for at, entry in newer {
+    invariant spared == newer[..at].sum(each => slack(outlook, each.value))
+
+    spared += @periods_ahead(entry.value, now)
+  }
+
+  bill = planner.expected_bill(@fleet, @estimates, @policy, now) - spared
+  proof if @reserves_next_periods(now) { spares_enough(outlook, entries, newest + 1) }
+  if bill > @fleet.max_periods(:urgent) { entries[newest].key } else { none }
+}
+
+// What the expected bill has for a machine, beyond what it costs if only the starts that are in
+// their last stretch go on.
+spec fn slack(outlook: Outlook, machine: fleet.Machine) -> Int {
+  outlook.expected_periods(machine) - outlook.periods_if_starts_go_on(machine)
+}
+
+proof fn spares_enough(outlook: Outlook, entries: [MapEntry<Text, fleet.Machine>], from: Int) {
+  require 0 <= from <= entries.size and every entry in entries { slack(outlook, entry.value) >= 0 }
+  decreases entries.size
+  claim entries.sum(entry => outlook.periods_if_starts_go_on(entry.value))
+      + entries[from..].sum(entry => slack(outlook, entry.value))
+    <= entries.sum(entry => outlook.expected_periods(entry.value))
+
+  if entries.is_empty() { return }
+  spec rest = entries[..entries.size - 1]
+  spares_enough(outlook, rest, min(from, rest.size))
+  prove if from < entries.size { entries[from..] == rest[from..] + [entries[rest.size]] }
+}
+
+// The periods that a start is expected to need, and hasn't begun.
+fn Pool.periods_ahead(self, machine: fleet.Machine, now: Moment) -> Int {
+  claim @outlook(now).is_in_last_stretch(machine) or result == slack(@outlook(now), machine)
+
+  if machine.state is not :starting { return 0 }
+  terms = @fleet.terms
+  ready_at = expected_end(machine.rented_at + @estimates.startup(), now)
+  needed = terms.periods(machine.rented_at, ready_at + @policy.release_time)
+  max(needed, machine.periods_committed(terms, now)) - terms.periods(machine.rented_at, now)
+}
+
+// How long until a start has to be stopped, for its release to end in the period that it's in.
+fn Pool.time_to_last_call(self, machine: fleet.Machine, now: Moment) -> Duration {
+  time_left = @fleet.terms.paid_until(machine.rented_at, now) - now
+  time_needed = @policy.release_time + min(grace, @fleet.terms.period / 6)
+  if time_left > time_needed { time_left - time_needed } else { 0s }
+}
+
+fn Pool.is_at_last_call(self, machine: fleet.Machine, now: Moment) -> Bool {
+  claim result == @outlook(now).is_in_last_stretch(machine)
+
+  machine.state is :starting and @time_to_last_call(machine, now) == 0s
+}
+
+// How long the cap has to cover a start that isn't stopped now.
+fn Pool.held_until(self, machine: fleet.Machine, now: Moment) -> Moment {
+  if @is_at_last_call(machine, now) { @next_period(machine, now) } else { now }
+}
+
+// The first moment at which a machine has begun another period.
+fn Pool.next_period(self, machine: fleet.Machine, now: Moment) -> Moment {
+  @fleet.terms.paid_until(machine.rented_at, now) + 1ms
 }
 
 // Returns what to do now. Call it after anything has happened, and again by `next_decision`.
@@ -550,8 +671,8 @@ pub fn Pool.next_decision(self, now: Moment) -> Moment? {
   if @is_cap_lowered {
     for _, machine in @fleet.machines {
       if machine.state is not :starting { continue }
-      due = @last_call(machine, now)
-      times.push(if due > now { due } else { due + @fleet.terms.period })
+      wait = @time_to_last_call(machine, now)
+      times.push(if wait > 0s { now + wait } else { @next_period(machine, now) })
     }
   }
 

@@ -1179,16 +1179,16 @@ test "a lower cap stops the newest starts until the rest fit, and releases them 
   var pool = Pool.new("m", short_periods)
   for id in ["a", "b", "c"] { pool.ask_urgently(id, 0s, project: id) }
   expect pool.orders(0s) == "start m-1, start m-2, start m-3"
-  expect pool.change_cap(12, none) and pool.stop_starts(at(10s)).is_empty()
-  expect pool.change_cap(8, none) and pool.stop_starts(at(10s)) == ["m-3", "m-2"]
-  expect pool.orders(10s) == "" and pool.stop_starts(at(11s)).is_empty()
+  expect pool.change_cap(12, none) and pool.stop_starts(at(50s)).is_empty()
+  expect pool.change_cap(8, none) and pool.stop_starts(at(50s)) == ["m-3", "m-2"]
+  expect pool.orders(50s) == "" and pool.stop_starts(at(51s)).is_empty()
 
-  pool.start_ended("m-2", :no_machine, at(12s))
-  pool.start_ended("m-3", each(:failed, :ready), at(12s))
-  expect pool.orders(12s) == "release m-3"
+  pool.start_ended("m-2", :no_machine, at(52s))
+  pool.start_ended("m-3", each(:failed, :ready), at(52s))
+  expect pool.orders(52s) == "release m-3"
 
   // They weren't the provider's failures, so there's no pause.
-  expect pool.change_cap(100, none) and pool.orders(12s) == "start m-4, start m-5"
+  expect pool.change_cap(100, none) and pool.orders(52s) == "start m-4, start m-5"
 }
 
 test "a start that will end in paid time is left by a cap of 0, and its time is used" {
@@ -1395,4 +1395,66 @@ test "however late the starts are, a lower cap is only passed by what couldn't b
     ended = finish_day(world, [], rng.below(4) == 0)
     expect ended.is_within_cap() or ended.periods_in_run() <= unavoidable
   }
+}
+
+// Machine m-1 was rented at 0 for a quick build, and the cap is then lowered to so many periods.
+fn starting_under(periods: Int, period: Duration, startup: Duration) -> Pool {
+  var pool = Pool.new("m", Settings {
+    ..usual,
+    terms: Terms { ..usual.terms, period, cap: 1000 },
+    guesses: Guesses { startup, warm: 1s, cold: 1s },
+    policy: Policy { patience: 0s, release_time: 3s },
+  })
+
+  pool.ask("a", 0s)
+  expect pool.orders(0s) == "start m-1" and pool.change_cap(dollars(2 * periods), none)
+  pool
+}
+
+test "a start is stopped with a release and 10 seconds left, or a sixth of a shorter period" {
+  (period, due) = each((1h, 59m + 47s), (1m, 47s), (30s, 22s))
+
+  // It's expected to be ready long before that, just after it or in a later period.
+  var pool = starting_under(1, period, startup: each(1s, due + 1ms, period * 2))
+  expect pool.stop_starts(at(0s)).is_empty() and pool.next_decision(at(0s)) == at(due)
+  expect pool.stop_starts(at(due - 1ms)).is_empty() and pool.stop_starts(at(due)) == ["m-1"]
+}
+
+test "a start goes on into a period that the cap covers, and is stopped before the next" {
+  var pool = starting_under(2, 1m, startup: 50s)
+  var time = at(0s)
+  while pool.stop_starts(time).is_empty() {
+    expect pool.decide(time).is_empty()
+    time = pool.next_decision(time) else panic("it has to wake for the stop")
+  }
+
+  expect time == at(107s)
+}
+
+test "a rental doesn't take the money for the next period of a start that wasn't stopped" {
+  var pool = starting_under(2, 1m, startup: 1s)
+  pool.estimates.add_startup(50s)
+  expect pool.stop_starts(at(47s)).is_empty()
+  for number in 1..=80 { pool.ask("r{number}", 48s) }
+  expect pool.orders(48s) == "" and pool.stop_starts(at(49s)).is_empty()
+}
+
+test "of two starts that the cap doesn't both cover, the newer is stopped, though its call is later" {
+  var pool = Pool.new("m", short_periods)
+  for (id, time, order) in [("a", 0s, "start m-1"), ("b", 20s, "start m-2")] {
+    pool.ask_urgently(id, time, project: id)
+    expect pool.orders(time) == order
+  }
+
+  expect pool.change_cap(6, none) and pool.stop_starts(at(50s)).is_empty()
+  expect pool.stop_starts(at(70s)) == ["m-2"]
+}
+
+test "a release time of nearly a period leaves no start alone, and the worker still sleeps" {
+  terms = Terms { period: 65s, price: 2, cap: 1000 }
+  var pool = Pool.new("m", Settings { ..usual, terms })
+  pool.ask("a", 0s)
+  expect pool.orders(0s) == "start m-1" and pool.change_cap(900, none)
+  expect pool.stop_starts(at(64s)).is_empty() and pool.next_decision(at(64s)) == at(65s + 1ms)
+  expect pool.change_cap(4, none) and pool.stop_starts(at(65s + 1ms)) == ["m-1"]
 }

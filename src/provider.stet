@@ -5,14 +5,11 @@ import exec { any_argument }
 import system
 import tasks
 import unix { FileInfo }
-import ./pool { BuildResult, Order, StartResult }
+import ./pool { BuildResult, Order, StartResult, grace }
 import ./relay { Relay }
 
 // The exit code by which any command says that its machine doesn't exist.
 const no_such_machine = 75
-
-// How long a command has to clean up, between SIGTERM and SIGKILL.
-const grace = 10s
 
 pub data Settings { program: cli.Setting, start_timeout: Duration, call_timeout: Duration }
 
