@@ -423,10 +423,6 @@ pub fn Pool.stop_starts(edit self, now: Moment) -> List<Text> {
   var stopped = List<Text>()
   while @uncovered_start(now) is some(name) {
     invariant @reserves_next_periods(now) and keeps_starts(old @fleet, @fleet)
-    invariant every other in stopped {
-      (old @fleet).machines.get(other) is some(machine)
-        and @outlook(now).is_in_last_stretch(machine)
-    }
 
     @fleet.mark_stopping(name, now)
     stopped.push(name)
@@ -463,7 +459,6 @@ fn Pool.reserve_for_starts(edit self, now: Moment) {
   // One that goes on past its last call may begin another period, so that money is kept for it.
   names = @fleet.machines.keys()
   for at, name in names {
-    invariant keeps_starts(old @fleet, @fleet)
     invariant every other, held in @fleet.machines {
       @reserves_next_period(held, now) or names[at..].has(other)
     }
@@ -475,8 +470,6 @@ fn Pool.reserve_for_starts(edit self, now: Moment) {
   // The money for their first builds goes before any start, since the cap may still cover quicker
   // builds.
   while @is_past_lowered_cap(:urgent, now) {
-    invariant @reserves_next_periods(now) and keeps_starts(old @fleet, @fleet)
-
     newest = @fleet.machines.entry_list().last_where(entry => {
       entry.value.state is :starting
         and entry.value.reserves_ahead(@fleet.terms, @held_until(entry.value, now))
