@@ -1206,3 +1206,19 @@ test "a lower cap stops a start early enough for it to take all of its 10 second
     expect fields(process.stdout(), "report", "cost") == "2.0000"
   })
 }
+
+test "what a check logs while it's being stopped at the end is still passed on" {
+  with_cloud(() => {
+    process = start_command(usual, piped_input: "build a moon\n")
+    wait(12m + 45s)
+
+    // It begins at 13 minutes, and the machine has been released 10 seconds later.
+    late = Script {
+      steps: [:sleep(15s), :stderr("last words\n"), :sleep(1h)],
+      ignores_signals: true,
+    }
+
+    Exec.register("cloud", late, ["check"])
+    expect process.wait_for_exit(40s) == 0 and process.stderr() == "last words\n"
+  })
+}

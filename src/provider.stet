@@ -38,6 +38,7 @@ pub data Reply { machine: Text, answer: Answer, trouble: Text? }
 pub type Provider {
   settings: Settings,
   calls: children.Children<Call>,
+  running: Set<Call> = Set(),
   // The calls that are known not to have run, though their status won't say so.
   refused: Set<Call> = Set(),
   // The calls that have ended, until `next` returns their answers.
@@ -87,8 +88,15 @@ pub fn Provider.stop_start(edit self, machine: Str) {
   @calls.stop(Call { machine, verb: :start })
 }
 
-// Stops the checks that are left when every machine has been released.
-pub fn Provider.finish(edit self) { @calls.stop_all() }
+// Stops the checks that are left when every machine has been released, and passes on the last of
+// what they log.
+pub fn Provider.finish(edit self) {
+  for call in @running { @calls.stop(call) }
+  while not @running.is_empty() {
+    @wait()
+    @ended.clear()
+  }
+}
 
 // Checks a machine that was never started, and returns what was wrong with the answer. A provider
 // that can't get this right would have its failed starts billed, and never confirm their release.
@@ -116,6 +124,7 @@ fn Provider.call(edit self, call: Call, details: [Text], timeout: Duration) -> B
     panic("a machine never has two calls of one kind")
   }
 
+  @running.add(call)
   is_running
 }
 
@@ -154,7 +163,10 @@ pub fn Provider.wait(edit self) {
     while @calls.next() is some(news) {
       match news {
         :error(_, bytes) => Relay.add(bytes)
-        :exited(call, result) => @ended.push_back((call, result))
+        :exited(call, result) => {
+          @running.swap_remove(call)
+          @ended.push_back((call, result))
+        }
         :output(_, _) | :writable(_) => {}
       }
     }
