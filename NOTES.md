@@ -123,9 +123,10 @@
 - A request whose machine is lost goes to the front of its group, and is answered `lost` the third
   time. A build that's killed by a signal counts as a lost machine.
 - Before a request that has lost a machine is built on one that was ready before its latest loss, that
-  machine is checked afresh. If it's gone, it's reported lost and released, and the build isn't run. That
-  try has its `building` and `requeued` events, but isn't a loss for the request, and doesn't count
-  toward the three. Any other answer lets the build run. The check's time isn't part of the build's.
+  machine is checked afresh. If it's gone, it's reported lost and released, and the build isn't run.
+  That try has its `building` and `requeued` events, but isn't a loss for the request, and doesn't
+  count toward the three. Any other answer lets the build run. The check's time isn't part of the
+  build's.
 - A build whose command can't be run keeps its machine, with its assets. Its request goes back to
   the front of its group with a warning and a `requeued` event, or is `canceled` in a drain. Those
   that fail together keep their order. Each try has its `building` event, and is in the report's

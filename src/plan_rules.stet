@@ -50,14 +50,14 @@ pub spec fn Outlook.expected_bill(self) -> Int {
 }
 
 // Whether it's starting, with no more of its period left than a stop and a release may need.
-pub spec fn Outlook.is_in_last_stretch(self, machine: Machine) -> Bool {
+pub spec fn Outlook.is_at_last_call(self, machine: Machine) -> Bool {
   period = @fleet.terms.period
   left = @fleet.terms.paid_until(machine.rented_at, @now) - @now
   machine.state is :starting
     and left <= @policy.release_time + if period < 1m { period / 6 } else { 10s }
 }
 
-// The bill if each start that's in its last stretch begins its next period, and the others don't.
+// The bill if each start that's at its last call begins its next period, and the others don't.
 pub spec fn Outlook.bill_if_starts_go_on(self) -> Int {
   @fleet.settled + @fleet.machines.values().sum(machine => @periods_if_starts_go_on(machine))
 }
@@ -65,7 +65,7 @@ pub spec fn Outlook.bill_if_starts_go_on(self) -> Int {
 pub spec fn Outlook.periods_if_starts_go_on(self, machine: Machine) -> Int {
   terms = @fleet.terms
   if machine.state is not :starting { return @expected_periods(machine) }
-  if not @is_in_last_stretch(machine) { return terms.periods(machine.rented_at, @now) }
+  if not @is_at_last_call(machine) { return terms.periods(machine.rented_at, @now) }
   next_period = terms.paid_until(machine.rented_at, @now) + 1ms
   max(@expected_periods(machine), terms.periods(machine.rented_at, next_period))
 }

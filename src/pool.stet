@@ -408,15 +408,15 @@ pub fn Pool.release_ended(edit self, machine: Str, is_released: Bool, now: Momen
 pub fn Pool.stop_starts(edit self, now: Moment) -> List<Text> {
   claim if not old @is_cap_lowered { result.is_empty() and identical(self, old self) }
 
-  // A start is left alone until its last stretch. From then on, it only goes on if the cap covers
+  // A start is left alone until its last call. From then on, it only goes on if the cap covers
   // its next period and all else that's expected, short of the starts that can be stopped later.
   claim every name in result {
-    (old @fleet).machines.get(name) is some(machine) and @outlook(now).is_in_last_stretch(machine)
+    (old @fleet).machines.get(name) is some(machine) and @outlook(now).is_at_last_call(machine)
   }
 
   claim not @is_cap_lowered
     or @outlook(now).bill_if_starts_go_on() <= @fleet.max_periods(:urgent)
-    or every _, machine in @fleet.machines { not @outlook(now).is_in_last_stretch(machine) }
+    or every _, machine in @fleet.machines { not @outlook(now).is_at_last_call(machine) }
 
   if not @is_cap_lowered { return [] }
   @reserve_for_starts(now)
@@ -447,7 +447,7 @@ spec fn Pool.reserves_next_periods(self, now: Moment) -> Bool {
 }
 
 spec fn Pool.reserves_next_period(self, machine: fleet.Machine, now: Moment) -> Bool {
-  not @outlook(now).is_in_last_stretch(machine)
+  not @outlook(now).is_at_last_call(machine)
     or machine.reserved_until >= @fleet.terms.paid_until(machine.rented_at, now) + 1ms
 }
 
@@ -484,12 +484,12 @@ fn Pool.reserve_for_starts(edit self, now: Moment) {
 fn Pool.uncovered_start(self, now: Moment) -> Text? {
   spec outlook = @outlook(now)
   claim if result is some(name) {
-    @fleet.machines.get(name) is some(machine) and outlook.is_in_last_stretch(machine)
+    @fleet.machines.get(name) is some(machine) and outlook.is_at_last_call(machine)
   }
 
   claim if result is none and @reserves_next_periods(now) {
     outlook.bill_if_starts_go_on() <= @fleet.max_periods(:urgent)
-      or every _, machine in @fleet.machines { not outlook.is_in_last_stretch(machine) }
+      or every _, machine in @fleet.machines { not outlook.is_at_last_call(machine) }
   }
 
   entries = @fleet.machines.entry_list()
@@ -507,8 +507,8 @@ fn Pool.uncovered_start(self, now: Moment) -> Text? {
   if bill > @fleet.max_periods(:urgent) { entries[newest].key } else { none }
 }
 
-// What the expected bill has for a machine, beyond what it costs if only the starts that are in
-// their last stretch go on.
+// What the expected bill has for a machine, beyond what it costs if only the starts that are at
+// their last call go on.
 spec fn slack(outlook: Outlook, machine: fleet.Machine) -> Int {
   outlook.expected_periods(machine) - outlook.periods_if_starts_go_on(machine)
 }
@@ -528,7 +528,7 @@ proof fn spares_enough(outlook: Outlook, entries: [MapEntry<Text, fleet.Machine>
 
 // The periods that a start is expected to need, and hasn't begun.
 fn Pool.periods_ahead(self, machine: fleet.Machine, now: Moment) -> Int {
-  claim @outlook(now).is_in_last_stretch(machine) or result == slack(@outlook(now), machine)
+  claim @outlook(now).is_at_last_call(machine) or result == slack(@outlook(now), machine)
 
   if machine.state is not :starting { return 0 }
   terms = @fleet.terms
@@ -545,7 +545,7 @@ fn Pool.time_to_last_call(self, machine: fleet.Machine, now: Moment) -> Duration
 }
 
 fn Pool.is_at_last_call(self, machine: fleet.Machine, now: Moment) -> Bool {
-  claim result == @outlook(now).is_in_last_stretch(machine)
+  claim result == @outlook(now).is_at_last_call(machine)
 
   machine.state is :starting and @time_to_last_call(machine, now) == 0s
 }
