@@ -49,7 +49,7 @@
   begin periods that the new cap doesn't cover.
 - Rule 11 doesn't keep a machine past a lower cap. A build that couldn't be run is a new build when
   it's tried again, so it's the cap that costs it its machine, and it may be answered `over_cap`.
-- Once a line has lowered the cap, or the cap less the reserve, the next three lines hold for the rest
+- Once a line has lowered the cap, or the cap less the reserve, the next four lines hold for the rest
   of the run. Time that's paid for may still be used.
 - While the expected bill is past the cap, starting machines lose the money for their first builds.
   A start is left alone until `--release-time` plus 10 s is left of its period. For periods under a
@@ -59,6 +59,8 @@
   fit, so a start goes on if stopping newer ones in their turn will make room for it. One that's
   stopped ends as a failed start, but doesn't pause renting. A start that the cap covers goes on, even
   if no build can follow it.
+- A start that was let go on, and is then stopped in the same period, keeps its next one in the expected
+  bill until it has ended. One that a `cap` line stops doesn't, however late that comes.
 - While the expected bill is past the cap, an idle machine loses any period that's reserved for it and
   hasn't begun, and is released before that would. Outside a pause, the same goes for a bill past the
   cap less the reserve, though an urgent request may still buy the period.

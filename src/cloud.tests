@@ -142,6 +142,16 @@ pub fn Cloud.unavoidable_periods(self) -> Int {
   periods
 }
 
+// The starts that could be released in their period from now, but not stopped first.
+pub fn Cloud.starts_too_late_to_stop(self) -> Int {
+  released_at = @now + @settings.policy.release_time
+  @running.count(task => {
+    rental = @rentals[task.order.machine]
+    task.order.action is :start
+      and @periods_until(rental, released_at + @stop_time()) > @periods_until(rental, released_at)
+  })
+}
+
 // Whether an order that takes this long buys a period, and not for an urgent request.
 fn Cloud.is_ordinary_purchase(self, order: Order, time: Duration) -> Bool {
   rental = @rentals[order.machine]

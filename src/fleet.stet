@@ -275,12 +275,12 @@ pub fn Fleet.mark_ready(edit self, name: Str, now: Moment, release_time: Duratio
   @machines[name].ready_at = now
 }
 
-// It keeps only the periods that it has begun.
-pub fn Fleet.mark_stopping(edit self, name: Str, now: Moment) {
+// It keeps only the periods that it has begun by this time.
+pub fn Fleet.mark_stopping(edit self, name: Str, time: Moment) {
   require @machines.get(name)?.state is some(:starting)
   claim only_changes(name, old self, self) and @machines[name].state is :stopping
 
-  @give_back(name, now)
+  @give_back(name, time)
   @machines[name].state = :stopping
 }
 

@@ -55,6 +55,8 @@ pub type Pool {
   build_backoff: Backoff = Backoff {},
   // From then on, a period isn't within the cap just because it was reserved.
   is_cap_lowered: Bool = false,
+  // When the starts were last judged, unless the cap has been lowered since.
+  starts_judged_at: Moment? = none,
 }
   claim if @stage is :draining { count_waiting(@waiting) == 0 }
   claim every method {
@@ -199,7 +201,11 @@ pub fn Pool.change_cap(edit self, cap: Cap, new_reserve: Cap?) -> Bool {
   if reserve > cap { return false }
   earlier = @fleet.terms
   @fleet.change_cap(cap, reserve)
-  if @fleet.terms.is_lower_than(earlier) { @is_cap_lowered = true }
+  if @fleet.terms.is_lower_than(earlier) {
+    @is_cap_lowered = true
+    @starts_judged_at = none
+  }
+
   @journal.announce(:cap_changed(CapChanged { cap, reserve }))
   true
 }
@@ -424,10 +430,13 @@ pub fn Pool.stop_starts(edit self, now: Moment) -> List<Text> {
   while @uncovered_start(now) is some(name) {
     invariant @reserves_next_periods(now) and keeps_starts(old @fleet, @fleet)
 
-    @fleet.mark_stopping(name, now)
+    // One that was let past its last call may not stop in time, so it keeps its next period.
+    promised = @starts_judged_at.map(then => @held_until(@fleet.machines[name], then))
+    @fleet.mark_stopping(name, max(promised else now, now))
     stopped.push(name)
   }
 
+  @starts_judged_at = now
   stopped
 }
 

@@ -1371,9 +1371,7 @@ test "however many machines vanish together, it costs a request one try at most"
 }
 
 // The model also checks that no start is stopped before it has to be.
-test "however late the starts are, a lower cap is only passed by what couldn't be stopped" (
-  seed: u32,
-) {
+fn lower_cap_in_late_starts(seed: u32) {
   var rng = random.new(seed)
   for _ in 0..5 {
     period = [30s, 1m, 2m, 7m, 1h][rng.below(5)]
@@ -1390,11 +1388,28 @@ test "however late the starts are, a lower cap is only passed by what couldn't b
       world.run_until(world.now + 1s * rng.below(2) * rng.below(100))
     }
 
-    world.change_cap(dollars(2 * (world.periods_in_run() + rng.below(2) * rng.below(30))), none)
-    unavoidable = world.unavoidable_periods()
-    ended = finish_day(world, [], rng.below(4) == 0)
-    expect ended.is_within_cap() or ended.periods_in_run() <= unavoidable
+    covered = world.periods_in_run() + rng.below(2) * rng.below(30)
+    world.change_cap(dollars(2 * covered), none)
+
+    // The newest go until the rest fit, though one that the change comes too late for may still
+    // begin a period as it stops.
+    most = max(covered + world.starts_too_late_to_stop(), world.unavoidable_periods())
+    expect finish_day(world, [], rng.below(4) == 0).periods_in_run() <= most
   }
+}
+
+test "however late the starts are, a lower cap is only passed by what couldn't be stopped" (
+  seed: u32,
+) {
+  lower_cap_in_late_starts(seed)
+}
+
+test "no start goes on with the money of one that was stopped after it had been let past its call" {
+  lower_cap_in_late_starts(6_595_585)
+}
+
+test "a cap that's lowered after a start's last call is only passed by that start's period" {
+  lower_cap_in_late_starts(159_550_790)
 }
 
 // Machine m-1 was rented at 0 for a quick build, and the cap is then lowered to so many periods.
