@@ -751,6 +751,13 @@ test "options that make no sense are refused" {
   })
 }
 
+test "a reserve that's larger than the cap is refused by name" {
+  with_cloud(() => {
+    result = run_command("{usual} --reserve 100.0001", input: "build a moon\n")
+    expect result.exit_code == 2 and result.stderr.contains("--reserve")
+  })
+}
+
 fn machines_given(verb: Str) -> Set<Text> {
   Set.of(Exec.calls.filter(call => call[1] == verb).map(call => call[2]))
 }
@@ -783,6 +790,55 @@ fn run_quickly(options: Str, build_time: Duration, input: Str) -> Text {
 }
 
 const on_one_machine = "--cap 100 --warm-build 200ms --cold-build 200ms --max-machines 1"
+
+test "only the valid lines of an untidy input are built" {
+  with_cloud(() => {
+    lines = "build a moon\r\n\n# build x moon\nbuild a kart\nbuild -b moon\n"
+      + "build c moon ps5 extra\nbuild d\nbuild {"e".repeat(256)} moon\nbuild f kart ps5\n"
+    result = run_command("{usual} --max-machines 1", input: concat([[0xef, 0xbb, 0xbf], lines]))
+    expect result.exit_code == 0 and fields(result.stdout, "invalid_line", "line") == "4 5 6 7 8"
+    expect calls() == "start 1, build 1 a moon default, build 1 f kart ps5, release 1"
+  })
+}
+
+test "a build that fails isn't tried again, and its machine goes on to the next" {
+  with_cloud(() => {
+    Exec.register_once("cloud", taking(200ms, code: 3), ["build"])
+    output = run_quickly(on_one_machine, 200ms, "build a moon\nbuild b moon\n")
+    expect fields(output, "finished", "outcome") == "failed succeeded"
+    expect calls() == "start 1, build 1 a moon default, build 1 b moon default, release 1"
+  })
+}
+
+test "the worker doesn't exit until a release that failed has been tried again" {
+  with_cloud(() => {
+    Exec.register_once("cloud", taking(1s, code: 1), ["release"])
+    expect run_command(usual, input: "build a moon\n").exit_code == 0
+    expect calls() == "start 1, build 1 a moon default, release 1, release 1"
+  })
+}
+
+test "failed starts that use up the cap are released, and leave their request refused" {
+  with_cloud(() => {
+    for _ in 0..2 { Exec.register_once("cloud", taking(1s, code: 1), ["start"]) }
+    output = run_quickly("--cap 4", 200ms, "build a moon\n")
+    expect fields(output, "finished", "outcome") == "over_cap"
+    expect machines_given("start").size == 2 and machines_given("build").is_empty()
+    expect machines_given("release") == machines_given("start")
+  })
+}
+
+test "with the cap spent, a request that lost its machine builds on one whose check can't tell" {
+  with_cloud(() => {
+    Exec.register("cloud", taking(0s, code: 1), ["check"])
+    Exec.register_once("cloud", taking(1s, code: 75), ["build", "a"])
+    options = "--cap 4 --warm-build 1s --cold-build 1s --patience 0s --check-every 1h"
+    output = run_quickly("{options} --max-machines 2", 200ms, "build a moon\nbuild b moon\n")
+    expect fields(output, "building", "request") == "a b a" and machines_given("start").size == 2
+    expect fields(output, "finished", "outcome") == "succeeded succeeded"
+    expect machines_given("check").has(machines_given("start").keys()[1])
+  })
+}
 
 test "urgent requests are built first, and only their queued events say so" {
   with_cloud(() => {

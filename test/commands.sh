@@ -25,6 +25,18 @@ chmod +x quick-provider
 echo 'build a moon' | "$PROGRAM" --provider ./quick-provider --state state --price 1 --cap 9 > out
 expect_report '"succeeded":1,.*"starts":2,"failed_starts":0,"lost":1,'
 
+# After three such builds its request is given up, and the next one gets a fourth machine.
+cat > killing-provider <<'END'
+#!/bin/sh
+if [ "$1" = build ]; then echo "$3" >> ran; [ "$3" = b ] || kill -KILL $$; fi
+exec ./quick-provider "$@"
+END
+chmod +x killing-provider
+printf 'build a moon\nbuild b moon\n' |
+  "$PROGRAM" --provider ./killing-provider --state state --price 1 --cap 9 --max-machines 1 > out
+expect_report '"succeeded":1,"failed":0,"lost":1,.*"starts":4,'
+test "$(paste -sd ' ' ran)" = 'a a a b'
+
 # An upgrade moves the provider away, or writes over it. A build and a start are tried meanwhile.
 for upgrade in move write; do
   rm -f out requests
