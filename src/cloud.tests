@@ -162,7 +162,7 @@ fn Cloud.is_ordinary_purchase(self, order: Order, time: Duration) -> Bool {
       @unanswered[request.id].group is :ordinary
         and @periods_until(rental, released_at + time) > @periods_until(rental, released_at)
     }
-    :vet | :release => false
+    :stop_start | :vet | :release => false
   }
 }
 
@@ -246,12 +246,12 @@ pub fn Cloud.drain(edit self) {
 // Runs until the time, or until the pool has drained.
 pub fn Cloud.run_until(edit self, end: Moment) {
   loop {
-    stopped = @pool.stop_starts(@now)
-    for machine in stopped { @stop_start(machine) }
-    for order in @pool.decide(@now) {
-      // No start is stopped only to rent another machine, unless it was running late.
-      expect order.action is not :start or stopped.is_empty() or not @fates.is_empty()
-      @begin(order)
+    orders = @pool.decide(@now)
+    for order in orders { @begin(order) }
+
+    // No start is stopped only to rent another machine, unless it was running late.
+    if @fates.is_empty() and orders.any(order => order.action is :stop_start) {
+      expect orders.all(order => order.action is not :start)
     }
 
     for event in @pool.take_events() { @hear(event) }
@@ -322,11 +322,13 @@ fn Cloud.hear(edit self, event: Event) {
 
 fn Cloud.begin(edit self, order: Order) {
   // So a machine is never released during its start or a build, or given two builds.
-  expect not @running.any(task => task.order.machine == order.machine)
-  expect order.action is :release or @now >= @paused_until
+  is_running = @running.any(task => task.order.machine == order.machine)
+  expect is_running == (order.action is :stop_start)
+  expect order.action is :stop_start | :release or @now >= @paused_until
   machine = order.machine
   match order.action {
     :start => @launch(order, @begin_start(machine))
+    :stop_start => @stop_start(machine)
     :vet => {
       :busy(build) = copy @pool.fleet.machines[machine].state else panic("it has no build")
       @begin_build(machine, build.request, is_vetted: true)
@@ -427,6 +429,7 @@ fn Cloud.finish(edit self, task: Running) {
       _ = @rentals.swap_remove(machine)
       @pool.start_ended(machine, :no_machine, @now)
     }
+    (:stop_start, _) => panic("a stop only changes how its start ends")
     (:vet, _) => panic("a vet runs as part of its build")
     (:build(request), :vanishes_after(_)) if task.is_vetting => {
       @unanswered[request.id].queued_at = @now

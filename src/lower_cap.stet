@@ -16,9 +16,10 @@
 part of pool
 
 // Returns the machines whose starts have to be stopped, since they'd begin a period that a lower
-// cap doesn't cover. Call it before each `decide`.
-pub fn Pool.stop_starts(edit self, now: Moment) -> List<Text> {
+// cap doesn't cover.
+fn Pool.stop_starts(edit self, now: Moment) -> List<Text> {
   claim if not old @is_cap_lowered { result.is_empty() and identical(self, old self) }
+  claim keeps_at_work(old @fleet, @fleet) and fleet.keeps_busy(old @fleet, @fleet)
 
   // A start is left alone until its last call. From then on, it only goes on if the cap covers
   // its next period and all else that's expected, short of the starts that can be stopped later.
@@ -69,7 +70,7 @@ spec fn Pool.reserves_next_period(self, machine: fleet.Machine, now: Moment) -> 
 // Settles what the starts have reserved under a lower cap.
 fn Pool.reserve_for_starts(edit self, now: Moment) {
   claim @reserves_next_periods(now) and keeps_starts(old @fleet, @fleet)
-  claim fleet.keeps_busy(old @fleet, @fleet)
+  claim keeps_at_work(old @fleet, @fleet) and fleet.keeps_busy(old @fleet, @fleet)
 
   // One that goes on past its last call may begin another period, so that money is kept for it.
   names = @fleet.machines.keys()

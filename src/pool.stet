@@ -25,9 +25,9 @@ pub const grace = 10s
 pub data Settings { terms: Terms, limits: Limits, guesses: Guesses, policy: Policy }
 
 // Something for the provider to do to a machine. `vet` checks one that has been given a build,
-// which waits for the answer.
+// which waits for the answer. After `stop_start`, the start's own result is still to come.
 pub data Order { machine: Text, action: Action }
-pub type Action = start | vet | build(Request) | release
+pub type Action = start | stop_start | vet | build(Request) | release
 
 // After `failed`, the machine may exist. After `no_machine`, it doesn't and isn't billed.
 pub type StartResult = ready | failed | no_machine
@@ -413,23 +413,43 @@ pub fn Pool.release_ended(edit self, machine: Str, is_released: Bool, now: Momen
 
 // Returns what to do now. Call it after anything has happened, and again by `next_decision`.
 pub fn Pool.decide(edit self, now: Moment) -> List<Order> {
-  // No machine is released during a build or a start.
+  // No machine is released during a build or a start, even one that's told to stop.
+  claim keeps_at_work(old @fleet, @fleet) and releases_match(result, @fleet)
+
+  // A drain rents nothing, begins no build and leaves no machine idle.
+  claim if old @stage is :draining { result.all(order => order.action is :stop_start | :release) }
+  claim if @stage is :draining {
+    every _, machine in @fleet.machines { machine.state is not :idle(_) }
+  }
+
+  // The plan is made with the money that the stops leave.
+  claim before Pool.serve_and_release(_, time) { Pool.stop_starts(_, time) returned _ }
+
+  stops = @stop_starts(now).map(machine => Order { machine, action: :stop_start })
+  stops + @serve_and_release(now)
+}
+
+fn Pool.serve_and_release(edit self, now: Moment) -> List<Order> {
+  claim result.all(order => order.action is not :stop_start)
   claim keeps_work(old @fleet, @fleet) and releases_match(result, @fleet)
 
   // A machine that's on its way stands for one waiting request, and only the rest can rent one.
   claim result.count(order => order.action is :start)
     <= max(count_waiting(old @waiting) - on_their_way(old @fleet, old @estimates, now), 0)
 
-  // A drain rents nothing, begins no build and leaves no machine idle.
-  claim if old @stage is :draining { result.all(order => order.action is :release) }
-  claim if @stage is :draining {
-    every _, machine in @fleet.machines { machine.state is not :idle(_) }
-  }
-
   @give_back_uncovered(now)
   orders = @serve_waiting(now)
   if @stage is :closed and @journal.unanswered.is_empty() { @drain() }
   orders + @release_all_due(now)
+}
+
+// Each machine that was in a start or a build still is.
+spec fn keeps_at_work(before: Fleet, after: Fleet) -> Bool {
+  every name, machine in before.machines {
+    if machine.state is :starting | :stopping | :busy(_) {
+      after.machines.get(name)?.state is some(:starting | :stopping | :busy(_))
+    }
+  }
 }
 
 // Each machine whose start or build hadn't ended is as it was.
@@ -471,7 +491,7 @@ fn Pool.release_all_due(edit self, now: Moment) -> List<Order> {
   orders
 }
 
-// When `stop_starts` or `decide` may have more to do, even if nothing happens.
+// When `decide` may have more to do, even if nothing happens.
 pub fn Pool.next_decision(self, now: Moment) -> Moment? {
   var times = @fleet.machines.filter_map((_, machine) => @release_due(machine, now))
   if @start_backoff.pause_end(now) is some(end) { times.push(end) }
@@ -508,7 +528,8 @@ fn Pool.serve_waiting(edit self, now: Moment) -> List<Order> {
   proved require not @is_cap_lowered
     or now < @resumes_at(now)
     or @covers_idle_machines(:ordinary, now)
-  claim keeps_work(old @fleet, @fleet) and result.all(order => order.action is not :release)
+  claim keeps_work(old @fleet, @fleet)
+    and result.all(order => order.action is not :stop_start | :release)
   claim result.count(order => order.action is :start)
     <= max(count_waiting(old @waiting) - on_their_way(old @fleet, old @estimates, now), 0)
 
@@ -535,7 +556,8 @@ fn Pool.serve_waiting(edit self, now: Moment) -> List<Order> {
 
 fn Pool.take_steps(edit self, group: Group, steps: [Step], now: Moment) -> List<Order> {
   proved require is_in_order(steps, @waiting.of(group).size)
-  claim keeps_work(old @fleet, @fleet) and result.all(order => order.action is not :release)
+  claim keeps_work(old @fleet, @fleet)
+    and result.all(order => order.action is not :stop_start | :release)
   claim result.count(order => order.action is :start) == rentals_in(steps)
   claim if group is :urgent { @waiting.ordinary == old @waiting.ordinary }
 
@@ -554,7 +576,8 @@ fn Pool.take_steps(edit self, group: Group, steps: [Step], now: Moment) -> List<
   spec queue = @waiting.of(group)
   spec var next = 0  // The queue from here on hasn't been served.
   for at, step in steps {
-    invariant keeps_work(old @fleet, @fleet) and orders.all(order => order.action is not :release)
+    invariant keeps_work(old @fleet, @fleet)
+      and orders.all(order => order.action is not :stop_start | :release)
     invariant @journal.accepted == old @journal.accepted and @journal.taken == old @journal.taken
     invariant orders.count(order => order.action is :start) == rentals_in(steps[..at])
     invariant 0 <= next <= queue.size and are_rising(served, next)

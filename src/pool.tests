@@ -1179,9 +1179,9 @@ test "a lower cap stops the newest starts until the rest fit, and releases them 
   var pool = Pool.new("m", short_periods)
   for id in ["a", "b", "c"] { pool.ask_urgently(id, 0s, project: id) }
   expect pool.orders(0s) == "start m-1, start m-2, start m-3"
-  expect pool.change_cap(12, none) and pool.stop_starts(at(50s)).is_empty()
-  expect pool.change_cap(8, none) and pool.stop_starts(at(50s)) == ["m-3", "m-2"]
-  expect pool.orders(50s) == "" and pool.stop_starts(at(51s)).is_empty()
+  expect pool.change_cap(12, none) and pool.orders(50s) == ""
+  expect pool.change_cap(8, none) and pool.orders(50s) == "stop_start m-3, stop_start m-2"
+  expect pool.orders(51s) == ""
 
   pool.start_ended("m-2", :no_machine, at(52s))
   pool.start_ended("m-3", each(:failed, :ready), at(52s))
@@ -1195,7 +1195,7 @@ test "a start that will end in paid time is left by a cap of 0, and its time is 
   var pool = Pool.new("m", usual)
   pool.ask("a", 0s)
   expect pool.orders(0s) == "start m-1" and pool.change_cap(0, none)
-  expect pool.stop_starts(at(1m)).is_empty() and pool.orders(1m) == ""
+  expect pool.orders(1m) == ""
   pool.start_ended("m-1", :ready, at(3m))
   expect pool.orders(3m) == "build a on m-1"
 }
@@ -1206,18 +1206,18 @@ test "a build isn't begun just because its machine was rented for it under a hig
   expect pool.orders(0s) == "start m-1"
   (cap, reserve) = each((2, 0), (100, 98))
   expect pool.change_cap(dollars(cap), dollars(reserve))
-  expect pool.stop_starts(at(1m)).is_empty() and pool.orders(1m) == "" and pool.answers() == ""
+  expect pool.orders(1m) == "" and pool.answers() == ""
   pool.start_ended("m-1", :ready, at(3m))
   expect pool.orders(3m) == "" and pool.answers() == "a over_cap"
   expect pool.orders(9m) == "release m-1"
 }
 
 test "a start that runs past the cap is only stopped once the cap has been lowered" {
-  (cap, stopped) = each((3, ""), (4, ""), (2, "m-1"))
+  (cap, expected) = each((3, ""), (4, ""), (2, "stop_start m-1"))
   var pool = Pool.new("m", Settings { ..usual, terms: Terms { ..usual.terms, cap: 3 } })
   pool.ask("a", 0s)
   expect pool.orders(0s) == "start m-1" and pool.change_cap(dollars(cap), none)
-  expect pool.stop_starts(at(3h)).join(" ") == stopped
+  expect pool.orders(3h) == expected
 }
 
 test "a start that the new cap covers isn't replaced by another for a quicker build" {
@@ -1226,8 +1226,7 @@ test "a start that the new cap covers isn't replaced by another for a quicker bu
   pool.ask("a", 0s)
   expect pool.orders(0s) == "start m-1"
   pool.ask("b", 10s, project: "dice")
-  expect pool.change_cap(10, none) and pool.stop_starts(at(10s)).is_empty()
-  expect pool.orders(10s) == ""
+  expect pool.change_cap(10, none) and pool.orders(10s) == ""
   pool.start_ended("m-1", :ready, at(3m))
   expect pool.orders(3m) == "build b on m-1"
 }
@@ -1431,27 +1430,26 @@ test "a start is stopped with a release and 10 seconds left, or a sixth of a sho
 
   // It's expected to be ready long before that, just after it or in a later period.
   var pool = starting_under(1, period, startup: each(1s, due + 1ms, period * 2))
-  expect pool.stop_starts(at(0s)).is_empty() and pool.next_decision(at(0s)) == at(due)
-  expect pool.stop_starts(at(due - 1ms)).is_empty() and pool.stop_starts(at(due)) == ["m-1"]
+  expect pool.orders(0s) == "" and pool.next_decision(at(0s)) == at(due)
+  expect pool.orders(due - 1ms) == "" and pool.orders(due) == "stop_start m-1"
 }
 
 test "a start goes on into a period that the cap covers, and is stopped before the next" {
   var pool = starting_under(2, 1m, startup: 50s)
   var time = at(0s)
-  while pool.stop_starts(time).is_empty() {
-    expect pool.decide(time).is_empty()
+  while pool.decide(time).is_empty() {
     time = pool.next_decision(time) else panic("it has to wake for the stop")
   }
 
-  expect time == at(107s)
+  expect time == at(107s) and pool.fleet.machines["m-1"].state is :stopping
 }
 
 test "a rental doesn't take the money for the next period of a start that wasn't stopped" {
   var pool = starting_under(2, 1m, startup: 1s)
   pool.estimates.add_startup(50s)
-  expect pool.stop_starts(at(47s)).is_empty()
+  expect pool.orders(47s) == ""
   for number in 1..=80 { pool.ask("r{number}", 48s) }
-  expect pool.orders(48s) == "" and pool.stop_starts(at(49s)).is_empty()
+  expect pool.orders(48s) == "" and pool.orders(49s) == ""
 }
 
 test "of two starts that the cap doesn't both cover, the newer is stopped, though its call is later" {
@@ -1461,8 +1459,8 @@ test "of two starts that the cap doesn't both cover, the newer is stopped, thoug
     expect pool.orders(time) == order
   }
 
-  expect pool.change_cap(6, none) and pool.stop_starts(at(50s)).is_empty()
-  expect pool.stop_starts(at(70s)) == ["m-2"]
+  expect pool.change_cap(6, none) and pool.orders(50s) == ""
+  expect pool.orders(70s) == "stop_start m-2"
 }
 
 test "a release time of nearly a period leaves no start alone, and the worker still sleeps" {
@@ -1470,6 +1468,6 @@ test "a release time of nearly a period leaves no start alone, and the worker st
   var pool = Pool.new("m", Settings { ..usual, terms })
   pool.ask("a", 0s)
   expect pool.orders(0s) == "start m-1" and pool.change_cap(900, none)
-  expect pool.stop_starts(at(64s)).is_empty() and pool.next_decision(at(64s)) == at(65s + 1ms)
-  expect pool.change_cap(4, none) and pool.stop_starts(at(65s + 1ms)) == ["m-1"]
+  expect pool.orders(64s) == "" and pool.next_decision(at(64s)) == at(65s + 1ms)
+  expect pool.change_cap(4, none) and pool.orders(65s + 1ms) == "stop_start m-1"
 }

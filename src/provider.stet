@@ -50,8 +50,8 @@ pub fn Provider.new(settings: Settings) -> Provider {
   Provider { settings, calls: children.Children<Call>.new(0) }
 }
 
-// Begins to carry out an order, and returns whether its command is running. Either way, its answer
-// comes from `next`.
+// Begins to carry out an order, and returns whether that has launched a command. Either way, its
+// answer comes from `next`.
 pub fn Provider.begin(edit self, order: Order) -> Bool {
   // A build has no time limit.
   claim before Provider.call(_, call, _, timeout) { call.verb is not :build or timeout == forever }
@@ -59,6 +59,10 @@ pub fn Provider.begin(edit self, order: Order) -> Bool {
   machine = order.machine
   match order.action {
     :start => @call(Call { machine, verb: :start }, [], @settings.start_timeout)
+    :stop_start => {
+      @stop_start(machine)
+      false
+    }
     :vet => @call(Call { machine, verb: :vet }, [], @settings.call_timeout)
     :build(request) => {
       details = [request.id, request.kind.project, request.kind.target]
@@ -82,7 +86,7 @@ pub fn Provider.interrupt(edit self, machine: Str) {
 }
 
 // The same, but it leaves a build alone.
-pub fn Provider.stop_start(edit self, machine: Str) {
+fn Provider.stop_start(edit self, machine: Str) {
   claim before children.Children<Call>.stop(_, call) { call.verb is :start }
 
   @calls.stop(Call { machine, verb: :start })

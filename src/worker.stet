@@ -60,7 +60,6 @@ pub fn run(
 
   loop {
     now = worker.now()
-    for machine in worker.pool.stop_starts(now) { worker.provider.stop_start(machine) }
     for order in worker.pool.decide(now) { worker.carry_out(order, now) }
     worker.print_events(now)
     if worker.pool.is_drained() { break }
