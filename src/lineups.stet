@@ -127,9 +127,9 @@ fn Planner.with_lineups(self, take lines: List<Line>, lineups: Lineups) -> List<
       own.is_last_resort = own.kind != first
     }
 
-    var forecast = copy slot
+    var ahead = copy slot
     for kind in lineup.kinds {
-      turn = @add_turn(edit forecast, kind)
+      turn = @add_turn(edit ahead, kind)
       if edit lines.last_where(
         each => each.slot == index and each.kind == kind and not each.is_last_resort
       ) is some(line) {

@@ -147,10 +147,8 @@ fn Pool.periods_ahead(self, machine: fleet.Machine, now: Moment) -> Int {
   claim @outlook(now).is_at_last_call(machine) or result == slack(@outlook(now), machine)
 
   if machine.state is not :starting { return 0 }
-  terms = @fleet.terms
-  ready_at = expected_end(machine.rented_at + @estimates.startup(), now)
-  needed = terms.periods(machine.rented_at, ready_at + @policy.release_time)
-  max(needed, machine.periods_committed(terms, now)) - terms.periods(machine.rented_at, now)
+  expected = planner.forecast(machine, @fleet, @estimates, @policy, now)
+  expected.committed + expected.overrun - @fleet.terms.periods(machine.rented_at, now)
 }
 
 // The time to leave for a start to stop. It may take all of its grace, but in a period of a few

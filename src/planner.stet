@@ -180,6 +180,37 @@ pub fn plan(
   Plan { urgent: refused_urgent, ordinary: if is_renting { [] } else { refused } }
 }
 
+// What's expected of a machine if it's given no more work.
+pub data Forecast {
+  free_at: Moment,  // when its start or build will end
+  committed: Int,   // the periods that it has begun, or that are reserved for it
+  overrun: Size,    // any more that it will need, to end that work and be released
+}
+
+pub fn forecast(
+  machine: Machine,
+  machines: Fleet,
+  times: Estimates,
+  policy: Policy,
+  now: Moment,
+) -> Forecast {
+  spec outlook = Outlook { fleet: machines, estimates: times, policy, now }
+  claim result.free_at == outlook.free_at(machine)
+  claim result.committed + result.overrun == outlook.expected_periods(machine)
+
+  free_at = match machine.state {
+    :starting => expected_end(machine.rented_at + times.startup(), now)
+    :busy(build) => {
+      expected_end(build.began_at + times.build(build.request.kind).of(build.is_warm), now)
+    }
+    :idle(_) | :stopping | :retired(_) | :releasing => now
+  }
+
+  committed = machine.periods_committed(machines.terms, now)
+  needed = machines.terms.periods(machine.rented_at, free_at + policy.release_time)
+  Forecast { free_at, committed, overrun: max(needed - committed, 0) }
+}
+
 // The bill, in periods, if nothing more is rented or built.
 pub fn expected_bill(machines: Fleet, times: Estimates, policy: Policy, now: Moment) -> Int {
   claim result == Outlook { fleet: machines, estimates: times, policy, now }.expected_bill()
@@ -409,37 +440,32 @@ fn Planner.add_machine(edit self, name: Str, machine: Machine) {
   claim (old @slots).is_prefix_of(@slots)
   claim if machine.state is :idle(_) { @slots.last()?.idle_machine == name }
 
+  expected = forecast(machine, @fleet, @estimates, @policy, @now)
   var slot = Slot {
     machine: name,
     idle_machine: none,
     rented_at: machine.rented_at,
-    free_at: @now,
-    periods: machine.periods_committed(@fleet.terms, @now),
+    free_at: expected.free_at,
+    periods: expected.committed,
     projects: machine.projects,
     rented_for: machine.rented_for,
     rented_by: machine.rented_by,
   }
 
+  // A start, a build or a release that's running late will get its periods whatever else is
+  // planned.
+  @spare_periods -= expected.overrun
   match machine.state {
-    :idle(_) => slot.idle_machine = name
-    :starting => slot.free_at = expected_end(machine.rented_at + @estimates.startup(), @now)
+    :idle(_) => {
+      slot.idle_machine = name
+      slot.set_aside = expected.overrun
+    }
+    :starting => slot.periods += expected.overrun
     :busy(build) => {
-      build_time = @estimates.build(build.request.kind).of(build.is_warm)
-      slot.free_at = expected_end(build.began_at + build_time, @now)
+      slot.periods += expected.overrun
       slot.rented_for = none
       fleet.load(edit slot.projects, build.request.kind.project, @fleet.limits.projects_per_machine)
     }
-    :stopping | :retired(_) | :releasing => {}
-  }
-
-  // A start, a build or a release that's running late will get its periods whatever else is
-  // planned.
-  needed = @fleet.terms.periods(slot.rented_at, slot.free_at + @policy.release_time)
-  overrun = max(needed - slot.periods, 0)
-  @spare_periods -= overrun
-  match machine.state {
-    :idle(_) => slot.set_aside = overrun
-    :starting | :busy(_) => slot.periods += overrun
     :stopping | :retired(_) | :releasing => return
   }
 

@@ -4,7 +4,7 @@ part lower_cap
 
 import ./backoff { Backoff }
 import ./billing { Cap, Terms }
-import ./estimates { Estimates, Guesses, expected_end }
+import ./estimates { Estimates, Guesses }
 import ./events {
   About, AboutRequest, Building, CapChanged, Event, Finished, Queued, Ready, Released, Report,
 }
