@@ -39,7 +39,7 @@ data Rental {
   to: Moment? = none,
   built: List<Text> = [],      // the project of each build that succeeded, oldest first
   idle_since: Moment? = none,  // none unless it could take a build
-  late_overruns: Int = 0,      // its builds that ended in an unreserved period, past the cap
+  late_overruns: Int = 0,      // its builds that ended in an unbudgeted period, past the cap
   ready_at: Moment? = none,
   outage: Int? = none,  // the one in which it vanished
 }
@@ -476,8 +476,8 @@ fn Cloud.finish(edit self, task: Running) {
 
 fn Cloud.end_build(edit self, machine: Str, request: Request, exit_code: Int) {
   rental = @rentals[machine]
-  reserved = @periods_until(rental, @pool.fleet.machines[machine].reserved_until)
-  if @periods_until(rental, @now) > reserved and not @is_within_cap() {
+  budgeted = @periods_until(rental, @pool.fleet.machines[machine].budgeted_until)
+  if @periods_until(rental, @now) > budgeted and not @is_within_cap() {
     @rentals[machine].late_overruns += 1
     expect @rentals[machine].late_overruns == 1
     @orders_by_overrun = @orders_by_overrun else @orders.size

@@ -6,7 +6,7 @@ spec fn Planner.allows(self, steps: [Step], waiting: [Request]) -> Bool {
   added = steps.sum(step => @outlook().added_periods(step))
   is_in_order(steps, waiting.size)
     and (every step in steps {
-      step is not :refuse(_) and @outlook().reserves_enough(step, waiting)
+      step is not :refuse(_) and @outlook().budgets_enough(step, waiting)
     })
     and (added == 0 or added <= @spare_periods)
     and steps.count(step => step is :rent(_, _)) <= max(waiting.size - @fresh_slots(), 0)
@@ -72,7 +72,7 @@ spec fn Planner.is_sound(self, steps: [Step], waiting: [Request]) -> Bool {
   }
 }
 
-// Each booking is for a request from `start` on, and reserves what that needs.
+// Each booking is for a request from `start` on, and budgets what that needs.
 spec fn are_sound(
   outlook: Outlook,
   bookings: Map<Int, Booking>,
@@ -83,7 +83,7 @@ spec fn are_sound(
     start <= position
       and waiting.get(position) is some(request)
       and if booking.step is some(step) {
-        step is :assign(at, _, _) and at == position and outlook.reserves_for(step, request)
+        step is :assign(at, _, _) and at == position and outlook.budgets_for(step, request)
       }
   }
 }

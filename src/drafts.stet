@@ -256,7 +256,7 @@ fn Planner.draft(
     invariant trial.has_true_slots() and identical(trial.outlook(), @outlook())
     invariant is_in_order(steps, position) and are_sound(@outlook(), bookings, waiting, position)
     invariant every step in steps { step is not :refuse(_) }
-    invariant every step in steps { @outlook().reserves_enough(step, waiting) }
+    invariant every step in steps { @outlook().budgets_enough(step, waiting) }
     invariant 0
       <= steps.sum(step => @outlook().added_periods(step))
       <= @spare_periods - trial.spare_periods - booked_periods(@outlook(), bookings)

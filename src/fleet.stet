@@ -18,7 +18,7 @@ pub data Machine {
   state: State,
   rented_at: Moment,
   // The cap keeps money aside to hold the machine until then, for the work that it was given.
-  reserved_until: Moment,
+  budgeted_until: Moment,
   // The projects whose assets it holds, with the one that it built last at the end.
   projects: List<Text> = [],
   // The kind of request that justified it, until a build has run on it.
@@ -144,13 +144,13 @@ pub fn Fleet.periods_begun(self, now: Moment) -> Int {
 // The periods that a machine has begun, or will begin for the work that it was given.
 pub fn Machine.periods_committed(self, terms: Terms, now: Moment) -> Int {
   claim result >= terms.periods(@rented_at, now)
-  claim result >= terms.periods(@rented_at, @reserved_until)
+  claim result >= terms.periods(@rented_at, @budgeted_until)
 
-  terms.periods(@rented_at, if @reserved_until > now { @reserved_until } else { now })
+  terms.periods(@rented_at, if @budgeted_until > now { @budgeted_until } else { now })
 }
 
-// Whether it has reserved a period that it hasn't begun.
-pub fn Machine.reserves_ahead(self, terms: Terms, now: Moment) -> Bool {
+// Whether it has budgeted a period that it hasn't begun.
+pub fn Machine.budgets_ahead(self, terms: Terms, now: Moment) -> Bool {
   @periods_committed(terms, now) > terms.periods(@rented_at, now)
 }
 
@@ -179,18 +179,18 @@ pub fn Fleet.can_afford(self, more_periods: Int, group: Group, now: Moment) -> B
   more_periods <= 0 or @periods_committed(now) + more_periods <= @max_periods(group)
 }
 
-// Whether a machine is in a period that wasn't reserved for it, with this run's spending past the
+// Whether a machine is in a period that wasn't budgeted for it, with this run's spending past the
 // whole cap.
 pub fn Fleet.has_overrun_cap(self, name: Str, now: Moment) -> Bool {
   require @machines.has(name)
   spec held = @machines[name]
   claim result
-    == (@terms.periods(held.rented_at, now) > @terms.periods(held.rented_at, held.reserved_until)
+    == (@terms.periods(held.rented_at, now) > @terms.periods(held.rented_at, held.budgeted_until)
       and not @is_within_cap(@periods_begun(now), :urgent))
 
   machine = @machines[name]
-  reserved = @terms.periods(machine.rented_at, machine.reserved_until)
-  @terms.periods(machine.rented_at, now) > reserved and @periods_begun(now) > @max_periods(:urgent)
+  budgeted = @terms.periods(machine.rented_at, machine.budgeted_until)
+  @terms.periods(machine.rented_at, now) > budgeted and @periods_begun(now) > @max_periods(:urgent)
 }
 
 // Adds a machine that's starting, and that's needed until `until`. Returns false if the cap or the
@@ -211,7 +211,7 @@ pub fn Fleet.rent(
     @machines.get(name) == Machine {
       state: :starting,
       rented_at: now,
-      reserved_until: until,
+      budgeted_until: until,
       rented_for: kind,
       rented_by: group,
     }
@@ -227,7 +227,7 @@ pub fn Fleet.rent(
   machine = Machine {
     state: :starting,
     rented_at: now,
-    reserved_until: until,
+    budgeted_until: until,
     rented_for: kind,
     rented_by: group,
   }
@@ -257,15 +257,15 @@ pub fn Fleet.adopt(edit self, name: Str, rented_at: Moment?, now: Moment) {
   @machines[name] = Machine {
     state: :retired(now),
     rented_at: rented_at else now,
-    reserved_until: now,
+    budgeted_until: now,
   }
 }
 
-// A machine that has run out of work gives its reserved time back, apart from what its release
+// A machine that has run out of work gives its budgeted time back, apart from what its release
 // would need.
 fn Machine.become_idle(edit self, now: Moment, release_time: Duration) {
   @state = :idle(now)
-  @reserved_until = min(@reserved_until, now + release_time)
+  @budgeted_until = min(@budgeted_until, now + release_time)
 }
 
 pub fn Fleet.mark_ready(edit self, name: Str, now: Moment, release_time: Duration) {
@@ -293,11 +293,11 @@ pub fn Fleet.mark_failed(edit self, name: Str, now: Moment, release_time: Durati
 }
 
 // Keeps money aside to hold a starting machine at least until then, even if that passes the cap.
-pub fn Fleet.reserve(edit self, name: Str, until: Moment) {
+pub fn Fleet.budget_until(edit self, name: Str, until: Moment) {
   require @machines.get(name)?.state is some(:starting)
 
   edit machine = @machines[name]
-  machine.reserved_until = max(machine.reserved_until, until)
+  machine.budgeted_until = max(machine.budgeted_until, until)
 }
 
 // Leaves a machine only the periods that it has begun by this time.
@@ -305,7 +305,7 @@ pub fn Fleet.give_back(edit self, name: Str, time: Moment) {
   require @machines.get(name)?.state is some(:starting | :idle(_))
 
   edit machine = @machines[name]
-  machine.reserved_until = min(machine.reserved_until, @terms.paid_until(machine.rented_at, time))
+  machine.budgeted_until = min(machine.budgeted_until, @terms.paid_until(machine.rented_at, time))
 }
 
 // Begins a build that needs the machine until `until`. Returns none if the cap has no room for the
@@ -313,7 +313,7 @@ pub fn Fleet.give_back(edit self, name: Str, time: Moment) {
 pub fn Fleet.assign(edit self, name: Str, request: Request, now: Moment, until: Moment) -> Build? {
   require @machines.get(name)?.state is some(:idle(_))
   claim if result is some(build) {
-    @machines[name].state == :busy(build) and @machines[name].reserved_until == until
+    @machines[name].state == :busy(build) and @machines[name].budgeted_until == until
   } else {
     identical(self, old self)
   }
@@ -322,7 +322,7 @@ pub fn Fleet.assign(edit self, name: Str, request: Request, now: Moment, until: 
     @builds_of(id) == (old self).builds_of(id) + Int(result is not none and id == request.id)
   }
 
-  // It's only refused if it would reserve another period, and the cap has no room for that.
+  // It's only refused if it would budget another period, and the cap has no room for that.
   spec held = (old @machines)[name]
   spec terms = old @terms
   spec more = terms.periods(held.rented_at, until) - held.periods_committed(terms, now)
@@ -335,7 +335,7 @@ pub fn Fleet.assign(edit self, name: Str, request: Request, now: Moment, until: 
 
   idle = @machines[name]
   build = Build { request, began_at: now, is_warm: idle.projects.has(request.kind.project) }
-  busy = Machine { ..copy idle, state: :busy(build), reserved_until: until }
+  busy = Machine { ..copy idle, state: :busy(build), budgeted_until: until }
   more_periods = busy.periods_committed(@terms, now) - idle.periods_committed(@terms, now)
   if not @can_afford(more_periods, request.group(), now) { return none }
   @machines[name] = busy

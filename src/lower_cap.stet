@@ -32,10 +32,10 @@ fn Pool.stop_starts(edit self, now: Moment) -> List<Text> {
     or every _, machine in @fleet.machines { not @outlook(now).is_at_last_call(machine) }
 
   if not @is_cap_lowered { return [] }
-  @reserve_for_starts(now)
+  @budget_for_starts(now)
   var stopped = List<Text>()
   while @uncovered_start(now) is some(name) {
-    invariant @reserves_next_periods(now) and keeps_starts(old @fleet, @fleet)
+    invariant @budgets_next_periods(now) and keeps_starts(old @fleet, @fleet)
 
     // One that was let past its last call may not stop in time, so it keeps its next period.
     promised = @starts_judged_at.map(then => @held_until(@fleet.machines[name], then))
@@ -58,29 +58,29 @@ spec fn keeps_starts(before: Fleet, after: Fleet) -> Bool {
   }
 }
 
-spec fn Pool.reserves_next_periods(self, now: Moment) -> Bool {
-  every _, machine in @fleet.machines { @reserves_next_period(machine, now) }
+spec fn Pool.budgets_next_periods(self, now: Moment) -> Bool {
+  every _, machine in @fleet.machines { @budgets_next_period(machine, now) }
 }
 
-spec fn Pool.reserves_next_period(self, machine: fleet.Machine, now: Moment) -> Bool {
+spec fn Pool.budgets_next_period(self, machine: fleet.Machine, now: Moment) -> Bool {
   not @outlook(now).is_at_last_call(machine)
-    or machine.reserved_until >= @fleet.terms.paid_until(machine.rented_at, now) + 1ms
+    or machine.budgeted_until >= @fleet.terms.paid_until(machine.rented_at, now) + 1ms
 }
 
-// Settles what the starts have reserved under a lower cap.
-fn Pool.reserve_for_starts(edit self, now: Moment) {
-  claim @reserves_next_periods(now) and keeps_starts(old @fleet, @fleet)
+// Settles what the starts have budgeted under a lower cap.
+fn Pool.budget_for_starts(edit self, now: Moment) {
+  claim @budgets_next_periods(now) and keeps_starts(old @fleet, @fleet)
   claim keeps_at_work(old @fleet, @fleet) and fleet.keeps_busy(old @fleet, @fleet)
 
   // One that goes on past its last call may begin another period, so that money is kept for it.
   names = @fleet.machines.keys()
   for at, name in names {
     invariant every other, held in @fleet.machines {
-      @reserves_next_period(held, now) or names[at..].has(other)
+      @budgets_next_period(held, now) or names[at..].has(other)
     }
 
     machine = @fleet.machines[name]
-    if @is_at_last_call(machine, now) { @fleet.reserve(name, @next_period(machine, now)) }
+    if @is_at_last_call(machine, now) { @fleet.budget_until(name, @next_period(machine, now)) }
   }
 
   // The money for their first builds goes before any start, since the cap may still cover quicker
@@ -88,7 +88,7 @@ fn Pool.reserve_for_starts(edit self, now: Moment) {
   while @is_past_lowered_cap(:urgent, now) {
     newest = @fleet.machines.entry_list().last_where(entry => {
       entry.value.state is :starting
-        and entry.value.reserves_ahead(@fleet.terms, @held_until(entry.value, now))
+        and entry.value.budgets_ahead(@fleet.terms, @held_until(entry.value, now))
     }) else break
 
     @fleet.give_back(newest.key, @held_until(newest.value, now))
@@ -103,7 +103,7 @@ fn Pool.uncovered_start(self, now: Moment) -> Text? {
     @fleet.machines.get(name) is some(machine) and outlook.is_at_last_call(machine)
   }
 
-  claim if result is none and @reserves_next_periods(now) {
+  claim if result is none and @budgets_next_periods(now) {
     outlook.bill_if_starts_go_on() <= @fleet.max_periods(:urgent)
       or every _, machine in @fleet.machines { not outlook.is_at_last_call(machine) }
   }
@@ -119,7 +119,7 @@ fn Pool.uncovered_start(self, now: Moment) -> Text? {
   }
 
   bill = planner.expected_bill(@fleet, @estimates, @policy, now) - spared
-  proof if @reserves_next_periods(now) { spares_enough(outlook, entries, newest + 1) }
+  proof if @budgets_next_periods(now) { spares_enough(outlook, entries, newest + 1) }
   if bill > @fleet.max_periods(:urgent) { entries[newest].key } else { none }
 }
 
@@ -191,13 +191,13 @@ fn Pool.next_look_at_starts(self, now: Moment) -> Moment? {
   times.min()
 }
 
-// No idle machine has reserved a period that it hasn't begun, unless a group's part of the cap
+// No idle machine has budgeted a period that it hasn't begun, unless a group's part of the cap
 // covers the whole expected bill.
 spec fn Pool.covers_idle_machines(self, group: Group, now: Moment) -> Bool {
   @outlook(now).expected_bill() <= @fleet.max_periods(group)
     or every _, machine in @fleet.machines {
       machine.state is not :idle(_)
-        or @fleet.terms.periods(machine.rented_at, machine.reserved_until)
+        or @fleet.terms.periods(machine.rented_at, machine.budgeted_until)
           <= @fleet.terms.periods(machine.rented_at, now)
     }
 }
@@ -207,7 +207,7 @@ fn Pool.is_past_lowered_cap(self, group: Group, now: Moment) -> Bool {
     and planner.expected_bill(@fleet, @estimates, @policy, now) > @fleet.max_periods(group)
 }
 
-// Any request may use a period that's reserved on an idle machine, so that's taken back if a lower
+// Any request may use a period that's budgeted on an idle machine, so that's taken back if a lower
 // cap doesn't cover it for them all. During a pause nothing can use it, and it only keeps a
 // machine.
 fn Pool.give_back_uncovered(edit self, now: Moment) {
@@ -220,7 +220,7 @@ fn Pool.give_back_uncovered(edit self, now: Moment) {
   group: Group = if now < @resumes_at(now) { :urgent } else { :ordinary }
   while @is_past_lowered_cap(group, now) {
     newest = @fleet.machines.entry_list().last_where(entry => {
-      entry.value.state is :idle(_) and entry.value.reserves_ahead(@fleet.terms, now)
+      entry.value.state is :idle(_) and entry.value.budgets_ahead(@fleet.terms, now)
     }) else return
 
     @fleet.give_back(newest.key, now)

@@ -37,7 +37,7 @@ pub spec fn Outlook.free_at(self, machine: Machine) -> Moment {
   }
 }
 
-// What a machine will cost if it's given no more work: what it has begun or reserved, or else what
+// What a machine will cost if it's given no more work: what it has begun or budgeted, or else what
 // it needs to end its work and be released.
 pub spec fn Outlook.expected_periods(self, machine: Machine) -> Int {
   needed = @fleet.terms.periods(machine.rented_at, @free_at(machine) + @policy.release_time)
@@ -89,8 +89,8 @@ pub spec fn Outlook.rental_end(self, kind: Kind) -> Moment {
   @now + @estimates.startup() + @estimates.build(kind).cold + @policy.release_time
 }
 
-// Whether a step reserves its machine for all that a request needs.
-pub spec fn Outlook.reserves_for(self, step: Step, request: Request) -> Bool {
+// Whether a step budgets for all that a request needs.
+pub spec fn Outlook.budgets_for(self, step: Step, request: Request) -> Bool {
   match step {
     :rent(kind, until) => kind == request.kind and until == @rental_end(kind)
     :assign(_, name, until) => {
@@ -103,9 +103,9 @@ pub spec fn Outlook.reserves_for(self, step: Step, request: Request) -> Bool {
 }
 
 // A rental only says which kind of request it's for.
-pub spec fn Outlook.reserves_enough(self, step: Step, waiting: [Request]) -> Bool {
+pub spec fn Outlook.budgets_enough(self, step: Step, waiting: [Request]) -> Bool {
   any at, request in waiting {
-    (position_of(step) else at) == at and @reserves_for(step, request)
+    (position_of(step) else at) == at and @budgets_for(step, request)
   }
 }
 

@@ -100,7 +100,7 @@ pub fn plan(
 
   // The plan adds nothing to the expected bill, or else leaves it within the cap.
   claim every group: Group {
-    every step in result.of(group) { outlook.reserves_enough(step, waiting.of(group)) }
+    every step in result.of(group) { outlook.budgets_enough(step, waiting.of(group)) }
   }
 
   claim outlook.added_by(result.urgent) + outlook.added_by(result.ordinary) == 0
@@ -183,7 +183,7 @@ pub fn plan(
 // What's expected of a machine if it's given no more work.
 pub data Forecast {
   free_at: Moment,  // when its start or build will end
-  committed: Int,   // the periods that it has begun, or that are reserved for it
+  committed: Int,   // the periods that it has begun, or that are budgeted for it
   overrun: Size,    // any more that it will need, to end that work and be released
 }
 
@@ -320,7 +320,7 @@ fn Planner.turn_to(edit self, group: Group) {
   @group = group
 }
 
-// A machine gives back what it reserved for a build when its start ends. Urgent requests may then
+// A machine gives back what it budgeted for a build when its start ends. Urgent requests may then
 // afford more than they can now, so ordinary ones have to leave them the rest of that money.
 // Returns none if nothing will be given back.
 fn Planner.spare_after_starts(self, urgent: [Request]) -> Int? {
@@ -356,7 +356,7 @@ fn Planner.refusals(self, waiting: [Request]) -> List<Step> {
 spec fn Planner.are_fair_refusals(self, steps: [Step], waiting: [Request]) -> Bool {
   @outlook().added_by(steps) == 0 and rentals_in(steps) == 0 and every step in steps {
     step is :refuse(_)
-      and @outlook().reserves_enough(step, waiting)
+      and @outlook().budgets_enough(step, waiting)
       and @outlook().is_fair(step, waiting, @group)
   }
 }
@@ -598,7 +598,7 @@ fn Planner.place(edit self, position: Int, request: Request) -> Place? {
 
   claim if done is some(step) {
     (position_of(step) else position) == position
-      and @outlook().reserves_for(step, request)
+      and @outlook().budgets_for(step, request)
       and @outlook().added_periods(step) == old @spare_periods - @spare_periods
   }
 
@@ -629,7 +629,7 @@ fn Planner.put(edit self, position: Int, request: Request, index: Int, offer: Of
   claim if result.step is some(step) {
     step is :assign(at, _, _)
       and at == position
-      and @outlook().reserves_for(step, request)
+      and @outlook().budgets_for(step, request)
       and @outlook().added_periods(step) == old @spare_periods - @spare_periods
   }
 

@@ -142,7 +142,7 @@ test "a surge is held to the cap, the limit on machines and the rentals allowed"
   expect steps(empty_fleet(), surge, 0s, max_rentals: 1) == "rent"
 }
 
-test "a machine is reserved until its work is expected to end, and then for its release" {
+test "a machine is budgeted until its work is expected to end, and then for its release" {
   var machines = empty_fleet()
   add_idle(edit machines, "a", holding: "moon")
   add_idle(edit machines, "b")

@@ -55,7 +55,7 @@ pub type Pool {
   rentals: Int = 0,
   start_backoff: Backoff = Backoff {},
   build_backoff: Backoff = Backoff {},
-  // From then on, a period isn't within the cap just because it was reserved.
+  // From then on, a period isn't within the cap just because it was budgeted.
   is_cap_lowered: Bool = false,
   // When the starts were last judged, unless the cap has been lowered since.
   starts_judged_at: Moment? = none,
@@ -255,14 +255,14 @@ pub fn Pool.adopt(edit self, machine: Str, rented_at: Moment?, now: Moment) {
 }
 
 // However a machine's work ends, the cap keeps no money aside for it but what its release needs.
-spec fn Pool.only_reserves_release(self, machine: Str, now: Moment) -> Bool {
+spec fn Pool.only_budgets_release(self, machine: Str, now: Moment) -> Bool {
   held = @fleet.machines.get(machine) else return true
-  held.reserved_until <= now + @policy.release_time
+  held.budgeted_until <= now + @policy.release_time
 }
 
 pub fn Pool.start_ended(edit self, machine: Str, ending: StartResult, now: Moment) {
   require @fleet.machines.get(machine)?.state is some(:starting | :stopping)
-  claim @only_reserves_release(machine, now)
+  claim @only_budgets_release(machine, now)
 
   // A machine that was never made leaves the bill, whether or not its start was stopped.
   claim @fleet.machines.has(machine) == (ending is not :no_machine)
@@ -300,7 +300,7 @@ pub fn Pool.build_launched(edit self) { @build_backoff = Backoff {} }
 
 pub fn Pool.build_ended(edit self, machine: Str, ending: BuildResult, now: Moment) {
   require @fleet.machines.get(machine)?.state is some(:busy(_))
-  claim @only_reserves_release(machine, if ending is :not_run { @resumes_at(now) } else { now })
+  claim @only_budgets_release(machine, if ending is :not_run { @resumes_at(now) } else { now })
 
   // A command that never ran costs neither its machine, with its assets, nor its request.
   claim if ending is :not_run {
@@ -309,7 +309,7 @@ pub fn Pool.build_ended(edit self, machine: Str, ending: BuildResult, now: Momen
       and (@stage is :draining or @journal.unanswered == old @journal.unanswered)
   }
 
-  // A machine whose build ran into a period that wasn't reserved is due for release at once, if
+  // A machine whose build ran into a period that wasn't budgeted is due for release at once, if
   // this run's spending is past the cap. After any other build that exited, its time is still used.
   claim if ending is not :not_run {
     is_kept = ending is :exited(_) and not (old @fleet).has_overrun_cap(machine, now)
@@ -376,7 +376,7 @@ fn Pool.requeue(edit self, machine: Str, now: Moment, has_run: Bool) {
 }
 
 // Takes back a build that couldn't be run. Its machine stays through the pause, as far as the time
-// that was reserved for the build allows.
+// that was budgeted for the build allows.
 fn Pool.try_again(edit self, machine: Str, now: Moment) {
   @build_backoff.add_failure(now)
   time_needed = (@resumes_at(now) - now) + @policy.release_time
@@ -505,10 +505,10 @@ fn Pool.release_due(self, machine: fleet.Machine, now: Moment) -> Moment? {
     :idle(_) if @stage is :draining => now
     // An idle machine costs nothing more until its period ends, so it's kept for the next surge.
     // That's the period in which it fell idle, or a worker that woke late would keep it for
-    // another. It's only reserved for longer while a build waits to be tried on it again.
+    // another. It's only budgeted for longer while a build waits to be tried on it again.
     :idle(since) => {
       paid_until = @fleet.terms.paid_until(machine.rented_at, since)
-      max(paid_until, machine.reserved_until) - @policy.release_time
+      max(paid_until, machine.budgeted_until) - @policy.release_time
     }
     :retired(release_at) => release_at
     :starting | :stopping | :busy(_) | :releasing => none
@@ -523,7 +523,7 @@ fn Pool.release(edit self, machine: Str, now: Moment) -> Order {
 }
 
 fn Pool.serve_waiting(edit self, now: Moment) -> List<Order> {
-  // A plan takes reserved periods to be paid for, so it's never shown one that a lower cap leaves
+  // A plan takes budgeted periods to be paid for, so it's never shown one that a lower cap leaves
   // out.
   proved require not @is_cap_lowered
     or now < @resumes_at(now)
@@ -561,7 +561,7 @@ fn Pool.take_steps(edit self, group: Group, steps: [Step], now: Moment) -> List<
   claim result.count(order => order.action is :start) == rentals_in(steps)
   claim if group is :urgent { @waiting.ordinary == old @waiting.ordinary }
 
-  // Each machine is rented for the kind of request, and reserved for the time, that the plan says.
+  // Each machine is rented for the kind of request, and budgeted for the time, that the plan says.
   claim before Fleet.rent(_, _, _, until, rented_for, rented_by) {
     rented_by == group and rented_for is some(kind) and steps.has(:rent(kind, until))
   }

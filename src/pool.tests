@@ -139,7 +139,7 @@ test "the cap keeps money for a machine's work and release, and gets back what i
   expect pool.fleet.periods_committed(at(3m)) == 3
   expect pool.orders(3m) == "build a on m-1" and pool.fleet.periods_committed(at(3m)) == 13
 
-  // A build that overruns gets no more reserved for its release.
+  // A build that overruns gets no more budgeted for its release.
   (end, periods) = each((6m, 5), (21m, 14))
   pool.build_ended("m-1", each(:exited(0), :exited(1), :interrupted, :stopped), at(end))
   expect pool.fleet.periods_committed(at(end)) == periods
@@ -167,7 +167,7 @@ test "a failed start is released and billed, and replaced after a pause" {
 }
 
 test "a failed start doesn't hold on to the money for its build while it's released" {
-  // A rental reserves 19 of the 30 periods that this cap pays for.
+  // A rental budgets 19 of the 30 periods that this cap pays for.
   var pool = Pool.new("m", Settings { ..usual, terms: Terms { period: 1m, price: 2, cap: 60 } })
   pool.ask("a", 0s)
   expect pool.orders(0s) == "start m-1"
@@ -1124,7 +1124,7 @@ test "a cap below what's spent lets a build finish and paid time be used, and th
 
 fn dollars(amount: Int) -> billing.Cap { billing.Money.units(amount * 10_000) }
 
-// Machine m-1 began build b at 55 minutes, and reserved its second hour to do so. Request c waits.
+// Machine m-1 began build b at 55 minutes, and budgeted its second hour to do so. Request c waits.
 fn building_past_the_hour() -> Pool {
   var pool = building(one_machine)
   pool.build_ended("m-1", :exited(0), at(18m))
@@ -1133,7 +1133,7 @@ fn building_past_the_hour() -> Pool {
   pool
 }
 
-test "a period that was reserved for a release is only built in if the new terms cover it" {
+test "a period that was budgeted for a release is only built in if the new terms cover it" {
   (cap, reserve, group, expected) = each(
     (4, 0, Group.ordinary, "build c on m-1"),
     (3, 0, Group.ordinary, "release m-1"),
@@ -1332,7 +1332,7 @@ test "however long the queue, builds that overrun only pass the cap by one try o
     world.submit("r{number}", kind, if rng.below(4) == 0 { :urgent } else { :ordinary })
   }
 
-  // A machine may need the periods that were reserved for it, and then one more build's.
+  // A machine may need the periods that were budgeted for it, and then one more build's.
   time_left = 19m + longest + settings.policy.release_time * 2
   allowance =
     settings.limits.max_machines * (time_left.ms().ceil_div(settings.terms.period.ms()) + 1)
