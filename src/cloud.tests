@@ -31,8 +31,8 @@ pub type Burst = Int where 1 <= it <= 8
 // quick target.
 pub type Fate = on_time | takes(Minutes) | fails_after(Minutes) | vanishes_after(Minutes) | not_run
 
-// A build is running from when its machine's vet begins.
-data Running { order: Order, ends_at: Moment, fate: Fate, is_vetting: Bool = false }
+// A build is running from when its machine's precheck begins.
+data Running { order: Order, ends_at: Moment, fate: Fate, is_in_precheck: Bool = false }
 
 data Rental {
   from: Moment,
@@ -162,7 +162,7 @@ fn Cloud.is_ordinary_purchase(self, order: Order, time: Duration) -> Bool {
       @unanswered[request.id].group is :ordinary
         and @periods_until(rental, released_at + time) > @periods_until(rental, released_at)
     }
-    :stop_start | :vet | :release => false
+    :stop_start | :precheck | :release => false
   }
 }
 
@@ -329,20 +329,20 @@ fn Cloud.begin(edit self, order: Order) {
   match order.action {
     :start => @launch(order, @begin_start(machine))
     :stop_start => @stop_start(machine)
-    :vet => {
+    :precheck => {
       :busy(build) = copy @pool.fleet.machines[machine].state else panic("it has no build")
-      @begin_build(machine, build.request, is_vetted: true)
-      @launch(Order { machine, action: :build(build.request) }, 0s, is_vetting: true)
+      @begin_build(machine, build.request, has_precheck: true)
+      @launch(Order { machine, action: :build(build.request) }, 0s, is_in_precheck: true)
     }
     :build(request) => {
-      @begin_build(machine, request, is_vetted: false)
+      @begin_build(machine, request, has_precheck: false)
       @launch(order, @build_time(machine, request))
     }
     :release => @launch(order, @begin_release(machine))
   }
 }
 
-fn Cloud.launch(edit self, order: Order, usual_time: Duration, is_vetting: Bool = false) {
+fn Cloud.launch(edit self, order: Order, usual_time: Duration, is_in_precheck: Bool = false) {
   is_gone = @rentals[order.machine].outage is not none and order.action is not :release
   fate = if is_gone { Fate.vanishes_after(0) } else { @fates.get(@orders.size) else Fate.on_time }
   what = if order.action is :build(request) { copy request.id } else { "{order.action}" }
@@ -353,13 +353,13 @@ fn Cloud.launch(edit self, order: Order, usual_time: Duration, is_vetting: Bool 
     :takes(minutes) | :fails_after(minutes) | :vanishes_after(minutes) => 1m * minutes
   }
 
-  if order.action is :build(_) and fate is not :not_run and not is_vetting {
+  if order.action is :build(_) and fate is not :not_run and not is_in_precheck {
     @next_pause = 1s
     @paused_until = @now
     @pool.build_launched()
   }
 
-  @running.push(Running { order, ends_at: @now + time, fate, is_vetting })
+  @running.push(Running { order, ends_at: @now + time, fate, is_in_precheck })
   if @fates.is_empty() and @is_ordinary_purchase(order, time) { expect @leaves_reserve() }
 
   // However the cap has changed, a build only goes past it in time that's paid for.
@@ -385,13 +385,13 @@ fn Cloud.begin_start(edit self, machine: Str) -> Duration {
   @start_times.pop() else @settings.guesses.startup
 }
 
-fn Cloud.begin_build(edit self, machine: Str, request: Request, is_vetted: Bool) {
+fn Cloud.begin_build(edit self, machine: Str, request: Request, has_precheck: Bool) {
   expect @rentals[machine].idle_since.take() is not none and not @is_draining
   expect @unanswered[request.id].due is none and not @is_building(request.id)
   expect request.group() == @unanswered[request.id].group
 
   ready_at = @rentals[machine].ready_at else panic("it hasn't started")
-  expect is_vetted == (@unanswered[request.id].lost_at is some(lost_at) and ready_at <= lost_at)
+  expect has_precheck == (@unanswered[request.id].lost_at is some(lost_at) and ready_at <= lost_at)
 }
 
 fn Cloud.build_time(self, machine: Str, request: Request) -> Duration {
@@ -430,13 +430,13 @@ fn Cloud.finish(edit self, task: Running) {
       @pool.start_ended(machine, :no_machine, @now)
     }
     (:stop_start, _) => panic("a stop only changes how its start ends")
-    (:vet, _) => panic("a vet runs as part of its build")
-    (:build(request), :vanishes_after(_)) if task.is_vetting => {
+    (:precheck, _) => panic("a precheck runs as part of its build")
+    (:build(request), :vanishes_after(_)) if task.is_in_precheck => {
       @unanswered[request.id].queued_at = @now
-      @pool.build_ended(machine, :called_off, @now)
+      @pool.build_ended(machine, :precheck_failed, @now)
     }
-    (:build(request), _) if task.is_vetting => {
-      order = @pool.clear_build(machine, @now)
+    (:build(request), _) if task.is_in_precheck => {
+      order = @pool.precheck_passed(machine, @now)
       expect order.machine == machine and order.action is :build(same) and same.id == request.id
       @launch(order, @build_time(machine, request))
     }

@@ -27,8 +27,9 @@ pub data Machine {
   ready_at: Moment? = none,
 }
 
-// Whether it was ready when a request last lost a machine, and so may have vanished with that one.
-pub fn Machine.is_in_doubt(self, request: Request) -> Bool {
+// A precheck asks whether a machine still exists, just before a build. It's needed if the machine
+// was ready when the request last lost one, since it may have vanished with that one.
+pub fn Machine.needs_precheck(self, request: Request) -> Bool {
   @ready_at is some(ready_at) and request.lost_at is some(lost_at) and ready_at <= lost_at
 }
 
@@ -56,7 +57,7 @@ pub type Fleet {
   }
 
   // Nothing but the end of its build takes a busy machine from that build.
-  claim every method except [end_build, rush, restart_build] { keeps_busy(old self, self) }
+  claim every method except [end_build, rush, time_build_from] { keeps_busy(old self, self) }
 
   claim every method except [assign, end_build] {
     every id: Text { @builds_of(id) == (old self).builds_of(id) }
@@ -106,7 +107,7 @@ pub spec fn only_changes(name: Str, before: Fleet, after: Fleet) -> Bool {
 }
 
 // Nothing has changed but when this machine's build began.
-pub spec fn only_restarts(name: Str, before: Fleet, after: Fleet) -> Bool {
+pub spec fn only_retimes(name: Str, before: Fleet, after: Fleet) -> Bool {
   was = before.machines.get(name) else return false
   held = after.machines.get(name) else return false
   only_changes(name, before, after)
@@ -360,10 +361,10 @@ pub fn Fleet.rush(edit self, id: Str, now: Moment) -> Bool {
   false
 }
 
-// Times a machine's build from now, and returns its request.
-pub fn Fleet.restart_build(edit self, name: Str, now: Moment) -> Request {
+// Leaves the time so far out of a machine's build, and returns its request.
+pub fn Fleet.time_build_from(edit self, name: Str, now: Moment) -> Request {
   require @machines.get(name)?.state is some(:busy(_))
-  claim only_restarts(name, old self, self)
+  claim only_retimes(name, old self, self)
 
   :busy(build) = copy @machines[name].state else panic("only a busy machine has a build")
   @machines[name].state = :busy(Build { ..build, began_at: now })

@@ -828,7 +828,7 @@ test "failed starts that use up the cap are released, and leave their request re
   })
 }
 
-test "with the cap spent, a request that lost its machine builds on one whose check can't tell" {
+test "with the cap spent, a request that lost its machine builds on one whose precheck can't tell" {
   with_cloud(() => {
     Exec.register("cloud", taking(0s, code: 1), ["check"])
     Exec.register_once("cloud", taking(1s, code: 75), ["build", "a"])
@@ -1124,7 +1124,7 @@ test "a request that kills each machine is still run three times, and only older
   })
 }
 
-test "any other answer to that check lets the build run, even in a drain, and isn't in its time" {
+test "any answer to a precheck but 75 lets the build run, even in a drain, and isn't in its time" {
   check = each(taking(1m), taking(1m, code: 1), taking(99h), Script { runnable: false })
   line = each("", "drain\n")
   with_cloud(() => {
@@ -1139,7 +1139,7 @@ test "any other answer to that check lets the build run, even in a drain, and is
   })
 }
 
-test "a second signal during that check cancels the request, and its build isn't run" {
+test "a second signal during a precheck cancels the request, and its build isn't run" {
   with_cloud(() => {
     process = start_three_machines()
     Exec.register("cloud", taking(99h), ["check"])
@@ -1155,7 +1155,7 @@ test "a second signal during that check cancels the request, and its build isn't
   })
 }
 
-test "a routine check that began before the loss doesn't clear a machine, but can condemn it" {
+test "a routine check that began before the loss is no precheck, but can find a machine gone" {
   // The routine checks begin at 12.5 minutes and end at 13.5, and the build is lost at 13.
   (routine, fresh) = each((taking(1m), taking(1m, code: 75)), (taking(1m, code: 75), taking(99h)))
   with_cloud(() => {

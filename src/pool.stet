@@ -24,18 +24,20 @@ pub const grace = 10s
 
 pub data Settings { terms: Terms, limits: Limits, guesses: Guesses, policy: Policy }
 
-// Something for the provider to do to a machine. `vet` checks one that has been given a build,
+// Something for the provider to do to a machine. `precheck` checks one that has been given a build,
 // which waits for the answer. After `stop_start`, the start's own result is still to come.
 pub data Order { machine: Text, action: Action }
-pub type Action = start | stop_start | vet | build(Request) | release
+pub type Action = start | stop_start | precheck | build(Request) | release
 
 // After `failed`, the machine may exist. After `no_machine`, it doesn't and isn't billed.
 pub type StartResult = ready | failed | no_machine
 
-// `interrupted` means that the machine was lost, or the link to it. `stopped` is the operator's
-// doing. After `not_run`, the command never reached the machine. After `called_off`, the machine
-// was found to be gone before the command was run.
-pub type BuildResult = exited(Int) | interrupted | stopped | not_run | called_off
+pub type BuildResult =
+  | exited(Int)
+  | interrupted      // The machine was lost, or the link to it.
+  | stopped          // by the operator
+  | not_run          // The command couldn't be run, so it never reached the machine.
+  | precheck_failed  // It found the machine gone, or was stopped, so the command wasn't tried.
 
 pub type Stage =
   | open
@@ -66,7 +68,7 @@ pub type Pool {
   }
 
   // Nothing but news of its build's end takes a machine from that build.
-  claim every pub method except [build_ended, rush, clear_build] {
+  claim every pub method except [build_ended, rush, precheck_passed] {
     fleet.keeps_busy(old @fleet, @fleet)
   }
 
@@ -287,12 +289,12 @@ pub fn Pool.start_ended(edit self, machine: Str, ending: StartResult, now: Momen
   }
 }
 
-// Returns the order for a build whose machine has been vetted. The wait isn't part of its time.
-pub fn Pool.clear_build(edit self, machine: Str, now: Moment) -> Order {
+// Returns the order for a build that was waiting for its precheck, which isn't part of its time.
+pub fn Pool.precheck_passed(edit self, machine: Str, now: Moment) -> Order {
   require @fleet.machines.get(machine)?.state is some(:busy(_))
-  claim fleet.only_restarts(machine, old @fleet, @fleet) and result.action is :build(_)
+  claim fleet.only_retimes(machine, old @fleet, @fleet) and result.action is :build(_)
 
-  Order { machine, action: :build(@fleet.restart_build(machine, now)) }
+  Order { machine, action: :build(@fleet.time_build_from(machine, now)) }
 }
 
 // A build's command is running, so the provider is there again.
@@ -318,7 +320,7 @@ pub fn Pool.build_ended(edit self, machine: Str, ending: BuildResult, now: Momen
 
   match ending {
     :exited(exit_code) => @finish(machine, exit_code, now)
-    :interrupted | :called_off => @requeue(machine, now, has_run: ending is :interrupted)
+    :interrupted | :precheck_failed => @requeue(machine, now, has_run: ending is :interrupted)
     :not_run => @try_again(machine, now)
     :stopped => {
       build = @fleet.end_build(machine, false, now, @policy.release_time)
@@ -703,6 +705,6 @@ fn begin_build(
     group: request.group(),
   }))
 
-  is_in_doubt = machines.machines[machine].is_in_doubt(request)
-  Order { machine, action: if is_in_doubt { :vet } else { :build(request) } }
+  needs_precheck = machines.machines[machine].needs_precheck(request)
+  Order { machine, action: if needs_precheck { :precheck } else { :build(request) } }
 }

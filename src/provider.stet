@@ -13,10 +13,10 @@ const no_such_machine = 75
 
 pub data Settings { program: cli.Setting, start_timeout: Duration, call_timeout: Duration }
 
-// A vet is a check of its own, since one that's already running may have asked before the loss.
+// A precheck is a call of its own, since a check that's running may have asked before the loss.
 table Verb | word: Str {
   start    | "start"
-  vet      | "check"
+  precheck | "check"
   build    | "build"
   check    | "check"
   release  | "release"
@@ -27,7 +27,7 @@ data Call { machine: Text, verb: Verb }
 // How a command for a machine ended.
 pub type Answer =
   | started(StartResult)
-  | cleared  // The build that was waiting for a vet may run.
+  | precheck_passed  // The build that was waiting for it may run.
   | built(BuildResult)
   | checked(is_gone: Bool)
   | released(Bool)
@@ -63,7 +63,7 @@ pub fn Provider.begin(edit self, order: Order) -> Bool {
       @stop_start(machine)
       false
     }
-    :vet => @call(Call { machine, verb: :vet }, [], @settings.call_timeout)
+    :precheck => @call(Call { machine, verb: :precheck }, [], @settings.call_timeout)
     :build(request) => {
       details = [request.id, request.kind.project, request.kind.target]
       @call(Call { machine, verb: :build }, details, forever)
@@ -81,7 +81,7 @@ pub fn Provider.check(edit self, machine: Str) {
 // Stops a machine's start or build, if it has one. Its answer still comes from `next`.
 pub fn Provider.interrupt(edit self, machine: Str) {
   @calls.stop(Call { machine, verb: :start })
-  @calls.stop(Call { machine, verb: :vet })
+  @calls.stop(Call { machine, verb: :precheck })
   @calls.stop(Call { machine, verb: :build })
 }
 
@@ -237,16 +237,18 @@ fn answer(verb: Verb, status: exec.ExitStatus, is_refused: Bool = false) -> Answ
     }
   }
 
-  // A build that's waiting for a vet runs, unless its machine is gone or it was interrupted.
-  claim if verb is :vet {
-    result == if status is :exited(75) | :canceled { :built(:called_off) } else { :cleared }
+  // A build that's waiting for a precheck runs, unless its machine is gone or it was interrupted.
+  claim if verb is :precheck {
+    result
+      == if status is :exited(75) | :canceled { :built(:precheck_failed) } else { :precheck_passed }
   }
 
   is_gone = status == :exited(no_such_machine)
   match verb {
     :start if status is :exited(0) => :started(:ready)
     :start => :started(if is_gone or never_ran(status, is_refused) { :no_machine } else { :failed })
-    :vet => if is_gone or status is :canceled { :built(:called_off) } else { :cleared }
+    :precheck if is_gone or status is :canceled => :built(:precheck_failed)
+    :precheck => :precheck_passed
     :build if status is :exited(code) and not is_gone => :built(:exited(code))
     :build => :built(if never_ran(status, is_refused) { :not_run } else { :interrupted })
     :check => :checked(is_gone: is_gone)

@@ -4,12 +4,12 @@ test answer {
   :start, :exited(1)        => :started(:failed)
   :start, :not_runnable     => :started(:no_machine)
   :start, :failed(:missing) => :started(:no_machine)
-  :vet, :exited(0)          => :cleared
-  :vet, :exited(75)         => :built(:called_off)
-  :vet, :exited(1)          => :cleared
-  :vet, :timed_out          => :cleared
-  :vet, :not_runnable       => :cleared
-  :vet, :canceled           => :built(:called_off)
+  :precheck, :exited(0)     => :precheck_passed
+  :precheck, :exited(75)    => :built(:precheck_failed)
+  :precheck, :exited(1)     => :precheck_passed
+  :precheck, :timed_out     => :precheck_passed
+  :precheck, :not_runnable  => :precheck_passed
+  :precheck, :canceled      => :built(:precheck_failed)
   :build, :exited(0)        => :built(:exited(0))
   :build, :exited(75)       => :built(:interrupted)
   :build, :exited(1)        => :built(:exited(1))

@@ -205,10 +205,10 @@ fn Worker.handle_reply(edit self, reply: provider.Reply) {
   now = @now()
   match reply.answer {
     :started(result) => @pool.start_ended(machine, result, now)
-    :cleared | :built(:interrupted | :called_off) if @is_stopping_work() => {
+    :precheck_passed | :built(:interrupted | :precheck_failed) if @is_stopping_work() => {
       @pool.build_ended(machine, :stopped, now)
     }
-    :cleared => @carry_out(@pool.clear_build(machine, now), now)
+    :precheck_passed => @carry_out(@pool.precheck_passed(machine, now), now)
     :built(result) => @pool.build_ended(machine, result, now)
     :checked(is_gone) => if is_gone { @handle_loss(machine, now) }
     :released(is_released) => @pool.release_ended(machine, is_released, now)
