@@ -262,17 +262,16 @@ pub fn Fleet.adopt(edit self, name: Str, rented_at: Moment?, now: Moment) {
   }
 }
 
-// A machine that has run out of work gives its budgeted time back, apart from what its release
-// would need.
-fn Machine.become_idle(edit self, now: Moment, release_time: Duration) {
+// A machine that has run out of work gives back the time that was budgeted after `needed_until`.
+fn Machine.become_idle(edit self, now: Moment, needed_until: Moment) {
   @state = :idle(now)
-  @budgeted_until = min(@budgeted_until, now + release_time)
+  @budgeted_until = min(@budgeted_until, needed_until)
 }
 
 pub fn Fleet.mark_ready(edit self, name: Str, now: Moment, release_time: Duration) {
   require @machines.get(name)?.state is some(:starting)
 
-  @machines[name].become_idle(now, release_time)
+  @machines[name].become_idle(now, now + release_time)
   @machines[name].ready_at = now
 }
 
@@ -289,7 +288,7 @@ pub fn Fleet.mark_stopping(edit self, name: Str, time: Moment) {
 pub fn Fleet.mark_failed(edit self, name: Str, now: Moment, release_time: Duration) {
   require @machines.get(name)?.state is some(:starting | :stopping)
 
-  @machines[name].become_idle(now, release_time)
+  @machines[name].become_idle(now, now + release_time)
   @retire(name, now)
 }
 
@@ -371,15 +370,19 @@ pub fn Fleet.time_build_from(edit self, name: Str, now: Moment) -> Request {
   build.request
 }
 
-// Makes a busy machine idle. A build that failed may not have fetched its assets, so they're only
-// counted on after a success.
+// How far a build got on its machine.
+pub type Progress =
+  | not_run    // If the machine was new, it still is.
+  | partial    // It failed or was cut short, so it may not have fetched its assets.
+  | succeeded  // The machine now holds its assets.
+
+// Makes a busy machine idle. It keeps the time that was budgeted for it up to `needed_until`.
 pub fn Fleet.end_build(
   edit self,
   name: Str,
-  has_succeeded: Bool,
+  progress: Progress,
   now: Moment,
-  release_time: Duration,
-  has_run: Bool = true,
+  needed_until: Moment,
 ) -> Build {
   require @machines.get(name)?.state is some(:busy(_))
   claim only_changes(name, old self, self)
@@ -390,9 +393,9 @@ pub fn Fleet.end_build(
 
   edit machine = @machines[name]
   :busy(build) = copy machine.state else panic("only a busy machine ends a build")
-  machine.become_idle(now, release_time)
-  if has_run { machine.rented_for = none }
-  if has_succeeded {
+  machine.become_idle(now, needed_until)
+  if progress is not :not_run { machine.rented_for = none }
+  if progress is :succeeded {
     load(edit machine.projects, build.request.kind.project, @limits.projects_per_machine)
   }
 

@@ -21,9 +21,9 @@ fn one_idle_machine(cap: billing.Cap) -> Fleet {
 }
 
 // Runs a whole build on machine a, and returns whether it was warm.
-fn Fleet.run(edit self, project: Str, has_succeeded: Bool = true) -> Bool {
+fn Fleet.run(edit self, project: Str, progress: Progress = :succeeded) -> Bool {
   expect @assign("a", request_for(project), at(5m), at(6m)) is not none
-  @end_build("a", has_succeeded, at(6m), 0s).is_warm
+  @end_build("a", progress, at(6m), at(6m)).is_warm
 }
 
 test "machines that are still starting count toward the cap" {
@@ -52,7 +52,7 @@ test "a build can use time that's paid for, but can't begin a period beyond the 
   expect fleet.assign("a", request_for("moon"), at(50m), at(60m)) is not none
 
   // The build overruns. Its second period is billed, and what's left of that can be used.
-  _ = fleet.end_build("a", true, at(70m), 0s)
+  _ = fleet.end_build("a", :succeeded, at(70m), at(70m))
   expect fleet.periods_begun(at(70m)) == 2
   expect fleet.assign("a", request_for("moon"), at(70m), at(80m)) is not none
 }
@@ -73,7 +73,7 @@ test "a machine keeps the assets of the projects that it built last" {
 
 test "a failed build doesn't make a machine warm" {
   var fleet = one_idle_machine(10)
-  expect not fleet.run("moon", has_succeeded: false)
+  expect not fleet.run("moon", :partial)
   expect not fleet.run("moon")
 }
 

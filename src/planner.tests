@@ -32,7 +32,7 @@ fn add_idle(edit machines: Fleet, name: Str, holding: Str? = none) {
   machines.mark_ready(name, at(0s), 0s)
   if holding is some(project) {
     begin(edit machines, name, project, 0s)
-    _ = machines.end_build(name, true, at(0s), 0s)
+    _ = machines.end_build(name, :succeeded, at(0s), at(0s))
   }
 }
 
@@ -274,7 +274,7 @@ test "a machine is only kept for its first build, even if that failed" {
   var machines = empty_fleet()
   add_new(edit machines, "a", rented_for: "kart")
   begin(edit machines, "a", each("kart", "farm"), 3m)
-  _ = machines.end_build("a", each(true, false), at(4m), 0s)
+  _ = machines.end_build("a", each(:succeeded, :partial), at(4m), at(4m))
   expect steps(machines, ["moon", "kart"], 4m, max_rentals: 0) == "0 on a"
 }
 
@@ -389,7 +389,7 @@ fn random_fleet(edit rng: random.Rng, kinds: [Kind], terms: Terms) -> Fleet {
     machines.mark_ready(name, now, 1m)
     if stage == 1 { continue }
     _ = machines.assign(name, Request { id: name, kind, queued_at: now }, now - age + 3m, now)
-    if stage == 3 { _ = machines.end_build(name, true, now, 1m) }
+    if stage == 3 { _ = machines.end_build(name, :succeeded, now, now + 1m) }
   }
 
   machines
@@ -438,7 +438,7 @@ fn pass_time(edit machines: Fleet, times: Estimates, now: Moment) {
   for name, machine in copy machines.machines {
     match machine.state {
       :busy(build) if now >= build.began_at + times.build(build.request.kind).of(build.is_warm) => {
-        _ = machines.end_build(name, true, now, 1m)
+        _ = machines.end_build(name, :succeeded, now, now + 1m)
       }
       :idle(since) if now >= machines.terms.paid_until(machine.rented_at, since) => {
         machines.retire(name, now)

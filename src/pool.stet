@@ -8,7 +8,7 @@ import ./estimates { Estimates, Guesses }
 import ./events {
   About, AboutRequest, Building, CapChanged, Event, Finished, Queued, Ready, Released, Report,
 }
-import ./fleet { Fleet, Limits }
+import ./fleet { Fleet, Limits, Progress }
 import ./journal { Journal, answers_to }
 import ./plan_rules { Outlook, is_in_order, on_their_way, position_of, rentals_in }
 import ./planner { Lineups, Policy, Step }
@@ -320,10 +320,11 @@ pub fn Pool.build_ended(edit self, machine: Str, ending: BuildResult, now: Momen
 
   match ending {
     :exited(exit_code) => @finish(machine, exit_code, now)
-    :interrupted | :precheck_failed => @requeue(machine, now, has_run: ending is :interrupted)
-    :not_run => @try_again(machine, now)
+    :interrupted => @give_up_lost_machine(machine, :partial, now)
+    :precheck_failed => @give_up_lost_machine(machine, :not_run, now)
+    :not_run => @postpone_unrun_build(machine, now)
     :stopped => {
-      build = @fleet.end_build(machine, false, now, @policy.release_time)
+      build = @fleet.end_build(machine, :partial, now, now + @policy.release_time)
       @fleet.retire(machine, now)
       @journal.answer(Finished { request: build.request.id, outcome: :canceled })
     }
@@ -333,7 +334,8 @@ pub fn Pool.build_ended(edit self, machine: Str, ending: BuildResult, now: Momen
 fn Pool.finish(edit self, machine: Str, exit_code: Int, now: Moment) {
   // Past the cap, the period that one build ran into mustn't be paid time for the next to overrun.
   is_spent = @fleet.has_overrun_cap(machine, now)
-  build = @fleet.end_build(machine, exit_code == 0, now, @policy.release_time)
+  progress: Progress = if exit_code == 0 { :succeeded } else { :partial }
+  build = @fleet.end_build(machine, progress, now, now + @policy.release_time)
   if is_spent { @fleet.retire(machine, now) }
 
   // A build that fails usually stops early, so it says little about the next one.
@@ -356,8 +358,8 @@ pub fn Pool.machine_lost(edit self, machine: Str, now: Moment) {
 
 // Gives up a machine that was lost during a build. Its request has had its turn already, so it goes
 // to the front of its group.
-fn Pool.requeue(edit self, machine: Str, now: Moment, has_run: Bool) {
-  var request = @fleet.end_build(machine, false, now, @policy.release_time).request
+fn Pool.give_up_lost_machine(edit self, machine: Str, progress: Progress, now: Moment) {
+  var request = @fleet.end_build(machine, progress, now, now + @policy.release_time).request
   @fleet.retire(machine, now)
   @journal.announce(:machine_lost(About { machine }))
   if @stage is :draining {
@@ -365,7 +367,7 @@ fn Pool.requeue(edit self, machine: Str, now: Moment, has_run: Bool) {
   }
 
   // A request can't have killed a machine that it never ran on.
-  if has_run {
+  if progress is not :not_run {
     request.machines_lost += 1
     request.lost_at = now
     if request.machines_lost >= max_machines_lost {
@@ -379,10 +381,9 @@ fn Pool.requeue(edit self, machine: Str, now: Moment, has_run: Bool) {
 
 // Takes back a build that couldn't be run. Its machine stays through the pause, as far as the time
 // that was budgeted for the build allows.
-fn Pool.try_again(edit self, machine: Str, now: Moment) {
+fn Pool.postpone_unrun_build(edit self, machine: Str, now: Moment) {
   @build_backoff.add_failure(now)
-  time_needed = (@resumes_at(now) - now) + @policy.release_time
-  build = @fleet.end_build(machine, false, now, time_needed, has_run: false)
+  build = @fleet.end_build(machine, :not_run, now, @resumes_at(now) + @policy.release_time)
   request = build.request
   if @stage is :draining {
     return @journal.answer(Finished { request: request.id, outcome: :canceled })
