@@ -53,6 +53,12 @@ fn Line.is_overtaken(self, slots: [Slot]) -> Bool {
 // A build that's booked ahead of the queue. It has no step unless it begins now.
 type Booking { step: Step? }
 
+// The slot that was given to the request at a position in the queue.
+type Placement { slot: Int, position: Int }
+
+// A turn that's kept for the request at a position in the queue.
+type KeptTurn { order: Int, slot: Int, position: Int }
+
 type Draft {
   lines: List<Line>,
   // What the cap has left for more turns, which get their money before the queue does.
@@ -61,13 +67,13 @@ type Draft {
   // The requests that the cap leaves no way to build, as far as the queue was played.
   stranded: Set<Int> = Set(),
   is_final: Bool = true,
-  // How far the queue was played, what the planner had by then, and the slot and position of each
-  // request that wasn't booked.
+  // How far the queue was played, what the planner had by then, and where the requests that weren't
+  // booked were put.
   played: Int = 0,
   slots: List<Slot> = [],
   periods_left: Int = 0,
   rentals_left: Int = 0,
-  placed: List<(Int, Int)> = [],
+  placed: List<Placement> = [],
 }
 
 // Returns one group's assignments and rentals, and leaves the planner and the lineups as the plan
@@ -89,11 +95,11 @@ fn Planner.choose_steps(
   // The requests that a plan didn't reach may still have room on its rentals.
   unseen = waiting.size - draft.played
   lineups.newcomers = if unseen == 0 or not lineups.unnamed.is_empty() {
-    unseen
+    :at_back(unseen)
   } else if has_seen_all {
-    0
+    :at_back(0)
   } else {
-    none
+    :behind_backlog
   }
 
   if @group is :urgent { by_group.ordinary.drop_rushed_turns(draft, waiting) }
@@ -169,16 +175,16 @@ fn Planner.first_builds(self) -> List<Line> {
   found
 }
 
-// The order, slot and position of each turn that's kept, with the first builds first.
-fn kept_turns(lines: [Line]) -> List<(Int, Int, Int)> {
-  var kept = List<(Int, Int, Int)>()
+// Returns the turns that are kept, with the first builds first.
+fn kept_turns(lines: [Line]) -> List<KeptTurn> {
+  var kept = List<KeptTurn>()
   for line in lines {
     for index, position in line.kept_for {
-      kept.push((line.turns[index].order, line.slot, position))
+      kept.push(KeptTurn { order: line.turns[index].order, slot: line.slot, position })
     }
   }
 
-  kept.sort_by(((order, _, _)) => order)
+  kept.sort_by(turn => turn.order)
   kept
 }
 
@@ -186,7 +192,7 @@ fn kept_turns(lines: [Line]) -> List<(Int, Int, Int)> {
 // or fetched its assets isn't kept.
 fn Planner.can_book(self, waiting: [Request], lines: [Line]) -> Bool {
   var trial = copy self
-  for (_, slot, position) in kept_turns(lines) {
+  for KeptTurn { slot, position, .. } in kept_turns(lines) {
     kind = waiting[position].kind
     offer = trial.offer(trial.slots[slot], kind.project, @estimates.build(kind))
     if not trial.can_afford(offer) { return false }
@@ -210,7 +216,7 @@ fn Planner.book_kept(edit self, waiting: [Request], lines: [Line]) -> Map<Int, B
   }
 
   var bookings = Map<Int, Booking>()
-  for (_, slot, position) in kept_turns(lines) {
+  for KeptTurn { slot, position, .. } in kept_turns(lines) {
     request = waiting[position]
     offer = @offer(@slots[slot], request.kind.project, @estimates.build(request.kind))
     if bookings.has(position) { panic("only one machine is kept for a request") }
@@ -251,7 +257,7 @@ fn Planner.draft(
   var trial = copy self
   var bookings = trial.book_kept(waiting, lines)
   var draft = Draft { lines, spare_periods: trial.spare_periods }
-  var steps = List<Step>(), placed = List<(Int, Int)>(), contender = -1, played = 0
+  var steps = List<Step>(), placed = List<Placement>(), contender = -1, played = 0
   for position, request in waiting {
     invariant trial.has_true_slots() and identical(trial.outlook(), @outlook())
     invariant is_in_order(steps, position) and are_sound(@outlook(), bookings, waiting, position)
@@ -322,7 +328,7 @@ fn Planner.draft(
     if place?.step is some(step) { steps.push(step) }
     if place is none and not trial.could_rent_for(request) { draft.stranded.add(position) }
     if place is some(given) {
-      placed.push((given.slot else (trial.slots.size - 1), position))
+      placed.push(Placement { slot: given.slot else (trial.slots.size - 1), position })
     }
 
     draft.offer_turn(self, position, request, place)

@@ -21,25 +21,31 @@ fn Lineup.remove_first(edit self, kind: Kind) {
   _ = @kinds.remove(index)
 }
 
+// The requests that no plan has reached yet.
+type Newcomers =
+  | at_back(count: Int)  // They're so many at the back of the queue.
+  // Some that a plan had no room for are ahead of them, so they aren't counted or lined up.
+  | behind_backlog
+
 pub type Lineups {
   by_machine: Map<Text, Lineup> = Map(),
   // Those of the last plan's rentals, until the machines have names.
   unnamed: List<Lineup> = [],
-  // How many requests at the back of the queue no plan has reached yet. It's none while some that a
-  // plan had no room for are ahead of them.
-  newcomers: Int? = 0,
+  newcomers: Newcomers = :at_back(0),
   // The ids of the requests that have been rushed out of the queue, and may still have turns here.
   rushed: Set<Text> = Set(),
 }
 
 pub fn Lineups.new() -> Lineups { Lineups {} }
 
-pub fn Lineups.add_newcomer(edit self) { @newcomers = @newcomers.map(count => count + 1) }
+pub fn Lineups.add_newcomer(edit self) {
+  if @newcomers is :at_back(count) { @newcomers = :at_back(count + 1) }
+}
 
 // Call this when a request with so many behind it is rushed out of the ordinary queue.
 pub fn Lineups.leave(edit self, id: Str, behind: Int) {
-  if @newcomers is some(count) and behind < count {
-    @newcomers = count - 1
+  if @newcomers is :at_back(count) and behind < count {
+    @newcomers = :at_back(count - 1)
   } else {
     @rushed.add(id)
   }
@@ -48,10 +54,10 @@ pub fn Lineups.leave(edit self, id: Str, behind: Int) {
 // A rushed request that's planned on a machine uses up its kind's first turn there. Otherwise its
 // build would be counted twice, and the turns after it would look worse than they are.
 fn Lineups.drop_rushed_turns(edit self, draft: Draft, urgent: [Request]) {
-  for (index, position) in draft.places() {
-    request = urgent[position]
+  for placed in draft.placements() {
+    request = urgent[placed.position]
     if not @rushed.swap_remove(request.id) { continue }
-    machine = draft.slots[index].machine else continue
+    machine = draft.slots[placed.slot].machine else continue
     if edit @by_machine.get(machine) is some(lineup) { lineup.remove_first(request.kind) }
   }
 }
@@ -70,7 +76,7 @@ pub fn Lineups.put_back(edit self, machine: Str, kind: Kind) {
 // rental. Otherwise an older request that had chosen to wait elsewhere would move into that place
 // first. Returns false if it stopped at one that has to wait for want of a rental.
 fn Planner.line_up_newcomers(self, waiting: [Request], edit lineups: Lineups) -> Bool {
-  count = lineups.newcomers else return false
+  :at_back(count) = lineups.newcomers else return false
   var ends = List<Slot>()
   for slot in @slots {
     if slot.rented_for is none { continue }
@@ -162,7 +168,7 @@ fn Lineups.update(edit self, draft: Draft, waiting: [Request], now: Moment) {
   })
 
   if draft.played < waiting.size {
-    for (_, index, kind) in draft.unreached_turns() { lineups[index].add(kind) }
+    for turn in draft.unreached_turns() { lineups[turn.slot].add(turn.kind) }
   }
 
   earlier = replace(edit @by_machine, Map())
@@ -179,9 +185,9 @@ fn Lineups.update(edit self, draft: Draft, waiting: [Request], now: Moment) {
   }
 }
 
-// The slot and position of each request that has a place.
-fn Draft.places(self) -> List<(Int, Int)> {
-  kept_turns(@lines).map(((_, index, position)) => (index, position)) + @placed
+// Where each request that has a place was put, whether or not that was kept for it.
+fn Draft.placements(self) -> List<Placement> {
+  kept_turns(@lines).map(turn => Placement { slot: turn.slot, position: turn.position }) + @placed
 }
 
 // For each slot, the requests that wait for a turn on it, or for any place if it's new, in order.
@@ -193,23 +199,28 @@ fn Draft.waiting_claims(self) -> List<List<Int>> {
 
   for line in @lines { takers.extend(line.takers) }
   var claims = @slots.map(_ => List<Int>())
-  for (index, position) in @places() {
-    has_claim = takers.has(position) or @slots[index].is_new()
-    if has_claim and not begun.has(position) { claims[index].push(position) }
+  for Placement { slot, position } in @placements() {
+    has_claim = takers.has(position) or @slots[slot].is_new()
+    if has_claim and not begun.has(position) { claims[slot].push(position) }
   }
 
   claims
 }
 
-// The order, slot and kind of each turn that a request may want in the part of the queue that
-// wasn't played. That part was only searched for the turns that had been given away.
-fn Draft.unreached_turns(self) -> List<(Int, Int, Kind)> {
-  var turns = List<(Int, Int, Kind)>()
+// A turn that no request has taken yet.
+type OpenTurn { order: Int, slot: Int, kind: Kind }
+
+// The turns that a request may want in the part of the queue that wasn't played. That part was only
+// searched for the turns that had been given away.
+fn Draft.unreached_turns(self) -> List<OpenTurn> {
+  var turns = List<OpenTurn>()
   for line in @lines {
     if line.is_last_resort or line.is_overtaken(@slots) { continue }
-    for turn in line.turns[line.takers.size..] { turns.push((turn.order, line.slot, line.kind)) }
+    for turn in line.turns[line.takers.size..] {
+      turns.push(OpenTurn { order: turn.order, slot: line.slot, kind: line.kind })
+    }
   }
 
-  turns.sort_by(((order, _, _)) => order)
+  turns.sort_by(turn => turn.order)
   turns
 }

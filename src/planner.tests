@@ -722,7 +722,7 @@ test "an ordinary request leaves the money that an urgent one can use once a sta
 
 test "a rush only takes a request from the newcomers if it's one of them" {
   (behind, left) = each((0, 1), (1, 1), (2, 2))
-  var lineups = Lineups { newcomers: 2 }
+  var lineups = Lineups { newcomers: :at_back(2) }
   lineups.leave("r", behind)
-  expect lineups.newcomers == left and lineups.rushed.has("r") == (left == 2)
+  expect lineups.newcomers == :at_back(left) and lineups.rushed.has("r") == (left == 2)
 }
