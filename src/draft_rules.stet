@@ -36,7 +36,7 @@ spec fn Planner.ends_well(self, draft: Draft, requests: Int) -> Bool {
   later = Planner {
     ..self,
     slots: draft.slots,
-    spare_periods: draft.periods_left,
+    spare_periods: draft.spare_periods,
     rentals_left: draft.rentals_left,
   }
 

@@ -59,21 +59,27 @@ type Placement { slot: Int, position: Int }
 // A turn that's kept for the request at a position in the queue.
 type KeptTurn { order: Int, slot: Int, position: Int }
 
-type Draft {
+// The turns, while a draft hands them out.
+type Handout {
   lines: List<Line>,
   // What the cap has left for more turns, which get their money before the queue does.
-  spare_periods: Int = 0,
-  steps: List<Step> = [],
-  // The requests that the cap leaves no way to build, as far as the queue was played.
-  stranded: Set<Int> = Set(),
-  is_final: Bool = true,
-  // How far the queue was played, what the planner had by then, and where the requests that weren't
-  // booked were put.
-  played: Int = 0,
-  slots: List<Slot> = [],
-  periods_left: Int = 0,
-  rentals_left: Int = 0,
-  placed: List<Placement> = [],
+  periods_for_turns: Int,
+  is_final: Bool = true,  // until a request wants a turn that wasn't kept for it
+}
+
+// What came of playing the queue once.
+type Draft {
+  steps: List<Step>,
+  // Unless it's final, the next draft has to keep what these lines now say.
+  lines: List<Line>,
+  is_final: Bool,
+  played: Int,              // how far the queue was played
+  placed: List<Placement>,  // the requests that weren't booked, and got a place
+  stranded: Set<Int>,       // those that the cap leaves no way to build
+  // What the planner is left with.
+  slots: List<Slot>,
+  spare_periods: Int,
+  rentals_left: Int,
 }
 
 // Returns one group's assignments and rentals, and leaves the planner and the lineups as the plan
@@ -104,7 +110,7 @@ fn Planner.choose_steps(
 
   if @group is :urgent { by_group.ordinary.drop_rushed_turns(draft, waiting) }
   @slots = draft.slots
-  @spare_periods = draft.periods_left
+  @spare_periods = draft.spare_periods
   @rentals_left = draft.rentals_left
   draft.steps
 }
@@ -256,7 +262,8 @@ fn Planner.draft(
 
   var trial = copy self
   var bookings = trial.book_kept(waiting, lines)
-  var draft = Draft { lines, spare_periods: trial.spare_periods }
+  var handout = Handout { lines, periods_for_turns: trial.spare_periods }
+  var stranded = Set<Int>()
   var steps = List<Step>(), placed = List<Placement>(), contender = -1, played = 0
   for position, request in waiting {
     invariant trial.has_true_slots() and identical(trial.outlook(), @outlook())
@@ -276,7 +283,7 @@ fn Planner.draft(
       <= max(position + bookings.size - @fresh_slots(), 0)
 
     invariant every kind: Kind {
-      @machines_coming_for(kind, draft.lines) == @machines_coming_for(kind, old lines)
+      @machines_coming_for(kind, handout.lines) == @machines_coming_for(kind, old lines)
     }
 
     invariant if @is_all_idle() and steps.is_empty() and not has_step(bookings) {
@@ -285,30 +292,30 @@ fn Planner.draft(
         and every earlier in waiting[..position] { @has_no_slot_for(earlier) }
     }
 
-    invariant if draft.is_final { trial.spare_periods <= draft.spare_periods }
+    invariant if handout.is_final { trial.spare_periods <= handout.periods_for_turns }
     invariant every kind: Kind {
       rentals_for(kind, steps) + @machines_coming_for(kind, old lines)
-          <= requests_for(kind, waiting[..position]) + @still_open_to(kind, draft.lines)
-        or not draft.is_final
+          <= requests_for(kind, waiting[..position]) + @still_open_to(kind, handout.lines)
+        or not handout.is_final
     }
 
     invariant every kind: Kind {
       rentals_for(kind, steps)
           <= max(requests_for(kind, waiting[..position]) - @machines_coming_for(kind, old lines), 0)
-        or not draft.is_final
+        or not handout.is_final
     }
 
     // With nothing more to do now, the queue is only played on for those who may want their
     // machine.
     if not plays_all and position > contender and bookings.is_empty() and not trial.can_act_now() {
-      contender = position + (draft.find_contender(trial.slots, waiting[position..]) else break)
+      contender = position + (handout.find_contender(trial.slots, waiting[position..]) else break)
     }
 
     played = position + 1
     if bookings.swap_remove(position) is some(booking) {
-      spec before = draft.lines
-      kept = draft.reach_booking(position, request.kind)
-      prove @speaks_for_one(request.kind, before, draft.lines)
+      spec before = handout.lines
+      kept = handout.reach_booking(position, request.kind)
+      prove @speaks_for_one(request.kind, before, handout.lines)
       if booking.step is some(step) {
         steps.push(step)
       } else if kept is some(offer)
@@ -317,8 +324,8 @@ fn Planner.draft(
       }
 
       // Offering it another turn now saves a draft for each request that it displaces in turn.
-      if kept is none and not draft.is_final {
-        draft.offer_turn(self, position, request, trial.fallback_for(request))
+      if kept is none and not handout.is_final {
+        handout.offer_turn(self, position, request, trial.fallback_for(request))
       }
 
       continue
@@ -326,24 +333,26 @@ fn Planner.draft(
 
     place = trial.place(position, request)
     if place?.step is some(step) { steps.push(step) }
-    if place is none and not trial.could_rent_for(request) { draft.stranded.add(position) }
+    if place is none and not trial.could_rent_for(request) { stranded.add(position) }
     if place is some(given) {
       placed.push(Placement { slot: given.slot else (trial.slots.size - 1), position })
     }
 
-    draft.offer_turn(self, position, request, place)
+    handout.offer_turn(self, position, request, place)
   }
 
   // This saves the prover a long search.
   prove bookings.is_empty() and @leads_to(trial, steps, waiting.size)
   Draft {
-    ..draft,
     steps,
+    lines: handout.lines,
+    is_final: handout.is_final,
     played,
-    slots: trial.slots,
-    periods_left: trial.spare_periods,
-    rentals_left: trial.rentals_left,
     placed,
+    stranded,
+    slots: trial.slots,
+    spare_periods: trial.spare_periods,
+    rentals_left: trial.rentals_left,
   }
 }
 
@@ -366,7 +375,7 @@ fn Planner.fallback_for(self, request: Request) -> Place? {
 }
 
 // Finds the first request that could claim a turn that has been given to another.
-fn Draft.find_contender(self, slots: [Slot], rest: [Request]) -> Int? {
+fn Handout.find_contender(self, slots: [Slot], rest: [Request]) -> Int? {
   var kinds = Set<Kind>()
   for line in @lines {
     if line.is_overtaken(slots) { kinds.add(line.kind) }
@@ -380,10 +389,13 @@ fn Draft.find_contender(self, slots: [Slot], rest: [Request]) -> Int? {
 }
 
 // Gives a request a turn of its kind, unless it has a better place.
-fn Draft.offer_turn(edit self, planner: Planner, position: Int, request: Request, place: Place?) {
+fn Handout.offer_turn(edit self, planner: Planner, position: Int, request: Request, place: Place?) {
   claim planner.speaks_for_one(request.kind, old @lines, @lines)
-  claim if @is_final { old @is_final and @spare_periods == old @spare_periods }
-  claim if @is_final and planner.is_rental(place, request.kind, old @spare_periods) {
+  claim if @is_final {
+    old @is_final and @periods_for_turns == old @periods_for_turns
+  }
+
+  claim if @is_final and planner.is_rental(place, request.kind, old @periods_for_turns) {
     planner.still_open_to(request.kind, old @lines) == 0
   }
 
@@ -395,7 +407,7 @@ fn Draft.offer_turn(edit self, planner: Planner, position: Int, request: Request
   if is_given { return }
 
   // The line's earlier turns are kept too, and its later ones are offered again.
-  @spare_periods -= cost
+  @periods_for_turns -= cost
   line.kept_for.truncate(line.takers.size - 1)
   line.kept_for.extend(line.takers[line.kept_for.size..])
   @is_final = false
@@ -404,16 +416,16 @@ fn Draft.offer_turn(edit self, planner: Planner, position: Int, request: Request
 // Of the lines that are open to a request, returns the one whose next turn is the best that the cap
 // allows, if that's as good as the request's place. A tie goes to a machine that's ready, and then
 // to the one that it was given, which saves a draft.
-fn Draft.best_line(self, planner: Planner, request: Request, place: Place?) -> Int? {
+fn Handout.best_line(self, planner: Planner, request: Request, place: Place?) -> Int? {
   claim if result is some(index) { @lines.get(index)?.kind == request.kind }
-  claim if result is none and planner.is_rental(place, request.kind, @spare_periods) {
+  claim if result is none and planner.is_rental(place, request.kind, @periods_for_turns) {
     planner.still_open_to(request.kind, @lines) == 0
   }
 
   var best: Int? = none, best_rank: (Moment, Bool, Bool)? = none
   for index, line in @lines {
     invariant (best is none) == (best_rank is none)
-    invariant if best is none and planner.is_rental(place, request.kind, @spare_periods) {
+    invariant if best is none and planner.is_rental(place, request.kind, @periods_for_turns) {
       planner.still_open_to(request.kind, @lines[..index]) == 0
     }
 
@@ -421,7 +433,7 @@ fn Draft.best_line(self, planner: Planner, request: Request, place: Place?) -> I
     if not line.is_open_to(request) { continue }
     if line.is_last_resort and place?.slot is not none { continue }
     offer = turn.offer
-    if not line.is_next_kept() and not offer.fits(@spare_periods) { continue }
+    if not line.is_next_kept() and not offer.fits(@periods_for_turns) { continue }
     is_elsewhere = place?.slot != line.slot
     if is_elsewhere and place is some(given) and planner.is_better(given.offer, offer) { continue }
     rank = (planner.score(offer), not line.is_ready, is_elsewhere)
@@ -435,7 +447,7 @@ fn Draft.best_line(self, planner: Planner, request: Request, place: Place?) -> I
 
 // Gives a request the turn that's booked for it, and returns its offer. That's none if an older
 // request has moved into the line, which makes another draft necessary.
-fn Draft.reach_booking(edit self, position: Int, kind: Kind) -> Offer? {
+fn Handout.reach_booking(edit self, position: Int, kind: Kind) -> Offer? {
   edit line = try @lines.first_where(each => {
     each.kept_for.get(each.takers.size) == position and each.kind == kind
   })

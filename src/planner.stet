@@ -336,7 +336,7 @@ fn Planner.spare_after_starts(self, urgent: [Request]) -> Int? {
   }
 
   if later.spare_periods == @spare_periods { return none }
-  later.draft(urgent, [], plays_all: true).periods_left
+  later.draft(urgent, [], plays_all: true).spare_periods
 }
 
 fn Planner.refusals(self, waiting: [Request]) -> List<Step> {
