@@ -72,6 +72,69 @@ spec fn Planner.is_sound(self, steps: [Step], waiting: [Request]) -> Bool {
   }
 }
 
+// What holds once a draft has played the requests before `end`.
+spec fn Planner.has_drafted(self, drafter: Drafter, waiting: [Request], end: Int) -> Bool {
+  drafter.trial.has_true_slots()
+    and identical(drafter.trial.outlook(), @outlook())
+    and drafter.trial.group == @group
+    and @has_sound_steps(drafter, waiting, end)
+    and @pays_for_steps(drafter)
+    and @uses_coming_machines(drafter, end + drafter.bookings.size)
+    and @uses_own_machines(drafter, waiting[..end])
+    and @has_missed_no_build(drafter, waiting[..end])
+}
+
+// The steps are for requests before `end`, and the bookings for the rest.
+spec fn Planner.has_sound_steps(self, drafter: Drafter, waiting: [Request], end: Int) -> Bool {
+  is_in_order(drafter.steps, end)
+    and are_sound(@outlook(), drafter.bookings, waiting, end)
+    and every step in drafter.steps {
+      step is not :refuse(_) and @outlook().budgets_enough(step, waiting)
+    }
+}
+
+// The spare periods had room for the steps and the bookings, and have been charged for them.
+spec fn Planner.pays_for_steps(self, drafter: Drafter) -> Bool {
+  left = drafter.trial.spare_periods
+  added = drafter.steps.sum(step => @outlook().added_periods(step))
+  0 <= added <= @spare_periods - left - booked_periods(@outlook(), drafter.bookings)
+    and (left == @spare_periods or left >= 0)
+}
+
+// So many requests have been played or booked. They've kept to the rentals that were allowed, and
+// have only rented once the fresh slots were taken.
+spec fn Planner.uses_coming_machines(self, drafter: Drafter, requests: Int) -> Bool {
+  trial = drafter.trial
+  rentals = rentals_in(drafter.steps)
+  @loses_at_most(requests, trial)
+    and rentals + max(trial.rentals_left, 0) <= max(@rentals_left, 0)
+    and (trial.rentals_left <= 0 or @fresh_slots() <= requests + trial.fresh_slots() - rentals)
+    and rentals <= max(requests - @fresh_slots(), 0)
+}
+
+// Unless there has to be another draft, each kind has only rented once the machines that are coming
+// for it were taken.
+spec fn Planner.uses_own_machines(self, drafter: Drafter, played: [Request]) -> Bool {
+  handout = drafter.handout
+  if handout.is_final {
+    drafter.trial.spare_periods <= handout.periods_for_turns and every kind: Kind {
+      rentals = rentals_for(kind, drafter.steps)
+      coming = @machines_coming_for(kind, handout.lines)
+      rentals + coming <= requests_for(kind, played) + @still_open_to(kind, handout.lines)
+        and rentals <= max(requests_for(kind, played) - coming, 0)
+    }
+  }
+}
+
+// If every machine is idle, and nothing has been done so far, none could build those requests.
+spec fn Planner.has_missed_no_build(self, drafter: Drafter, played: [Request]) -> Bool {
+  if @is_all_idle() and drafter.steps.is_empty() and not has_step(drafter.bookings) {
+    drafter.bookings.is_empty()
+      and identical(drafter.trial, self)
+      and every request in played { @has_no_slot_for(request) }
+  }
+}
+
 // Each booking is for a request from `start` on, and budgets what that needs.
 spec fn are_sound(
   outlook: Outlook,
@@ -102,6 +165,12 @@ spec fn booked_periods(outlook: Outlook, bookings: Map<Int, Booking>) -> Int {
 
 spec fn Planner.machines_coming_for(self, kind: Kind, lines: [Line]) -> Int {
   lines.count(line => @is_coming_for(kind, line))
+}
+
+spec fn Planner.has_same_machines_coming(self, lines: [Line], others: [Line]) -> Bool {
+  every kind: Kind {
+    @machines_coming_for(kind, lines) == @machines_coming_for(kind, others)
+  }
 }
 
 spec fn Planner.still_open_to(self, kind: Kind, lines: [Line]) -> Int {

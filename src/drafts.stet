@@ -67,6 +67,16 @@ type Handout {
   is_final: Bool = true,  // until a request wants a turn that wasn't kept for it
 }
 
+// The scratch work of a draft, part of the way through the queue.
+type Drafter {
+  trial: Planner,               // a copy that has the builds so far
+  bookings: Map<Int, Booking>,  // for the positions that haven't been reached
+  handout: Handout,
+  steps: List<Step> = [],
+  placed: List<Placement> = [],
+  stranded: Set<Int> = Set(),
+}
+
 // What came of playing the queue once.
 type Draft {
   steps: List<Step>,
@@ -235,6 +245,7 @@ fn Planner.book_kept(edit self, waiting: [Request], lines: [Line]) -> Map<Int, B
   bookings
 }
 
+// Plays the queue once, after booking the turns that the lines keep.
 fn Planner.draft(
   self,
   waiting: [Request],
@@ -244,10 +255,7 @@ fn Planner.draft(
   proved require @has_true_slots()
   claim @allows(result.steps, waiting) and @misses_no_build(result.steps, waiting)
   claim @ends_well(result, waiting.size)
-  claim every kind: Kind {
-    @machines_coming_for(kind, result.lines) == @machines_coming_for(kind, old lines)
-  }
-
+  claim @has_same_machines_coming(result.lines, old lines)
   claim if result.is_final {
     every kind: Kind {
       rentals_for(kind, result.steps)
@@ -255,104 +263,104 @@ fn Planner.draft(
     }
   }
 
+  var drafter = @begin_draft(waiting, lines)
+  var contender = -1, played = 0
+  for position in 0..waiting.size {
+    invariant @has_drafted(drafter, waiting, position)
+    invariant @has_same_machines_coming(drafter.handout.lines, old lines)
+
+    // With nothing more to do now, the queue is only played on for those who may want their
+    // machine.
+    if not plays_all and position > contender and not drafter.has_more_to_do() {
+      rest = waiting[position..]
+      contender = position + (drafter.handout.find_contender(drafter.trial.slots, rest) else break)
+    }
+
+    if drafter.bookings.has(position) {
+      drafter.play_booked(self, waiting, position)
+    } else {
+      drafter.play_unbooked(self, waiting, position)
+    }
+
+    played = position + 1
+  }
+
+  // This saves the prover a long search.
+  prove drafter.bookings.is_empty() and @leads_to(drafter.trial, drafter.steps, waiting.size)
+  drafter.finish(played)
+}
+
+fn Planner.begin_draft(self, waiting: [Request], take lines: List<Line>) -> Drafter {
+  proved require @has_true_slots()
+  claim @has_drafted(result, waiting, 0)
+  claim @has_same_machines_coming(result.handout.lines, old lines)
+
   for edit line in lines { line.takers.clear() }
   prove every kind: Kind {
     @still_open_to(kind, lines) == @machines_coming_for(kind, old lines)
   }
 
   var trial = copy self
-  var bookings = trial.book_kept(waiting, lines)
-  var handout = Handout { lines, periods_for_turns: trial.spare_periods }
-  var stranded = Set<Int>()
-  var steps = List<Step>(), placed = List<Placement>(), contender = -1, played = 0
-  for position, request in waiting {
-    invariant trial.has_true_slots() and identical(trial.outlook(), @outlook())
-    invariant is_in_order(steps, position) and are_sound(@outlook(), bookings, waiting, position)
-    invariant every step in steps { step is not :refuse(_) }
-    invariant every step in steps { @outlook().budgets_enough(step, waiting) }
-    invariant 0
-      <= steps.sum(step => @outlook().added_periods(step))
-      <= @spare_periods - trial.spare_periods - booked_periods(@outlook(), bookings)
-    invariant trial.group == @group and @loses_at_most(position + bookings.size, trial)
-    invariant rentals_in(steps) + max(trial.rentals_left, 0) <= max(@rentals_left, 0)
-    invariant trial.spare_periods == @spare_periods or trial.spare_periods >= 0
-    invariant trial.rentals_left <= 0
-      or @fresh_slots()
-        <= position + bookings.size + trial.fresh_slots() - steps.count(step => step is :rent(_, _))
-    invariant steps.count(step => step is :rent(_, _))
-      <= max(position + bookings.size - @fresh_slots(), 0)
+  bookings = trial.book_kept(waiting, lines)
+  handout = Handout { lines, periods_for_turns: trial.spare_periods }
+  Drafter { trial, bookings, handout }
+}
 
-    invariant every kind: Kind {
-      @machines_coming_for(kind, handout.lines) == @machines_coming_for(kind, old lines)
-    }
+fn Drafter.has_more_to_do(self) -> Bool { not @bookings.is_empty() or @trial.can_act_now() }
 
-    invariant if @is_all_idle() and steps.is_empty() and not has_step(bookings) {
-      bookings.is_empty()
-        and identical(trial, self)
-        and every earlier in waiting[..position] { @has_no_slot_for(earlier) }
-    }
+// This and `play_unbooked` play the next request. `start` is the planner as it was before the
+// draft.
+fn Drafter.play_booked(edit self, start: Planner, waiting: [Request], position: Int) {
+  proved require @bookings.has(position) and start.has_drafted(self, waiting, position)
+  claim start.has_drafted(self, waiting, position + 1)
+  claim start.has_same_machines_coming(@handout.lines, old @handout.lines)
 
-    invariant if handout.is_final { trial.spare_periods <= handout.periods_for_turns }
-    invariant every kind: Kind {
-      rentals_for(kind, steps) + @machines_coming_for(kind, old lines)
-          <= requests_for(kind, waiting[..position]) + @still_open_to(kind, handout.lines)
-        or not handout.is_final
-    }
-
-    invariant every kind: Kind {
-      rentals_for(kind, steps)
-          <= max(requests_for(kind, waiting[..position]) - @machines_coming_for(kind, old lines), 0)
-        or not handout.is_final
-    }
-
-    // With nothing more to do now, the queue is only played on for those who may want their
-    // machine.
-    if not plays_all and position > contender and bookings.is_empty() and not trial.can_act_now() {
-      contender = position + (handout.find_contender(trial.slots, waiting[position..]) else break)
-    }
-
-    played = position + 1
-    if bookings.swap_remove(position) is some(booking) {
-      spec before = handout.lines
-      kept = handout.reach_booking(position, request.kind)
-      prove @speaks_for_one(request.kind, before, handout.lines)
-      if booking.step is some(step) {
-        steps.push(step)
-      } else if kept is some(offer)
-          and trial.take_idle_instead(position, request, offer) is some(step) {
-        steps.push(step)
-      }
-
-      // Offering it another turn now saves a draft for each request that it displaces in turn.
-      if kept is none and not handout.is_final {
-        handout.offer_turn(self, position, request, trial.fallback_for(request))
-      }
-
-      continue
-    }
-
-    place = trial.place(position, request)
-    if place?.step is some(step) { steps.push(step) }
-    if place is none and not trial.could_rent_for(request) { stranded.add(position) }
-    if place is some(given) {
-      placed.push(Placement { slot: given.slot else (trial.slots.size - 1), position })
-    }
-
-    handout.offer_turn(self, position, request, place)
+  request = waiting[position]
+  booking = @bookings.swap_remove(position) else panic("it has a booking")
+  kept = @handout.reach_booking(position, request.kind)
+  prove start.speaks_for_one(request.kind, old @handout.lines, @handout.lines)
+  if booking.step is some(step) {
+    @steps.push(step)
+  } else if kept is some(offer)
+      and @trial.take_idle_instead(position, request, offer) is some(step) {
+    @steps.push(step)
   }
 
-  // This saves the prover a long search.
-  prove bookings.is_empty() and @leads_to(trial, steps, waiting.size)
+  // Offering it another turn now saves a draft for each request that it displaces in turn.
+  if kept is none and not @handout.is_final {
+    @handout.offer_turn(start, position, request, @trial.fallback_for(request))
+  }
+}
+
+fn Drafter.play_unbooked(edit self, start: Planner, waiting: [Request], position: Int) {
+  proved require 0 <= position < waiting.size and not @bookings.has(position)
+  proved require start.has_drafted(self, waiting, position)
+  claim start.has_drafted(self, waiting, position + 1)
+  claim start.has_same_machines_coming(@handout.lines, old @handout.lines)
+
+  request = waiting[position]
+  place = @trial.place(position, request)
+  if place is some(given) {
+    if given.step is some(step) { @steps.push(step) }
+    @placed.push(Placement { slot: given.slot else (@trial.slots.size - 1), position })
+  } else if not @trial.could_rent_for(request) {
+    @stranded.add(position)
+  }
+
+  @handout.offer_turn(start, position, request, place)
+}
+
+fn Drafter.finish(take self, played: Int) -> Draft {
   Draft {
-    steps,
-    lines: handout.lines,
-    is_final: handout.is_final,
+    steps: @steps,
+    lines: @handout.lines,
+    is_final: @handout.is_final,
     played,
-    placed,
-    stranded,
-    slots: trial.slots,
-    spare_periods: trial.spare_periods,
-    rentals_left: trial.rentals_left,
+    placed: @placed,
+    stranded: @stranded,
+    slots: @trial.slots,
+    spare_periods: @trial.spare_periods,
+    rentals_left: @trial.rentals_left,
   }
 }
 
