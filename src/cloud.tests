@@ -57,6 +57,8 @@ data Job {
 pub type Cloud {
   settings: Settings,
   fates: List<Fate>,  // one for each order, after which all are on time
+  // Whether all the work goes as the pool estimates. Some checks only hold if it does.
+  is_predictable: Bool,
   pub pool: Pool,
   pub now: Moment = Moment.epoch(),
   pub requests: Int = 0,
@@ -80,8 +82,13 @@ pub type Cloud {
   paused_until: Moment = Moment.epoch(),
 }
 
-pub fn Cloud.new(settings: Settings, fates: [Fate]) -> Cloud {
-  Cloud { settings, fates, pool: Pool.new("m", settings) }
+pub fn Cloud.new(settings: Settings, fates: [Fate] = []) -> Cloud {
+  Cloud { settings, fates, is_predictable: fates.is_empty(), pool: Pool.new("m", settings) }
+}
+
+// For a test that upsets the estimates itself, by slow starts, slow builds or an outage.
+pub fn Cloud.unpredictable(settings: Settings, fates: [Fate] = []) -> Cloud {
+  Cloud { ..Cloud.new(settings, fates), is_predictable: false }
 }
 
 // Counts the periods one by one.
@@ -250,7 +257,7 @@ pub fn Cloud.run_until(edit self, end: Moment) {
     for order in orders { @begin(order) }
 
     // No start is stopped only to rent another machine, unless it was running late.
-    if @fates.is_empty() and orders.any(order => order.action is :stop_start) {
+    if @is_predictable and orders.any(order => order.action is :stop_start) {
       expect orders.all(order => order.action is not :start)
     }
 
@@ -360,12 +367,12 @@ fn Cloud.launch(edit self, order: Order, usual_time: Duration, is_in_precheck: B
   }
 
   @running.push(Running { order, ends_at: @now + time, fate, is_in_precheck })
-  if @fates.is_empty() and @is_ordinary_purchase(order, time) { expect @leaves_reserve() }
+  if @is_predictable and @is_ordinary_purchase(order, time) { expect @leaves_reserve() }
 
   // However the cap has changed, a build only goes past it in time that's paid for.
   rental = @rentals[order.machine]
   is_paid = @periods_until(rental, @now + time) == @periods_until(rental, @now)
-  if @fates.is_empty() and order.action is :build(_) and not is_paid {
+  if @is_predictable and order.action is :build(_) and not is_paid {
     expect @settings.terms.price * @periods_after(@running) <= @settings.terms.cap
   }
 }
@@ -377,7 +384,7 @@ fn Cloud.begin_start(edit self, machine: Str) -> Duration {
   expect @is_within_cap() and @machines_held() <= @settings.limits.max_machines
 
   // If every start is on time, no more machines are on their way than requests are waiting.
-  if @fates.is_empty() {
+  if @is_predictable {
     starting = @running.count(task => task.order.action is :start and task.fate is :on_time)
     expect starting < @unanswered.size - @builds_running()
   }

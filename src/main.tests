@@ -188,31 +188,31 @@ test "the pause after a build that can't be run grows, until one does run" {
   })
 }
 
-type OutageSeconds = Int where 0 <= it <= 400
+type AbsenceSeconds = Int where 0 <= it <= 400
 type Gap = Int where 0 <= it <= 15
 type Requests = List<Bool> where it.size <= 3
 
 // After a gap in minutes, the provider is missing for a while. Requests for moon or kart come then.
-data Outage { gap: Gap, seconds: OutageSeconds, are_moon: Requests }
-type Outages = List<Outage> where it.size <= 3
+data Absence { gap: Gap, seconds: AbsenceSeconds, are_moon: Requests }
+type Absences = List<Absence> where it.size <= 3
 
 test "whenever the provider is missing, no machine is lost and every request is built" (
-  outages: Outages,
+  absences: Absences,
 ) {
   with_cloud(() => {
     process = start_worker("{usual} --check-every 9m")
     process.type_text("build r0 moon\n")
     wait(1s)
     var requests = 1
-    for outage in outages {
-      wait(1m * outage.gap)
+    for absence in absences {
+      wait(1m * absence.gap)
       for verb in ["start", "build"] { Exec.register("cloud", Script { runnable: false }, [verb]) }
-      for is_moon in outage.are_moon {
+      for is_moon in absence.are_moon {
         process.type_text("build r{requests} {if is_moon { "moon" } else { "kart" }}\n")
         requests += 1
       }
 
-      wait(1s * outage.seconds)
+      wait(1s * absence.seconds)
       Exec.register("cloud", taking(3m), ["start"])
       Exec.register("cloud", taking(10m), ["build"])
     }

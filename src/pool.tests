@@ -451,14 +451,14 @@ test "leftovers only take from the cap the periods that they begin during the ru
   cap: SmallCap,
   is_hourly: Bool,
 ) {
-  var crashed = Cloud.new(small_pool(cap, 3, 2, is_hourly), [])
+  var crashed = Cloud.new(small_pool(cap, 3, 2, is_hourly))
   for age in ages { crashed.leave_over(1s * age) }
   crashed.run_until(at(1m))
   expect crashed.machines_held() == 0
 
   // The day goes as it would with no leftovers, and that much less to spend.
   left = max(cap - 2 * crashed.periods_in_run(), 0)
-  var fresh = Cloud.new(small_pool(left, 3, 2, is_hourly), [])
+  var fresh = Cloud.new(small_pool(left, 3, 2, is_hourly))
   fresh.run_until(at(1m))
   expect finish_day(crashed, day, false).answers == finish_day(fresh, day, false).answers
 }
@@ -586,14 +586,12 @@ fn pc(project: Str) -> Kind { Kind { project, target: "pc" } }
 // A pool that holds no machine, and has learned that farm takes 24 minutes cold and 8 warm, and
 // that kart and dice take 3 and 1. Its policy is the default.
 fn learned(max_machines: fleet.Count = 20) -> Cloud {
-  var world = Cloud.new(
-    Settings {
-      ..usual,
-      limits: Limits { ..usual.limits, max_machines },
-      policy: Policy { patience: 10m, release_time: 3m },
-    },
-    [],
-  )
+  var world = Cloud.new(Settings {
+    ..usual,
+    limits: Limits { ..usual.limits, max_machines },
+    policy: Policy { patience: 10m, release_time: 3m },
+  })
+
   for (project, cold) in [("farm", 24m), ("kart", 3m), ("dice", 3m)] {
     world.build_times[pc(project)] = estimates.BuildTimes { warm: cold / 3, cold }
     for number in 1..=2 {
@@ -698,15 +696,13 @@ fn knowing(
   max_machines: fleet.Count = 30,
   release_time: Duration = usual.policy.release_time,
 ) -> Cloud {
-  var world = Cloud.new(
-    Settings {
-      ..usual,
-      terms,
-      limits: Limits { ..usual.limits, max_machines },
-      policy: Policy { patience, release_time },
-    },
-    [],
-  )
+  var world = Cloud.new(Settings {
+    ..usual,
+    terms,
+    limits: Limits { ..usual.limits, max_machines },
+    policy: Policy { patience, release_time },
+  })
+
   for (kind, warm, cold) in times {
     world.build_times[kind] = estimates.BuildTimes { warm: 1m * warm, cold: 1m * cold }
     world.pool.estimates.add_build(kind, true, 1m * warm)
@@ -1264,7 +1260,7 @@ fn draw_settings(edit rng: random.Rng) -> Settings {
 test "after a change, the bill only passes the cap by what couldn't be stopped" (seed: u32) {
   var rng = random.new(seed)
   for _ in 0..5 {
-    var world = Cloud.new(draw_settings(edit rng), [])
+    var world = Cloud.new(draw_settings(edit rng))
     for _ in 0..=rng.below(3) { change_cap_in_surge(edit world, edit rng) }
     unavoidable = world.unavoidable_periods()
     world.arrive(Arrival { gap: 0, project: :moon, count: 8 })
@@ -1304,7 +1300,7 @@ test "a cap line that repeats the cap, or leaves plenty, changes no decision" (
 ) {
   (cap, new_cap) = each((30, 30), (1_000_000, 900_000))
   small = small_pool(0, 4, 2, is_hourly)
-  var world = Cloud.new(Settings { ..small, terms: Terms { ..small.terms, cap: dollars(cap) } }, [])
+  var world = Cloud.new(Settings { ..small, terms: Terms { ..small.terms, cap: dollars(cap) } })
   for arrival in morning { world.arrive(arrival) }
   world.run_until(world.now + 1m)
   var changed = copy world
@@ -1318,9 +1314,7 @@ test "however long the queue, builds that overrun only pass the cap by one try o
 ) {
   var rng = random.new(seed)
   settings = with_reserve(draw_settings(edit rng), rng.below(10))
-
-  // With no fates, the model would expect each build to take as long as was estimated.
-  var world = Cloud.new(settings, [:on_time])
+  var world = Cloud.unpredictable(settings)
   if rng.below(2) == 0 { world.leave_over(1m * (1 + rng.below(600))) }
 
   // Each has its own target, so no estimate learns from the one before.
@@ -1359,7 +1353,7 @@ test "however many machines vanish together, it costs a request one try at most"
   fates: List<Fate>,
 ) {
   var rng = random.new(seed)
-  var world = Cloud.new(draw_settings(edit rng), [Fate.on_time] + fates)
+  var world = Cloud.unpredictable(draw_settings(edit rng), fates)
   for _ in 0..=rng.below(4) {
     change_cap_in_surge(edit world, edit rng)
     world.have_outage()
@@ -1380,7 +1374,7 @@ fn lower_cap_in_late_starts(seed: u32) {
       policy: Policy { patience: 1m * rng.below(12), release_time: period / 20 * rng.below(4) },
     }
 
-    var world = Cloud.new(settings, [:on_time])
+    var world = Cloud.unpredictable(settings)
     world.start_times = List.filled_by(8, _ => 3m + period / 30 * rng.below(100))
     for number in 0..=rng.below(6) {
       world.submit("r{number}", pc(cloud.Project.all[rng.below(3)].name))
