@@ -71,6 +71,7 @@ pub type Cloud {
   // How many orders had been given when a build first overran with the spending past the cap.
   pub orders_by_overrun: Int? = none,
   pub finished_at: Map<Text, Moment> = Map(),
+  pub stopped_at: Map<Text, Moment> = Map(),  // for each machine whose start was stopped
   running: List<Running> = [],
   rentals: Map<Text, Rental> = Map(),
   unanswered: Map<Text, Job> = Map(),
@@ -290,6 +291,7 @@ fn Cloud.stop_start(edit self, machine: Str) {
   task.ends_at = ends_at
   task.fate = :fails_after(0)
   @orders.push("{@now} {machine} stop")
+  @stopped_at[machine] = @now
 }
 
 fn Cloud.check_report(self) {

@@ -1363,46 +1363,80 @@ test "however many machines vanish together, it costs a request one try at most"
   _ = finish_day(world, [], rng.below(4) == 0)
 }
 
-// The model also checks that no start is stopped before it has to be.
-fn lower_cap_in_late_starts(seed: u32) {
+// A cloud with money to spare, whose starts take these times in turn.
+fn starting_late(period: Duration, policy: Policy, start_times: [Duration]) -> Cloud {
+  terms = Terms { period, price: 2, cap: 10_000 }
+  var world = Cloud.unpredictable(Settings { ..usual, terms, policy })
+  world.start_times = start_times.reversed()
+  world
+}
+
+// Lowers the cap to so many periods, and finishes the day. The model also checks that no start is
+// stopped before it has to be.
+fn finish_under(take world: Cloud, covered: Int, ends_by_drain: Bool = false) -> Cloud {
+  world.change_cap(dollars(2 * covered), none)
+
+  // The newest go until the rest fit, though one that the change comes too late for may still begin
+  // a period as it stops.
+  most = max(covered + world.starts_too_late_to_stop(), world.unavoidable_periods())
+  ended = finish_day(world, [], ends_by_drain)
+  expect ended.periods_in_run() <= most
+  ended
+}
+
+test "however late the starts are, a lower cap is only passed by what couldn't be stopped" (
+  seed: u32,
+) {
   var rng = random.new(seed)
   for _ in 0..5 {
     period = [30s, 1m, 2m, 7m, 1h][rng.below(5)]
-    settings = Settings {
-      ..usual,
-      terms: Terms { period, price: 2, cap: 10_000 },
-      policy: Policy { patience: 1m * rng.below(12), release_time: period / 20 * rng.below(4) },
-    }
-
-    var world = Cloud.unpredictable(settings)
-    world.start_times = List.filled_by(8, _ => 3m + period / 30 * rng.below(100))
+    policy = Policy { patience: 1m * rng.below(12), release_time: period / 20 * rng.below(4) }
+    start_times = List.filled_by(8, _ => 3m + period / 30 * rng.below(100))
+    var world = starting_late(period, policy, start_times)
     for number in 0..=rng.below(6) {
       world.submit("r{number}", pc(cloud.Project.all[rng.below(3)].name))
       world.run_until(world.now + 1s * rng.below(2) * rng.below(100))
     }
 
     covered = world.periods_in_run() + rng.below(2) * rng.below(30)
-    world.change_cap(dollars(2 * covered), none)
-
-    // The newest go until the rest fit, though one that the change comes too late for may still
-    // begin a period as it stops.
-    most = max(covered + world.starts_too_late_to_stop(), world.unavoidable_periods())
-    expect finish_day(world, [], rng.below(4) == 0).periods_in_run() <= most
+    _ = finish_under(world, covered, rng.below(4) == 0)
   }
 }
 
-test "however late the starts are, a lower cap is only passed by what couldn't be stopped" (
-  seed: u32,
-) {
-  lower_cap_in_late_starts(seed)
+// Sends a request for each project at its time.
+fn send_at(edit world: Cloud, requests: [(Str, Duration)]) {
+  for (project, time) in requests {
+    world.run_until(at(time))
+    world.submit("r{world.requests}", pc(project))
+  }
+
+  world.run_until(world.now)
+}
+
+// When each start was stopped.
+fn stops(world: Cloud) -> Text {
+  world.stopped_at.map((machine, time) => "{machine} at {time - at(0s)}").join(", ")
 }
 
 test "no start goes on with the money of one that was stopped after it had been let past its call" {
-  lower_cap_in_late_starts(6_595_585)
+  var world = starting_late(1m, Policy { patience: 0s, release_time: 0s }, [318s, 220s, 190s, 376s])
+  send_at(edit world, [("moon", 0s), ("farm", 58s), ("farm", 58s), ("farm", 102s)])
+
+  // The cap covers the third periods of m-2 and m-3 at their last call, at 168 s. At m-1's, 2 s
+  // later, they're stopped as the newer ones, but it's too late to save those periods for m-1.
+  ended = finish_under(world, covered: 10)
+  expect stops(ended) == "m-4 at 152s, m-3 at 170s, m-2 at 170s, m-1 at 170s"
+  expect ended.periods_in_run() == 10
 }
 
 test "a cap that's lowered after a start's last call is only passed by that start's period" {
-  lower_cap_in_late_starts(159_550_790)
+  var world = starting_late(1m, Policy { patience: 5m, release_time: 3s }, [298s, 206s])
+  send_at(edit world, [("moon", 0s), ("kart", 0s), ("moon", 2s), ("farm", 50s), ("kart", 129s)])
+
+  // The change comes 3 s after m-2's last call, so its release runs into a third period.
+  world.run_until(at(160s))
+  ended = finish_under(world, covered: 6)
+  expect stops(ended) == "m-2 at 160s, m-1 at 170s" and ended.periods_in_run() == 7
 }
 
 // Machine m-1 was rented at 0 for a quick build, and the cap is then lowered to so many periods.
