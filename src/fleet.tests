@@ -1,16 +1,10 @@
-import ./requests { Kind }
-
-fn at(time: Duration) -> Moment { Moment.epoch() + time }
+import ./helpers { at, request_for }
 
 fn fleet_with_cap(cap: billing.Cap) -> Fleet {
   Fleet.new(
     Terms { period: 1h, price: 2, cap },
     Limits { max_machines: 3, projects_per_machine: 2 },
   )
-}
-
-fn request_for(project: Str) -> Request {
-  Request { id: "r", kind: Kind { project, target: "pc" }, queued_at: at(0s) }
 }
 
 fn one_idle_machine(cap: billing.Cap) -> Fleet {

@@ -4,17 +4,10 @@ import random
 import ./billing { Terms }
 import ./estimates { Guesses }
 import ./fleet { Limits }
+import ./helpers { at, dollars, kind_of, request_for }
 import ./requests { Kind }
 
-fn at(time: Duration) -> Moment { Moment.epoch() + time }
-
-// A name is a project, or a project and a target, as in moon/server.
-fn kind_of(name: Str) -> Kind {
-  (project, target) = name.cut('/')
-  Kind { project, target: target else "pc" }
-}
-
-fn request_for(name: Str) -> Request { Request { id: "r", kind: kind_of(name), queued_at: at(0s) } }
+fn queue_of(names: [Str]) -> List<Request> { names.map(name => request_for(name)) }
 
 fn empty_fleet(
   cap: billing.Cap = 100,
@@ -154,7 +147,7 @@ test "a machine is budgeted until its work is expected to end, and then for its 
 test "the period that an overdue build will need isn't spent on anything else" {
   // It was due at 15 minutes. At 37 it's expected to end at 59, in time for its release.
   (cap, time, expected) = each((2, 37m, "rent"), (2, 38m, ""), (3, 38m, "rent"))
-  var machines = empty_fleet(cap: billing.Money.units(cap * 10_000))
+  var machines = empty_fleet(cap: dollars(cap))
   add_idle(edit machines, "a")
   begin(edit machines, "a", "moon", 0s)
   expect steps(machines, ["kart"], time) == expected
@@ -163,14 +156,14 @@ test "the period that an overdue build will need isn't spent on anything else" {
 test "the period that a late starter will need isn't spent on anything else" {
   // It was due at 3 minutes. At 31 it's expected to end at 59, in time for its release.
   (cap, time, expected) = each((2, 31m, "rent"), (2, 32m, ""), (3, 32m, "rent"))
-  var machines = empty_fleet(cap: billing.Money.units(cap * 10_000))
+  var machines = empty_fleet(cap: dollars(cap))
   expect machines.rent("a", at(0s), at(19m))
   expect steps(machines, ["kart"], time) == expected
 }
 
 test "the period that a late release will need isn't spent on anything else" {
   (cap, time, expected) = each((2, 59m, "rent"), (2, 59m + 1s, ""), (3, 59m + 1s, "rent"))
-  var machines = empty_fleet(cap: billing.Money.units(cap * 10_000))
+  var machines = empty_fleet(cap: dollars(cap))
   add_idle(edit machines, "a")
   machines.retire("a", at(time))
   if each(true, false) { machines.mark_releasing("a") }
@@ -403,7 +396,7 @@ test "whatever the fleet and the queue, keeping a machine does no harm" (seed: u
     for kind in kinds { times.add_build(kind, false, 1m * rng.below(40)) }
     policy = Policy { patience: 1m * rng.below(20), release_time: 1m }
     is_tight = rng.below(2) == 0
-    cap = billing.Money.units(10_000 * if is_tight { rng.below(12) } else { 1000 })
+    cap = dollars(if is_tight { rng.below(12) } else { 1000 })
     machines =
       random_fleet(edit rng, kinds, Terms { period: 20m * (1 + rng.below(3)), price: 1, cap })
     var waiting = List<Request>()
@@ -453,10 +446,9 @@ fn pass_time(edit machines: Fleet, times: Estimates, now: Moment) {
 // Follows the plans until the queue is empty, with every build on time, and returns the ids that
 // are refused.
 fn refusals(take machines: Fleet, take waiting: List<Request>, times: Estimates) -> Set<Text> {
-  policy = Policy { patience: 10m, release_time: 1m }
   var refused = Set<Text>(), now = at(1h), lineups = no_lineups()
   while not waiting.is_empty() {
-    planned = plan(all_ordinary(waiting), machines, times, policy, 99, now, edit lineups)
+    planned = plan(all_ordinary(waiting), machines, times, usual_policy, 99, now, edit lineups)
     for step in reverse planned.ordinary {
       match step {
         :assign(position, name, until) => {
@@ -485,7 +477,7 @@ test "whoever would be built if no machine were kept is still built" (seed: u32)
 
     // The same machines, with and without the kinds that they were rented for.
     count = 1 + rng.below(4)
-    var keeping = empty_fleet(billing.Money.units(10_000 * count))
+    var keeping = empty_fleet(dollars(count))
     var plain = copy keeping
     for number in 0..count {
       name = "m{number}"
@@ -519,18 +511,8 @@ fn steps_with_lineup(
   }
 
   times = Estimates.new(Guesses { startup: 3m, warm: 5m, cold: 15m })
-  plan(
-    all_ordinary(waiting),
-    machines,
-    times,
-    Policy { patience: 10m, release_time: 1m },
-    0,
-    at(10m),
-    edit lineups,
-  ).ordinary
+  plan(all_ordinary(waiting), machines, times, usual_policy, 0, at(10m), edit lineups).ordinary
 }
-
-fn queue_of(names: [Str]) -> List<Request> { names.map(name => request_for(name)) }
 
 test "a planned build's turn goes to the oldest request of its kind, however far back that is" {
   waiting = queue_of(List.filled(100, "moon"[..]) + ["kart"[..], "kart"[..]])
@@ -669,8 +651,8 @@ test "urgent requests get the last rental, and are held to the cap and the limit
 test "an ordinary request doesn't spend the period that a waiting urgent one will need" {
   // The urgent builds would run from 56 to 66 minutes on the warm machine.
   (room, expected) = each((3, ""), (4, "0 on cold"))
-  reserve = billing.Money.units(each(0, 5) * 10_000)
-  var machines = empty_fleet(billing.Money.units(room * 10_000) + reserve, 2, reserve)
+  reserve = dollars(each(0, 5))
+  var machines = empty_fleet(dollars(room) + reserve, 2, reserve)
   add_idle(edit machines, "warm", holding: "moon")
   add_idle(edit machines, "cold")
   begin(edit machines, "warm", "moon", 51m)
@@ -707,7 +689,7 @@ test "an ordinary request leaves the money that an urgent one can use once a sta
   // Two starting machines give back 3 periods each, and the urgent build will then need 7. The
   // ordinary one needs 1 now. The bill so far is 9.
   (cap, expected) = each((10, ""), (11, "0 on idle"))
-  terms = Terms { period: 5m, price: 1, cap: billing.Money.units(cap * 10_000) }
+  terms = Terms { period: 5m, price: 1, cap: dollars(cap) }
   var machines = Fleet.new(terms, empty_fleet().limits)
   var times = usual_times()
   var lineups = no_lineups()

@@ -1,6 +1,7 @@
 import json
 import random
 import ./cloud { Arrival, Cloud, Fate }
+import ./helpers { at, dollars, kind_of }
 
 const usual = Settings {
   terms: Terms { period: 1h, price: 2, cap: 100 },
@@ -9,10 +10,10 @@ const usual = Settings {
   policy: Policy { patience: 10m, release_time: 1m },
 }
 
-fn at(time: Duration) -> Moment { Moment.epoch() + time }
+const one_machine = Settings { ..usual, limits: Limits { ..usual.limits, max_machines: 1 } }
 
-fn Pool.ask(edit self, id: Str, time: Duration, project: Str = "moon") {
-  expect @submit(id, Kind { project, target: "pc" }, at(time))
+fn Pool.ask(edit self, id: Str, time: Duration, project: Str = "moon", group: Group = :ordinary) {
+  expect @submit(id, kind_of(project), at(time), group)
 }
 
 fn Pool.orders(edit self, time: Duration) -> Text {
@@ -147,7 +148,7 @@ test "the cap keeps money for a machine's work and release, and gets back what i
 
 test "an id can only be used again once it has been answered" {
   var pool = building()
-  expect not pool.submit("a", Kind { project: "kart", target: "pc" }, at(4m))
+  expect not pool.submit("a", kind_of("kart"), at(4m))
   pool.build_ended("m-1", :exited(0), at(5m))
   pool.ask("a", 6m)
 }
@@ -215,7 +216,7 @@ test "a request that lost its machine waits from when it was queued again" {
 }
 
 test "a request whose machine is lost goes first, until it has lost three" {
-  var pool = building(Settings { ..usual, limits: Limits { ..usual.limits, max_machines: 1 } })
+  var pool = building(one_machine)
   pool.ask("b", 4m)
   for number in 1..=3 {
     time = 5m * number
@@ -387,11 +388,7 @@ type Room = Int where 1 <= it <= 3
 fn small_pool(cap: SmallCap, max_machines: FewMachines, room: Room, is_hourly: Bool) -> Settings {
   Settings {
     ..usual,
-    terms: Terms {
-      period: if is_hourly { 1h } else { 7m },
-      price: 2,
-      cap: billing.Money.units(cap * 10_000),
-    },
+    terms: Terms { period: if is_hourly { 1h } else { 7m }, price: 2, cap: dollars(cap) },
     limits: Limits { max_machines, projects_per_machine: room },
   }
 }
@@ -519,7 +516,7 @@ fn burst(settings: Settings, batches: [(Str, Int)], fates: [Fate] = []) -> Text 
   var world = Cloud.new(settings, fates)
   for (project, count) in batches {
     for number in 1..=count {
-      world.submit("{project.first_bytes(1)}{number}", Kind { project, target: "pc" })
+      world.submit("{project.first_bytes(1)}{number}", kind_of(project))
     }
   }
 
@@ -581,8 +578,6 @@ test "keeping a machine doesn't use up the time that a later request needed" {
   expect report.outcomes == events.Outcomes { succeeded: 10 } and report.cost == 4
 }
 
-fn pc(project: Str) -> Kind { Kind { project, target: "pc" } }
-
 // A pool that holds no machine, and has learned that farm takes 24 minutes cold and 8 warm, and
 // that kart and dice take 3 and 1. Its policy is the default.
 fn learned(max_machines: fleet.Count = 20) -> Cloud {
@@ -593,9 +588,9 @@ fn learned(max_machines: fleet.Count = 20) -> Cloud {
   })
 
   for (project, cold) in [("farm", 24m), ("kart", 3m), ("dice", 3m)] {
-    world.build_times[pc(project)] = estimates.BuildTimes { warm: cold / 3, cold }
+    world.build_times[kind_of(project)] = estimates.BuildTimes { warm: cold / 3, cold }
     for number in 1..=2 {
-      world.submit("{project}{number}", pc(project))
+      world.submit("{project}{number}", kind_of(project))
       world.run_until(world.now + 30m)
     }
   }
@@ -612,7 +607,7 @@ fn send(take world: Cloud, batches: [(Str, Int)], gap: Duration = 0s) -> Text {
   earlier = world.pool.report(world.now).machines.starts
   for (project, count) in batches {
     for number in 1..=count {
-      world.submit("{project.first_bytes(1)}{number}", pc(project))
+      world.submit("{project.first_bytes(1)}{number}", kind_of(project))
       if gap > 0s { world.run_until(world.now + gap) }
     }
   }
@@ -653,8 +648,8 @@ fn being_built(world: Cloud) -> Text {
 // Six farms and two karts have rented four machines, whose first builds have just begun.
 fn farms_then_karts() -> Cloud {
   var world = learned(max_machines: 4)
-  for number in 1..=6 { world.submit("f{number}", pc("farm")) }
-  for number in 1..=2 { world.submit("k{number}", pc("kart")) }
+  for number in 1..=6 { world.submit("f{number}", kind_of("farm")) }
+  for number in 1..=2 { world.submit("k{number}", kind_of("kart")) }
   world.run_until(world.now + 3m)
   expect being_built(world) == "f1 f2 f3 k1"
   world
@@ -663,7 +658,7 @@ fn farms_then_karts() -> Cloud {
 test "a request that comes after a machine's first build has begun has no claim on it" {
   var world = farms_then_karts()
   world.run_until(world.now + 1s)
-  world.submit("k3", pc("kart"))
+  world.submit("k3", kind_of("kart"))
   world.run_until(world.now + 3m)
   expect being_built(world) == "f1 f2 f3 k2"
   world.run_until(world.now + 1m)
@@ -732,7 +727,7 @@ fn later_rentals(take world: Cloud, batches: [(Kind, Int)]) -> Int {
 
 test "a surge that goes as planned rents no more than its first plan did" (seed: u32) {
   var rng = random.new(seed)
-  kinds = ["moon", "kart", "farm", "dice"].map(project => pc(project))
+  kinds = ["moon", "kart", "farm", "dice"].map(project => kind_of(project))
   for _ in 0..10 {
     times = draw_times(edit rng, kinds)
     batches = List.filled_by(1 + rng.below(6), _ => (copy kinds[rng.below(4)], 1 + rng.below(7)))
@@ -743,32 +738,27 @@ test "a surge that goes as planned rents no more than its first plan did" (seed:
 const kart_server = Kind { project: "kart", target: "server" }
 
 test "a request that moves in behind a machine's planned builds keeps that place" {
-  world = knowing([(kart_server, 2, 6), (pc("dice"), 2, 2), (pc("kart"), 6, 24)], 14m, ample)
-  expect later_rentals(world, [(kart_server, 6), (pc("dice"), 4), (pc("kart"), 2)]) == 0
+  world =
+    knowing([(kart_server, 2, 6), (kind_of("dice"), 2, 2), (kind_of("kart"), 6, 24)], 14m, ample)
+  expect later_rentals(world, [(kart_server, 6), (kind_of("dice"), 4), (kind_of("kart"), 2)]) == 0
 }
 
 test "a request that passed over its own machine doesn't take it back from another target" {
-  world = knowing([(kart_server, 8, 24), (pc("kart"), 8, 8)], 14m, ample)
-  expect later_rentals(world, [(kart_server, 2), (pc("kart"), 6)]) == 0
+  world = knowing([(kart_server, 8, 24), (kind_of("kart"), 8, 8)], 14m, ample)
+  expect later_rentals(world, [(kart_server, 2), (kind_of("kart"), 6)]) == 0
 }
 
 test "a first build isn't kept on the strength of later ones that the cap will make it give up" {
-  times = [(pc("moon"), 4, 8), (pc("farm"), 7, 21), (pc("dice"), 1, 3)]
+  times = [(kind_of("moon"), 4, 8), (kind_of("farm"), 7, 21), (kind_of("dice"), 1, 3)]
   var world = knowing(times, 10m, Terms { ..usual.terms, cap: 6 })
   for (project, count) in [("moon", 4), ("farm", 15), ("dice", 4)] {
-    for number in 1..=count { world.submit("{project}{number}", pc(project)) }
+    for number in 1..=count { world.submit("{project}{number}", kind_of(project)) }
   }
 
   // These are the three that are refused if no machine is kept.
   refused = finish_day(world, [], false).answers.filter((_, outcome) => outcome is :over_cap)
   expect refused.keys() == ["farm13", "farm14", "farm15"]
 }
-
-fn Pool.ask_urgently(edit self, id: Str, time: Duration, project: Str = "moon") {
-  expect @submit(id, pc(project), at(time), :urgent)
-}
-
-const one_machine = Settings { ..usual, limits: Limits { ..usual.limits, max_machines: 1 } }
 
 // Ends the build on m-1 and each that follows it, a minute apart, and returns their order.
 fn Pool.build_all(edit self, from: Duration) -> Text {
@@ -786,9 +776,9 @@ fn Pool.build_all(edit self, from: Duration) -> Text {
 test "urgent requests go first, in the order that they came, and stop no build" {
   var pool = building(one_machine)
   pool.ask("b", 4m)
-  pool.ask_urgently("h", 4m, project: "kart")
+  pool.ask("h", 4m, project: "kart", group: :urgent)
   pool.ask("c", 4m)
-  pool.ask_urgently("i", 4m)
+  pool.ask("i", 4m, group: :urgent)
   expect pool.orders(4m) == "" and pool.report(at(4m)).waiting == 4
   expect pool.build_all(4m) == "a h i b c"
 }
@@ -797,11 +787,12 @@ test "a requeued request goes to the front of its own group" {
   ending: BuildResult = each(:interrupted, :not_run)
   (group, urgent, ordinary) = each((Group.urgent, "a h", "b"), (Group.ordinary, "h", "a b"))
   var pool = Pool.new("m", one_machine)
-  expect pool.submit("a", pc("moon"), at(0s), group) and pool.orders(0s) == "start m-1"
+  pool.ask("a", 0s, group: group)
+  expect pool.orders(0s) == "start m-1"
   pool.start_ended("m-1", :ready, at(3m))
   expect pool.orders(3m) == "build a on m-1"
   pool.ask("b", 4m)
-  pool.ask_urgently("h", 4m)
+  pool.ask("h", 4m, group: :urgent)
   pool.build_ended("m-1", ending, at(5m))
   expect pool.waiting.urgent.map(request => copy request.id).join(" ") == urgent
   expect pool.waiting.ordinary.map(request => copy request.id).join(" ") == ordinary
@@ -810,16 +801,16 @@ test "a requeued request goes to the front of its own group" {
 test "an urgent request waits out both pauses, and is canceled by a drain" {
   var pool = building()
   pool.build_ended("m-1", :not_run, at(3m))
-  pool.ask_urgently("h", 3m)
+  pool.ask("h", 3m, group: :urgent)
   expect pool.orders(3m) == "" and pool.orders(3m + 1s) == "build h on m-1"
 
-  pool.ask_urgently("i", 4m, project: "kart")
+  pool.ask("i", 4m, project: "kart", group: :urgent)
   expect pool.orders(4m) == "start m-2"
   pool.start_ended("m-2", :no_machine, at(5m))
   expect pool.orders(5m) == ""
 
   pool.drain()
-  pool.ask_urgently("j", 5m)
+  pool.ask("j", 5m, group: :urgent)
   expect pool.answers() == "i canceled, a canceled, j canceled"
 }
 
@@ -833,7 +824,7 @@ test "a rush puts a request behind the other urgent ones, once, and doesn't rest
   var pool = building(one_machine)
   for id in ["b", "c", "d"] { pool.ask(id, 3m) }
   expect pool.rush("d", at(10m))
-  pool.ask_urgently("h", 10m)
+  pool.ask("h", 10m, group: :urgent)
   for id in ["c", "d", "h"] { expect pool.rush(id, at(10m)) }
   expect pool.build_all(10m) == "a d h c b" and pool.rushed() == "d c"
   expect pool.journal.events.has(:building(Building {
@@ -849,7 +840,7 @@ test "a rush puts a request behind the other urgent ones, once, and doesn't rest
 
 test "a request that's rushed during its build is urgent if it's requeued" {
   var pool = building(one_machine)
-  pool.ask_urgently("h", 4m)
+  pool.ask("h", 4m, group: :urgent)
   expect pool.rush("a", at(5m)) and pool.rush("a", at(5m)) and pool.rushed() == "a"
   expect pool.orders(5m) == ""
   pool.build_ended("m-1", each(:interrupted, :not_run), at(6m))
@@ -858,7 +849,7 @@ test "a request that's rushed during its build is urgent if it's requeued" {
 
 test "a request that was requeued and then rushed is behind one that's requeued later" {
   var pool = Pool.new("m", usual)
-  pool.ask_urgently("h", 0s)
+  pool.ask("h", 0s, group: :urgent)
   pool.ask("a", 0s, project: "kart")
   expect pool.orders(0s) == "start m-1, start m-2"
   for machine in ["m-1", "m-2"] { pool.start_ended(machine, :ready, at(3m)) }
@@ -878,7 +869,7 @@ test "a rushed request doesn't rent again while its machine is on its way" {
 
 test "an ordinary request uses an urgent one's paid time, and can be rushed until it's refused" {
   var pool = Pool.new("m", Settings { ..usual, terms: Terms { ..usual.terms, cap: 4, reserve: 4 } })
-  pool.ask_urgently("h", 0s)
+  pool.ask("h", 0s, group: :urgent)
   for id in ["a", "b", "c", "d"] { pool.ask(id, 0s, project: id) }
   expect pool.orders(0s) == "start m-1"
   pool.start_ended("m-1", :ready, at(3m))
@@ -902,7 +893,7 @@ test "an ordinary request uses an urgent one's paid time, and can be rushed unti
 test "a report's urgent waits are for the builds that were urgent when they began" {
   var pool = building(one_machine)
   for id in ["b", "c"] { pool.ask(id, 3m) }
-  pool.ask_urgently("h", 9m)
+  pool.ask("h", 9m, group: :urgent)
   for id in ["a", "c"] { expect pool.rush(id, at(10m)) }
   expect pool.report(at(10m)).urgent_waits is none
 
@@ -915,7 +906,7 @@ test "a report's urgent waits are for the builds that were urgent when they bega
 
 // Makes the cap larger by a reserve.
 fn with_reserve(settings: Settings, reserve: SmallCap) -> Settings {
-  amount = billing.Money.units(reserve * 10_000)
+  amount = dollars(reserve)
   terms = Terms { ..settings.terms, cap: settings.terms.cap + amount, reserve: amount }
   Settings { ..settings, terms }
 }
@@ -997,13 +988,13 @@ fn without_ordinary(take world: Cloud) -> Cloud {
 // Some urgent requests come, or are rushed, at any point in a surge. Returns those that end later
 // than they would if the ordinary ones were then taken out of the queue.
 fn delayed_by_ordinary(edit rng: random.Rng) -> List<Text> {
-  kinds = ["moon", "kart", "farm", "dice"].map(project => pc(project))
+  kinds = ["moon", "kart", "farm", "dice"].map(project => kind_of(project))
   cap = 2 * (1 + rng.below(30))
   terms = Terms {
     period: 5m * (1 + rng.below(12)),
     price: 2,
-    cap: billing.Money.units(cap * 10_000),
-    reserve: billing.Money.units(rng.below(cap) * 10_000),
+    cap: dollars(cap),
+    reserve: dollars(rng.below(cap)),
   }
 
   // A release that takes any time ends sooner than the latest plan expects, and frees money that
@@ -1045,7 +1036,7 @@ test "a surge with urgent requests that goes as planned rents no more than its f
   seed: u32,
 ) {
   var rng = random.new(seed)
-  kinds = ["moon", "kart", "farm", "dice"].map(project => pc(project))
+  kinds = ["moon", "kart", "farm", "dice"].map(project => kind_of(project))
   for _ in 0..5 {
     var world = knowing(draw_times(edit rng, kinds), 1m * rng.below(20), ample)
     for number in 0..=rng.below(5) { world.submit("h{number}", kinds[rng.below(4)], :urgent) }
@@ -1075,7 +1066,7 @@ fn rentals_after_rush(edit rng: random.Rng, kinds: [Kind]) -> Int {
 
 test "rushing a request that would have gone first anyway rents nothing" (seed: u32) {
   var rng = random.new(seed)
-  kinds = ["moon", "kart", "farm", "dice"].map(project => pc(project))
+  kinds = ["moon", "kart", "farm", "dice"].map(project => kind_of(project))
   for _ in 0..5 { expect rentals_after_rush(edit rng, kinds) == 0 }
 }
 
@@ -1083,7 +1074,7 @@ test "a rushed request keeps its own machine on a tie, and the others keep their
   var world = learned()
   for (project, count) in [("farm", 6), ("kart", 3), ("dice", 3)] {
     for number in 1..=count {
-      world.submit("{project.first_bytes(1)}{number}", pc(project))
+      world.submit("{project.first_bytes(1)}{number}", kind_of(project))
     }
   }
 
@@ -1096,7 +1087,7 @@ test "a rushed request keeps its own machine on a tie, and the others keep their
 
 test "an urgent request takes a kept place, and the rest of that machine's builds keep theirs" {
   var world = farms_then_karts()
-  world.submit("h", pc("dice"), :urgent)
+  world.submit("h", kind_of("dice"), :urgent)
   for (time, building) in [(3m, "h"), (3m, "k2"), (1m, "f4")] {
     world.run_until(world.now + time)
     expect being_built(world) == "f1 f2 f3 {building}"
@@ -1117,8 +1108,6 @@ test "a cap below what's spent lets a build finish and paid time be used, and th
   expect pool.orders(48m) == "" and pool.answers().ends_with("c succeeded, d over_cap")
   expect pool.orders(59m) == "release m-1"
 }
-
-fn dollars(amount: Int) -> billing.Cap { billing.Money.units(amount * 10_000) }
 
 // Machine m-1 began build b at 55 minutes, and budgeted its second hour to do so. Request c waits.
 fn building_past_the_hour() -> Pool {
@@ -1173,7 +1162,7 @@ const short_periods = Settings { ..usual, terms: Terms { period: 2m, price: 2, c
 test "a lower cap stops the newest starts until the rest fit, and releases them once they end" {
   // Each start needs two periods, with its release.
   var pool = Pool.new("m", short_periods)
-  for id in ["a", "b", "c"] { pool.ask_urgently(id, 0s, project: id) }
+  for id in ["a", "b", "c"] { pool.ask(id, 0s, project: id, group: :urgent) }
   expect pool.orders(0s) == "start m-1, start m-2, start m-3"
   expect pool.change_cap(12, none) and pool.orders(50s) == ""
   expect pool.change_cap(8, none) and pool.orders(50s) == "stop_start m-3, stop_start m-2"
@@ -1218,7 +1207,7 @@ test "a start that runs past the cap is only stopped once the cap has been lower
 
 test "a start that the new cap covers isn't replaced by another for a quicker build" {
   var pool = Pool.new("m", short_periods)
-  pool.estimates.add_build(pc("dice"), false, 2m)
+  pool.estimates.add_build(kind_of("dice"), false, 2m)
   pool.ask("a", 0s)
   expect pool.orders(0s) == "start m-1"
   pool.ask("b", 10s, project: "dice")
@@ -1320,7 +1309,7 @@ test "however long the queue, builds that overrun only pass the cap by one try o
   // Each has its own target, so no estimate learns from the one before.
   longest = 1m * (20 + rng.below(100))
   for number in 0..40 {
-    kind = Kind { project: "moon", target: "t{number}" }
+    kind = kind_of("moon/t{number}")
     time = longest - 1m * rng.below(20)
     world.build_times[kind] = estimates.BuildTimes { warm: time, cold: time }
     world.submit("r{number}", kind, if rng.below(4) == 0 { :urgent } else { :ordinary })
@@ -1342,7 +1331,7 @@ test "a build that overruns only loses its machine if this run's spending is pas
   pool.adopt("old", at(-270m), at(4m))
   expect pool.orders(4m) == "release old"
   pool.release_ended("old", true, at(5m))
-  expect pool.submit("b", Kind { project: "moon", target: "server" }, at(5m))
+  pool.ask("b", 5m, project: "moon/server")
   pool.build_ended("m-1", :exited(each(0, 1)), at(61m))
   expect pool.orders(61m) == expected
 }
@@ -1394,7 +1383,7 @@ test "however late the starts are, a lower cap is only passed by what couldn't b
     start_times = List.filled_by(8, _ => 3m + period / 30 * rng.below(100))
     var world = starting_late(period, policy, start_times)
     for number in 0..=rng.below(6) {
-      world.submit("r{number}", pc(cloud.Project.all[rng.below(3)].name))
+      world.submit("r{number}", kind_of(cloud.Project.all[rng.below(3)].name))
       world.run_until(world.now + 1s * rng.below(2) * rng.below(100))
     }
 
@@ -1407,7 +1396,7 @@ test "however late the starts are, a lower cap is only passed by what couldn't b
 fn send_at(edit world: Cloud, requests: [(Str, Duration)]) {
   for (project, time) in requests {
     world.run_until(at(time))
-    world.submit("r{world.requests}", pc(project))
+    world.submit("r{world.requests}", kind_of(project))
   }
 
   world.run_until(world.now)
@@ -1483,7 +1472,7 @@ test "a rental doesn't take the money for the next period of a start that wasn't
 test "of two starts that the cap doesn't both cover, the newer is stopped, though its call is later" {
   var pool = Pool.new("m", short_periods)
   for (id, time, order) in [("a", 0s, "start m-1"), ("b", 20s, "start m-2")] {
-    pool.ask_urgently(id, time, project: id)
+    pool.ask(id, time, project: id, group: :urgent)
     expect pool.orders(time) == order
   }
 
