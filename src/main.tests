@@ -42,6 +42,10 @@ fn calls() -> Text {
     .join(", ")
 }
 
+fn machines_given(verb: Str) -> Set<Text> {
+  Set.of(Exec.calls.filter(call => call[1] == verb).map(call => call[2]))
+}
+
 // The JSON of one field from each event of a kind.
 fn fields(output: Str, event: Str, field: Str) -> Text {
   var found = List<Text>()
@@ -53,7 +57,8 @@ fn fields(output: Str, event: Str, field: Str) -> Text {
   found.join(" ")
 }
 
-fn start_worker(options: Str = usual) -> HostProcess { start_command(options) }
+// A request for a build of moon for each letter, which is its id.
+fn asking(verb: Str, ids: Str) -> Text { ids.char_list().map(id => "{verb} {id} moon\n").join("") }
 
 test "every request is built, and then the machines are released" {
   with_cloud(() => {
@@ -68,7 +73,7 @@ test "every request is built, and then the machines are released" {
 
 test "machines start and build at the same time, while requests and reports keep coming" {
   with_cloud(() => {
-    process = start_worker()
+    process = start_command(usual)
     process.type_text("build a moon\nbuild b kart\n")
     wait(1m)
     process.type_text("build c farm\n")
@@ -79,7 +84,7 @@ test "machines start and build at the same time, while requests and reports keep
 
     // The machines are kept for the rest of their hour.
     wait(50m)
-    expect not calls().contains("release")
+    expect machines_given("release").is_empty()
     wait(4m)
     expect fields(process.stdout(), "released", "periods") == "1 1 1"
     process.close_input()
@@ -89,7 +94,7 @@ test "machines start and build at the same time, while requests and reports keep
 
 test "a build of another project at the end of a surge gets the machine that it rented" {
   with_cloud(() => {
-    result = run_command(usual, input: "build a moon\nbuild b moon\nbuild c moon\nbuild d kart\n")
+    result = run_command(usual, input: asking("build", "abc") + "build d kart\n")
     expect machines_given("start").size == 2 and calls().contains("build 2 d kart")
     expect fields(result.stdout, "building", "warm") == "false false true true"
   })
@@ -145,7 +150,7 @@ test "each exit code of the provider's has its meaning" {
 
 test "a provider that's missing for a moment costs neither a machine nor a request" {
   with_cloud(() => {
-    process = start_worker()
+    process = start_command(usual)
     process.type_text("build a moon\nbuild b kart\nbuild c farm\n")
     wait(20m)
     Exec.register("cloud", Script { runnable: false }, ["build"])
@@ -166,7 +171,7 @@ test "a provider that's missing for a moment costs neither a machine nor a reque
 
 test "the pause after a build that can't be run grows, until one does run" {
   with_cloud(() => {
-    process = start_worker()
+    process = start_command(usual)
     process.type_text("build a moon\n")
     Exec.register("cloud", Script { runnable: false }, ["build"])
 
@@ -200,7 +205,7 @@ test "whenever the provider is missing, no machine is lost and every request is 
   absences: Absences,
 ) {
   with_cloud(() => {
-    process = start_worker("{usual} --check-every 9m")
+    process = start_command("{usual} --check-every 9m")
     process.type_text("build r0 moon\n")
     wait(1s)
     var requests = 1
@@ -228,7 +233,7 @@ test "whenever the provider is missing, no machine is lost and every request is 
 test "a check finds a lost machine, whose build is stopped and tried on another" {
   with_cloud(() => {
     Exec.register_once("cloud", taking(99h), ["build"])
-    process = start_worker()
+    process = start_command(usual)
     process.type_text("build a moon\n")
     wait(5m)
     Exec.register_once("cloud", taking(1s, code: 75), ["check"])
@@ -242,13 +247,13 @@ test "a check finds a lost machine, whose build is stopped and tried on another"
 
 test "an idle machine is given up when it's lost, but not when a check fails" {
   with_cloud(() => {
-    process = start_worker()
+    process = start_command(usual)
     process.type_text("build a moon\n")
     Exec.register_once("cloud", taking(0s), ["build"])
     wait(4m)
     Exec.register("cloud", each(taking(1s, code: 1), taking(99h)), ["check"])
     wait(10m)
-    expect not calls().contains("release")
+    expect machines_given("release").is_empty()
 
     Exec.register("cloud", taking(1s, code: 75), ["check"])
     wait(3m)
@@ -280,7 +285,7 @@ test "nothing is rented through a provider that doesn't work" {
 
 // Machine 1 is building a, machine 2 is starting until 26 minutes, and b and c are waiting.
 fn start_busy_worker() -> HostProcess {
-  process = start_worker()
+  process = start_command(usual)
   process.type_text("build a moon\n")
   wait(6m)
   Exec.register("cloud", taking(20m), ["start"])
@@ -369,7 +374,7 @@ test "the machines of a run that was killed are released and billed by the next"
 
 test "the next run bills a machine from when it was rented, and doesn't reuse its name" {
   with_cloud(() => {
-    process = start_worker("{usual} --check-every 9m")
+    process = start_command("{usual} --check-every 9m")
     wait(2h)
     process.type_text("build a moon\n")
     wait(1m)
@@ -385,7 +390,7 @@ test "the next run bills a machine from when it was rented, and doesn't reuse it
 
 test "a date that was set before a machine was rented doesn't change the next run's bill" {
   with_cloud(() => {
-    process = start_worker()
+    process = start_command(usual)
     wait(1m)
     move_clock(each(3h, -3h))
     process.type_text("build a moon\n")
@@ -441,7 +446,7 @@ test "what a machine cost before this run is reported, but doesn't use up the ca
     leave_machine(7, 72h + 30m)
     options = "--provider cloud --state state --price 2 --cap {cap}"
     Exec.register("cloud", taking(1m), ["build"])
-    result = run_command(options, input: "build a moon\nbuild b moon\nbuild c moon\n")
+    result = run_command(options, input: asking("build", "abc"))
     expect fields(result.stdout, "finished", "outcome") == "succeeded succeeded succeeded"
     expect fields(result.stdout, "building", "warm") == "false true true"
     expect fields(result.stdout, "report", "periods") == "74"
@@ -536,13 +541,13 @@ test "whatever the records hold, every leftover is released and the request is b
 test "a second worker leaves the first one's machines alone" {
   with_cloud(() => {
     _ = start_busy_worker()
-    expect run_command(usual).exit_code == 2 and not calls().contains("release")
+    expect run_command(usual).exit_code == 2 and machines_given("release").is_empty()
   })
 }
 
 test "nothing is rented while the disk is full" {
   with_cloud(() => {
-    process = start_worker()
+    process = start_command(usual)
     wait(1s)
     set_disk_fault(:full)
     process.type_text("build a moon\n")
@@ -558,7 +563,7 @@ test "nothing is rented while the disk is full" {
 
 test "a record that was half saved doesn't leave a machine for the next run to bill" {
   with_cloud(() => {
-    process = start_worker()
+    process = start_command(usual)
     wait(1s)
 
     // The file is synced and renamed, and then its folder can't be synced.
@@ -595,7 +600,7 @@ test "if the input breaks, the whole lines are served, and the exit code says so
 
 test "a reader that has gone is noticed at once, and not at the next check" {
   with_cloud(() => {
-    process = start_worker("{usual} --check-every 1h")
+    process = start_command("{usual} --check-every 1h")
     process.type_text("build a moon\n")
     wait(20m)
     process.close_output()
@@ -663,9 +668,9 @@ test "however the input was saved, only a line over 4,096 bytes is invalid" (lin
 
 test "if the reader goes away, the pool drains" {
   with_cloud(() => {
-    process = start_worker()
+    process = start_command(usual)
     process.close_output()
-    process.type_text("build a moon\nbuild b moon\n")
+    process.type_text(asking("build", "ab"))
     expect process.wait_for_exit(1h) == 1
     expect calls() == "start 1, release 1"
   })
@@ -677,7 +682,7 @@ test "what the provider's commands log is passed on, ahead of the worker's own l
       Exec.register("cloud", Script { steps: [:stderr("{verb}\n"), :sleep(1s)] }, [verb])
     }
 
-    process = start_worker()
+    process = start_command(usual)
     process.close_output()
     process.type_text("build a moon\n")
     expect process.wait_for_exit(1m) == 1
@@ -700,10 +705,10 @@ test "--release-time sets how long before its period ends an idle machine is rel
   // The default is a twentieth of a period.
   (options, due) = each(("--release-time 20m", 40m), ("--period 40m", 38m))
   with_cloud(() => {
-    process = start_worker("{usual} {options} --check-every 9m")
+    process = start_command("{usual} {options} --check-every 9m")
     process.type_text("build a moon\n")
     wait(due)
-    expect not calls().contains("release")
+    expect machines_given("release").is_empty()
     wait(1s)
     expect calls().ends_with("release 1")
   })
@@ -758,10 +763,6 @@ test "a reserve that's larger than the cap is refused by name" {
   })
 }
 
-fn machines_given(verb: Str) -> Set<Text> {
-  Set.of(Exec.calls.filter(call => call[1] == verb).map(call => call[2]))
-}
-
 test "whatever fails, each machine that was started is released, by this run or the next" {
   with_cloud(() => {
     options = "{usual} --check-every 9m"
@@ -804,7 +805,7 @@ test "only the valid lines of an untidy input are built" {
 test "a build that fails isn't tried again, and its machine goes on to the next" {
   with_cloud(() => {
     Exec.register_once("cloud", taking(200ms, code: 3), ["build"])
-    output = run_quickly(on_one_machine, 200ms, "build a moon\nbuild b moon\n")
+    output = run_quickly(on_one_machine, 200ms, asking("build", "ab"))
     expect fields(output, "finished", "outcome") == "failed succeeded"
     expect calls() == "start 1, build 1 a moon default, build 1 b moon default, release 1"
   })
@@ -833,7 +834,7 @@ test "with the cap spent, a request that lost its machine builds on one whose pr
     Exec.register("cloud", taking(0s, code: 1), ["check"])
     Exec.register_once("cloud", taking(1s, code: 75), ["build", "a"])
     options = "--cap 4 --warm-build 1s --cold-build 1s --patience 0s --check-every 1h"
-    output = run_quickly("{options} --max-machines 2", 200ms, "build a moon\nbuild b moon\n")
+    output = run_quickly("{options} --max-machines 2", 200ms, asking("build", "ab"))
     expect fields(output, "building", "request") == "a b a" and machines_given("start").size == 2
     expect fields(output, "finished", "outcome") == "succeeded succeeded"
     expect machines_given("check").has(machines_given("start").keys()[1])
@@ -842,7 +843,7 @@ test "with the cap spent, a request that lost its machine builds on one whose pr
 
 test "urgent requests are built first, and only their queued events say so" {
   with_cloud(() => {
-    input = "build a moon\nbuild b moon\nurgent h kart ps5\nbuild c moon\nurgent i moon\n"
+    input = asking("build", "ab") + "urgent h kart ps5\nbuild c moon\nurgent i moon\n"
     output = run_quickly(on_one_machine, 200ms, input)
     expect fields(output, "building", "request") == "h i a b c"
       and machines_given("start").size == 1
@@ -853,7 +854,7 @@ test "urgent requests are built first, and only their queued events say so" {
 
 test "each urgent request rents a machine that ordinary ones would do without" {
   with_cloud(() => {
-    input = "build a moon\nbuild b moon\nurgent h moon\nurgent i moon\nurgent j moon\n"
+    input = asking("build", "ab") + asking("urgent", "hij")
     output = run_quickly("--cap 100 --warm-build 1s --cold-build 1s", 1s, input)
     expect fields(output, "report", "outcomes").contains("succeeded:5")
     expect machines_given("start").size == 3
@@ -864,7 +865,7 @@ test "an urgent request that loses its machine waits for a warm one, which is so
   with_cloud(() => {
     Exec.register_once("cloud", taking(1s, code: 75), ["build"])
     options = "--cap 100 --warm-build 100ms --cold-build 3s"
-    output = run_quickly(options, 2s, "urgent h moon\nurgent i moon\n")
+    output = run_quickly(options, 2s, asking("urgent", "hi"))
     expect fields(output, "building", "request") == "h i h" and machines_given("start").size == 2
     expect fields(output, "building", "warm") == "false false true"
   })
@@ -885,9 +886,9 @@ test "urgent requests that lose their machines stay ahead of an ordinary one" {
 
 test "a rush makes a request urgent once, and an unknown id is invalid" {
   with_cloud(() => {
-    input =
-      "build a moon\nbuild b moon\nbuild c moon\nbuild d moon\nrush d\nurgent h moon\nrush b\n"
-        + "rush d\nrush nobody\nurgent a moon\n"
+    input = asking("build", "abcd")
+      + "rush d\nurgent h moon\nrush b\n"
+      + "rush d\nrush nobody\nurgent a moon\n"
     output = run_quickly(on_one_machine, 200ms, input)
     expect fields(output, "building", "request") == "d h b a c"
       and machines_given("start").size == 1
@@ -899,11 +900,10 @@ test "a rush makes a request urgent once, and an unknown id is invalid" {
 test "ordinary requests stop renting at the reserve, and urgent ones don't" {
   (ordinary, urgent, starts) = each(("abc", "hijk", 4), ("abcde", "h", 3))
   with_cloud(() => {
-    lines = ordinary.char_list().map(id => "build {id} moon\n")
-      + urgent.char_list().map(id => "urgent {id} moon\n")
+    input = asking("build", ordinary) + asking("urgent", urgent)
     options = "--cap 10 --reserve 3 --warm-build 1s --cold-build 1s --patience 0s"
-    output = run_quickly(options, 1s, lines.join(""))
-    expect fields(output, "report", "outcomes").contains("succeeded:{lines.size},")
+    output = run_quickly(options, 1s, input)
+    expect fields(output, "report", "outcomes").contains("succeeded:{input.lines().size},")
     expect machines_given("start").size == starts
   })
 }
@@ -928,9 +928,6 @@ test "a report has the reserve, and urgent waits once there are any" {
 }
 
 const eager = "--warm-build 1s --cold-build 1s --patience 0s"
-
-// A line for each letter, which is its id.
-fn asking(verb: Str, ids: Str) -> Text { ids.char_list().map(id => "{verb} {id} moon\n").join("") }
 
 test "rentals go by the last cap line, and by the reserve that it gives or leaves" {
   (options, input, starts) = each(
@@ -1001,7 +998,7 @@ test "each cap line has its event, even with no change or in a drain, and lasts 
 
 test "a higher cap rents at once, counts what was spent and leaves a refused request answered" {
   with_cloud(() => {
-    process = start_worker("--provider cloud --state state --price 2 --cap 0 --check-every 1h")
+    process = start_command("--provider cloud --state state --price 2 --cap 0 --check-every 1h")
     process.type_text("build a moon\n")
     wait(1m)
     process.type_text("cap 2\nbuild b moon\nbuild c kart\nbuild d farm\n")
@@ -1025,7 +1022,7 @@ test "a lower cap stops a start before its next period, even if it's late or in 
   (line, outcome) = each(("", "over_cap"), ("drain\n", "canceled"))
   with_cloud(() => {
     Exec.register("cloud", taking(20m), ["start"])
-    process = start_worker("{usual} {options} --check-every 1h")
+    process = start_command("{usual} {options} --check-every 1h")
     process.type_text("build a moon\n")
     wait(1m)
     process.type_text("{line}cap 2\n")
@@ -1038,7 +1035,7 @@ test "a lower cap stops a start before its next period, even if it's late or in 
 
 test "a lower cap stops no build, and then releases its machine within that period" {
   with_cloud(() => {
-    process = start_worker("{usual} --period 10m --max-machines 1 --warm-build 15m")
+    process = start_command("{usual} --period 10m --max-machines 1 --warm-build 15m")
     process.type_text(asking("build", "abc"))
     wait(5m)
     process.type_text("cap 0\n")
@@ -1053,7 +1050,7 @@ test "builds that each fail after a whole period don't take the bill on past the
   (cap, line) = each((1, ""), (100, "cap 0\n"))
   with_cloud(() => {
     Exec.register("cloud", taking(1h, code: 1), ["build"])
-    process = start_worker("--provider cloud --state state --price 1 --cap {cap} --max-machines 1")
+    process = start_command("--provider cloud --state state --price 1 --cap {cap} --max-machines 1")
     process.type_text(asking("build", "abcdefghij"))
     wait(20m)
     process.type_text(line)
@@ -1083,7 +1080,7 @@ test "builds that overrun keep their machine until the spending is past the cap"
 fn start_three_machines(check_every: Str = "9h") -> HostProcess {
   Exec.register_once("cloud", taking(10m, code: 75), ["build", "a"])
   for id in ["b", "c"] { Exec.register("cloud", taking(5m), ["build", id]) }
-  process = start_worker("{usual} --patience 0s --warm-build 15m --check-every {check_every}")
+  process = start_command("{usual} --patience 0s --warm-build 15m --check-every {check_every}")
   process.type_text(asking("build", "abc"))
   wait(11m)
   expect calls().ends_with("build 1 a moon default, build 2 b moon default, build 3 c moon default")
@@ -1209,7 +1206,7 @@ test "whatever stops a start, it's billed and released unless it exits with 75" 
     // Each reason stops it at 57 seconds, and it's killed 10 seconds later.
     Exec.register("cloud", ending_after(if is_killed { 1h } else { 62s }, code), ["start"])
     timeout = if reason == "timeout" { "57s" } else { "1h" }
-    process = start_worker("{usual} --period 90s --release-time 23s --start-timeout {timeout}")
+    process = start_command("{usual} --period 90s --release-time 23s --start-timeout {timeout}")
     process.type_text("build a moon\n")
     wait(56s)
     process.signal(:term)
@@ -1238,7 +1235,7 @@ test "a lower cap leaves a late start that will be ready, and build, in its firs
   with_cloud(() => {
     Exec.register("cloud", taking(start_time), ["start"])
     for verb in ["build", "release"] { Exec.register("cloud", taking(0s), [verb]) }
-    process = start_worker("{usual} {options}")
+    process = start_command("{usual} {options}")
     process.type_text("build a moon\n")
     wait(lowered_at)
     process.type_text("cap 2\n")
@@ -1253,7 +1250,7 @@ test "a lower cap stops a start early enough for it to take all of its 10 second
   with_cloud(() => {
     Exec.register("cloud", ending_after(1h, 1), ["start"])
     Exec.register("cloud", taking(2s), ["release"])
-    process = start_worker("{usual} --period 1m --startup {each("40s", "55s")}")
+    process = start_command("{usual} --period 1m --startup {each("40s", "55s")}")
     process.type_text("build a moon\n")
     wait(1s)
     process.type_text("cap 2\n")

@@ -1,4 +1,4 @@
-# Shared by the scripts that use the demo's provider.
+# Shared by the scripts.
 demo=$(dirname "$0")/../demo
 export DEMO_CLOUD=cloud
 

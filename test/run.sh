@@ -63,8 +63,8 @@ exec 3<> pipe
 worker=$!
 wait_for has_machines
 wait_for has_no_machines
-is_ended_by_signal() { ! kill -TERM $worker 2> /dev/null || grep -qs ') Z ' /proc/$worker/stat; }
-wait_for is_ended_by_signal
+terminate() { kill -TERM $worker 2> /dev/null; has_ended $worker; }
+wait_for terminate
 status=0
 wait $worker || status=$?
 worker=
