@@ -176,6 +176,8 @@ fn Cloud.is_ordinary_purchase(self, order: Order, time: Duration) -> Bool {
 
 pub fn Cloud.machines_held(self) -> Int { @rentals.count((_, rental) => rental.to is none) }
 
+pub fn Cloud.machines_started(self) -> Int { @pool.report(@now).machines.starts }
+
 // A machine holds a project's assets until it has filled its room with others.
 fn Cloud.is_warm(self, machine: Str, project: Str) -> Bool {
   built = @rentals[machine].built

@@ -501,51 +501,59 @@ test "a milestone's surge is built sooner than on one machine, for less than a m
   expect report.cost == 20 and report.builds.warm == 60
 }
 
-fn quick(patience: Duration = 2400ms, max_machines: fleet.Count = 20) -> Settings {
-  Settings {
+fn quick(patience: Duration = 2400ms, max_machines: fleet.Count = 20, fates: [Fate] = []) -> Cloud {
+  settings = Settings {
     terms: Terms { period: 1m, price: 2, cap: 100 },
     limits: Limits { max_machines, projects_per_machine: 2 },
     guesses: Guesses { startup: 600ms, warm: 1s, cold: 3s },
     policy: Policy { patience, release_time: 3s },
   }
+
+  Cloud.new(settings, fates)
 }
 
-// Sends so many builds of each project at once, and says how many machines were started and which
-// builds were cold. The builds of moon are m1, m2 and so on.
-fn burst(settings: Settings, batches: [(Str, Int)], fates: [Fate] = []) -> Text {
-  var world = Cloud.new(settings, fates)
-  for (project, count) in batches {
-    for number in 1..=count {
-      world.submit("{project.first_bytes(1)}{number}", kind_of(project))
+// Submits so many requests of each kind, with a gap after each. With no gap, the pool sees them all
+// at once. Those for moon are m1, m2 and so on.
+fn submit_batches(edit world: Cloud, batches: [(Str, Int)], gap: Duration = 0s) {
+  var numbers = Map<Text, Int>()
+  for (name, count) in batches {
+    letter = name.first_bytes(1)
+    for _ in 0..count {
+      numbers.increment(letter)
+      world.submit("{letter}{numbers[letter]}", kind_of(name))
+      if gap > 0s { world.run_until(world.now + gap) }
     }
   }
+}
 
-  world.pool.close()
-  world.run_until(at(1h))
-  report = world.pool.report(world.now)
-  expect world.pool.is_drained() and report.outcomes.succeeded == world.requests
-  "{report.machines.starts} starts, cold: {world.cold_builds.sorted().join(" ")}"
+// Builds the batches, and says how many more machines were started and which builds were cold.
+fn run_surge(take world: Cloud, batches: [(Str, Int)], gap: Duration = 0s) -> Text {
+  earlier = world.machines_started()
+  submit_batches(edit world, batches, gap)
+  ended = finish_day(world, [], false)
+  expect ended.answers.all((_, outcome) => outcome is :succeeded)
+  "{ended.machines_started() - earlier} starts, cold: {ended.cold_builds.join(" ")}"
 }
 
 test "one build of another project rents one machine, whether it comes first or last" {
-  settings = quick(max_machines: each(20, 5))
-  expect burst(settings, [("moon", 12), ("kart", 1)]) == "5 starts, cold: k1 m1 m2 m3 m4"
-  expect burst(settings, [("kart", 1), ("moon", 12)]) == "5 starts, cold: k1 m1 m2 m3 m4"
-  expect burst(settings, [("moon", 2), ("kart", 1)]) == "2 starts, cold: k1 m1"
+  world = quick(max_machines: each(20, 5))
+  expect run_surge(world, [("moon", 12), ("kart", 1)]) == "5 starts, cold: m1 m2 m3 m4 k1"
+  expect run_surge(world, [("kart", 1), ("moon", 12)]) == "5 starts, cold: k1 m1 m2 m3 m4"
+  expect run_surge(world, [("moon", 2), ("kart", 1)]) == "2 starts, cold: m1 k1"
 }
 
 test "builds that come project by project rent a machine for each project" {
-  expect burst(quick(), [("moon", 3), ("kart", 3), ("farm", 3), ("dice", 3)])
-    == "4 starts, cold: d1 f1 k1 m1"
+  expect run_surge(quick(), [("moon", 3), ("kart", 3), ("farm", 3), ("dice", 3)])
+    == "4 starts, cold: m1 k1 f1 d1"
 }
 
 test "a request whose machine fails to start rents one more" {
-  expect burst(quick(), [("moon", 3), ("kart", 1)], [:on_time, :fails_after(0)])
-    == "3 starts, cold: k1 m1"
+  expect run_surge(quick(fates: [:on_time, :fails_after(0)]), [("moon", 3), ("kart", 1)])
+    == "3 starts, cold: m1 k1"
 }
 
 test "with no patience, each request still rents its own machine" {
-  expect burst(quick(patience: 0s), [("moon", 2), ("kart", 1)]) == "3 starts, cold: k1 m1 m2"
+  expect run_surge(quick(patience: 0s), [("moon", 2), ("kart", 1)]) == "3 starts, cold: m1 m2 k1"
 }
 
 type Surge = List<cloud.Project> where it.size <= 30
@@ -601,37 +609,23 @@ fn learned(max_machines: fleet.Count = 20) -> Cloud {
   world
 }
 
-// Sends builds with a gap after each, and says how many machines were started and which of the
-// quick builds were cold. With no gap, the pool sees them all at once.
-fn send(take world: Cloud, batches: [(Str, Int)], gap: Duration = 0s) -> Text {
-  earlier = world.pool.report(world.now).machines.starts
-  for (project, count) in batches {
-    for number in 1..=count {
-      world.submit("{project.first_bytes(1)}{number}", kind_of(project))
-      if gap > 0s { world.run_until(world.now + gap) }
-    }
-  }
-
-  world.run_until(world.now + 2h)
-  report = world.pool.report(world.now)
-  expect report.outcomes.succeeded == world.requests
-  cold = world.cold_builds.filter(id => not id.starts_with("f"))
-  "{report.machines.starts - earlier} starts, cold: {cold.join(" ")}"
-}
-
 test "six farms and six karts rent four machines, whichever come first" {
-  batches = each([("kart", 6), ("farm", 6)], [("farm", 6), ("kart", 6)])
-  expect send(learned(), batches, gap: each(0s, 1s)) == "4 starts, cold: k1"
+  expect run_surge(learned(), [("farm", 6), ("kart", 6)], gap: each(0s, 1s))
+    == "4 starts, cold: f1 f2 f3 k1"
+
+  // With gaps, f4 ends a few seconds sooner behind the karts than on a warm machine.
+  (gap, cold) = each((0s, "k1 f1 f2 f3"), (1s, "k1 f1 f2 f3 f4"))
+  expect run_surge(learned(), [("kart", 6), ("farm", 6)], gap) == "4 starts, cold: {cold}"
 }
 
 test "a machine is kept for the builds that were planned on it, though no more can be rented" {
-  expect send(learned(max_machines: 4), [("farm", 6), ("kart", 6)], gap: each(0s, 1s))
-    == "4 starts, cold: k1"
+  expect run_surge(learned(max_machines: 4), [("farm", 6), ("kart", 6)], gap: each(0s, 1s))
+    == "4 starts, cold: f1 f2 f3 k1"
 }
 
 test "a machine is kept for a build that was planned on it, though it was rented for another" {
-  expect send(learned(), [("farm", 6), ("kart", 3), ("dice", 3)], gap: each(0s, 1s))
-    == "4 starts, cold: k1 d1"
+  expect run_surge(learned(), [("farm", 6), ("kart", 3), ("dice", 3)], gap: each(0s, 1s))
+    == "4 starts, cold: f1 f2 f3 k1 d1"
 }
 
 // The ids of the requests that are building, in the order of their machines.
@@ -648,8 +642,7 @@ fn being_built(world: Cloud) -> Text {
 // Six farms and two karts have rented four machines, whose first builds have just begun.
 fn farms_then_karts() -> Cloud {
   var world = learned(max_machines: 4)
-  for number in 1..=6 { world.submit("f{number}", kind_of("farm")) }
-  for number in 1..=2 { world.submit("k{number}", kind_of("kart")) }
+  submit_batches(edit world, [("farm", 6), ("kart", 2)])
   world.run_until(world.now + 3m)
   expect being_built(world) == "f1 f2 f3 k1"
   world
@@ -685,7 +678,7 @@ test "a build that couldn't be run gets its turn back, and takes nobody else's" 
 
 // A pool that knows how many minutes each kind takes, warm and cold.
 fn knowing(
-  times: [(Kind, Int, Int)],
+  times: [(Str, Int, Int)],
   patience: Duration,
   terms: Terms,
   max_machines: fleet.Count = 30,
@@ -698,7 +691,8 @@ fn knowing(
     policy: Policy { patience, release_time },
   })
 
-  for (kind, warm, cold) in times {
+  for (name, warm, cold) in times {
+    kind = kind_of(name)
     world.build_times[kind] = estimates.BuildTimes { warm: 1m * warm, cold: 1m * cold }
     world.pool.estimates.add_build(kind, true, 1m * warm)
     world.pool.estimates.add_build(kind, false, 1m * cold)
@@ -710,54 +704,76 @@ fn knowing(
 // No build here reaches a second period, or the cap.
 const ample = Terms { period: 24h, price: 2, cap: 1000 }
 
-// If everything takes as long as expected, the first plan has a place for every request. So a later
-// rental means that one has lost its place.
-fn later_rentals(take world: Cloud, batches: [(Kind, Int)]) -> Int {
-  for (kind, count) in batches {
-    for _ in 0..count { world.submit("r{world.requests}", kind) }
+const four_projects: List<Text> = ["moon", "kart", "farm", "dice"]
+
+fn draw_project(edit rng: random.Rng) -> Str { four_projects[rng.below(four_projects.size)] }
+
+fn draw_times(edit rng: random.Rng) -> List<(Str, Int, Int)> {
+  var times = List<(Str, Int, Int)>()
+  for project in four_projects {
+    warm = 1 + rng.below(10)
+    times.push((project, warm, warm * (1 + rng.below(4))))
   }
 
+  times
+}
+
+fn draw_ample_cloud(edit rng: random.Rng) -> Cloud {
+  knowing(draw_times(edit rng), 1m * rng.below(20), ample)
+}
+
+fn draw_batches(edit rng: random.Rng, most: Int = 6, largest: Int = 7) -> List<(Str, Int)> {
+  var batches = List<(Str, Int)>()
+  for _ in 0..=rng.below(most) {
+    batches.push((draw_project(edit rng), 1 + rng.below(largest)))
+  }
+
+  batches
+}
+
+// The pool has been sent the batches, and has made its first plan.
+fn planned(take world: Cloud, batches: [(Str, Int)]) -> Cloud {
+  submit_batches(edit world, batches)
   world.run_until(world.now)
-  planned = world.machines_held()
+  world
+}
+
+// If everything takes as long as expected, the first plan has a place for every request. So a later
+// rental means that one has lost its place.
+fn later_rentals(take world: Cloud) -> Int {
+  earlier = world.machines_started()
 
   // The worker plans again at each check.
   for _ in 0..6 { world.run_until(world.now + 30s) }
-  finish_day(world, [], false).pool.report(at(24h)).machines.starts - planned
+  finish_day(world, [], false).machines_started() - earlier
 }
 
 test "a surge that goes as planned rents no more than its first plan did" (seed: u32) {
   var rng = random.new(seed)
-  kinds = ["moon", "kart", "farm", "dice"].map(project => kind_of(project))
   for _ in 0..10 {
-    times = draw_times(edit rng, kinds)
-    batches = List.filled_by(1 + rng.below(6), _ => (copy kinds[rng.below(4)], 1 + rng.below(7)))
-    expect later_rentals(knowing(times, 1m * rng.below(20), ample), batches) == 0
+    world = draw_ample_cloud(edit rng)
+    expect later_rentals(planned(world, draw_batches(edit rng))) == 0
   }
 }
 
-const kart_server = Kind { project: "kart", target: "server" }
-
 test "a request that moves in behind a machine's planned builds keeps that place" {
-  world =
-    knowing([(kart_server, 2, 6), (kind_of("dice"), 2, 2), (kind_of("kart"), 6, 24)], 14m, ample)
-  expect later_rentals(world, [(kart_server, 6), (kind_of("dice"), 4), (kind_of("kart"), 2)]) == 0
+  world = knowing([("kart/server", 2, 6), ("dice", 2, 2), ("kart", 6, 24)], 14m, ample)
+  expect later_rentals(planned(world, [("kart/server", 6), ("dice", 4), ("kart", 2)])) == 0
 }
 
 test "a request that passed over its own machine doesn't take it back from another target" {
-  world = knowing([(kart_server, 8, 24), (kind_of("kart"), 8, 8)], 14m, ample)
-  expect later_rentals(world, [(kart_server, 2), (kind_of("kart"), 6)]) == 0
+  world = knowing([("kart/server", 8, 24), ("kart", 8, 8)], 14m, ample)
+  expect later_rentals(planned(world, [("kart/server", 2), ("kart", 6)])) == 0
 }
 
 test "a first build isn't kept on the strength of later ones that the cap will make it give up" {
-  times = [(kind_of("moon"), 4, 8), (kind_of("farm"), 7, 21), (kind_of("dice"), 1, 3)]
+  times = [("moon", 4, 8), ("farm", 7, 21), ("dice", 1, 3)]
   var world = knowing(times, 10m, Terms { ..usual.terms, cap: 6 })
-  for (project, count) in [("moon", 4), ("farm", 15), ("dice", 4)] {
-    for number in 1..=count { world.submit("{project}{number}", kind_of(project)) }
-  }
+  submit_batches(edit world, [("moon", 4), ("farm", 15), ("dice", 4)])
 
   // These are the three that are refused if no machine is kept.
   refused = finish_day(world, [], false).answers.filter((_, outcome) => outcome is :over_cap)
-  expect refused.keys() == ["farm13", "farm14", "farm15"]
+  expect refused.keys() == ["f13", "f14", "f15"]
 }
 
 // Ends the build on m-1 and each that follows it, a minute apart, and returns their order.
@@ -969,13 +985,6 @@ test "a day of urgent requests goes as ordinary ones would with no patience and 
     == run_day(impatient, all_in(:ordinary, day), fates, false).orders
 }
 
-fn draw_times(edit rng: random.Rng, kinds: [Kind]) -> List<(Kind, Int, Int)> {
-  kinds.map(kind => {
-    warm = 1 + rng.below(10)
-    (copy kind, warm, warm * (1 + rng.below(4)))
-  })
-}
-
 fn without_ordinary(take world: Cloud) -> Cloud {
   for request in replace(edit world.pool.waiting.ordinary, []) {
     world.expect_canceled(request.id)
@@ -988,7 +997,6 @@ fn without_ordinary(take world: Cloud) -> Cloud {
 // Some urgent requests come, or are rushed, at any point in a surge. Returns those that end later
 // than they would if the ordinary ones were then taken out of the queue.
 fn delayed_by_ordinary(edit rng: random.Rng) -> List<Text> {
-  kinds = ["moon", "kart", "farm", "dice"].map(project => kind_of(project))
   cap = 2 * (1 + rng.below(30))
   terms = Terms {
     period: 5m * (1 + rng.below(12)),
@@ -999,16 +1007,16 @@ fn delayed_by_ordinary(edit rng: random.Rng) -> List<Text> {
 
   // A release that takes any time ends sooner than the latest plan expects, and frees money that
   // the estimates couldn't tell of.
-  times = draw_times(edit rng, kinds)
+  times = draw_times(edit rng)
   var world = knowing(times, 1m * rng.below(20), terms, 1 + rng.below(10), release_time: 0s)
-  for number in 0..rng.below(30) { world.submit("r{number}", kinds[rng.below(kinds.size)]) }
+  for number in 0..rng.below(30) { world.submit("r{number}", kind_of(draw_project(edit rng))) }
   span = if rng.below(2) == 0 { 20 } else { 300 }  // Half come while the first machines start.
   world.run_until(world.now + 10s * rng.below(span))
   for number in 0..=rng.below(6) {
     if rng.below(3) == 0 and rng.choice(world.pool.waiting.ordinary) is some(request) {
       world.rush(copy request.id)
     } else {
-      world.submit("h{number}", kinds[rng.below(kinds.size)], :urgent)
+      world.submit("h{number}", kind_of(draw_project(edit rng)), :urgent)
     }
   }
 
@@ -1036,53 +1044,40 @@ test "a surge with urgent requests that goes as planned rents no more than its f
   seed: u32,
 ) {
   var rng = random.new(seed)
-  kinds = ["moon", "kart", "farm", "dice"].map(project => kind_of(project))
   for _ in 0..5 {
-    var world = knowing(draw_times(edit rng, kinds), 1m * rng.below(20), ample)
-    for number in 0..=rng.below(5) { world.submit("h{number}", kinds[rng.below(4)], :urgent) }
-    batches = List.filled_by(1 + rng.below(6), _ => (copy kinds[rng.below(4)], 1 + rng.below(7)))
-    expect later_rentals(world, batches) == 0
-  }
-}
+    var world = draw_ample_cloud(edit rng)
+    for number in 0..=rng.below(5) {
+      world.submit("h{number}", kind_of(draw_project(edit rng)), :urgent)
+    }
 
-// Rushes a request that would have been a new machine's first build anyway.
-fn rentals_after_rush(edit rng: random.Rng, kinds: [Kind]) -> Int {
-  var world = knowing(draw_times(edit rng, kinds), 1m * rng.below(20), ample)
-  for _ in 0..=rng.below(6) {
-    kind = kinds[rng.below(kinds.size)]
-    for _ in 0..=rng.below(7) { world.submit("r{world.requests}", kind) }
+    expect later_rentals(planned(world, draw_batches(edit rng))) == 0
   }
-
-  world.run_until(world.now)
-  planned = world.machines_held()
-  owners = world.pool.fleet.machines.filter_map((_, machine) => machine.rented_for)
-  owner = owners[rng.below(owners.size)]
-  first = world.pool.waiting.ordinary.first_where(request => request.kind == owner)
-    else panic("it's waiting")
-  world.rush(copy first.id)
-  for _ in 0..6 { world.run_until(world.now + 30s) }
-  finish_day(world, [], false).pool.report(at(24h)).machines.starts - planned
 }
 
 test "rushing a request that would have gone first anyway rents nothing" (seed: u32) {
   var rng = random.new(seed)
-  kinds = ["moon", "kart", "farm", "dice"].map(project => kind_of(project))
-  for _ in 0..5 { expect rentals_after_rush(edit rng, kinds) == 0 }
+  for _ in 0..5 {
+    empty = draw_ample_cloud(edit rng)
+    var world = planned(empty, draw_batches(edit rng, most: 7, largest: 8))
+
+    // The oldest request of a kind that has rented would have been a new machine's first build.
+    owners = world.pool.fleet.machines.filter_map((_, machine) => machine.rented_for)
+    owner = owners[rng.below(owners.size)]
+    first = world.pool.waiting.ordinary.first_where(request => request.kind == owner)
+      else panic("it's waiting")
+    world.rush(copy first.id)
+    expect later_rentals(world) == 0
+  }
 }
 
 test "a rushed request keeps its own machine on a tie, and the others keep their places" {
   var world = learned()
-  for (project, count) in [("farm", 6), ("kart", 3), ("dice", 3)] {
-    for number in 1..=count {
-      world.submit("{project.first_bytes(1)}{number}", kind_of(project))
-    }
-  }
-
+  submit_batches(edit world, [("farm", 6), ("kart", 3), ("dice", 3)])
   world.run_until(world.now + 1m)
   world.rush("k1")
   world.run_until(world.now + 2m)
   expect being_built(world) == "f1 f2 f3 k1"
-  expect send(world, []) == "0 starts, cold: k1 d1"
+  expect run_surge(world, []) == "0 starts, cold: k1 f1 f2 f3 d1"
 }
 
 test "an urgent request takes a kept place, and the rest of that machine's builds keep theirs" {
