@@ -1,9 +1,14 @@
 import json
 import random
 import ./cloud { Arrival, Cloud, Fate }
+import ./days/setup {
+  Day, FewMachines, Room, SmallCap, ample, being_built, change_cap_in_surge, draw_ample_cloud,
+  draw_batches, draw_project, draw_settings, draw_times, farms_then_karts, finish_day, knowing,
+  later_rentals, learned, planned, run_day, run_surge, small_pool, submit_batches, with_reserve,
+}
 import ./helpers { at, dollars, kind_of }
 
-const usual = Settings {
+pub const usual = Settings {
   terms: Terms { period: 1h, price: 2, cap: 100 },
   limits: Limits { max_machines: 10, projects_per_machine: 2 },
   guesses: Guesses { startup: 3m, warm: 5m, cold: 15m },
@@ -33,6 +38,21 @@ fn Pool.answers(self) -> Text {
       "{answer.request} {answer.outcome}"
     })
     .join(", ")
+}
+
+// This and `cancel_ordinary` are for the tests in days/, which can't reach into a pool.
+pub fn teach(edit pool: Pool, kind: Kind, times: estimates.BuildTimes) {
+  pool.estimates.add_build(kind, true, times.warm)
+  pool.estimates.add_build(kind, false, times.cold)
+}
+
+pub fn cancel_ordinary(edit pool: Pool) -> List<Request> {
+  canceled = replace(edit pool.waiting.ordinary, [])
+  for request in canceled {
+    pool.journal.answer(Finished { request: request.id, outcome: :canceled })
+  }
+
+  canceled
 }
 
 // A pool whose machine m-1 was rented at 0, and began to build request a at 3 minutes.
@@ -378,43 +398,6 @@ test "a report has the waits so far, and the cost of machines that are still hel
   }
 }
 
-type Day = List<Arrival> where it.size <= 12
-type SmallCap = Int where 0 <= it <= 60
-type FewMachines = Int where 1 <= it <= 6
-
-// The model has three projects, so with less room a machine loses assets.
-type Room = Int where 1 <= it <= 3
-
-fn small_pool(cap: SmallCap, max_machines: FewMachines, room: Room, is_hourly: Bool) -> Settings {
-  Settings {
-    ..usual,
-    terms: Terms { period: if is_hourly { 1h } else { 7m }, price: 2, cap: dollars(cap) },
-    limits: Limits { max_machines, projects_per_machine: room },
-  }
-}
-
-fn run_day(settings: Settings, day: [Arrival], fates: [Fate], ends_by_drain: Bool) -> Cloud {
-  finish_day(Cloud.new(settings, fates), day, ends_by_drain)
-}
-
-fn finish_day(take world: Cloud, day: [Arrival], ends_by_drain: Bool) -> Cloud {
-  for arrival in day { world.arrive(arrival) }
-  world.run_until(world.now + 1m)
-  if ends_by_drain { world.drain() } else { world.pool.close() }
-  world.run_until(world.now + 1000h)
-  expect world.pool.is_drained() and world.machines_held() == 0
-  expect world.answers.size == world.requests
-  expect world.pool.report(world.now).outcomes == events.Outcomes {
-    succeeded: world.answers.count((_, outcome) => outcome is :succeeded),
-    failed: world.answers.count((_, outcome) => outcome is :failed),
-    lost: world.answers.count((_, outcome) => outcome is :lost),
-    over_cap: world.answers.count((_, outcome) => outcome is :over_cap),
-    canceled: world.answers.count((_, outcome) => outcome is :canceled),
-  }
-
-  world
-}
-
 test "whatever happens, each request is answered once, the bill is right and nothing is left" (
   day: Day,
   fates: List<Fate>,
@@ -512,29 +495,6 @@ fn quick(patience: Duration = 2400ms, max_machines: fleet.Count = 20, fates: [Fa
   Cloud.new(settings, fates)
 }
 
-// Submits so many requests of each kind, with a gap after each. With no gap, the pool sees them all
-// at once. Those for moon are m1, m2 and so on.
-fn submit_batches(edit world: Cloud, batches: [(Str, Int)], gap: Duration = 0s) {
-  var numbers = Map<Text, Int>()
-  for (name, count) in batches {
-    letter = name.first_bytes(1)
-    for _ in 0..count {
-      numbers.increment(letter)
-      world.submit("{letter}{numbers[letter]}", kind_of(name))
-      if gap > 0s { world.run_until(world.now + gap) }
-    }
-  }
-}
-
-// Builds the batches, and says how many more machines were started and which builds were cold.
-fn run_surge(take world: Cloud, batches: [(Str, Int)], gap: Duration = 0s) -> Text {
-  earlier = world.machines_started()
-  submit_batches(edit world, batches, gap)
-  ended = finish_day(world, [], false)
-  expect ended.answers.all((_, outcome) => outcome is :succeeded)
-  "{ended.machines_started() - earlier} starts, cold: {ended.cold_builds.join(" ")}"
-}
-
 test "one build of another project rents one machine, whether it comes first or last" {
   world = quick(max_machines: each(20, 5))
   expect run_surge(world, [("moon", 12), ("kart", 1)]) == "5 starts, cold: m1 m2 m3 m4 k1"
@@ -586,29 +546,6 @@ test "keeping a machine doesn't use up the time that a later request needed" {
   expect report.outcomes == events.Outcomes { succeeded: 10 } and report.cost == 4
 }
 
-// A pool that holds no machine, and has learned that farm takes 24 minutes cold and 8 warm, and
-// that kart and dice take 3 and 1. Its policy is the default.
-fn learned(max_machines: fleet.Count = 20) -> Cloud {
-  var world = Cloud.new(Settings {
-    ..usual,
-    limits: Limits { ..usual.limits, max_machines },
-    policy: Policy { patience: 10m, release_time: 3m },
-  })
-
-  for (project, cold) in [("farm", 24m), ("kart", 3m), ("dice", 3m)] {
-    world.build_times[kind_of(project)] = estimates.BuildTimes { warm: cold / 3, cold }
-    for number in 1..=2 {
-      world.submit("{project}{number}", kind_of(project))
-      world.run_until(world.now + 30m)
-    }
-  }
-
-  world.run_until(at(5h))
-  expect world.machines_held() == 0
-  world.cold_builds.clear()
-  world
-}
-
 test "six farms and six karts rent four machines, whichever come first" {
   expect run_surge(learned(), [("farm", 6), ("kart", 6)], gap: each(0s, 1s))
     == "4 starts, cold: f1 f2 f3 k1"
@@ -626,26 +563,6 @@ test "a machine is kept for the builds that were planned on it, though no more c
 test "a machine is kept for a build that was planned on it, though it was rented for another" {
   expect run_surge(learned(), [("farm", 6), ("kart", 3), ("dice", 3)], gap: each(0s, 1s))
     == "4 starts, cold: f1 f2 f3 k1 d1"
-}
-
-// The ids of the requests that are building, in the order of their machines.
-fn being_built(world: Cloud) -> Text {
-  world.pool.fleet.machines
-    .filter_map((_, machine) => if machine.state is :busy(build) {
-      copy build.request.id
-    } else {
-      none
-    })
-    .join(" ")
-}
-
-// Six farms and two karts have rented four machines, whose first builds have just begun.
-fn farms_then_karts() -> Cloud {
-  var world = learned(max_machines: 4)
-  submit_batches(edit world, [("farm", 6), ("kart", 2)])
-  world.run_until(world.now + 3m)
-  expect being_built(world) == "f1 f2 f3 k1"
-  world
 }
 
 test "a request that comes after a machine's first build has begun has no claim on it" {
@@ -674,78 +591,6 @@ test "a build that couldn't be run gets its turn back, and takes nobody else's" 
     expect pool.orders(5h + begins) == "build {id} on {last}"
     pool.build_ended(last, :exited(0), at(5h + ends))
   }
-}
-
-// A pool that knows how many minutes each kind takes, warm and cold.
-fn knowing(
-  times: [(Str, Int, Int)],
-  patience: Duration,
-  terms: Terms,
-  max_machines: fleet.Count = 30,
-  release_time: Duration = usual.policy.release_time,
-) -> Cloud {
-  var world = Cloud.new(Settings {
-    ..usual,
-    terms,
-    limits: Limits { ..usual.limits, max_machines },
-    policy: Policy { patience, release_time },
-  })
-
-  for (name, warm, cold) in times {
-    kind = kind_of(name)
-    world.build_times[kind] = estimates.BuildTimes { warm: 1m * warm, cold: 1m * cold }
-    world.pool.estimates.add_build(kind, true, 1m * warm)
-    world.pool.estimates.add_build(kind, false, 1m * cold)
-  }
-
-  world
-}
-
-// No build here reaches a second period, or the cap.
-const ample = Terms { period: 24h, price: 2, cap: 1000 }
-
-const four_projects: List<Text> = ["moon", "kart", "farm", "dice"]
-
-fn draw_project(edit rng: random.Rng) -> Str { four_projects[rng.below(four_projects.size)] }
-
-fn draw_times(edit rng: random.Rng) -> List<(Str, Int, Int)> {
-  var times = List<(Str, Int, Int)>()
-  for project in four_projects {
-    warm = 1 + rng.below(10)
-    times.push((project, warm, warm * (1 + rng.below(4))))
-  }
-
-  times
-}
-
-fn draw_ample_cloud(edit rng: random.Rng) -> Cloud {
-  knowing(draw_times(edit rng), 1m * rng.below(20), ample)
-}
-
-fn draw_batches(edit rng: random.Rng, most: Int = 6, largest: Int = 7) -> List<(Str, Int)> {
-  var batches = List<(Str, Int)>()
-  for _ in 0..=rng.below(most) {
-    batches.push((draw_project(edit rng), 1 + rng.below(largest)))
-  }
-
-  batches
-}
-
-// The pool has been sent the batches, and has made its first plan.
-fn planned(take world: Cloud, batches: [(Str, Int)]) -> Cloud {
-  submit_batches(edit world, batches)
-  world.run_until(world.now)
-  world
-}
-
-// If everything takes as long as expected, the first plan has a place for every request. So a later
-// rental means that one has lost its place.
-fn later_rentals(take world: Cloud) -> Int {
-  earlier = world.machines_started()
-
-  // The worker plans again at each check.
-  for _ in 0..6 { world.run_until(world.now + 30s) }
-  finish_day(world, [], false).machines_started() - earlier
 }
 
 test "a surge that goes as planned rents no more than its first plan did" (seed: u32) {
@@ -920,13 +765,6 @@ test "a report's urgent waits are for the builds that were urgent when they bega
   expect report.waits == events.Waits { mean: 6m, median: 3m, p95: 10m, longest: 10m }
 }
 
-// Makes the cap larger by a reserve.
-fn with_reserve(settings: Settings, reserve: SmallCap) -> Settings {
-  amount = dollars(reserve)
-  terms = Terms { ..settings.terms, cap: settings.terms.cap + amount, reserve: amount }
-  Settings { ..settings, terms }
-}
-
 fn all_in(group: Group, day: [Arrival]) -> List<Arrival> {
   day.map(arrival => Arrival { ..arrival, group, rushes: none })
 }
@@ -986,11 +824,7 @@ test "a day of urgent requests goes as ordinary ones would with no patience and 
 }
 
 fn without_ordinary(take world: Cloud) -> Cloud {
-  for request in replace(edit world.pool.waiting.ordinary, []) {
-    world.expect_canceled(request.id)
-    world.pool.journal.answer(Finished { request: request.id, outcome: :canceled })
-  }
-
+  for request in cancel_ordinary(edit world.pool) { world.expect_canceled(request.id) }
   world
 }
 
@@ -1209,35 +1043,6 @@ test "a start that the new cap covers isn't replaced by another for a quicker bu
   expect pool.change_cap(10, none) and pool.orders(10s) == ""
   pool.start_ended("m-1", :ready, at(3m))
   expect pool.orders(3m) == "build b on m-1"
-}
-
-// Some requests come, and the cap changes a while later, often during their machines' starts.
-fn change_cap_in_surge(edit world: Cloud, edit rng: random.Rng) {
-  for _ in 0..=rng.below(3) {
-    world.arrive(Arrival {
-      gap: if rng.below(2) == 0 { 0 } else { rng.below(60) },
-      project: cloud.Project.all[rng.below(3)],
-      count: 1 + rng.below(8),
-      target: cloud.Target.all[rng.below(2)],
-      group: if rng.below(4) == 0 { :urgent } else { :ordinary },
-      rushes: if rng.below(4) == 0 { u8(rng.below(256)) } else { none },
-    })
-  }
-
-  world.run_until(world.now + 10s * rng.below(if rng.below(2) == 0 { 20 } else { 400 }))
-  cap = max(2 * world.periods_in_run() - 4 + rng.below(if rng.below(2) == 0 { 12 } else { 120 }), 0)
-  reserve = if rng.below(2) == 0 { dollars(rng.below(12)) } else { none }
-  world.change_cap(dollars(cap), reserve)
-}
-
-fn draw_settings(edit rng: random.Rng) -> Settings {
-  period = [2m, 3m, 7m, 20m, 1h][rng.below(5)]
-  Settings {
-    ..usual,
-    terms: Terms { period, price: 2, cap: dollars(rng.below(200)) },
-    limits: Limits { max_machines: 1 + rng.below(8), projects_per_machine: 1 + rng.below(3) },
-    policy: Policy { patience: 1m * rng.below(12), release_time: 30s * rng.below(4) },
-  }
 }
 
 // The model also checks each rental and build against the cap and the reserve of its time.
