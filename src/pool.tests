@@ -1,3 +1,5 @@
+// These tests drive a pool by hand, a step at a time. Those of a lower cap are in lower_cap.tests,
+// and those that run whole days are in days/.
 import json
 import ./days/setup { learned }
 import ./helpers { at, dollars, kind_of }
@@ -34,6 +36,25 @@ fn Pool.answers(self) -> Text {
     .join(", ")
 }
 
+// Ends the build on m-1 and each that follows it, a minute apart, and returns their order.
+fn Pool.build_all(edit self, from: Duration) -> Text {
+  var ids = List<Text>()
+  while @fleet.machines["m-1"].state is :busy(build) {
+    ids.push(build.request.id)
+    time = from + 1m * ids.size
+    @build_ended("m-1", :exited(0), at(time))
+    _ = @decide(at(time))
+  }
+
+  ids.join(" ")
+}
+
+fn Pool.rushed(self) -> Text {
+  @journal.events
+    .filter_map(event => if event is :rushed(about) { copy about.request } else { none })
+    .join(" ")
+}
+
 // This and `cancel_ordinary` are for the tests in days/, which can't reach into a pool.
 pub fn teach(edit pool: Pool, kind: Kind, times: estimates.BuildTimes) {
   pool.estimates.add_build(kind, true, times.warm)
@@ -59,32 +80,33 @@ fn building(settings: Settings = usual) -> Pool {
   pool
 }
 
-test "an idle machine is kept until its period is nearly over" {
+// Requests and rentals
+
+test "an id can only be used again once it has been answered" {
   var pool = building()
-  pool.build_ended("m-1", :exited(0), at(18m))
-  expect pool.answers() == "a succeeded"
-  expect pool.orders(18m) == "" and pool.next_decision(at(18m)) == at(59m)
-  expect pool.orders(59m) == "release m-1"
-
-  pool.release_ended("m-1", true, at(59m + 10s))
-  expect pool.take_events().last() == :released(Released { machine: "m-1", periods: 1, cost: 2 })
+  expect not pool.submit("a", kind_of("kart"), at(4m))
+  pool.build_ended("m-1", :exited(0), at(5m))
+  pool.ask("a", 6m)
 }
 
-test "an idle machine is released even if the worker wakes after its period has ended" {
-  var pool = building(Settings { ..usual, policy: Policy { ..usual.policy, release_time: 0s } })
-  pool.build_ended("m-1", :exited(0), at(18m))
-  expect pool.orders(1h + 1ms) == "release m-1"
+test "a request isn't rented for again while its machine is on its way" {
+  var pool = Pool.new("m", usual)
+  for id in ["a", "b"] { pool.ask(id, 0s, project: id) }
+  expect pool.orders(0s) == "start m-1, start m-2"
+  for time in [0s, 30s, 3m, 6m] { expect pool.orders(time) == "" }
 }
 
-test "a busy machine is kept past its period, and past the cap" {
-  var pool = building(Settings { ..usual, terms: Terms { ..usual.terms, cap: 2 } })
-  for time in [59m, 60m, 5h] { expect pool.orders(time) == "" }
-
-  pool.ask("b", 5h + 57m)
-  pool.build_ended("m-1", :exited(0), at(5h + 59m))
-  expect pool.orders(5h + 59m) == "release m-1"
-  expect pool.answers() == "a succeeded, b over_cap"
+test "an older request doesn't take the machine that was rented for another project" {
+  var pool = Pool.new("m", usual)
+  for id in ["a", "b"] { pool.ask(id, 0s) }
+  pool.ask("c", 0s, project: "kart")
+  expect pool.orders(0s) == "start m-1, start m-2"
+  expect pool.orders(30s) == "" and pool.orders(1m) == ""
+  pool.start_ended("m-2", :ready, at(3m))
+  expect pool.orders(3m) == "build c on m-2"
 }
+
+// Estimates
 
 test "what was learned from a build changes the next decision" {
   var quick = building(), slow = building(), failed = building()
@@ -127,22 +149,37 @@ test "a start that failed says nothing about how long the next will take" {
   expect pool.estimates.startup() == 3m
 }
 
-test "a request isn't rented for again while its machine is on its way" {
-  var pool = Pool.new("m", usual)
-  for id in ["a", "b"] { pool.ask(id, 0s, project: id) }
-  expect pool.orders(0s) == "start m-1, start m-2"
-  for time in [0s, 30s, 3m, 6m] { expect pool.orders(time) == "" }
+// Idle machines and releases
+
+test "an idle machine is kept until its period is nearly over" {
+  var pool = building()
+  pool.build_ended("m-1", :exited(0), at(18m))
+  expect pool.answers() == "a succeeded"
+  expect pool.orders(18m) == "" and pool.next_decision(at(18m)) == at(59m)
+  expect pool.orders(59m) == "release m-1"
+
+  pool.release_ended("m-1", true, at(59m + 10s))
+  expect pool.take_events().last() == :released(Released { machine: "m-1", periods: 1, cost: 2 })
 }
 
-test "an older request doesn't take the machine that was rented for another project" {
-  var pool = Pool.new("m", usual)
-  for id in ["a", "b"] { pool.ask(id, 0s) }
-  pool.ask("c", 0s, project: "kart")
-  expect pool.orders(0s) == "start m-1, start m-2"
-  expect pool.orders(30s) == "" and pool.orders(1m) == ""
-  pool.start_ended("m-2", :ready, at(3m))
-  expect pool.orders(3m) == "build c on m-2"
+test "an idle machine is released even if the worker wakes after its period has ended" {
+  var pool = building(Settings { ..usual, policy: Policy { ..usual.policy, release_time: 0s } })
+  pool.build_ended("m-1", :exited(0), at(18m))
+  expect pool.orders(1h + 1ms) == "release m-1"
 }
+
+test "a release that fails is tried again, and the machine is billed meanwhile" {
+  var pool = building()
+  pool.build_ended("m-1", :exited(0), at(18m))
+  pool.machine_lost("m-1", at(20m))
+  expect pool.orders(20m) == "release m-1"
+  pool.release_ended("m-1", false, at(61m))
+  expect pool.orders(61m) == "" and pool.next_decision(at(61m)) == at(61m + 5s)
+  expect pool.orders(61m + 5s) == "release m-1"
+  expect pool.fleet.periods_begun(at(62m)) == 2
+}
+
+// The cap and overruns
 
 test "the cap keeps money for a machine's work and release, and gets back what isn't needed" {
   var pool = Pool.new("m", Settings { ..usual, terms: Terms { ..usual.terms, period: 90s } })
@@ -160,12 +197,30 @@ test "the cap keeps money for a machine's work and release, and gets back what i
   expect pool.fleet.periods_committed(at(end)) == periods
 }
 
-test "an id can only be used again once it has been answered" {
-  var pool = building()
-  expect not pool.submit("a", kind_of("kart"), at(4m))
-  pool.build_ended("m-1", :exited(0), at(5m))
-  pool.ask("a", 6m)
+test "a busy machine is kept past its period, and past the cap" {
+  var pool = building(Settings { ..usual, terms: Terms { ..usual.terms, cap: 2 } })
+  for time in [59m, 60m, 5h] { expect pool.orders(time) == "" }
+
+  pool.ask("b", 5h + 57m)
+  pool.build_ended("m-1", :exited(0), at(5h + 59m))
+  expect pool.orders(5h + 59m) == "release m-1"
+  expect pool.answers() == "a succeeded, b over_cap"
 }
+
+test "a build that overruns only loses its machine if this run's spending is past the whole cap" {
+  (cap, reserve, expected) =
+    each((4, 0, "build b on m-1"), (4, 2, "build b on m-1"), (3, 0, "release m-1"))
+  terms = Terms { ..usual.terms, cap: dollars(cap), reserve: dollars(reserve) }
+  var pool = building(Settings { ..one_machine, terms })
+  pool.adopt("old", at(-270m), at(4m))
+  expect pool.orders(4m) == "release old"
+  pool.release_ended("old", true, at(5m))
+  pool.ask("b", 5m, project: "moon/server")
+  pool.build_ended("m-1", :exited(each(0, 1)), at(61m))
+  expect pool.orders(61m) == expected
+}
+
+// Failed starts
 
 test "a failed start is released and billed, and replaced after a pause" {
   var pool = Pool.new("m", usual)
@@ -220,6 +275,8 @@ test "a machine that's building doesn't hold up the one that's tried after two f
   expect pool.orders(3m + 6s) == "start m-4"
 }
 
+// Lost machines
+
 test "a request that lost its machine waits from when it was queued again" {
   var pool = building()
   pool.build_ended("m-1", :interrupted, at(10m))
@@ -245,6 +302,8 @@ test "a request whose machine is lost goes first, until it has lost three" {
 
   expect pool.answers() == "a lost"
 }
+
+// Builds that can't be run
 
 test "builds that can't be run together keep their order, pause everything and count once" {
   var pool = Pool.new("m", usual)
@@ -285,113 +344,6 @@ test "a build that can't be run in a drain is canceled, and its machine isn't ca
   expect pool.report(at(3m)).machines.lost == 0
 }
 
-test "a release that fails is tried again, and the machine is billed meanwhile" {
-  var pool = building()
-  pool.build_ended("m-1", :exited(0), at(18m))
-  pool.machine_lost("m-1", at(20m))
-  expect pool.orders(20m) == "release m-1"
-  pool.release_ended("m-1", false, at(61m))
-  expect pool.orders(61m) == "" and pool.next_decision(at(61m)) == at(61m + 5s)
-  expect pool.orders(61m + 5s) == "release m-1"
-  expect pool.fleet.periods_begun(at(62m)) == 2
-}
-
-test "a drain lets builds finish, and releases every machine, including a late starter" {
-  var pool = building()
-  for id in ["b", "c"] { pool.ask(id, 3m, project: id) }
-  expect pool.orders(3m) == "start m-2, start m-3"
-  pool.start_ended("m-2", :ready, at(6m))
-
-  pool.drain()
-  pool.ask("d", 6m)
-  expect pool.answers() == "b canceled, c canceled, d canceled"
-  expect pool.orders(6m) == "release m-2"
-  pool.release_ended("m-2", true, at(7m))
-
-  pool.build_ended("m-1", :exited(0), at(18m))
-  expect pool.orders(18m) == "release m-1"
-  pool.release_ended("m-1", true, at(19m))
-  expect pool.orders(19m) == "" and not pool.is_drained()
-
-  pool.start_ended("m-3", :ready, at(70m))
-  expect pool.orders(70m) == "release m-3" and not pool.is_drained()
-  pool.release_ended("m-3", true, at(71m))
-  expect pool.is_drained() and pool.fleet.periods_begun(at(71m)) == 4
-}
-
-test "a build that's interrupted in a drain isn't tried again" {
-  var pool = building()
-  pool.drain()
-  pool.build_ended("m-1", :interrupted, at(5m))
-  expect pool.orders(5m) == "release m-1" and pool.answers() == "a canceled"
-}
-
-test "a closed pool serves every request before it drains" {
-  var pool = building()
-  pool.ask("b", 17m)
-  pool.close()
-  expect pool.orders(17m) == ""
-  pool.build_ended("m-1", :exited(0), at(18m))
-  expect pool.orders(18m) == "build b on m-1"
-  pool.build_ended("m-1", :exited(0), at(23m))
-  expect pool.orders(23m) == "release m-1" and pool.answers() == "a succeeded, b succeeded"
-}
-
-test "each thing that happens is announced, and counted in the report" {
-  var pool = building()
-  pool.adopt("old", at(0s), at(4m))
-  pool.build_ended("m-1", :interrupted, at(4m))
-  expect pool.orders(4m) == "start m-2, release m-1, release old"
-  pool.release_ended("old", true, at(5m))
-  pool.release_ended("m-1", false, at(5m))
-  pool.start_ended("m-2", :failed, at(5m))
-  expect pool.orders(6m) == "start m-3, release m-1, release m-2"
-  pool.start_ended("m-3", :ready, at(9m))
-  pool.machine_lost("m-3", at(9m))
-  pool.drain()
-  pool.close()
-  expect pool.stage is :draining
-
-  names = pool.take_events().map(event => "{json.parse(event.line(at(0s))).at("event").text()}")
-  expect names.join(" ")
-    == "queued renting ready building left_over machine_lost requeued renting releasing releasing"
-      + " released release_failed start_failed renting releasing releasing ready machine_lost"
-      + " draining finished"
-  expect pool.take_events().is_empty()
-  expect pool.report(at(9m)).machines
-    == events.Machines { starts: 3, failed_starts: 1, lost: 2, left_over: 1, released: 1 }
-}
-
-test "a machine whose build was stopped is given no other" {
-  var pool = building()
-  pool.ask("b", 4m)
-  pool.build_ended("m-1", :stopped, at(4m))
-  expect pool.orders(4m) == "start m-2, release m-1" and pool.answers() == "a canceled"
-}
-
-test "a report has the waits so far, and the cost of machines that are still held" {
-  var pool = building()
-  pool.ask("b", 17m)
-  pool.build_ended("m-1", :exited(0), at(18m))
-  expect pool.orders(18m) == "build b on m-1"
-  pool.ask("c", 61m)
-  expect pool.orders(61m) == "start m-2"
-  expect pool.report(at(62m)) == Report {
-    waiting: 1,
-    building: 1,
-    outcomes: events.Outcomes { succeeded: 1 },
-    builds: events.Builds { warm: 1, cold: 1 },
-    waits: events.Waits { mean: 2m, median: 1m, p95: 3m, longest: 3m },
-    urgent_waits: none,
-    machines_held: 2,
-    machines: events.Machines { starts: 2 },
-    periods: 3,
-    cost: 6,
-    cap: 100,
-    reserve: 0,
-  }
-}
-
 test "a build that couldn't be run gets its turn back, and takes nobody else's" {
   var pool = learned().pool
   for number in 1..=6 { pool.ask("f{number}", 5h, project: "farm") }
@@ -410,18 +362,7 @@ test "a build that couldn't be run gets its turn back, and takes nobody else's" 
   }
 }
 
-// Ends the build on m-1 and each that follows it, a minute apart, and returns their order.
-fn Pool.build_all(edit self, from: Duration) -> Text {
-  var ids = List<Text>()
-  while @fleet.machines["m-1"].state is :busy(build) {
-    ids.push(build.request.id)
-    time = from + 1m * ids.size
-    @build_ended("m-1", :exited(0), at(time))
-    _ = @decide(at(time))
-  }
-
-  ids.join(" ")
-}
+// Urgent requests and rushes
 
 test "urgent requests go first, in the order that they came, and stop no build" {
   var pool = building(one_machine)
@@ -462,12 +403,6 @@ test "an urgent request waits out both pauses, and is canceled by a drain" {
   pool.drain()
   pool.ask("j", 5m, group: :urgent)
   expect pool.answers() == "i canceled, a canceled, j canceled"
-}
-
-fn Pool.rushed(self) -> Text {
-  @journal.events
-    .filter_map(event => if event is :rushed(about) { copy about.request } else { none })
-    .join(" ")
 }
 
 test "a rush puts a request behind the other urgent ones, once, and doesn't restart its wait" {
@@ -540,6 +475,106 @@ test "an ordinary request uses an urgent one's paid time, and can be rushed unti
   }
 }
 
+// Draining
+
+test "a drain lets builds finish, and releases every machine, including a late starter" {
+  var pool = building()
+  for id in ["b", "c"] { pool.ask(id, 3m, project: id) }
+  expect pool.orders(3m) == "start m-2, start m-3"
+  pool.start_ended("m-2", :ready, at(6m))
+
+  pool.drain()
+  pool.ask("d", 6m)
+  expect pool.answers() == "b canceled, c canceled, d canceled"
+  expect pool.orders(6m) == "release m-2"
+  pool.release_ended("m-2", true, at(7m))
+
+  pool.build_ended("m-1", :exited(0), at(18m))
+  expect pool.orders(18m) == "release m-1"
+  pool.release_ended("m-1", true, at(19m))
+  expect pool.orders(19m) == "" and not pool.is_drained()
+
+  pool.start_ended("m-3", :ready, at(70m))
+  expect pool.orders(70m) == "release m-3" and not pool.is_drained()
+  pool.release_ended("m-3", true, at(71m))
+  expect pool.is_drained() and pool.fleet.periods_begun(at(71m)) == 4
+}
+
+test "a build that's interrupted in a drain isn't tried again" {
+  var pool = building()
+  pool.drain()
+  pool.build_ended("m-1", :interrupted, at(5m))
+  expect pool.orders(5m) == "release m-1" and pool.answers() == "a canceled"
+}
+
+test "a closed pool serves every request before it drains" {
+  var pool = building()
+  pool.ask("b", 17m)
+  pool.close()
+  expect pool.orders(17m) == ""
+  pool.build_ended("m-1", :exited(0), at(18m))
+  expect pool.orders(18m) == "build b on m-1"
+  pool.build_ended("m-1", :exited(0), at(23m))
+  expect pool.orders(23m) == "release m-1" and pool.answers() == "a succeeded, b succeeded"
+}
+
+test "a machine whose build was stopped is given no other" {
+  var pool = building()
+  pool.ask("b", 4m)
+  pool.build_ended("m-1", :stopped, at(4m))
+  expect pool.orders(4m) == "start m-2, release m-1" and pool.answers() == "a canceled"
+}
+
+// Events and reports
+
+test "each thing that happens is announced, and counted in the report" {
+  var pool = building()
+  pool.adopt("old", at(0s), at(4m))
+  pool.build_ended("m-1", :interrupted, at(4m))
+  expect pool.orders(4m) == "start m-2, release m-1, release old"
+  pool.release_ended("old", true, at(5m))
+  pool.release_ended("m-1", false, at(5m))
+  pool.start_ended("m-2", :failed, at(5m))
+  expect pool.orders(6m) == "start m-3, release m-1, release m-2"
+  pool.start_ended("m-3", :ready, at(9m))
+  pool.machine_lost("m-3", at(9m))
+  pool.drain()
+  pool.close()
+  expect pool.stage is :draining
+
+  names = pool.take_events().map(event => "{json.parse(event.line(at(0s))).at("event").text()}")
+  expect names.join(" ")
+    == "queued renting ready building left_over machine_lost requeued renting releasing releasing"
+      + " released release_failed start_failed renting releasing releasing ready machine_lost"
+      + " draining finished"
+  expect pool.take_events().is_empty()
+  expect pool.report(at(9m)).machines
+    == events.Machines { starts: 3, failed_starts: 1, lost: 2, left_over: 1, released: 1 }
+}
+
+test "a report has the waits so far, and the cost of machines that are still held" {
+  var pool = building()
+  pool.ask("b", 17m)
+  pool.build_ended("m-1", :exited(0), at(18m))
+  expect pool.orders(18m) == "build b on m-1"
+  pool.ask("c", 61m)
+  expect pool.orders(61m) == "start m-2"
+  expect pool.report(at(62m)) == Report {
+    waiting: 1,
+    building: 1,
+    outcomes: events.Outcomes { succeeded: 1 },
+    builds: events.Builds { warm: 1, cold: 1 },
+    waits: events.Waits { mean: 2m, median: 1m, p95: 3m, longest: 3m },
+    urgent_waits: none,
+    machines_held: 2,
+    machines: events.Machines { starts: 2 },
+    periods: 3,
+    cost: 6,
+    cap: 100,
+    reserve: 0,
+  }
+}
+
 test "a report's urgent waits are for the builds that were urgent when they began" {
   var pool = building(one_machine)
   for id in ["b", "c"] { pool.ask(id, 3m) }
@@ -552,17 +587,4 @@ test "a report's urgent waits are for the builds that were urgent when they bega
   report = pool.report(at(20m))
   expect report.urgent_waits == events.Waits { mean: 5m + 30s, median: 2m, p95: 9m, longest: 9m }
   expect report.waits == events.Waits { mean: 6m, median: 3m, p95: 10m, longest: 10m }
-}
-
-test "a build that overruns only loses its machine if this run's spending is past the whole cap" {
-  (cap, reserve, expected) =
-    each((4, 0, "build b on m-1"), (4, 2, "build b on m-1"), (3, 0, "release m-1"))
-  terms = Terms { ..usual.terms, cap: dollars(cap), reserve: dollars(reserve) }
-  var pool = building(Settings { ..one_machine, terms })
-  pool.adopt("old", at(-270m), at(4m))
-  expect pool.orders(4m) == "release old"
-  pool.release_ended("old", true, at(5m))
-  pool.ask("b", 5m, project: "moon/server")
-  pool.build_ended("m-1", :exited(each(0, 1)), at(61m))
-  expect pool.orders(61m) == expected
 }
