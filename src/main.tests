@@ -1,64 +1,16 @@
-// These tests run the real main on a simulated machine, where the provider is a script. Unless a
-// test says otherwise, a start takes 3 minutes, a build 10 and a release 10 seconds.
+// These tests run the real main, to try its main job and its options. The rest are in scenes/.
 import exec { Script }
-import json
+import unix
 import server/scenarios {
   HostProcess, main_host, move_clock, power_loss, read_file, run_command, set_disk_fault,
   start_command, wait, write_file,
 }
-import unix
+import ./scenes/setup {
+  asking, calls, ending_after, fields, leave_machine, machines_given, on_one_machine,
+  pass_first_check, run_quickly, start_busy_worker, taking, usual, with_cloud,
+}
 
 with scenarios
-
-const usual = "--provider cloud --state state --price 2 --cap 100"
-
-fn taking(time: Duration, code: Int = 0) -> Script { Script { steps: [:sleep(time)], code } }
-
-// Each run begins by checking a machine that was never started.
-fn pass_first_check() { Exec.register_once("cloud", taking(0s, code: 75), ["check"]) }
-
-fn with_cloud(scene: fn()) {
-  scenarios.run(main, autostart: false, () => {
-    Exec.register("cloud", taking(3m), ["start"])
-    Exec.register("cloud", taking(10m), ["build"])
-    Exec.register("cloud", taking(10s), ["release"])
-    Exec.register("cloud", taking(1s), ["check"])
-
-    // for the one that was never started
-    pass_first_check()
-    scene()
-  })
-}
-
-// The provider's commands so far, apart from checks, with each machine's name shortened to its
-// number.
-fn calls() -> Text {
-  Exec.calls
-    .filter(call => call[1] != "check")
-    .map(call => {
-      (_, number) = call[2].cut_last('-')
-      ([call[1], "{number else "?"}"] + copy call[3..]).join(" ")
-    })
-    .join(", ")
-}
-
-fn machines_given(verb: Str) -> Set<Text> {
-  Set.of(Exec.calls.filter(call => call[1] == verb).map(call => call[2]))
-}
-
-// The JSON of one field from each event of a kind.
-fn fields(output: Str, event: Str, field: Str) -> Text {
-  var found = List<Text>()
-  for line in output.lines() {
-    parsed = json.parse(line)
-    if parsed.at("event").text() == event { found.push(parsed.at(field).json().replace("\"", "")) }
-  }
-
-  found.join(" ")
-}
-
-// A request for a build of moon for each letter, which is its id.
-fn asking(verb: Str, ids: Str) -> Text { ids.char_list().map(id => "{verb} {id} moon\n").join("") }
 
 test "every request is built, and then the machines are released" {
   with_cloud(() => {
@@ -283,17 +235,6 @@ test "nothing is rented through a provider that doesn't work" {
   })
 }
 
-// Machine 1 is building a, machine 2 is starting until 26 minutes, and b and c are waiting.
-fn start_busy_worker() -> HostProcess {
-  process = start_command(usual)
-  process.type_text("build a moon\n")
-  wait(6m)
-  Exec.register("cloud", taking(20m), ["start"])
-  process.type_text("build b kart\nbuild c farm\n")
-  wait(1s)
-  process
-}
-
 test "a signal or a line drains the pool, which waits for a build and a late starter" {
   with_cloud(() => {
     process = start_busy_worker()
@@ -433,11 +374,6 @@ test "after a crash, a failed start is still released, and one that made no mach
     pass_first_check()
     expect fields(run_command(usual).stdout, "report", "periods") == periods
   })
-}
-
-// The record of machine old-NUMBER, which an earlier run rented this long ago.
-fn leave_machine(number: Int, age: Duration) {
-  write_file("state/old-{number}.machine", "{Clock.now() - age}\n")
 }
 
 test "what a machine cost before this run is reported, but doesn't use up the cap" {
@@ -779,18 +715,6 @@ test "whatever fails, each machine that was started is released, by this run or 
     expect machines_given("release").has_all(machines_given("start"))
   })
 }
-
-// Runs the worker with a start of half a second, and builds that take this long.
-fn run_quickly(options: Str, build_time: Duration, input: Str) -> Text {
-  Exec.register("cloud", taking(500ms), ["start"])
-  Exec.register("cloud", taking(build_time), ["build"])
-  result =
-    run_command("--provider cloud --state state --price 2 --startup 500ms {options}", input: input)
-  expect result.exit_code == 0
-  result.stdout
-}
-
-const on_one_machine = "--cap 100 --warm-build 200ms --cold-build 200ms --max-machines 1"
 
 test "only the valid lines of an untidy input are built" {
   with_cloud(() => {
@@ -1166,11 +1090,6 @@ test "a routine check that began before the loss is no precheck, but can find a 
     expect not calls().contains("build 2 a") and calls().contains("build 3 a")
     expect fields(process.stdout(), "report", "machines").contains("lost:2,")
   })
-}
-
-// A start that doesn't end at SIGTERM, but by itself after this long.
-fn ending_after(time: Duration, code: Int) -> Script {
-  Script { ..taking(time, code: code), ignores_signals: true }
 }
 
 test "starts that time out and then exit with 75 aren't billed, so another builds the request" {
