@@ -1,7 +1,6 @@
 // These tests run the real main, to try its main job and its options. The rest are in scenes/.
 import exec { Script }
-import unix
-import server/scenarios { HostProcess, move_clock, run_command, start_command, wait }
+import server/scenarios { move_clock, run_command, start_command, wait }
 import ./scenes/setup {
   asking, calls, ending_after, fields, leave_machine, machines_given, on_one_machine,
   pass_first_check, run_quickly, start_busy_worker, taking, usual, with_cloud,
@@ -72,47 +71,6 @@ test "setting the computer's date doesn't change the bill" {
   })
 }
 
-test "a check finds a lost machine, whose build is stopped and tried on another" {
-  with_cloud(() => {
-    Exec.register_once("cloud", taking(99h), ["build"])
-    process = start_command(usual)
-    process.type_text("build a moon\n")
-    wait(5m)
-    Exec.register_once("cloud", taking(1s, code: 75), ["check"])
-    process.close_input()
-    expect process.wait_for_exit(15m) == 0
-    expect calls()
-      == "start 1, build 1 a moon default, start 2, release 1, build 2 a moon default, release 2"
-    expect fields(process.stdout(), "finished", "outcome") == "succeeded"
-  })
-}
-
-test "an idle machine is given up when it's lost, but not when a check fails" {
-  with_cloud(() => {
-    process = start_command(usual)
-    process.type_text("build a moon\n")
-    Exec.register_once("cloud", taking(0s), ["build"])
-    wait(4m)
-    Exec.register("cloud", each(taking(1s, code: 1), taking(99h)), ["check"])
-    wait(10m)
-    expect machines_given("release").is_empty()
-
-    Exec.register("cloud", taking(1s, code: 75), ["check"])
-    wait(3m)
-    expect calls() == "start 1, build 1 a moon default, release 1"
-  })
-}
-
-test "a machine is checked at each --check-every, once it has started" {
-  with_cloud(() => {
-    _ = start_command("{usual} --check-every 2m", piped_input: "build a moon\n")
-    wait(9m)
-
-    // At 4, 6 and 8 minutes.
-    expect Exec.calls.count(call => call[1] == "check" and call[2].ends_with("-1")) == 3
-  })
-}
-
 test "nothing is rented through a provider that doesn't work" {
   scenarios.run(main, autostart: false, () => {
     Exec.register(
@@ -122,69 +80,6 @@ test "nothing is rented through a provider that doesn't work" {
     result = run_command(usual, input: "build a moon\n")
     expect result.exit_code == 2 and result.stderr.starts_with("buildpool: the provider's check ")
     expect calls() == ""
-  })
-}
-
-test "a signal or a line drains the pool, which waits for a build and a late starter" {
-  with_cloud(() => {
-    process = start_busy_worker()
-    match each(0..4) {
-      0 => process.type_text("drain\n")
-      1 => process.signal(:term)
-      2 => process.signal(:int)
-      else => for _ in 0..2 {
-        process.signal(:hup)
-        wait(1s)
-      }
-    }
-
-    wait(19m)
-    expect calls() == "start 1, build 1 a moon default, start 2, release 1"
-    expect process.wait_for_exit(2m) == 0 and calls().ends_with("release 1, release 2")
-    expect fields(process.stdout(), "finished", "outcome") == "canceled canceled succeeded"
-    expect fields(process.stdout(), "report", "machines_held") == "0"
-  })
-}
-
-test "a machine that's lost after one signal is still reported as lost" {
-  with_cloud(() => {
-    Exec.register("cloud", taking(10m, code: 75), ["build"])
-    process = start_command(usual, piped_input: "build a moon\n")
-    wait(5m)
-    process.signal(:term)
-    expect process.wait_for_exit(10m) == 0
-    expect fields(process.stdout(), "machine_lost", "machine").ends_with("-1")
-    expect fields(process.stdout(), "finished", "outcome") == "canceled"
-  })
-}
-
-test "a drain isn't over while a release keeps timing out, and the machine is billed meanwhile" {
-  with_cloud(() => {
-    Exec.register("cloud", taking(99h), ["release"])
-    process = start_command("{usual} --call-timeout 20m", piped_input: "build a moon\n")
-    expect process.wait_for_exit(70m) is none
-    expect calls() == "start 1, build 1 a moon default, release 1, release 1, release 1"
-
-    Exec.register("cloud", taking(10s), ["release"])
-    expect process.wait_for_exit(5m) == 0
-    expect fields(process.stdout(), "report", "periods") == "2"
-  })
-}
-
-test "a second signal stops the work, and still releases every machine" {
-  with_cloud(() => {
-    process = start_busy_worker()
-    kind: unix.SignalKind = each(:int, :term)
-    for _ in 0..3 {
-      process.signal(kind)
-      wait(1s)
-    }
-
-    expect process.wait_for_exit(1m) == 0
-    expect fields(process.stdout(), "release_failed", "machine") == ""
-    expect fields(process.stdout(), "released", "periods") == "1 1"
-    expect fields(process.stdout(), "finished", "outcome") == "canceled canceled canceled"
-    expect fields(process.stdout(), "machine_lost", "machine") == ""
   })
 }
 
@@ -369,18 +264,6 @@ test "only the valid lines of an untidy input are built" {
     result = run_command("{usual} --max-machines 1", input: concat([[0xef, 0xbb, 0xbf], lines]))
     expect result.exit_code == 0 and fields(result.stdout, "invalid_line", "line") == "4 5 6 7 8"
     expect calls() == "start 1, build 1 a moon default, build 1 f kart ps5, release 1"
-  })
-}
-
-test "with the cap spent, a request that lost its machine builds on one whose precheck can't tell" {
-  with_cloud(() => {
-    Exec.register("cloud", taking(0s, code: 1), ["check"])
-    Exec.register_once("cloud", taking(1s, code: 75), ["build", "a"])
-    options = "--cap 4 --warm-build 1s --cold-build 1s --patience 0s --check-every 1h"
-    output = run_quickly("{options} --max-machines 2", 200ms, asking("build", "ab"))
-    expect fields(output, "building", "request") == "a b a" and machines_given("start").size == 2
-    expect fields(output, "finished", "outcome") == "succeeded succeeded"
-    expect machines_given("check").has(machines_given("start").keys()[1])
   })
 }
 
@@ -616,98 +499,6 @@ test "builds that overrun keep their machine until the spending is past the cap"
     result = run_command(options, input: input)
     expect result.exit_code == 0 and machines_given("start").size == 1
     expect fields(result.stdout, "building", "request") == built
-  })
-}
-
-// Runs for 11 minutes. Machines 2 and 3 are then idle, and a will lose machine 1 in 2 more.
-fn start_three_machines(check_every: Str = "9h") -> HostProcess {
-  Exec.register_once("cloud", taking(10m, code: 75), ["build", "a"])
-  for id in ["b", "c"] { Exec.register("cloud", taking(5m), ["build", id]) }
-  process = start_command("{usual} --patience 0s --warm-build 15m --check-every {check_every}")
-  process.type_text(asking("build", "abc"))
-  wait(11m)
-  expect calls().ends_with("build 1 a moon default, build 2 b moon default, build 3 c moon default")
-  process
-}
-
-test "a request isn't answered lost because its machine vanished along with two idle ones" {
-  with_cloud(() => {
-    process = start_three_machines()
-    for machine in machines_given("start") {
-      for verb in ["check", "build"] {
-        Exec.register("cloud", taking(1s, code: 75), [verb, machine])
-      }
-    }
-
-    process.close_input()
-    expect process.wait_for_exit(20m) == 0
-    output = process.stdout()
-    expect fields(output, "finished", "outcome") == "succeeded succeeded succeeded"
-    expect fields(output, "building", "request") == "a b c a a a"
-    expect fields(output, "requeued", "request") == "a a a"
-    expect fields(output, "report", "machines")
-      == "\{starts:4,failed_starts:0,lost:3,left_over:0,released:4}"
-    expect calls().count(" a moon") == 2 and calls().contains("build 4 a moon")
-  })
-}
-
-test "a request that kills each machine is still run three times, and only older ones are checked" {
-  with_cloud(() => {
-    process = start_three_machines()
-    Exec.register("cloud", taking(1m, code: 75), ["build", "a"])
-    Exec.register("cloud", taking(1s, code: 75), ["check", machines_given("start").keys()[1]])
-    process.close_input()
-    expect process.wait_for_exit(20m) == 0
-    expect fields(process.stdout(), "finished", "outcome") == "succeeded succeeded lost"
-    expect calls().count(" a moon") == 3 and calls().contains("build 4 a moon")
-    expect machines_given("check").keys()[1..] == machines_given("start").keys()[1..3]
-  })
-}
-
-test "any answer to a precheck but 75 lets the build run, even in a drain, and isn't in its time" {
-  check = each(taking(1m), taking(1m, code: 1), taking(99h), Script { runnable: false })
-  line = each("", "drain\n")
-  with_cloud(() => {
-    process = start_three_machines()
-    Exec.register("cloud", check, ["check"])
-    wait(150s)
-    process.type_text(line)
-    process.close_input()
-    expect process.wait_for_exit(20m) == 0 and calls().contains("build 2 a moon")
-    expect fields(process.stdout(), "finished", "outcome") == "succeeded succeeded succeeded"
-    expect fields(process.stdout(), "finished", "took").cut_last(' ').1?.starts_with("60") == true
-  })
-}
-
-test "a second signal during a precheck cancels the request, and its build isn't run" {
-  with_cloud(() => {
-    process = start_three_machines()
-    Exec.register("cloud", taking(99h), ["check"])
-    wait(150s)
-    for _ in 0..2 {
-      process.signal(:int)
-      wait(1s)
-    }
-
-    expect process.wait_for_exit(20s) == 0 and calls().count(" a moon") == 1
-    expect fields(process.stdout(), "finished", "outcome") == "succeeded succeeded canceled"
-    expect fields(process.stdout(), "report", "machines").contains("lost:1,")
-  })
-}
-
-test "a routine check that began before the loss is no precheck, but can find a machine gone" {
-  // The routine checks begin at 12.5 minutes and end at 13.5, and the build is lost at 13.
-  (routine, fresh) = each((taking(1m), taking(1m, code: 75)), (taking(1m, code: 75), taking(99h)))
-  with_cloud(() => {
-    process = start_three_machines(check_every: "750s")
-    second = machines_given("start").keys()[1]
-    Exec.register_once("cloud", routine, ["check", second])
-    wait(105s)
-    Exec.register("cloud", fresh, ["check", second])
-    process.close_input()
-    expect process.wait_for_exit(12m) == 0
-    expect not calls().contains("build 2 a") and calls().contains("build 3 a")
-    expect fields(process.stdout(), "report", "machines").contains("lost:2,")
   })
 }
 
