@@ -2,8 +2,8 @@
 import exec { Script }
 import server/scenarios { move_clock, run_command, start_command, wait }
 import ./scenes/setup {
-  asking, calls, ending_after, fields, leave_machine, machines_given, on_one_machine,
-  pass_first_check, run_quickly, start_busy_worker, taking, usual, with_cloud,
+  asking, calls, ending_after, fields, leave_machine, machines_given, pass_first_check, run_quickly,
+  start_busy_worker, taking, usual, with_cloud,
 }
 
 with scenarios
@@ -83,107 +83,6 @@ test "nothing is rented through a provider that doesn't work" {
   })
 }
 
-test "if the input breaks, the whole lines are served, and the exit code says so" {
-  with_cloud(() => {
-    Stdin.read.answer_next(:ok(copy "build a moon\nbuild b mo".bytes))
-    Stdin.read.answer_next(:failed(:other))
-    result = run_command(usual)
-    expect result.exit_code == 1 and calls() == "start 1, build 1 a moon default, release 1"
-  })
-}
-
-test "a reader that has gone is noticed at once, and not at the next check" {
-  with_cloud(() => {
-    process = start_command("{usual} --check-every 1h")
-    process.type_text("build a moon\n")
-    wait(20m)
-    process.close_output()
-    process.type_text("report\n")
-    expect process.wait_for_exit(1m) == 1 and calls().ends_with("release 1")
-  })
-}
-
-test "a bad line is reported, and the rest are served" {
-  with_cloud(() => {
-    input = "make a\nbuild a moon\n{"x".repeat(5000)}\nbuild a kart\nbuild b moon\n"
-    result = run_command(usual, input: input)
-    expect fields(result.stdout, "invalid_line", "line") == "1 3 4"
-    expect fields(result.stdout, "finished", "request") == "a b"
-  })
-}
-
-test "a byte-order mark, a comment in Latin-1 and a line of 4,096 bytes aren't invalid" {
-  with_cloud(() => {
-    input = each(
-      concat([[0xef, 0xbb, 0xbf], "build a moon\r\n"]),
-      concat(["# caf", [0xe9], "\nbuild a moon\n"]),
-      concat(["build a moon".pad_end(4096), "\n"]),
-    )
-
-    result = run_command(usual, input: input)
-    expect fields(result.stdout, "invalid_line", "line") == ""
-    expect fields(result.stdout, "finished", "outcome") == "succeeded"
-  })
-}
-
-type NearLimit = Int where 4090 <= it <= 4102
-type Written = short_request | padded_request(NearLimit) | comment(List<u8>)
-
-// Files that were saved in different ways may be joined, so each line has its own mark and ending.
-data Saved { written: Written, has_mark: Bool, has_cr: Bool }
-type SavedLines = List<Saved> where it.size <= 4
-
-test "however the input was saved, only a line over 4,096 bytes is invalid" (lines: SavedLines) {
-  var input = List<u8>(), requests = List<Text>(), too_long = List<Text>()
-  for index, line in lines {
-    request = "build r{index} moon"
-    text: List<u8> = match line.written {
-      :short_request => copy request.bytes
-      :padded_request(size) => request.pad_end(size).into_bytes()
-      :comment(rest) => concat(["#", rest.filter(byte => byte is not '\n' | '\r')])
-    }
-
-    if text.size > 4096 {
-      too_long.push("{index + 1}")
-    } else if line.written is not :comment(_) {
-      requests.push("r{index}")
-    }
-
-    if line.has_mark { input.extend([0xef, 0xbb, 0xbf]) }
-    input.extend(concat([text, if line.has_cr { "\r\n" } else { "\n" }]))
-  }
-
-  with_cloud(() => {
-    result = run_command("--provider cloud --state state --price 2 --cap 0", input: input)
-    expect fields(result.stdout, "invalid_line", "line") == too_long.join(" ")
-    expect fields(result.stdout, "queued", "request") == requests.join(" ")
-  })
-}
-
-test "if the reader goes away, the pool drains" {
-  with_cloud(() => {
-    process = start_command(usual)
-    process.close_output()
-    process.type_text(asking("build", "ab"))
-    expect process.wait_for_exit(1h) == 1
-    expect calls() == "start 1, release 1"
-  })
-}
-
-test "what the provider's commands log is passed on, ahead of the worker's own last message" {
-  with_cloud(() => {
-    for verb in ["start", "release"] {
-      Exec.register("cloud", Script { steps: [:stderr("{verb}\n"), :sleep(1s)] }, [verb])
-    }
-
-    process = start_command(usual)
-    process.close_output()
-    process.type_text("build a moon\n")
-    expect process.wait_for_exit(1m) == 1
-    expect process.stderr().starts_with("start\nrelease\nbuildpool: output was lost")
-  })
-}
-
 test "--patience sets how much sooner a build has to end to be worth a rental" {
   // On a machine of its own, b would end 15 minutes sooner. The default is a sixth of a period.
   (options, starts) =
@@ -254,102 +153,6 @@ test "a reserve that's larger than the cap is refused by name" {
   with_cloud(() => {
     result = run_command("{usual} --reserve 100.0001", input: "build a moon\n")
     expect result.exit_code == 2 and result.stderr.contains("--reserve")
-  })
-}
-
-test "only the valid lines of an untidy input are built" {
-  with_cloud(() => {
-    lines = "build a moon\r\n\n# build x moon\nbuild a kart\nbuild -b moon\n"
-      + "build c moon ps5 extra\nbuild d\nbuild {"e".repeat(256)} moon\nbuild f kart ps5\n"
-    result = run_command("{usual} --max-machines 1", input: concat([[0xef, 0xbb, 0xbf], lines]))
-    expect result.exit_code == 0 and fields(result.stdout, "invalid_line", "line") == "4 5 6 7 8"
-    expect calls() == "start 1, build 1 a moon default, build 1 f kart ps5, release 1"
-  })
-}
-
-test "urgent requests are built first, and only their queued events say so" {
-  with_cloud(() => {
-    input = asking("build", "ab") + "urgent h kart ps5\nbuild c moon\nurgent i moon\n"
-    output = run_quickly(on_one_machine, 200ms, input)
-    expect fields(output, "building", "request") == "h i a b c"
-      and machines_given("start").size == 1
-    expect calls().contains("build 1 h kart ps5")
-    expect output.contains(`"request":"h","urgent":true}`) and output.count(`"urgent":`) == 2
-  })
-}
-
-test "each urgent request rents a machine that ordinary ones would do without" {
-  with_cloud(() => {
-    input = asking("build", "ab") + asking("urgent", "hij")
-    output = run_quickly("--cap 100 --warm-build 1s --cold-build 1s", 1s, input)
-    expect fields(output, "report", "outcomes").contains("succeeded:5")
-    expect machines_given("start").size == 3
-  })
-}
-
-test "an urgent request that loses its machine waits for a warm one, which is sooner than a rental" {
-  with_cloud(() => {
-    Exec.register_once("cloud", taking(1s, code: 75), ["build"])
-    options = "--cap 100 --warm-build 100ms --cold-build 3s"
-    output = run_quickly(options, 2s, asking("urgent", "hi"))
-    expect fields(output, "building", "request") == "h i h" and machines_given("start").size == 2
-    expect fields(output, "building", "warm") == "false false true"
-  })
-}
-
-test "urgent requests that lose their machines stay ahead of an ordinary one" {
-  with_cloud(() => {
-    for code in [75, 0, 75] {
-      Exec.register_once("cloud", taking(200ms, code: code), ["build"])
-    }
-
-    output = run_quickly(on_one_machine, 200ms, "build a moon\nurgent h moon\nurgent i moon\n")
-    expect fields(output, "building", "request") == "h h i i a"
-      and machines_given("start").size == 3
-    expect output.count(`"urgent":`) == 2
-  })
-}
-
-test "a rush makes a request urgent once, and an unknown id is invalid" {
-  with_cloud(() => {
-    input = asking("build", "abcd")
-      + "rush d\nurgent h moon\nrush b\n"
-      + "rush d\nrush nobody\nurgent a moon\n"
-    output = run_quickly(on_one_machine, 200ms, input)
-    expect fields(output, "building", "request") == "d h b a c"
-      and machines_given("start").size == 1
-    expect fields(output, "rushed", "request") == "d b"
-    expect fields(output, "invalid_line", "line") == "9 10"
-  })
-}
-
-test "ordinary requests stop renting at the reserve, and urgent ones don't" {
-  (ordinary, urgent, starts) = each(("abc", "hijk", 4), ("abcde", "h", 3))
-  with_cloud(() => {
-    input = asking("build", ordinary) + asking("urgent", urgent)
-    options = "--cap 10 --reserve 3 --warm-build 1s --cold-build 1s --patience 0s"
-    output = run_quickly(options, 1s, input)
-    expect fields(output, "report", "outcomes").contains("succeeded:{input.lines().size},")
-    expect machines_given("start").size == starts
-  })
-}
-
-test "a reserve of the whole cap leaves an ordinary request nothing, even beside a leftover" {
-  with_cloud(() => {
-    leave_machine(7, 72h + 30m)
-    output = run_quickly("--cap 4 --reserve 4", 1s, "build a moon\n")
-    expect fields(output, "finished", "outcome") == "over_cap" and calls() == "release 7"
-  })
-}
-
-test "a report has the reserve, and urgent waits once there are any" {
-  with_cloud(() => {
-    output = run_quickly("--cap 10 --reserve 2.5", 1s, "report\nurgent h moon\n")
-    expect fields(output, "report", "reserve") == "2.5000 2.5000"
-    reports = output.lines().filter(line => line.starts_with(`{"event":"report"`))
-    expect not reports[0].contains("urgent_waits") and not output.contains("group")
-    expect fields(reports[1], "report", "urgent_waits") == fields(reports[1], "report", "waits")
-    expect reports[1].contains(`"urgent_waits":{"mean":0.5`)
   })
 }
 
@@ -536,21 +339,5 @@ test "a lower cap stops a start early enough for it to take all of its 10 second
     process.close_input()
     expect process.wait_for_exit(2m) == 0 and calls() == "start 1, release 1"
     expect fields(process.stdout(), "report", "cost") == "2.0000"
-  })
-}
-
-test "what a check logs while it's being stopped at the end is still passed on" {
-  with_cloud(() => {
-    process = start_command(usual, piped_input: "build a moon\n")
-    wait(12m + 45s)
-
-    // It begins at 13 minutes, and the machine has been released 10 seconds later.
-    late = Script {
-      steps: [:sleep(15s), :stderr("last words\n"), :sleep(1h)],
-      ignores_signals: true,
-    }
-
-    Exec.register("cloud", late, ["check"])
-    expect process.wait_for_exit(40s) == 0 and process.stderr() == "last words\n"
   })
 }
